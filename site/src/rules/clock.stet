@@ -1,0 +1,26 @@
+// Times are whole minutes since midnight, on one clock for every airport.
+
+pub const minutes_in_day = 24 * 60
+
+pub type Minute = Int where 0 <= it < minutes_in_day, "must be a time of day"
+
+// A delay can push a flight past midnight, which a timetable writes as "00:20+1".
+pub fn time(minute: Int) -> Text {
+  days = minute / minutes_in_day
+  face = "{(minute / 60 % 24).zero_pad(2)}:{(minute % 60).zero_pad(2)}"
+  if days == 0 { face } else { "{face}+{days}" }
+}
+
+// Reads a time such as "08:05".
+pub fn read(text: Str) -> Minute? {
+  (hour_text, some(minute_text)) = text.cut(':') else return none
+  (hour, minute) = (try hour_text.to_int(), try minute_text.to_int())
+  if not (0 <= hour < 24 and 0 <= minute < 60) { return none }
+  Minute.of(hour * 60 + minute)
+}
+
+expect time(0) == "00:00" and time(485) == "08:05" and time(1439) == "23:59"
+expect time(1440) == "00:00+1" and time(2900) == "00:20+2"
+expect read("24:00") is none and read("8:60") is none and read("") is none
+
+test "a time of day reads back" (minute: Minute) { expect read(time(minute)) == minute }

@@ -1,0 +1,95 @@
+// What the controller enters: a day's flights, the things that they share, and what goes wrong.
+import json { Json }
+import ./clock { Minute, minutes_in_day }
+
+pub type FlightNumber = Int where 1 <= it <= 9999, "must be from 1 to 9999"
+pub type People = Int where 0 <= it <= 999, "must be from 0 to 999"
+pub type Gap = Int where 0 <= it <= minutes_in_day, "must be from 0 to 1440 minutes"
+pub type FlyingTime = Int where 1 <= it <= minutes_in_day, "must be from 1 to 1440 minutes"
+pub type Name = Text where not it.is_blank(), "can't be blank"
+
+pub type Airport = Text
+  where it.size == 3 and it.bytes.all(letter => letter is 'A'..='Z'),
+    "must be three capital letters"
+
+// `aircraft` is a tail number, and `crew` is a crew's name.
+pub data Flight {
+  key number: FlightNumber,
+  from: Airport,
+  to: Airport,
+  scheduled: Minute,
+  duration: FlyingTime,
+  passengers: People,
+  aircraft: Name,
+  crew: Name,
+}
+
+// `base` is where it starts the day, and `range` is the longest flight that it can make.
+pub data Aircraft {
+  key tail: Name,
+  base: Airport,
+  seats: People,
+  range: FlyingTime,
+  turnaround: Gap,
+}
+
+pub data Crew { key name: Name, changeover: Gap }
+
+// Passengers who change flights. The outbound flight only waits for them if it's held.
+pub data Connection {
+  inbound: FlightNumber,
+  outbound: FlightNumber,
+  passengers: People,
+  transfer: Gap,
+  is_held: Bool,
+}
+
+pub table Trouble | label: Str {
+  fog             | "Fog"
+  storm           | "Storm"
+  snow            | "Snow or ice"
+  repair          | "Repair"
+  traffic         | "Air traffic"
+  other           | "Something else"
+}
+
+// Something from outside the schedule, which keeps some flights on the ground until a given time.
+pub data Disruption { key name: Name, kind: Trouble, flights: List<FlightNumber>, until: Minute }
+
+pub data Day {
+  flights: List<Flight>,
+  aircraft: List<Aircraft>,
+  crews: List<Crew>,
+  connections: List<Connection>,
+  disruptions: List<Disruption>,
+}
+
+pub Day is Json
+
+pub fn Day.empty() -> Day {
+  Day { flights: [], aircraft: [], crews: [], connections: [], disruptions: [] }
+}
+
+pub fn Day.position_of(self, number: Int) -> Size? {
+  @flights.find_where(flight => flight.number == number)
+}
+
+pub fn Day.flight(self, number: Int) -> read Flight? { @flights[try @position_of(number)] }
+
+pub fn Day.find_aircraft(self, tail: Str) -> read Aircraft? {
+  @aircraft.first_where(aircraft => aircraft.tail == tail)
+}
+
+pub fn Day.find_crew(self, name: Str) -> read Crew? {
+  @crews.first_where(crew => crew.name == name)
+}
+
+pub fn Flight.scheduled_arrival(self) -> Int { @scheduled + @duration }
+
+pub fn Aircraft.suits(self, flight: Flight) -> Bool {
+  flight.passengers <= @seats and flight.duration <= @range
+}
+
+pub fn Connection.joins(self, inbound: Int, outbound: Int) -> Bool {
+  @inbound == inbound and @outbound == outbound
+}

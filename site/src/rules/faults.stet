@@ -1,0 +1,74 @@
+// What a day must get right before it can be forecast. Every edit and every opened file goes
+// through `check`, so the page never holds a day that has a fault.
+import ./day { Connection, Day, Disruption, Flight }
+
+// `reason` is a sentence for the controller.
+pub data Fault { reason: Text }
+
+pub type SoundDay = Day where is_sound(it)
+
+fn is_sound(day: Day) -> Bool {
+  check(day) catch _ { return false }
+  true
+}
+
+pub fn check(day: Day) {
+  check_unique(day.flights.map(flight => "flight {flight.number}"))
+  check_unique(day.aircraft.map(aircraft => "aircraft {aircraft.tail}"))
+  check_unique(day.crews.map(crew => "crew {crew.name}"))
+  check_unique(day.connections.map(it => "a connection from {it.inbound} to {it.outbound}"))
+  check_unique(day.disruptions.map(disruption => "“{disruption.name}”"))
+
+  for flight in day.flights { check_flight(day, flight) }
+  for connection in day.connections { check_connection(day, connection) }
+  for disruption in day.disruptions { check_disruption(day, disruption) }
+}
+
+fn check_unique(names: [Text]) {
+  var seen = Set<Text>()
+  for name in names {
+    if seen.has(name) { fail Fault { reason: "The day already has {name}." } }
+    seen.add(name)
+  }
+}
+
+fn check_flight(day: Day, flight: Flight) {
+  if flight.from == flight.to {
+    fail Fault { reason: "Flight {flight.number} has to land at a different airport." }
+  }
+
+  if day.find_aircraft(flight.aircraft) is none {
+    fail Fault { reason: "Flight {flight.number} needs aircraft {flight.aircraft}." }
+  }
+
+  if day.find_crew(flight.crew) is none {
+    fail Fault { reason: "Flight {flight.number} needs crew {flight.crew}." }
+  }
+}
+
+// Since passengers only connect to a later flight, no flight can end up waiting for itself.
+fn check_connection(day: Day, connection: Connection) {
+  subject = "Passengers can't connect from {connection.inbound} to {connection.outbound}"
+  (some(inbound), some(outbound)) = (
+    day.flight(connection.inbound),
+    day.flight(connection.outbound),
+  ) else fail Fault { reason: "{subject}: one of those flights isn't in the day." }
+
+  if inbound.to != outbound.from {
+    fail Fault {
+      reason: "{subject}: one lands at {inbound.to} and the other leaves {outbound.from}.",
+    }
+  }
+
+  if inbound.scheduled >= outbound.scheduled {
+    fail Fault { reason: "{subject}: {outbound.number} has to be the later flight." }
+  }
+}
+
+fn check_disruption(day: Day, disruption: Disruption) {
+  for number in disruption.flights {
+    if day.flight(number) is none {
+      fail Fault { reason: "“{disruption.name}” holds flight {number}, which isn't in the day." }
+    }
+  }
+}
