@@ -1,4 +1,5 @@
 // Small days for the tests of the rules.
+import random
 import ./clock
 import ./day { Aircraft, Connection, Crew, Day, Disruption, Flight }
 
@@ -40,4 +41,53 @@ pub fn hub_day() -> Day {
     connections: [held(1, 4)],
     disruptions: [fog(1, "07:00")],
   }
+}
+
+// A busy day among three airports, in which each aircraft leaves from where it last landed. Times
+// are multiples of ten, so that ties are common, and some turns are tighter than they can be.
+pub fn random_day(seed: u32) -> Day {
+  var rng = random.new(seed), day = Day.empty()
+  airports: List<Text> = ["DEN", "ORD", "SFO"]
+  day.crews = ["Ames", "Bell", "Cruz", "Diaz"].map(name => Crew { name, changeover: 20 })
+  for tail in ["A", "B", "C", "D"] {
+    var place = rng.below(3), time = 360 + 10 * rng.below(12)
+    day.aircraft.push(Aircraft {
+      ..aircraft(tail, airports[place]),
+      seats: 120 + 30 * rng.below(2),
+    })
+
+    for _ in 0..rng.below(5) {
+      next = (place + 1 + rng.below(2)) % 3
+      day.flights.push(Flight {
+        number: day.flights.size + 1,
+        from: airports[place],
+        to: airports[next],
+        scheduled: time,
+        duration: 50 + 10 * rng.below(2),
+        passengers: min(100 + 10 * rng.below(4), day.aircraft[day.aircraft.size - 1].seats),
+        aircraft: tail,
+        crew: day.crews[rng.below(4)].name,
+      })
+
+      (place, time) = (next, time + 70 + 10 * rng.below(10))
+    }
+  }
+
+  for inbound in day.flights {
+    if rng.below(5) == 0 {
+      until = inbound.scheduled + 10 * rng.below(20)
+      day.disruptions.push(Disruption { ..fog(inbound.number, "00:00"), until })
+    }
+
+    for outbound in day.flights {
+      if inbound.to == outbound.from
+          and inbound.scheduled < outbound.scheduled
+          and rng.below(3) == 0 {
+        connection = held(inbound.number, outbound.number)
+        day.connections.push(Connection { ..connection, transfer: 20, is_held: rng.below(2) == 0 })
+      }
+    }
+  }
+
+  day
 }

@@ -1,0 +1,90 @@
+// When each flight leaves. A Forecast can only be made here, and its claims are the brief's rule.
+import ./day { Connection, Day, Flight }
+import ./links { Link, is_required, required_links, time_needed }
+
+// A link, and the time at which it's ready.
+pub data Wait { link: Link, ready: Int }
+
+// A flight as it will really go.
+pub data Leg { flight: Flight, departure: Int, waits: List<Wait> }
+
+pub fn Leg.arrival(self) -> Int { @departure + @flight.duration }
+pub fn Leg.delay(self) -> Int { @departure - @flight.scheduled }
+pub fn Leg.is_late(self) -> Bool { @departure > @flight.scheduled }
+
+// There's a leg for each of the day's flights, at the same position.
+pub type Forecast { pub readonly day: Day, pub readonly legs: List<Leg> }
+  claim @legs.size == @day.flights.size
+  claim every at in 0..@legs.size { keeps_the_rule(@day, @legs, at) }
+
+// A flight leaves at the latest of its scheduled time and the times its required links are ready.
+pub spec fn keeps_the_rule(day: Day, legs: [Leg], at: Size) -> Bool {
+  require at < legs.size <= day.flights.size
+
+  leg = legs[at]
+  leg.flight == day.flights[at]
+    and (every link: Link {
+      is_required(day, at, link) == leg.waits.any(it => it.link == link)
+    })
+    and (every wait in leg.waits { is_timed_right(day, legs, at, wait) })
+    and leg.departure >= leg.flight.scheduled
+    and (every wait in leg.waits { leg.departure >= wait.ready })
+    and (leg.departure == leg.flight.scheduled or leg.waits.any(it => it.ready == leg.departure))
+}
+
+spec fn is_timed_right(day: Day, legs: [Leg], at: Size, wait: Wait) -> Bool {
+  require at < legs.size
+
+  match wait.link {
+    :aircraft(from) | :crew(from) | :passengers(from, _) => from < at
+      and wait.ready
+        == legs[from].departure + legs[from].flight.duration + time_needed(day, wait.link)
+    :disruption(index) =>
+      index < day.disruptions.size and wait.ready == day.disruptions[index].until
+  }
+}
+
+// The flights have to be in working order (see links.stet), or this panics.
+pub fn Forecast.of(take day: Day) -> Forecast {
+  claim result.day == day
+
+  var legs = List<Leg>()
+  for at, flight in day.flights {
+    waits = required_links(day, at).map(link => Wait { link, ready: ready_at(day, legs, link) })
+    var departure: Int = flight.scheduled
+    for wait in waits { departure = max(departure, wait.ready) }
+    legs.push(Leg { flight, departure, waits })
+  }
+
+  Forecast { day, legs }
+}
+
+// The forecast for a day whose flights are worked in the order of the timetable.
+pub fn Forecast.as_scheduled(take day: Day) -> Forecast {
+  day.flights.sort_by(flight => (flight.scheduled, flight.number))
+  Forecast.of(day)
+}
+
+fn ready_at(day: Day, earlier: [Leg], link: Link) -> Int {
+  match link {
+    :aircraft(from) | :crew(from) | :passengers(from, _) => {
+      inbound = earlier.get(from) else panic("the flights aren't in working order")
+      inbound.arrival() + time_needed(day, link)
+    }
+    :disruption(index) => day.disruptions[index].until
+  }
+}
+
+pub fn Forecast.leg(self, number: Int) -> read Leg? { @legs[try @day.position_of(number)] }
+
+// The minutes that connecting passengers have to spare. It's negative if they miss their flight.
+pub fn Forecast.margin(self, connection: Connection) -> Int {
+  inbound = @leg(connection.inbound) else panic("an unknown flight")
+  outbound = @leg(connection.outbound) else panic("an unknown flight")
+  outbound.departure - (inbound.arrival() + connection.transfer)
+}
+
+// The connections whose passengers reach the gate too late.
+pub fn Forecast.missed(self) -> List<Connection> {
+  @day.connections.filter(connection => @margin(connection) < 0)
+}

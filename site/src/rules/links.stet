@@ -1,0 +1,79 @@
+// What a flight has to wait for. Flights are known here by their positions in the day's list.
+//
+// That list is in *working order*: each aircraft and each crew works its flights in the order that
+// they're listed, and a flight that's held comes after the one that it's held for. So every link
+// points back to an earlier position, and one pass down the list can forecast the whole day.
+import ./day { Day }
+
+// `from` is the position of the flight that brings the aircraft, the crew or the passengers.
+// `connection` and `index` are positions in the day's other lists.
+pub type Link =
+  | aircraft(from: Size)
+  | crew(from: Size)
+  | passengers(from: Size, connection: Size)
+  | disruption(index: Size)
+
+pub fn Link.source(self) -> Size? {
+  match self {
+    :aircraft(from) | :crew(from) | :passengers(from, _) => from
+    :disruption(_) => none
+  }
+}
+
+// The meaning of "required link", in the brief's terms.
+pub spec fn is_required(day: Day, at: Size, link: Link) -> Bool {
+  require at < day.flights.size
+
+  flights = day.flights
+  match link {
+    :aircraft(from) => from < at
+      and flights[from].aircraft == flights[at].aircraft
+      and every between in from + 1..at { flights[between].aircraft != flights[at].aircraft }
+    :crew(from) => from < at
+      and flights[from].crew == flights[at].crew
+      and every between in from + 1..at { flights[between].crew != flights[at].crew }
+    :passengers(from, index) => index < day.connections.size
+      and day.connections[index].is_held
+      and day.connections[index].outbound == flights[at].number
+      and day.position_of(day.connections[index].inbound) == from
+    :disruption(index) =>
+      index < day.disruptions.size and day.disruptions[index].flights.has(flights[at].number)
+  }
+}
+
+pub fn required_links(day: Day, at: Size) -> List<Link> {
+  require at < day.flights.size
+  claim every link: Link { result.has(link) == is_required(day, at, link) }
+
+  (flight, earlier) = (day.flights[at], day.flights[..at])
+  var links = List<Link>()
+  if earlier.find_last_where(it => it.aircraft == flight.aircraft) is some(from) {
+    links.push(:aircraft(from))
+  }
+
+  if earlier.find_last_where(it => it.crew == flight.crew) is some(from) { links.push(:crew(from)) }
+
+  for index, connection in day.connections {
+    if not connection.is_held or connection.outbound != flight.number { continue }
+    if day.position_of(connection.inbound) is some(from) { links.push(:passengers(from, index)) }
+  }
+
+  for index, disruption in day.disruptions {
+    if disruption.flights.has(flight.number) { links.push(:disruption(index)) }
+  }
+
+  links
+}
+
+// The minutes that a link needs after its flight has landed.
+pub fn time_needed(day: Day, link: Link) -> Int {
+  claim result >= 0
+
+  match link {
+    :aircraft(from) =>
+      day.find_aircraft(day.flights[from].aircraft)?.turnaround else panic("an unknown aircraft")
+    :crew(from) => day.find_crew(day.flights[from].crew)?.changeover else panic("an unknown crew")
+    :passengers(_, index) => day.connections[index].transfer
+    :disruption(_) => 0
+  }
+}
