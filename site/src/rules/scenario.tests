@@ -1,0 +1,40 @@
+import ./clock
+import ./fixtures { at, hub_day }
+
+fn departure(scenario: Scenario, number: Int) -> Text {
+  clock.time(scenario.play().forecast.leg(number)?.departure else panic("no such flight"))
+}
+
+test "a release lets the flight go, and holding it again leaves no moves" {
+  var scenario = Scenario { day: hub_day() }
+  scenario.add(:hold(1, 4, false))
+  scenario.add(:hold(1, 4, false))
+  expect departure(scenario, 4) == "08:10" and scenario.moves.size == 1
+  scenario.add(:hold(1, 4, true))
+  expect departure(scenario, 4) == "08:25" and scenario.moves.is_empty()
+}
+
+test "a swap lapses when the day changes so that the aircraft no longer meet" {
+  var day = hub_day()
+  day.connections = []
+  moves: List<Move> = [:swap(2, "C")]
+  expect departure(Scenario { day, moves }, 2) == "07:40"
+
+  day.disruptions[0].until = at("07:30")
+  expect Scenario { day, moves }.play().lapsed.get(0) == Obstacle.refused(:not_together)
+  expect departure(Scenario { day, moves }, 2) == "09:00"
+}
+
+test "a swap lapses when a later release sends the other aircraft away" {
+  var day = hub_day()
+  day.flights[3].scheduled = at("07:55")
+  var scenario = Scenario { day, moves: [:swap(2, "C")] }
+  expect scenario.play().lapsed.size == 0
+  scenario.add(:hold(1, 4, false))
+  expect scenario.play().lapsed.keys() == [0]
+}
+
+test "a move lapses when what it names is gone" {
+  scenario = Scenario { day: hub_day(), moves: [:swap(9, "B"), :swap(2, "Z"), :hold(1, 3, false)] }
+  expect scenario.play().lapsed.values() == [:gone, :gone, :gone]
+}
