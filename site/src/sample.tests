@@ -1,0 +1,17 @@
+import ./rules/faults
+import ./rules/forecast { Forecast }
+
+test "the sample's delays are the ones worked out by hand" {
+  faults.check(day())
+  late = Forecast.as_scheduled(day()).legs
+    .filter(leg => leg.is_late())
+    .sorted_by(leg => leg.flight.number)
+  expect late.map(leg => "{leg.flight.number}+{leg.delay()}").join(" ")
+    == "101+120 102+105 103+80 104+45 201+90 202+75 203+60 204+30 302+95 303+85 304+45 "
+      + "404+75 405+65 406+55 504+10 703+55 803+90 804+75 805+35"
+}
+
+test "without its disruptions, the sample runs on time" {
+  calm = Forecast.as_scheduled(Day { ..day(), disruptions: [] })
+  expect calm.legs.all(leg => not leg.is_late()) and calm.missed().is_empty()
+}
