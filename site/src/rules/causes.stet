@@ -24,7 +24,7 @@ pub fn causes(forecast: Forecast, at: Size) -> List<Link> {
 
 // The delay that begins at one of a flight's causes, if any does. A link is tight just when the
 // delay grows as it crosses it.
-fn own_origin(forecast: Forecast, at: Size, cause: Link) -> Origin? {
+pub fn own_origin(forecast: Forecast, at: Size, cause: Link) -> Origin? {
   if cause is :disruption(index) { return :disruption(index) }
   (before, after) = (try forecast.legs.get(try cause.source()), try forecast.legs.get(at))
   if after.delay() > before.delay() { :tight(at, cause) } else { none }
@@ -113,16 +113,20 @@ fn add_all(edit found: Set<Origin>, more: Set<Origin>) {
   }
 }
 
-// The flights whose delays lead to this one's, in working order.
-pub fn upstream(forecast: Forecast, at: Size) -> List<Size> {
-  var wanted = Set.of([at]), found = List<Size>()
+// The flights whose delays lead to this one's, each with the fewest links between the two. The
+// flight itself is there too, at 0.
+pub fn upstream(forecast: Forecast, at: Size) -> Map<Size, Int> {
+  var steps = Map<Size, Int>()
+  steps[at] = 0
   for position in reverse 0..=at {
-    if not wanted.has(position) { continue }
-    if position != at { found.push(position) }
-    for link in causes(forecast, position) { wanted.add(link.source() else continue) }
+    back = 1 + (steps.get(position) else continue)
+    for link in causes(forecast, position) {
+      from = link.source() else continue
+      steps[from] = min(back, steps.get(from) else back)
+    }
   }
 
-  found.reversed()
+  steps
 }
 
 // The flights that are late because of this one, directly or not, in working order.

@@ -39,7 +39,8 @@ test "a turn that's too tight is an origin, beside any delay that comes into it"
 
 test "a delay is followed both ways" {
   forecast = Forecast.as_scheduled(hub_day())
-  expect upstream(forecast, 4) == [0, 1] and upstream(forecast, 0) == []
+  expect upstream(forecast, 4).map((at, steps) => (at, steps)) == [(4, 0), (1, 1), (0, 2)]
+  expect upstream(forecast, 0).keys() == [0]
   expect downstream(forecast, 0) == [1, 2, 3, 4] and downstream(forecast, 2) == []
 }
 
@@ -47,7 +48,8 @@ test "looking back and looking forward agree" (seed: u32) {
   forecast = Forecast.as_scheduled(random_day(seed))
   for first in 0..forecast.legs.size {
     for second in 0..forecast.legs.size {
-      expect downstream(forecast, first).has(second) == upstream(forecast, second).has(first)
+      is_ahead = first == second or downstream(forecast, first).has(second)
+      expect is_ahead == upstream(forecast, second).has(first)
     }
   }
 }
