@@ -32,3 +32,28 @@ body { background: var(--page); font-variant-numeric: tabular-nums; }
   border-radius: 0.75rem;
   background: var(--panel);
 }
+
+.panel h3 { display: flex; align-items: center; gap: 0.375rem; font-size: 0.9375rem; }
+.note { font-size: 0.8125rem; }
+
+[data-carrier="aircraft"] { --carrier: var(--aircraft); }
+[data-carrier="crew"] { --carrier: var(--crew); }
+[data-carrier="passengers"] { --carrier: var(--passengers); }
+[data-carrier="origin"] { --carrier: var(--origin); }
+
+.symbol {
+  display: inline-grid;
+  flex: none;
+  place-items: center;
+  width: var(--symbol-size, 2rem);
+  height: var(--symbol-size, 2rem);
+  border-radius: 50%;
+  background: color-mix(in srgb, var(--carrier) 16%, var(--panel));
+  color: var(--carrier);
+}
+
+.symbol svg { width: 60%; height: 60%; }
+
+@media (prefers-reduced-motion: reduce) {
+  *, ::before, ::after { animation: none !important; transition: none !important; }
+}

@@ -1,11 +1,18 @@
 // The screen on which a delay is followed.
 import ../desk
 import ./headline { Headline }
+import ./waiting { WaitingFor, WaitingOn }
 
 pub view Explore() {
   at = desk.centered else return
 
   <div class="explore">
-    <section class="panel" aria-label="The centered flight"><Headline at={at}/></section>
+    <div class="flight">
+      <section class="panel" aria-label="The centered flight"><Headline at={at}/></section>
+      <div class="pair">
+        <WaitingFor forecast={desk.forecast} at={at}/>
+        <WaitingOn forecast={desk.forecast} at={at}/>
+      </div>
+    </div>
   </div>
 }

@@ -1,0 +1,95 @@
+// The links into and out of one flight, with how each of them stands.
+import ../rules/causes { causes }
+import ../rules/clock
+import ../rules/day { Connection }
+import ../rules/forecast { Forecast, Wait }
+import ../rules/links { Link, time_needed }
+import ../words
+
+pub type Standing = cause | tied | spare(minutes: Int) | missed(minutes: Int)
+
+// A link into the flight `to`. It isn't required if it's a connection that isn't held.
+pub data Neighbor { link: Link, to: Size, ready: Int, standing: Standing }
+
+pub fn into(forecast: Forecast, at: Size) -> List<Neighbor> {
+  (departure, holding) = (forecast.legs[at].departure, causes(forecast, at))
+  waits = forecast.legs[at].waits + unheld(forecast, at)
+  waits.sorted_by(wait => rank(wait.link)).map(wait => {
+    standing: Standing = if holding.has(wait.link) {
+      if holding.size > 1 { :tied } else { :cause }
+    } else if wait.ready <= departure {
+      :spare(departure - wait.ready)
+    } else {
+      :missed(wait.ready - departure)
+    }
+
+    Neighbor { link: wait.link, to: at, ready: wait.ready, standing }
+  })
+}
+
+pub fn out_of(forecast: Forecast, at: Size) -> List<Neighbor> {
+  var found = List<Neighbor>()
+  for to in 0..forecast.legs.size {
+    found.append(into(forecast, to).filter(neighbor => neighbor.link.source() == at))
+  }
+
+  found.sorted_by(neighbor => rank(neighbor.link))
+}
+
+// The connections into a flight that it won't wait for.
+fn unheld(forecast: Forecast, at: Size) -> List<Wait> {
+  var waits = List<Wait>()
+  for index, connection in forecast.day.connections {
+    if connection.is_held or connection.outbound != forecast.legs[at].flight.number { continue }
+    from = forecast.day.position_of(connection.inbound) else continue
+    ready = forecast.legs[from].arrival() + connection.transfer
+    waits.push(Wait { link: :passengers(from, index), ready })
+  }
+
+  waits
+}
+
+// A row keeps its place in this order when its connection is held or released.
+fn rank(link: Link) -> (Int, Int) {
+  match link {
+    :aircraft(_) => (0, 0)
+    :crew(_) => (1, 0)
+    :passengers(_, index) => (2, index)
+    :disruption(index) => (3, index)
+  }
+}
+
+pub fn Neighbor.is_cause(self) -> Bool { @standing is :cause | :tied }
+
+pub fn Neighbor.connection(self, forecast: Forecast) -> Connection? {
+  :passengers(_, index) = @link else return none
+  forecast.day.connections[index]
+}
+
+// What the link brings, such as "Crew Okafor".
+pub fn Neighbor.subject(self, forecast: Forecast) -> Text {
+  flight = forecast.day.flights[@to]
+  match @link {
+    :aircraft(_) => "Aircraft {flight.aircraft}"
+    :crew(_) => "Crew {flight.crew}"
+    :passengers(_, index) => forecast.day.connections[index].passengers.with_noun("passenger")
+    :disruption(index) => forecast.day.disruptions[index].name
+  }
+}
+
+// The sum behind the time at which it's ready.
+pub fn Neighbor.working(self, forecast: Forecast) -> Text {
+  from = @link.source() else return "An original cause"
+  landing = clock.time(forecast.legs[from].arrival())
+  "Lands {landing} + {time_needed(forecast.day, @link)} min {words.activity(@link)}"
+}
+
+pub fn Standing.label(self) -> Text {
+  match self {
+    :cause => "Cause"
+    :tied => "Tied cause"
+    :spare(0) => "Just in time"
+    :spare(minutes) => "{minutes} min to spare"
+    :missed(minutes) => "Missed by {minutes} min"
+  }
+}
