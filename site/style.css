@@ -22,6 +22,8 @@
 
 body { background: var(--page); font-variant-numeric: tabular-nums; }
 
+:where(.app) :where(h1, h2, h3, h4, p, dl, dd, ul, ol, li) { margin: 0; }
+
 .panel {
   display: grid;
   grid-template-columns: minmax(0, 1fr);

@@ -1,4 +1,5 @@
 import icons { Icon }
+import widgets/tooltips
 import ./explore/explore { Explore }
 
 view Page() {
@@ -7,5 +8,6 @@ view Page() {
       <h1><Icon name={icons.plane_takeoff}/>"Why This Flight Is Late"</h1>
     </header>
     <main><Explore/></main>
+    <tooltips.Tooltips/>
   </div>
 }

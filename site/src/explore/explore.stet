@@ -1,6 +1,7 @@
 // The screen on which a delay is followed.
 import ../desk
 import ./headline { Headline }
+import ./trail { Legend, Trail }
 import ./waiting { WaitingFor, WaitingOn }
 
 pub view Explore() {
@@ -8,7 +9,11 @@ pub view Explore() {
 
   <div class="explore">
     <div class="flight">
-      <section class="panel" aria-label="The centered flight"><Headline at={at}/></section>
+      <section class="panel" aria-label="The centered flight">
+        <Headline at={at}/>
+        <Trail forecast={desk.forecast} at={at}/>
+        <Legend/>
+      </section>
       <div class="pair">
         <WaitingFor forecast={desk.forecast} at={at}/>
         <WaitingOn forecast={desk.forecast} at={at}/>

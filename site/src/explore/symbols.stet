@@ -1,13 +1,14 @@
 // The small pictures that stand for links and disruptions.
 import icons { Icon }
+import ../rules/causes { Origin }
 import ../rules/day { Day, Trouble }
 import ../rules/links { Link }
 
-pub table Carrier | label: Str       | drawing: icons.Drawing {
-  aircraft        | "Aircraft"       | icons.plane
-  crew            | "Crew"           | icons.id_card
-  passengers      | "Passengers"     | icons.luggage
-  origin          | "Original cause" | icons.zap
+pub table Carrier | drawing: icons.Drawing {
+  aircraft        | icons.plane
+  crew            | icons.id_card
+  passengers      | icons.luggage
+  origin          | icons.zap
 }
 
 pub fn carrier(link: Link) -> Carrier {
@@ -30,9 +31,16 @@ pub fn trouble_drawing(kind: Trouble) -> icons.Drawing {
   }
 }
 
+pub fn origin_drawing(day: Day, origin: Origin) -> icons.Drawing {
+  match origin {
+    :disruption(index) => trouble_drawing(day.disruptions[index].kind)
+    :tight(_, _) => icons.timer
+  }
+}
+
 pub view LinkSymbol(day: Day, link: Link) {
   drawing = match link {
-    :disruption(index) => trouble_drawing(day.disruptions.get(index)?.kind else :other)
+    :disruption(index) => trouble_drawing(day.disruptions[index].kind)
     else => carrier(link).drawing
   }
 

@@ -1,0 +1,33 @@
+import test_tabs { css, open_tab }
+
+with test_tabs
+
+test "the trail runs from the fog to the last flights that it delays" {
+  tab = open_tab("/")
+  expect tab.texts(css(".trail .origin")) == ["Fog in San Francisco"]
+  expect tab.texts(css(".trail .flight b")) == ["101", "302", "303", "404", "405", "703", "406"]
+  expect tab.texts(css(".trail .flight em"))
+    == ["+120 min", "+95 min", "+85 min", "+75 min", "+65 min", "+55 min", "+55 min"]
+  expect tab.count(css(".stage > svg path")) == 7
+    and tab.texts(css(".trail .flight:has(.tie) b")) == ["406"]
+  for line in [
+    "101 delays 302 by crew",
+    "302 delays 303 by aircraft",
+    "303 delays 404 by passengers",
+    "404 delays 405 by aircraft",
+    "405 delays 406 by aircraft and crew",
+    "405 delays 703 by passengers",
+  ] {
+    expect tab.count(test_tabs.role(:img, line)) == 1
+  }
+}
+
+test "choosing a flight on the trail centers it" {
+  tab = open_tab("/")
+  tab.click("Center flight 101")
+  expect tab.texts(css(".trail [aria-current=true] b")) == ["101"]
+  expect tab.texts(css(".answer")) == [
+    "120 minutes late because of Fog in San Francisco, at its own gate. "
+      + "It goes on to delay 11 more flights, with 1,430 passengers.",
+  ]
+}
