@@ -1,19 +1,52 @@
 // What's on the controller's desk: the scenario, what follows from it, and the flight that's
-// centered.
+// centered. Other files can change these only by calling the functions here.
+import storage
+import extra/undo
 import ./rules/causes
-import ./rules/scenario { Scenario }
+import ./rules/forecast { Forecast }
+import ./rules/scenario { Move, Scenario }
 import ./sample
 
-pub var scenario = Scenario { day: sample.day() }
+// Undo would erase another tab's work, so it starts afresh when that tab saves.
+live store =
+  storage.slot("scenario", Scenario { day: sample.day() }, on.outside_change: @history.clear())
 
+var history = undo.History<Scenario>.new(max_steps: 200)
 var chosen_number: Int = sample.evening_flight
 
+pub live scenario = @store.value
 pub live outcome = @scenario.play()
 pub live forecast = @outcome.forecast
 pub live origins = causes.origins(@forecast)
+
+// The day as it would go with none of the moves.
+pub live untouched = Forecast.as_scheduled(@scenario.day)
 
 // The position of the centered flight. If the chosen one isn't in the day, the latest stands in.
 pub live centered: Size? = @forecast.day.position_of(@chosen_number)
   else @forecast.day.position_of(try @forecast.legs.max_by(leg => leg.delay())?.flight.number)
 
+pub live can_undo = @history.can_undo()
+pub live can_redo = @history.can_redo()
+
 pub fn center(number: Int) { @chosen_number = number }
+
+pub fn try_move(move: Move) { change(it => it.add(move)) }
+pub fn take_back(index: Size) { change(it => _ = it.moves.remove(index)) }
+pub fn take_back_all() { change(it => it.moves.clear()) }
+
+pub fn undo() {
+  var earlier = copy @store.value
+  if @history.undo(edit earlier) { @store.set(earlier) }
+}
+
+pub fn redo() {
+  var later = copy @store.value
+  if @history.redo(edit later) { @store.set(later) }
+}
+
+fn change(make_change: fn(edit Scenario)) {
+  var next = copy @store.value
+  @history.change(edit next, make_change)
+  @store.set(next)
+}

@@ -4,6 +4,7 @@ import ./rules/causes { Origin }
 import ./rules/day { Flight }
 import ./rules/forecast { Forecast, Leg }
 import ./rules/links { Link }
+import ./rules/scenario { Move, Obstacle }
 
 pub fn minutes(count: Int) -> Text { count.with_noun("minute") }
 
@@ -40,6 +41,24 @@ pub fn activity(link: Link) -> Str {
     :crew(_) => "crew change"
     :passengers(_, _) => "connection"
     :disruption(_) => "disruption"
+  }
+}
+
+pub fn move(tried: Move) -> Text {
+  match tried {
+    :hold(inbound, outbound, true) => "Hold {outbound} for passengers from {inbound}"
+    :hold(inbound, outbound, false) => "Release {outbound} from waiting for {inbound}"
+    :swap(number, tail) => "Swap {tail} onto flight {number}"
+  }
+}
+
+pub fn obstacle(reason: Obstacle) -> Text {
+  match reason {
+    :gone => "Something that it needs has left the day."
+    :refused(:same_aircraft) => "That aircraft already has the flight."
+    :refused(:not_together) => "The two aircraft aren't on the ground there together."
+    :refused(:unsuited(aircraft, flight)) if flight.passengers > aircraft.seats => "{aircraft.tail} has {aircraft.seats} seats, and flight {flight.number} has {flight.passengers} passengers."
+    :refused(:unsuited(aircraft, flight)) => "{aircraft.tail} can fly for {aircraft.range} min, and flight {flight.number} takes {flight.duration}."
   }
 }
 

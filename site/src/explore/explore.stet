@@ -1,6 +1,7 @@
 // The screen on which a delay is followed.
 import ../desk
 import ./headline { Headline }
+import ./scoreboard { Scoreboard }
 import ./trail { Legend, Trail }
 import ./waiting { WaitingFor, WaitingOn }
 
@@ -19,5 +20,6 @@ pub view Explore() {
         <WaitingOn forecast={desk.forecast} at={at}/>
       </div>
     </div>
+    <div class="side"><Scoreboard/></div>
   </div>
 }

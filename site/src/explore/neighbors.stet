@@ -81,7 +81,9 @@ pub fn Neighbor.subject(self, forecast: Forecast) -> Text {
 pub fn Neighbor.working(self, forecast: Forecast) -> Text {
   from = @link.source() else return "An original cause"
   landing = clock.time(forecast.legs[from].arrival())
-  "Lands {landing} + {time_needed(forecast.day, @link)} min {words.activity(@link)}"
+  sum = "Lands {landing} + {time_needed(forecast.day, @link)} min {words.activity(@link)}"
+  connection = @connection(forecast) else return sum
+  "{sum}, {if connection.is_held { "held" } else { "not held" }}"
 }
 
 pub fn Standing.label(self) -> Text {

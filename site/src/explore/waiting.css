@@ -33,3 +33,6 @@ li > :global(.symbol) { grid-row: span 2; }
 
 .filled { position: absolute; inset-block: 0; border-radius: inherit; background: var(--carrier); transition: width 0.25s; }
 .due { position: absolute; inset-block: -4px; border-left: 1.5px dashed var(--foreground); }
+
+.action { display: flex; grid-column: 2 / -1; align-items: center; gap: 0.625rem; margin-top: 0.625rem; }
+.action button { flex: none; }

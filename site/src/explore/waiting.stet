@@ -3,9 +3,14 @@ import icons { Icon }
 import ../airports
 import ../desk
 import ../rules/clock
+import ../rules/day { Connection }
+import ../rules/effects
 import ../rules/forecast { Forecast, Leg }
+import ../rules/scenario { toggle }
+import ../words
 import ./neighbors { Neighbor }
 import ./symbols { LinkSymbol, carrier }
+import ./tradeoff { Tradeoff }
 
 pub view WaitingFor(forecast: Forecast, at: Size) {
   live rows = neighbors.into(forecast, at)
@@ -62,7 +67,25 @@ view Row(forecast: Forecast, row: Neighbor, other: Size?, is_inbound: Bool) {
     <small class="working">{row.working(forecast)}</small>
     <small class="standing" class.missed={row.standing is :missed(_)}>{row.standing.label()}</small>
     <Gauge leg={forecast.legs[row.to]} ready={row.ready}/>
+    if row.connection(forecast) is some(connection) {
+      <Hold connection={connection} is_missed={row.standing is :missed(_)}/>
+    }
   </li>
+}
+
+// Passengers who will make their flight anyway have no need of a hold.
+view Hold(connection: Connection, is_missed: Bool) {
+  live move = toggle(connection)
+  live effect = effects.between(desk.forecast, desk.scenario.preview(@move))
+
+  if not connection.is_held and not is_missed { return }
+
+  <div class="action">
+    <button class="small" aria-label={words.move(@move)} on.click={desk.try_move(@move)}>
+      if connection.is_held { "Release" } else { "Hold" }
+    </button>
+    <Tradeoff effect={@effect}/>
+  </div>
 }
 
 view FlightLink(leg: Leg, is_inbound: Bool) {

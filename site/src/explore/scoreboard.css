@@ -1,0 +1,28 @@
+.totals { display: flex; justify-content: space-between; gap: 0.5rem; }
+.totals dt { color: var(--muted-foreground); font-size: 0.75rem; }
+.totals b { display: block; font-size: 1.625rem; line-height: 1.2; letter-spacing: -0.02em; }
+.totals small { color: var(--muted-foreground); }
+.better { color: var(--success); }
+.worse { color: var(--destructive); }
+
+.missed { color: var(--muted-foreground); }
+.missed button { font-size: inherit; }
+
+.moves { display: grid; gap: 0.375rem; padding-top: 0.75rem; border-top: 1px solid var(--border); }
+.moves header { display: flex; align-items: baseline; justify-content: space-between; font-size: 0.8125rem; }
+h4 { font-size: 0.875rem; }
+ol { display: grid; gap: 0.375rem; padding: 0; list-style: none; }
+
+li {
+  display: flex;
+  align-items: center;
+  justify-content: space-between;
+  gap: 0.5rem;
+  padding: 0.375rem 0.375rem 0.375rem 0.625rem;
+  border-radius: var(--radius);
+  background: var(--selected);
+}
+
+li p { font-weight: 600; }
+.lapsed { background: var(--muted); }
+.lapsed p { color: var(--muted-foreground); text-decoration: line-through; }

@@ -1,0 +1,93 @@
+// The whole day's totals, and the moves that are being tried on it.
+import icons { Icon }
+import ../desk
+import ../rules/effects { Effect, passengers_on, total_delay }
+import ../rules/forecast { Forecast }
+import ../rules/scenario { Move, Obstacle }
+import ../words
+import ./tradeoff { Tradeoff }
+
+pub view Scoreboard() {
+  (before, now) = (desk.untouched, desk.forecast)
+
+  <section id="scoreboard" class="panel" aria-labelledby="whole-day" tabindex="-1">
+    <h3 id="whole-day">"The whole day"</h3>
+    <dl class="totals">
+      <Total label="Minutes of delay" before={total_delay(before)} now={total_delay(now)}/>
+      <Total label="Flights late" before={count_late(before)} now={count_late(now)}/>
+      <Total label="Missed connections" before={before.missed().size} now={now.missed().size}/>
+    </dl>
+    <Missed forecast={now}/>
+    if not desk.scenario.moves.is_empty() { <Moves/> }
+  </section>
+}
+
+fn count_late(forecast: Forecast) -> Int { forecast.legs.count(leg => leg.is_late()) }
+
+view Total(label: Str, before: Int, now: Int) {
+  <div>
+    <dt>{label}</dt>
+    <dd>
+      <b class.better={now < before} class.worse={now > before}>{now.with_commas()}</b>
+      if now != before { " " <small>"was {before.with_commas()}"</small> }
+    </dd>
+  </div>
+}
+
+view Missed(forecast: Forecast) {
+  missed = forecast.missed()
+
+  if missed.is_empty() { return }
+
+  <p class="missed note">
+    "{passengers_on(missed).with_noun("passenger")} left behind: "
+    for index, connection in missed key index {
+      if index > 0 { ", " }
+      <button class="link" on.click={desk.center(connection.outbound)}>
+        "{connection.passengers} from {connection.inbound} to {connection.outbound}"
+      </button>
+    }
+  </p>
+}
+
+view Moves() {
+  live each_effect = effects.of_each_move(desk.scenario)
+
+  <div class="moves">
+    <header>
+      <h4>"You're trying"</h4>
+      <button class="link" on.click={desk.take_back_all()}>"Take all back"</button>
+    </header>
+    <ol>
+      for index, move in desk.scenario.moves key index {
+        <Tried
+          move={move}
+          effect={@each_effect[index]}
+          obstacle={desk.outcome.lapsed.get(index)}
+          on.remove={desk.take_back(index)}
+        />
+      }
+    </ol>
+  </div>
+}
+
+view Tried(move: Move, effect: Effect, obstacle: Obstacle?, on.remove) {
+  <li class.lapsed={obstacle is not none}>
+    <div>
+      <p>{words.move(move)}</p>
+      if obstacle is some(reason) {
+        <small>"No longer possible. {words.obstacle(reason)}"</small>
+      } else {
+        <Tradeoff effect={effect}/>
+      }
+    </div>
+    <button
+      class="ghost icon small"
+      aria-label="Take back: {words.move(move)}"
+      data-tip="Take back"
+      on.click={on.remove()}
+    >
+      <Icon name={icons.x}/>
+    </button>
+  </li>
+}

@@ -1,0 +1,59 @@
+import test_tabs { css, open_tab }
+
+with test_tabs
+
+const release = "Release 703 from waiting for 405"
+
+test "a release shows its price before it's tried, and the totals agree afterward" {
+  tab = open_tab("/")
+  expect tab.texts(css(".totals dd")) == ["1,290", "19", "1"]
+  expect tab.texts(css(".waiting-on .tradeoff"))
+    == ["Saves 55 min · misses 1 connection (14 passengers)"]
+
+  tab.click(css(".waiting-on button", text: "Release"))
+  expect tab.texts(css(".totals dd")) == ["1,235 was 1,290", "18 was 19", "2 was 1"]
+  expect tab.texts(css(".moves p")) == [release]
+  expect tab.texts(css(".moves .tradeoff"))
+    == ["Saves 55 min · misses 1 connection (14 passengers)"]
+  expect tab.texts(css("p.missed"))
+    == ["20 passengers left behind: 6 from 303 to 702, 14 from 405 to 703"]
+  expect tab.texts(css(".waiting-on .standing")).last() == "Missed by 55 min"
+}
+
+test "holding a released flight again leaves nothing being tried" {
+  tab = open_tab("/")
+  tab.click(css(".waiting-on button", text: "Release"))
+  tab.click("Hold 703 for passengers from 405")
+  expect tab.count(css(".moves")) == 0 and tab.texts(css(".totals dd")) == ["1,290", "19", "1"]
+}
+
+test "passengers who are left behind can be waited for" {
+  tab = open_tab("/")
+  tab.click("6 from 303 to 702")
+  tab.click("Hold 702 for passengers from 303")
+  expect tab.texts(css(".moves .tradeoff")) == ["Adds 70 min · rescues 1 connection (6 passengers)"]
+  expect tab.texts(css(".board dd")) == ["15:00", "16:10", "18:25"]
+}
+
+test "a move can be taken back, undone and redone, and outlasts a reload" {
+  tab = open_tab("/")
+  expect tab.is_disabled("Undo")
+  tab.click(css(".waiting-on button", text: "Release"))
+  tab.click("Take back: {release}")
+  expect tab.count(css(".moves li")) == 0
+  tab.click("Undo")
+  tab.click("Undo")
+  expect tab.count(css(".moves li")) == 0
+  tab.click("Redo")
+  tab.reload()
+  expect tab.texts(css(".moves p")) == [release]
+}
+
+test "two tabs build on each other's moves, and neither can undo the other's" {
+  (first, second) = (open_tab("/"), open_tab("/"))
+  first.click(css(".waiting-on button", text: "Release"))
+  second.click("6 from 303 to 702")
+  second.click("Hold 702 for passengers from 303")
+  expect first.texts(css(".moves p")) == [release, "Hold 702 for passengers from 303"]
+  expect first.is_disabled("Undo")
+}
