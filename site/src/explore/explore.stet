@@ -1,5 +1,6 @@
 // The screen on which a delay is followed.
 import ../desk
+import ./advice { Advice }
 import ./headline { Headline }
 import ./scoreboard { Scoreboard }
 import ./trail { Legend, Trail }
@@ -20,6 +21,6 @@ pub view Explore() {
         <WaitingOn forecast={desk.forecast} at={at}/>
       </div>
     </div>
-    <div class="side"><Scoreboard/></div>
+    <div class="side"><Scoreboard/><Advice forecast={desk.forecast} at={at}/></div>
   </div>
 }

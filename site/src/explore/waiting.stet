@@ -9,17 +9,27 @@ import ../rules/forecast { Forecast, Leg }
 import ../rules/scenario { toggle }
 import ../words
 import ./neighbors { Neighbor }
+import ./swap_dialog { SwapDialog }
 import ./symbols { LinkSymbol, carrier }
 import ./tradeoff { Tradeoff }
 
 pub view WaitingFor(forecast: Forecast, at: Size) {
+  var is_swapping = false
   live rows = neighbors.into(forecast, at)
   leg = forecast.legs[at]
 
   <section class="panel waiting-for" aria-labelledby="waiting-for">
-    <h3 id="waiting-for">
-      <Icon name={icons.arrow_left}/>"What {leg.flight.number} is waiting for"
-    </h3>
+    <header>
+      <h3 id="waiting-for">
+        <Icon name={icons.arrow_left}/>"What {leg.flight.number} is waiting for"
+      </h3>
+      <button class="small" on.click={@is_swapping = true}>
+        <Icon name={icons.arrow_left_right}/>"Swap aircraft…"
+      </button>
+    </header>
+    if @is_swapping {
+      <SwapDialog forecast={forecast} at={at} on.close={@is_swapping = false}/>
+    }
     <ul>
       for index, row in @rows key index {
         <Row forecast={forecast} row={row} other={row.link.source()} is_inbound={true}/>

@@ -1,0 +1,81 @@
+// Offers the aircraft that could take over a flight, and says why the others can't.
+import widgets/dialog
+import ../airports
+import ../desk
+import ../rules/clock
+import ../rules/day { Aircraft }
+import ../rules/forecast { Forecast }
+import ../rules/offers { SwapOffer, swap_choices }
+import ../rules/scenario { Obstacle }
+import ../rules/swaps { on_ground_from, whereabouts }
+import ../words
+import ./tradeoff { Tradeoff }
+
+pub view SwapDialog(forecast: Forecast, at: Size, on.close) {
+  live choices = swap_choices(forecast, at)
+  leg = forecast.legs[at]
+  since = on_ground_from(forecast, at)
+
+  <dialog.Dialog class="swaps" aria-labelledby="swap-title" on.close={on.close()}>
+    <h2 id="swap-title">"Swap the aircraft on flight {leg.flight.number}"</h2>
+    <p class="muted">
+      "{leg.flight.aircraft} is in {airports.city(leg.flight.from)} "
+      if since > 0 { "from {clock.time(since)} " }
+      "until {clock.time(leg.departure)}. It can trade the rest of its day with an aircraft that's "
+      "there at the same time, if each has the seats and the range for the other's flights."
+    </p>
+    if @choices.possible.is_empty() { <p class="alert">"No aircraft can take this flight."</p> }
+    <ul class="possible">
+      for choice in @choices.possible key choice.aircraft.tail {
+        <Choice
+          choice={choice}
+          number={leg.flight.number}
+          own={leg.flight.aircraft}
+          on.pick={
+            desk.try_move(choice.offer.move)
+            on.close()
+          }
+        />
+      }
+    </ul>
+    if not @choices.refused.is_empty() { <h3>"Not possible"</h3> }
+    <ul class="refused">
+      for (aircraft, obstacle) in @choices.refused.sorted_by(it => it.1 is :refused(:not_together))
+          key aircraft.tail {
+        <li>
+          <b>{aircraft.tail}</b>" "
+          <span>{excuse(forecast, aircraft, obstacle, leg.departure)}</span>
+        </li>
+      }
+    </ul>
+    <footer><button on.click={on.close()}>"Close"</button></footer>
+  </dialog.Dialog>
+}
+
+view Choice(choice: SwapOffer, number: Int, own: Str, on.pick) {
+  <li>
+    <div>
+      <p><b>{choice.aircraft.tail}</b>" · {choice.aircraft.seats} seats"</p>
+      <p class="result">
+        "Flight {number} leaves at {clock.time(choice.offer.departure)}. "
+        if choice.in_return is some(flight) {
+          "{own} takes {flight.number} to {airports.city(flight.to)}."
+        } else {
+          "{own} is then done for the day."
+        }
+      </p>
+      <Tradeoff effect={choice.offer.effect}/>
+    </div>
+    <button class="primary" aria-label="Swap with {choice.aircraft.tail}" on.click={on.pick()}>
+      "Swap"
+    </button>
+  </li>
+}
+
+fn excuse(forecast: Forecast, aircraft: Aircraft, obstacle: Obstacle, moment: Int) -> Text {
+  if obstacle is not :refused(:not_together) { return words.obstacle(obstacle) }
+  match whereabouts(forecast, aircraft, moment) {
+    some(airport) => "In {airports.city(airport)} at {clock.time(moment)}."
+    none => "In the air at {clock.time(moment)}."
+  }
+}

@@ -1,0 +1,39 @@
+import test_tabs { css, open_tab }
+
+with test_tabs
+
+test "only an aircraft that's there and big enough is offered" {
+  tab = open_tab("/")
+  tab.click("Swap aircraft…")
+  expect tab.texts(css(".possible p"))
+    == ["N75LK · 160 seats", "Flight 405 leaves at 18:00. N74LK takes 504 to Miami."]
+  expect tab.texts(css(".possible .tradeoff"))
+    == ["Saves 175 min · misses 1 connection (4 passengers)"]
+  expect tab.texts(css(".refused li")) == [
+    "N76LK N76LK has 76 seats, and flight 405 has 122 passengers.",
+    "N71LK In Miami at 19:05.",
+    "N72LK In the air at 19:05.",
+    "N73LK In Denver at 19:05.",
+    "N77LK In Boston at 19:05.",
+    "N78LK In the air at 19:05.",
+    "N79LK In Denver at 19:05.",
+  ]
+}
+
+test "a swap puts the flight on time, and keeps it centered" {
+  tab = open_tab("/")
+  tab.click("Swap aircraft…")
+  tab.click("Swap with N75LK")
+  expect tab.count(css("dialog[open]")) == 0
+  expect tab.texts(css(".eyebrow")) == ["Flight 405 · N75LK · Crew Moreau · 122 passengers"]
+  expect tab.texts(css(".board dd")) == ["18:00", "18:00", "19:15"]
+  expect tab.texts(css(".totals dd")) == ["1,115 was 1,290", "16 was 19", "2 was 1"]
+}
+
+test "closing the dialog changes nothing" {
+  tab = open_tab("/")
+  tab.click("Center flight 101")
+  tab.click("Swap aircraft…")
+  tab.press("escape")
+  expect tab.count(css("dialog[open]")) == 0 and tab.is_disabled("Undo")
+}

@@ -1,0 +1,68 @@
+// The moves that are open to the controller, each with what it would do.
+import ./causes { causes, upstream }
+import ./day { Aircraft, Flight }
+import ./effects { Effect, passengers_on }
+import ./forecast { Forecast }
+import ./scenario { Move, Obstacle, Scenario, toggle, with_swap }
+
+// `departure` is when the flight in question would then leave.
+pub data Offer { move: Move, departure: Int, effect: Effect }
+
+// `in_return` is the first flight that the old aircraft would take, if the new one had any left.
+pub data SwapOffer { aircraft: Aircraft, offer: Offer, in_return: Flight? }
+
+// Each other aircraft is in one list or the other. The best swap comes first.
+pub data SwapChoices { possible: List<SwapOffer> = [], refused: List<(Aircraft, Obstacle)> = [] }
+
+pub fn swap_choices(forecast: Forecast, at: Size) -> SwapChoices {
+  flight = forecast.legs[at].flight
+  var choices = SwapChoices {}
+  for aircraft in forecast.day.aircraft {
+    if aircraft.tail == flight.aircraft { continue }
+    after = with_swap(forecast, flight.number, aircraft.tail) catch obstacle {
+      choices.refused.push((aircraft, obstacle))
+      continue
+    }
+
+    in_return = after.day.flights.first_where(
+      it => it.aircraft == flight.aircraft
+        and forecast.day.flight(it.number)?.aircraft == aircraft.tail
+    )
+
+    move = Move.swap(flight.number, aircraft.tail)
+    choices.possible.push(SwapOffer {
+      aircraft,
+      offer: offer(move, forecast, after, at),
+      in_return,
+    })
+  }
+
+  choices.possible.sort_by(choice => -choice.offer.effect.minutes_saved)
+  choices
+}
+
+// The single moves, anywhere along its trail, that would get the flight `at` away sooner. Those
+// that help it most come first, and then those that leave the fewest passengers behind.
+pub fn suggestions(scenario: Scenario, forecast: Forecast, at: Size) -> List<Offer> {
+  var moves = List<Move>()
+  for position in upstream(forecast, at).keys() {
+    for link in causes(forecast, position) {
+      match link {
+        :aircraft(_) =>
+          moves.append(swap_choices(forecast, position).possible.map(it => it.offer.move))
+        :passengers(_, index) => moves.push(toggle(forecast.day.connections[index]))
+        :crew(_) | :disruption(_) => {}
+      }
+    }
+  }
+
+  moves
+    .map(move => offer(move, forecast, scenario.preview(move), at))
+    .filter(it => it.departure < forecast.legs[at].departure)
+    .sorted_by(it => (it.departure, passengers_on(it.effect.lost), -it.effect.minutes_saved))
+}
+
+fn offer(move: Move, before: Forecast, after: Forecast, at: Size) -> Offer {
+  leg = after.leg(before.legs[at].flight.number) else panic("a move never drops a flight")
+  Offer { move, departure: leg.departure, effect: effects.between(before, after) }
+}
