@@ -3,15 +3,20 @@
 import storage
 import extra/undo
 import ./rules/causes
+import ./rules/clock { Minute }
 import ./rules/forecast { Forecast }
 import ./rules/scenario { Move, Scenario }
 import ./sample
 
 // Undo would erase another tab's work, so it starts afresh when that tab saves.
 live store =
-  storage.slot("scenario", Scenario { day: sample.day() }, on.outside_change: @history.clear())
+  storage.slot("scenario", Scenario { day: sample.day() }, on.outside_change: forget_history())
 
 var history = undo.History<Scenario>.new(max_steps: 200)
+
+// The disruption whose end was the last thing to change. More of the same joins that step of Undo.
+var sliding: Text? = none
+
 var chosen_number: Int = sample.evening_flight
 
 pub live scenario = @store.value
@@ -35,17 +40,34 @@ pub fn try_move(move: Move) { change(it => it.add(move)) }
 pub fn take_back(index: Size) { change(it => _ = it.moves.remove(index)) }
 pub fn take_back_all() { change(it => it.moves.clear()) }
 
+pub fn end_disruption(name: Str, until: Minute) {
+  var next = copy @store.value
+  index = next.day.disruptions.find_where(it => it.name == name) else return
+  if next.day.disruptions[index].until == until { return }
+  next.day.disruptions[index].until = until
+  if @sliding == name { @store.set(next) } else { change(it => it = copy next) }
+  @sliding = name
+}
+
 pub fn undo() {
+  @sliding = none
   var earlier = copy @store.value
   if @history.undo(edit earlier) { @store.set(earlier) }
 }
 
 pub fn redo() {
+  @sliding = none
   var later = copy @store.value
   if @history.redo(edit later) { @store.set(later) }
 }
 
+fn forget_history() {
+  @history.clear()
+  @sliding = none
+}
+
 fn change(make_change: fn(edit Scenario)) {
+  @sliding = none
   var next = copy @store.value
   @history.change(edit next, make_change)
   @store.set(next)

@@ -2,6 +2,7 @@
 import ../desk
 import ./advice { Advice }
 import ./headline { Headline }
+import ./origins { Origins }
 import ./scoreboard { Scoreboard }
 import ./trail { Legend, Trail }
 import ./waiting { WaitingFor, WaitingOn }
@@ -21,6 +22,8 @@ pub view Explore() {
         <WaitingOn forecast={desk.forecast} at={at}/>
       </div>
     </div>
-    <div class="side"><Scoreboard/><Advice forecast={desk.forecast} at={at}/></div>
+    <div class="side">
+      <Scoreboard/><Advice forecast={desk.forecast} at={at}/><Origins forecast={desk.forecast}/>
+    </div>
   </div>
 }

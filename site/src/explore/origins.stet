@@ -1,0 +1,77 @@
+// The day's original causes, how far each spreads, and a slider for when each disruption ends.
+import icons { Icon }
+import ../desk
+import ../rules/clock { minutes_in_day }
+import ../rules/day { Disruption }
+import ../rules/forecast { Forecast }
+import ../rules/spread { Spread, cost, of_each_origin }
+import ../words
+import ./symbols { origin_drawing }
+
+const slider_step = 5
+const slider_span = 6 * 60
+
+pub view Origins(forecast: Forecast) {
+  live spreads = of_each_origin(forecast, desk.origins)
+
+  <section class="panel origins" aria-labelledby="origins">
+    <h3 id="origins">"Original causes"</h3>
+    if @spreads.is_empty() {
+      <p class="muted note">"None. Every flight leaves on time."</p>
+    }
+    for index, each in @spreads key index { <Cause forecast={forecast} spread={each}/> }
+  </section>
+}
+
+view Cause(forecast: Forecast, spread: Spread) {
+  name = words.origin_name(forecast, spread.origin)
+
+  <div class="cause">
+    <span class="symbol" data-carrier="origin">
+      <Icon name={origin_drawing(forecast.day, spread.origin)}/>
+    </span>
+    <p class="name">
+      if spread.legs.first() is some(first) {
+        <button class="link" aria-label="Follow {name}" on.click={desk.center(first.flight.number)}>
+          {name}
+        </button>
+      } else {
+        {name}
+      }
+    </p>
+    <p class="reach muted note">{reach(forecast, spread)}</p>
+    if spread.origin is :disruption(index) {
+      <EndSlider forecast={forecast} disruption={forecast.day.disruptions[index]}/>
+    }
+  </div>
+}
+
+fn reach(forecast: Forecast, spread: Spread) -> Text {
+  if spread.legs.is_empty() { return "Delays nothing." }
+  extent =
+    "Delays {spread.legs.size.with_noun("flight")} at {spread.airports().with_noun("airport")}."
+  :disruption(index) = spread.origin else return extent
+  "{extent} Without it, the day saves {cost(forecast, index).with_commas()} min."
+}
+
+// The slider starts where the disruption would delay nothing.
+view EndSlider(forecast: Forecast, disruption: Disruption) {
+  first_due = disruption.flights.filter_map(number => forecast.day.flight(number)?.scheduled).min()
+    else return
+  least = min(first_due, disruption.until) / slider_step * slider_step
+  most = min(max(first_due + slider_span, disruption.until), minutes_in_day - 1)
+
+  <label class="end">
+    <span>"Ends " <b>{clock.time(disruption.until)}</b></span>
+    <input
+      type="range"
+      aria-label="When {disruption.name} ends"
+      aria-valuetext={clock.time(disruption.until)}
+      min={least}
+      max={most}
+      step={slider_step}
+      value={disruption.until}
+      on.input={desk.end_disruption(disruption.name, value)}
+    />
+  </label>
+}

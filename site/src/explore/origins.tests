@@ -1,0 +1,49 @@
+import test_tabs { css, open_tab }
+
+with test_tabs
+
+const fog_slider = "When Fog in San Francisco ends"
+
+test "each cause counts flight 204, where they tie, but neither alone can save its 30 minutes" {
+  tab = open_tab("/")
+  expect tab.texts(css(".reach")) == [
+    "Delays 16 flights at 10 airports. Without it, the day saves 1,060 min.",
+    "Delays 4 flights at 3 airports. Without it, the day saves 200 min.",
+  ]
+}
+
+test "a flight with tied origins names them both" {
+  tab = open_tab("/")
+  tab.click("Follow Oil leak in Dallas")
+  tab.click("Center flight 204")
+  expect tab.texts(css(".answer mark")) == ["Fog in San Francisco", "Oil leak in Dallas"]
+  expect tab.texts(css(".trail .origin")) == ["Fog in San Francisco", "Oil leak in Dallas"]
+}
+
+test "lifting the fog sooner reaches the evening flight, and one Undo takes back the whole slide" {
+  tab = open_tab("/")
+  tab.type(fog_slider, "480")
+  expect tab.texts(css(".board dd")) == ["18:00", "18:35", "19:50"]
+  tab.type(fog_slider, "445")
+  expect tab.texts(css(".board dd")) == ["18:00", "18:00", "19:15"]
+  tab.type(fog_slider, "390")
+  expect tab.texts(css(".reach")).first() == "Delays nothing."
+  tab.click("Undo")
+  expect tab.value(fog_slider) == "510" and tab.is_disabled("Undo")
+}
+
+test "a swap is struck out while the fog keeps the two aircraft apart" {
+  tab = open_tab("/")
+  tab.click("Follow Oil leak in Dallas")
+  tab.click("Center flight 804")
+  tab.click("Swap aircraft…")
+
+  // N78LK is in Denver from 15:20 to 16:00, and N72LK from 15:15.
+  tab.click("Swap with N72LK")
+  tab.type(fog_slider, "560")
+  expect tab.texts(css(".lapsed small"))
+    == ["No longer possible. The two aircraft aren't on the ground there together."]
+  expect tab.has_text(css(".eyebrow"), "N78LK")
+  tab.type(fog_slider, "555")
+  expect tab.count(css(".lapsed")) == 0 and tab.has_text(css(".eyebrow"), "N72LK")
+}

@@ -1,0 +1,13 @@
+import ./causes { origins }
+import ./fixtures { fog, hub_day }
+
+test "a tie counts in both spreads, but removing one side of it saves nothing there" {
+  var day = hub_day()
+  day.disruptions.append([fog(2, "08:30"), fog(3, "07:00")])
+  forecast = Forecast.as_scheduled(day)
+  spreads = of_each_origin(forecast, origins(forecast))
+  expect spreads.map(it => it.legs.map(leg => Int(leg.flight.number)))
+    == [[1, 2, 3, 4, 5], [2, 5], []]
+  expect spreads.map(it => it.airports()) == [3, 2, 0]
+  expect [0, 1, 2].map(index => cost(forecast, index)) == [60 + 30 + 15, 0, 0]
+}
