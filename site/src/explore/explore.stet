@@ -3,6 +3,7 @@ import ../desk
 import ./advice { Advice }
 import ./headline { Headline }
 import ./origins { Origins }
+import ./route_map { RouteMap }
 import ./scoreboard { Scoreboard }
 import ./trail { Legend, Trail }
 import ./waiting { WaitingFor, WaitingOn }
@@ -23,7 +24,10 @@ pub view Explore() {
       </div>
     </div>
     <div class="side">
-      <Scoreboard/><Advice forecast={desk.forecast} at={at}/><Origins forecast={desk.forecast}/>
+      <RouteMap forecast={desk.forecast} at={at}/>
+      <Scoreboard/>
+      <Advice forecast={desk.forecast} at={at}/>
+      <Origins forecast={desk.forecast}/>
     </div>
   </div>
 }
