@@ -5,6 +5,7 @@ import ./headline { Headline }
 import ./origins { Origins }
 import ./route_map { RouteMap }
 import ./scoreboard { Scoreboard }
+import ./timeline { Timeline }
 import ./trail { Legend, Trail }
 import ./waiting { WaitingFor, WaitingOn }
 
@@ -29,5 +30,6 @@ pub view Explore() {
       <Advice forecast={desk.forecast} at={at}/>
       <Origins forecast={desk.forecast}/>
     </div>
+    <Timeline forecast={desk.forecast} at={at}/>
   </div>
 }

@@ -1,0 +1,52 @@
+.timeline { grid-column: 1 / -1; }
+header { display: flex; flex-wrap: wrap; align-items: center; gap: 0.25rem 0.75rem; }
+.segmented { margin-inline-start: auto; }
+
+.scroller { display: flex; padding-top: 1.375rem; overflow-x: auto; overflow-y: hidden; isolation: isolate; }
+
+.names { position: sticky; left: 0; z-index: 2; flex: none; max-width: 7rem; background: var(--panel); box-shadow: 0 -1.375rem var(--panel); }
+.names span { display: block; padding-right: 0.625rem; overflow: hidden; font-size: 0.8125rem; font-weight: 600; line-height: 46px; text-overflow: ellipsis; white-space: nowrap; }
+
+.lanes {
+  position: relative;
+  flex: 1;
+  background: repeating-linear-gradient(color-mix(in srgb, var(--page) 60%, transparent) 0 46px, transparent 46px 92px);
+}
+
+.hour { position: absolute; inset-block: -1.375rem 0; padding-left: 0.25rem; border-left: 1px solid var(--border); color: var(--muted-foreground); font-size: 0.6875rem; }
+.spare { position: absolute; left: 0.75rem; display: flex; align-items: center; color: var(--muted-foreground); font-size: 0.8125rem; font-style: italic; }
+
+/* The box is one pixel high and overflows, so x is in percent while y is in pixels. */
+.threads { position: absolute; z-index: 1; width: 100%; height: 1px; overflow: visible; pointer-events: none; }
+.threads path { fill: none; stroke: var(--carrier); stroke-width: 2.5; vector-effect: non-scaling-stroke; }
+
+.bar, .planned { position: absolute; transition: left 0.3s, top 0.3s, width 0.3s; }
+.planned { height: 3px; margin-top: 41px; border-radius: 2px; background: var(--input); opacity: 0.7; }
+
+.bar {
+  display: grid;
+  align-content: center;
+  gap: 0;
+  min-width: 0;
+  height: 34px;
+  min-height: 0;
+  margin-top: 5px;
+  padding: 0 0.3rem;
+  overflow: hidden;
+  border: 1px solid color-mix(in srgb, var(--input) 55%, transparent);
+  border-radius: 5px;
+  background: var(--panel);
+  font-size: 0.75rem;
+  line-height: 1.15;
+  text-align: start;
+  white-space: nowrap;
+}
+
+.bar small { color: var(--muted-foreground); font-size: 0.6875rem; }
+.bar em { color: var(--late); font-style: normal; }
+.bar.late { border-color: color-mix(in srgb, var(--late) 35%, transparent); background: var(--late-soft); }
+.bar:hover { border-color: var(--foreground); }
+
+.bar.on-trail { border-color: transparent; background: var(--late); color: var(--panel); }
+.bar.on-trail :is(em, small) { color: inherit; }
+.bar[aria-current="true"] { z-index: 1; background: var(--night); color: white; box-shadow: 0 0 0 3px #ffc247; }

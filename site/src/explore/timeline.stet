@@ -1,0 +1,155 @@
+// The whole day on one clock, with a lane for each aircraft or each crew.
+import ../airports
+import ../desk
+import ../rules/causes { causes, downstream, upstream }
+import ../rules/clock
+import ../rules/day { Day, Flight }
+import ../rules/forecast { Forecast, Leg }
+import ../words
+import ./symbols { carrier }
+
+table Grouping | label: Str {
+  aircraft     | "By aircraft"
+  crew         | "By crew"
+}
+
+// These are in pixels.
+const lane_height = 46
+const least_hour_width = 62
+
+// The hours that are drawn, from the start of `first` to the start of `last`.
+data Hours { first: Int, last: Int }
+
+fn hours_of(forecast: Forecast) -> Hours {
+  earliest = forecast.legs.map(leg => Int(leg.flight.scheduled)).min() else 0
+  latest = forecast.legs.map(leg => leg.arrival()).max() else 0
+  Hours { first: earliest / 60, last: latest / 60 + 1 }
+}
+
+fn Hours.count(self) -> Int { @last - @first }
+
+// These two are percentages of the timeline's width.
+fn Hours.length(self, minutes: Int) -> F64 { F64(minutes) * 100.0 / F64(@count() * 60) }
+fn Hours.place(self, minute: Int) -> F64 { @length(minute - @first * 60) }
+
+fn Grouping.lanes(self, day: Day) -> List<Text> {
+  match self {
+    :aircraft => day.aircraft.map(it => it.tail)
+    :crew => day.crews.map(it => it.name)
+  }
+}
+
+// How far down the lane of a flight begins.
+fn Grouping.top(self, day: Day, flight: Flight) -> Int {
+  lane = match self {
+    :aircraft => day.aircraft.find_where(it => it.tail == flight.aircraft)
+    :crew => day.crews.find_where(it => it.name == flight.crew)
+  }
+
+  lane_height * (lane else panic("every flight has an aircraft and a crew"))
+}
+
+pub view Timeline(forecast: Forecast, at: Size) {
+  var grouping = Grouping.aircraft
+  live hours = hours_of(forecast)
+  live lanes = @grouping.lanes(forecast.day)
+  live trail = upstream(forecast, at).keys() + downstream(forecast, at)
+
+  <section class="panel timeline" aria-labelledby="timeline">
+    <header>
+      <h3 id="timeline">"Every flight"</h3>
+      <p class="muted note">"The line under a late flight is where the timetable had it."</p>
+      <div class="segmented" role="group" aria-label="Lanes">
+        for choice in Grouping.all {
+          <button class="small" aria-pressed={choice == @grouping} on.click={@grouping = choice}>
+            {choice.label}
+          </button>
+        }
+      </div>
+    </header>
+    <div class="scroller">
+      <div class="names">
+        for name in @lanes { <span style.height="{lane_height}px">{name}</span> }
+      </div>
+      <div
+        class="lanes"
+        style.height="{@lanes.size * lane_height}px"
+        style.min-width="{@hours.count() * least_hour_width}px"
+      >
+        for hour in @hours.first..@hours.last {
+          <span class="hour" style.left="{@hours.place(hour * 60)}%">{clock.time(hour * 60)}</span>
+        }
+        if @grouping is :aircraft { <Spares day={forecast.day}/> }
+        <Threads forecast={forecast} trail={@trail} hours={@hours} grouping={@grouping}/>
+        for position, leg in forecast.legs key leg.flight.number {
+          <Bar
+            leg={leg}
+            hours={@hours}
+            top={@grouping.top(forecast.day, leg.flight)}
+            is_centered={position == at}
+            is_on_trail={@trail.has(position)}
+          />
+        }
+      </div>
+    </div>
+  </section>
+}
+
+view Spares(day: Day) {
+  for lane, aircraft in day.aircraft {
+    if day.flights.any(flight => flight.aircraft == aircraft.tail) { continue }
+    <span class="spare" style.top="{lane * lane_height}px" style.height="{lane_height}px">
+      "Spare in {airports.city(aircraft.base)}"
+    </span>
+  }
+}
+
+view Bar(leg: Leg, hours: Hours, top: Int, is_centered: Bool, is_on_trail: Bool) {
+  flight = leg.flight
+  summary = "{words.cities(flight)}, leaves {clock.time(leg.departure)}, {words.lateness(leg)}"
+  width = hours.length(flight.duration)
+
+  if leg.is_late() {
+    <i
+      class="planned"
+      style.top="{top}px"
+      style.left="{hours.place(flight.scheduled)}%"
+      style.width="{width}%"
+    ></i>
+  }
+  <button
+    class="plain bar"
+    class.late={leg.is_late()}
+    class.on-trail={is_on_trail}
+    aria-current={if is_centered { "true" } else { "false" }}
+    aria-label="Flight {flight.number}, {summary}"
+    data-tip={summary}
+    data-flight={flight.number}
+    style.top="{top}px"
+    style.left="{hours.place(leg.departure)}%"
+    style.width="{width}%"
+    on.click={desk.center(flight.number)}
+  >
+    <b>
+      "{flight.number}" if leg.is_late() { <em>" +{leg.delay()}"</em> }
+    </b>
+    <small>{words.route(flight)}</small>
+  </button>
+}
+
+// A line from each landing on the trail to the departure that it holds up.
+view Threads(forecast: Forecast, trail: [Size], hours: Hours, grouping: Grouping) {
+  <svg class="threads" viewBox="0 0 100 1" preserveAspectRatio="none" aria-hidden="true">
+    for to in trail {
+      for index, link in causes(forecast, to) key index {
+        from = link.source() else continue
+        if not trail.has(from) { continue }
+        (before, after) = (forecast.legs[from], forecast.legs[to])
+        (x1, x2) = (hours.place(before.arrival()), hours.place(after.departure))
+        y1 = grouping.top(forecast.day, before.flight) + lane_height / 2
+        y2 = grouping.top(forecast.day, after.flight) + lane_height / 2
+        <path data-carrier={carrier(link).name} d="M{x1} {y1} C{x2} {y1} {x1} {y2} {x2} {y2}"/>
+      }
+    }
+  </svg>
+}

@@ -1,0 +1,36 @@
+import test_tabs { css, open_tab, wait }
+
+with test_tabs
+
+const evening_bar = `.bar[data-flight="405"]`
+
+test "a bar starts when its flight really leaves, in the lane of its aircraft or its crew" {
+  tab = open_tab("/")
+  tab.resize(1440, 900)
+  wait(1s)
+  bar = tab.bounding_box(css(evening_bar))
+  (seven, eight) =
+    (tab.bounding_box(css(".hour", text: "19:00")), tab.bounding_box(css(".hour", text: "20:00")))
+  minute = (eight.x - seven.x) / 60.0
+  expect (bar.x - (seven.x + 5.0 * minute)).abs() < 1.0 and (bar.width - 75.0 * minute).abs() < 1.0
+  expect bar.y - tab.bounding_box(css(".names span", text: "N74LK")).y == 5.0
+}
+
+test "the lanes can be crews, and a spare aircraft has a lane of its own" {
+  tab = open_tab("/")
+  expect tab.texts(css(".spare")) == ["Spare in Denver"]
+  tab.click("By crew")
+  expect tab.texts(css(".names span"))[..3] == ["Okafor", "Lindqvist", "Baptiste"]
+  expect tab.count(css(".spare")) == 0
+  expect (tab.attribute(css(`.bar[data-flight="302"]`), "style") else "").contains("top: 0px")
+}
+
+test "the trail is picked out, and choosing a bar centers its flight" {
+  tab = open_tab("/")
+  expect tab.texts(css(".bar.on-trail b"))
+    == ["101 +120", "302 +95", "303 +85", "404 +75", "405 +65", "703 +55", "406 +55"]
+  expect tab.count(css(".threads path")) == 7
+  tab.click("Flight 105, Miami to Atlanta, leaves 19:30, on time")
+  expect tab.texts(css(".bar.on-trail b")) == ["105"] and tab.count(css(".threads path")) == 0
+  expect tab.texts(css(".headline h2")) == ["Miami to Atlanta"]
+}
