@@ -1,4 +1,5 @@
 import icons { Icon }
+import widgets/toasts
 import widgets/tooltips
 import ./desk
 import ./explore/explore { Explore }
@@ -28,7 +29,10 @@ view Page() {
         </button>
       </div>
     </header>
-    <main><Explore/></main>
+    <main>
+      if desk.centered is some(at) { <Explore at={at}/> }
+    </main>
+    <toasts.ToastList/>
     <tooltips.Tooltips/>
   </div>
 }

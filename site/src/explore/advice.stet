@@ -3,11 +3,11 @@ import icons { Icon }
 import ../desk
 import ../rules/clock
 import ../rules/forecast { Forecast }
-import ../rules/offers
+import ../rules/offers { Offer }
 import ../words
-import ./tradeoff { Tradeoff }
+import ./tradeoff { Tradeoff, try_move }
 
-const most_shown = 3
+const most_shown = 4
 
 pub view Advice(forecast: Forecast, at: Size) {
   live found = offers.suggestions(desk.scenario, forecast, at)
@@ -19,25 +19,27 @@ pub view Advice(forecast: Forecast, at: Size) {
     <h3 id="advice"><Icon name={icons.lightbulb}/>"To get {leg.flight.number} away sooner"</h3>
     if @found.is_empty() {
       <p class="muted note">"No single swap or release would help it."</p>
-    }
-    for offer in @found[..min(@found.size, most_shown)] key words.move(offer.move) {
-      <div class="offer">
-        <div>
-          <p><b>{words.move(offer.move)}</b></p>
-          <p class="note">"{leg.flight.number} would leave at {clock.time(offer.departure)}."</p>
-          <Tradeoff effect={offer.effect}/>
-        </div>
-        <button
-          class="small"
-          aria-label="Try: {words.move(offer.move)}"
-          on.click={
-            desk.try_move(offer.move)
-            Window.focus("scoreboard")
-          }
-        >
-          "Try"
-        </button>
-      </div>
+    } else {
+      <ul>
+        for offer in @found[..min(@found.size, most_shown)] key words.move(offer.move) {
+          <Suggestion offer={offer} number={leg.flight.number}/>
+        }
+      </ul>
     }
   </section>
+}
+
+view Suggestion(offer: Offer, number: Int) {
+  title = words.move(offer.move)
+
+  <li class="offer">
+    <div>
+      <p><b>{title}</b></p>
+      <p class="note">"{number} would leave at {clock.time(offer.departure)}."</p>
+      <Tradeoff effect={offer.effect}/>
+    </div>
+    <button class="primary" aria-label="Try: {title}" on.click={try_move(offer.move, offer.effect)}>
+      "Try"
+    </button>
+  </li>
 }

@@ -18,6 +18,9 @@ test "the advice reaches up the trail, and trying it does what it said" {
   expect tab.texts(css(".moves .tradeoff")) == [saving]
   expect tab.texts(css(".answer")) == ["It leaves on time. Nothing holds it up."]
   expect tab.count(css(".advice")) == 0
+  expect tab.is_visible(
+    "Release 404 from waiting for 303. Saves 260 min and misses 1 connection (23 passengers)."
+  )
 }
 
 test "nothing helps a flight that's in the fog itself" {

@@ -1,6 +1,6 @@
 .explore, .flight, .side, .pair { display: grid; grid-template-columns: minmax(0, 1fr); gap: 1rem; }
 .pair { grid-template-columns: repeat(auto-fit, minmax(min(22rem, 100%), 1fr)); }
-.flight { grid-template-rows: auto 1fr; }
+.flight { align-content: start; }
 .side { grid-template-columns: repeat(auto-fit, minmax(min(20rem, 100%), 1fr)); align-content: start; }
 
 @media (min-width: 72rem) {

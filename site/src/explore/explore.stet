@@ -9,27 +9,28 @@ import ./timeline { Timeline }
 import ./trail { Legend, Trail }
 import ./waiting { WaitingFor, WaitingOn }
 
-pub view Explore() {
-  at = desk.centered else return
+pub view Explore(at: Size) {
+  forecast = desk.forecast
 
   <div class="explore">
     <div class="flight">
       <section class="panel" aria-label="The centered flight">
-        <Headline at={at}/>
-        <Trail forecast={desk.forecast} at={at}/>
+        <Headline forecast={forecast} at={at}/>
+        <Trail forecast={forecast} at={at}/>
         <Legend/>
       </section>
       <div class="pair">
-        <WaitingFor forecast={desk.forecast} at={at}/>
-        <WaitingOn forecast={desk.forecast} at={at}/>
+        <WaitingFor forecast={forecast} at={at}/>
+        <WaitingOn forecast={forecast} at={at}/>
       </div>
+      <Advice forecast={forecast} at={at}/>
     </div>
+    // The sliders come before anything whose height they change, so they stay under the pointer.
     <div class="side">
-      <RouteMap forecast={desk.forecast} at={at}/>
+      <RouteMap forecast={forecast} at={at}/>
+      <Origins forecast={forecast}/>
       <Scoreboard/>
-      <Advice forecast={desk.forecast} at={at}/>
-      <Origins forecast={desk.forecast}/>
     </div>
-    <Timeline forecast={desk.forecast} at={at}/>
+    <Timeline forecast={forecast} at={at}/>
   </div>
 }

@@ -1,12 +1,12 @@
 // The centered flight, as a departure board would show it, and why it's late.
 import ../desk
 import ../rules/clock
-import ../rules/forecast { Leg }
+import ../rules/forecast { Forecast, Leg }
 import ../words
 import ./story
 
-pub view Headline(at: Size) {
-  leg = desk.forecast.legs.get(at) else return
+pub view Headline(forecast: Forecast, at: Size) {
+  leg = forecast.legs[at]
   flight = leg.flight
 
   <header class="headline">
@@ -20,7 +20,7 @@ pub view Headline(at: Size) {
     <Board leg={leg}/>
     <p class="answer" role="status">
       if leg.is_late() {
-        <Answer at={at} leg={leg}/>
+        <Answer forecast={forecast} at={at}/>
       } else {
         "It leaves on time. Nothing holds it up."
       }
@@ -36,15 +36,15 @@ view Board(leg: Leg) {
   </dl>
 }
 
-view Answer(at: Size, leg: Leg) {
-  roots = story.roots(desk.forecast, desk.origins.get(at) else return, at)
+view Answer(forecast: Forecast, at: Size) {
+  roots = story.roots(forecast, desk.origins[at], at)
 
-  <strong>{words.lateness(leg)}</strong>
+  <strong>{words.lateness(forecast.legs[at])}</strong>
   " because of "
   for index, root in roots key index {
     if index > 0 { ", and " }
     <mark>{root.name}</mark>
     ", {root.place}"
   }
-  ". {story.spread(desk.forecast, at)}"
+  ". {story.spread(forecast, at)}"
 }

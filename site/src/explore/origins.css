@@ -2,7 +2,8 @@
 .cause + .cause { padding-top: 0.625rem; border-top: 1px solid var(--border); }
 .cause .symbol { grid-row: span 3; }
 .name, .name button { font-weight: 600; overflow-wrap: anywhere; text-align: start; white-space: normal; }
-.end { display: flex; align-items: center; gap: 0.75rem; margin: 0.25rem 0 0; font-size: 0.8125rem; font-weight: 400; }
+.end { display: flex; align-items: center; gap: 0.75rem; margin: 0; font-size: 0.8125rem; font-weight: 400; }
+.reach { min-height: 2lh; }
 .end span { flex: none; }
 .end b { font-family: var(--font-figures); }
 .end input { flex: 1; min-width: 0; }

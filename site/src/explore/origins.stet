@@ -39,10 +39,10 @@ view Cause(forecast: Forecast, spread: Spread) {
         {name}
       }
     </p>
-    <p class="reach muted note">{reach(forecast, spread)}</p>
     if spread.origin is :disruption(index) {
       <EndSlider forecast={forecast} disruption={forecast.day.disruptions[index]}/>
     }
+    <p class="reach muted note">{reach(forecast, spread)}</p>
   </div>
 }
 

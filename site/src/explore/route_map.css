@@ -17,6 +17,7 @@ svg { width: 100%; }
 .pin.struck circle { fill: #ffc247; }
 .pin .ripple { stroke: none; opacity: 0.28; }
 .pin text { fill: white; stroke: #101b33; stroke-width: 2.5; paint-order: stroke; font-size: 9px; font-weight: 700; text-anchor: middle; }
+.pin .beside { text-anchor: start; }
 
 figcaption { display: flex; justify-content: center; gap: 0.875rem; margin: 0; color: #c3cde0; font-size: 0.75rem; }
 figcaption span::before { content: ""; display: inline-block; width: 0.875rem; margin-right: 0.3rem; border-top: 3px solid var(--line); vertical-align: middle; }

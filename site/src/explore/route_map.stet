@@ -43,6 +43,9 @@ pub view RouteMap(forecast: Forecast, at: Size) {
 }
 
 view Pin(code: Str, spot: Spot, is_named: Bool, is_struck: Bool) {
+  // The east coast is crowded, so its names go out to sea.
+  is_east = spot.x > geography.width * 0.8
+
   <g
     class="pin"
     class.named={is_named}
@@ -51,7 +54,11 @@ view Pin(code: Str, spot: Spot, is_named: Bool, is_struck: Bool) {
   >
     if is_struck { <circle class="ripple" r="12"/> }
     <circle r={if is_named { 3.0 } else { 1.6 }}/>
-    if is_named { <text y="13">{code}</text> }
+    if is_named {
+      <text class.beside={is_east} x={if is_east { 6 } else { 0 }} y={if is_east { 5 } else { 13 }}>
+        {code}
+      </text>
+    }
   </g>
 }
 

@@ -10,7 +10,7 @@ import ./tradeoff { Tradeoff }
 pub view Scoreboard() {
   (before, now) = (desk.untouched, desk.forecast)
 
-  <section id="scoreboard" class="panel" aria-labelledby="whole-day" tabindex="-1">
+  <section class="panel" aria-labelledby="whole-day" tabindex="-1">
     <h3 id="whole-day">"The whole day"</h3>
     <dl class="totals">
       <Total label="Minutes of delay" before={total_delay(before)} now={total_delay(now)}/>

@@ -1,7 +1,6 @@
 // Offers the aircraft that could take over a flight, and says why the others can't.
 import widgets/dialog
 import ../airports
-import ../desk
 import ../rules/clock
 import ../rules/day { Aircraft }
 import ../rules/forecast { Forecast }
@@ -9,7 +8,7 @@ import ../rules/offers { SwapOffer, swap_choices }
 import ../rules/scenario { Obstacle }
 import ../rules/swaps { on_ground_from, whereabouts }
 import ../words
-import ./tradeoff { Tradeoff }
+import ./tradeoff { Tradeoff, try_move }
 
 pub view SwapDialog(forecast: Forecast, at: Size, on.close) {
   live choices = swap_choices(forecast, at)
@@ -32,7 +31,7 @@ pub view SwapDialog(forecast: Forecast, at: Size, on.close) {
           number={leg.flight.number}
           own={leg.flight.aircraft}
           on.pick={
-            desk.try_move(choice.offer.move)
+            try_move(choice.offer.move, choice.offer.effect)
             on.close()
           }
         />

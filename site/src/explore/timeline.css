@@ -26,6 +26,7 @@ header { display: flex; flex-wrap: wrap; align-items: center; gap: 0.25rem 0.75r
 .bar {
   display: grid;
   align-content: center;
+  justify-content: start;
   gap: 0;
   min-width: 0;
   height: 34px;

@@ -1,22 +1,38 @@
 // What a move gains and what it costs, in one line.
+import widgets/toasts
+import ../desk
 import ../rules/day { Connection }
 import ../rules/effects { Effect, passengers_on }
+import ../rules/scenario { Move }
+import ../words
+
+type Tone = gain | loss | neither
 
 pub view Tradeoff(effect: Effect) {
   <span class="tradeoff">
-    if effect.minutes_saved > 0 {
-      <b class="gain">"Saves {effect.minutes_saved.with_commas()} min"</b>
-    } else if effect.minutes_saved < 0 {
-      <b class="loss">"Adds {effect.minutes_saved.abs().with_commas()} min"</b>
-    } else {
-      <b>"Saves no time"</b>
+    for index, (tone, text) in phrases(effect) key index {
+      if index > 0 { " · " }
+      <span class={tone.name}>{text}</span>
     }
-    if not effect.lost.is_empty() { " · " <b class="loss">"misses {counted(effect.lost)}"</b> }
-    if not effect.rescued.is_empty() {
-      " · " <b class="gain">"rescues {counted(effect.rescued)}"</b>
-    }
-    if effect.lost.is_empty() and effect.rescued.is_empty() { " · no more missed connections" }
   </span>
+}
+
+// Makes a move and announces what it did, since the scoreboard may be off the screen.
+pub fn try_move(move: Move, effect: Effect) {
+  toasts.show("{words.move(move)}. {words.series(phrases(effect).map(it => it.1))}.")
+  desk.try_move(move)
+}
+
+fn phrases(effect: Effect) -> List<(Tone, Text)> {
+  var found = List<(Tone, Text)>()
+  minutes = effect.minutes_saved.abs().with_commas()
+  if effect.minutes_saved > 0 { found.push((:gain, "Saves {minutes} min")) }
+  if effect.minutes_saved == 0 { found.push((:neither, "Saves no time")) }
+  if effect.minutes_saved < 0 { found.push((:loss, "Adds {minutes} min")) }
+  if not effect.lost.is_empty() { found.push((:loss, "misses {counted(effect.lost)}")) }
+  if not effect.rescued.is_empty() { found.push((:gain, "rescues {counted(effect.rescued)}")) }
+  if found.size == 1 { found.push((:neither, "misses no more connections")) }
+  found
 }
 
 fn counted(connections: [Connection]) -> Text {

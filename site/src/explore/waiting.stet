@@ -11,7 +11,7 @@ import ../words
 import ./neighbors { Neighbor }
 import ./swap_dialog { SwapDialog }
 import ./symbols { LinkSymbol, carrier }
-import ./tradeoff { Tradeoff }
+import ./tradeoff { Tradeoff, try_move }
 
 pub view WaitingFor(forecast: Forecast, at: Size) {
   var is_swapping = false
@@ -91,7 +91,7 @@ view Hold(connection: Connection, is_missed: Bool) {
   if not connection.is_held and not is_missed { return }
 
   <div class="action">
-    <button class="small" aria-label={words.move(@move)} on.click={desk.try_move(@move)}>
+    <button class="small" aria-label={words.move(@move)} on.click={try_move(@move, @effect)}>
       if connection.is_held { "Release" } else { "Hold" }
     </button>
     <Tradeoff effect={@effect}/>
