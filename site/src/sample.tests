@@ -1,3 +1,4 @@
+import ./rules/doubts
 import ./rules/faults
 import ./rules/forecast { Forecast }
 
@@ -14,4 +15,5 @@ test "the sample's delays are the ones worked out by hand" {
 test "without its disruptions, the sample runs on time" {
   calm = Forecast.as_scheduled(Day { ..day(), disruptions: [] })
   expect calm.legs.all(leg => not leg.is_late()) and calm.missed().is_empty()
+  expect doubts.find(calm.day) == []
 }

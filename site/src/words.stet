@@ -2,6 +2,7 @@
 import ./airports
 import ./rules/causes { Origin }
 import ./rules/day { Flight }
+import ./rules/doubts
 import ./rules/forecast { Forecast, Leg }
 import ./rules/links { Link }
 import ./rules/scenario { Move, Obstacle }
@@ -57,8 +58,7 @@ pub fn obstacle(reason: Obstacle) -> Text {
     :gone => "Something that it needs has left the day."
     :refused(:same_aircraft) => "That aircraft already has the flight."
     :refused(:not_together) => "The two aircraft aren't on the ground there together."
-    :refused(:unsuited(aircraft, flight)) if flight.passengers > aircraft.seats => "{aircraft.tail} has {aircraft.seats} seats, and flight {flight.number} has {flight.passengers} passengers."
-    :refused(:unsuited(aircraft, flight)) => "{aircraft.tail} can fly for {aircraft.range} min, and flight {flight.number} takes {flight.duration}."
+    :refused(:unsuited(aircraft, flight)) => doubts.misfit(aircraft, flight)
   }
 }
 

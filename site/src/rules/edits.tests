@@ -1,0 +1,33 @@
+import ./faults
+import ./fixtures { aircraft, flight, held, hub_day, random_day }
+import ./forecast { Forecast }
+
+fn delays(take day: Day) -> List<Int> {
+  faults.check(day)
+  Forecast.as_scheduled(day).legs.map(leg => leg.delay())
+}
+
+test "new names are carried everywhere, so they change no delay" {
+  var day = hub_day()
+  put_flight(edit day, 1, flight(10, "SFO-DEN", "06:00", "A", "Ames"))
+  put_flight(edit day, 4, flight(40, "DEN-DFW", "08:10", "C", "Cruz"))
+  put_aircraft(edit day, "A", aircraft("Z", "SFO"))
+  put_crew(edit day, "Ames", Crew { name: "Zhao", changeover: 20 })
+  expect day.connections == [held(10, 40)] and day.aircraft.size == 3 and day.crews.size == 3
+  expect delays(day) == delays(hub_day())
+}
+
+test "a record that takes another's name is a fault, and doesn't replace it" {
+  var day = hub_day()
+  put_aircraft(edit day, none, aircraft("A", "BOS"))
+  expect faults.check(day) fails faults.Fault { reason: "The day already has aircraft A." }
+}
+
+test "any flight can be removed" (seed: u32) {
+  day = random_day(seed)
+  for each in day.flights {
+    var smaller = copy day
+    remove_flight(edit smaller, each.number)
+    expect delays(smaller).size == day.flights.size - 1
+  }
+}
