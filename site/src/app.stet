@@ -1,38 +1,88 @@
 import icons { Icon }
+import widgets/tabs
 import widgets/toasts
 import widgets/tooltips
 import ./desk
+import ./editor/editor { Editor }
 import ./explore/explore { Explore }
+import ./rules/doubts
+
+table Screen | label: Str {
+  explore    | "Explore"
+  editor     | "Edit the day"
+}
+
+var screen = Screen.explore
 
 view Page() {
   <div class="app">
     <header class="top dark">
       <h1><Icon name={icons.plane_takeoff}/>"Why This Flight Is Late"</h1>
-      <div class="tools">
-        <button
-          class="ghost icon"
-          aria-label="Undo"
-          data-tip="Undo"
-          disabled={not desk.can_undo}
-          on.click={desk.undo()}
-        >
-          <Icon name={icons.undo_2}/>
-        </button>
-        <button
-          class="ghost icon"
-          aria-label="Redo"
-          data-tip="Redo"
-          disabled={not desk.can_redo}
-          on.click={desk.redo()}
-        >
-          <Icon name={icons.redo_2}/>
-        </button>
-      </div>
+      <tabs.Tabs
+        id="screens"
+        aria-label="Screens"
+        items={Screen.all}
+        selected={@screen}
+        on.select={@screen = value}
+      >
+        view label(each) { {each.label} }
+      </tabs.Tabs>
+      <div class="tools"><UndoButtons/></div>
     </header>
     <main>
-      if desk.centered is some(at) { <Explore at={at}/> }
+      <Doubts/>
+      <tabs.Panel id="screens">
+        match (@screen, desk.centered) {
+          (:editor, _) => <Editor/>
+          (:explore, some(at)) => <Explore at={at}/>
+          (:explore, none) => <NoFlights/>
+        }
+      </tabs.Panel>
     </main>
     <toasts.ToastList/>
     <tooltips.Tooltips/>
+  </div>
+}
+
+view UndoButtons() {
+  <button
+    class="ghost icon"
+    aria-label="Undo"
+    data-tip="Undo"
+    disabled={not desk.can_undo}
+    on.click={desk.undo()}
+  >
+    <Icon name={icons.undo_2}/>
+  </button>
+  <button
+    class="ghost icon"
+    aria-label="Redo"
+    data-tip="Redo"
+    disabled={not desk.can_redo}
+    on.click={desk.redo()}
+  >
+    <Icon name={icons.redo_2}/>
+  </button>
+}
+
+view Doubts() {
+  live found = doubts.find(desk.untouched.day)
+
+  if @found.is_empty() { return }
+
+  <div class="doubts" role="status">
+    <b>"This day can't be flown as it's entered, so its forecast may mislead."</b>
+    <ul>
+      for doubt in @found { <li>{doubt}</li> }
+    </ul>
+  </div>
+}
+
+view NoFlights() {
+  <div class="panel no-flights">
+    <Icon name={icons.plane}/>
+    <h2>"No flights yet"</h2>
+    <p class="muted">"Enter an aircraft, a crew and some flights. Then make something go wrong."</p>
+    <button class="primary" on.click={@screen = :editor}>"Enter the day"</button>
   </div>
 }

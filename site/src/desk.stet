@@ -4,6 +4,8 @@ import storage
 import extra/undo
 import ./rules/causes
 import ./rules/clock { Minute }
+import ./rules/day { Day }
+import ./rules/faults
 import ./rules/forecast { Forecast }
 import ./rules/scenario { Move, Scenario }
 import ./sample
@@ -39,6 +41,14 @@ pub fn center(number: Int) { @chosen_number = number }
 pub fn try_move(move: Move) { change(it => it.add(move)) }
 pub fn take_back(index: Size) { change(it => _ = it.moves.remove(index)) }
 pub fn take_back_all() { change(it => it.moves.clear()) }
+
+// If the change would leave a fault, this fails with it, and the day stays as it was.
+pub fn edit_day(make_change: fn(edit Day)) {
+  var day: Day = copy @store.value.day
+  make_change(edit day)
+  faults.check(day)
+  change(it => it.day = copy day)
+}
 
 pub fn end_disruption(name: Str, until: Minute) {
   var next = copy @store.value

@@ -11,16 +11,21 @@ pub fn time(minute: Int) -> Text {
   if days == 0 { face } else { "{face}+{days}" }
 }
 
-// Reads a time such as "08:05".
+// Reads a time such as "08:05", or "0805" as a controller would type it.
 pub fn read(text: Str) -> Minute? {
-  (hour_text, some(minute_text)) = text.cut(':') else return none
-  (hour, minute) = (try hour_text.to_int(), try minute_text.to_int())
-  if not (0 <= hour < 24 and 0 <= minute < 60) { return none }
-  Minute.of(hour * 60 + minute)
+  (hour_text, minute_text) = text.trim().cut(':')
+  if minute_text is some(digits) and digits.size != 2 { return none }
+  written = "{hour_text}{minute_text else ""}"
+  if not 3 <= written.size <= 4 { return none }
+  number = Int(try written.parse_digits(10))
+  if number % 100 >= 60 { return none }
+  Minute.of(number / 100 * 60 + number % 100)
 }
 
 expect time(0) == "00:00" and time(485) == "08:05" and time(1439) == "23:59"
 expect time(1440) == "00:00+1" and time(2900) == "00:20+2"
+expect read("8:05") == 485 and read(" 0805 ") == 485 and read("805") == 485
+expect read("12:5") is none and read("8") is none and read("-1:00") is none
 expect read("24:00") is none and read("8:60") is none and read("") is none
 
 test "a time of day reads back" (minute: Minute) { expect read(time(minute)) == minute }

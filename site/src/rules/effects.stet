@@ -29,7 +29,10 @@ fn without(connections: [Connection], others: [Connection]) -> List<Connection> 
 pub fn of_each_move(scenario: Scenario) -> List<Effect> {
   stages = List.filled_by(
     scenario.moves.size + 1,
-    count => Scenario { day: scenario.day, moves: scenario.moves[..count] }.play().forecast,
+    count => Scenario {
+      day: copy scenario.day,
+      moves: copy scenario.moves[..count],
+    }.play().forecast,
   )
 
   List.filled_by(scenario.moves.size, index => between(stages[index], stages[index + 1]))

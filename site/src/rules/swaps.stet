@@ -51,8 +51,8 @@ pub fn swap(forecast: Forecast, first: Aircraft, second: Aircraft, moment: Int) 
 
   // Both aircraft have landed by the moment, and all that they swap leaves after it. So the order
   // in which the flights now leave is still a working order, though the timetable's might not be.
-  in_order = forecast.legs.sorted_by(leg => leg.departure)
-  Day { ..forecast.day, flights: in_order.map(leg => reassigned(leg, first, second, moment)) }
+  in_order = (copy forecast.legs).sorted_by(leg => leg.departure)
+  Day { ..copy forecast.day, flights: in_order.map(leg => reassigned(leg, first, second, moment)) }
 }
 
 fn check_suits(forecast: Forecast, taker: Aircraft, giver: Aircraft, moment: Int) {

@@ -1,0 +1,70 @@
+import test_tabs { BrowserTab, css, open_tab }
+
+with test_tabs
+
+fn open_editor() -> BrowserTab {
+  tab = open_tab("/")
+  tab.click("Edit the day")
+  tab
+}
+
+test "a new flight carries on from its aircraft, and inherits its delay" {
+  tab = open_editor()
+  tab.click("Add a flight")
+  tab.type("Aircraft", "N77LK")
+  tab.focus("Flight number")
+  expect (tab.value("From"), tab.value("Crew"), tab.value("Due out at"))
+    == ("YUL", "Amari", "21:45")
+  tab.type("Flight number", "704")
+  tab.type("Passengers", "50")
+  tab.type("To", "toronto")
+  tab.type("Minutes gate to gate", "90")
+  tab.click("Save")
+
+  tab.click("Explore")
+  tab.click("Center flight 704")
+  expect tab.texts(css(".headline h2")) == ["Montreal to Toronto"]
+
+  // Flight 703 lands at 22:10, and its crew needs five minutes more than its aircraft.
+  expect tab.texts(css(".board dd")) == ["21:45", "22:45", "00:15+1"]
+}
+
+test "a mistake is explained, and what was typed stays" {
+  tab = open_editor()
+  tab.click("Edit flight 102")
+  for (label, wrong, right, reason) in [
+    ("Flight number", "101", "102", "The day already has flight 101."),
+    ("Due out at", "9.55", "09:55", "Give the time on a 24-hour clock, such as 18:05."),
+    ("To", "den", "DFW", "Flight 102 has to land at a different airport."),
+    ("To", "Paris", "DFW", "Give an airport as three letters, such as DEN, in place of “Paris”."),
+  ] {
+    tab.type(label, wrong)
+    tab.click("Save")
+    expect tab.texts(css("dialog [role=alert]")) == [reason] and tab.value(label) == wrong
+    tab.type(label, right)
+  }
+
+  tab.click("Cancel")
+  expect tab.is_disabled("Undo")
+}
+
+test "a flight can't be moved away from its connecting passengers" {
+  tab = open_editor()
+  tab.click("Edit flight 101")
+  tab.type("To", "LAX")
+  tab.click("Save")
+  expect tab.is_visible(
+    "Passengers can't connect from 101 to 302: one lands at LAX and the other leaves DEN."
+  )
+}
+
+test "removing a flight in the middle of a day leaves a warning, until it's undone" {
+  tab = open_editor()
+  tab.click("Remove flight 102")
+  expect tab.texts(css(".doubts li")) == [
+    "N71LK is at DEN, but its flight 103 leaves from DFW.",
+    "Crew Lindqvist is at DEN, but its flight 103 leaves from DFW.",
+  ]
+  tab.click("Undo")
+  expect tab.count(css(".doubts")) == 0
+}
