@@ -1,6 +1,46 @@
 // The screen on which the day is entered.
+import widgets/tabs
+import ../desk
+import ../rules/day { Day }
+import ./crews { Crews }
+import ./fleet { Fleet }
 import ./flights { Flights }
 
+table Sheet | label: Str {
+  flights   | "Flights"
+  aircraft  | "Aircraft"
+  crews     | "Crews"
+}
+
+fn Sheet.count(self, day: Day) -> Size {
+  match self {
+    :flights => day.flights.size
+    :aircraft => day.aircraft.size
+    :crews => day.crews.size
+  }
+}
+
+var sheet = Sheet.flights
+
 pub view Editor() {
-  <section class="panel editor" aria-label="The day"><Flights/></section>
+  <section class="panel editor" aria-label="The day">
+    <tabs.Tabs
+      id="sheets"
+      aria-label="Parts of the day"
+      items={Sheet.all}
+      selected={@sheet}
+      on.select={@sheet = value}
+    >
+      view label(each) {
+        "{each.label} " <span class="badge">"{each.count(desk.scenario.day)}"</span>
+      }
+    </tabs.Tabs>
+    <tabs.Panel id="sheets" class="sheet">
+      match @sheet {
+        :flights => <Flights/>
+        :aircraft => <Fleet/>
+        :crews => <Crews/>
+      }
+    </tabs.Panel>
+  </section>
 }

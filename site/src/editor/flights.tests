@@ -1,15 +1,10 @@
-import test_tabs { BrowserTab, css, open_tab }
+import test_tabs { css }
+import ./steps { open_sheet }
 
 with test_tabs
 
-fn open_editor() -> BrowserTab {
-  tab = open_tab("/")
-  tab.click("Edit the day")
-  tab
-}
-
 test "a new flight carries on from its aircraft, and inherits its delay" {
-  tab = open_editor()
+  tab = open_sheet("Flights 37")
   tab.click("Add a flight")
   tab.type("Aircraft", "N77LK")
   tab.focus("Flight number")
@@ -30,7 +25,7 @@ test "a new flight carries on from its aircraft, and inherits its delay" {
 }
 
 test "a mistake is explained, and what was typed stays" {
-  tab = open_editor()
+  tab = open_sheet("Flights 37")
   tab.click("Edit flight 102")
   for (label, wrong, right, reason) in [
     ("Flight number", "101", "102", "The day already has flight 101."),
@@ -49,7 +44,7 @@ test "a mistake is explained, and what was typed stays" {
 }
 
 test "a flight can't be moved away from its connecting passengers" {
-  tab = open_editor()
+  tab = open_sheet("Flights 37")
   tab.click("Edit flight 101")
   tab.type("To", "LAX")
   tab.click("Save")
@@ -59,7 +54,7 @@ test "a flight can't be moved away from its connecting passengers" {
 }
 
 test "removing a flight in the middle of a day leaves a warning, until it's undone" {
-  tab = open_editor()
+  tab = open_sheet("Flights 37")
   tab.click("Remove flight 102")
   expect tab.texts(css(".doubts li")) == [
     "N71LK is at DEN, but its flight 103 leaves from DFW.",

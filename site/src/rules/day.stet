@@ -1,4 +1,5 @@
 // What the controller enters: a day's flights, the things that they share, and what goes wrong.
+import fields { Fields }
 import json { Json }
 import ./clock { Minute, minutes_in_day }
 
@@ -65,6 +66,10 @@ pub data Day {
 }
 
 pub Day is Json
+
+// These can be the rows of a table.
+pub Aircraft is Fields
+pub Crew is Fields
 
 pub fn Day.empty() -> Day {
   Day { flights: [], aircraft: [], crews: [], connections: [], disruptions: [] }

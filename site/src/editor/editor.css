@@ -1,0 +1,2 @@
+.editor { max-width: 72rem; margin-inline: auto; }
+.sheet { display: grid; grid-template-columns: minmax(0, 1fr); gap: 0.75rem; margin: 0; padding: 0; }

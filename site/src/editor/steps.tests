@@ -1,0 +1,20 @@
+// Steps that the editor's tests share.
+import test_tabs { BrowserTab, css, open_tab }
+
+// `sheet` is a tab's whole text, such as "Crews 14".
+pub fn open_sheet(sheet: Str) -> BrowserTab {
+  tab = open_tab("/")
+  tab.click("Edit the day")
+  tab.click(sheet)
+  tab
+}
+
+pub fn save(tab: BrowserTab, entries: [(Str, Str)]) {
+  for (label, text) in entries { tab.type(label, text) }
+  tab.click("Save")
+}
+
+pub fn board(tab: BrowserTab) -> List<Text> {
+  tab.click("Explore")
+  tab.texts(css(".board dd"))
+}
