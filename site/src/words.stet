@@ -1,6 +1,7 @@
 // How the page puts flights, links and causes into words.
 import ./airports
 import ./rules/causes { Origin }
+import ./rules/clock
 import ./rules/day { Flight }
 import ./rules/doubts
 import ./rules/forecast { Forecast, Leg }
@@ -10,6 +11,11 @@ import ./rules/scenario { Move, Obstacle }
 pub fn minutes(count: Int) -> Text { count.with_noun("minute") }
 
 pub fn route(flight: Flight) -> Text { "{flight.from}–{flight.to}" }
+
+// A flight in a list to choose from.
+pub fn listing(flight: Flight) -> Text {
+  "{flight.number} {route(flight)} {clock.time(flight.scheduled)}"
+}
 
 pub fn cities(flight: Flight) -> Text {
   "{airports.city(flight.from)} to {airports.city(flight.to)}"

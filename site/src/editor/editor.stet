@@ -2,14 +2,18 @@
 import widgets/tabs
 import ../desk
 import ../rules/day { Day }
+import ./connections { Connections }
 import ./crews { Crews }
+import ./disruptions { Disruptions }
 import ./fleet { Fleet }
 import ./flights { Flights }
 
-table Sheet | label: Str {
-  flights   | "Flights"
-  aircraft  | "Aircraft"
-  crews     | "Crews"
+table Sheet   | label: Str {
+  flights     | "Flights"
+  aircraft    | "Aircraft"
+  crews       | "Crews"
+  connections | "Connections"
+  disruptions | "Disruptions"
 }
 
 fn Sheet.count(self, day: Day) -> Size {
@@ -17,6 +21,8 @@ fn Sheet.count(self, day: Day) -> Size {
     :flights => day.flights.size
     :aircraft => day.aircraft.size
     :crews => day.crews.size
+    :connections => day.connections.size
+    :disruptions => day.disruptions.size
   }
 }
 
@@ -40,6 +46,8 @@ pub view Editor() {
         :flights => <Flights/>
         :aircraft => <Fleet/>
         :crews => <Crews/>
+        :connections => <Connections/>
+        :disruptions => <Disruptions/>
       }
     </tabs.Panel>
   </section>

@@ -2,3 +2,4 @@
 .fields { display: grid; grid-template-columns: repeat(2, minmax(0, 1fr)); align-items: start; gap: 0.75rem 1rem; }
 .fields > :global(*) { margin: 0; }
 .fields > :global(.whole) { grid-column: 1 / -1; }
+.fields > :global(.stack) { --gap: 0.375rem; }

@@ -1,0 +1,26 @@
+import test_tabs { css, role }
+import ./steps { board, open_sheet, save }
+
+with test_tabs
+
+test "a new disruption that ends on the very minute ties with the fog" {
+  tab = open_sheet("Disruptions 2")
+  tab.click("Add a disruption")
+  save(tab, [("What happened", "Storm in New York"), ("Until", "1905")])
+  expect tab.is_visible("Choose at least one flight for it to hold.")
+
+  tab.type("Flights that it holds", "JFK–B")
+  tab.click(role(:option, "405 JFK–BOS 18:00"))
+  save(tab, [])
+  expect board(tab) == ["18:00", "19:05", "20:20"]
+  expect tab.texts(css(".answer mark")) == ["Fog in San Francisco", "Storm in New York"]
+  expect tab.texts(css(".waiting-for .standing")).count(it => it == "Tied cause") == 2
+}
+
+test "an edited disruption keeps its flights" {
+  tab = open_sheet("Disruptions 2")
+  tab.click("Edit “Fog in San Francisco”")
+  save(tab, [("Until", "9:00")])
+  expect tab.texts(css("tbody td"))[..4] == ["Fog in San Francisco", "Fog", "101 and 201", "09:00"]
+  expect board(tab) == ["18:00", "19:35", "20:50"]
+}
