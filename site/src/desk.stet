@@ -5,7 +5,7 @@ import extra/undo
 import ./rules/causes
 import ./rules/clock { Minute }
 import ./rules/day { Day }
-import ./rules/faults
+import ./rules/faults { SoundDay }
 import ./rules/forecast { Forecast }
 import ./rules/scenario { Move, Scenario }
 import ./sample
@@ -48,6 +48,11 @@ pub fn edit_day(make_change: fn(edit Day)) {
   make_change(edit day)
   faults.check(day)
   change(it => it.day = copy day)
+}
+
+pub fn start_over(take day: SoundDay) {
+  change(it => it = Scenario { day: copy day })
+  @chosen_number = sample.evening_flight
 }
 
 pub fn end_disruption(name: Str, until: Minute) {

@@ -4,6 +4,7 @@ import ../desk
 import ../rules/day { Day }
 import ./connections { Connections }
 import ./crews { Crews }
+import ./day_file { DayButtons }
 import ./disruptions { Disruptions }
 import ./fleet { Fleet }
 import ./flights { Flights }
@@ -29,7 +30,11 @@ fn Sheet.count(self, day: Day) -> Size {
 var sheet = Sheet.flights
 
 pub view Editor() {
-  <section class="panel editor" aria-label="The day">
+  <section class="panel editor" aria-labelledby="the-day">
+    <header>
+      <h2 id="the-day">"The day's plan"</h2>
+      <DayButtons on.blank={@sheet = :aircraft}/>
+    </header>
     <tabs.Tabs
       id="sheets"
       aria-label="Parts of the day"

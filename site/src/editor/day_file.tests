@@ -1,0 +1,75 @@
+import test_tabs { css }
+import ./steps { board, open_sheet, save }
+
+with test_tabs
+
+test "a day can be entered from nothing, with airports of one's own" {
+  tab = open_sheet("Flights 37")
+  tab.click("Blank day")
+  tab.click("Explore")
+  tab.click("Enter the day")
+  tab.click("Add an aircraft")
+  save(tab, [("Tail number", "G-PUFF"), ("Starts the day at", "lsi")])
+  tab.click("Flights 0")
+  expect tab.is_disabled("Add a flight")
+  tab.click("Crews 0")
+  tab.click("Add a crew")
+  save(tab, [("Name", "Ross")])
+
+  tab.click("Flights 0")
+  for (number, to, time) in [("1", "ABZ", "0700"), ("2", "LSI", "0830")] {
+    tab.click("Add a flight")
+    tab.type("Aircraft", "G-PUFF")
+    save(tab, [
+      ("Flight number", number), ("Passengers", "30"), ("Crew", "Ross"), ("To", to),
+      ("Due out at", time), ("Minutes gate to gate", "60"),
+    ])
+  }
+
+  expect board(tab) == ["08:30", "08:40", "09:40"]
+  expect tab.texts(css(".answer")) == [
+    "10 minutes late because of Tight turnaround before 2 in ABZ, at its own gate. The delay stops here.",
+  ]
+  expect tab.texts(css(".pin text")) == ["ABZ", "LSI"] and tab.count(css(".doubts")) == 0
+}
+
+test "starting over drops the moves, and Undo brings them back" {
+  tab = open_sheet("Flights 37")
+  tab.click("Explore")
+  tab.click("Try: Swap N75LK onto flight 405")
+  tab.click("Edit the day")
+  tab.click("Sample day")
+  expect board(tab)[1] == "19:05"
+  tab.click("Undo")
+  expect board(tab)[1] == "18:00"
+}
+
+test "a day that's downloaded opens again" {
+  tab = open_sheet("Flights 37")
+  tab.click("Remove flight 105")
+  tab.click("Download")
+  tab.click("Blank day")
+  tab.add_file("day.json", "application/json", tab.downloads()[0].body)
+  tab.type(css("input[type=file]"), "day.json")
+  expect tab.is_visible("Flights 36") and board(tab) == ["18:00", "19:05", "20:20"]
+}
+
+test "a file that isn't a sound day changes nothing" {
+  tab = open_sheet("Flights 37")
+  crewless = json.encode(Day { ..sample.day(), crews: [] })
+  for (text, reason) in [
+    ("hello", "It isn't a day of flights"),
+    (crewless[..], "Flight 101 needs crew Okafor."),
+  ] {
+    tab.add_file("day.json", "application/json", text.bytes)
+    tab.type(css("input[type=file]"), "day.json")
+    expect tab.has_text(css(".toasts"), reason) and tab.is_disabled("Undo")
+  }
+}
+
+test "a saved day that has a fault gives way to the sample" {
+  tab = open_sheet("Flights 37")
+  tab.store(:local, "scenario", `{"day":` + json.encode(Day { ..sample.day(), crews: [] }) + "}")
+  tab.reload()
+  expect tab.texts(css(".board dd")) == ["18:00", "19:05", "20:20"]
+}
