@@ -21,3 +21,4 @@ main > :global([role="tabpanel"]) { margin: 0; padding: 0; }
 
 .no-flights { justify-items: center; padding-block: 4rem; text-align: center; }
 .no-flights > :global(svg) { width: 3rem; height: 3rem; color: var(--muted-foreground); }
+.tools :global(input) { width: 13rem; min-width: 0; margin-inline-end: 0.5rem; }

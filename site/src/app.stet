@@ -1,10 +1,13 @@
 import icons { Icon }
+import widgets/shortcuts
 import widgets/tabs
 import widgets/toasts
 import widgets/tooltips
+import ./commands { Action, Help, commands, go_back, go_forward }
 import ./desk
 import ./editor/editor { Editor }
 import ./explore/explore { Explore }
+import ./finder { Finder }
 import ./rules/doubts
 
 table Screen | label: Str {
@@ -13,9 +16,27 @@ table Screen | label: Str {
 }
 
 var screen = Screen.explore
+var shows_help = false
+var listener = shortcuts.Listener()
+
+fn run(wanted: Action) {
+  match wanted {
+    :back => go_back()
+    :forward => go_forward()
+    :find => Window.focus("finder")
+    :undo => desk.undo()
+    :redo => desk.redo()
+    :help => @shows_help = true
+  }
+}
+
+fn show_flight(number: Int) {
+  desk.center(number)
+  @screen = :explore
+}
 
 view Page() {
-  <div class="app">
+  <div class="app" on.keydown={if @listener.press(event, commands) is some(wanted) { run(wanted) }}>
     <header class="top dark">
       <h1><Icon name={icons.plane_takeoff}/>"Why This Flight Is Late"</h1>
       <tabs.Tabs
@@ -27,7 +48,13 @@ view Page() {
       >
         view label(each) { {each.label} }
       </tabs.Tabs>
-      <div class="tools"><UndoButtons/></div>
+      <div class="tools">
+        <Finder on.pick={show_flight(value)}/>
+        <UndoButtons/>
+        <button class="ghost icon" aria-label="Help" data-tip="Help" on.click={@shows_help = true}>
+          <Icon name={icons.circle_question_mark}/>
+        </button>
+      </div>
     </header>
     <main>
       <Doubts/>
@@ -39,6 +66,7 @@ view Page() {
         }
       </tabs.Panel>
     </main>
+    if @shows_help { <Help on.close={@shows_help = false}/> }
     <toasts.ToastList/>
     <tooltips.Tooltips/>
   </div>
