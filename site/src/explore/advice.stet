@@ -10,7 +10,7 @@ import ./tradeoff { Tradeoff, try_move }
 const most_shown = 4
 
 pub view Advice(forecast: Forecast, at: Size) {
-  live found = offers.suggestions(desk.scenario, forecast, at)
+  live found = offers.suggestions(desk.scenario, desk.outcome, at)
   leg = forecast.legs[at]
 
   if not leg.is_late() { return }

@@ -1,4 +1,7 @@
+import json
 import test_tabs { css, open_tab }
+import ../rules/fixtures { at, hub_day }
+import ../rules/scenario { Scenario }
 
 with test_tabs
 
@@ -56,4 +59,20 @@ test "two tabs build on each other's moves, and neither can undo the other's" {
   second.click("Hold 702 for passengers from 303")
   expect first.texts(css(".moves p")) == [release, "Hold 702 for passengers from 303"]
   expect first.is_disabled("Undo")
+}
+
+test "a release warns that it rules out a swap, and the moves still add up" {
+  // Aircraft C only meets A because flight 4 is held. Without the hold, it's gone by 07:55.
+  var day = hub_day()
+  day.flights[3].scheduled = at("07:55")
+  tab = open_tab("/")
+  tab.store(:local, "scenario", json.encode(Scenario { day, moves: [:swap(2, "C")] }))
+  expect tab.texts(css(".totals dd")).first() == "125 was 200"
+  expect tab.has_text(css(".waiting-on .tradeoff"), "Adds 45 min")
+  expect tab.has_text(css(".waiting-on .tradeoff"), "rules out a swap that you're trying")
+
+  tab.click("Release 4 from waiting for 1")
+  expect tab.texts(css(".lapsed p")) == ["Swap C onto flight 2"]
+  expect tab.texts(css(".totals dd")).first() == "170 was 200"
+  expect tab.has_text(css(".moves .tradeoff"), "Saves 30 min")
 }

@@ -32,6 +32,7 @@ fn phrases(effect: Effect) -> List<(Tone, Text)> {
   if not effect.lost.is_empty() { found.push((:loss, "misses {counted(effect.lost)}")) }
   if not effect.rescued.is_empty() { found.push((:gain, "rescues {counted(effect.rescued)}")) }
   if found.size == 1 { found.push((:neither, "misses no more connections")) }
+  if effect.rules_out_swap { found.push((:loss, "rules out a swap that you're trying")) }
   found
 }
 

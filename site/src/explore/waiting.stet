@@ -86,7 +86,7 @@ view Row(forecast: Forecast, row: Neighbor, other: Size?, is_inbound: Bool) {
 // Passengers who will make their flight anyway have no need of a hold.
 view Hold(connection: Connection, is_missed: Bool) {
   live move = toggle(connection)
-  live effect = effects.between(desk.forecast, desk.scenario.preview(@move))
+  live effect = effects.of_move(desk.outcome, desk.scenario.preview(@move))
 
   if not connection.is_held and not is_missed { return }
 

@@ -2,7 +2,7 @@ import ./fixtures { hub_day, random_day }
 import ./scenario { toggle }
 
 fn effect_of(scenario: Scenario, move: scenario.Move) -> Effect {
-  between(scenario.play().forecast, scenario.preview(move))
+  of_move(scenario.play(), scenario.preview(move))
 }
 
 test "a release saves minutes and loses the connection, and a hold does the reverse" {
@@ -27,7 +27,7 @@ test "a release makes no flight later" (seed: u32) {
   scenario = Scenario { day: random_day(seed) }
   before = scenario.play().forecast
   for connection in scenario.day.connections.filter(it => it.is_held) {
-    for position, leg in scenario.preview(toggle(connection)).legs {
+    for position, leg in scenario.preview(toggle(connection)).forecast.legs {
       expect leg.departure <= before.legs[position].departure
     }
   }

@@ -3,7 +3,7 @@ import ./causes { causes, upstream }
 import ./day { Aircraft, Flight }
 import ./effects { Effect, passengers_on }
 import ./forecast { Forecast }
-import ./scenario { Move, Obstacle, Scenario, toggle, with_swap }
+import ./scenario { Move, Obstacle, Outcome, Scenario, toggle, with_swap }
 
 // `departure` is when the flight in question would then leave.
 pub data Offer { move: Move, departure: Int, effect: Effect }
@@ -29,12 +29,10 @@ pub fn swap_choices(forecast: Forecast, at: Size) -> SwapChoices {
         and forecast.day.flight(it.number)?.aircraft == aircraft.tail
     )
 
+    departure = after.leg(flight.number)?.departure else panic("a swap never drops a flight")
     move = Move.swap(flight.number, aircraft.tail)
-    choices.possible.push(SwapOffer {
-      aircraft,
-      offer: offer(move, forecast, after, at),
-      in_return,
-    })
+    offer = Offer { move, departure, effect: effects.between(forecast, after) }
+    choices.possible.push(SwapOffer { aircraft, offer, in_return })
   }
 
   choices.possible.sort_by(choice => -choice.offer.effect.minutes_saved)
@@ -43,7 +41,8 @@ pub fn swap_choices(forecast: Forecast, at: Size) -> SwapChoices {
 
 // The single moves, anywhere along its trail, that would get the flight `at` away sooner. Those
 // that help it most come first, and then those that leave the fewest passengers behind.
-pub fn suggestions(scenario: Scenario, forecast: Forecast, at: Size) -> List<Offer> {
+pub fn suggestions(scenario: Scenario, now: Outcome, at: Size) -> List<Offer> {
+  forecast = now.forecast
   var moves = List<Move>()
   for position in upstream(forecast, at).keys() {
     for link in causes(forecast, position) {
@@ -57,12 +56,13 @@ pub fn suggestions(scenario: Scenario, forecast: Forecast, at: Size) -> List<Off
   }
 
   moves
-    .map(move => offer(move, forecast, scenario.preview(move), at))
+    .map(move => offer_of(move, now, scenario.preview(move), at))
     .filter(it => it.departure < forecast.legs[at].departure)
     .sorted_by(it => (it.departure, passengers_on(it.effect.lost), -it.effect.minutes_saved))
 }
 
-fn offer(move: Move, before: Forecast, after: Forecast, at: Size) -> Offer {
-  leg = after.leg(before.legs[at].flight.number) else panic("a move never drops a flight")
-  Offer { move, departure: leg.departure, effect: effects.between(before, after) }
+fn offer_of(move: Move, before: Outcome, after: Outcome, at: Size) -> Offer {
+  leg = after.forecast.leg(before.forecast.legs[at].flight.number)
+    else panic("a move never drops a flight")
+  Offer { move, departure: leg.departure, effect: effects.of_move(before, after) }
 }

@@ -2,7 +2,7 @@ import ./fixtures { fog, hub_day, random_day }
 
 test "a flight is offered the swaps further up its trail" {
   scenario = Scenario { day: hub_day() }
-  found = suggestions(scenario, scenario.play().forecast, 4)
+  found = suggestions(scenario, scenario.play(), 4)
   expect found.map(it => (it.move, it.effect.minutes_saved))
     == [(:swap(2, "C"), 75), (:swap(2, "B"), 70)]
 }
@@ -11,7 +11,7 @@ test "nothing is suggested that a tie would cancel" {
   var day = hub_day()
   day.disruptions.push(fog(2, "08:30"))
   scenario = Scenario { day }
-  expect suggestions(scenario, scenario.play().forecast, 1) == []
+  expect suggestions(scenario, scenario.play(), 1) == []
 }
 
 test "a swap that's offered does just what its offer said" (seed: u32, picks: List<u8>) {

@@ -64,9 +64,9 @@ pub fn toggle(connection: Connection) -> Move {
   :hold(connection.inbound, connection.outbound, not connection.is_held)
 }
 
-// The forecast as it would be after one more move.
-pub fn Scenario.preview(self, move: Move) -> Forecast {
+// How the day would go after one more move.
+pub fn Scenario.preview(self, move: Move) -> Outcome {
   var next = copy self
   next.add(move)
-  next.play().forecast
+  next.play()
 }
