@@ -20,7 +20,8 @@
   --passengers: light-dark(#087f75, #45d3c0);
 }
 
-body { background: var(--page); font-variant-numeric: tabular-nums; }
+html, body { background: var(--page); }
+body { font-variant-numeric: tabular-nums; }
 
 :where(.app) :where(h1, h2, h3, h4, p, dl, dd, ul, ol, li) { margin: 0; }
 
@@ -34,6 +35,9 @@ body { background: var(--page); font-variant-numeric: tabular-nums; }
   border-radius: 0.75rem;
   background: var(--panel);
 }
+
+/* The scoreboard is at the bottom right, so toasts keep to the left. */
+.toasts { --toasts-inset: auto auto 1rem 1rem; }
 
 .panel h3 { display: flex; align-items: center; gap: 0.375rem; font-size: 0.9375rem; }
 .note { font-size: 0.8125rem; }

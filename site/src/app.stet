@@ -48,8 +48,8 @@ view Page() {
       >
         view label(each) { {each.label} }
       </tabs.Tabs>
+      <div class="finder"><Finder on.pick={show_flight(value)}/></div>
       <div class="tools">
-        <Finder on.pick={show_flight(value)}/>
         <UndoButtons/>
         <button class="ghost icon" aria-label="Help" data-tip="Help" on.click={@shows_help = true}>
           <Icon name={icons.circle_question_mark}/>
@@ -101,7 +101,7 @@ view Doubts() {
   <div class="doubts" role="status">
     <b>"This day can't be flown as it's entered, so its forecast may mislead."</b>
     <ul>
-      for doubt in @found { <li>{doubt}</li> }
+      for index, doubt in @found key index { <li>{doubt}</li> }
     </ul>
   </div>
 }

@@ -1,4 +1,8 @@
+import json
 import test_tabs { css, open_tab, role }
+import ./rules/day { Aircraft, Connection, Crew, Day, Disruption, Flight }
+import ./rules/scenario { Scenario }
+import ./sample
 
 with test_tabs
 
@@ -54,4 +58,46 @@ test "both screens fit a phone" {
 test "nothing that a person presses or types breaks the page" {
   set_time_limit(120s)
   open_tab("/").run_random_steps(150)
+}
+
+// Ten copies of the sample's airline, all in the same fog.
+fn large_day() -> Day {
+  var day = Day.empty()
+  one = sample.day()
+  day.disruptions = one.disruptions.map(it => Disruption { ..it, flights: [] })
+  for fleet in 0..10 {
+    shift = 1000 * fleet
+    for it in one.aircraft {
+      day.aircraft.push(Aircraft { ..it, tail: "{it.tail}{fleet}" })
+    }
+
+    for it in one.crews { day.crews.push(Crew { ..it, name: "{it.name}{fleet}" }) }
+    for it in one.flights {
+      (aircraft, crew) = ("{it.aircraft}{fleet}", "{it.crew}{fleet}")
+      day.flights.push(Flight { ..it, number: it.number + shift, aircraft, crew })
+    }
+
+    for it in one.connections {
+      day.connections.push(Connection {
+        ..it,
+        inbound: it.inbound + shift,
+        outbound: it.outbound + shift,
+      })
+    }
+
+    for index, it in one.disruptions {
+      for number in it.flights { day.disruptions[index].flights.push(number + shift) }
+    }
+  }
+
+  day
+}
+
+test "a day of 370 flights can be explored" {
+  set_time_limit(120s)
+  tab = open_tab("/")
+  tab.store(:local, "scenario", json.encode(Scenario { day: large_day() }))
+  expect tab.texts(css(".totals dd")) == ["12,900", "190", "10"]
+  tab.click("Try: Swap N75LK0 onto flight 405")
+  expect tab.texts(css(".totals dd")).first() == "12,725 was 12,900"
 }

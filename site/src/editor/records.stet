@@ -30,7 +30,7 @@ pub view Records<T: fields.Fields + Owned + Copy>(
     table={@table}
     label={about}
     empty="None yet."
-    style.max-height="max(20rem, 100dvh - 19rem)"
+    style.max-height="max(20rem, 100dvh - 21rem)"
   >
     view buttons() {
       <button class="primary" disabled={not can_add} on.click={on.add()}>

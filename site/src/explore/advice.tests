@@ -12,7 +12,7 @@ test "the advice reaches up the trail, and trying it does what it said" {
   ]
 
   // Flights 404, 405, 406, 504 and 703 all go on time.
-  saving = "Saves 260 min · misses 1 connection (23 passengers)"
+  saving = "Saves 260 min, misses 1 connection (23 passengers)"
   expect tab.texts(css(".offer .tradeoff")).last() == saving
   tab.click("Try: Release 404 from waiting for 303")
   expect tab.texts(css(".moves .tradeoff")) == [saving]

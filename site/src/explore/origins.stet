@@ -40,7 +40,7 @@ view Cause(forecast: Forecast, spread: Spread) {
       }
     </p>
     if spread.origin is :disruption(index) {
-      <EndSlider forecast={forecast} disruption={forecast.day.disruptions[index]}/>
+      <EndSlider key={name} forecast={forecast} disruption={forecast.day.disruptions[index]}/>
     }
     <p class="reach muted note">{reach(forecast, spread)}</p>
   </div>
@@ -54,12 +54,15 @@ fn reach(forecast: Forecast, spread: Spread) -> Text {
   "{extent} Without it, the day saves {cost(forecast, index).with_commas()} min."
 }
 
-// The slider starts where the disruption would delay nothing.
+// The slider starts where the disruption would delay nothing. It always covers the end that it
+// first showed, so that its scale doesn't change during a drag.
 view EndSlider(forecast: Forecast, disruption: Disruption) {
+  var first_end = disruption.until
+
   first_due = disruption.flights.filter_map(number => forecast.day.flight(number)?.scheduled).min()
     else return
-  least = min(first_due, disruption.until) / slider_step * slider_step
-  most = min(max(first_due + slider_span, disruption.until), minutes_in_day - 1)
+  least = min(first_due, min(@first_end, disruption.until)) / slider_step * slider_step
+  most = min(max(first_due + slider_span, max(@first_end, disruption.until)), minutes_in_day - 1)
 
   <label class="end">
     <span>"Ends " <b>{clock.time(disruption.until)}</b></span>

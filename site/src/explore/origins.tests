@@ -47,3 +47,15 @@ test "a swap is struck out while the fog keeps the two aircraft apart" {
   tab.type(fog_slider, "555")
   expect tab.count(css(".lapsed")) == 0 and tab.has_text(css(".eyebrow"), "N72LK")
 }
+
+test "a slider that began beyond its usual span keeps its scale" {
+  tab = open_tab("/")
+  tab.click("Edit the day")
+  tab.click("Disruptions 2")
+  tab.click("Edit “Fog in San Francisco”")
+  tab.type("Until", "20:00")
+  tab.click("Save")
+  tab.click("Explore")
+  tab.type(fog_slider, "900")
+  expect tab.attribute(fog_slider, "max") == "1200"
+}

@@ -5,7 +5,7 @@
 .better { color: var(--success); }
 .worse { color: var(--destructive); }
 
-.missed { color: var(--muted-foreground); }
+.missed { display: flex; flex-wrap: wrap; align-items: baseline; gap: 0 0.625rem; color: var(--muted-foreground); }
 .missed button { font-size: inherit; }
 
 .moves { display: grid; gap: 0.375rem; padding-top: 0.75rem; border-top: 1px solid var(--border); }

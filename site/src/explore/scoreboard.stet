@@ -39,15 +39,14 @@ view Missed(forecast: Forecast) {
 
   if missed.is_empty() { return }
 
-  <p class="missed note">
-    "{passengers_on(missed).with_noun("passenger")} left behind: "
+  <div class="missed note">
+    <p>"{passengers_on(missed).with_noun("passenger")} left behind:"</p>
     for index, connection in missed key index {
-      if index > 0 { ", " }
       <button class="link" on.click={desk.center(connection.outbound)}>
         "{connection.passengers} from {connection.inbound} to {connection.outbound}"
       </button>
     }
-  </p>
+  </div>
 }
 
 view Moves() {

@@ -11,15 +11,14 @@ test "a release shows its price before it's tried, and the totals agree afterwar
   tab = open_tab("/")
   expect tab.texts(css(".totals dd")) == ["1,290", "19", "1"]
   expect tab.texts(css(".waiting-on .tradeoff"))
-    == ["Saves 55 min · misses 1 connection (14 passengers)"]
+    == ["Saves 55 min, misses 1 connection (14 passengers)"]
 
   tab.click(css(".waiting-on button", text: "Release"))
   expect tab.texts(css(".totals dd")) == ["1,235 was 1,290", "18 was 19", "2 was 1"]
   expect tab.texts(css(".moves p")) == [release]
-  expect tab.texts(css(".moves .tradeoff"))
-    == ["Saves 55 min · misses 1 connection (14 passengers)"]
-  expect tab.texts(css("p.missed"))
-    == ["20 passengers left behind: 6 from 303 to 702, 14 from 405 to 703"]
+  expect tab.texts(css(".moves .tradeoff")) == ["Saves 55 min, misses 1 connection (14 passengers)"]
+  expect tab.texts(css("div.missed > *"))
+    == ["20 passengers left behind:", "6 from 303 to 702", "14 from 405 to 703"]
   expect tab.texts(css(".waiting-on .standing")).last() == "Missed by 55 min"
 }
 
@@ -34,7 +33,7 @@ test "passengers who are left behind can be waited for" {
   tab = open_tab("/")
   tab.click("6 from 303 to 702")
   tab.click("Hold 702 for passengers from 303")
-  expect tab.texts(css(".moves .tradeoff")) == ["Adds 70 min · rescues 1 connection (6 passengers)"]
+  expect tab.texts(css(".moves .tradeoff")) == ["Adds 70 min, rescues 1 connection (6 passengers)"]
   expect tab.texts(css(".board dd")) == ["15:00", "16:10", "18:25"]
 }
 

@@ -8,7 +8,7 @@ test "only an aircraft that's there and big enough is offered" {
   expect tab.texts(css(".possible p"))
     == ["N75LK · 160 seats", "Flight 405 leaves at 18:00. N74LK takes 504 to Miami."]
   expect tab.texts(css(".possible .tradeoff"))
-    == ["Saves 175 min · misses 1 connection (4 passengers)"]
+    == ["Saves 175 min, misses 1 connection (4 passengers)"]
   expect tab.texts(css(".refused li")) == [
     "N76LK N76LK has 76 seats, and flight 405 has 122 passengers.",
     "N71LK In Miami at 19:05.",

@@ -11,7 +11,7 @@ type Tone = gain | loss | neither
 pub view Tradeoff(effect: Effect) {
   <span class="tradeoff">
     for index, (tone, text) in phrases(effect) key index {
-      if index > 0 { " · " }
+      if index > 0 { ", " }
       <span class={tone.name}>{text}</span>
     }
   </span>

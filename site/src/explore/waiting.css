@@ -25,6 +25,10 @@ li > :global(.symbol) { grid-row: span 2; }
 .holding .standing { color: var(--late); font-weight: 700; }
 .standing.missed { color: var(--destructive); font-weight: 700; }
 
+@media (max-width: 30rem) {
+  li { --symbol-size: 1.5rem; padding-inline: 0.5rem; column-gap: 0.5rem; align-items: start; }
+}
+
 .gauge {
   position: relative;
   grid-column: 2 / -1;
@@ -38,4 +42,4 @@ li > :global(.symbol) { grid-row: span 2; }
 .due { position: absolute; inset-block: -4px; border-left: 1.5px dashed var(--foreground); }
 
 .action { display: flex; grid-column: 2 / -1; align-items: center; gap: 0.625rem; margin-top: 0.625rem; }
-.action button { flex: none; }
+.action button { flex: none; border: 1px solid var(--input); background: var(--panel); }
