@@ -3,3 +3,6 @@
 .fields > :global(*) { margin: 0; }
 .fields > :global(.whole) { grid-column: 1 / -1; }
 .fields > :global(.stack) { --gap: 0.375rem; }
+
+.row-buttons { display: inline-flex; gap: 0.25rem; margin-block: -0.5rem; vertical-align: middle; }
+.row-buttons button { margin: 0; }

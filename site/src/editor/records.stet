@@ -39,22 +39,24 @@ pub view Records<T: fields.Fields + Owned + Copy>(
     }
     view cell(row, field) {
       if field == "actions" {
-        <button
-          class="ghost icon small"
-          aria-label="Edit {name_of(row)}"
-          data-tip="Edit"
-          on.click={on.edit(row)}
-        >
-          <Icon name={icons.pencil}/>
-        </button>
-        <button
-          class="ghost icon small"
-          aria-label="Remove {name_of(row)}"
-          data-tip="Remove"
-          on.click={on.remove(row)}
-        >
-          <Icon name={icons.trash_2}/>
-        </button>
+        <span class="row-buttons">
+          <button
+            class="ghost icon small"
+            aria-label="Edit {name_of(row)}"
+            data-tip="Edit"
+            on.click={on.edit(row)}
+          >
+            <Icon name={icons.pencil}/>
+          </button>
+          <button
+            class="ghost icon small"
+            aria-label="Remove {name_of(row)}"
+            data-tip="Remove"
+            on.click={on.remove(row)}
+          >
+            <Icon name={icons.trash_2}/>
+          </button>
+        </span>
       } else {
         {@table.cell_text(row, field)}
       }

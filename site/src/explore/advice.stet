@@ -18,7 +18,7 @@ pub view Advice(forecast: Forecast, at: Size) {
   <section class="panel advice" aria-labelledby="advice">
     <h3 id="advice"><Icon name={icons.lightbulb}/>"To get {leg.flight.number} away sooner"</h3>
     if @found.is_empty() {
-      <p class="muted note">"No single swap or release would help it."</p>
+      <p class="muted note">"No single swap or release on its trail would help it."</p>
     } else {
       <ul>
         for offer in @found[..min(@found.size, most_shown)] key words.move(offer.move) {

@@ -26,5 +26,5 @@ test "the advice reaches up the trail, and trying it does what it said" {
 test "nothing helps a flight that's in the fog itself" {
   tab = open_tab("/")
   tab.click("Center flight 101")
-  expect tab.is_visible("No single swap or release would help it.")
+  expect tab.is_visible("No single swap or release on its trail would help it.")
 }

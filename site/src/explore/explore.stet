@@ -14,7 +14,7 @@ pub view Explore(at: Size) {
 
   <div class="explore">
     <div class="flight">
-      <section class="panel" aria-label="The centered flight">
+      <section id="centered" class="panel" aria-label="The centered flight">
         <Headline forecast={forecast} at={at}/>
         <Trail forecast={forecast} at={at}/>
         <Legend/>

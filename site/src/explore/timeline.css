@@ -1,6 +1,6 @@
 .timeline { grid-column: 1 / -1; }
 header { display: flex; flex-wrap: wrap; align-items: center; gap: 0.25rem 0.75rem; }
-.segmented { margin-inline-start: auto; }
+header .link { margin-inline-start: auto; }
 
 .scroller { display: flex; padding-top: 1.375rem; overflow-x: auto; overflow-y: hidden; isolation: isolate; }
 

@@ -16,6 +16,7 @@ table Grouping | label: Str {
 // These are in pixels.
 const lane_height = 46
 const least_hour_width = 62
+const thread_gap = 5
 
 // The hours that are drawn, from the start of `first` to the start of `last`.
 data Hours { first: Int, last: Int }
@@ -55,10 +56,20 @@ pub view Timeline(forecast: Forecast, at: Size) {
   live lanes = @grouping.lanes(forecast.day)
   live trail = upstream(forecast, at).keys() + downstream(forecast, at)
 
+  // On a narrow screen, it opens at the centered flight.
+  task open_at_center {
+    await next_draw()
+    hours_in = forecast.legs[at].departure / 60 - @hours.first
+    Window.scroll("lanes", (hours_in - 1) * least_hour_width, 0)
+  }
+
   <section class="panel timeline" aria-labelledby="timeline">
     <header>
       <h3 id="timeline">"Every flight"</h3>
       <p class="muted note">"The line under a late flight is where the timetable had it."</p>
+      <button class="link note" on.click={Window.scroll_to("centered")}>
+        "Up to flight {forecast.legs[at].flight.number}"
+      </button>
       <div class="segmented" role="group" aria-label="Lanes">
         for choice in Grouping.all {
           <button class="small" aria-pressed={choice == @grouping} on.click={@grouping = choice}>
@@ -67,7 +78,7 @@ pub view Timeline(forecast: Forecast, at: Size) {
         }
       </div>
     </header>
-    <div class="scroller">
+    <div id="lanes" class="scroller">
       <div class="names">
         for name in @lanes { <span style.height="{lane_height}px">{name}</span> }
       </div>
@@ -146,8 +157,11 @@ view Threads(forecast: Forecast, trail: [Size], hours: Hours, grouping: Grouping
         if not trail.has(from) { continue }
         (before, after) = (forecast.legs[from], forecast.legs[to])
         (x1, x2) = (hours.place(before.arrival()), hours.place(after.departure))
-        y1 = grouping.top(forecast.day, before.flight) + lane_height / 2
-        y2 = grouping.top(forecast.day, after.flight) + lane_height / 2
+
+        // Tied causes run side by side, so that neither hides the other.
+        down = lane_height / 2 + index * thread_gap
+        y1 = grouping.top(forecast.day, before.flight) + down
+        y2 = grouping.top(forecast.day, after.flight) + down
         <path data-carrier={carrier(link).name} d="M{x1} {y1} C{x2} {y1} {x1} {y2} {x2} {y2}"/>
       }
     }

@@ -34,3 +34,12 @@ test "the trail is picked out, and choosing a bar centers its flight" {
   expect tab.texts(css(".bar.on-trail b")) == ["105"] and tab.count(css(".threads path")) == 0
   expect tab.texts(css(".headline h2")) == ["Miami to Atlanta"]
 }
+
+test "there's a way back up to the answer" {
+  tab = open_tab("/")
+  tab.click("Flight 805, Las Vegas to Denver, leaves 18:35, 35 minutes late")
+  expect tab.bounding_box(css(".answer")).y < 0.0
+  tab.click("Up to flight 805")
+  wait(1s)
+  expect tab.bounding_box(css(".answer")).y >= 0.0
+}

@@ -6,7 +6,7 @@ ul:empty { display: none; }
 
 li {
   display: grid;
-  grid-template-columns: auto minmax(0, 1fr) auto;
+  grid-template-columns: auto minmax(0, 1fr) auto min-content;
   align-items: center;
   gap: 0 0.625rem;
   margin: 0;
@@ -18,10 +18,10 @@ li {
 li.holding { border-color: color-mix(in srgb, var(--late) 45%, transparent); background: var(--late-soft); }
 li > :global(.symbol) { grid-row: span 2; }
 
-.what { overflow-wrap: anywhere; }
+.what { grid-column: span 2; overflow-wrap: anywhere; }
 .ready { font-family: var(--font-figures); text-align: end; }
 .working, .standing { color: var(--muted-foreground); }
-.standing { text-align: end; }
+.standing { grid-column: span 2; align-self: start; text-align: end; white-space: nowrap; }
 .holding .standing { color: var(--late); font-weight: 700; }
 .standing.missed { color: var(--destructive); font-weight: 700; }
 

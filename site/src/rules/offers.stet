@@ -45,13 +45,9 @@ pub fn suggestions(scenario: Scenario, now: Outcome, at: Size) -> List<Offer> {
   forecast = now.forecast
   var moves = List<Move>()
   for position in upstream(forecast, at).keys() {
+    moves.append(swap_choices(forecast, position).possible.map(it => it.offer.move))
     for link in causes(forecast, position) {
-      match link {
-        :aircraft(_) =>
-          moves.append(swap_choices(forecast, position).possible.map(it => it.offer.move))
-        :passengers(_, index) => moves.push(toggle(forecast.day.connections[index]))
-        :crew(_) | :disruption(_) => {}
-      }
+      if link is :passengers(_, index) { moves.push(toggle(forecast.day.connections[index])) }
     }
   }
 
