@@ -81,8 +81,8 @@ pub fn Neighbor.subject(self, forecast: Forecast) -> Text {
 pub fn Neighbor.working(self, forecast: Forecast) -> Text {
   from = @link.source() else return "An original cause"
   landing = clock.time(forecast.legs[from].arrival())
-  sum = "Lands {landing} + {time_needed(forecast.day, @link)} min {words.activity(@link)}"
-  connection = @connection(forecast) else return sum
+  sum = "Lands {landing} + {time_needed(forecast.day, @link)} min"
+  connection = @connection(forecast) else return "{sum} {words.activity(@link)}"
   "{sum}, {if connection.is_held { "held" } else { "not held" }}"
 }
 

@@ -12,7 +12,7 @@ test "each link shows its sum, and only the latest is the cause" {
   expect tab.texts(css(".waiting-for .working")) == [
     "Lands 18:30 + 35 min turnaround",
     "Lands 17:15 + 35 min crew change",
-    "Lands 18:30 + 25 min connection, not held",
+    "Lands 18:30 + 25 min, not held",
   ]
   expect tab.texts(css(".waiting-for .ready")) == ["19:05", "17:50", "18:55"]
   expect tab.texts(css(".waiting-for .standing")) == ["Cause", "75 min to spare", "10 min to spare"]
