@@ -98,7 +98,7 @@ pub view Timeline(forecast: Forecast, at: Size) {
             hours={@hours}
             top={@grouping.top(forecast.day, leg.flight)}
             is_centered={position == at}
-            is_on_trail={@trail.has(position)}
+            is_on_trail={@trail.any(it => it == position)}
           />
         }
       </div>

@@ -18,7 +18,7 @@ pub type Forecast { pub readonly day: Day, pub readonly legs: List<Leg> }
   claim every at in 0..@legs.size { keeps_the_rule(@day, @legs, at) }
 
 // A flight leaves at the latest of its scheduled time and the times its required links are ready.
-pub spec fn keeps_the_rule(day: Day, legs: [Leg], at: Size) -> Bool {
+spec fn keeps_the_rule(day: Day, legs: [Leg], at: Size) -> Bool {
   require at < legs.size <= day.flights.size
 
   leg = legs[at]
@@ -61,6 +61,10 @@ pub fn Forecast.of(take day: Day) -> Forecast {
 
 // The forecast for a day whose flights are worked in the order of the timetable.
 pub fn Forecast.as_scheduled(take day: Day) -> Forecast {
+  spec flights = result.day.flights
+  claim is_permutation(flights, (old day).flights) and result.day == Day { ..old day, flights }
+  claim every at in 1..flights.size { flights[at - 1].scheduled <= flights[at].scheduled }
+
   day.flights.sort_by(flight => (flight.scheduled, flight.number))
   Forecast.of(day)
 }

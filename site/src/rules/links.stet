@@ -68,6 +68,13 @@ pub fn required_links(day: Day, at: Size) -> List<Link> {
 // The minutes that a link needs after its flight has landed.
 pub fn time_needed(day: Day, link: Link) -> Int {
   claim result >= 0
+  claim match link {
+    :aircraft(from) =>
+      day.aircraft.any(it => it.tail == day.flights[from].aircraft and it.turnaround == result)
+    :crew(from) => day.crews.any(it => it.name == day.flights[from].crew and it.changeover == result)
+    :passengers(_, index) => result == day.connections[index].transfer
+    :disruption(_) => result == 0
+  }
 
   match link {
     :aircraft(from) =>

@@ -1,5 +1,5 @@
 import ./clock
-import ./fixtures { at, hub_day }
+import ./fixtures { at, hub_day, random_day }
 
 fn departure(scenario: Scenario, number: Int) -> Text {
   clock.time(scenario.play().forecast.leg(number)?.departure else panic("no such flight"))
@@ -37,4 +37,22 @@ test "a swap lapses when a later release sends the other aircraft away" {
 test "a move lapses when what it names is gone" {
   scenario = Scenario { day: hub_day(), moves: [:swap(9, "B"), :swap(2, "Z"), :hold(1, 3, false)] }
   expect scenario.play().lapsed.values() == [:gone, :gone, :gone]
+}
+
+test "any mix of holds, releases and swaps can be played" (seed: u32, picks: List<(Bool, u8, u8)>) {
+  var scenario = Scenario { day: random_day(seed) }
+  day = copy scenario.day
+  if day.connections.is_empty() { return }
+  for (is_swap, first, second) in picks {
+    scenario.add(
+      if is_swap {
+        :swap(day.flights[Int(first) % day.flights.size].number, day.aircraft[second % 4].tail)
+      } else {
+        toggle(day.connections[Int(first) % day.connections.size])
+      }
+    )
+  }
+
+  forecast = scenario.play().forecast
+  expect forecast.legs.size == day.flights.size and forecast.missed().all(it => not it.is_held)
 }
