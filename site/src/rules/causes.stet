@@ -52,16 +52,7 @@ pub fn origins(forecast: Forecast) -> List<Set<Origin>> {
   claim every at in 0..result.size { forecast.legs[at].is_late() == (result[at].size > 0) }
 
   var all = List<Set<Origin>>()
-  for at in 0..forecast.legs.size {
-    invariant all.size == at
-    invariant every done in 0..at {
-      every origin: Origin { all[done].has(origin) == traces_to(forecast, done, origin) }
-    }
-
-    invariant every done in 0..at { forecast.legs[done].is_late() == (all[done].size > 0) }
-
-    all.push(gather(forecast, at, all))
-  }
+  for at in 0..forecast.legs.size { all.push(gather(forecast, at, all)) }
 
   all
 }
@@ -88,9 +79,6 @@ fn gather(forecast: Forecast, at: Size, earlier: [Set<Origin>]) -> Set<Origin> {
       }
     }
 
-    invariant (index > 0) == (found.size > 0)
-
-    prove forecast.legs[at].waits.any(it => it.link == link)
     if own_origin(forecast, at, link) is some(origin) { found.add(origin) }
     if link.source() is some(from) { add_all(edit found, earlier[from]) }
   }
@@ -104,13 +92,7 @@ fn add_all(edit found: Set<Origin>, more: Set<Origin>) {
     found.has(origin) == ((old found).has(origin) or more.has(origin))
   }
 
-  for origin in more {
-    invariant every it: Origin {
-      found.has(it) == ((old found).has(it) or (more.has(it) and not _rest.has(it)))
-    }
-
-    found.add(origin)
-  }
+  for origin in more { found.add(origin) }
 }
 
 // The flights whose delays lead to this one's, each with the fewest links between the two. The

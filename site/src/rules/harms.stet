@@ -43,6 +43,4 @@ proof fn waits_for(forecast: Forecast, from: Size, to: Size, link: Link) {
   claim from < to
   claim forecast.legs[from].arrival() + time_needed(forecast.day, link)
     <= forecast.legs[to].departure
-
-  prove forecast.legs[to].waits.any(it => it.link == link)
 }

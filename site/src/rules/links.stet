@@ -71,7 +71,8 @@ pub fn time_needed(day: Day, link: Link) -> Int {
   claim match link {
     :aircraft(from) =>
       day.aircraft.any(it => it.tail == day.flights[from].aircraft and it.turnaround == result)
-    :crew(from) => day.crews.any(it => it.name == day.flights[from].crew and it.changeover == result)
+    :crew(from) =>
+      day.crews.any(it => it.name == day.flights[from].crew and it.changeover == result)
     :passengers(_, index) => result == day.connections[index].transfer
     :disruption(_) => result == 0
   }
