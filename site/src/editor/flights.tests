@@ -63,3 +63,9 @@ test "removing a flight in the middle of a day leaves a warning, until it's undo
   tab.click("Undo")
   expect tab.count(css(".doubts")) == 0
 }
+
+test "the table has the timetable's times, and not the forecast's" {
+  tab = open_sheet("Flights 37")
+  expect tab.texts(css("tbody td"))[..8]
+    == ["101", "SFO", "DEN", "06:30", "09:00", "152", "N71LK", "Okafor"]
+}

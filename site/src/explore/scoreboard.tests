@@ -75,3 +75,13 @@ test "a release warns that it rules out a swap, and the moves still add up" {
   expect tab.texts(css(".totals dd")).first() == "170 was 200"
   expect tab.has_text(css(".moves .tradeoff"), "Saves 30 min")
 }
+
+test "each move is taken back by its own button" {
+  tab = open_tab("/")
+  tab.click(release)
+  tab.click("Try: Swap N75LK onto flight 405")
+  tab.click("Take back: Swap N75LK onto flight 405")
+  expect tab.texts(css(".moves p")) == [release]
+  tab.click("Take all back")
+  expect tab.count(css(".moves")) == 0
+}

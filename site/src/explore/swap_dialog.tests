@@ -5,6 +5,7 @@ with test_tabs
 test "only an aircraft that's there and big enough is offered" {
   tab = open_tab("/")
   tab.click("Swap aircraft…")
+  expect tab.has_text(css("dialog"), "N74LK is in New York from 18:30 until 19:05.")
   expect tab.texts(css(".possible p"))
     == ["N75LK · 160 seats", "Flight 405 leaves at 18:00. N74LK takes 504 to Miami."]
   expect tab.texts(css(".possible .tradeoff"))

@@ -43,3 +43,21 @@ test "there's a way back up to the answer" {
   wait(1s)
   expect tab.bounding_box(css(".answer")).y >= 0.0
 }
+
+test "a late flight's line is where it was planned, and a thread runs from landing to departure" {
+  tab = open_tab("/")
+  tab.resize(1440, 900)
+  tab.click("Follow Oil leak in Dallas")
+  tab.click("Center flight 804")
+  tab.click("Center flight 805")
+  wait(1s)
+  first = tab.bounding_box(css(`.bar[data-flight="803"]`))
+  second = tab.bounding_box(css(`.bar[data-flight="804"]`))
+  planned = tab.bounding_box(css(`.planned:has(+ [data-flight="803"])`))
+  thread = tab.bounding_box(css(".threads path:last-child"))
+
+  // Flight 803 takes 120 minutes, and is 90 late.
+  expect (first.x - planned.x - first.width * 0.75).abs() < 1.0
+  expect (thread.x - (first.x + first.width)).abs() < 3.0
+  expect (thread.x + thread.width - second.x).abs() < 3.0
+}

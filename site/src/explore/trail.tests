@@ -31,3 +31,11 @@ test "choosing a flight on the trail centers it" {
       + "It goes on to delay 11 more flights, with 1,430 passengers.",
   ]
 }
+
+test "a line joins the two flights that it's between" {
+  tab = open_tab("/")
+  line = tab.bounding_box(css(".stage > svg path[data-carrier=crew]"))
+  (from, to) = (tab.bounding_box("Center flight 101"), tab.bounding_box("Center flight 302"))
+  expect (line.x - (from.x + from.width / 2.0)).abs() < 3.0
+  expect (line.x + line.width - (to.x + to.width / 2.0)).abs() < 3.0
+}

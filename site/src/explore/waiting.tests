@@ -47,3 +47,24 @@ test "passengers who aren't waited for are shown missing their flight" {
   tab.click(css(".waiting-for .holding button", text: "303 from Minneapolis"))
   expect tab.texts(css(".waiting-on .standing")) == ["Cause", "Cause", "Missed by 70 min"]
 }
+
+test "the bars end in the order that their links are ready, on each side of the scheduled time" {
+  tab = open_tab("/")
+  ends = ["aircraft", "crew", "passengers"].map(kind => {
+    bar = tab.bounding_box(css(".waiting-for [data-carrier={kind}] .filled"))
+    bar.x + bar.width
+  })
+
+  // The three are ready 65 minutes after 18:00, 10 before it and 55 after it.
+  due = tab.bounding_box(css(".waiting-for [data-carrier=crew] .due")).x
+  minute = (ends[0] - due) / 65.0
+  expect minute > 1.0
+  expect (ends[1] - (due - 10.0 * minute)).abs() < 5.0
+    and (ends[2] - (due + 55.0 * minute)).abs() < 5.0
+}
+
+test "a link that's ready on the minute of a flight that's on time is neither a cause nor missed" {
+  tab = open_tab("/")
+  tab.type("When Fog in San Francisco ends", "445")
+  expect tab.texts(css(".waiting-for .standing")).first() == "Just in time"
+}
