@@ -1,4 +1,5 @@
-import test_tabs { css, open_tab }
+import test_tabs { BrowserTab, css, open_tab, role }
+import ../editor/steps { open_sheet, save }
 
 with test_tabs
 
@@ -10,4 +11,56 @@ test "the first screen explains the evening flight" {
     "65 minutes late because of Fog in San Francisco, 4 flights back, in a city it never visits. "
       + "It goes on to delay 2 more flights, with 171 passengers.",
   ]
+}
+
+// Centers a flight, and reads the sentence under its cities.
+fn answer_for(tab: BrowserTab, number: Int) -> Text {
+  tab.type("Find a flight", "{number}")
+  tab.press("enter")
+  tab.texts(css(".answer")).join("\n")
+}
+
+test "snow that holds a flight bound for Chicago isn't far from Chicago's flights" {
+  tab = open_sheet("Disruptions 2")
+  tab.click("Add a disruption")
+  tab.type("Flights that it holds", "401")
+  tab.click(role(:option, "401 BOS–ORD 07:30"))
+  save(tab, [("What happened", "Snow in Chicago"), ("Until", "09:00")])
+
+  expect answer_for(tab, 401)
+    == "90 minutes late because of Snow in Chicago, at its own gate. "
+      + "It goes on to delay 2 more flights, with 200 passengers."
+  expect answer_for(tab, 402)
+    == "75 minutes late because of Snow in Chicago, 1 flight back. "
+      + "It goes on to delay 1 more flight, with 104 passengers."
+  expect answer_for(tab, 403)
+    == "65 minutes late because of Snow in Chicago, 2 flights back. The delay stops here."
+}
+
+test "a disruption's name doesn't say which end of a held flight it's at" {
+  expect answer_for(open_tab("/"), 302)
+    == "95 minutes late because of Fog in San Francisco, 1 flight back. "
+      + "It goes on to delay 7 more flights, with 847 passengers."
+}
+
+// The fog holds 101 too, which lands in Denver, but isn't on this trail.
+test "each of two tied causes is judged by its own flights on the trail" {
+  expect answer_for(open_tab("/"), 204)
+    == "30 minutes late because of Fog in San Francisco, 3 flights back, in a city it never visits, "
+      + "and Oil leak in Dallas, 1 flight back. The delay stops here."
+}
+
+test "a tight link is only where its flight leaves from" {
+  tab = open_sheet("Disruptions 2")
+  tab.click("Remove “Fog in San Francisco”")
+  tab.click("Remove “Oil leak in Dallas”")
+  tab.click("Flights 37")
+  tab.click("Edit flight 402")
+  save(tab, [("Minutes gate to gate", "120")])
+
+  expect answer_for(tab, 404)
+    == "25 minutes late because of "
+      + "Tight turnaround before 403 in St. Louis, 1 flight back, in a city it never visits, and "
+      + "Tight crew change before 403 in St. Louis, 1 flight back, in a city it never visits. "
+      + "It goes on to delay 3 more flights, with 293 passengers."
 }
