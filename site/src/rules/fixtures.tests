@@ -43,21 +43,23 @@ pub fn hub_day() -> Day {
   }
 }
 
-// A busy day among three airports, in which each aircraft leaves from where it last landed. Times
+// A busy day among a few airports, in which each aircraft leaves from where it last landed. Times
 // are multiples of ten, so that ties are common, and some turns are tighter than they can be.
-pub fn random_day(seed: u32) -> Day {
+pub fn random_day(seed: u32, airport_count: Int = 3) -> Day {
+  require 2 <= airport_count <= 6
+
   var rng = random.new(seed), day = Day.empty()
-  airports: List<Text> = ["DEN", "ORD", "SFO"]
+  airports: List<Text> = ["DEN", "ORD", "SFO", "BOS", "SEA", "DFW"]
   day.crews = ["Ames", "Bell", "Cruz", "Diaz"].map(name => Crew { name, changeover: 20 })
   for tail in ["A", "B", "C", "D"] {
-    var place = rng.below(3), time = 360 + 10 * rng.below(12)
+    var place = rng.below(airport_count), time = 360 + 10 * rng.below(12)
     day.aircraft.push(Aircraft {
       ..aircraft(tail, airports[place]),
       seats: 120 + 30 * rng.below(2),
     })
 
     for _ in 0..rng.below(5) {
-      next = (place + 1 + rng.below(2)) % 3
+      next = (place + 1 + rng.below(airport_count - 1)) % airport_count
       day.flights.push(Flight {
         number: day.flights.size + 1,
         from: airports[place],
