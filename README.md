@@ -31,6 +31,15 @@ only been tried in Chromium.
    disruption is a link that's ready when it ends.
 2. Tied causes are all shown, and each is followed back to its own origin.
 3. Aircraft can be swapped only when both are at the same airport and suit the flights.
+4. A disruption is said to be "in a city it never visits" by one rule. Take the flights on the
+   centered flight's trail that have the disruption as a cause, tied or not. The words are said only
+   if none of them leaves from or lands at either of the centered flight's two airports. Each
+   original cause is judged by itself, and a tight link by its own airport, which is known.
+
+Rule 4 has a limit: the page isn't told where a disruption is, and doesn't guess from its name or
+kind. So it leaves the words out in some places where they'd be true. They can be false only of a
+disruption that's at neither end of any of those flights, even if it holds others, off the trail.
+The map marks where a held flight waited.
 
 Where the brief was silent, the page decides as follows. The first is the one most open to question.
 
@@ -73,6 +82,10 @@ The rest is only tested: replaying moves, minutes saved and connections missed, 
 spreads, the suggestions, editing, saving, and all that the page draws, including that it shows every
 tied cause. The forecast is compared with a slow model that watches the clock, on generated days. Page
 tests read back the figures, lists and drawings, and compare them with answers worked out by hand.
+
+Rule 4 is only tested too. On generated days whose disruptions are each at a known end of the flights
+that they hold, no flight is told that it never visits a city that it leaves from or lands at, and
+every original cause is named and placed as a slow model says.
 
 ## The code
 

@@ -1,5 +1,6 @@
 // The short answer to "why is this flight late?".
 import ../rules/causes { Origin, causes, downstream, own_origin, upstream }
+import ../rules/day { Airport, Flight }
 import ../rules/forecast { Forecast }
 import ../words
 
@@ -13,7 +14,8 @@ pub fn roots(forecast: Forecast, origins: Set<Origin>, at: Size) -> List<Root> {
     struck = steps.keys().filter(position => begins_at(forecast, position, origin))
     back = struck.map(position => steps.get(position) else 0).min() else panic("an untraced origin")
     flight = forecast.day.flights[at]
-    is_far = struck.all(it => not [flight.from, flight.to].has(forecast.day.flights[it].from))
+    airports = struck.flat_map(it => possible_airports(origin, forecast.day.flights[it]))
+    is_far = not airports.has(flight.from) and not airports.has(flight.to)
     found.push(Root { name: words.origin_name(forecast, origin), place: place(back, is_far) })
   }
 
@@ -22,6 +24,15 @@ pub fn roots(forecast: Forecast, origins: Set<Origin>, at: Size) -> List<Root> {
 
 fn begins_at(forecast: Forecast, at: Size, origin: Origin) -> Bool {
   causes(forecast, at).any(link => own_origin(forecast, at, link) == origin)
+}
+
+// Where an origin may be, given a flight that it struck. A disruption doesn't say, and weather
+// often holds flights that are bound for a city, so it may be at either end.
+fn possible_airports(origin: Origin, struck: Flight) -> List<Airport> {
+  match origin {
+    :disruption(_) => [struck.from, struck.to]
+    :tight(_, _) => [struck.from]
+  }
 }
 
 fn place(back: Int, is_far: Bool) -> Text {
