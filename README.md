@@ -41,10 +41,16 @@ kind. So it leaves the words out in some places where they'd be true. They can b
 disruption that's at neither end of any of those flights, even if it holds others, off the trail.
 The map marks where a held flight waited.
 
-Where the brief was silent, the page decides as follows. The first is the one most open to question.
+The owner has settled three questions that the brief left open.
 
 - "At the same airport" means on the ground there at the same time, in the forecast just before the
   swap. An aircraft that leaves before the other lands can't be swapped with it.
+- An aircraft or a crew that would have to jump between airports only gets a warning, since a day
+  passes through such states while it's being entered.
+- All airports share one clock.
+
+Where else the brief was silent, the page decides as follows.
+
 - A swap trades the rest of both aircraft's days, and crews stay with their flights. An aircraft
   suits a flight if it has the seats and the range, and it has to suit every flight that it takes.
 - Moves are checked again whenever the day or a hold changes. One that's no longer possible is struck
@@ -53,11 +59,10 @@ Where the brief was silent, the page decides as follows. The first is the one mo
   disruption holds just the flights that it names.
 - "Minutes saved" is the change in the sum of every flight's departure delay. A connection is missed
   if its passengers are ready after their flight leaves, and they aren't followed any further.
-- All airports share one clock. Flights are scheduled within one day, and may be late into the next.
+- Flights are scheduled within one day, and may be late into the next.
 - An edit is refused if it would repeat a name, leave a flight without its aircraft or crew, or
-  leave a connection whose flights don't meet in order. An aircraft or a crew that would have to
-  jump between airports, or an aircraft that's entered for a flight that it doesn't suit, only gets
-  a warning, since a day passes through such states while it's being entered.
+  leave a connection whose flights don't meet in order. An aircraft that's entered for a flight that
+  it doesn't suit only gets a warning.
 - Any three letters make an airport. The map knows 32 in North America, and lines up others below it.
 
 ## What's proved, and what's only tested
