@@ -37,9 +37,10 @@ only been tried in Chromium.
    original cause is judged by itself, and a tight link by its own airport, which is known.
 
 Rule 4 has a limit: the page isn't told where a disruption is, and doesn't guess from its name or
-kind. So it leaves the words out in some places where they'd be true. They can be false only of a
-disruption that's at neither end of any of those flights, even if it holds others, off the trail.
-The map marks where a held flight waited.
+kind. So it leaves the words out in some places where they'd be true. They're never false of a
+disruption that's at one end of any of those flights, but flights off the trail aren't looked at. If
+the sample's fog were really in Denver, flight 204 out of Denver would still get the words, since the
+fog reaches it only from 201, San Francisco to Seattle. The map marks where a held flight waited.
 
 The owner has settled three questions that the brief left open.
 
