@@ -1,6 +1,7 @@
 // Why a flight is late, and how far its delay goes.
+import ./day { Day }
 import ./forecast { Forecast }
-import ./links { Link }
+import ./links { Link, time_needed }
 
 // Where a delay begins. A `tight` link would make the flight `at` late even if the flight before it
 // were on time.
@@ -10,21 +11,45 @@ pub type Origin = disruption(index: Size) | tight(at: Size, link: Link)
 pub fn causes(forecast: Forecast, at: Size) -> List<Link> {
   require at < forecast.legs.size
   spec leg = forecast.legs[at]
+  spec is_late = leg.departure > leg.flight.scheduled
   claim every link: Link {
     result.has(link)
-      == (leg.is_late() and leg.waits.any(it => it.link == link and it.ready == leg.departure))
+      == (is_late and leg.waits.any(it => it.link == link and it.ready == leg.departure))
   }
 
-  claim result.is_empty() == not leg.is_late()
+  claim result.is_empty() == not is_late
 
   late = forecast.legs[at]
   if not late.is_late() { return [] }
   late.waits.filter(wait => wait.ready == late.departure).map(wait => wait.link)
 }
 
+// Whether the timetable itself leaves too little time between two linked flights. No delay is in
+// it.
+spec fn is_too_tight(day: Day, from: Size, to: Size, link: Link) -> Bool {
+  require from < day.flights.size and to < day.flights.size
+
+  (inbound, outbound) = (day.flights[from], day.flights[to])
+  inbound.scheduled + inbound.duration + time_needed(day, link) > outbound.scheduled
+}
+
 // The delay that begins at one of a flight's causes, if any does. A link is tight just when the
 // delay grows as it crosses it.
 pub fn own_origin(forecast: Forecast, at: Size, cause: Link) -> Origin? {
+  // An original cause is a disruption, or a link that the timetable leaves too little time for.
+  claim if at < forecast.legs.size and causes(forecast, at).has(cause) {
+    match cause {
+      :disruption(index) => result == Origin.disruption(index)
+      :aircraft(from) | :crew(from) | :passengers(from, _) => if is_too_tight(
+        forecast.day, from, at, cause,
+      ) {
+        result == Origin.tight(at, cause)
+      } else {
+        result is none
+      }
+    }
+  }
+
   if cause is :disruption(index) { return :disruption(index) }
   (before, after) = (try forecast.legs.get(try cause.source()), try forecast.legs.get(at))
   if after.delay() > before.delay() { :tight(at, cause) } else { none }

@@ -76,6 +76,11 @@ pub fn Day.empty() -> Day {
 }
 
 pub fn Day.position_of(self, number: Int) -> Size? {
+  claim match result {
+    some(at) => at < @flights.size and @flights[at].number == number
+    none => every flight in @flights { flight.number != number }
+  }
+
   @flights.find_where(flight => flight.number == number)
 }
 

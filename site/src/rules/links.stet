@@ -13,7 +13,13 @@ pub type Link =
   | passengers(from: Size, connection: Size)
   | disruption(index: Size)
 
+// The flight that a link comes from. Only a disruption has none.
 pub fn Link.source(self) -> Size? {
+  claim (result is none) == (self is :disruption(_))
+  claim if result is some(from) {
+    self == :aircraft(from) or self == :crew(from) or (self is :passengers(it, _) and it == from)
+  }
+
   match self {
     :aircraft(from) | :crew(from) | :passengers(from, _) => from
     :disruption(_) => none
