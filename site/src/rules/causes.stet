@@ -3,6 +3,8 @@ import ./day { Day }
 import ./forecast { Forecast }
 import ./links { Link, time_needed }
 
+part proofs/causes
+
 // Where a delay begins. A `tight` link would make the flight `at` late even if the flight before it
 // were on time.
 pub type Origin = disruption(index: Size) | tight(at: Size, link: Link)
@@ -120,17 +122,76 @@ fn add_all(edit found: Set<Origin>, more: Set<Origin>) {
   for origin in more { found.add(origin) }
 }
 
+// Whether one of the causes of the flight `to` comes from the flight `from`.
+pub spec fn is_held_up_by(forecast: Forecast, to: Size, from: Size) -> Bool {
+  from < to < forecast.legs.size and any link in causes(forecast, to) { link.source() == from }
+}
+
+// Whether a chain of causes leads from one flight to another. A flight leads to itself.
+pub spec fn leads_to(forecast: Forecast, from: Size, to: Size) -> Bool {
+  claim if result { from == to or from < to < forecast.legs.size }
+  decreases to
+
+  from == to or any before in 0..to {
+    is_held_up_by(forecast, to, before) and leads_to(forecast, from, before)
+  }
+}
+
+// Whether one such chain has just this many links.
+pub spec fn is_links_apart(forecast: Forecast, from: Size, to: Size, links: Int) -> Bool {
+  decreases max(links, 0)
+
+  if links <= 0 { return links == 0 and from == to }
+  any next in 0..=to {
+    is_held_up_by(forecast, next, from) and is_links_apart(forecast, next, to, links - 1)
+  }
+}
+
 // The flights whose delays lead to this one's, each with the fewest links between the two. The
 // flight itself is there too, at 0.
 pub fn upstream(forecast: Forecast, at: Size) -> Map<Size, Int> {
+  require at < forecast.legs.size
+  claim every from: Size { result.has(from) == leads_to(forecast, from, at) }
+  claim every from, links in result { from <= at and is_links_apart(forecast, from, at, links) }
+  claim every from, links in result {
+    every fewer in 0..links { not is_links_apart(forecast, from, at, fewer) }
+  }
+
   var steps = Map<Size, Int>()
   steps[at] = 0
-  for position in reverse 0..=at {
+  for position in reverse 0..at + 1 {
+    invariant is_on_trail(forecast, at, steps)
+    invariant every to in position..=at { is_followed_back(forecast, steps, to) }
+
     back = 1 + (steps.get(position) else continue)
-    for link in causes(forecast, position) {
+    spec before = steps
+    links = causes(forecast, position)
+    for index, link in links {
+      invariant is_on_trail(forecast, at, steps)
+      invariant every from, count in before { steps.has(from) and steps[from] <= count }
+      invariant every to in position..=at { steps.get(to) == before.get(to) }
+      invariant every done in links[..index] {
+        if done.source() is some(from) { steps.has(from) and steps[from] <= back }
+      }
+
       from = link.source() else continue
+      prove is_held_up_by(forecast, position, from)
+      proof chain_grows_backward(forecast, from, position, at)
+      prove is_links_apart(forecast, from, at, back)
       steps[from] = min(back, steps.get(from) else back)
     }
+  }
+
+  prove every from: Size {
+    if leads_to(forecast, from, at) { steps.has(from) }
+  } by {
+    trail_is_whole(forecast, steps, at, from, at)
+  }
+
+  prove every from, links in steps {
+    every fewer in 0..links { not is_links_apart(forecast, from, at, fewer) }
+  } by {
+    no_chain_is_shorter(forecast, steps, at, from, fewer)
   }
 
   steps
@@ -138,8 +199,20 @@ pub fn upstream(forecast: Forecast, at: Size) -> Map<Size, Int> {
 
 // The flights that are late because of this one, directly or not, in working order.
 pub fn downstream(forecast: Forecast, at: Size) -> List<Size> {
+  require at < forecast.legs.size
+  claim every to: Size { result.has(to) == (to != at and leads_to(forecast, at, to)) }
+  claim every index in 1..result.size { result[index - 1] < result[index] }
+  claim every to in result { at < to < forecast.legs.size and forecast.legs[to].is_late() }
+
   var reached = Set.of([at]), found = List<Size>()
   for position in at + 1..forecast.legs.size {
+    invariant every to: Size {
+      reached.has(to) == (to < position and leads_to(forecast, at, to))
+    }
+
+    invariant every to: Size { found.has(to) == (to != at and reached.has(to)) }
+    invariant every to in found { at < to < position and forecast.legs[to].is_late() }
+
     if causes(forecast, position).any(link => link.source() is some(from) and reached.has(from)) {
       reached.add(position)
       found.push(position)
