@@ -7,12 +7,49 @@ pub data Fault { reason: Text }
 
 pub type SoundDay = Day where is_sound(it)
 
+// No name is repeated, all that's named is in the day, and a connection's flights meet in order.
+pub spec fn is_coherent(day: Day) -> Bool {
+  day.flights.all_distinct(flight => flight.number)
+    and day.aircraft.all_distinct(aircraft => aircraft.tail)
+    and day.crews.all_distinct(crew => crew.name)
+    and day.connections.all_distinct(connection => (connection.inbound, connection.outbound))
+    and day.disruptions.all_distinct(disruption => disruption.name)
+    and (every flight in day.flights { can_be_flown(day, flight) })
+    and (every connection in day.connections { can_be_made(day, connection) })
+    and (every disruption in day.disruptions { holds_real_flights(day, disruption) })
+}
+
+pub spec fn can_be_flown(day: Day, flight: Flight) -> Bool {
+  flight.from != flight.to
+    and day.aircraft.any(aircraft => aircraft.tail == flight.aircraft)
+    and day.crews.any(crew => crew.name == flight.crew)
+}
+
+pub spec fn can_be_made(day: Day, connection: Connection) -> Bool {
+  any inbound in day.flights {
+    any outbound in day.flights {
+      inbound.number == connection.inbound
+        and outbound.number == connection.outbound
+        and inbound.to == outbound.from
+        and inbound.scheduled < outbound.scheduled
+    }
+  }
+}
+
+pub spec fn holds_real_flights(day: Day, disruption: Disruption) -> Bool {
+  every number in disruption.flights { day.flights.any(flight => flight.number == number) }
+}
+
 fn is_sound(day: Day) -> Bool {
+  claim result == is_coherent(day)
+
   check(day) catch _ { return false }
   true
 }
 
 pub fn check(day: Day) {
+  claim succeeds == is_coherent(day)
+
   check_unique(day.flights.map(flight => "flight {flight.number}"))
   check_unique(day.aircraft.map(aircraft => "aircraft {aircraft.tail}"))
   check_unique(day.crews.map(crew => "crew {crew.name}"))
@@ -25,14 +62,21 @@ pub fn check(day: Day) {
 }
 
 fn check_unique(names: [Text]) {
+  claim succeeds == names.all_distinct(name => name)
+
   var seen = Set<Text>()
   for name in names {
+    invariant every each: Text { seen.has(each) == names[..seen.size].has(each) }
+    invariant names[..seen.size].all_distinct(each => each)
+
     if seen.has(name) { fail Fault { reason: "The day already has {name}." } }
     seen.add(name)
   }
 }
 
 fn check_flight(day: Day, flight: Flight) {
+  claim succeeds == can_be_flown(day, flight)
+
   if flight.from == flight.to {
     fail Fault { reason: "Flight {flight.number} has to land at a different airport." }
   }
@@ -48,6 +92,9 @@ fn check_flight(day: Day, flight: Flight) {
 
 // Since passengers only connect to a later flight, no flight can end up waiting for itself.
 fn check_connection(day: Day, connection: Connection) {
+  proved require day.flights.all_distinct(flight => flight.number)
+  claim succeeds == can_be_made(day, connection)
+
   subject = "Passengers can't connect from {connection.inbound} to {connection.outbound}"
   (some(inbound), some(outbound)) = (
     day.flight(connection.inbound),
@@ -66,6 +113,8 @@ fn check_connection(day: Day, connection: Connection) {
 }
 
 fn check_disruption(day: Day, disruption: Disruption) {
+  claim succeeds == holds_real_flights(day, disruption)
+
   for number in disruption.flights {
     if day.flight(number) is none {
       fail Fault { reason: "“{disruption.name}” holds flight {number}, which isn't in the day." }
