@@ -1,6 +1,8 @@
 // When each flight leaves. A Forecast can only be made here, and its claims are the brief's rule.
+import ./clock { minutes_in_day }
 import ./day { Connection, Day, Flight }
-import ./links { Link, is_required, required_links, time_needed }
+import ./faults { is_coherent }
+import ./links { Link, is_in_working_order, is_required, required_links, time_needed }
 
 // A link, and the time at which it's ready.
 pub data Wait { link: Link, ready: Int }
@@ -14,7 +16,9 @@ pub fn Leg.is_late(self) -> Bool { @departure > @flight.scheduled }
 
 // There's a leg for each of the day's flights, at the same position.
 pub type Forecast { pub readonly day: Day, pub readonly legs: List<Leg> }
+  claim is_coherent(@day) and is_in_working_order(@day)
   claim @legs.size == @day.flights.size
+  claim every at, leg in @legs { leg.departure < latest_possible(at) }
   claim every at in 0..@legs.size { keeps_the_rule(@day, @legs, at) }
 
 // A flight leaves at the latest of its scheduled time and the times its required links are ready.
@@ -44,12 +48,20 @@ spec fn is_timed_right(day: Day, legs: [Leg], at: Size, wait: Wait) -> Bool {
   }
 }
 
-// The flights have to be in working order (see links.stet), or this panics.
+// A flight and the time needed after it each take a day at most, so no sum of times can overflow.
+spec fn latest_possible(at: Size) -> Int { (2 * at + 1) * minutes_in_day }
+
 pub fn Forecast.of(take day: Day) -> Forecast {
+  proved require is_coherent(day) and is_in_working_order(day)
+  claim never panics
+  claim terminates
   claim result.day == day
 
+  proof pigeonhole_in_range(day.flights, flight => flight.number, 1, 10_000)
   var legs = List<Leg>()
   for at, flight in day.flights {
+    invariant every earlier, leg in legs { leg.departure < latest_possible(earlier) }
+
     waits = required_links(day, at).map(link => Wait { link, ready: ready_at(day, legs, link) })
     var departure: Int = flight.scheduled
     for wait in waits { departure = max(departure, wait.ready) }
@@ -61,6 +73,9 @@ pub fn Forecast.of(take day: Day) -> Forecast {
 
 // The forecast for a day whose flights are worked in the order of the timetable.
 pub fn Forecast.as_scheduled(take day: Day) -> Forecast {
+  proved require is_coherent(day)
+  claim never panics
+  claim terminates
   spec flights = result.day.flights
   claim is_permutation(flights, (old day).flights) and result.day == Day { ..old day, flights }
   claim every at in 1..flights.size { flights[at - 1].scheduled <= flights[at].scheduled }

@@ -3,6 +3,7 @@
 // That list is in *working order*: each aircraft and each crew works its flights in the order that
 // they're listed, and a flight that's held comes after the one that it's held for. So every link
 // points back to an earlier position, and one pass down the list can forecast the whole day.
+import ./clock { minutes_in_day }
 import ./day { Day }
 
 // `from` is the position of the flight that brings the aircraft, the crew or the passengers.
@@ -24,6 +25,20 @@ pub fn Link.source(self) -> Size? {
     :aircraft(from) | :crew(from) | :passengers(from, _) => from
     :disruption(_) => none
   }
+}
+
+// An aircraft's and a crew's links point back whatever the order, so only holds can break it.
+pub spec fn is_in_working_order(day: Day) -> Bool {
+  every connection in day.connections {
+    if connection.is_held {
+      is_listed_before(day, connection.inbound, connection.outbound)
+    }
+  }
+}
+
+// `first` and `second` are flight numbers.
+pub spec fn is_listed_before(day: Day, first: Int, second: Int) -> Bool {
+  day.position_of(first) is some(from) and day.position_of(second) is some(to) and from < to
 }
 
 // The meaning of "required link", in the brief's terms.
@@ -73,7 +88,7 @@ pub fn required_links(day: Day, at: Size) -> List<Link> {
 
 // The minutes that a link needs after its flight has landed.
 pub fn time_needed(day: Day, link: Link) -> Int {
-  claim result >= 0
+  claim 0 <= result <= minutes_in_day
   claim match link {
     :aircraft(from) =>
       day.aircraft.any(it => it.tail == day.flights[from].aircraft and it.turnaround == result)

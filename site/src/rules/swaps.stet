@@ -1,6 +1,11 @@
 // Swapping two aircraft. From the moment of the swap, each flies the rest of the other's day.
 import ./day { Aircraft, Airport, Day, Flight }
+import ./faults { is_coherent }
 import ./forecast { Forecast, Leg }
+import ./harms
+import ./links { is_in_working_order, is_listed_before }
+
+part proofs/swaps
 
 pub type Refusal = same_aircraft | not_together | unsuited(aircraft: Aircraft, flight: Flight)
 
@@ -27,8 +32,21 @@ spec fn can_take_over(forecast: Forecast, taker: Aircraft, giver: Aircraft, mome
   }
 }
 
+// Flights are listed afterward in the order in which they were going to leave.
+spec fn follows_departures(before: Forecast, after: Day) -> Bool {
+  every first in before.legs {
+    every second in before.legs {
+      if first.departure < second.departure {
+        is_listed_before(after, first.flight.number, second.flight.number)
+      }
+    }
+  }
+}
+
 // Returns the day with the two aircraft swapped, in working order.
 pub fn swap(forecast: Forecast, first: Aircraft, second: Aircraft, moment: Int) -> Day {
+  proved require forecast.day.aircraft.has(first) and forecast.day.aircraft.has(second)
+
   // Aircraft can be swapped when, and only when, both are at the same airport and suit the flights.
   claim succeeds
     == (first.tail != second.tail
@@ -43,6 +61,10 @@ pub fn swap(forecast: Forecast, first: Aircraft, second: Aircraft, moment: Int) 
       and result == Day { ..forecast.day, flights: result.flights }
   }
 
+  // The list's order decides who waits for whom, and a forecast can still be made from it.
+  claim if succeeds { follows_departures(forecast, result) }
+  claim if succeeds { is_coherent(result) and is_in_working_order(result) }
+
   if first.tail == second.tail { fail Refusal.same_aircraft }
   airport = whereabouts(forecast, first, moment) else fail Refusal.not_together
   if whereabouts(forecast, second, moment) != airport { fail Refusal.not_together }
@@ -52,7 +74,10 @@ pub fn swap(forecast: Forecast, first: Aircraft, second: Aircraft, moment: Int) 
   // Both aircraft have landed by the moment, and all that they swap leaves after it. So the order
   // in which the flights now leave is still a working order, though the timetable's might not be.
   in_order = (copy forecast.legs).sorted_by(leg => leg.departure)
-  Day { ..copy forecast.day, flights: in_order.map(leg => reassigned(leg, first, second, moment)) }
+  flights = in_order.map(leg => reassigned(leg, first, second, moment))
+  after = Day { ..copy forecast.day, flights }
+  proof sorting_keeps_the_day_whole(forecast, in_order, after, first, second, moment)
+  after
 }
 
 fn check_suits(forecast: Forecast, taker: Aircraft, giver: Aircraft, moment: Int) {
@@ -101,6 +126,8 @@ pub fn meeting(forecast: Forecast, at: Size, other: Aircraft) -> Int? {
 
 // Gives the flight `at` to another aircraft.
 pub fn swap_for(forecast: Forecast, at: Size, other: Aircraft) -> Forecast {
+  proved require forecast.day.aircraft.has(other)
+
   own = forecast.day.find_aircraft(forecast.legs[at].flight.aircraft)
     else panic("an unknown aircraft")
   moment = meeting(forecast, at, other) else fail Refusal.not_together
