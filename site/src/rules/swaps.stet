@@ -4,6 +4,7 @@ import ./faults { is_coherent }
 import ./forecast { Forecast, Leg }
 import ./harms
 import ./links { is_in_working_order, is_listed_before }
+import ./rotas { has_no_jumps, has_no_new_misfit, has_same_flights, keeps_crews_in_order }
 
 part proofs/swaps
 
@@ -65,6 +66,14 @@ pub fn swap(forecast: Forecast, first: Aircraft, second: Aircraft, moment: Int) 
   claim if succeeds { follows_departures(forecast, result) }
   claim if succeeds { is_coherent(result) and is_in_working_order(result) }
 
+  // No crew's day is reordered, and no aircraft gets a flight that it can't reach or can't fly.
+  claim if succeeds {
+    has_same_flights(forecast.day, result) and keeps_crews_in_order(forecast.day, result)
+  }
+
+  claim if succeeds and has_no_jumps(forecast.day) { has_no_jumps(result) }
+  claim if succeeds { has_no_new_misfit(forecast.day, result) }
+
   if first.tail == second.tail { fail Refusal.same_aircraft }
   airport = whereabouts(forecast, first, moment) else fail Refusal.not_together
   if whereabouts(forecast, second, moment) != airport { fail Refusal.not_together }
@@ -77,6 +86,8 @@ pub fn swap(forecast: Forecast, first: Aircraft, second: Aircraft, moment: Int) 
   flights = in_order.map(leg => reassigned(leg, first, second, moment))
   after = Day { ..copy forecast.day, flights }
   proof sorting_keeps_the_day_whole(forecast, in_order, after, first, second, moment)
+  proof crews_keep_their_order(forecast, after)
+  proof no_aircraft_jumps(forecast, in_order, after, first, second, moment)
   after
 }
 
