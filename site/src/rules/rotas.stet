@@ -3,6 +3,16 @@
 import ./day { Day, Flight }
 import ./links { is_listed_before }
 
+// No flight is lost, no crew's day is reordered, and no aircraft is given a flight that it can't
+// fly or, if the day could be flown before, that it can't reach.
+pub spec fn does_no_harm(before: Day, after: Day) -> Bool {
+  after == Day { ..before, flights: after.flights }
+    and has_same_flights(before, after)
+    and keeps_crews_in_order(before, after)
+    and has_no_new_misfit(before, after)
+    and (not has_no_jumps(before) or has_no_jumps(after))
+}
+
 // The two days have the same flights, which differ at most in their aircraft and their order.
 pub spec fn has_same_flights(before: Day, after: Day) -> Bool {
   after.flights.size == before.flights.size and every flight in before.flights {

@@ -4,7 +4,7 @@ import ./faults { is_coherent }
 import ./forecast { Forecast, Leg }
 import ./harms
 import ./links { is_in_working_order, is_listed_before }
-import ./rotas { has_no_jumps, has_no_new_misfit, has_same_flights, keeps_crews_in_order }
+import ./rotas { does_no_harm, has_no_jumps, has_same_flights, keeps_crews_in_order }
 
 part proofs/swaps
 
@@ -33,7 +33,20 @@ spec fn can_take_over(forecast: Forecast, taker: Aircraft, giver: Aircraft, mome
   }
 }
 
-// Flights are listed afterward in the order in which they were going to leave.
+// No flight is lost or repeated, and nothing changes but which aircraft flies it.
+spec fn is_trade(
+  before: Forecast,
+  first: Aircraft,
+  second: Aircraft,
+  moment: Int,
+  after: Day,
+) -> Bool {
+  is_permutation(after.flights, before.legs.map(leg => reassigned(leg, first, second, moment)))
+    and after == Day { ..before.day, flights: after.flights }
+    and follows_departures(before, after)
+}
+
+// The list's order decides who waits for whom. It's the order in which the flights were to leave.
 spec fn follows_departures(before: Forecast, after: Day) -> Bool {
   every first in before.legs {
     every second in before.legs {
@@ -56,23 +69,11 @@ pub fn swap(forecast: Forecast, first: Aircraft, second: Aircraft, moment: Int) 
       and can_take_over(forecast, first, second, moment)
       and can_take_over(forecast, second, first, moment))
 
-  // No flight is lost or repeated, and nothing changes but which aircraft flies it.
-  claim if succeeds {
-    is_permutation(result.flights, forecast.legs.map(leg => reassigned(leg, first, second, moment)))
-      and result == Day { ..forecast.day, flights: result.flights }
-  }
+  claim if succeeds { is_trade(forecast, first, second, moment, result) }
+  claim if succeeds { does_no_harm(forecast.day, result) }
 
-  // The list's order decides who waits for whom, and a forecast can still be made from it.
-  claim if succeeds { follows_departures(forecast, result) }
+  // A forecast can still be made.
   claim if succeeds { is_coherent(result) and is_in_working_order(result) }
-
-  // No crew's day is reordered, and no aircraft gets a flight that it can't reach or can't fly.
-  claim if succeeds {
-    has_same_flights(forecast.day, result) and keeps_crews_in_order(forecast.day, result)
-  }
-
-  claim if succeeds and has_no_jumps(forecast.day) { has_no_jumps(result) }
-  claim if succeeds { has_no_new_misfit(forecast.day, result) }
 
   if first.tail == second.tail { fail Refusal.same_aircraft }
   airport = whereabouts(forecast, first, moment) else fail Refusal.not_together
@@ -114,8 +115,42 @@ fn reassigned(leg: Leg, first: Aircraft, second: Aircraft, moment: Int) -> Fligh
   leg.flight
 }
 
+// Whether the aircraft for the flight `at` has landed from all its earlier flights, and has yet to
+// leave on this one.
+spec fn is_awaiting(forecast: Forecast, at: Size, moment: Int) -> Bool {
+  require at < forecast.legs.size
+
+  0 <= moment <= forecast.legs[at].departure and every leg in forecast.legs[..at] {
+    if leg.flight.aircraft == forecast.legs[at].flight.aircraft {
+      leg.departure + leg.flight.duration <= moment
+    }
+  }
+}
+
+// Whether `other` stands at that flight's airport at such a moment.
+spec fn is_meeting(forecast: Forecast, at: Size, other: Aircraft, moment: Int) -> Bool {
+  require at < forecast.legs.size
+
+  is_awaiting(forecast, at, moment)
+    and whereabouts(forecast, other, moment) == forecast.legs[at].flight.from
+}
+
+spec fn is_last_meeting(forecast: Forecast, at: Size, other: Aircraft, moment: Int) -> Bool {
+  require at < forecast.legs.size
+
+  is_meeting(forecast, at, other, moment) and every later: Int {
+    if later > moment { not is_meeting(forecast, at, other, later) }
+  }
+}
+
 // When the aircraft for the flight `at` reaches its airport, which is 0 if it starts the day there.
 pub fn on_ground_from(forecast: Forecast, at: Size) -> Int {
+  require at < forecast.legs.size
+  claim every moment: Int {
+    is_awaiting(forecast, at, moment) == (result <= moment <= forecast.legs[at].departure)
+  }
+
+  proof aircraft_fly_in_turn(forecast)
   tail = forecast.legs[at].flight.aircraft
   forecast.legs[..at].last_where(leg => leg.flight.aircraft == tail)?.arrival() else 0
 }
@@ -123,24 +158,91 @@ pub fn on_ground_from(forecast: Forecast, at: Size) -> Int {
 // The last moment at which `other` stands beside the aircraft that's waiting to fly the flight
 // `at`.
 pub fn meeting(forecast: Forecast, at: Size, other: Aircraft) -> Int? {
+  require at < forecast.legs.size
+  claim match result {
+    some(moment) => is_last_meeting(forecast, at, other, moment)
+    none => every moment: Int { not is_meeting(forecast, at, other, moment) }
+  }
+
   leg = forecast.legs[at]
   since = on_ground_from(forecast, at)
 
   // Two aircraft stop being together when either of them leaves.
-  forecast.legs
+  prove every moment: Int {
+    if is_meeting(forecast, at, other, moment) {
+      any it in forecast.legs { ends_meeting(forecast, at, other, moment, it) }
+    }
+  } by {
+    meeting_lasts_until_one_leaves(forecast, at, other, moment)
+  }
+
+  departures = forecast.legs
     .filter(it => it.flight.aircraft == other.tail or it.flight.number == leg.flight.number)
     .map(it => it.departure)
-    .filter(moment => since <= moment <= leg.departure)
-    .filter(moment => whereabouts(forecast, other, moment) == leg.flight.from)
-    .max()
+  moments = departures.filter(
+    it => since <= it <= leg.departure and whereabouts(forecast, other, it) == leg.flight.from
+  )
+
+  prove every moment in moments { is_meeting(forecast, at, other, moment) }
+  prove every it in forecast.legs {
+    if ends_meeting(forecast, at, other, 0, it) {
+      departures.has(it.departure) and moments.has(it.departure)
+    }
+  }
+
+  moments.max()
+}
+
+// Whether there's any moment at which the flight's `own` aircraft and a different one both stand at
+// the airport that it leaves from, and each suits all that the other has still to fly.
+pub spec fn can_swap_for(forecast: Forecast, at: Size, other: Aircraft) -> Bool {
+  require at < forecast.legs.size
+
+  flight = forecast.legs[at].flight
+  any own in forecast.day.aircraft {
+    own.tail == flight.aircraft and own.tail != other.tail and any moment: Int {
+      is_meeting(forecast, at, other, moment)
+        and whereabouts(forecast, own, moment) == flight.from
+        and can_take_over(forecast, own, other, moment)
+        and can_take_over(forecast, other, own, moment)
+    }
+  }
+}
+
+// Whether `after` is the day in which those two trade at the last moment that they're together.
+pub spec fn is_swap_for(forecast: Forecast, at: Size, other: Aircraft, after: Day) -> Bool {
+  require at < forecast.legs.size
+
+  any own in forecast.day.aircraft {
+    own.tail == forecast.legs[at].flight.aircraft and any moment: Int {
+      is_last_meeting(forecast, at, other, moment) and is_trade(forecast, own, other, moment, after)
+    }
+  }
 }
 
 // Gives the flight `at` to another aircraft.
 pub fn swap_for(forecast: Forecast, at: Size, other: Aircraft) -> Forecast {
+  require at < forecast.legs.size
   proved require forecast.day.aircraft.has(other)
+  claim never panics
+  claim succeeds == can_swap_for(forecast, at, other)
+  claim if succeeds { is_swap_for(forecast, at, other, result.day) }
+  claim if succeeds {
+    result.day.flights.has(Flight { ..forecast.legs[at].flight, aircraft: other.tail })
+  }
+
+  claim if succeeds { does_no_harm(forecast.day, result.day) }
 
   own = forecast.day.find_aircraft(forecast.legs[at].flight.aircraft)
     else panic("an unknown aircraft")
   moment = meeting(forecast, at, other) else fail Refusal.not_together
+  prove every earlier: Int {
+    if is_awaiting(forecast, at, earlier) {
+      whereabouts(forecast, own, earlier) == whereabouts(forecast, own, moment)
+    }
+  } by {
+    waits_in_one_place(forecast, at, own, earlier, moment)
+  }
+
   Forecast.of(swap(forecast, own, other, moment))
 }

@@ -278,3 +278,51 @@ proof fn one_flight_is_reached(
     none => prove every each in legs { not has_left(each, taker, moment) }
   }
 }
+
+// Whether the two aircraft are still together when `leg`, which is a flight of either, leaves.
+spec fn ends_meeting(forecast: Forecast, at: Size, other: Aircraft, moment: Int, leg: Leg) -> Bool {
+  require at < forecast.legs.size
+
+  (leg.flight.aircraft == other.tail or leg.flight.number == forecast.legs[at].flight.number)
+    and leg.departure >= moment
+    and is_meeting(forecast, at, other, leg.departure)
+}
+
+proof fn meeting_lasts_until_one_leaves(
+  forecast: Forecast,
+  at: Size,
+  other: Aircraft,
+  moment: Int,
+) {
+  require at < forecast.legs.size and is_meeting(forecast, at, other, moment)
+  claim any leg in forecast.legs { ends_meeting(forecast, at, other, moment, leg) }
+
+  aircraft_fly_in_turn(forecast)
+  last = forecast.legs[at].departure
+  next = forecast.legs.find_where(
+    it => it.flight.aircraft == other.tail and moment <= it.departure <= last
+  ) else at
+  stays_until_it_leaves(forecast, other, moment, forecast.legs[next].departure)
+  prove ends_meeting(forecast, at, other, moment, forecast.legs[next])
+}
+
+proof fn stays_until_it_leaves(forecast: Forecast, aircraft: Aircraft, moment: Int, later: Int) {
+  require moment <= later and whereabouts(forecast, aircraft, moment) is not none
+  require every leg in forecast.legs {
+    has_left(leg, aircraft, moment) == has_left(leg, aircraft, later)
+  }
+
+  claim whereabouts(forecast, aircraft, later) == whereabouts(forecast, aircraft, moment)
+
+  prove forecast.legs.filter(leg => leg.flight.aircraft == aircraft.tail and leg.departure < moment)
+    == forecast.legs.filter(leg => leg.flight.aircraft == aircraft.tail and leg.departure < later)
+}
+
+proof fn waits_in_one_place(forecast: Forecast, at: Size, own: Aircraft, first: Int, second: Int) {
+  require at < forecast.legs.size and own.tail == forecast.legs[at].flight.aircraft
+  require is_awaiting(forecast, at, first) and is_awaiting(forecast, at, second)
+  claim whereabouts(forecast, own, first) == whereabouts(forecast, own, second)
+
+  aircraft_fly_in_turn(forecast)
+  stays_until_it_leaves(forecast, own, min(first, second), max(first, second))
+}
