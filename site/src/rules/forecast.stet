@@ -71,6 +71,15 @@ pub fn Forecast.of(take day: Day) -> Forecast {
   Forecast { day, legs }
 }
 
+// Flights that are due out together go by their numbers, so it never matters which was entered
+// first.
+pub spec fn follows_timetable(flights: [Flight]) -> Bool {
+  every at in 1..flights.size {
+    (flights[at - 1].scheduled, flights[at - 1].number)
+      <= (flights[at].scheduled, flights[at].number)
+  }
+}
+
 // The forecast for a day whose flights are worked in the order of the timetable.
 pub fn Forecast.as_scheduled(take day: Day) -> Forecast {
   proved require is_coherent(day)
@@ -78,7 +87,7 @@ pub fn Forecast.as_scheduled(take day: Day) -> Forecast {
   claim terminates
   spec flights = result.day.flights
   claim is_permutation(flights, (old day).flights) and result.day == Day { ..old day, flights }
-  claim every at in 1..flights.size { flights[at - 1].scheduled <= flights[at].scheduled }
+  claim follows_timetable(flights)
 
   day.flights.sort_by(flight => (flight.scheduled, flight.number))
   Forecast.of(day)

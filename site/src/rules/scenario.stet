@@ -2,9 +2,12 @@
 // move, so any of them can be taken back, and each is checked again whenever the day changes.
 import json { Json }
 import ./day { Connection, Day, FlightNumber, Name }
-import ./faults { SoundDay }
-import ./forecast { Forecast }
-import ./swaps
+import ./faults { SoundDay, is_coherent }
+import ./forecast { Forecast, follows_timetable }
+import ./rotas { does_no_harm }
+import ./swaps { can_swap_for, is_swap_for }
+
+part proofs/scenario
 
 // `hold` makes a flight wait for connecting passengers, or with `is_held: false` releases it.
 pub type Move =
@@ -20,10 +23,101 @@ pub type Obstacle = gone | refused(swaps.Refusal)
 // `lapsed` has the positions of the moves that were left out, as they're no longer possible.
 pub data Outcome { forecast: Forecast, lapsed: Map<Size, Obstacle> }
 
+// A connection is held as its last hold or release says, or if it has none, as it was entered.
+spec fn is_held_after(connection: Connection, moves: [Move]) -> Bool {
+  last = moves.last() else return connection.is_held
+  if last is :hold(inbound, outbound, is_held)
+      and inbound == connection.inbound
+      and outbound == connection.outbound {
+    return is_held
+  }
+
+  is_held_after(connection, moves[..moves.size - 1])
+}
+
+// Whether `held` is the day with the holds and releases among `moves`, and no other change.
+spec fn has_holds(day: Day, moves: [Move], held: Day) -> Bool {
+  held == Day { ..day, connections: held.connections }
+    and held.connections.size == day.connections.size
+    and every index, it in day.connections {
+      held.connections[index] == Connection { ..it, is_held: is_held_after(it, moves) }
+    }
+}
+
+// Whether `start` is the forecast with all of a scenario's holds, and none of its swaps.
+spec fn is_start(scenario: Scenario, start: Forecast) -> Bool {
+  has_holds(scenario.day, scenario.moves, Day { ..start.day, flights: scenario.day.flights })
+    and is_permutation(start.day.flights, scenario.day.flights)
+    and follows_timetable(start.day.flights)
+}
+
+spec fn can_swap(forecast: Forecast, number: Int, tail: Str) -> Bool {
+  forecast.day.position_of(number) is some(at) and any other in forecast.day.aircraft {
+    other.tail == tail and can_swap_for(forecast, at, other)
+  }
+}
+
+spec fn is_swap(before: Forecast, number: Int, tail: Str, after: Forecast) -> Bool {
+  before.day.position_of(number) is some(at)
+    and (any other in before.day.aircraft {
+      other.tail == tail and is_swap_for(before, at, other, after.day)
+    })
+    and after.day.flight(number)?.aircraft == tail
+}
+
+// Whether `end` comes of making each swap in turn that's possible by then, and skipping the rest.
+spec fn is_replay(start: Forecast, moves: [Move], end: Forecast) -> Bool {
+  last = moves.last() else return end == start
+  any before: Forecast {
+    is_replay(start, moves[..moves.size - 1], before) and is_step(before, last, end)
+  }
+}
+
+spec fn is_step(before: Forecast, move: Move, after: Forecast) -> Bool {
+  if move is :swap(number, tail) and can_swap(before, number, tail) {
+    is_swap(before, number, tail, after)
+  } else {
+    after == before
+  }
+}
+
+// Whether a move is struck out just if it's impossible when its turn comes.
+spec fn is_judged_right(start: Forecast, moves: [Move], index: Size, has_lapsed: Bool) -> Bool {
+  require index < moves.size
+
+  match moves[index] {
+    :hold(inbound, outbound, _) => has_lapsed
+      == not start.day.connections.any(it => it.inbound == inbound and it.outbound == outbound)
+    :swap(number, tail) => any before: Forecast {
+      is_replay(start, moves[..index], before) and has_lapsed == not can_swap(before, number, tail)
+    }
+  }
+}
+
+pub spec fn is_outcome(scenario: Scenario, outcome: Outcome) -> Bool {
+  any start: Forecast {
+    is_start(scenario, start)
+      and is_replay(start, scenario.moves, outcome.forecast)
+      and (every index in 0..scenario.moves.size {
+        is_judged_right(start, scenario.moves, index, outcome.lapsed.has(index))
+      })
+      and does_no_harm(start.day, outcome.forecast.day)
+  }
+}
+
 // Holds come first, as they change when aircraft are on the ground, and so which can be swapped.
 pub fn Scenario.play(self) -> Outcome {
+  claim never panics
+  claim is_outcome(self, result)
+  claim every index, _ in result.lapsed { index < @moves.size }
+
   var day: Day = @day, lapsed = Map<Size, Obstacle>()
   for index, move in @moves {
+    invariant has_holds(@day, @moves[..index], day)
+    invariant every at: Size {
+      lapsed.has(at) == (at < index and is_lost_hold(@day, @moves[at]))
+    }
+
     :hold(inbound, outbound, is_held) = move else continue
     match day.connections.find_where(connection => connection.joins(inbound, outbound)) {
       some(found) => day.connections[found].is_held = is_held
@@ -31,28 +125,78 @@ pub fn Scenario.play(self) -> Outcome {
     }
   }
 
+  proof holds_keep_a_day_coherent(@day, @moves, day)
   var forecast = Forecast.as_scheduled(day)
+  spec start = forecast
+  prove is_start(self, start)
+  proof doing_nothing_does_no_harm(start.day)
   for index, move in @moves {
+    invariant is_replay(start, @moves[..index], forecast) and does_no_harm(start.day, forecast.day)
+    invariant every at in 0..index { is_judged_right(start, @moves, at, lapsed.has(at)) }
+    invariant every at: Size {
+      if at >= index {
+        lapsed.has(at) == (at < @moves.size and is_lost_hold(@day, @moves[at]))
+      }
+    }
+
+    spec before = forecast
+    proof replay_goes_on(start, @moves, index, before, before)
     :swap(number, tail) = move else continue
     forecast = with_swap(forecast, number, tail) catch obstacle {
       lapsed[index] = obstacle
       continue
     }
+
+    proof replay_goes_on(start, @moves, index, before, forecast)
+    proof no_harm_adds_up(start.day, before.day, forecast.day)
   }
 
   Outcome { forecast, lapsed }
 }
 
 pub fn with_swap(forecast: Forecast, number: Int, tail: Str) -> Forecast {
+  claim never panics
+  claim succeeds == can_swap(forecast, number, tail)
+  claim if succeeds {
+    is_swap(forecast, number, tail, result) and does_no_harm(forecast.day, result.day)
+  }
+
   at = forecast.day.position_of(number) else fail Obstacle.gone
   other = forecast.day.find_aircraft(tail) else fail Obstacle.gone
   swaps.swap_for(forecast, at, other) catch refusal { fail Obstacle.refused(refusal) }
 }
 
+// Whether `after` has the same holds, and tries the same swaps, as if the move were simply put
+// last.
+pub spec fn is_added(before: Scenario, move: Move, after: Scenario) -> Bool {
+  after.day == before.day
+    and after.moves.filter(is_a_swap) == (before.moves + [move]).filter(is_a_swap)
+    and every connection in before.day.connections {
+      is_held_after(connection, after.moves) == is_held_after(connection, before.moves + [move])
+    }
+}
+
+spec fn is_a_swap(move: Move) -> Bool { move is :swap(_, _) }
+
 // Adds a move. A hold and a release of the same connection cancel out.
 pub fn Scenario.add(edit self, move: Move) {
+  claim is_added(old self, move, self)
+
   if move is :hold(inbound, outbound, is_held) {
     @moves.retain(other => other != move and other != :hold(inbound, outbound, not is_held))
+    proof dropping_holds_keeps_swaps(old @moves, inbound, outbound, is_held)
+    prove @moves.filter(is_a_swap) == (old @moves).filter(is_a_swap)
+    prove every connection in @day.connections {
+      is_held_after(connection, @moves)
+        == if connection.joins(inbound, outbound) {
+          connection.is_held
+        } else {
+          is_held_after(connection, old @moves)
+        }
+    } by {
+      dropping_holds(connection, old @moves, inbound, outbound, is_held)
+    }
+
     if @day.connections.any(it => it.joins(inbound, outbound) and it.is_held == is_held) { return }
   }
 
@@ -61,11 +205,15 @@ pub fn Scenario.add(edit self, move: Move) {
 
 // The move that releases a held connection, or holds one that isn't.
 pub fn toggle(connection: Connection) -> Move {
+  claim is_held_after(connection, [result]) != connection.is_held
+
   :hold(connection.inbound, connection.outbound, not connection.is_held)
 }
 
 // How the day would go after one more move.
 pub fn Scenario.preview(self, move: Move) -> Outcome {
+  claim any next: Scenario { is_added(self, move, next) and is_outcome(next, result) }
+
   var next = copy self
   next.add(move)
   next.play()

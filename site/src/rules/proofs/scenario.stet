@@ -1,0 +1,78 @@
+// Why playing the moves one at a time gives a scenario's outcome.
+part of scenario
+
+spec fn is_lost_hold(day: Day, move: Move) -> Bool {
+  move is :hold(inbound, outbound, _)
+    and not day.connections.any(it => it.inbound == inbound and it.outbound == outbound)
+}
+
+proof fn holds_keep_a_day_coherent(day: Day, moves: [Move], held: Day) {
+  require is_coherent(day) and has_holds(day, moves, held)
+  claim is_coherent(held)
+}
+
+proof fn replay_goes_on(
+  start: Forecast,
+  moves: [Move],
+  index: Size,
+  before: Forecast,
+  after: Forecast,
+) {
+  require index < moves.size and is_replay(start, moves[..index], before)
+  claim if is_step(before, moves[index], after) { is_replay(start, moves[..index + 1], after) }
+}
+
+proof fn doing_nothing_does_no_harm(day: Day) {
+  require is_coherent(day)
+  claim does_no_harm(day, day)
+}
+
+proof fn no_harm_adds_up(first: Day, second: Day, third: Day) {
+  require is_coherent(first) and is_coherent(second)
+  require does_no_harm(first, second) and does_no_harm(second, third)
+  claim does_no_harm(first, third)
+}
+
+proof fn dropping_holds(
+  connection: Connection,
+  moves: [Move],
+  inbound: FlightNumber,
+  outbound: FlightNumber,
+  is_held: Bool,
+) {
+  spec kept = moves.filter(
+    it => it != Move.hold(inbound, outbound, is_held)
+      and it != Move.hold(inbound, outbound, not is_held)
+  )
+  claim is_held_after(connection, kept)
+    == if connection.joins(inbound, outbound) {
+      connection.is_held
+    } else {
+      is_held_after(connection, moves)
+    }
+
+  decreases moves.size
+
+  if moves.size > 0 {
+    dropping_holds(connection, moves[..moves.size - 1], inbound, outbound, is_held)
+  }
+}
+
+proof fn dropping_holds_keeps_swaps(
+  moves: [Move],
+  inbound: FlightNumber,
+  outbound: FlightNumber,
+  is_held: Bool,
+) {
+  spec kept = moves.filter(
+    it => it != Move.hold(inbound, outbound, is_held)
+      and it != Move.hold(inbound, outbound, not is_held)
+  )
+  claim kept.filter(is_a_swap) == moves.filter(is_a_swap)
+
+  decreases moves.size
+
+  if moves.size > 0 {
+    dropping_holds_keeps_swaps(moves[..moves.size - 1], inbound, outbound, is_held)
+  }
+}
