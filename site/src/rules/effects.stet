@@ -1,6 +1,6 @@
 // What a change does to the day.
 import ./day { Connection }
-import ./forecast { Forecast }
+import ./forecast { Forecast, is_missed }
 import ./scenario { Outcome, Scenario }
 
 // `minutes_saved` is negative for a change that adds delay. `lost` are the connections that are
@@ -13,12 +13,56 @@ pub data Effect {
 }
 
 // The minutes by which all the day's flights leave late.
-pub fn total_delay(forecast: Forecast) -> Int { forecast.legs.sum(leg => leg.delay()) }
+pub fn total_delay(forecast: Forecast) -> Int {
+  claim result == minutes_late(forecast)
+  claim result >= 0
+    and (result == 0) == every leg in forecast.legs { leg.departure == leg.flight.scheduled }
+
+  forecast.legs.sum(leg => leg.delay())
+}
+
+spec fn minutes_late(forecast: Forecast) -> Int {
+  forecast.legs.sum(leg => leg.departure - leg.flight.scheduled)
+}
 
 pub fn passengers_on(connections: [Connection]) -> Int { connections.sum(it => it.passengers) }
 
+// A connection is known by its two flights here, since a hold changes the rest of it.
+spec fn is_also_missed(forecast: Forecast, connection: Connection) -> Bool {
+  any same in forecast.day.connections {
+    same.inbound == connection.inbound
+      and same.outbound == connection.outbound
+      and is_missed(forecast, same)
+  }
+}
+
+spec fn missed_only_in(one: Forecast, other: Forecast) -> [Connection] {
+  one.day.connections.filter(it => is_missed(one, it)).filter(it => not is_also_missed(other, it))
+}
+
+// Whether `effect` has the minutes saved, and the connections lost and rescued.
+pub spec fn is_effect(before: Forecast, after: Forecast, effect: Effect) -> Bool {
+  effect.minutes_saved == minutes_late(before) - minutes_late(after)
+    and effect.lost == missed_only_in(after, before)
+    and effect.rescued == missed_only_in(before, after)
+}
+
 pub fn between(before: Forecast, after: Forecast) -> Effect {
+  claim is_effect(before, after, result) and not result.rules_out_swap
+
   (missed_before, missed_after) = (before.missed(), after.missed())
+  prove every it in missed_after { is_among(it, missed_before) == is_also_missed(before, it) }
+  prove every it in missed_before { is_among(it, missed_after) == is_also_missed(after, it) }
+  proof filter_same(
+    missed_after,
+    it => not is_among(it, missed_before),
+    it => not is_also_missed(before, it),
+  )
+  proof filter_same(
+    missed_before,
+    it => not is_among(it, missed_after),
+    it => not is_also_missed(after, it),
+  )
   Effect {
     minutes_saved: total_delay(before) - total_delay(after),
     lost: without(missed_after, missed_before),
@@ -27,11 +71,17 @@ pub fn between(before: Forecast, after: Forecast) -> Effect {
 }
 
 fn without(connections: [Connection], others: [Connection]) -> List<Connection> {
-  connections.filter(it => not others.any(other => other.joins(it.inbound, it.outbound)))
+  connections.filter(it => not is_among(it, others))
+}
+
+fn is_among(connection: Connection, others: [Connection]) -> Bool {
+  others.any(other => other.joins(connection.inbound, connection.outbound))
 }
 
 // The effect of one more move, which may leave an earlier swap impossible.
 pub fn of_move(before: Outcome, after: Outcome) -> Effect {
+  claim is_effect(before.forecast, after.forecast, result)
+
   effect = between(before.forecast, after.forecast)
   Effect { ..effect, rules_out_swap: after.lapsed.size > before.lapsed.size }
 }

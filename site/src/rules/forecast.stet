@@ -2,6 +2,7 @@
 import ./clock { minutes_in_day }
 import ./day { Connection, Day, Flight }
 import ./faults { is_coherent }
+import ./harms
 import ./links { Link, is_in_working_order, is_required, required_links, time_needed }
 
 // A link, and the time at which it's ready.
@@ -112,7 +113,34 @@ pub fn Forecast.margin(self, connection: Connection) -> Int {
   outbound.departure - (inbound.arrival() + connection.transfer)
 }
 
+// A connection is missed if its passengers are ready after their flight leaves.
+pub spec fn is_missed(forecast: Forecast, connection: Connection) -> Bool {
+  any inbound in forecast.legs {
+    any outbound in forecast.legs {
+      inbound.flight.number == connection.inbound
+        and outbound.flight.number == connection.outbound
+        and inbound.departure + inbound.flight.duration + connection.transfer > outbound.departure
+    }
+  }
+}
+
 // The connections whose passengers reach the gate too late.
 pub fn Forecast.missed(self) -> List<Connection> {
+  claim never panics
+  claim result == @day.connections.filter(connection => is_missed(self, connection))
+  claim every connection in result { not connection.is_held }
+
+  prove every connection in @day.connections {
+    (@margin(connection) < 0) == is_missed(self, connection)
+  }
+
+  prove every index, connection in @day.connections {
+    if connection.is_held { @margin(connection) >= 0 }
+  } by {
+    from = @day.position_of(connection.inbound) else 0
+    to = @day.position_of(connection.outbound) else 0
+    harms.held_connections_are_made(self, index, from, to)
+  }
+
   @day.connections.filter(connection => @margin(connection) < 0)
 }
