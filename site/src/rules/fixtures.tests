@@ -2,6 +2,8 @@
 import random
 import ./clock
 import ./day { Aircraft, Connection, Crew, Day, Disruption, Flight }
+import ./offers { swap_choices }
+import ./scenario { Move, Scenario, toggle }
 
 pub fn at(time: Str) -> clock.Minute { clock.read(time) else panic("not a time") }
 
@@ -92,4 +94,55 @@ pub fn random_day(seed: u32, airport_count: Int = 3) -> Day {
   }
 
   day
+}
+
+// A day that's sound and awkward. Its flights are entered in no order, and some are due out
+// together or close to midnight. No two aircraft or crews need the same time, and some need none.
+// An aircraft may have to jump, or may not suit its own flight.
+pub fn odd_day(seed: u32) -> Day {
+  var rng = random.new(seed), day = random_day(seed, airport_count: 2 + Int(seed % 2))
+  shift = if rng.below(4) == 0 { 470 } else { 0 }
+  for index, edit plane in day.aircraft {
+    (plane.turnaround, plane.range) = (15 * index, 60 - 5 * rng.below(2) * rng.below(2))
+    if rng.below(12) == 0 { plane.base = "SFO" }
+  }
+
+  for index, edit crew in day.crews { crew.changeover = 7 * index }
+  for edit each in day.flights { each.scheduled = min(each.scheduled + shift, 1439) }
+  for edit connection in day.connections { connection.transfer = rng.below(3) * rng.below(30) }
+  for edit disruption in day.disruptions {
+    disruption.until = min(disruption.until + shift + rng.below(2), 1439)
+    for each in day.flights {
+      if rng.below(8) == 0 { disruption.flights.push(each.number) }
+    }
+  }
+
+  flights = copy day.flights
+  day.connections.retain(
+    it => flights[it.inbound - 1].scheduled < flights[it.outbound - 1].scheduled
+  )
+  rng.shuffle(edit day.flights)
+  day
+}
+
+// Moves of every kind on a day from `random_day` or `odd_day`. Most of the swaps were possible when
+// they were picked, and later holds may rule them out. A few moves name what isn't in the day.
+pub fn random_moves(take day: Day, seed: u32, count: Int) -> List<Move> {
+  var rng = random.new(seed), scenario = Scenario { day }
+  for _ in 0..count {
+    forecast = scenario.play().forecast
+    (connections, number) = (forecast.day.connections, 1 + rng.below(forecast.legs.size + 1))
+    var choices = List<Move>()
+    match rng.below(8) {
+      0 => choices = [:hold(number, 99, false), :swap(number, "A"), :swap(number, "Z")]
+      1..=3 => choices = connections.map(toggle)
+      else => for at in 0..forecast.legs.size {
+        choices.append(swap_choices(forecast, at).possible.map(it => it.offer.move))
+      }
+    }
+
+    if not choices.is_empty() { scenario.add(choices[rng.below(choices.size)]) }
+  }
+
+  scenario.moves
 }

@@ -1,5 +1,6 @@
 import ./clock
-import ./fixtures { at, hub_day, random_day }
+import ./fixtures { at, hub_day, odd_day, random_day, random_moves }
+import ./model { Model }
 
 fn departure(scenario: Scenario, number: Int) -> Text {
   clock.time(scenario.play().forecast.leg(number)?.departure else panic("no such flight"))
@@ -55,4 +56,38 @@ test "any mix of holds, releases and swaps can be played" (seed: u32, picks: Lis
 
   forecast = scenario.play().forecast
   expect forecast.legs.size == day.flights.size and forecast.missed().all(it => not it.is_held)
+}
+
+test "any moves on an awkward day go as the slow model says" (seed: u32, picks: u32) {
+  day = odd_day(seed)
+  moves = random_moves(day, picks, 8)
+  (outcome, model) = (Scenario { day, moves }.play(), Model.of(day, moves))
+  legs = outcome.forecast.legs
+  expect Set.of(outcome.lapsed.keys()) == model.struck_out
+  expect Map.of(legs, leg => (Int(leg.flight.number), leg.departure)) == model.departures()
+  expect Map.of(legs, leg => (Int(leg.flight.number), Text(leg.flight.aircraft))) == model.tails()
+  expect outcome.forecast.missed().map(it => (Int(it.inbound), Int(it.outbound))) == model.missed()
+}
+
+test "those moves include swaps that are made, and swaps that lapse for each reason" {
+  var seen = Map<Text, Int>()
+  for seed in 0..200 {
+    day = odd_day(u32(seed))
+    moves = random_moves(day, u32(seed + 1), 8)
+    lapsed = Scenario { day, moves }.play().lapsed
+    for index, move in moves {
+      if move is not :swap(_, _) { continue }
+      fate = match lapsed.get(index) {
+        none => "made"
+        some(:gone) => "gone"
+        some(:refused(:same_aircraft)) => "same aircraft"
+        some(:refused(:not_together)) => "not together"
+        some(:refused(:unsuited(_, _))) => "unsuited"
+      }
+
+      seen.get_or_insert(fate, 0) += 1
+    }
+  }
+
+  expect seen.size == 5 and seen["made"] > 200
 }

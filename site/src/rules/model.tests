@@ -1,0 +1,135 @@
+// A slow model of a scenario, written from README.md. It shares no code with the rules, and has no
+// working order: each aircraft has a list of its own, and a swap cuts and joins two of those.
+import ./day { Aircraft, Connection, Day, Flight }
+import ./scenario { Move }
+
+// `rotas` has each aircraft's flights by its tail, and `struck_out` has positions among the moves.
+pub data Model { day: Day, rotas: Map<Text, List<Flight>>, struck_out: Set<Size> }
+
+pub fn Model.of(take day: Day, moves: [Move]) -> Model {
+  day.flights.sort_by(it => (it.scheduled, it.number))
+  rotas = Map.of(
+    day.aircraft,
+    plane => (Text(plane.tail), day.flights.filter(it => it.aircraft == plane.tail)),
+  )
+  var model = Model { day, rotas, struck_out: Set() }
+  for index, move in moves {
+    if move is :hold(inbound, outbound, is_held) and not model.hold(inbound, outbound, is_held) {
+      model.struck_out.add(index)
+    }
+  }
+
+  for index, move in moves {
+    if move is :swap(number, tail) and not model.swap(number, tail) { model.struck_out.add(index) }
+  }
+
+  model
+}
+
+// When each flight leaves, by its number. Flights are put back until none needs to be.
+pub fn Model.departures(self) -> Map<Int, Int> {
+  var leaves = Map.of(@day.flights, it => (Int(it.number), Int(it.scheduled)))
+  for disruption in @day.disruptions {
+    for number in disruption.flights { leaves[number] = max(leaves[number], disruption.until) }
+  }
+
+  gaps = @gaps()
+  while gaps.first_where(it => leaves[it.to] < leaves[it.from] + it.minutes) is some(gap) {
+    leaves[gap.to] = leaves[gap.from] + gap.minutes
+  }
+
+  leaves
+}
+
+pub fn Model.tails(self) -> Map<Int, Text> {
+  var tails = Map<Int, Text>()
+  for tail, rota in @rotas {
+    for flight in rota { tails[flight.number] = tail }
+  }
+
+  tails
+}
+
+pub fn Model.total_delay(self) -> Int {
+  @departures().values().sum() - @day.flights.sum(it => it.scheduled)
+}
+
+// Each is the numbers of its two flights.
+pub fn Model.missed(self) -> List<(Int, Int)> {
+  leaves = @departures()
+  @day.connections
+    .filter(it => leaves[it.outbound] < leaves[it.inbound] + @transfer_gap(it).minutes)
+    .map(it => (Int(it.inbound), Int(it.outbound)))
+}
+
+// The least time from one flight's leaving to another's.
+data Gap { from: Int, to: Int, minutes: Int }
+
+fn Model.gaps(self) -> List<Gap> {
+  var gaps = @day.connections.filter(it => it.is_held).map(it => @transfer_gap(it))
+  for plane in @day.aircraft { gaps.append(in_turn(@rotas[plane.tail], plane.turnaround)) }
+  for crew in @day.crews {
+    gaps.append(in_turn(@day.flights.filter(it => it.crew == crew.name), crew.changeover))
+  }
+
+  gaps
+}
+
+fn Model.transfer_gap(self, connection: Connection) -> Gap {
+  inbound = @day.flights.first_where(it => it.number == connection.inbound) else panic("no flight")
+  Gap {
+    from: inbound.number,
+    to: connection.outbound,
+    minutes: inbound.duration + connection.transfer,
+  }
+}
+
+fn in_turn(flights: [Flight], rest: Int) -> List<Gap> {
+  List.filled_by(max(flights.size - 1, 0), at => Gap {
+    from: flights[at].number,
+    to: flights[at + 1].number,
+    minutes: flights[at].duration + rest,
+  })
+}
+
+fn Model.hold(edit self, inbound: Int, outbound: Int, is_held: Bool) -> Bool {
+  at = @day.connections.find_where(it => (it.inbound, it.outbound) == (inbound, outbound))
+    else return false
+  @day.connections[at].is_held = is_held
+  true
+}
+
+// Winds the clock back from the flight's departure until the other aircraft is there too.
+fn Model.swap(edit self, number: Int, tail: Str) -> Bool {
+  own_tail = @tails().get(number) else return false
+  own = @day.aircraft.first_where(it => it.tail == own_tail) else return false
+  other = @day.aircraft.first_where(it => it.tail == tail and tail != own_tail) else return false
+  (leaves, ours, theirs) = (@departures(), copy @rotas[own.tail], copy @rotas[other.tail])
+  cut = ours.find_where(it => it.number == number) else return false
+  for now in reverse 0..=leaves[number] {
+    if not stands_at(own, ours[..cut], leaves, now, ours[cut].from) { return false }
+    flown = theirs.count(it => leaves[it.number] < now)
+    if not stands_at(other, theirs[..flown], leaves, now, ours[cut].from) { continue }
+    if not can_fly(other, ours[cut..]) or not can_fly(own, theirs[flown..]) { return false }
+    @rotas[own.tail] = ours[..cut] + theirs[flown..]
+    @rotas[other.tail] = theirs[..flown] + ours[cut..]
+    return true
+  }
+
+  false
+}
+
+fn stands_at(
+  plane: Aircraft,
+  flown: [Flight],
+  leaves: Map<Int, Int>,
+  now: Int,
+  airport: Str,
+) -> Bool {
+  last = flown.last() else return plane.base == airport
+  last.to == airport and leaves[last.number] + last.duration <= now
+}
+
+fn can_fly(plane: Aircraft, flights: [Flight]) -> Bool {
+  not flights.any(it => it.passengers > plane.seats or it.duration > plane.range)
+}
