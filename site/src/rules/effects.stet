@@ -83,7 +83,20 @@ pub fn of_move(before: Outcome, after: Outcome) -> Effect {
   claim is_effect(before.forecast, after.forecast, result)
 
   effect = between(before.forecast, after.forecast)
-  Effect { ..effect, rules_out_swap: after.lapsed.size > before.lapsed.size }
+  still_made = swaps_made(after)
+  Effect { ..effect, rules_out_swap: swaps_made(before).any(it => not still_made.has(it)) }
+}
+
+// Each is known by its place among the swaps alone, since adding a hold can take another out.
+fn swaps_made(outcome: Outcome) -> List<Size> {
+  var made = List<Size>(), place: Size = 0
+  for index, move in outcome.moves {
+    if move is not :swap(_, _) { continue }
+    if not outcome.lapsed.has(index) { made.push(place) }
+    place += 1
+  }
+
+  made
 }
 
 // What each move adds to the ones before it, so that their minutes add up to the whole saving. A

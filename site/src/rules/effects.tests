@@ -1,5 +1,6 @@
-import ./fixtures { hub_day, random_day }
-import ./scenario { toggle }
+import ./fixtures { at, hub_day, odd_day, random_day, random_moves }
+import ./model { Model }
+import ./scenario { Move, toggle }
 
 fn effect_of(scenario: Scenario, move: scenario.Move) -> Effect {
   of_move(scenario.play(), scenario.preview(move))
@@ -30,5 +31,36 @@ test "a release makes no flight later" (seed: u32) {
     for position, leg in scenario.preview(toggle(connection)).forecast.legs {
       expect leg.departure <= before.legs[position].departure
     }
+  }
+}
+
+test "a hold warns that it rules out one swap, even if it brings another back" {
+  // Aircraft C only meets A if flight 4 is held. Once C has flight 2, it's too small to trade with
+  // B.
+  var day = hub_day()
+  day.flights[3].scheduled = at("07:55")
+  (day.aircraft[2].seats, day.flights[2].passengers) = (120, 121)
+  var scenario = Scenario { day, moves: [:swap(2, "C"), :hold(1, 4, false), :swap(2, "B")] }
+  expect scenario.play().lapsed.keys() == [0]
+  expect effect_of(scenario, :hold(1, 4, true)).rules_out_swap
+  scenario.add(:hold(1, 4, true))
+  expect scenario.play().lapsed.keys() == [1]
+}
+
+test "a hold or a release has the effect that the slow model gives it" (seed: u32, picks: u32) {
+  day = odd_day(seed)
+  scenario = Scenario { day, moves: random_moves(day, picks, 6) }
+  before = Model.of(day, scenario.moves)
+  for connection in before.day.connections {
+    move = Move.hold(connection.inbound, connection.outbound, not connection.is_held)
+    (effect, after) = (effect_of(scenario, move), Model.of(day, scenario.moves + [move]))
+    (lost, rescued) = (
+      effect.lost.map(it => (Int(it.inbound), Int(it.outbound))),
+      effect.rescued.map(it => (Int(it.inbound), Int(it.outbound))),
+    )
+    expect effect.minutes_saved == before.total_delay() - after.total_delay()
+    expect lost == after.missed().filter(it => not before.missed().has(it))
+    expect rescued == before.missed().filter(it => not after.missed().has(it))
+    expect effect.rules_out_swap == after.struck_out.any(it => not before.struck_out.has(it))
   }
 }

@@ -20,8 +20,8 @@ pub Scenario is Json
 // Why a move can't be made.
 pub type Obstacle = gone | refused(swaps.Refusal)
 
-// `lapsed` has the positions of the moves that were left out, as they're no longer possible.
-pub data Outcome { forecast: Forecast, lapsed: Map<Size, Obstacle> }
+// `lapsed` has the positions of the `moves` that were left out, as they're no longer possible.
+pub data Outcome { forecast: Forecast, moves: List<Move>, lapsed: Map<Size, Obstacle> }
 
 // A connection is held as its last hold or release says, or if it has none, as it was entered.
 spec fn is_held_after(connection: Connection, moves: [Move]) -> Bool {
@@ -97,6 +97,7 @@ spec fn is_judged_right(start: Forecast, moves: [Move], index: Size, has_lapsed:
 pub spec fn is_outcome(scenario: Scenario, outcome: Outcome) -> Bool {
   any start: Forecast {
     is_start(scenario, start)
+      and outcome.moves == scenario.moves
       and is_replay(start, scenario.moves, outcome.forecast)
       and (every index in 0..scenario.moves.size {
         is_judged_right(start, scenario.moves, index, outcome.lapsed.has(index))
@@ -151,7 +152,7 @@ pub fn Scenario.play(self) -> Outcome {
     proof no_harm_adds_up(start.day, before.day, forecast.day)
   }
 
-  Outcome { forecast, lapsed }
+  Outcome { forecast, moves: @moves, lapsed }
 }
 
 pub fn with_swap(forecast: Forecast, number: Int, tail: Str) -> Forecast {
