@@ -64,3 +64,17 @@ test "a hold or a release has the effect that the slow model gives it" (seed: u3
     expect effect.rules_out_swap == after.struck_out.any(it => not before.struck_out.has(it))
   }
 }
+
+test "the moves' minutes add up to the whole saving, and a lapsed one adds nothing" (
+  seed: u32,
+  picks: u32,
+) {
+  day = odd_day(seed)
+  moves = random_moves(day, picks, 8)
+  (found, model) = (of_each_move(Scenario { day, moves }), Model.of(day, moves))
+  expect found.size == moves.size
+  expect found.sum(it => it.minutes_saved) == Model.of(day, []).total_delay() - model.total_delay()
+  for index in model.struck_out {
+    expect found[index] == Effect { minutes_saved: 0, lost: [], rescued: [] }
+  }
+}

@@ -1,4 +1,5 @@
-import ./fixtures { fog, hub_day, random_day }
+import ./fixtures { fog, hub_day, odd_day, random_day, random_moves }
+import ./model { Model }
 
 test "a flight is offered the swaps further up its trail" {
   scenario = Scenario { day: hub_day() }
@@ -25,4 +26,52 @@ test "a swap that's offered does just what its offer said" (seed: u32, picks: Li
     expect outcome.lapsed.size == 0
     expect effects.between(before, outcome.forecast) == choice.offer.effect
   }
+}
+
+test "each other aircraft is offered or refused as the slow model says" (seed: u32, picks: u32) {
+  day = odd_day(seed)
+  moves = random_moves(day, picks, 3)
+  (forecast, before) = (Scenario { day, moves }.play().forecast, Model.of(day, moves))
+  for at, flight in forecast.day.flights {
+    choices = swap_choices(forecast, at)
+    savings = choices.possible.map(it => it.offer.effect.minutes_saved)
+    expect savings == savings.sorted().reversed()
+    expect choices.possible.size + choices.refused.size == day.aircraft.size - 1
+    for other in day.aircraft.filter(it => it.tail != flight.aircraft) {
+      after = Model.of(day, moves + [Move.swap(flight.number, other.tail)])
+      choice = choices.possible.first_where(it => it.aircraft == other)
+      expect (choice is none) == after.struck_out.has(moves.size)
+      offered = choice else continue
+      expect offered.offer.departure == after.departures()[flight.number]
+      expect offered.offer.effect.minutes_saved == before.total_delay() - after.total_delay()
+      expect offered.in_return?.number
+        == after.rotas[flight.aircraft].first_where(it => before.rotas[other.tail].has(it))?.number
+    }
+  }
+}
+
+test "the suggestions are every release, and every swap on the trail, that helps" (
+  seed: u32,
+  pick: u8,
+) {
+  scenario = Scenario { day: odd_day(seed) }
+  (day, now) = (scenario.day, scenario.play())
+  if day.flights.is_empty() { return }
+  at = Int(pick) % day.flights.size
+  leg = now.forecast.legs[at]
+  var moves = day.connections.map(it => Move.hold(it.inbound, it.outbound, false))
+  for position in upstream(now.forecast, at).keys() {
+    number = now.forecast.legs[position].flight.number
+    moves.append(day.aircraft.map(it => Move.swap(number, it.tail)))
+  }
+
+  helpful = moves
+    .map(move => (move, Model.of(day, [move]).departures()[leg.flight.number]))
+    .filter(it => it.1 < leg.departure)
+  found = suggestions(scenario, now, at)
+  expect found.size == helpful.size and found.all(it => helpful.has((it.move, it.departure)))
+  ranks = found.map(
+    it => (it.departure, it.effect.lost.sum(lost => lost.passengers), -it.effect.minutes_saved)
+  )
+  expect ranks == ranks.sorted()
 }

@@ -1,5 +1,6 @@
 import ./causes { origins }
-import ./fixtures { fog, hub_day }
+import ./fixtures { fog, hub_day, odd_day }
+import ./model { Model }
 
 test "a tie counts in both spreads, but removing one side of it saves nothing there" {
   var day = hub_day()
@@ -10,4 +11,14 @@ test "a tie counts in both spreads, but removing one side of it saves nothing th
     == [[1, 2, 3, 4, 5], [2, 5], []]
   expect spreads.map(it => it.airports()) == [3, 2, 0]
   expect [0, 1, 2].map(index => cost(forecast, index)) == [60 + 30 + 15, 0, 0]
+}
+
+test "a disruption costs what the slow model saves without it" (seed: u32) {
+  day = odd_day(seed)
+  for index in 0..day.disruptions.size {
+    var without = copy day
+    without.disruptions.remove(index)
+    expect cost(Forecast.as_scheduled(day), index)
+      == Model.of(day, []).total_delay() - Model.of(without, []).total_delay()
+  }
 }
