@@ -43,8 +43,8 @@ view Answer(forecast: Forecast, at: Size) {
   " because of "
   for index, root in roots key index {
     if index > 0 { ", and " }
-    <mark>{root.name}</mark>
-    ", {root.place}"
+    <mark>{words.origin_name(forecast, root.origin)}</mark>
+    ", {root.place()}"
   }
   ". {story.spread(forecast, at)}"
 }

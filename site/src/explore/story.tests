@@ -2,10 +2,12 @@ import random
 import ../rules/causes { origins }
 import ../rules/day { Connection, Day, Disruption, Flight }
 import ../rules/fixtures { at, flight, held, hub_day, random_day }
+import ../words
 
 fn told(take day: Day, position: Size) -> List<Text> {
   forecast = Forecast.as_scheduled(day)
-  roots(forecast, origins(forecast)[position], position).map(root => "{root.name}, {root.place}")
+  roots(forecast, origins(forecast)[position], position)
+    .map(root => "{words.origin_name(forecast, root.origin)}, {root.place()}")
 }
 
 test "a city is only never visited if the flight neither leaves nor lands there" {
@@ -67,7 +69,7 @@ test "no flight is told that it never visits a city that it leaves from or lands
 
       if not visits(forecast.day.flights[position], airport) { continue }
       for root in roots(forecast, Set.of([origin]), position) {
-        expect not root.place.contains("never visits")
+        expect not root.place().contains("never visits")
       }
     }
   }
