@@ -12,7 +12,22 @@ pub type Standing = cause | tied | spare(minutes: Int) | missed(minutes: Int)
 pub data Neighbor { link: Link, to: Size, ready: Int, standing: Standing }
 
 pub fn into(forecast: Forecast, at: Size) -> List<Neighbor> {
+  require at < forecast.legs.size
+
+  // Every required link has a row. Each cause is marked, as tied just if there's another.
+  spec all = causes(forecast, at)
+  claim every wait in forecast.legs[at].waits {
+    result.any(row => row.link == wait.link and row.ready == wait.ready)
+  }
+
+  claim every row in result {
+    row.to == at
+      and (row.standing is :cause | :tied) == all.has(row.link)
+      and (row.standing is :tied) == (all.has(row.link) and all.any(other => other != row.link))
+  }
+
   (departure, holding) = (forecast.legs[at].departure, causes(forecast, at))
+  prove if holding.size > 1 { holding[0] != holding[1] }
   waits = forecast.legs[at].waits + unheld(forecast, at)
   waits.sorted_by(wait => rank(wait.link)).map(wait => {
     standing: Standing = if holding.has(wait.link) {
@@ -28,6 +43,15 @@ pub fn into(forecast: Forecast, at: Size) -> List<Neighbor> {
 }
 
 pub fn out_of(forecast: Forecast, at: Size) -> List<Neighbor> {
+  // Every flight that waits on this one has a row, and every row comes from this one.
+  claim every to, leg in forecast.legs {
+    every wait in leg.waits {
+      if wait.link.source() == at { result.any(row => row.to == to and row.link == wait.link) }
+    }
+  }
+
+  claim every row in result { row.link.source() == at }
+
   var found = List<Neighbor>()
   for to in 0..forecast.legs.size {
     found.append(into(forecast, to).filter(neighbor => neighbor.link.source() == at))

@@ -20,6 +20,7 @@ pub fn causes(forecast: Forecast, at: Size) -> List<Link> {
   }
 
   claim result.is_empty() == not is_late
+  claim result.all_distinct(link => link)
 
   late = forecast.legs[at]
   if not late.is_late() { return [] }

@@ -20,6 +20,7 @@ pub type Forecast { pub readonly day: Day, pub readonly legs: List<Leg> }
   claim is_coherent(@day) and is_in_working_order(@day)
   claim @legs.size == @day.flights.size
   claim every at, leg in @legs { leg.departure < latest_possible(at) }
+  claim every leg in @legs { leg.waits.all_distinct(wait => wait.link) }
   claim every at in 0..@legs.size { keeps_the_rule(@day, @legs, at) }
 
 // A flight leaves at the latest of its scheduled time and the times its required links are ready.

@@ -65,6 +65,7 @@ pub spec fn is_required(day: Day, at: Size, link: Link) -> Bool {
 pub fn required_links(day: Day, at: Size) -> List<Link> {
   require at < day.flights.size
   claim every link: Link { result.has(link) == is_required(day, at, link) }
+  claim result.all_distinct(link => link)
 
   (flight, earlier) = (day.flights[at], day.flights[..at])
   var links = List<Link>()
@@ -75,11 +76,24 @@ pub fn required_links(day: Day, at: Size) -> List<Link> {
   if earlier.find_last_where(it => it.crew == flight.crew) is some(from) { links.push(:crew(from)) }
 
   for index, connection in day.connections {
+    invariant links.all_distinct(link => link)
+    invariant every link in links {
+      match link {
+        :passengers(_, done) => done < index
+        else => link is not :disruption(_)
+      }
+    }
+
     if not connection.is_held or connection.outbound != flight.number { continue }
     if day.position_of(connection.inbound) is some(from) { links.push(:passengers(from, index)) }
   }
 
   for index, disruption in day.disruptions {
+    invariant links.all_distinct(link => link)
+    invariant every link in links {
+      if link is :disruption(done) { done < index }
+    }
+
     if disruption.flights.has(flight.number) { links.push(:disruption(index)) }
   }
 

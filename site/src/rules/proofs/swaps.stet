@@ -204,6 +204,7 @@ proof fn no_aircraft_jumps(
   }
 
   prove every at in 0..after.flights.size { rotas.starts_where_its_aircraft_is(after, at) } by {
+    prove after.aircraft.any(aircraft => aircraft.tail == in_order[at].flight.aircraft)
     one_flight_is_reached(in_order, after, first, second, moment, airport, at)
   }
 }
