@@ -1,6 +1,7 @@
 import json
 import test_tabs { css, open_tab }
-import ../rules/fixtures { at, hub_day }
+import ../rules/fixtures { at, hub_day, odd_day, random_moves }
+import ../rules/model { Model }
 import ../rules/scenario { Scenario }
 
 with test_tabs
@@ -84,4 +85,33 @@ test "each move is taken back by its own button" {
   expect tab.texts(css(".moves p")) == [release]
   tab.click("Take all back")
   expect tab.count(css(".moves")) == 0
+}
+
+// What the scoreboard says of a day: its minutes of delay, late flights and missed connections.
+fn figures(model: Model) -> List<Text> {
+  leaves = model.departures()
+  late = model.day.flights.count(it => leaves[it.number] > it.scheduled)
+  [model.total_delay().with_commas(), "{late}", "{model.missed().size}"]
+}
+
+test "the totals and the moves that are struck out match the slow model's, on awkward days" {
+  set_time_limit(120s)
+  tab = open_tab("/")
+  for seed in 1..=12 {
+    day = odd_day(u32(seed))
+    moves = random_moves(day, u32(seed), 8)
+    tab.store(:local, "scenario", json.encode(Scenario { day, moves }))
+    model = Model.of(day, moves)
+    (before, now) = (figures(Model.of(day, [])), figures(model))
+    expect tab.texts(css(".totals dd")) == List.filled_by(3, it => if now[it] == before[it] {
+      now[it]
+    } else {
+      "{now[it]} was {before[it]}"
+    })
+
+    for index in 0..moves.size {
+      expect (tab.count(css(".moves li.lapsed:nth-child({index + 1})")) == 1)
+        == model.struck_out.has(index)
+    }
+  }
 }

@@ -1,4 +1,5 @@
-import ./fixtures { hub_day }
+import ./fixtures { hub_day, odd_day }
+import ./model { Model }
 
 test "an aircraft or a crew that would have to jump is pointed out" {
   var day = hub_day()
@@ -20,4 +21,17 @@ test "so is an aircraft that doesn't suit its own flight" {
     "B has 99 seats, and flight 3 has 100 passengers.",
     "C can fly for 59 min, and flight 4 takes 60.",
   ]
+}
+
+test "each jump and each misfit in an awkward day gets one warning" (seed: u32) {
+  model = Model.of(odd_day(seed), [])
+  (day, found) = (model.day, find(model.day))
+  for at, flight in day.flights {
+    plane = day.aircraft.first_where(it => it.tail == flight.aircraft) else panic("no aircraft")
+    plane_at = day.flights[..at].last_where(it => it.aircraft == plane.tail)?.to else plane.base
+    crew_at = day.flights[..at].last_where(it => it.crew == flight.crew)?.to else flight.from
+    misfits = flight.passengers > plane.seats or flight.duration > plane.range
+    expect found.count(it => it.contains("flight {flight.number} "))
+      == [plane_at != flight.from, crew_at != flight.from, misfits].count(it => it)
+  }
 }
