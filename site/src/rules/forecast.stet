@@ -11,9 +11,24 @@ pub data Wait { link: Link, ready: Int }
 // A flight as it will really go.
 pub data Leg { flight: Flight, departure: Int, waits: List<Wait> }
 
-pub fn Leg.arrival(self) -> Int { @departure + @flight.duration }
-pub fn Leg.delay(self) -> Int { @departure - @flight.scheduled }
-pub fn Leg.is_late(self) -> Bool { @departure > @flight.scheduled }
+// Other claims are worded in these, so each is pinned by its own.
+pub fn Leg.arrival(self) -> Int {
+  claim result - @departure == @flight.duration
+
+  @departure + @flight.duration
+}
+
+pub fn Leg.delay(self) -> Int {
+  claim @flight.scheduled + result == @departure
+
+  @departure - @flight.scheduled
+}
+
+pub fn Leg.is_late(self) -> Bool {
+  claim result == (@departure - @flight.scheduled >= 1)
+
+  @departure > @flight.scheduled
+}
 
 // There's a leg for each of the day's flights, at the same position.
 pub type Forecast { pub readonly day: Day, pub readonly legs: List<Leg> }
