@@ -212,7 +212,6 @@ pub fn downstream(forecast: Forecast, at: Size) -> List<Size> {
     }
 
     invariant every to: Size { found.has(to) == (to != at and reached.has(to)) }
-    invariant every to in found { at < to < position and forecast.legs[to].is_late() }
 
     if causes(forecast, position).any(link => link.source() is some(from) and reached.has(from)) {
       reached.add(position)

@@ -53,16 +53,6 @@ pub fn between(before: Forecast, after: Forecast) -> Effect {
   (missed_before, missed_after) = (before.missed(), after.missed())
   prove every it in missed_after { is_among(it, missed_before) == is_also_missed(before, it) }
   prove every it in missed_before { is_among(it, missed_after) == is_also_missed(after, it) }
-  proof filter_same(
-    missed_after,
-    it => not is_among(it, missed_before),
-    it => not is_also_missed(before, it),
-  )
-  proof filter_same(
-    missed_before,
-    it => not is_among(it, missed_after),
-    it => not is_also_missed(after, it),
-  )
   Effect {
     minutes_saved: total_delay(before) - total_delay(after),
     lost: without(missed_after, missed_before),

@@ -67,7 +67,6 @@ fn check_unique(names: [Text]) {
   var seen = Set<Text>()
   for name in names {
     invariant every each: Text { seen.has(each) == names[..seen.size].has(each) }
-    invariant names[..seen.size].all_distinct(each => each)
 
     if seen.has(name) { fail Fault { reason: "The day already has {name}." } }
     seen.add(name)

@@ -76,12 +76,9 @@ pub fn required_links(day: Day, at: Size) -> List<Link> {
   if earlier.find_last_where(it => it.crew == flight.crew) is some(from) { links.push(:crew(from)) }
 
   for index, connection in day.connections {
-    invariant links.all_distinct(link => link)
-    invariant every link in links {
-      match link {
-        :passengers(_, done) => done < index
-        else => link is not :disruption(_)
-      }
+    // Each loop adds just the required links of its own kind. Saying so keeps the proof quick.
+    invariant every link: Link {
+      links.has(link) == (is_required(day, at, link) and is_looked_at(link, index, 0))
     }
 
     if not connection.is_held or connection.outbound != flight.number { continue }
@@ -89,15 +86,24 @@ pub fn required_links(day: Day, at: Size) -> List<Link> {
   }
 
   for index, disruption in day.disruptions {
-    invariant links.all_distinct(link => link)
-    invariant every link in links {
-      if link is :disruption(done) { done < index }
+    // The same again, now that every connection has been looked at.
+    invariant every link: Link {
+      links.has(link)
+        == (is_required(day, at, link) and is_looked_at(link, day.connections.size, index))
     }
 
     if disruption.flights.has(flight.number) { links.push(:disruption(index)) }
   }
 
   links
+}
+
+spec fn is_looked_at(link: Link, connections: Size, disruptions: Size) -> Bool {
+  match link {
+    :aircraft(_) | :crew(_) => true
+    :passengers(_, index) => index < connections
+    :disruption(index) => index < disruptions
+  }
 }
 
 // The minutes that a link needs after its flight has landed.

@@ -186,7 +186,6 @@ pub fn Scenario.add(edit self, move: Move) {
   if move is :hold(inbound, outbound, is_held) {
     @moves.retain(other => other != move and other != :hold(inbound, outbound, not is_held))
     proof dropping_holds_keeps_swaps(old @moves, inbound, outbound, is_held)
-    prove @moves.filter(is_a_swap) == (old @moves).filter(is_a_swap)
     prove every connection in @day.connections {
       is_held_after(connection, @moves)
         == if connection.joins(inbound, outbound) {

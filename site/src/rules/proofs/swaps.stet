@@ -36,17 +36,11 @@ proof fn sorting_keeps_the_day_whole(
 
   permutation_has_same_items(in_order, before.legs)
   prove before.legs.all_distinct(leg => leg.flight.number)
-  permutation_distinct(in_order, before.legs, leg => leg.flight.number)
   prove after.flights.all_distinct(flight => flight.number)
-  prove every at, leg in in_order { after.position_of(leg.flight.number) == at }
-  prove follows_departures(before, after)
   prove every flight in before.day.flights {
     any same in after.flights { same == Flight { ..flight, aircraft: same.aircraft } }
   }
 
-  prove every flight in after.flights { faults.can_be_flown(after, flight) }
-  prove every connection in after.connections { faults.can_be_made(after, connection) }
-  prove every disruption in after.disruptions { faults.holds_real_flights(after, disruption) }
   prove every index, connection in before.day.connections {
     if connection.is_held {
       is_listed_before(after, connection.inbound, connection.outbound)
@@ -55,7 +49,6 @@ proof fn sorting_keeps_the_day_whole(
     from = before.day.position_of(connection.inbound) else 0
     to = before.day.position_of(connection.outbound) else 0
     harms.held_connections_are_made(before, index, from, to)
-    prove before.legs[from].departure < before.legs[to].departure
   }
 }
 
@@ -129,10 +122,8 @@ proof fn stands_where_it_landed(forecast: Forecast, aircraft: Aircraft, moment: 
   match forecast.legs.find_last_where(
     leg => leg.flight.aircraft == aircraft.tail and leg.departure < moment
   ) {
-    some(at) => {
-      prove flown.last() == forecast.legs[at]
-      prove is_last_to_leave(forecast.legs, forecast.legs[at], aircraft, moment)
-    }
+    // The last to be listed is the last to have left.
+    some(at) => prove is_last_to_leave(forecast.legs, forecast.legs[at], aircraft, moment)
     none => prove flown.is_empty()
   }
 }
@@ -148,7 +139,6 @@ proof fn leaves_where_it_landed(forecast: Forecast, aircraft: Aircraft, at: Size
   )
 
   aircraft_fly_in_turn(forecast)
-  prove rotas.starts_where_its_aircraft_is(forecast.day, at)
   if forecast.day.flights[..at].find_last_where(it => it.aircraft == aircraft.tail) is some(from) {
     prove is_last_to_leave(
       forecast.legs,
@@ -185,12 +175,16 @@ proof fn no_aircraft_jumps(
   airport = whereabouts(before, first, moment) else return
   permutation_has_same_items(in_order, before.legs)
   aircraft_fly_in_turn(before)
-  prove has_no_clash(before.legs)
-  prove has_no_clash(in_order)
+
+  // The first aircraft had last landed at the airport where they meet.
   stands_where_it_landed(before, first, moment)
-  stands_where_it_landed(before, second, moment)
   order_is_ignored(before.legs, in_order, first, moment, airport)
+
+  // So had the second.
+  stands_where_it_landed(before, second, moment)
   order_is_ignored(before.legs, in_order, second, moment, airport)
+
+  // And before the swap, each flight left from where its aircraft had last landed.
   prove every aircraft in after.aircraft {
     every leg in in_order {
       if leg.flight.aircraft == aircraft.tail {
@@ -200,7 +194,6 @@ proof fn no_aircraft_jumps(
   } by {
     at = before.legs.find_where(it => identical(it, leg)) else 0
     leaves_where_it_landed(before, aircraft, at)
-    order_is_ignored(before.legs, in_order, aircraft, leg.departure, leg.flight.from)
   }
 
   prove every at in 0..after.flights.size { rotas.starts_where_its_aircraft_is(after, at) } by {
@@ -218,8 +211,6 @@ proof fn order_is_ignored(
 ) {
   require is_permutation(in_order, legs) and has_reached(legs, aircraft, moment, airport)
   claim has_reached(in_order, aircraft, moment, airport)
-
-  permutation_has_same_items(in_order, legs)
 }
 
 // A flight follows the one that it did before, unless it's the first to be handed over. Then it
@@ -269,10 +260,6 @@ proof fn one_flight_is_reached(
   }
 
   taker = if own.tail == first.tail { second } else { first }
-  prove every each in legs {
-    has_left(each, own, leg.departure) == has_left(each, own, moment)
-  }
-
   prove leg.flight.from == airport
   match previous {
     some(from) => prove is_last_to_leave(legs, legs[from], taker, moment)
@@ -304,7 +291,6 @@ proof fn meeting_lasts_until_one_leaves(
     it => it.flight.aircraft == other.tail and moment <= it.departure <= last
   ) else at
   stays_until_it_leaves(forecast, other, moment, forecast.legs[next].departure)
-  prove ends_meeting(forecast, at, other, moment, forecast.legs[next])
 }
 
 proof fn stays_until_it_leaves(forecast: Forecast, aircraft: Aircraft, moment: Int, later: Int) {
