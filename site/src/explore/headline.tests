@@ -1,5 +1,8 @@
+import json
 import test_tabs { BrowserTab, css, open_tab, role }
 import ../editor/steps { open_sheet, save }
+import ../rules/fixtures { fog, hub_day }
+import ../rules/scenario { Scenario }
 
 with test_tabs
 
@@ -63,4 +66,19 @@ test "a tight link is only where its flight leaves from" {
       + "Tight turnaround before 403 in St. Louis, 1 flight back, in a city it never visits, and "
       + "Tight crew change before 403 in St. Louis, 1 flight back, in a city it never visits. "
       + "It goes on to delay 3 more flights, with 293 passengers."
+}
+
+test "three causes that tie are all named, listed and drawn" {
+  // Flight 2 can leave at 08:30 by its aircraft, by a fog of its own, and by a repair.
+  var day = hub_day()
+  day.disruptions.append([fog(2, "08:30"), fog(2, "08:30")])
+  day.disruptions[2].name = "Repair"
+  tab = open_tab("/")
+  tab.store(:local, "scenario", json.encode(Scenario { day }))
+  expect answer_for(tab, 2)
+    == "50 minutes late because of Fog on 1, 1 flight back, and Fog on 2, at its own gate, "
+      + "and Repair, at its own gate. It goes on to delay 1 more flight, with 100 passengers."
+  expect tab.texts(css(".waiting-for .standing")) == ["Tied cause", "Tied cause", "Tied cause"]
+  expect tab.texts(css(".trail .origin")).sorted() == ["Fog on 1", "Fog on 2", "Repair"]
+  expect tab.texts(css(".trail .flight:has(.tie) b")) == ["2"]
 }

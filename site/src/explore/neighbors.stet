@@ -26,6 +26,15 @@ pub fn into(forecast: Forecast, at: Size) -> List<Neighbor> {
       and (row.standing is :tied) == (all.has(row.link) and all.any(other => other != row.link))
   }
 
+  // Any other row says by how much its link is early, or too late.
+  claim every row in result {
+    match row.standing {
+      :spare(minutes) => minutes >= 0 and row.ready + minutes == forecast.legs[at].departure
+      :missed(minutes) => minutes > 0 and row.ready - minutes == forecast.legs[at].departure
+      :cause | :tied => true
+    }
+  }
+
   (departure, holding) = (forecast.legs[at].departure, causes(forecast, at))
   prove if holding.size > 1 { holding[0] != holding[1] }
   waits = forecast.legs[at].waits + unheld(forecast, at)

@@ -31,3 +31,13 @@ test "any flight can be removed" (seed: u32) {
     expect delays(smaller).size == day.flights.size - 1
   }
 }
+
+test "editing a connection changes no other, even one that shares a flight" (seed: u32) {
+  day = random_day(seed)
+  for index, connection in day.connections {
+    var edited = copy day, expected = copy day
+    expected.connections[index].passengers = 99
+    put_connection(edit edited, connection, Connection { ..connection, passengers: 99 })
+    expect edited == expected
+  }
+}
