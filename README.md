@@ -55,7 +55,7 @@ Where else the brief was silent, the page decides as follows.
 - A swap trades the rest of both aircraft's days, and crews stay with their flights. An aircraft
   suits a flight if it has the seats and the range, and it has to suit every flight that it takes.
 - Moves are checked again whenever the day or a hold changes. One that's no longer possible is struck
-  out and has no effect.
+  out and has no effect. A move that would rule out a swap that's being tried says so.
 - An original cause is a disruption, or a link that the timetable leaves too little time for. A
   disruption holds just the flights that it names.
 - "Minutes saved" is the change in the sum of every flight's departure delay. A connection is missed
@@ -68,36 +68,59 @@ Where else the brief was silent, the page decides as follows.
 
 ## What's proved, and what's only tested
 
-These are proved for every day that the code returns an answer for.
+These are proved for every day and every list of moves.
 
-- Every forecast keeps rule 1, with no required link left out and none made up.
-- No aircraft or crew takes off before it has landed from its earlier flights, and passengers who are
+- **Days.** A day is accepted when, and only when, it repeats no name, has all that it names, has no
+  flight that lands where it left, and has connections whose flights meet in order. A forecast can
+  always be made of such a day, whatever moves are tried on it.
+- **Departures.** Every forecast keeps rule 1, with no required link left out and none made up. No
+  aircraft or crew takes off before it has landed from its earlier flights, and passengers who are
   held for never miss their flight.
-- A late flight's causes are exactly the links that are ready at the minute it leaves. Its origins
-  are exactly those that its causes lead back to, down every side of a tie. Every late flight has an
-  origin, and no other flight has one. Whether a link counts as too tight is only tested.
-- A swap at a given moment is accepted when, and only when, two different aircraft are standing at
-  the same airport, and each has the seats and the range for all that it takes over. It loses no
-  flight, and changes only which of the two flies each later one. Choosing that moment is only
-  tested, and so is that no aircraft has to jump between airports afterward.
+- **Causes.** A late flight's causes are exactly the links that are ready at the minute it leaves.
+  Its origins are exactly the disruptions, and the links that the timetable leaves too little time
+  for, that its causes lead back to, down every side of a tie. Every late flight has an origin, and
+  no other flight has one. The list of what a flight waits for has every required link, and marks
+  each cause, as tied just when there's another. Its rows for connections that aren't held are only
+  tested.
+- **Trails.** A trail has exactly the flights that a chain of causes joins to the centered one, going
+  back or going on. An origin spreads to exactly the flights that have it as one. "In a city it never
+  visits" is decided by rule 4, and "flights back" is the shortest way to a flight that the origin
+  struck. That there is such a flight on the trail is checked on every call.
+- **Swaps.** A swap is accepted when, and only when, there's a moment at which the flight's aircraft
+  is waiting for it at its airport, a different one is standing there too, and each has the seats and
+  the range for all that it would take over. The chosen flight gets the other aircraft, and the two
+  trade all that they have left at the last such moment. Nothing else about a flight changes, none is
+  lost, and each crew works its flights in the same order. If no aircraft had to jump between
+  airports before, none has to afterward. Which reason is given for a refusal is only tested.
+- **Moves.** Each connection is held as its last move says. The swaps are then made in turn, and a
+  move lapses just when it's impossible as its turn comes.
+- **Figures.** The missed connections are exactly those whose passengers are ready too late. Between
+  any two forecasts, the minutes saved and the connections lost and rescued are as defined above.
+  That the page compares the right two is only tested.
 
-That a forecast can always be made is only tested. It needs each flight to be listed after those
-that it waits for, which is checked on every call.
+The proofs stop at the values that the rules return. That the page passes them the right day and
+flight is only tested, and so are all its words and drawings, including that it shows every tied
+cause. That the page holds only an accepted day is checked at run time, whenever one is edited,
+opened or read back from the browser.
 
-The rest is only tested: replaying moves, minutes saved and connections missed, how far a delay
-spreads, the suggestions, editing, saving, and all that the page draws, including that it shows every
-tied cause. The forecast is compared with a slow model that watches the clock, on generated days. Page
-tests read back the figures, lists and drawings, and compare them with answers worked out by hand.
+These are only tested too: which swaps and suggestions are listed and in what order, each move's
+share of the saving, the warning that a move rules out a swap, what a disruption costs, the warnings
+about a day, editing, saving and Undo.
 
-Rule 4 is only tested too. On generated days whose disruptions are each at a known end of the flights
-that they hold, no flight is told that it never visits a city that it leaves from or lands at, and
-every original cause is named and placed as a slow model says.
+- A slow model, which shares no code with the rules, plays generated moves on generated days. Those
+  have ties, unsorted flights, aircraft that jump, and delays past midnight. The departures, the
+  swaps, the offers and the scoreboard are compared with it. A second model watches the clock.
+- On generated days whose disruptions are each at a known end of the flights that they hold, no
+  flight is told that it never visits a city that it leaves from or lands at.
+- Page tests read back the figures, lists and drawings, and compare them with answers worked out by
+  hand.
 
 ## The code
 
 | In site/src | |
 |-|-|
 | rules/ | The rules and their claims, with no vars or views. Begin with links.stet and forecast.stet. |
+| rules/proofs/ | The lemmas behind the longer proofs. The claims can be read without them. |
 | desk.stet | The page's state, with saving and Undo. |
 | explore/ | The screen on which a delay is followed. |
 | editor/ | The screen on which the day is entered. |
