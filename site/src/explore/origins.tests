@@ -1,4 +1,8 @@
+import json
 import test_tabs { css, open_tab }
+import ../rules/day { Day }
+import ../rules/fixtures { at, fog, hub_day }
+import ../rules/scenario { Scenario }
 
 with test_tabs
 
@@ -58,4 +62,20 @@ test "a slider that began beyond its usual span keeps its scale" {
   tab.click("Explore")
   tab.type(fog_slider, "900")
   expect tab.attribute(fog_slider, "max") == "1200"
+}
+
+test "the day without a disruption has no swap that only the disruption allows" {
+  // Aircraft C only meets A because of the second fog. Without it, C is gone by 07:55.
+  var day = Day { ..hub_day(), connections: [] }
+  day.flights[3].scheduled = at("07:55")
+  day.disruptions.push(fog(4, "08:40"))
+  tab = open_tab("/")
+  tab.store(:local, "scenario", json.encode(Scenario { day, moves: [:swap(2, "C")] }))
+  expect tab.texts(css(".totals dd b")).first() == "135"
+  expect tab.texts(css(".reach")).last()
+    == "Delays 1 flight at 1 airport. Without it, the day loses 35 min. "
+      + "A swap that you're trying depends on it."
+
+  tab.type("When Fog on 4 ends", "475")
+  expect tab.texts(css(".totals dd b")).first() == "170"
 }
