@@ -1,6 +1,7 @@
 import ./causes { origins }
-import ./fixtures { fog, hub_day, odd_day }
+import ./fixtures { fog, hub_day, odd_day, random_moves }
 import ./model { Model }
+import ./scenario { Scenario }
 
 test "a tie counts in both spreads, but removing one side of it saves nothing there" {
   var day = hub_day()
@@ -13,12 +14,18 @@ test "a tie counts in both spreads, but removing one side of it saves nothing th
   expect [0, 1, 2].map(index => cost(forecast, index)) == [60 + 30 + 15, 0, 0]
 }
 
-test "a disruption costs what the slow model saves without it" (seed: u32) {
+test "a disruption costs what the slow model saves without it, whatever the moves" (
+  seed: u32,
+  picks: u32,
+) {
   day = odd_day(seed)
-  for index in 0..day.disruptions.size {
-    var without = copy day
-    without.disruptions.remove(index)
-    expect cost(Forecast.as_scheduled(day), index)
-      == Model.of(day, []).total_delay() - Model.of(without, []).total_delay()
+  for count in [0, 6] {
+    moves = random_moves(day, picks, count)
+    for index in 0..day.disruptions.size {
+      var without = copy day
+      without.disruptions.remove(index)
+      expect cost(Scenario { day, moves }.play().forecast, index)
+        == Model.of(day, moves).total_delay() - Model.of(without, moves).total_delay()
+    }
   }
 }
