@@ -42,16 +42,23 @@ view Cause(forecast: Forecast, spread: Spread) {
     if spread.origin is :disruption(index) {
       <EndSlider key={name} forecast={forecast} disruption={forecast.day.disruptions[index]}/>
     }
-    <p class="reach muted note">{reach(forecast, spread)}</p>
+    <p class="reach muted note">{reach(spread)}</p>
   </div>
 }
 
-fn reach(forecast: Forecast, spread: Spread) -> Text {
-  if spread.legs.is_empty() { return "Delays nothing." }
-  extent =
+fn reach(spread: Spread) -> Text {
+  extent = if spread.legs.is_empty() {
+    "Delays nothing."
+  } else {
     "Delays {spread.legs.size.with_noun("flight")} at {spread.airports().with_noun("airport")}."
+  }
+
   :disruption(index) = spread.origin else return extent
-  "{extent} Without it, the day saves {cost(forecast, index).with_commas()} min."
+  effect = cost(desk.scenario, desk.outcome, index)
+  if spread.legs.is_empty() and effect.minutes_saved == 0 { return extent }
+  verb = if effect.minutes_saved < 0 { "loses" } else { "saves" }
+  warning = if effect.rules_out_swap { " A swap that you're trying depends on it." } else { "" }
+  "{extent} Without it, the day {verb} {effect.minutes_saved.abs().with_commas()} min.{warning}"
 }
 
 // The slider starts where the disruption would delay nothing. It always covers the end that it

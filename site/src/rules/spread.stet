@@ -1,7 +1,8 @@
 // How far each original cause spreads across the day.
 import ./causes { Origin }
-import ./effects { total_delay }
+import ./effects { Effect }
 import ./forecast { Forecast, Leg }
+import ./scenario { Outcome, Scenario }
 
 // `legs` are the flights that trace back to the origin. One with tied origins is in each of theirs.
 pub data Spread { origin: Origin, legs: List<Leg> }
@@ -64,10 +65,10 @@ pub fn of_each_origin(forecast: Forecast, origins: [Set<Origin>]) -> List<Spread
 // The number of airports that a late flight leaves from.
 pub fn Spread.airports(self) -> Size { Set.of(@legs.map(leg => leg.flight.from)).size }
 
-// The delay that would go if a disruption did. That's less than its flights' delays add up to, if
-// some of them would still be late for another reason.
-pub fn cost(forecast: Forecast, disruption: Size) -> Int {
-  var without = copy forecast.day
-  without.disruptions[disruption].flights.clear()
-  total_delay(forecast) - total_delay(Forecast.of(without))
+// What would change if a disruption went. That may save less than its flights' delays add up to, as
+// some may be late for another reason too, and a swap may only be possible while it holds them.
+pub fn cost(scenario: Scenario, now: Outcome, disruption: Size) -> Effect {
+  var without = copy scenario
+  without.day.disruptions[disruption].flights.clear()
+  effects.of_move(now, without.play())
 }
