@@ -77,6 +77,21 @@ test "a release warns that it rules out a swap, and the moves still add up" {
   expect tab.has_text(css(".moves .tradeoff"), "Saves 30 min")
 }
 
+test "a swap that a later hold brings back is credited with its own saving" {
+  var day = hub_day()
+  (day.flights[3].scheduled, day.connections[0].is_held) = (at("07:55"), false)
+  tab = open_tab("/")
+  tab.store(:local, "scenario", json.encode(Scenario { day, moves: [:swap(2, "C")] }))
+  expect tab.texts(css(".lapsed p")) == ["Swap C onto flight 2"]
+
+  tab.click("Hold 4 for passengers from 1")
+  expect tab.texts(css(".totals dd")).first() == "125 was 170"
+  expect tab.texts(css(".moves .tradeoff")) == [
+    "Saves 75 min, misses no more connections",
+    "Adds 30 min, rescues 1 connection (12 passengers)",
+  ]
+}
+
 test "each move is taken back by its own button" {
   tab = open_tab("/")
   tab.click(release)
