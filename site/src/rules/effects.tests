@@ -1,3 +1,4 @@
+import ./day { Day }
 import ./fixtures { at, hub_day, odd_day, random_day, random_moves }
 import ./model { Model }
 import ./scenario { Move, toggle }
@@ -76,5 +77,32 @@ test "the moves' minutes add up to the whole saving, and a lapsed one adds nothi
   expect found.sum(it => it.minutes_saved) == Model.of(day, []).total_delay() - model.total_delay()
   for index in model.struck_out {
     expect found[index] == Effect { minutes_saved: 0, lost: [], rescued: [] }
+  }
+}
+
+// The minutes that a swap saves on top of some other moves, or none if any is then impossible.
+fn saving(day: Day, others: [Move], swap: Move) -> Int? {
+  after = Model.of(day, others + [swap])
+  if after.struck_out.size > 0 { return none }
+  Model.of(day, others).total_delay() - after.total_delay()
+}
+
+test "a swap's share is what it saves on a day where it can really be made" (
+  seed: u32,
+  picks: u32,
+) {
+  // The holds go last, as when each is released and made again, so a swap may need a later one.
+  day = odd_day(seed)
+  for count in [4, 8, 12] {
+    moves = random_moves(day, picks, count).sorted_by(it => it is :hold(_, _, _))
+    (found, struck_out) = (of_each_move(Scenario { day, moves }), Model.of(day, moves).struck_out)
+    made = List.filled_by(moves.size, it => it).filter(it => not struck_out.has(it))
+    holds = made.map(it => moves[it]).filter(it => it is :hold(_, _, _))
+    for index in made.filter(it => moves[it] is :swap(_, _)) {
+      earlier = made.filter(it => it < index).map(it => moves[it])
+      expect [earlier, holds + earlier].any(
+        others => saving(day, others, moves[index]) == found[index].minutes_saved
+      )
+    }
   }
 }
