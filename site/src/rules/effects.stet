@@ -90,15 +90,25 @@ fn swaps_made(outcome: Outcome) -> List<Size> {
 }
 
 // What each move adds to the ones before it, so that their minutes add up to the whole saving. A
-// move that has lapsed adds nothing.
+// move that has lapsed adds nothing. If a swap needs a later hold, the holds are counted first.
 pub fn of_each_move(scenario: Scenario) -> List<Effect> {
   lapsed = scenario.play().lapsed
-  var so_far = Scenario { day: scenario.day }, found = List<Effect>()
-  var before = so_far.play().forecast
-  for index, move in scenario.moves {
-    if not lapsed.has(index) { so_far.moves.push(move) }
-    after = so_far.play().forecast
-    found.push(between(before, after))
+  as_tried = List.filled_by(scenario.moves.size, it => Size(it)).filter(it => not lapsed.has(it))
+  if shares(scenario, as_tried) is some(found) { return found }
+  holds_first = as_tried.sorted_by(it => scenario.moves[it] is :swap(_, _))
+  shares(scenario, holds_first) else panic("this is the order in which they were played")
+}
+
+// Makes the moves at these positions one at a time. It's none if any is impossible along the way.
+fn shares(scenario: Scenario, order: [Size]) -> List<Effect>? {
+  var found = List.filled(scenario.moves.size, Effect { minutes_saved: 0, lost: [], rescued: [] })
+  var so_far = Scenario { day: scenario.day }
+  var before = so_far.play()
+  for index in order {
+    so_far.moves.push(scenario.moves[index])
+    after = so_far.play()
+    if after.lapsed.size > 0 { return none }
+    found[index] = between(before.forecast, after.forecast)
     before = after
   }
 
