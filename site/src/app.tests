@@ -1,6 +1,7 @@
 import json
 import test_tabs { css, open_tab, role }
 import ./rules/day { Aircraft, Connection, Crew, Day, Disruption, Flight }
+import ./rules/fixtures { at, hub_day }
 import ./rules/scenario { Scenario }
 import ./sample
 
@@ -45,6 +46,16 @@ test "when the centered flight is removed, the latest one stands in" {
   tab.click("Remove flight 405")
   tab.click("Explore")
   expect tab.texts(css(".eyebrow b")) == ["Flight 101"]
+}
+
+test "on a day of one's own, the flight that's being helped stays centered" {
+  var day = hub_day()
+  day.flights[1].scheduled = at("07:20")
+  tab = open_tab("/")
+  tab.store(:local, "scenario", json.encode(Scenario { day }))
+  expect tab.texts(css(".eyebrow b")) == ["Flight 2"]
+  tab.click("Try: Swap B onto flight 2")
+  expect tab.texts(css(".eyebrow b")) == ["Flight 2"]
 }
 
 test "both screens fit a phone" {
