@@ -1,7 +1,7 @@
 import json
 import test_tabs { css, open_tab, role }
 import ./rules/day { Aircraft, Connection, Crew, Day, Disruption, Flight }
-import ./rules/fixtures { at, hub_day }
+import ./rules/fixtures { at, hub_day, odd_day }
 import ./rules/scenario { Scenario }
 import ./sample
 
@@ -56,6 +56,30 @@ test "on a day of one's own, the flight that's being helped stays centered" {
   expect tab.texts(css(".eyebrow b")) == ["Flight 2"]
   tab.click("Try: Swap B onto flight 2")
   expect tab.texts(css(".eyebrow b")) == ["Flight 2"]
+}
+
+test "no move, slide or Undo changes which flight is centered" {
+  set_time_limit(120s)
+  for seed in 1..=8 {
+    day = odd_day(u32(seed))
+    tab = open_tab("/", browser: "for day {seed}")
+    tab.store(:local, "scenario", json.encode(Scenario { day }))
+    centered = tab.texts(css(".eyebrow b"))
+    always(
+      () => tab.texts(css(".eyebrow b")) == centered,
+      () => {
+        if tab.count(css(".offer")) > 0 { tab.click(css(".offer:first-child button")) }
+        for disruption in day.disruptions {
+          slider = "When {disruption.name} ends"
+          tab.type(slider, tab.attribute(slider, "min") else panic("a slider has a least value"))
+        }
+
+        while not tab.is_disabled("Undo") { tab.click("Undo") }
+      },
+    )
+
+    tab.close()
+  }
 }
 
 test "both screens fit a phone" {
