@@ -10,7 +10,15 @@ import ./trail { Legend, Trail }
 import ./waiting { WaitingFor, WaitingOn }
 
 pub view Explore(at: Size) {
+  live number = desk.forecast.legs[at].flight.number
   forecast = desk.forecast
+
+  // Once a stand-in has been shown, it stays centered, even when it's no longer the latest flight.
+  task stay_on_flight {
+    restart on @number
+
+    desk.center(@number)
+  }
 
   <div class="explore">
     <div class="flight">
