@@ -1,5 +1,5 @@
 import test_tabs { css }
-import ./steps { open_sheet }
+import ./steps { board, open_sheet, save }
 
 with test_tabs
 
@@ -68,4 +68,15 @@ test "the table has the timetable's times, and not the forecast's" {
   tab = open_sheet("Flights 37")
   expect tab.texts(css("tbody td"))[..8]
     == ["101", "SFO", "DEN", "06:30", "09:00", "152", "N71LK", "Okafor"]
+}
+
+test "a renumbered flight keeps its swap, and stays centered" {
+  tab = open_sheet("Flights 37")
+  tab.click("Explore")
+  tab.click("Try: Swap N75LK onto flight 405")
+  tab.click("Edit the day")
+  tab.click("Edit flight 405")
+  save(tab, [("Flight number", "415")])
+  expect board(tab) == ["18:00", "18:00", "19:15"]
+  expect tab.texts(css(".moves p")) == ["Swap N75LK onto flight 415"]
 }
