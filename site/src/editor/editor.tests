@@ -1,0 +1,49 @@
+import json
+import test_tabs { BrowserTab, css, open_tab }
+import ../rules/fixtures { odd_day, random_moves }
+import ../rules/scenario { Scenario }
+import ./steps { board, save }
+
+with test_tabs
+
+// The centered flight's times, the day's totals, and what each move does.
+fn figures(tab: BrowserTab) -> List<Text> {
+  board(tab) + tab.texts(css(".totals dd, .moves .tradeoff"))
+}
+
+// Each of `names` is a record's name and its new one.
+fn rename(tab: BrowserTab, sheet: Str, noun: Str, field: Str, names: [(Text, Text)]) {
+  tab.click("Edit the day")
+  tab.click("{sheet} {names.size}")
+  for (was, now) in names {
+    tab.click("Edit {noun} {was}")
+    save(tab, [(field, now)])
+  }
+}
+
+test "new names for every flight, aircraft and crew change no figure, whatever the moves" {
+  set_time_limit(120s)
+  for seed in 1..=4 {
+    day = odd_day(u32(seed))
+    tab = open_tab("/", browser: "for day {seed}")
+    scenario = Scenario { day, moves: random_moves(day, u32(seed), 8) }
+    tab.store(:local, "scenario", json.encode(scenario))
+    before = figures(tab)
+
+    // Flights that are due out together go by their numbers, so those stay in the same order.
+    numbers = day.flights.map(it => ("{it.number}", "{it.number + 100}"))
+    rename(tab, "Flights", "flight", "Flight number", numbers)
+    expect figures(tab) == before
+    rename(
+      tab,
+      "Aircraft",
+      "aircraft",
+      "Tail number",
+      day.aircraft.map(it => (Text(it.tail), "N{it.tail}")),
+    )
+    expect figures(tab) == before
+    rename(tab, "Crews", "crew", "Name", day.crews.map(it => (Text(it.name), "Mc{it.name}")))
+    expect figures(tab) == before
+    tab.close()
+  }
+}
