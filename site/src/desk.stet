@@ -38,16 +38,23 @@ pub live can_redo = @history.can_redo()
 
 pub fn center(number: Int) { @chosen_number = number }
 
+pub fn follow_renumbering(was: Int?, now: Int) {
+  if was == @chosen_number { center(now) }
+}
+
 pub fn try_move(move: Move) { change(it => it.add(move)) }
 pub fn take_back(index: Size) { change(it => _ = it.moves.remove(index)) }
 pub fn take_back_all() { change(it => it.moves.clear()) }
 
 // If the change would leave a fault, this fails with it, and the day stays as it was.
-pub fn edit_day(make_change: fn(edit Day)) {
-  var day: Day = copy @store.value.day
-  make_change(edit day)
+pub fn edit_day(make_change: fn(edit Day)) { edit_day_and_moves((day, _) => make_change(edit day)) }
+
+// Moves name flights and aircraft, so a change to one of those may change them too.
+pub fn edit_day_and_moves(make_change: fn(edit Day, edit List<Move>)) {
+  var day: Day = copy @store.value.day, moves = copy @store.value.moves
+  make_change(edit day, edit moves)
   faults.check(day)
-  change(it => it.day = copy day)
+  change(it => it = Scenario { day: copy day, moves: copy moves })
 }
 
 pub fn start_over(take day: SoundDay) {

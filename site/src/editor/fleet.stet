@@ -54,7 +54,9 @@ view AircraftForm(original: Aircraft?, on.close) {
       turnaround: filled(@turnaround),
     }
 
-    desk.edit_day(day => edits.put_aircraft(edit day, original?.tail, aircraft))
+    desk.edit_day_and_moves(
+      (day, moves) => edits.put_aircraft(edit day, edit moves, original?.tail, aircraft)
+    )
     on.close()
   }
 

@@ -96,7 +96,10 @@ view FlightForm(original: Flight?, on.close) {
       crew: read_name(@crew),
     }
 
-    desk.edit_day(day => edits.put_flight(edit day, original?.number, flight))
+    desk.edit_day_and_moves(
+      (day, moves) => edits.put_flight(edit day, edit moves, original?.number, flight)
+    )
+    desk.follow_renumbering(original?.number, flight.number)
     on.close()
   }
 

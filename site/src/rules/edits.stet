@@ -1,18 +1,31 @@
 // Changes to a day. Each `put` adds a record, or replaces the one that went by the name `was`, and
-// carries a new name to everything that used the old one. The caller checks the result for faults.
-import ./day { Aircraft, Connection, Crew, Day, Disruption, Flight }
+// carries a new name to everything that used the old one, including the moves that are being tried.
+// The caller checks the result for faults.
+import ./day { Aircraft, Connection, Crew, Day, Disruption, Flight, FlightNumber }
+import ./scenario { Move }
 
-pub fn put_flight(edit day: Day, was: Int?, take flight: Flight) {
+pub fn put_flight(edit day: Day, edit moves: List<Move>, was: Int?, take flight: Flight) {
+  now = flight.number
   for edit connection in day.connections {
-    if was == connection.inbound { connection.inbound = flight.number }
-    if was == connection.outbound { connection.outbound = flight.number }
+    connection.inbound = renumbered(connection.inbound, was, now)
+    connection.outbound = renumbered(connection.outbound, was, now)
   }
 
   for edit disruption in day.disruptions {
-    disruption.flights = disruption.flights.map(it => if was == it { flight.number } else { it })
+    disruption.flights = disruption.flights.map(it => renumbered(it, was, now))
   }
 
+  moves = moves.map(move => match move {
+    :hold(inbound, outbound, is_held) =>
+      Move.hold(renumbered(inbound, was, now), renumbered(outbound, was, now), is_held)
+    :swap(number, tail) => Move.swap(renumbered(number, was, now), tail)
+  })
+
   put(edit day.flights, flight, it => was == it.number)
+}
+
+fn renumbered(number: FlightNumber, was: Int?, now: FlightNumber) -> FlightNumber {
+  if was == number { now } else { number }
 }
 
 // A flight's connections go with it.
@@ -22,9 +35,13 @@ pub fn remove_flight(edit day: Day, number: Int) {
   for edit disruption in day.disruptions { disruption.flights.retain(it => it != number) }
 }
 
-pub fn put_aircraft(edit day: Day, was: Str?, take aircraft: Aircraft) {
+pub fn put_aircraft(edit day: Day, edit moves: List<Move>, was: Str?, take aircraft: Aircraft) {
   for edit flight in day.flights {
     if was == flight.aircraft { flight.aircraft = aircraft.tail }
+  }
+
+  for edit move in moves {
+    if move is :swap(number, tail) and was == tail { move = :swap(number, aircraft.tail) }
   }
 
   put(edit day.aircraft, aircraft, it => was == it.tail)
