@@ -80,3 +80,16 @@ test "a renumbered flight keeps its swap, and stays centered" {
   expect board(tab) == ["18:00", "18:00", "19:15"]
   expect tab.texts(css(".moves p")) == ["Swap N75LK onto flight 415"]
 }
+
+test "a form that was left open doesn't wipe out another tab's edit" {
+  (first, second) = (open_sheet("Flights 37"), open_sheet("Flights 37"))
+  first.click("Edit flight 405")
+  second.click("Edit flight 405")
+  save(second, [("Due out at", "18:30")])
+  save(first, [("Passengers", "99")])
+  expect board(second)[0] == "18:30"
+  expect first.is_visible(
+    "This has changed in another tab. Cancel, and start from what's there now."
+  )
+  expect first.value("Passengers") == "99"
+}
