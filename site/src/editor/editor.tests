@@ -2,7 +2,7 @@ import json
 import test_tabs { BrowserTab, css, open_tab }
 import ../rules/fixtures { odd_day, random_moves }
 import ../rules/scenario { Scenario }
-import ./steps { board, save }
+import ./steps { board, open_sheet, save }
 
 with test_tabs
 
@@ -46,4 +46,33 @@ test "new names for every flight, aircraft and crew change no figure, whatever t
     expect figures(tab) == before
     tab.close()
   }
+}
+
+test "no form saves over a record that another tab has changed or removed" {
+  set_time_limit(120s)
+  for (sheet, record, field, entry) in [
+    ("Flights 37", "flight 105", "Flight number", "115"),
+    ("Aircraft 9", "aircraft N79LK", "Seats", "99"),
+    ("Crews 14", "crew Okafor", "Minutes needed between flights", "50"),
+    ("Connections 8", "the connection from 101 to 302", "Passengers", "2"),
+    ("Disruptions 2", "“Oil leak in Dallas”", "Until", "14:00"),
+  ] {
+    (first, second) = (open_sheet(sheet), open_sheet(sheet))
+    first.click("Edit {record}")
+    second.click("Edit {record}")
+    save(second, [(field, entry)])
+    expect_refused(first)
+    second.click("Blank day")
+    expect_refused(first)
+    second.click("Sample day")
+    first.close()
+    second.close()
+  }
+}
+
+fn expect_refused(tab: BrowserTab) {
+  before = tab.stored(:local, "scenario")
+  save(tab, [])
+  expect tab.stored(:local, "scenario") == before
+  expect tab.has_text(css("dialog [role=alert]"), "This has changed in another tab.")
 }
