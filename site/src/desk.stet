@@ -5,7 +5,7 @@ import extra/undo
 import ./rules/causes
 import ./rules/clock { Minute }
 import ./rules/day { Day }
-import ./rules/faults { SoundDay }
+import ./rules/faults { Fault, SoundDay }
 import ./rules/forecast { Forecast }
 import ./rules/scenario { Move, Scenario }
 import ./sample
@@ -47,10 +47,12 @@ pub fn take_back(index: Size) { change(it => _ = it.moves.remove(index)) }
 pub fn take_back_all() { change(it => it.moves.clear()) }
 
 // If the change would leave a fault, this fails with it, and the day stays as it was.
-pub fn edit_day(make_change: fn(edit Day)) { edit_day_and_moves((day, _) => make_change(edit day)) }
+pub fn edit_day(make_change: fn(edit Day) fails Fault) {
+  edit_day_and_moves((day, _) => make_change(edit day))
+}
 
 // Moves name flights and aircraft, so a change to one of those may change them too.
-pub fn edit_day_and_moves(make_change: fn(edit Day, edit List<Move>)) {
+pub fn edit_day_and_moves(make_change: fn(edit Day, edit List<Move>) fails Fault) {
   var day: Day = copy @store.value.day, moves = copy @store.value.moves
   make_change(edit day, edit moves)
   faults.check(day)

@@ -34,7 +34,7 @@ view CrewForm(original: Crew?, on.close) {
 
   fn save() {
     crew = Crew { name: read_name(@name), changeover: filled(@changeover) }
-    desk.edit_day(day => edits.put_crew(edit day, original?.name, crew))
+    desk.edit_day(day => edits.put_crew(edit day, original, crew))
     on.close()
   }
 

@@ -87,7 +87,7 @@ view DisruptionForm(original: Disruption?, on.close) {
       until: read_time(@until),
     }
 
-    desk.edit_day(day => edits.put_disruption(edit day, original?.name, disruption))
+    desk.edit_day(day => edits.put_disruption(edit day, original, disruption))
     on.close()
   }
 

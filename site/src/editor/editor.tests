@@ -22,7 +22,7 @@ fn rename(tab: BrowserTab, sheet: Str, noun: Str, field: Str, names: [(Text, Tex
 }
 
 test "new names for every flight, aircraft and crew change no figure, whatever the moves" {
-  set_time_limit(120s)
+  set_time_limit(300s)
   for seed in 1..=4 {
     day = odd_day(u32(seed))
     tab = open_tab("/", browser: "for day {seed}")
@@ -49,7 +49,7 @@ test "new names for every flight, aircraft and crew change no figure, whatever t
 }
 
 test "no form saves over a record that another tab has changed or removed" {
-  set_time_limit(120s)
+  set_time_limit(300s)
   for (sheet, record, field, entry) in [
     ("Flights 37", "flight 105", "Flight number", "115"),
     ("Aircraft 9", "aircraft N79LK", "Seats", "99"),

@@ -55,7 +55,7 @@ view AircraftForm(original: Aircraft?, on.close) {
     }
 
     desk.edit_day_and_moves(
-      (day, moves) => edits.put_aircraft(edit day, edit moves, original?.tail, aircraft)
+      (day, moves) => edits.put_aircraft(edit day, edit moves, original, aircraft)
     )
     on.close()
   }

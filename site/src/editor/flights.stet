@@ -97,7 +97,7 @@ view FlightForm(original: Flight?, on.close) {
     }
 
     desk.edit_day_and_moves(
-      (day, moves) => edits.put_flight(edit day, edit moves, original?.number, flight)
+      (day, moves) => edits.put_flight(edit day, edit moves, original, flight)
     )
     desk.follow_renumbering(original?.number, flight.number)
     on.close()

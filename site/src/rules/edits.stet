@@ -1,10 +1,11 @@
-// Changes to a day. Each `put` adds a record, or replaces the one that went by the name `was`, and
-// carries a new name to everything that used the old one, including the moves that are being tried.
-// The caller checks the result for faults.
+// Changes to a day. Each `put` adds a record, or replaces the one that `was` there, and carries a
+// new name to everything that used the old one, including the moves that are being tried. It fails
+// if `was` is out of date. The caller checks the result for faults.
 import ./day { Aircraft, Connection, Crew, Day, Disruption, Flight, FlightNumber }
+import ./faults { Fault }
 import ./scenario { Move }
 
-pub fn put_flight(edit day: Day, edit moves: List<Move>, was: Int?, take flight: Flight) {
+pub fn put_flight(edit day: Day, edit moves: List<Move>, was: Flight?, take flight: Flight) {
   now = flight.number
   for edit connection in day.connections {
     connection.inbound = renumbered(connection.inbound, was, now)
@@ -21,11 +22,11 @@ pub fn put_flight(edit day: Day, edit moves: List<Move>, was: Int?, take flight:
     :swap(number, tail) => Move.swap(renumbered(number, was, now), tail)
   })
 
-  put(edit day.flights, flight, it => was == it.number)
+  put(edit day.flights, was, flight)
 }
 
-fn renumbered(number: FlightNumber, was: Int?, now: FlightNumber) -> FlightNumber {
-  if was == number { now } else { number }
+fn renumbered(number: FlightNumber, was: Flight?, now: FlightNumber) -> FlightNumber {
+  if was?.number == number { now } else { number }
 }
 
 // A flight's connections go with it.
@@ -35,41 +36,48 @@ pub fn remove_flight(edit day: Day, number: Int) {
   for edit disruption in day.disruptions { disruption.flights.retain(it => it != number) }
 }
 
-pub fn put_aircraft(edit day: Day, edit moves: List<Move>, was: Str?, take aircraft: Aircraft) {
+pub fn put_aircraft(
+  edit day: Day,
+  edit moves: List<Move>,
+  was: Aircraft?,
+  take aircraft: Aircraft,
+) {
   for edit flight in day.flights {
-    if was == flight.aircraft { flight.aircraft = aircraft.tail }
+    if was?.tail == flight.aircraft { flight.aircraft = aircraft.tail }
   }
 
   for edit move in moves {
-    if move is :swap(number, tail) and was == tail { move = :swap(number, aircraft.tail) }
+    if move is :swap(number, tail) and was?.tail == tail { move = :swap(number, aircraft.tail) }
   }
 
-  put(edit day.aircraft, aircraft, it => was == it.tail)
+  put(edit day.aircraft, was, aircraft)
 }
 
-pub fn put_crew(edit day: Day, was: Str?, take crew: Crew) {
+pub fn put_crew(edit day: Day, was: Crew?, take crew: Crew) {
   for edit flight in day.flights {
-    if was == flight.crew { flight.crew = crew.name }
+    if was?.name == flight.crew { flight.crew = crew.name }
   }
 
-  put(edit day.crews, crew, it => was == it.name)
+  put(edit day.crews, was, crew)
 }
 
 pub fn put_connection(edit day: Day, was: Connection?, take connection: Connection) {
-  put(
-    edit day.connections,
-    connection,
-    it => was?.inbound == it.inbound and was?.outbound == it.outbound,
-  )
+  put(edit day.connections, was, connection)
 }
 
-pub fn put_disruption(edit day: Day, was: Str?, take disruption: Disruption) {
-  put(edit day.disruptions, disruption, it => was == it.name)
+pub fn put_disruption(edit day: Day, was: Disruption?, take disruption: Disruption) {
+  put(edit day.disruptions, was, disruption)
 }
 
-fn put<T: Owned>(edit records: List<T>, take record: T, is_replaced: fn(T) -> Bool) {
-  match records.find_where(is_replaced) {
-    some(index) => records[index] = record
-    none => records.push(record)
+fn put<T: Owned + Equal>(edit records: List<T>, was: T?, take record: T) {
+  original = was else {
+    records.push(record)
+    return
   }
+
+  index = records.find(original) else fail Fault {
+    reason: "This has changed in another tab. Cancel, and start from what's there now.",
+  }
+
+  records[index] = record
 }

@@ -9,10 +9,20 @@ fn delays(take day: Day) -> List<Int> {
 
 test "new names are carried everywhere, so they change no delay" {
   var day = hub_day(), moves: List<Move> = [:hold(1, 4, false), :swap(4, "A"), :swap(2, "B")]
-  put_flight(edit day, edit moves, 1, flight(10, "SFO-DEN", "06:00", "A", "Ames"))
-  put_flight(edit day, edit moves, 4, flight(40, "DEN-DFW", "08:10", "C", "Cruz"))
-  put_aircraft(edit day, edit moves, "A", aircraft("Z", "SFO"))
-  put_crew(edit day, "Ames", Crew { name: "Zhao", changeover: 20 })
+  put_flight(
+    edit day,
+    edit moves,
+    hub_day().flights[0],
+    flight(10, "SFO-DEN", "06:00", "A", "Ames"),
+  )
+  put_flight(
+    edit day,
+    edit moves,
+    hub_day().flights[3],
+    flight(40, "DEN-DFW", "08:10", "C", "Cruz"),
+  )
+  put_aircraft(edit day, edit moves, hub_day().aircraft[0], aircraft("Z", "SFO"))
+  put_crew(edit day, hub_day().crews[0], Crew { name: "Zhao", changeover: 20 })
   expect day.connections == [held(10, 40)] and day.aircraft.size == 3 and day.crews.size == 3
   expect moves == [:hold(10, 40, false), :swap(40, "Z"), :swap(2, "B")]
   expect delays(day) == delays(hub_day())
