@@ -1,4 +1,7 @@
+import json
 import test_tabs { css, open_tab }
+import ../rules/fixtures { aircraft, hub_day }
+import ../rules/scenario { Scenario }
 
 with test_tabs
 
@@ -37,4 +40,19 @@ test "closing the dialog changes nothing" {
   tab.click("Swap aircraft…")
   tab.press("escape")
   expect tab.count(css("dialog[open]")) == 0 and tab.is_disabled("Undo")
+}
+
+test "an aircraft that would have to jump is said to be where it landed" {
+  var day = hub_day()
+  day.flights[1].from = "SEA"
+  day.aircraft.push(aircraft("S", "SEA"))
+  tab = open_tab("/")
+  tab.store(:local, "scenario", json.encode(Scenario { day }))
+  tab.click("Center flight 2")
+  tab.click("Swap aircraft…")
+  expect tab.texts(css("dialog p")) == [
+    "A is in Denver, but this flight leaves from Seattle. A swap needs both aircraft there.",
+    "No aircraft can take this flight.",
+  ]
+  expect tab.texts(css(".refused li")).last() == "S In Seattle at 08:30."
 }
