@@ -1,6 +1,8 @@
 import json
 import test_tabs { css, open_tab }
-import ../rules/fixtures { aircraft, hub_day }
+import ../airports
+import ../rules/fixtures { aircraft, hub_day, odd_day, random_moves }
+import ../rules/model { Model }
 import ../rules/scenario { Scenario }
 
 with test_tabs
@@ -55,4 +57,25 @@ test "an aircraft that would have to jump is said to be where it landed" {
     "No aircraft can take this flight.",
   ]
   expect tab.texts(css(".refused li")).last() == "S In Seattle at 08:30."
+}
+
+test "each flight's aircraft is said to be where the slow model left it, on awkward days" {
+  set_time_limit(120s)
+  tab = open_tab("/")
+  for seed in 1..=6 {
+    day = odd_day(u32(seed))
+    moves = random_moves(day, u32(seed), 3)
+    tab.store(:local, "scenario", json.encode(Scenario { day, moves }))
+    rotas = Model.of(day, moves).rotas
+    for plane in day.aircraft {
+      var place = plane.base
+      for flight in rotas[plane.tail] {
+        tab.click(css(".bar[data-flight='{flight.number}']"))
+        tab.click("Swap aircraft…")
+        expect tab.has_text(css("dialog"), "{plane.tail} is in {airports.city(place)}")
+        tab.press("escape")
+        place = flight.to
+      }
+    }
+  }
 }
