@@ -13,16 +13,10 @@ import ./tradeoff { Tradeoff, try_move }
 pub view SwapDialog(forecast: Forecast, at: Size, on.close) {
   live choices = swap_choices(forecast, at)
   leg = forecast.legs[at]
-  since = on_ground_from(forecast, at)
 
   <dialog.Dialog class="swaps" aria-labelledby="swap-title" on.close={on.close()}>
     <h2 id="swap-title">"Swap the aircraft on flight {leg.flight.number}"</h2>
-    <p class="muted">
-      "{leg.flight.aircraft} is in {airports.city(leg.flight.from)} "
-      if since > 0 { "from {clock.time(since)} " }
-      "until {clock.time(leg.departure)}. It can trade the rest of its day with an aircraft that's "
-      "there at the same time, if each has the seats and the range for the other's flights."
-    </p>
+    <OwnAircraft forecast={forecast} at={at}/>
     if @choices.possible.is_empty() { <p class="alert">"No aircraft can take this flight."</p> }
     <ul class="possible">
       for choice in @choices.possible key choice.aircraft.tail {
@@ -49,6 +43,26 @@ pub view SwapDialog(forecast: Forecast, at: Size, on.close) {
     </ul>
     <footer><button on.click={on.close()}>"Close"</button></footer>
   </dialog.Dialog>
+}
+
+// Where the flight's aircraft waits, which on a day with a jump may be the wrong airport.
+view OwnAircraft(forecast: Forecast, at: Size) {
+  leg = forecast.legs[at]
+  own = forecast.day.find_aircraft(leg.flight.aircraft) else panic("an unknown aircraft")
+  airport = whereabouts(forecast, own, leg.departure) else panic("it lands before it leaves")
+  since = on_ground_from(forecast, at)
+
+  <p class="muted">
+    "{own.tail} is in {airports.city(airport)}"
+    if airport == leg.flight.from {
+      if since > 0 { " from {clock.time(since)}" }
+      " until {clock.time(leg.departure)}. It can trade the rest of its day with an aircraft that's "
+      "there at the same time, if each has the seats and the range for the other's flights."
+    } else {
+      ", but this flight leaves from {airports.city(leg.flight.from)}. "
+      "A swap needs both aircraft there."
+    }
+  </p>
 }
 
 view Choice(choice: SwapOffer, number: Int, own: Str, on.pick) {
