@@ -29,6 +29,18 @@ test "a flight is found by its cities, from either screen" {
   expect tab.texts(css(".eyebrow b")) == ["Flight 204"] and tab.value("Find a flight") == ""
 }
 
+test "a flight's number finds that flight first, though another's tail has it too" {
+  var day = sample.day()
+  day.flights[4].number = 5
+  day.flights[36].number = 71
+  tab = open_tab("/")
+  tab.store(:local, "scenario", json.encode(Scenario { day }))
+  tab.type("Find a flight", "71")
+  expect tab.texts(css("[role=option] b")) == ["71", "5", "101", "102", "103", "104"]
+  tab.press("enter")
+  expect tab.texts(css(".eyebrow b")) == ["Flight 71"]
+}
+
 test "the keys undo and redo, and the help lists them" {
   tab = open_tab("/")
   tab.click("Try: Swap N75LK onto flight 405")
