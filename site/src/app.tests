@@ -41,6 +41,20 @@ test "a flight's number finds that flight first, though another's tail has it to
   expect tab.texts(css(".eyebrow b")) == ["Flight 71"]
 }
 
+test "every flight is found by its number, whatever digits the other names have" {
+  digits = List.filled_by(20, it => "{it}").join("")
+  var day = odd_day(1)
+  for edit each in day.aircraft { each.tail = "{each.tail}{digits}" }
+  for edit each in day.flights { each.aircraft = "{each.aircraft}{digits}" }
+  tab = open_tab("/")
+  tab.store(:local, "scenario", json.encode(Scenario { day }))
+  for flight in day.flights {
+    tab.type("Find a flight", " {flight.number} ")
+    tab.press("enter")
+    expect tab.texts(css(".eyebrow b")) == ["Flight {flight.number}"]
+  }
+}
+
 test "the keys undo and redo, and the help lists them" {
   tab = open_tab("/")
   tab.click("Try: Swap N75LK onto flight 405")
