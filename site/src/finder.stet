@@ -9,8 +9,9 @@ const most_offered = 50
 
 pub view Finder(on.pick: Int) {
   var query = ""
-  live found =
-    desk.forecast.legs.filter(leg => matches(leg, @query)).sorted_by(leg => leg.flight.number)
+  live found = desk.forecast.legs
+    .filter(leg => matches(leg, @query))
+    .sorted_by(leg => (@query.trim() != "{leg.flight.number}", leg.flight.number))
 
   <combobox.Combobox
     id="finder"

@@ -72,8 +72,9 @@ view DisruptionForm(original: Disruption?, on.close) {
   var problem: Text? = none
   live chosen =
     @flights.filter_map(number => desk.scenario.day.flight(number).map(it => option_of(it)))
-  live offered =
-    desk.untouched.day.flights.map(option_of).filter(it => text_search.contains(it.label, @search))
+  live offered = desk.untouched.day.flights.map(option_of)
+    .filter(it => text_search.contains(it.label, @search))
+    .sorted_by(it => it.value != @search.trim())
 
   fn save() {
     if @flights.is_empty() {

@@ -24,3 +24,15 @@ test "an edited disruption keeps its flights" {
   expect tab.texts(css("tbody td"))[..4] == ["Fog in San Francisco", "Fog", "101 and 201", "09:00"]
   expect board(tab) == ["18:00", "19:35", "20:50"]
 }
+
+test "a flight's number chooses that flight, though an earlier one's number begins with it" {
+  tab = open_sheet("Flights 37")
+  tab.click("Edit flight 105")
+  save(tab, [("Flight number", "10")])
+  tab.click("Disruptions 2")
+  tab.click("Add a disruption")
+  tab.type("Flights that it holds", "10")
+  tab.press("enter")
+  save(tab, [("What happened", "Storm in Miami"), ("Until", "21:00")])
+  expect tab.texts(css("tbody td:nth-child(3)")) == ["101 and 201", "803", "10"]
+}
