@@ -1,4 +1,4 @@
-import test_tabs { css }
+import test_tabs { css, wait }
 import ./steps { board, open_sheet, save }
 
 with test_tabs
@@ -92,4 +92,19 @@ test "a form that was left open doesn't wipe out another tab's edit" {
     "This has changed in another tab. Cancel, and start from what's there now."
   )
   expect first.value("Passengers") == "99"
+}
+
+test "a flight that's due in after midnight sorts last, and is found by the time that it shows" {
+  tab = open_sheet("Flights 37")
+  tab.click("Edit flight 105")
+  save(tab, [("Due out at", "23:20")])
+  tab.click("Due in")
+  times = tab.texts(css("tbody td:nth-child(5)"))
+  expect times[..2] == ["08:35", "08:40"] and times[35..] == ["22:05", "01:15+1"]
+
+  for (search, found) in [("01:15", ["105"][..]), ("1515", [])] {
+    tab.type("Search", search)
+    wait(1s)
+    expect tab.texts(css("tbody td:nth-child(1):not(:only-child)")) == found.map(it => Text(it))
+  }
 }
