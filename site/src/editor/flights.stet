@@ -7,15 +7,15 @@ import ../rules/edits
 import ./entries { AirportField, filled, read_airport, read_name, read_time }
 import ./records { Editing, RecordForm, Records }
 
-data Row { flight: Flight, leaves: Text, lands: Text }
+data Row { flight: Flight, leaves: Text, lands: Text, arrival: Int }
 Row is fields.Fields
 
 const columns = [
   column("flight.number", "Flight"),
   column("flight.from", "From", filter: true),
   column("flight.to", "To"),
-  column("leaves", "Due out"),
-  column("lands", "Due in"),
+  column("leaves", "Due out", numeric: true),
+  column("arrival", "Due in", searchable: false, also_shows: ["lands"]),
   column("flight.passengers", "Passengers"),
   column("flight.aircraft", "Aircraft", filter: true),
   column("flight.crew", "Crew", filter: true),
@@ -26,6 +26,7 @@ fn row_of(flight: Flight) -> Row {
     flight,
     leaves: clock.time(flight.scheduled),
     lands: clock.time(flight.scheduled_arrival()),
+    arrival: flight.scheduled_arrival(),
   }
 }
 

@@ -10,7 +10,8 @@ import ../rules/day { Day }
 // The record that a form is open on. It has no `original` while it's being added.
 pub data Editing<T: Owned> { original: T? }
 
-// `name_of` tells a row from the others, as in "flight 405".
+// `name_of` tells a row from the others, as in "flight 405". A column that `also_shows` a field
+// draws that one, and only sorts by its own.
 pub view Records<T: fields.Fields + Owned + Copy>(
   rows: List<T>,
   name_of: fn(T) -> Text,
@@ -57,6 +58,10 @@ pub view Records<T: fields.Fields + Owned + Copy>(
             <Icon name={icons.trash_2}/>
           </button>
         </span>
+      } else if @table.column_for(field)?.also_shows.first() is some(shown) {
+        for each in fields.values(row) key each.name {
+          if each.name == shown { {each.text} }
+        }
       } else {
         {@table.cell_text(row, field)}
       }
