@@ -54,6 +54,20 @@ test "a day that's downloaded opens again" {
   expect tab.is_visible("Flights 36") and board(tab) == ["18:00", "19:05", "20:20"]
 }
 
+test "a flight can be edited though the file's names have spaces round them" {
+  var day = sample.day()
+  for edit it in day.aircraft { it.tail = " {it.tail}" }
+  for edit it in day.crews { it.name = "{it.name} " }
+  for edit it in day.flights { (it.aircraft, it.crew) = (" {it.aircraft}", "{it.crew} ") }
+  tab = open_sheet("Flights 37")
+  tab.add_file("day.json", "application/json", json.encode(day).bytes)
+  tab.type(css("input[type=file]"), "day.json")
+  tab.click("Edit flight 405")
+  save(tab, [("Due out at", "18:30")])
+  expect tab.texts(css("dialog [role=alert]")) == []
+  expect board(tab) == ["18:30", "19:05", "20:20"]
+}
+
 test "a file that isn't a sound day changes nothing" {
   tab = open_sheet("Flights 37")
   crewless = json.encode(Day { ..sample.day(), crews: [] })
