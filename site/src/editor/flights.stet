@@ -2,9 +2,9 @@ import fields
 import extra/data_table { column }
 import ../desk
 import ../rules/clock
-import ../rules/day { Flight, FlightNumber, FlyingTime, People }
+import ../rules/day { Flight, FlightNumber, FlyingTime, Name, People }
 import ../rules/edits
-import ./entries { AirportField, filled, read_airport, read_name, read_time }
+import ./entries { AirportField, filled, read_airport, read_time }
 import ./records { Editing, RecordForm, Records }
 
 data Row { flight: Flight, leaves: Text, lands: Text, arrival: Int }
@@ -93,8 +93,8 @@ view FlightForm(original: Flight?, on.close) {
       scheduled: read_time(@time),
       duration: filled(@duration),
       passengers: filled(@passengers),
-      aircraft: read_name(@aircraft),
-      crew: read_name(@crew),
+      aircraft: filled(Name.of(@aircraft)),
+      crew: filled(Name.of(@crew)),
     }
 
     desk.edit_day_and_moves(
