@@ -12,6 +12,24 @@ only been tried in Chromium.
     stet test           # runs the tests
     stet release        # writes the site to site/dist
 
+## Open questions for the owner
+
+1. **Should a repair stay with its aircraft?** A disruption holds flights. So an aircraft with an oil
+   leak until 12:00 can be swapped onto an 08:10 flight, which then leaves on time, while the sound
+   aircraft waits for the repair. A repair could name its aircraft, and hold whatever that flies.
+2. **Should replacing the day ask first?** Blank day, Sample day and Open don't. Undo brings the old
+   day back, but only until the page is reloaded or another tab saves. A saved day that can't be read
+   gives way to the sample without a word, and Escape drops a half-filled form.
+3. **Should a disruption be able to end after midnight?** "Until 00:30" means this morning, so on an
+   evening flight it delays nothing. It could be refused, or read as the next day.
+4. **Should an unlikely connection get a warning?** It may have more passengers than its flights, or
+   be due out before its inbound flight is due in. It's counted like any other.
+5. **Are two names the same if only their case differs?** N71LK and n71lk are now two aircraft.
+6. **How large a day matters?** With every aircraft at one hub, centering a late flight took 0.1 s
+   with 120 flights, 1.3 s with 360, and 45 s with 1,200.
+7. **Should the trail keep its long lines apart?** Two that arch between the same columns can merge,
+   and one's symbol then covers the other's. The list under the trail still has both causes.
+
 ## Using it
 
 - **Center a flight** from the trail, the timeline or the search box. Follow what it's waiting for,
@@ -40,7 +58,8 @@ Rule 4 has a limit: the page isn't told where a disruption is, and doesn't guess
 kind. So it leaves the words out in some places where they'd be true. They're never false of a
 disruption that's at one end of any of those flights, but flights off the trail aren't looked at. If
 the sample's fog were really in Denver, flight 204 out of Denver would still get the words, since the
-fog reaches it only from 201, San Francisco to Seattle. The map marks where a held flight waited.
+fog reaches it only from 201, San Francisco to Seattle. Two airports in one city, such as ORD and
+MDW, count as two cities. The map marks where a held flight waited.
 
 The owner has settled three questions that the brief left open.
 
@@ -55,15 +74,23 @@ Where else the brief was silent, the page decides as follows.
 - A swap trades the rest of both aircraft's days, and crews stay with their flights. An aircraft
   suits a flight if it has the seats and the range, and it has to suit every flight that it takes.
 - Moves are checked again whenever the day or a hold changes. One that's no longer possible is struck
-  out and has no effect. A move that would rule out a swap that's being tried says so.
+  out and has no effect. A move that would rule out a swap that's being tried says so. Moves follow
+  a flight or an aircraft that's renamed.
+- A move's share of the saving is what it adds to the moves before it. If a swap needs a later hold
+  or release, those are all counted first.
+- What the day saves without a disruption is found with the moves checked again. It can be a loss, if
+  a swap depends on the disruption.
+- If the centered flight isn't in the day, the most delayed one takes its place, and stays centered.
 - An original cause is a disruption, or a link that the timetable leaves too little time for. A
   disruption holds just the flights that it names.
 - "Minutes saved" is the change in the sum of every flight's departure delay. A connection is missed
   if its passengers are ready after their flight leaves, and they aren't followed any further.
 - Flights are scheduled within one day, and may be late into the next.
 - An edit is refused if it would repeat a name, leave a flight without its aircraft or crew, or
-  leave a connection whose flights don't meet in order. An aircraft that's entered for a flight that
-  it doesn't suit only gets a warning.
+  leave a connection whose flights don't meet in order. They do if the second leaves from where the
+  first lands, and is due out later than the first is due out. An aircraft that's entered for a flight
+  that it doesn't suit only gets a warning.
+- A form isn't saved if another tab has changed or removed its record since it was opened.
 - Any three letters make an airport. The map knows 32 in North America, and lines up others below it.
 
 ## What's proved, and what's only tested
@@ -105,11 +132,12 @@ opened or read back from the browser.
 
 These are only tested too: which swaps and suggestions are listed and in what order, each move's
 share of the saving, the warning that a move rules out a swap, what a disruption costs, the warnings
-about a day, editing, saving and Undo.
+about a day, which flight is centered, editing, saving and Undo.
 
 - A slow model, which shares no code with the rules, plays generated moves on generated days. Those
   have ties, unsorted flights, aircraft that jump, and delays past midnight. The departures, the
-  swaps, the offers and the scoreboard are compared with it. A second model watches the clock.
+  swaps, the offers, the scoreboard and what a disruption costs are compared with it. A second model
+  watches the clock.
 - On generated days whose disruptions are each at a known end of the flights that they hold, no
   flight is told that it never visits a city that it leaves from or lands at.
 - Page tests read back the figures, lists and drawings, and compare them with answers worked out by
