@@ -5,30 +5,12 @@ find where a delay began and how far it will spread. It opens on a made-up day i
 from New York to Boston is 65 minutes late because of morning fog in San Francisco.
 
 It's a web page with no server, written in Stet. Stet's pages are experimental, and this one has
-only been tried in Chromium.
+only been tried in Chromium. It's meant for days of up to about 400 flights.
 
     stet run --watch    # serves it at http://127.0.0.1:8080 (needs Node 22.15 or later)
     stet prove          # proves the claims
     stet test           # runs the tests
     stet release        # writes the site to site/dist
-
-## Open questions for the owner
-
-1. **Should a repair stay with its aircraft?** A disruption holds flights. So an aircraft with an oil
-   leak until 12:00 can be swapped onto an 08:10 flight, which then leaves on time, while the sound
-   aircraft waits for the repair. A repair could name its aircraft, and hold whatever that flies.
-2. **Should replacing the day ask first?** Blank day, Sample day and Open don't. Undo brings the old
-   day back, but only until the page is reloaded or another tab saves. A saved day that can't be read
-   gives way to the sample without a word, and Escape drops a half-filled form.
-3. **Should a disruption be able to end after midnight?** "Until 00:30" means this morning, so on an
-   evening flight it delays nothing. It could be refused, or read as the next day.
-4. **Should an unlikely connection get a warning?** It may have more passengers than its flights, or
-   be due out before its inbound flight is due in. It's counted like any other.
-5. **Are two names the same if only their case differs?** N71LK and n71lk are now two aircraft.
-6. **How large a day matters?** With every aircraft at one hub, centering a late flight took 0.1 s
-   with 120 flights, 1.3 s with 360, and 45 s with 1,200.
-7. **Should the trail keep its long lines apart?** Two that arch between the same columns can merge,
-   and one's symbol then covers the other's. The list under the trail still has both causes.
 
 ## Using it
 
@@ -40,6 +22,9 @@ only been tried in Chromium.
 - **Slide the end of a disruption,** and watch the day change.
 - **Edit the day** to enter your own flights, aircraft, crews, connections and disruptions. The day
   and your moves are kept in the browser. Download saves the day, without the moves, to a file.
+- **Replace the day** with Blank day, Sample day or Open. Each asks first, and offers to download the
+  current day, unless that's empty or the unedited sample.
+- **If the saved day can't be read,** the page says so, and offers its text as a download.
 
 ## The rules
 
@@ -53,6 +38,11 @@ only been tried in Chromium.
    centered flight's trail that have the disruption as a cause, tied or not. The words are said only
    if none of them leaves from or lands at either of the centered flight's two airports. Each
    original cause is judged by itself, and a tight link by its own airport, which is known.
+5. A disruption holds either the flights that it names, or one aircraft from a start until a later
+   end. That aircraft doesn't take off from the start minute up to the end, whatever it's swapped
+   onto. A flight that would leave in that span waits for the end, with no turnaround added, and one
+   that has left goes on. The disruption is a required link of each of the aircraft's flights that
+   leaves at or after its start. No flight waits longer than its links require.
 
 Rule 4 has a limit: the page isn't told where a disruption is, and doesn't guess from its name or
 kind. So it leaves the words out in some places where they'd be true. They're never false of a
@@ -61,13 +51,19 @@ the sample's fog were really in Denver, flight 204 out of Denver would still get
 fog reaches it only from 201, San Francisco to Seattle. Two airports in one city, such as ORD and
 MDW, count as two cities. The map marks where a held flight waited.
 
-The owner has settled three questions that the brief left open.
+The owner has settled these questions that the brief left open.
 
 - "At the same airport" means on the ground there at the same time, in the forecast just before the
   swap. An aircraft that leaves before the other lands can't be swapped with it.
 - An aircraft or a crew that would have to jump between airports only gets a warning, since a day
   passes through such states while it's being entered.
-- All airports share one clock.
+- So does a connection that has more passengers than one of its flights, or whose second flight is
+  due out before the first is due in. It's still counted.
+- All airports share one clock. A disruption can end as late as 23:59+1, and a plain 00:30 means this
+  morning.
+- A disruption follows its aircraft's tail when that's changed, and the aircraft can't be removed.
+- Names that differ only in case are different names.
+- On the trail, every link has a symbol that can be seen, on a line that can be told from the others.
 
 Where else the brief was silent, the page decides as follows.
 
@@ -81,8 +77,7 @@ Where else the brief was silent, the page decides as follows.
 - What the day saves without a disruption is found with the moves checked again. It can be a loss, if
   a swap depends on the disruption.
 - If the centered flight isn't in the day, the most delayed one takes its place, and stays centered.
-- An original cause is a disruption, or a link that the timetable leaves too little time for. A
-  disruption holds just the flights that it names.
+- An original cause is a disruption, or a link that the timetable leaves too little time for.
 - "Minutes saved" is the change in the sum of every flight's departure delay. A connection is missed
   if its passengers are ready after their flight leaves, and they aren't followed any further.
 - Flights are scheduled within one day, and may be late into the next.
