@@ -1,7 +1,10 @@
-import test_tabs { css }
+import test_tabs { css, open_tab }
 import ./steps { board, open_sheet, save }
 
 with test_tabs
+
+// The sample as the page wrote it when disruptions could only hold flights. Don't update it.
+const older_day: Str = embed "older_day.json"
 
 test "a day can be entered from nothing, with airports of one's own" {
   tab = open_sheet("Flights 37")
@@ -52,6 +55,33 @@ test "a day that's downloaded opens again" {
   tab.add_file("day.json", "application/json", tab.downloads()[0].body)
   tab.type(css("input[type=file]"), "day.json")
   expect tab.is_visible("Flights 36") and board(tab) == ["18:00", "19:05", "20:20"]
+}
+
+test "an older file opens with the figures that it had" {
+  tab = open_sheet("Disruptions 2")
+  tab.click("Blank day")
+  tab.add_file("day.json", "application/json", older_day.bytes)
+  tab.type(css("input[type=file]"), "day.json")
+  tab.click("Disruptions 2")
+  expect tab.texts(css("tbody td:nth-child(3)")) == ["101 and 201", "803"]
+  tab.click("Explore")
+  expect tab.texts(css(".totals dd")) == ["1,290", "19", "1"]
+}
+
+test "so do an older saved day and its moves" {
+  tab = open_tab("/")
+  moves = `[{"hold":[405,703,false]},{"swap":[405,"N75LK"]}]`
+  tab.store(:local, "scenario", `{"day":` + older_day + `,"moves":` + moves + "}")
+  tab.reload()
+  expect tab.texts(css(".reach, .totals dd, .moves .tradeoff")) == [
+    "Delays 13 flights at 9 airports. Without it, the day saves 885 min.",
+    "Delays 4 flights at 3 airports. Without it, the day saves 200 min.",
+    "1,115 was 1,290",
+    "16 was 19",
+    "2 was 1",
+    "Saves 55 min, misses 1 connection (14 passengers)",
+    "Saves 120 min, misses 1 connection (4 passengers), rescues 1 connection (14 passengers)",
+  ]
 }
 
 test "a flight can be edited though the file's names have spaces round them" {
