@@ -3,7 +3,7 @@
 import storage
 import extra/undo
 import ./rules/causes
-import ./rules/clock { Minute }
+import ./rules/clock { LateMinute }
 import ./rules/day { Day }
 import ./rules/faults { Fault, SoundDay }
 import ./rules/forecast { Forecast }
@@ -64,7 +64,7 @@ pub fn start_over(take day: SoundDay) {
   @chosen_number = sample.evening_flight
 }
 
-pub fn end_disruption(name: Str, until: Minute) {
+pub fn end_disruption(name: Str, until: LateMinute) {
   var next = copy @store.value
   index = next.day.disruptions.find_where(it => it.name == name) else return
   if next.day.disruptions[index].until == until { return }

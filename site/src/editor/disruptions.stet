@@ -8,7 +8,7 @@ import ../rules/day { Disruption, Flight, FlightNumber, Trouble }
 import ../rules/edits
 import ../rules/faults { Fault }
 import ../words
-import ./entries { read_name, read_time }
+import ./entries { read_late_time, read_name }
 import ./records { Editing, RecordForm, Records }
 
 data Row { name: Text, kind: Text, flights: Text, until: Text }
@@ -85,7 +85,7 @@ view DisruptionForm(original: Disruption?, on.close) {
       name: read_name(@name),
       kind: @kind,
       flights: @flights,
-      until: read_time(@until),
+      until: read_late_time(@until),
     }
 
     desk.edit_day(day => edits.put_disruption(edit day, original, disruption))
@@ -120,6 +120,16 @@ view DisruptionForm(original: Disruption?, on.close) {
         for each in Trouble.all { <option value={each.name}>{each.label}</option> }
       </select>
     </label>
-    <label>"Until" <input required placeholder="14:30" value={edit @until}/></label>
+    <div class="stack">
+      <label for="until">"Until"</label>
+      <input
+        id="until"
+        required
+        placeholder="14:30"
+        aria-describedby="until-hint"
+        value={edit @until}
+      />
+      <small id="until-hint" class="muted">"After midnight, write 00:30+1, up to 23:59+1."</small>
+    </div>
   </RecordForm>
 }

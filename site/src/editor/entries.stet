@@ -4,7 +4,7 @@ import text_search
 import unicode
 import widgets/combobox
 import ../airports { KnownAirport }
-import ../rules/clock { Minute }
+import ../rules/clock { LateMinute, Minute }
 import ../rules/day { Airport, Name }
 import ../rules/faults { Fault }
 
@@ -41,6 +41,12 @@ pub fn read_airport(text: Str) -> Airport {
 
 pub fn read_time(text: Str) -> Minute {
   clock.read(text) else fail Fault { reason: "Give the time on a 24-hour clock, such as 18:05." }
+}
+
+pub fn read_late_time(text: Str) -> LateMinute {
+  clock.read_late(text) else fail Fault {
+    reason: "Give the time on a 24-hour clock, such as 18:05, or 00:30+1 after midnight.",
+  }
 }
 
 pub fn read_name(text: Str) -> Name {

@@ -1,7 +1,7 @@
 // The day's original causes, how far each spreads, and a slider for when each disruption ends.
 import icons { Icon }
 import ../desk
-import ../rules/clock { minutes_in_day }
+import ../rules/clock { last_minute_tomorrow }
 import ../rules/day { Disruption }
 import ../rules/forecast { Forecast }
 import ../rules/spread { Spread, cost, of_each_origin }
@@ -69,7 +69,7 @@ view EndSlider(forecast: Forecast, disruption: Disruption) {
   first_due = disruption.flights.filter_map(number => forecast.day.flight(number)?.scheduled).min()
     else return
   least = min(first_due, min(@first_end, disruption.until)) / slider_step * slider_step
-  most = min(max(first_due + slider_span, max(@first_end, disruption.until)), minutes_in_day - 1)
+  most = min(max(first_due + slider_span, max(@first_end, disruption.until)), last_minute_tomorrow)
 
   <label class="end">
     <span>"Ends " <b>{clock.time(disruption.until)}</b></span>

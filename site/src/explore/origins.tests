@@ -64,6 +64,18 @@ test "a slider that began beyond its usual span keeps its scale" {
   expect tab.attribute(fog_slider, "max") == "1200"
 }
 
+test "a slider crosses midnight, and goes as far as the last minute of tomorrow" {
+  var day = Day { ..hub_day(), disruptions: [fog(5, "23:00"), fog(4, "23:00")] }
+  (day.flights[4].scheduled, day.disruptions[1].until) = (at("20:00"), 2879)
+  tab = open_tab("/")
+  tab.store(:local, "scenario", json.encode(Scenario { day }))
+  tab.type("When Fog on 5 ends", "1470")
+  tab.click("Follow Fog on 5")
+  expect tab.texts(css(".board dd")) == ["20:00", "00:30+1", "01:30+1"]
+  expect tab.texts(css(".end b")) == ["00:30+1", "23:59+1"]
+  expect tab.attribute("When Fog on 4 ends", "max") == "2879"
+}
+
 test "the day without a disruption has no swap that only the disruption allows" {
   // Aircraft C only meets A because of the second fog. Without it, C is gone by 07:55.
   var day = Day { ..hub_day(), connections: [] }

@@ -4,6 +4,11 @@ pub const minutes_in_day = 24 * 60
 
 pub type Minute = Int where 0 <= it < minutes_in_day, "must be a time of day"
 
+pub const last_minute_tomorrow = 2 * minutes_in_day - 1
+
+// A time today or tomorrow.
+pub type LateMinute = Int where 0 <= it <= last_minute_tomorrow, "must be from 00:00 to 23:59+1"
+
 // A delay can push a flight past midnight, which a timetable writes as "00:20+1".
 pub fn time(minute: Int) -> Text {
   days = minute / minutes_in_day
@@ -22,10 +27,21 @@ pub fn read(text: Str) -> Minute? {
   Minute.of(number / 100 * 60 + number % 100)
 }
 
+// Reads those, and also a time tomorrow, such as "00:30+1".
+pub fn read_late(text: Str) -> LateMinute? {
+  match text.trim().strip_suffix("+1") {
+    some(face) => minutes_in_day + try read(face)
+    none => try read(text)
+  }
+}
+
 expect time(0) == "00:00" and time(485) == "08:05" and time(1439) == "23:59"
 expect time(1440) == "00:00+1" and time(2900) == "00:20+2"
 expect read("8:05") == 485 and read(" 0805 ") == 485 and read("805") == 485
 expect read("12:5") is none and read("8") is none and read("-1:00") is none
 expect read("24:00") is none and read("8:60") is none and read("") is none
+expect read_late("00:30") == 30 and read_late(" 0030 +1 ") == 1470 and read("00:30+1") is none
+expect ["00:00+2", "24:00+1", "00:30+1+1", "00:30+", "+1"].all(it => read_late(it) is none)
 
 test "a time of day reads back" (minute: Minute) { expect read(time(minute)) == minute }
+test "so does a time tomorrow" (minute: LateMinute) { expect read_late(time(minute)) == minute }

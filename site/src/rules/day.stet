@@ -1,7 +1,7 @@
 // What the controller enters: a day's flights, the things that they share, and what goes wrong.
 import fields { Fields }
 import json { Json }
-import ./clock { Minute, minutes_in_day }
+import ./clock { LateMinute, Minute, minutes_in_day }
 
 pub type FlightNumber = Int where 1 <= it <= 9999, "must be from 1 to 9999"
 pub type People = Int where 0 <= it <= 999, "must be from 0 to 999"
@@ -55,7 +55,12 @@ pub table Trouble | label: Str {
 }
 
 // Something from outside the schedule, which keeps some flights on the ground until a given time.
-pub data Disruption { key name: Name, kind: Trouble, flights: List<FlightNumber>, until: Minute }
+pub data Disruption {
+  key name: Name,
+  kind: Trouble,
+  flights: List<FlightNumber>,
+  until: LateMinute,
+}
 
 pub data Day {
   flights: List<Flight>,

@@ -111,7 +111,7 @@ pub fn odd_day(seed: u32) -> Day {
   for edit each in day.flights { each.scheduled = min(each.scheduled + shift, 1439) }
   for edit connection in day.connections { connection.transfer = rng.below(3) * rng.below(30) }
   for edit disruption in day.disruptions {
-    disruption.until = min(disruption.until + shift + rng.below(2), 1439)
+    disruption.until += shift + rng.below(2)
     for each in day.flights {
       if rng.below(8) == 0 { disruption.flights.push(each.number) }
     }

@@ -65,8 +65,9 @@ spec fn is_timed_right(day: Day, legs: [Leg], at: Size, wait: Wait) -> Bool {
   }
 }
 
-// A flight and the time needed after it each take a day at most, so no sum of times can overflow.
-spec fn latest_possible(at: Size) -> Int { (2 * at + 1) * minutes_in_day }
+// Disruptions end by tomorrow, and a flight and the time needed after it each take a day at most,
+// so no sum of times can overflow.
+spec fn latest_possible(at: Size) -> Int { (2 * at + 2) * minutes_in_day }
 
 pub fn Forecast.of(take day: Day) -> Forecast {
   proved require is_coherent(day) and is_in_working_order(day)
