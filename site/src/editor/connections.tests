@@ -38,3 +38,24 @@ test "a release lapses when its connection is removed" {
   expect tab.texts(css(".lapsed small"))
     == ["No longer possible. Something that it needs has left the day."]
 }
+
+test "an unlikely connection gets a warning, and still counts" {
+  tab = open_sheet("Connections 8")
+  expect tab.count(css(".doubts")) == 0
+  tab.click("Edit the connection from 101 to 302")
+  save(tab, [("Passengers", "142")])
+  expect tab.texts(css(".doubts li"))
+    == ["The connection from 101 to 302 has 142 passengers, but 302 has only 141."]
+  tab.click("Edit the connection from 101 to 302")
+  save(tab, [("Passengers", "141")])
+  expect tab.count(css(".doubts")) == 0
+
+  tab.click("Add a connection")
+  tab.type("They arrive on", "702 ORD–BOS 15:00")
+  tab.click("Hold the flight for them")
+  save(tab, [("They leave on", "603 BOS–JFK 15:30"), ("Passengers", "5")])
+  expect tab.texts(css(".doubts li"))
+    == ["The connection from 702 to 603 is due out at 15:30, before 702 is due in at 17:15."]
+  tab.click("Explore")
+  expect tab.texts(css("div.missed button")) == ["6 from 303 to 702", "5 from 702 to 603"]
+}

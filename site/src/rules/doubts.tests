@@ -1,4 +1,4 @@
-import ./fixtures { hub_day, odd_day }
+import ./fixtures { at, hub_day, odd_day }
 import ./model { Model }
 
 test "an aircraft or a crew that would have to jump is pointed out" {
@@ -21,6 +21,25 @@ test "so is an aircraft that doesn't suit its own flight" {
     "B has 99 seats, and flight 3 has 100 passengers.",
     "C can fly for 59 min, and flight 4 takes 60.",
   ]
+}
+
+test "so is a connection that's larger than either of its flights" {
+  var day = hub_day()
+  day.connections[0].passengers = 100
+  expect find(day) == []
+  day.flights[0].passengers = 99
+  expect find(day) == ["The connection from 1 to 4 has 100 passengers, but 1 has only 99."]
+  day.flights[3].passengers = 98
+  expect find(day) == ["The connection from 1 to 4 has 100 passengers, but 4 has only 98."]
+}
+
+test "so is one that's due out before it's due in, though not one that's merely tight" {
+  var day = hub_day()
+  day.flights[3].scheduled = at("07:00")
+  expect find(day) == []
+  day.flights[3].scheduled = at("06:59")
+  expect find(day)
+    == ["The connection from 1 to 4 is due out at 06:59, before 1 is due in at 07:00."]
 }
 
 test "each jump and each misfit in an awkward day gets one warning" (seed: u32) {
