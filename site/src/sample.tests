@@ -1,6 +1,7 @@
 import ./rules/doubts
 import ./rules/faults
 import ./rules/forecast { Forecast }
+import ./rules/scenario { Scenario }
 
 test "the sample's delays are the ones worked out by hand" {
   faults.check(day())
@@ -16,4 +17,15 @@ test "without its disruptions, the sample runs on time" {
   calm = Forecast.as_scheduled(Day { ..day(), disruptions: [] })
   expect calm.legs.all(leg => not leg.is_late()) and calm.missed().is_empty()
   expect doubts.find(calm.day) == []
+}
+
+test "the leaking aircraft waits for its repair, though it's swapped onto another flight" {
+  // With no fog, N71LK is in Dallas for flight 103 at 12:50.
+  var changed = day()
+  changed.disruptions.retain(it => it.kind != :fog)
+  for edit aircraft in changed.aircraft { aircraft.seats = 160 }
+  forecast = Scenario { day: changed, moves: [:swap(103, "N78LK")] }.play().forecast
+  expect forecast.leg(103)?.flight.aircraft == "N78LK"
+  expect forecast.leg(103)?.departure == at("13:20")
+  expect forecast.leg(803)?.departure == at("12:25")
 }
