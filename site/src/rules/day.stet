@@ -54,11 +54,16 @@ pub table Trouble | label: Str {
   other           | "Something else"
 }
 
-// Something from outside the schedule, which keeps some flights on the ground until a given time.
+// The aircraft that a disruption holds, and the first minute at which it can't take off.
+pub data Grounding { tail: Name, start: LateMinute }
+
+// Something from outside the schedule, which keeps either some flights or one aircraft on the
+// ground until a given time.
 pub data Disruption {
   key name: Name,
   kind: Trouble,
   flights: List<FlightNumber>,
+  grounding: Grounding? = none,
   until: LateMinute,
 }
 

@@ -7,7 +7,8 @@ pub data Fault { reason: Text }
 
 pub type SoundDay = Day where is_sound(it)
 
-// No name is repeated, all that's named is in the day, and a connection's flights meet in order.
+// No name is repeated, all that's named is in the day, and a connection's flights meet in order. A
+// disruption that holds an aircraft names no flights, and ends after it starts.
 pub spec fn is_coherent(day: Day) -> Bool {
   day.flights.all_distinct(flight => flight.number)
     and day.aircraft.all_distinct(aircraft => aircraft.tail)
@@ -16,7 +17,7 @@ pub spec fn is_coherent(day: Day) -> Bool {
     and day.disruptions.all_distinct(disruption => disruption.name)
     and (every flight in day.flights { can_be_flown(day, flight) })
     and (every connection in day.connections { can_be_made(day, connection) })
-    and (every disruption in day.disruptions { holds_real_flights(day, disruption) })
+    and (every disruption in day.disruptions { can_hold(day, disruption) })
 }
 
 pub spec fn can_be_flown(day: Day, flight: Flight) -> Bool {
@@ -36,8 +37,15 @@ pub spec fn can_be_made(day: Day, connection: Connection) -> Bool {
   }
 }
 
-pub spec fn holds_real_flights(day: Day, disruption: Disruption) -> Bool {
-  every number in disruption.flights { day.flights.any(flight => flight.number == number) }
+pub spec fn can_hold(day: Day, disruption: Disruption) -> Bool {
+  match disruption.grounding {
+    some(grounding) => day.aircraft.any(aircraft => aircraft.tail == grounding.tail)
+      and grounding.start < disruption.until
+      and disruption.flights.is_empty()
+    none => every number in disruption.flights {
+      day.flights.any(flight => flight.number == number)
+    }
+  }
 }
 
 fn is_sound(day: Day) -> Bool {
@@ -112,11 +120,26 @@ fn check_connection(day: Day, connection: Connection) {
 }
 
 fn check_disruption(day: Day, disruption: Disruption) {
-  claim succeeds == holds_real_flights(day, disruption)
+  claim succeeds == can_hold(day, disruption)
 
   for number in disruption.flights {
     if day.flight(number) is none {
       fail Fault { reason: "“{disruption.name}” holds flight {number}, which isn't in the day." }
     }
+  }
+
+  grounding = disruption.grounding else return
+  if day.find_aircraft(grounding.tail) is none {
+    fail Fault {
+      reason: "“{disruption.name}” holds aircraft {grounding.tail}, so the day needs it.",
+    }
+  }
+
+  if disruption.until <= grounding.start {
+    fail Fault { reason: "“{disruption.name}” has to end after it starts." }
+  }
+
+  if not disruption.flights.is_empty() {
+    fail Fault { reason: "“{disruption.name}” can hold flights or an aircraft, but not both." }
   }
 }

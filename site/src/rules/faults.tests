@@ -1,4 +1,4 @@
-import ./fixtures { at, fog, held, hub_day }
+import ./fixtures { at, fog, held, hub_day, repair }
 
 fn reason_after(change: fn(edit Day)) -> Text {
   var day = hub_day()
@@ -38,4 +38,14 @@ test "passengers connect to a later flight from the airport where they land" {
 test "a disruption holds flights that exist" {
   expect reason_after(day => day.disruptions.push(fog(9, "09:00")))
     == "“Fog on 9” holds flight 9, which isn't in the day."
+}
+
+test "or else it holds one aircraft that exists, and ends after it starts" {
+  expect reason_after(day => day.disruptions.push(repair("A", "09:00", "09:01"))) == "sound"
+  expect reason_after(day => day.disruptions.push(repair("A", "09:00", "09:00")))
+    == "“Oil leak” has to end after it starts."
+  expect reason_after(day => day.disruptions.push(repair("a", "09:00", "10:00")))
+    == "“Oil leak” holds aircraft a, so the day needs it."
+  expect reason_after(day => day.disruptions[0].grounding = repair("A", "06:00", "07:00").grounding)
+    == "“Fog on 1” can hold flights or an aircraft, but not both."
 }

@@ -1,7 +1,7 @@
 // Small days for the tests of the rules.
 import random
 import ./clock
-import ./day { Aircraft, Connection, Crew, Day, Disruption, Flight }
+import ./day { Aircraft, Connection, Crew, Day, Disruption, Flight, Grounding }
 import ./offers { swap_choices }
 import ./scenario { Move, Scenario, toggle }
 
@@ -25,6 +25,11 @@ pub fn held(inbound: Int, outbound: Int) -> Connection {
 
 pub fn fog(number: Int, until: Str) -> Disruption {
   Disruption { name: "Fog on {number}", kind: :fog, flights: [number], until: at(until) }
+}
+
+pub fn repair(tail: Str, start: Str, until: Str, name: Str = "Oil leak") -> Disruption {
+  grounding = Grounding { tail, start: at(start) }
+  Disruption { name, kind: :repair, flights: [], grounding, until: at(until) }
 }
 
 // Flight 1 is an hour late into Denver, where it lands at 08:00. Its aircraft goes on as flight 2,
@@ -93,6 +98,19 @@ pub fn random_day(seed: u32, airport_count: Int = 3) -> Day {
     }
   }
 
+  // An aircraft may have several repairs, which overlap or follow on, and are listed in no order.
+  for count in 0..rng.below(6) {
+    grounding = Grounding { tail: day.aircraft[rng.below(3)].tail, start: 360 + 10 * rng.below(40) }
+    until = grounding.start + 10 + 10 * rng.below(15)
+    day.disruptions.push(Disruption {
+      name: "Repair {count}",
+      kind: :repair,
+      flights: [],
+      grounding,
+      until,
+    })
+  }
+
   day
 }
 
@@ -112,6 +130,11 @@ pub fn odd_day(seed: u32) -> Day {
   for edit connection in day.connections { connection.transfer = rng.below(3) * rng.below(30) }
   for edit disruption in day.disruptions {
     disruption.until += shift + rng.below(2)
+    if edit disruption.grounding is some(grounding) {
+      grounding.start += shift + rng.below(2)
+      continue
+    }
+
     for each in day.flights {
       if rng.below(8) == 0 { disruption.flights.push(each.number) }
     }

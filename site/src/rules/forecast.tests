@@ -55,6 +55,11 @@ fn watch_the_clock(day: Day) -> Map<Int, Int> {
 fn can_leave(day: Day, left: Map<Int, Int>, flight: Flight, now: Int) -> Bool {
   if now < flight.scheduled { return false }
   if day.disruptions.any(it => it.flights.has(flight.number) and now < it.until) { return false }
+  for disruption in day.disruptions {
+    held = disruption.grounding else continue
+    if held.tail == flight.aircraft and held.start <= now < disruption.until { return false }
+  }
+
   day.flights.all(other => {
     is_earlier = (other.scheduled, other.number) < (flight.scheduled, flight.number)
     on_ground_for = left.get(other.number).map(time => now - time - other.duration) else -1

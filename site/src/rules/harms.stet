@@ -12,6 +12,18 @@ pub proof fn held_connections_are_made(forecast: Forecast, index: Size, from: Si
   waits_for(forecast, from, to, :passengers(from, index))
 }
 
+// No aircraft takes off while a disruption holds it. Every move ends in a Forecast, so none can
+// get round this.
+pub proof fn no_held_aircraft_takes_off(forecast: Forecast, at: Size, index: Size) {
+  require at < forecast.legs.size and index < forecast.day.disruptions.size
+
+  spec leg = forecast.legs[at]
+  spec disruption = forecast.day.disruptions[index]
+  claim if disruption.grounding is some(held) and held.tail == leg.flight.aircraft {
+    leg.departure < held.start or leg.departure >= disruption.until
+  }
+}
+
 // No aircraft takes off on one flight before it has landed from another.
 pub proof fn no_aircraft_is_in_two_places(forecast: Forecast, first: Size, second: Size) {
   require first < second < forecast.legs.size

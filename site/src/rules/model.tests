@@ -34,11 +34,28 @@ pub fn Model.departures(self) -> Map<Int, Int> {
   }
 
   gaps = @gaps()
-  while gaps.first_where(it => leaves[it.to] < leaves[it.from] + it.minutes) is some(gap) {
-    leaves[gap.to] = leaves[gap.from] + gap.minutes
+  loop {
+    while gaps.first_where(it => leaves[it.to] < leaves[it.from] + it.minutes) is some(gap) {
+      leaves[gap.to] = leaves[gap.from] + gap.minutes
+    }
+
+    (number, until) = @caught_on_ground(leaves) else return leaves
+    leaves[number] = until
+  }
+}
+
+// A flight that would leave while its aircraft is held, and when that ends.
+fn Model.caught_on_ground(self, leaves: Map<Int, Int>) -> (Int, Int)? {
+  for disruption in @day.disruptions {
+    held = disruption.grounding else continue
+    for flight in @rotas[held.tail] {
+      if held.start <= leaves[flight.number] < disruption.until {
+        return (flight.number, disruption.until)
+      }
+    }
   }
 
-  leaves
+  none
 }
 
 pub fn Model.tails(self) -> Map<Int, Text> {
