@@ -1,6 +1,6 @@
 import json
 import test_tabs { css, open_tab, role }
-import ./rules/day { Aircraft, Connection, Crew, Day, Disruption, Flight }
+import ./rules/day { Aircraft, Connection, Crew, Day, Disruption, Flight, Grounding }
 import ./rules/fixtures { at, hub_day, odd_day }
 import ./rules/scenario { Scenario }
 import ./sample
@@ -46,6 +46,10 @@ test "every flight is found by its number, whatever digits the other names have"
   var day = odd_day(1)
   for edit each in day.aircraft { each.tail = "{each.tail}{digits}" }
   for edit each in day.flights { each.aircraft = "{each.aircraft}{digits}" }
+  for edit each in day.disruptions {
+    if edit each.grounding is some(held) { held.tail = "{held.tail}{digits}" }
+  }
+
   tab = open_tab("/")
   tab.store(:local, "scenario", json.encode(Scenario { day }))
   for flight in day.flights {
@@ -121,11 +125,12 @@ test "nothing that a person presses or types breaks the page" {
   open_tab("/").run_random_steps(150)
 }
 
-// Ten copies of the sample's airline, all in the same fog.
+// Ten copies of the sample's airline, all in the same fog, and each with its own oil leak.
 fn large_day() -> Day {
   var day = Day.empty()
   one = sample.day()
-  day.disruptions = one.disruptions.map(it => Disruption { ..it, flights: [] })
+  (fog, leak) = (one.disruptions[0], one.disruptions[1])
+  day.disruptions = [Disruption { ..fog, flights: [] }]
   for fleet in 0..10 {
     shift = 1000 * fleet
     for it in one.aircraft {
@@ -146,9 +151,9 @@ fn large_day() -> Day {
       })
     }
 
-    for index, it in one.disruptions {
-      for number in it.flights { day.disruptions[index].flights.push(number + shift) }
-    }
+    for number in fog.flights { day.disruptions[0].flights.push(number + shift) }
+    grounding = leak.grounding.map(it => Grounding { ..it, tail: "{it.tail}{fleet}" })
+    day.disruptions.push(Disruption { ..leak, name: "Oil leak {fleet}", grounding })
   }
 
   day

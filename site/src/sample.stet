@@ -1,7 +1,7 @@
 // A made-up day at a made-up airline. Morning fog in San Francisco crosses the country by crew, by
 // aircraft and by passengers, and ties in Denver with a repair in Dallas.
 import ./rules/clock
-import ./rules/day { Aircraft, Connection, Crew, Day, Disruption, Flight }
+import ./rules/day { Aircraft, Connection, Crew, Day, Disruption, Flight, Grounding }
 
 // New York to Boston at six in the evening, where the page begins.
 pub const evening_flight = 405
@@ -92,7 +92,13 @@ fn disruptions() -> List<Disruption> {
       flights: [101, 201],
       until: at("08:30"),
     },
-    Disruption { name: "Oil leak in Dallas", kind: :repair, flights: [803], until: at("13:20") },
+    Disruption {
+      name: "Oil leak in Dallas",
+      kind: :repair,
+      flights: [],
+      grounding: Grounding { tail: "N78LK", start: at("10:35") },
+      until: at("13:20"),
+    },
   ]
 }
 

@@ -2,7 +2,7 @@
 import ./airports
 import ./rules/causes { Origin }
 import ./rules/clock
-import ./rules/day { Flight }
+import ./rules/day { Flight, Grounding }
 import ./rules/doubts
 import ./rules/forecast { Forecast, Leg }
 import ./rules/links { Link }
@@ -40,6 +40,8 @@ pub fn origin_name(forecast: Forecast, origin: Origin) -> Text {
     }
   }
 }
+
+pub fn grounding(held: Grounding) -> Text { "{held.tail} from {clock.time(held.start)}" }
 
 // What the time between two linked flights is needed for.
 pub fn activity(link: Link) -> Str {

@@ -4,20 +4,20 @@ import extra/data_table { column }
 import widgets/combobox { Option }
 import ../desk
 import ../rules/clock
-import ../rules/day { Disruption, Flight, FlightNumber, Trouble }
+import ../rules/day { Disruption, Flight, FlightNumber, Grounding, Name, Trouble }
 import ../rules/edits
 import ../rules/faults { Fault }
 import ../words
-import ./entries { read_late_time, read_name }
+import ./entries { filled, read_late_time, read_name }
 import ./records { Editing, RecordForm, Records }
 
-data Row { name: Text, kind: Text, flights: Text, until: Text }
+data Row { name: Text, kind: Text, holds: Text, until: Text }
 Row is fields.Fields
 
 const columns = [
   column("name", "What happened"),
   column("kind", "Kind"),
-  column("flights", "Holds flights", cell_class: "wrap"),
+  column("holds", "Holds", cell_class: "wrap"),
   column("until", "Until"),
 ]
 
@@ -26,7 +26,7 @@ fn row_of(disruption: Disruption) -> Row {
   Row {
     name: disruption.name,
     kind: disruption.kind.label,
-    flights,
+    holds: disruption.grounding.map(it => words.grounding(it)) else flights,
     until: clock.time(disruption.until),
   }
 }
@@ -42,7 +42,7 @@ pub view Disruptions() {
     name_of={name_of}
     columns={columns}
     noun="a disruption"
-    about="A disruption keeps the flights that you name on the ground until it ends."
+    about="A disruption keeps the flights that you name, or one aircraft, on the ground until it ends."
     on.add={@editing = Editing { original: none }}
     on.edit={@editing = Editing { original: all.first_where(it => it.name == value.name) }}
     on.remove={records.remove(
@@ -63,11 +63,19 @@ fn option_of(flight: Flight) -> Option {
   Option { value: "{flight.number}", label: words.listing(flight) }
 }
 
+table Target | label: Str {
+  flights    | "Named flights"
+  aircraft   | "One aircraft"
+}
+
 view DisruptionForm(original: Disruption?, on.close) {
   var name: Text = original?.name else ""
   var kind: Trouble = original?.kind else :fog
   var until: Text = original.map(it => clock.time(it.until)) else ""
   var flights: List<FlightNumber> = original?.flights else []
+  var target: Target = if original?.grounding is none { :flights } else { :aircraft }
+  var tail: Text = original?.grounding?.tail else ""
+  var start: Text = (original?.grounding).map(it => clock.time(it.start)) else ""
   var search = ""
   var problem: Text? = none
   live chosen =
@@ -77,15 +85,22 @@ view DisruptionForm(original: Disruption?, on.close) {
     .sorted_by(it => it.value != @search.trim())
 
   fn save() {
-    if @flights.is_empty() {
-      fail Fault { reason: "Choose at least one flight for it to hold." }
-    }
-
-    disruption = Disruption {
+    var disruption = Disruption {
       name: read_name(@name),
       kind: @kind,
-      flights: @flights,
+      flights: [],
       until: read_late_time(@until),
+    }
+
+    if @target is :aircraft {
+      disruption.grounding = Grounding {
+        tail: filled(Name.of(@tail)),
+        start: read_late_time(@start),
+      }
+    } else if @flights.is_empty() {
+      fail Fault { reason: "Choose at least one flight for it to hold." }
+    } else {
+      disruption.flights = @flights
     }
 
     desk.edit_day(day => edits.put_disruption(edit day, original, disruption))
@@ -101,25 +116,42 @@ view DisruptionForm(original: Disruption?, on.close) {
     <label class="whole">
       "What happened" <input required placeholder="Snow in Chicago" value={edit @name}/>
     </label>
-    <div class="whole stack">
-      <label for="held-flights">"Flights that it holds"</label>
-      <combobox.MultiSelect
-        id="held-flights"
-        placeholder="Number or airport"
-        chosen={@chosen}
-        options={@offered}
-        on.search={@search = value}
-        on.change={
-          @flights = value.filter_map(option => FlightNumber.of(try option.value.to_int()))
-        }
-      />
-    </div>
     <label>
       "Kind"
       <select value={edit @kind}>
         for each in Trouble.all { <option value={each.name}>{each.label}</option> }
       </select>
     </label>
+    <label>
+      "It holds"
+      <select value={edit @target}>
+        for each in Target.all { <option value={each.name}>{each.label}</option> }
+      </select>
+    </label>
+    if @target is :aircraft {
+      <label class="whole">
+        "Aircraft that it holds"
+        <select required value={edit @tail}>
+          <option value="">"Choose…"</option>
+          for each in desk.scenario.day.aircraft { <option value={each.tail}>{each.tail}</option> }
+        </select>
+      </label>
+      <label>"From" <input required placeholder="10:30" value={edit @start}/></label>
+    } else {
+      <div class="whole stack">
+        <label for="held-flights">"Flights that it holds"</label>
+        <combobox.MultiSelect
+          id="held-flights"
+          placeholder="Number or airport"
+          chosen={@chosen}
+          options={@offered}
+          on.search={@search = value}
+          on.change={
+            @flights = value.filter_map(option => FlightNumber.of(try option.value.to_int()))
+          }
+        />
+      </div>
+    }
     <div class="stack">
       <label for="until">"Until"</label>
       <input

@@ -34,7 +34,7 @@ test "a flight's number chooses that flight, though an earlier one's number begi
   tab.type("Flights that it holds", "10")
   tab.press("enter")
   save(tab, [("What happened", "Storm in Miami"), ("Until", "21:00")])
-  expect tab.texts(css("tbody td:nth-child(3)")) == ["101 and 201", "803", "10"]
+  expect tab.texts(css("tbody td:nth-child(3)")) == ["101 and 201", "N78LK from 10:35", "10"]
 }
 
 test "a storm can end after midnight, and still does after a reload and in a file" {

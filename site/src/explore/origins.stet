@@ -2,7 +2,7 @@
 import icons { Icon }
 import ../desk
 import ../rules/clock { last_minute_tomorrow }
-import ../rules/day { Disruption }
+import ../rules/day { Day, Disruption }
 import ../rules/forecast { Forecast }
 import ../rules/spread { Spread, cost, of_each_origin }
 import ../words
@@ -40,7 +40,7 @@ view Cause(forecast: Forecast, spread: Spread) {
       }
     </p>
     if spread.origin is :disruption(index) {
-      <EndSlider key={name} forecast={forecast} disruption={forecast.day.disruptions[index]}/>
+      <EndSlider key={name} disruption={forecast.day.disruptions[index]}/>
     }
     <p class="reach muted note">{reach(spread)}</p>
   </div>
@@ -61,14 +61,18 @@ fn reach(spread: Spread) -> Text {
   "{extent} Without it, the day {verb} {effect.minutes_saved.abs().with_commas()} min.{warning}"
 }
 
-// The slider starts where the disruption would delay nothing. It always covers the end that it
-// first showed, so that its scale doesn't change during a drag.
-view EndSlider(forecast: Forecast, disruption: Disruption) {
+// The slider starts where the disruption would delay nothing, or just after its start if it has
+// one. It always covers the end that it first showed, so that its scale doesn't change during a
+// drag.
+view EndSlider(disruption: Disruption) {
   var first_end = disruption.until
 
-  first_due = disruption.flights.filter_map(number => forecast.day.flight(number)?.scheduled).min()
-    else return
-  least = min(first_due, min(@first_end, disruption.until)) / slider_step * slider_step
+  first_due = first_due_out(desk.untouched.day, disruption) else return
+  least = match disruption.grounding {
+    some(held) => min((held.start / slider_step + 1) * slider_step, disruption.until)
+    none => min(first_due, min(@first_end, disruption.until)) / slider_step * slider_step
+  }
+
   most = min(max(first_due + slider_span, max(@first_end, disruption.until)), last_minute_tomorrow)
 
   <label class="end">
@@ -84,4 +88,16 @@ view EndSlider(forecast: Forecast, disruption: Disruption) {
       on.input={desk.end_disruption(disruption.name, value)}
     />
   </label>
+}
+
+// When the first flight that a disruption could hold is due out. An aircraft may have none left,
+// and then it's the start.
+fn first_due_out(timetable: Day, disruption: Disruption) -> Int? {
+  if disruption.grounding is some(held) {
+    next =
+      timetable.flights.first_where(it => it.aircraft == held.tail and it.scheduled >= held.start)
+    return next.map(it => Int(it.scheduled)) else held.start
+  }
+
+  try disruption.flights.filter_map(number => timetable.flight(number)?.scheduled).min()
 }

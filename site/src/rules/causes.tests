@@ -1,5 +1,6 @@
-import ./day { Day }
-import ./fixtures { at, fog, hub_day, random_day }
+import ./clock
+import ./day { Day, Disruption }
+import ./fixtures { at, fog, hub_day, random_day, repair, small_day }
 
 fn origins_of(take day: Day, position: Size) -> Set<Origin> {
   origins(Forecast.as_scheduled(day))[position]
@@ -35,6 +36,31 @@ test "a turn that's too tight is an origin, beside any delay that comes into it"
   expect origins_of(day, 1) == Set<Origin>.of([:disruption(0), :tight(1, :aircraft(0))])
   day.disruptions = []
   expect origins_of(day, 1) == Set<Origin>.of([:tight(1, :aircraft(0))])
+}
+
+// When a flight of the small day leaves, and the disruptions that are its causes.
+fn verdict(take disruptions: List<Disruption>, position: Size) -> (Text, List<Text>) {
+  forecast = Forecast.as_scheduled(small_day(disruptions))
+  var names = List<Text>()
+  for link in causes(forecast, position) {
+    if link is :disruption(index) { names.push(forecast.day.disruptions[index].name) }
+  }
+
+  (clock.time(forecast.legs[position].departure), names)
+}
+
+test "a flight that's already late can run into a repair, and can tie with it" {
+  leak = repair("N1", "09:00", "13:00")
+  expect verdict([leak, fog(1, "08:59")], 0) == ("08:59", ["Fog on 1"])
+  expect verdict([leak, fog(1, "08:59")], 2) == ("13:00", ["Oil leak"])
+  expect verdict([leak, fog(1, "09:00")], 0) == ("13:00", ["Oil leak"])
+  expect verdict([leak, fog(1, "13:00")], 0) == ("13:00", ["Oil leak", "Fog on 1"])
+}
+
+test "one repair runs into the next, whichever is listed first" {
+  (leak, tire) = (repair("N1", "07:00", "09:00"), repair("N1", "09:00", "09:45", name: "Tire"))
+  expect verdict([leak, tire], 0) == ("09:45", ["Tire"])
+  expect verdict([tire, leak], 0) == ("09:45", ["Tire"])
 }
 
 test "a delay is followed both ways" {

@@ -46,6 +46,12 @@ pub fn put_aircraft(
     if was?.tail == flight.aircraft { flight.aircraft = aircraft.tail }
   }
 
+  for edit disruption in day.disruptions {
+    if edit disruption.grounding is some(held) and was?.tail == held.tail {
+      held.tail = aircraft.tail
+    }
+  }
+
   for edit move in moves {
     if move is :swap(number, tail) and was?.tail == tail { move = :swap(number, aircraft.tail) }
   }

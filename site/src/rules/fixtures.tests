@@ -50,6 +50,23 @@ pub fn hub_day() -> Day {
   }
 }
 
+// Three aircraft start in Denver, and N3 is a spare. Each flight takes two hours.
+pub fn small_day(take disruptions: List<Disruption>) -> Day {
+  flights = [
+    flight(1, "DEN-ORD", "08:00", "N1", "A"),
+    flight(2, "DEN-SFO", "10:00", "N2", "B"),
+    flight(3, "ORD-BOS", "11:00", "N1", "A"),
+  ]
+
+  Day {
+    flights: flights.map(it => Flight { ..it, duration: 120 }),
+    aircraft: ["N1", "N2", "N3"].map(tail => aircraft(tail, "DEN")),
+    crews: ["A", "B"].map(name => Crew { name, changeover: 30 }),
+    connections: [],
+    disruptions,
+  }
+}
+
 // A busy day among a few airports, in which each aircraft leaves from where it last landed. Times
 // are multiples of ten, so that ties are common, and some turns are tighter than they can be.
 pub fn random_day(seed: u32, airport_count: Int = 3) -> Day {

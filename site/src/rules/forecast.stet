@@ -3,7 +3,7 @@ import ./clock { minutes_in_day }
 import ./day { Connection, Day, Flight }
 import ./faults { is_coherent }
 import ./harms
-import ./links { Link, is_in_working_order, is_required, required_links, time_needed }
+import ./links { Link, holds_from, is_in_working_order, is_required, links_into, time_needed }
 
 // A link, and the time at which it's ready.
 pub data Wait { link: Link, ready: Int }
@@ -37,6 +37,9 @@ pub type Forecast { pub readonly day: Day, pub readonly legs: List<Leg> }
   claim every at, leg in @legs { leg.departure < latest_possible(at) }
   claim every leg in @legs { leg.waits.all_distinct(wait => wait.link) }
   claim every at in 0..@legs.size { keeps_the_rule(@day, @legs, at) }
+  claim every leg in @legs {
+    is_held_throughout(@day, leg.waits, leg.flight.scheduled, leg.departure)
+  }
 
 // A flight leaves at the latest of its scheduled time and the times its required links are ready.
 spec fn keeps_the_rule(day: Day, legs: [Leg], at: Size) -> Bool {
@@ -45,12 +48,20 @@ spec fn keeps_the_rule(day: Day, legs: [Leg], at: Size) -> Bool {
   leg = legs[at]
   leg.flight == day.flights[at]
     and (every link: Link {
-      is_required(day, at, link) == leg.waits.any(it => it.link == link)
+      is_required(day, at, leg.departure, link) == leg.waits.any(it => it.link == link)
     })
     and (every wait in leg.waits { is_timed_right(day, legs, at, wait) })
     and leg.departure >= leg.flight.scheduled
     and (every wait in leg.waits { leg.departure >= wait.ready })
     and (leg.departure == leg.flight.scheduled or leg.waits.any(it => it.ready == leg.departure))
+}
+
+// No flight waits longer than its links require. The rule above isn't enough for that, since a
+// flight could keep it by waiting for a disruption that starts after it might have left.
+spec fn is_held_throughout(day: Day, waits: [Wait], scheduled: Int, departure: Int) -> Bool {
+  every minute in scheduled..departure {
+    any wait in waits { holds_from(day, wait.link) <= minute < wait.ready }
+  }
 }
 
 spec fn is_timed_right(day: Day, legs: [Leg], at: Size, wait: Wait) -> Bool {
@@ -80,13 +91,24 @@ pub fn Forecast.of(take day: Day) -> Forecast {
   for at, flight in day.flights {
     invariant every earlier, leg in legs { leg.departure < latest_possible(earlier) }
 
-    waits = required_links(day, at).map(link => Wait { link, ready: ready_at(day, legs, link) })
-    var departure: Int = flight.scheduled
-    for wait in waits { departure = max(departure, wait.ready) }
+    var waits = links_into(day, at).map(link => Wait { link, ready: ready_at(day, legs, link) })
+    departure = first_free_minute(day, waits, flight.scheduled)
+    waits.retain(wait => holds_from(day, wait.link) <= departure)
     legs.push(Leg { flight, departure, waits })
   }
 
   Forecast { day, legs }
+}
+
+// Waiting for one link can run a flight into a disruption that hadn't started, so it looks again.
+fn first_free_minute(day: Day, waits: [Wait], scheduled: Int) -> Int {
+  var minute = scheduled
+  while waits.first_where(it => minute < it.ready and holds_from(day, it.link) <= minute)
+      is some(wait) {
+    minute = wait.ready
+  }
+
+  minute
 }
 
 // Flights that are due out together go by their numbers, so it never matters which was entered

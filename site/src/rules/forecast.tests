@@ -1,6 +1,6 @@
 import ./clock
 import ./faults
-import ./fixtures { at, hub_day, random_day }
+import ./fixtures { at, hub_day, random_day, repair, small_day }
 
 fn departures(take day: Day) -> List<Text> {
   Forecast.as_scheduled(day).legs.map(leg => clock.time(leg.departure))
@@ -34,6 +34,14 @@ test "a delay can run past midnight" {
   var day = hub_day()
   day.disruptions[0].until = at("23:30")
   expect departures(day) == ["23:30", "01:00+1", "00:50+1", "00:55+1", "02:30+1"]
+}
+
+test "an aircraft is held from the start minute, and one that has left goes on" {
+  for start in ["07:00", "08:00"] {
+    expect departures(small_day([repair("N1", start, "13:00")])) == ["13:00", "10:00", "15:30"]
+  }
+
+  expect departures(small_day([repair("N1", "08:01", "13:00")])) == ["08:00", "10:00", "13:00"]
 }
 
 // A slow model, which watches the clock and lets each flight go as soon as nothing stops it.

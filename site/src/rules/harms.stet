@@ -1,6 +1,6 @@
 // What must never happen in any forecast, said from the side of the people that it would hurt.
 import ./forecast { Forecast }
-import ./links { Link, is_required, time_needed }
+import ./links { Link, is_linked, time_needed }
 
 // Passengers who are being waited for never miss their flight.
 pub proof fn held_connections_are_made(forecast: Forecast, index: Size, from: Size, to: Size) {
@@ -51,7 +51,7 @@ pub proof fn no_crew_is_in_two_places(forecast: Forecast, first: Size, second: S
 }
 
 proof fn waits_for(forecast: Forecast, from: Size, to: Size, link: Link) {
-  require to < forecast.legs.size and is_required(forecast.day, to, link) and link.source() == from
+  require to < forecast.legs.size and is_linked(forecast.day, to, link) and link.source() == from
   claim from < to
   claim forecast.legs[from].arrival() + time_needed(forecast.day, link)
     <= forecast.legs[to].departure

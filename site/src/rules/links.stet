@@ -41,8 +41,16 @@ pub spec fn is_listed_before(day: Day, first: Int, second: Int) -> Bool {
   day.position_of(first) is some(from) and day.position_of(second) is some(to) and from < to
 }
 
-// The meaning of "required link", in the brief's terms.
-pub spec fn is_required(day: Day, at: Size, link: Link) -> Bool {
+// The meaning of "required link". A disruption that holds an aircraft is only required of the
+// flights that leave at or after its start.
+pub spec fn is_required(day: Day, at: Size, departure: Int, link: Link) -> Bool {
+  require at < day.flights.size
+
+  is_linked(day, at, link) and holds_from(day, link) <= departure
+}
+
+// Whether a link would be required of a flight that left late enough.
+pub spec fn is_linked(day: Day, at: Size, link: Link) -> Bool {
   require at < day.flights.size
 
   flights = day.flights
@@ -57,14 +65,15 @@ pub spec fn is_required(day: Day, at: Size, link: Link) -> Bool {
       and day.connections[index].is_held
       and day.connections[index].outbound == flights[at].number
       and day.position_of(day.connections[index].inbound) == from
-    :disruption(index) =>
-      index < day.disruptions.size and day.disruptions[index].flights.has(flights[at].number)
+    :disruption(index) => index < day.disruptions.size
+      and (day.disruptions[index].flights.has(flights[at].number)
+        or day.disruptions[index].grounding?.tail == flights[at].aircraft)
   }
 }
 
-pub fn required_links(day: Day, at: Size) -> List<Link> {
+pub fn links_into(day: Day, at: Size) -> List<Link> {
   require at < day.flights.size
-  claim every link: Link { result.has(link) == is_required(day, at, link) }
+  claim every link: Link { result.has(link) == is_linked(day, at, link) }
   claim result.all_distinct(link => link)
 
   (flight, earlier) = (day.flights[at], day.flights[..at])
@@ -76,9 +85,9 @@ pub fn required_links(day: Day, at: Size) -> List<Link> {
   if earlier.find_last_where(it => it.crew == flight.crew) is some(from) { links.push(:crew(from)) }
 
   for index, connection in day.connections {
-    // Each loop adds just the required links of its own kind. Saying so keeps the proof quick.
+    // Each loop adds just the links of its own kind. Saying so keeps the proof quick.
     invariant every link: Link {
-      links.has(link) == (is_required(day, at, link) and is_looked_at(link, index, 0))
+      links.has(link) == (is_linked(day, at, link) and is_looked_at(link, index, 0))
     }
 
     if not connection.is_held or connection.outbound != flight.number { continue }
@@ -89,10 +98,12 @@ pub fn required_links(day: Day, at: Size) -> List<Link> {
     // The same again, now that every connection has been looked at.
     invariant every link: Link {
       links.has(link)
-        == (is_required(day, at, link) and is_looked_at(link, day.connections.size, index))
+        == (is_linked(day, at, link) and is_looked_at(link, day.connections.size, index))
     }
 
-    if disruption.flights.has(flight.number) { links.push(:disruption(index)) }
+    if disruption.flights.has(flight.number) or disruption.grounding?.tail == flight.aircraft {
+      links.push(:disruption(index))
+    }
   }
 
   links
@@ -104,6 +115,12 @@ spec fn is_looked_at(link: Link, connections: Size, disruptions: Size) -> Bool {
     :passengers(_, index) => index < connections
     :disruption(index) => index < disruptions
   }
+}
+
+// The first minute at which a link can keep a flight on the ground.
+pub fn holds_from(day: Day, link: Link) -> Int {
+  :disruption(index) = link else return 0
+  day.disruptions[index].grounding?.start else 0
 }
 
 // The minutes that a link needs after its flight has landed.

@@ -51,10 +51,35 @@ pub fn suggestions(scenario: Scenario, now: Outcome, at: Size) -> List<Offer> {
     }
   }
 
+  moves.append(releases_behind(forecast, at).filter(it => not moves.has(it)))
   moves
     .map(move => offer_of(move, now, scenario.preview(move), at))
     .filter(it => it.departure < forecast.legs[at].departure)
     .sorted_by(it => (it.departure, passengers_on(it.effect.lost), -it.effect.minutes_saved))
+}
+
+// Every release that might help a flight. A hold needn't be a cause for that, since it can keep a
+// flight until its aircraft is grounded, and the disruption is then the only cause.
+fn releases_behind(forecast: Forecast, at: Size) -> List<Move> {
+  var reached = Set.of([at]), found = List<Move>()
+  for position in reverse 0..at + 1 {
+    if not reached.has(position) { continue }
+    (leg, holding) = (forecast.legs[position], causes(forecast, position))
+    is_grounded = holding.any(
+      it => it is :disruption(index) and forecast.day.disruptions[index].grounding is not none
+    )
+
+    for wait in leg.waits {
+      if not (holding.has(wait.link) or (is_grounded and wait.ready > leg.flight.scheduled)) {
+        continue
+      }
+
+      if wait.link.source() is some(from) { reached.add(from) }
+      if wait.link is :passengers(_, index) { found.push(toggle(forecast.day.connections[index])) }
+    }
+  }
+
+  found
 }
 
 fn offer_of(move: Move, before: Outcome, after: Outcome, at: Size) -> Offer {

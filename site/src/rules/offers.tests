@@ -1,4 +1,4 @@
-import ./fixtures { fog, hub_day, odd_day, random_day, random_moves }
+import ./fixtures { fog, hub_day, odd_day, random_day, random_moves, repair }
 import ./model { Model }
 
 test "a flight is offered the swaps further up its trail" {
@@ -13,6 +13,14 @@ test "nothing is suggested that a tie would cancel" {
   day.disruptions.push(fog(2, "08:30"))
   scenario = Scenario { day }
   expect suggestions(scenario, scenario.play(), 1) == []
+}
+
+test "a release is suggested that gets a flight away before its aircraft is grounded" {
+  var day = hub_day()
+  day.disruptions.push(repair("C", "08:20", "12:00"))
+  scenario = Scenario { day }
+  best = suggestions(scenario, scenario.play(), 3).first()
+  expect best?.move == Move.hold(1, 4, false) and best?.effect.minutes_saved == 230
 }
 
 test "a swap that's offered does just what its offer said" (seed: u32, picks: List<u8>) {

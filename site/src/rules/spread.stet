@@ -69,6 +69,6 @@ pub fn Spread.airports(self) -> Size { Set.of(@legs.map(leg => leg.flight.from))
 // some may be late for another reason too, and a swap may only be possible while it holds them.
 pub fn cost(scenario: Scenario, now: Outcome, disruption: Size) -> Effect {
   var without = copy scenario
-  without.day.disruptions[disruption].flights.clear()
+  without.day.disruptions.remove(disruption)
   effects.of_move(now, without.play())
 }
