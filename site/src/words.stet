@@ -41,6 +41,7 @@ pub fn origin_name(forecast: Forecast, origin: Origin) -> Text {
   }
 }
 
+// What a disruption holds, as in "N78LK from 10:35".
 pub fn grounding(held: Grounding) -> Text { "{held.tail} from {clock.time(held.start)}" }
 
 // What the time between two linked flights is needed for.

@@ -1,5 +1,7 @@
 import test_tabs { BrowserTab, css, open_tab, role }
-import ./steps { board, open_sheet, save }
+import ../rules/fixtures { repair, small_day }
+import ../rules/scenario { Scenario }
+import ./steps { board, open_editor_on, open_sheet, save }
 
 with test_tabs
 
@@ -70,4 +72,52 @@ fn expect_overnight_storm(tab: BrowserTab) {
   tab.click("Follow Storm")
   expect tab.texts(css(".board dd, .answer strong"))
     == ["20:00", "00:30+1", "02:05+1", "270 minutes late"]
+}
+
+test "a leak that's entered for an aircraft stays with it through a swap" {
+  tab = open_editor_on(Scenario { day: small_day([]) })
+  tab.click("Disruptions 0")
+  tab.click("Add a disruption")
+  save(tab, [
+    ("What happened", "Oil leak"), ("It holds", "One aircraft"), ("Aircraft that it holds", "N1"),
+    ("From", "07:00"), ("Until", "07:00"),
+  ])
+  expect tab.texts(css("dialog [role=alert]")) == ["“Oil leak” has to end after it starts."]
+  save(tab, [("Until", "13:00")])
+  tab.click("Explore")
+  tab.click("Follow Oil leak")
+  expect tab.texts(css(".totals dd")).first() == "570"
+  expect tab.texts(css(".offer b, .offer .gain"))
+    == ["Swap N3 onto flight 1", "Saves 570 min", "Swap N2 onto flight 1", "Saves 390 min"]
+
+  tab.click("Try: Swap N2 onto flight 1")
+  expect tab.texts(css(".bar b")).sorted() == ["1", "2 +180", "3"]
+  tab.click("Follow Oil leak")
+  expect tab.texts(css(".answer"))
+    == ["180 minutes late because of Oil leak, at its own gate. The delay stops here."]
+}
+
+test "a leak follows a new tail, and keeps even a spare in the day" {
+  leaks = [repair("N1", "07:00", "13:00"), repair("N3", "07:00", "09:00", name: "Tire")]
+  tab = open_editor_on(Scenario { day: small_day(leaks) })
+  tab.click("Aircraft 3")
+  tab.click("Remove aircraft N3")
+  expect tab.is_visible("Can't remove aircraft N3. “Tire” holds aircraft N3, so the day needs it.")
+  tab.click("Edit aircraft N1")
+  save(tab, [("Tail number", "N9")])
+  tab.click("Disruptions 2")
+  expect tab.texts(css("tbody td:nth-child(3)")) == ["N9 from 07:00", "N3 from 07:00"]
+}
+
+test "a disruption can change from holding flights to holding an aircraft, and back" {
+  tab = open_sheet("Disruptions 2")
+  tab.click("Edit “Fog in San Francisco”")
+  save(tab, [("It holds", "One aircraft"), ("Aircraft that it holds", "N71LK"), ("From", "0600")])
+  tab.click("Edit “Oil leak in Dallas”")
+  expect (tab.value("Aircraft that it holds"), tab.value("From")) == ("N78LK", "10:35")
+  tab.type("It holds", "Named flights")
+  tab.type("Flights that it holds", "803")
+  tab.press("enter")
+  save(tab, [])
+  expect tab.texts(css("tbody td:nth-child(3)")) == ["N71LK from 06:00", "803"]
 }

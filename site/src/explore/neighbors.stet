@@ -112,6 +112,10 @@ pub fn Neighbor.subject(self, forecast: Forecast) -> Text {
 
 // The sum behind the time at which it's ready.
 pub fn Neighbor.working(self, forecast: Forecast) -> Text {
+  if @link is :disruption(index) and forecast.day.disruptions[index].grounding is some(held) {
+    return "Holds {words.grounding(held)}"
+  }
+
   from = @link.source() else return "An original cause"
   landing = clock.time(forecast.legs[from].arrival())
   sum = "Lands {landing} + {time_needed(forecast.day, @link)} min"

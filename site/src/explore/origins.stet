@@ -40,7 +40,11 @@ view Cause(forecast: Forecast, spread: Spread) {
       }
     </p>
     if spread.origin is :disruption(index) {
-      <EndSlider key={name} disruption={forecast.day.disruptions[index]}/>
+      disruption = forecast.day.disruptions[index]
+      if disruption.grounding is some(held) {
+        <p class="holds note">"Holds {words.grounding(held)}"</p>
+      }
+      <EndSlider key={name} disruption={disruption}/>
     }
     <p class="reach muted note">{reach(spread)}</p>
   </div>
@@ -58,7 +62,10 @@ fn reach(spread: Spread) -> Text {
   if spread.legs.is_empty() and effect.minutes_saved == 0 { return extent }
   verb = if effect.minutes_saved < 0 { "loses" } else { "saves" }
   warning = if effect.rules_out_swap { " A swap that you're trying depends on it." } else { "" }
-  "{extent} Without it, the day {verb} {effect.minutes_saved.abs().with_commas()} min.{warning}"
+
+  // A disruption that's no flight's cause can still keep one until its aircraft is grounded.
+  lead = if spread.legs.is_empty() { "Delays nothing directly." } else { extent }
+  "{lead} Without it, the day {verb} {effect.minutes_saved.abs().with_commas()} min.{warning}"
 }
 
 // The slider starts where the disruption would delay nothing, or just after its start if it has

@@ -1,7 +1,7 @@
 import json
 import test_tabs { css, open_tab }
 import ../rules/day { Day }
-import ../rules/fixtures { at, fog, hub_day }
+import ../rules/fixtures { at, fog, hub_day, repair, small_day }
 import ../rules/scenario { Scenario }
 
 with test_tabs
@@ -90,4 +90,42 @@ test "the day without a disruption has no swap that only the disruption allows" 
 
   tab.type("When Fog on 4 ends", "475")
   expect tab.texts(css(".totals dd b")).first() == "170"
+}
+
+test "a leak is shown with its tail and its start, and is a link of each later flight" {
+  tab = open_tab("/")
+  tab.click("Follow Oil leak in Dallas")
+  expect tab.texts(css(".holds")) == ["Holds N78LK from 10:35"]
+  expect tab.attribute(css(".trail .origin"), "data-tip") == "Holds N78LK from 10:35"
+  for (number, standing) in [(803, "Cause"), (804, "160 min to spare")] {
+    tab.click("Center flight {number}")
+    expect tab.texts(css(".waiting-for [data-carrier=origin] small"))
+      == ["Holds N78LK from 10:35", standing]
+  }
+
+  tab.click(css(`.bar[data-flight="802"]`))
+  expect tab.count(css(".waiting-for [data-carrier=origin]")) == 0
+}
+
+test "a leak's slider keeps its end after its start" {
+  tab = open_tab("/")
+  for (start, until, least) in [
+    ("07:00", "13:00", "425"), ("07:04", "13:00", "425"), ("07:01", "07:02", "422"),
+  ] {
+    day = small_day([repair("N3", start, until)])
+    tab.store(:local, "scenario", json.encode(Scenario { day }))
+    expect tab.attribute("When Oil leak ends", "min") == least
+    tab.type("When Oil leak ends", least)
+    expect tab.value("When Oil leak ends") == least
+  }
+}
+
+test "a fog that keeps a flight until a leak starts is no cause, but has its cost" {
+  day = small_day([fog(1, "09:00"), repair("N1", "09:00", "13:00")])
+  tab = open_tab("/")
+  tab.store(:local, "scenario", json.encode(Scenario { day }))
+  expect tab.texts(css(".reach")) == [
+    "Delays nothing directly. Without it, the day saves 450 min.",
+    "Delays 2 flights at 2 airports. Without it, the day saves 480 min.",
+  ]
 }

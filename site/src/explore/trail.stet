@@ -140,7 +140,9 @@ view Cargo(forecast: Forecast, layout: Layout, edge: Edge) {
 }
 
 view OriginStop(forecast: Forecast, origin: Origin) {
-  <p class="origin">
+  grounding = if origin is :disruption(index) { forecast.day.disruptions[index].grounding } else { none }
+
+  <p class="origin" data-tip={grounding.map(it => "Holds {words.grounding(it)}")}>
     <Icon name={origin_drawing(forecast.day, origin)}/>
     <span>{words.origin_name(forecast, origin)}</span>
   </p>
