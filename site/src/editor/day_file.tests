@@ -1,5 +1,7 @@
 import test_tabs { css, open_tab }
-import ./steps { board, open_sheet, save }
+import ../rules/fixtures { small_day }
+import ../rules/scenario { Scenario }
+import ./steps { board, open_editor_on, open_sheet, save }
 
 with test_tabs
 
@@ -45,6 +47,22 @@ test "starting over drops the moves, and Undo brings them back" {
   expect board(tab)[1] == "19:05"
   tab.click("Undo")
   expect board(tab)[1] == "18:00"
+}
+
+test "Sample day asks before it replaces an entered day" {
+  tab = open_editor_on(Scenario { day: small_day([]), moves: [:swap(1, "N3")] })
+  tab.click("Sample day")
+  expect tab.is_visible("Replace this day?")
+  tab.click("Cancel")
+  tab.reload()
+  expect tab.count(css(".bar")) == 3 and tab.texts(css(".moves p")) == ["Swap N3 onto flight 1"]
+
+  tab.click("Edit the day")
+  tab.click("Sample day")
+  tab.click("Replace it")
+  expect tab.is_visible("Flights 37")
+  tab.click("Undo")
+  expect tab.is_visible("Flights 3")
 }
 
 test "a day that's downloaded opens again" {
