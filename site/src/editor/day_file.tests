@@ -1,5 +1,5 @@
-import test_tabs { css, open_tab }
-import ../rules/fixtures { small_day }
+import test_tabs { BrowserTab, css, open_tab }
+import ../rules/fixtures { hub_day, small_day }
 import ../rules/scenario { Scenario }
 import ./steps { board, open_editor_on, open_sheet, save }
 
@@ -63,6 +63,64 @@ test "Sample day asks before it replaces an entered day" {
   expect tab.is_visible("Flights 37")
   tab.click("Undo")
   expect tab.is_visible("Flights 3")
+}
+
+type Way = blank | sample | file
+
+// Returns the day that's asked for.
+fn start_over(tab: BrowserTab, way: Way) -> Day {
+  match way {
+    :blank => {
+      tab.click("Blank day")
+      Day.empty()
+    }
+    :sample => {
+      tab.click("Sample day")
+      sample.day()
+    }
+    :file => {
+      tab.add_file("day.json", "application/json", json.encode(hub_day()).bytes)
+      tab.type(css("input[type=file]"), "day.json")
+      hub_day()
+    }
+  }
+}
+
+fn saved(tab: BrowserTab) -> Scenario? {
+  json.try_decode<Scenario>(try tab.stored(:local, "scenario"))
+}
+
+test "nothing that was entered is saved over, in any way, until it's been offered and given up" {
+  set_time_limit(120s)
+  var barely_edited = sample.day()
+  barely_edited.disruptions[0].until += 5
+  for day in [small_day([]), Day { ..Day.empty(), crews: hub_day().crews }, barely_edited] {
+    for way in Way.all {
+      before = Scenario { day, moves: [:swap(1, "N3")] }
+      tab = open_editor_on(before)
+      _ = start_over(tab, way)
+      expect saved(tab) == before
+      tab.press("escape")
+      wanted = start_over(tab, way)
+      tab.click("Download it first")
+      expect json.decode<Day>(tab.downloads().last()?.body else []) == day and saved(tab) == before
+      tab.click("Replace it")
+      expect saved(tab) == Scenario { day: wanted }
+      tab.close()
+    }
+  }
+}
+
+test "an empty day and the unedited sample are replaced without a question" {
+  set_time_limit(120s)
+  for day in [Day.empty(), sample.day()] {
+    for way in Way.all {
+      tab = open_editor_on(Scenario { day })
+      wanted = start_over(tab, way)
+      expect saved(tab) == Scenario { day: wanted } and tab.count(css("dialog[open]")) == 0
+      tab.close()
+    }
+  }
 }
 
 test "a day that's downloaded opens again" {
