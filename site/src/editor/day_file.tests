@@ -128,6 +128,7 @@ test "a day that's downloaded opens again" {
   tab.click("Remove flight 105")
   tab.click("Download")
   tab.click("Blank day")
+  tab.click("Replace it")
   tab.add_file("day.json", "application/json", tab.downloads()[0].body)
   tab.type(css("input[type=file]"), "day.json")
   expect tab.is_visible("Flights 36") and board(tab) == ["18:00", "19:05", "20:20"]

@@ -63,6 +63,7 @@ test "no form saves over a record that another tab has changed or removed" {
     save(second, [(field, entry)])
     expect_refused(first)
     second.click("Blank day")
+    second.click("Replace it")
     expect_refused(first)
     second.click("Sample day")
     first.close()
