@@ -1,5 +1,5 @@
 import json
-import test_tabs { css, open_tab, role }
+import test_tabs { css, open_blank_tab, open_tab, role }
 import ./rules/day { Aircraft, Connection, Crew, Day, Disruption, Flight, Grounding }
 import ./rules/fixtures { at, hub_day, odd_day }
 import ./rules/scenario { Scenario }
@@ -110,6 +110,18 @@ test "no move, slide or Undo changes which flight is centered" {
 
     tab.close()
   }
+}
+
+test "a saved day that can't be read is offered as a download, and again after a reload" {
+  tab = open_blank_tab()
+  tab.store(:local, "scenario", "not a day")
+  for _ in 0..2 {
+    tab.visit("/")
+    expect tab.is_visible("The saved day couldn't be read.")
+    tab.click("Download its text")
+  }
+
+  expect tab.downloads().map(it => it.text()) == ["not a day", "not a day"]
 }
 
 test "both screens fit a phone" {
