@@ -1,5 +1,5 @@
 import json
-import test_tabs { css, open_blank_tab, open_tab, role }
+import test_tabs { BrowserTab, css, open_blank_tab, open_tab, role }
 import ./rules/day { Aircraft, Connection, Crew, Day, Disruption, Flight, Grounding }
 import ./rules/fixtures { at, hub_day, odd_day }
 import ./rules/scenario { Scenario }
@@ -122,6 +122,35 @@ test "a saved day that can't be read is offered as a download, and again after a
   }
 
   expect tab.downloads().map(it => it.text()) == ["not a day", "not a day"]
+}
+
+test "any text that can't be read stays on offer in every tab, whatever is saved afterward" {
+  set_time_limit(120s)
+  whole = json.encode(Scenario { day: hub_day() })
+  (first, second) = (open_tab("/"), open_tab("/"))
+  for text in [
+    "",
+    "null",
+    " “Nebel”\r\n",
+    whole[..100],
+    whole.replace("SFO", "sfo")[..],
+    whole.replace(`"tail":"A"`, `"tail":"Z"`)[..],
+  ] {
+    first.store(:local, "scenario", text)
+    expect_offer(first, text)
+    expect first.stored(:local, "scenario") == text
+    first.click("Try: Swap N75LK onto flight 405")
+    expect_offer(first, text)
+    expect_offer(second, text)
+    first.reload()
+    expect_offer(first, text)
+  }
+}
+
+fn expect_offer(tab: BrowserTab, text: Str) {
+  expect tab.is_visible("The saved day couldn't be read.")
+  tab.click("Download its text")
+  expect tab.downloads().last()?.text() == text
 }
 
 test "both screens fit a phone" {
