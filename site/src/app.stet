@@ -1,4 +1,5 @@
 import icons { Icon }
+import widgets/dialog
 import widgets/shortcuts
 import widgets/tabs
 import widgets/toasts
@@ -9,6 +10,7 @@ import ./editor/editor { Editor }
 import ./explore/explore { Explore }
 import ./finder { Finder }
 import ./rules/doubts
+import ./unread_day { UnreadDay }
 
 table Screen | label: Str {
   explore    | "Explore"
@@ -57,6 +59,7 @@ view Page() {
       </div>
     </header>
     <main>
+      <UnreadDay/>
       <Doubts/>
       <tabs.Panel id="screens">
         match (@screen, desk.centered) {
@@ -67,6 +70,7 @@ view Page() {
       </tabs.Panel>
     </main>
     if @shows_help { <Help on.close={@shows_help = false}/> }
+    <dialog.ConfirmDialog/>
     <toasts.ToastList/>
     <tooltips.Tooltips/>
   </div>

@@ -10,9 +10,11 @@ import ./rules/forecast { Forecast }
 import ./rules/scenario { Move, Scenario }
 import ./sample
 
+pub const storage_key = "scenario"
+
 // Undo would erase another tab's work, so it starts afresh when that tab saves.
 live store =
-  storage.slot("scenario", Scenario { day: sample.day() }, on.outside_change: forget_history())
+  storage.slot(storage_key, Scenario { day: sample.day() }, on.outside_change: forget_history())
 
 var history = undo.History<Scenario>.new(max_steps: 200)
 
@@ -21,6 +23,7 @@ var sliding: Text? = none
 
 var chosen_number: Int = sample.evening_flight
 
+pub live is_unreadable = @store.is_unreadable
 pub live scenario = @store.value
 pub live outcome = @scenario.play()
 pub live forecast = @outcome.forecast

@@ -140,7 +140,11 @@ view Cargo(forecast: Forecast, layout: Layout, edge: Edge) {
 }
 
 view OriginStop(forecast: Forecast, origin: Origin) {
-  grounding = if origin is :disruption(index) { forecast.day.disruptions[index].grounding } else { none }
+  grounding = if origin is :disruption(index) {
+    forecast.day.disruptions[index].grounding
+  } else {
+    none
+  }
 
   <p class="origin" data-tip={grounding.map(it => "Holds {words.grounding(it)}")}>
     <Icon name={origin_drawing(forecast.day, origin)}/>
