@@ -1,4 +1,8 @@
-import test_tabs { css, open_tab }
+import json
+import test_tabs { css, open_tab, wait }
+import ../rules/day { Aircraft, Connection, Crew, Day, Disruption }
+import ../rules/fixtures { aircraft, flight, fog, held }
+import ../rules/scenario { Scenario }
 
 with test_tabs
 
@@ -38,4 +42,35 @@ test "a line joins the two flights that it's between" {
   (from, to) = (tab.bounding_box("Center flight 101"), tab.bounding_box("Center flight 302"))
   expect (line.x - (from.x + from.width / 2.0)).abs() < 3.0
   expect (line.x + line.width - (to.x + to.width / 2.0)).abs() < 3.0
+}
+
+// Flight 5 waits for its aircraft from 1, its crew from 2 and passengers from 4, all until 12:30.
+fn three_way_tie() -> Day {
+  Day {
+    flights: [
+      flight(1, "SFO-DEN", "06:00", "N1", "A"),
+      flight(2, "BOS-DEN", "06:00", "N2", "B"),
+      flight(3, "DEN-ORD", "08:00", "N2", "A"),
+      flight(4, "ORD-DEN", "09:30", "N2", "A"),
+      flight(5, "DEN-LAX", "11:00", "N1", "B"),
+    ],
+    aircraft: [Aircraft { ..aircraft("N1", "SFO"), turnaround: 210 }, aircraft("N2", "BOS")],
+    crews: [Crew { name: "A", changeover: 30 }, Crew { name: "B", changeover: 210 }],
+    connections: [Connection { ..held(4, 5), passengers: 10, transfer: 30 }],
+    disruptions: [Disruption { ..fog(1, "08:00"), name: "Fog", flights: [1, 2] }],
+  }
+}
+
+test "two long lines to one flight each show their own symbol" {
+  tab = open_tab("/")
+  tab.store(:local, "scenario", json.encode(Scenario { day: three_way_tie() }))
+  tab.click("Center flight 5")
+  wait(1s)
+  expect tab.texts(css(".leaves dd")) == ["12:30"]
+  [first, second, third] = [
+    "1 delays 5 by aircraft",
+    "2 delays 5 by crew",
+    "4 delays 5 by passengers",
+  ].map(label => tab.bounding_box(test_tabs.role(:img, label))) else panic("there are three")
+  expect not first.overlaps(second) and not first.overlaps(third) and not second.overlaps(third)
 }
