@@ -1,7 +1,7 @@
 import json
 import test_tabs { css, open_tab, wait }
 import ../rules/day { Aircraft, Connection, Crew, Day, Disruption }
-import ../rules/fixtures { aircraft, flight, fog, held }
+import ../rules/fixtures { aircraft, flight, fog, held, tied_day }
 import ../rules/scenario { Scenario }
 
 with test_tabs
@@ -73,4 +73,23 @@ test "two long lines to one flight each show their own symbol" {
     "4 delays 5 by passengers",
   ].map(label => tab.bounding_box(test_tabs.role(:img, label))) else panic("there are three")
   expect not first.overlaps(second) and not first.overlaps(third) and not second.overlaps(third)
+}
+
+test "no symbol is covered by another, or by a box, on days that are full of ties" {
+  set_time_limit(120s)
+  tab = open_tab("/")
+  for seed in 1..=8 {
+    day = tied_day(u32(seed))
+    tab.resize(if seed % 2 == 0 { 360 } else { 1600 }, 800)
+    tab.store(:local, "scenario", json.encode(Scenario { day }))
+    for flight in day.flights.filter(it => it.number % 3 == 0) {
+      tab.type("Find a flight", "{flight.number}")
+      tab.press("enter")
+      wait(1s)
+      boxes = tab.bounding_boxes(css(".trail .stop, .trail .cargo"))
+      expect every later in 0..boxes.size {
+        not boxes[..later].any(it => it.overlaps(boxes[later]))
+      }
+    }
+  }
 }

@@ -131,6 +131,18 @@ pub fn random_day(seed: u32, airport_count: Int = 3) -> Day {
   day
 }
 
+// A day whose trails are tangled. One fog holds every flight, and every link takes one hour or
+// two, so most causes are tied.
+pub fn tied_day(seed: u32) -> Day {
+  var rng = random.new(seed), day = random_day(seed, airport_count: 2)
+  for edit each in day.flights { each.duration = 30 }
+  for edit each in day.aircraft { each.turnaround = 30 + 60 * rng.below(2) }
+  for edit each in day.crews { each.changeover = 30 + 60 * rng.below(2) }
+  for edit each in day.connections { (each.transfer, each.is_held) = (30 + 60 * rng.below(2), true) }
+  day.disruptions = [Disruption { ..fog(1, "16:00"), flights: day.flights.map(it => it.number) }]
+  day
+}
+
 // A day that's sound and awkward. Its flights are entered in no order, and some are due out
 // together or close to midnight. No two aircraft or crews need the same time, and some need none.
 // An aircraft may have to jump, or may not suit its own flight.
