@@ -9,11 +9,11 @@
 .stage { position: relative; margin-inline: auto; }
 .stage > svg { position: absolute; inset: 0; width: 100%; height: 100%; }
 
-path { fill: none; stroke: var(--carrier); stroke-width: 2.5; vector-effect: non-scaling-stroke; animation: appear 0.5s; }
+path { fill: none; stroke: var(--carrier); stroke-width: 2.5; stroke-linejoin: round; vector-effect: non-scaling-stroke; animation: appear 0.5s; }
 
 .stop, .cargo { position: absolute; translate: -50% -50%; transition: left 0.3s, top 0.3s; animation: appear 0.3s; }
 .cargo { --symbol-size: 1.375rem; display: flex; }
-.cargo :global(.symbol) { margin-inline: -2px; background: var(--carrier); color: var(--panel); }
+.cargo :global(.symbol) { background: var(--carrier); color: var(--panel); }
 
 .flight, .origin {
   display: grid;

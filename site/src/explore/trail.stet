@@ -5,43 +5,47 @@ import ../rules/causes { Origin, causes }
 import ../rules/forecast { Forecast }
 import ../words
 import ./symbols { Carrier, LinkSymbol, carrier, origin_drawing }
-import ./trail_layout { Edge, Layout, Place, lay_out }
+import ./trail_drawing { Drawing, Line, Point, draw }
+import ./trail_layout { Edge, lay_out }
 
-// These are in pixels. Columns stretch to fill the panel, and below their least width it scrolls.
-const least_column = 108
-const most_column = 170
-const row_height = 76.0
-const margin = 14.0
+// The trail stretches by up to this much to fill the panel, and it scrolls if there's no room.
+const most_stretch = 1.5
 
 pub view Trail(forecast: Forecast, at: Size) {
-  live layout = lay_out(forecast, at)
-  live stops = @layout.places.map((node, place) => (node, place)).sorted_by(it => it.1.column)
-  live center_column = @layout.places.get(:flight(at))?.column else 0
+  live drawing = draw(lay_out(forecast, at))
+  live center = @drawing.stops.get(:flight(at))?.x.to_int() else 0
 
   task keep_center_in_view {
-    restart on @center_column
+    restart on @center
 
     await next_draw()
-    Window.scroll("trail", (@center_column + 1) * least_column - Window.size().0 * 2 / 3, 0)
+    Window.scroll("trail", @center - Window.size().0 / 2, 0)
   }
 
   <div id="trail" class="trail" role="group" aria-label="The delay's trail">
     <div
       class="stage"
-      style.min-width="{@layout.columns * least_column}px"
-      style.max-width="{@layout.columns * most_column}px"
-      style.height="{height(@layout)}px"
+      style.min-width="{@drawing.width}px"
+      style.max-width="{@drawing.width * most_stretch}px"
+      style.height="{@drawing.height}px"
     >
-      <svg viewBox="0 0 100 {height(@layout)}" preserveAspectRatio="none" aria-hidden="true">
-        for edge in @layout.edges key edge_key(forecast, edge) {
-          <Line layout={@layout} edge={edge}/>
+      <svg
+        viewBox="0 {-@drawing.height / 2.0} {@drawing.width} {@drawing.height}"
+        preserveAspectRatio="none"
+        aria-hidden="true"
+      >
+        for line in @drawing.lines key edge_key(forecast, line.edge) {
+          <path
+            data-carrier={line.edge.links.first().map(carrier)?.name else "origin"}
+            d="M{line.points.map(it => "{it.x.to_fixed(1)} {it.y.to_fixed(1)}").join(" L")}"
+          />
         }
       </svg>
-      for edge in @layout.edges key edge_key(forecast, edge) {
-        <Cargo forecast={forecast} layout={@layout} edge={edge}/>
+      for line in @drawing.lines key edge_key(forecast, line.edge) {
+        <Cargo forecast={forecast} edge={line.edge} middle={on_stage(@drawing, line.cargo)}/>
       }
-      for (node, place) in @stops key node_key(forecast, node) {
-        spot = point(@layout, place)
+      for node, point in @drawing.stops key node_key(forecast, node) {
+        spot = on_stage(@drawing, point)
         <div class="stop" style.left="{spot.x}%" style.top="{spot.y}px">
           match node {
             :origin(origin) => <OriginStop forecast={forecast} origin={origin}/>
@@ -82,46 +86,13 @@ fn edge_key(forecast: Forecast, edge: Edge) -> Text {
   "{node_key(forecast, edge.from)} to {node_key(forecast, edge.to)}"
 }
 
-fn height(layout: Layout) -> F64 { F64(max(layout.rows, 2)) * row_height + margin * 2.0 }
-
-// `x` is in percent, since the columns stretch, and `y` is in pixels.
-data Point { x: F64, y: F64 }
-data Curve { start: Point, middle: Point, end: Point, is_arch: Bool }
-
-fn point(layout: Layout, place: Place) -> Point {
-  Point {
-    x: (F64(place.column) + 0.5) * 100.0 / F64(layout.columns),
-    y: height(layout) / 2.0 + place.row * row_height,
-  }
-}
-
-// An edge that skips a column arches over whatever is in it.
-fn curve(layout: Layout, edge: Edge) -> Curve? {
-  (from, to) = (try layout.places.get(edge.from), try layout.places.get(edge.to))
-  (start, end) = (point(layout, from), point(layout, to))
-  is_arch = to.column - from.column > 1
-  y = if is_arch { margin } else { (start.y + end.y) / 2.0 }
-  Curve { start, middle: Point { x: (start.x + end.x) / 2.0, y }, end, is_arch }
-}
-
-fn Curve.bend(self, near: Point) -> Point {
-  if @is_arch { Point { x: near.x, y: @middle.y } } else { Point { x: @middle.x, y: near.y } }
-}
-
-view Line(layout: Layout, edge: Edge) {
-  line = curve(layout, edge) else return
-  (start, middle, end) = (line.start, line.middle, line.end)
-  (first, second) = (line.bend(start), line.bend(end))
-
-  <path
-    data-carrier={edge.links.first().map(carrier)?.name else "origin"}
-    d="M{start.x} {start.y} Q{first.x} {first.y} {middle.x} {middle.y} Q{second.x} {second.y} {end.x} {end.y}"
-  />
+// Here `x` is in percent, since the stage stretches, and `y` is in pixels from the top.
+fn on_stage(drawing: Drawing, point: Point) -> Point {
+  Point { x: point.x * 100.0 / drawing.width, y: drawing.height / 2.0 + point.y }
 }
 
 // The symbols on a line, which say what carries the delay along it.
-view Cargo(forecast: Forecast, layout: Layout, edge: Edge) {
-  middle = curve(layout, edge)?.middle else return
+view Cargo(forecast: Forecast, edge: Edge, middle: Point) {
   (:flight(from), :flight(to)) = (edge.from, edge.to) else return
   carriers = words.series(edge.links.map(link => carrier(link).name))
   label =

@@ -13,29 +13,79 @@ pub data Edge { from: Node, to: Node, links: List<Link> }
 // Columns count from 0 at the left. Rows count from 0 at the middle, and may be halves.
 pub data Place { column: Int, row: F64 }
 
-pub data Layout { places: Map<Node, Place>, edges: List<Edge>, columns: Int, rows: Int }
+// `ways` has, for each edge, its row in every column from its first to its last.
+pub data Layout {
+  places: Map<Node, Place>,
+  edges: List<Edge>,
+  ways: List<List<F64>>,
+  columns: Int,
+  rows: F64,
+}
+
+// An edge that skips a column has a lane of its own there, so nothing else can be in its way.
+type Slot = box(Node) | lane(edge: Size, depth: Int)
+
+// This is in rows.
+fn Slot.height(self) -> F64 {
+  if self is :box(_) { 1.0 } else { 0.25 }
+}
+
+// Lanes take turns above and below a box that they're level with.
+fn Slot.side(self) -> Int {
+  if self is :lane(edge, _) { 1 - 2 * (edge % 2) } else { 0 }
+}
 
 pub fn lay_out(forecast: Forecast, at: Size) -> Layout {
   edges = find_edges(forecast, at)
   depths = find_depths(edges, at)
   (first, last) = (depths.values().min() else 0, depths.values().max() else 0)
 
-  // Working outward from the center lets each node line up with those that it's joined to.
-  var places = Map<Node, Place>(), rows = 1
-  for depth in List
-      .filled_by(last - first + 1, offset => first + offset)
-      .sorted_by(it => it.abs()) {
-    nodes = depths.keys()
-      .filter(node => depths.get(node) == depth)
-      .sorted_by(node => neighbors_row(node, edges, places))
+  var columns = Map<Int, List<Slot>>(), chains = List<List<Slot>>()
+  for node, depth in depths { columns.get_or_insert(depth, []).push(:box(node)) }
+  for index, edge in edges {
+    var chain: List<Slot> = [:box(edge.from)]
+    for depth in depths[edge.from] + 1..depths[edge.to] {
+      columns[depth].push(:lane(index, depth))
+      chain.push(:lane(index, depth))
+    }
 
-    rows = max(rows, nodes.size)
-    for index, node in nodes {
-      places[node] = Place { column: depth - first, row: F64(index) - F64(nodes.size - 1) / 2.0 }
+    chain.push(:box(edge.to))
+    chains.push(chain)
+  }
+
+  rows = find_rows(columns, chains)
+  Layout {
+    places: Map.of(
+      depths.keys(),
+      node => (node, Place { column: depths[node] - first, row: rows[:box(node)] }),
+    ),
+    edges,
+    ways: chains.map(chain => chain.map(slot => rows[slot])),
+    columns: last - first + 1,
+    rows: columns.map((_, slots) => slots.sum(it => it.height())).max() else 1.0,
+  }
+}
+
+// Working outward from the center lets each slot line up with those that it's joined to.
+fn find_rows(columns: Map<Int, List<Slot>>, chains: [List<Slot>]) -> Map<Slot, F64> {
+  var joined = Map<Slot, List<Slot>>(), rows = Map<Slot, F64>()
+  for chain in chains {
+    for index in 1..chain.size {
+      joined.get_or_insert(chain[index - 1], []).push(chain[index])
+      joined.get_or_insert(chain[index], []).push(chain[index - 1])
     }
   }
 
-  Layout { places, edges, columns: last - first + 1, rows }
+  for depth in columns.keys().sorted_by(it => it.abs()) {
+    slots = columns[depth].sorted_by(it => (average_row(joined.get(it) else [], rows), it.side()))
+    var top = -slots.sum(it => it.height()) / 2.0
+    for slot in slots {
+      rows[slot] = top + slot.height() / 2.0
+      top += slot.height()
+    }
+  }
+
+  rows
 }
 
 // The edges are in the working order of the flights that they lead to.
@@ -76,15 +126,8 @@ fn find_depths(edges: [Edge], at: Size) -> Map<Node, Int> {
 
 fn is_after(node: Node, at: Size) -> Bool { node is :flight(position) and position > at }
 
-// The average row of the nodes that are joined to this one and already placed, in hundredths.
-fn neighbors_row(node: Node, edges: [Edge], places: Map<Node, Place>) -> Int {
-  rows = edges.filter_map(edge => if edge.from == node {
-    places.get(edge.to)?.row
-  } else if edge.to == node {
-    places.get(edge.from)?.row
-  } else {
-    none
-  })
-
+// The average row of those slots that are already placed, in hundredths.
+fn average_row(slots: [Slot], placed: Map<Slot, F64>) -> Int {
+  rows = slots.filter_map(slot => placed.get(slot))
   (100.0 * rows.sum() / F64(max(rows.size, 1))).to_int() else 0
 }
