@@ -75,7 +75,7 @@ view Question(name: Str, on.accept, on.close) {
         "It will give way to {name}. Undo can bring it back, with its moves, but not after a reload. "
         "A download keeps the day, without its moves."
       </p>
-      <footer>
+      <footer class="row">
         <button on.click={on.close()}>"Cancel"</button>
         <button on.click={download()}><Icon name={icons.download}/>"Download it first"</button>
         <button class="danger" on.click={on.accept()}>"Replace it"</button>
