@@ -29,7 +29,7 @@ pub fn swap_choices(forecast: Forecast, at: Size) -> SwapChoices {
         and forecast.day.flight(it.number)?.aircraft == aircraft.tail
     )
 
-    departure = after.leg(flight.number)?.departure else panic("a swap never drops a flight")
+    departure = departure_of(after, flight)
     move = Move.swap(flight.number, aircraft.tail)
     offer = Offer { move, departure, effect: effects.between(forecast, after) }
     choices.possible.push(SwapOffer { aircraft, offer, in_return })
@@ -43,17 +43,30 @@ pub fn swap_choices(forecast: Forecast, at: Size) -> SwapChoices {
 // that help it most come first, and then those that leave the fewest passengers behind.
 pub fn suggestions(scenario: Scenario, now: Outcome, at: Size) -> List<Offer> {
   forecast = now.forecast
-  var moves = List<Move>()
+  var found = List<Offer>()
   for position in upstream(forecast, at).keys() {
-    moves.append(swap_choices(forecast, position).possible.map(it => it.offer.move))
+    swapped = forecast.legs[position].flight.number
+    for aircraft in forecast.day.aircraft {
+      after = with_swap(forecast, swapped, aircraft.tail) catch _ { continue }
+      departure = departure_of(after, forecast.legs[at].flight)
+      found.push(Offer {
+        move: :swap(swapped, aircraft.tail),
+        departure,
+        effect: effects.between(forecast, after),
+      })
+    }
+
     for link in causes(forecast, position) {
-      if link is :passengers(_, index) { moves.push(toggle(forecast.day.connections[index])) }
+      :passengers(_, index) = link else continue
+      found.push(offer_of(toggle(forecast.day.connections[index]), scenario, now, at))
     }
   }
 
-  moves.append(releases_behind(forecast, at).filter(it => not moves.has(it)))
-  moves
-    .map(move => offer_of(move, now, scenario.preview(move), at))
+  for move in releases_behind(forecast, at) {
+    if not found.any(it => it.move == move) { found.push(offer_of(move, scenario, now, at)) }
+  }
+
+  found
     .filter(it => it.departure < forecast.legs[at].departure)
     .sorted_by(it => (it.departure, passengers_on(it.effect.lost), -it.effect.minutes_saved))
 }
@@ -82,8 +95,12 @@ fn releases_behind(forecast: Forecast, at: Size) -> List<Move> {
   found
 }
 
-fn offer_of(move: Move, before: Outcome, after: Outcome, at: Size) -> Offer {
-  leg = after.forecast.leg(before.forecast.legs[at].flight.number)
-    else panic("a move never drops a flight")
-  Offer { move, departure: leg.departure, effect: effects.of_move(before, after) }
+fn offer_of(move: Move, scenario: Scenario, before: Outcome, at: Size) -> Offer {
+  after = scenario.preview(move)
+  departure = departure_of(after.forecast, before.forecast.legs[at].flight)
+  Offer { move, departure, effect: effects.of_move(before, after) }
+}
+
+fn departure_of(after: Forecast, flight: Flight) -> Int {
+  after.leg(flight.number)?.departure else panic("a move never drops a flight")
 }
