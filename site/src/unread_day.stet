@@ -10,7 +10,9 @@ import ./desk { storage_key }
 // may be several. If there's no room for the copy, it doesn't save.
 const aside_prefix = "{storage_key}.unread"
 
-fn aside_keys() -> List<Text> { Storage.keys(:local).filter(it => it.starts_with(aside_prefix)) }
+fn aside_keys() -> List<Text> {
+  Storage.keys(:local).filter(it => it.starts_with(aside_prefix))
+}
 
 pub view UnreadDay() {
   var unread = Set<Text>()

@@ -138,7 +138,10 @@ pub fn tied_day(seed: u32) -> Day {
   for edit each in day.flights { each.duration = 30 }
   for edit each in day.aircraft { each.turnaround = 30 + 60 * rng.below(2) }
   for edit each in day.crews { each.changeover = 30 + 60 * rng.below(2) }
-  for edit each in day.connections { (each.transfer, each.is_held) = (30 + 60 * rng.below(2), true) }
+  for edit each in day.connections {
+    (each.transfer, each.is_held) = (30 + 60 * rng.below(2), true)
+  }
+
   day.disruptions = [Disruption { ..fog(1, "16:00"), flights: day.flights.map(it => it.number) }]
   day
 }

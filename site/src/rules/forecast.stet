@@ -90,11 +90,17 @@ pub fn Forecast.of(take day: Day) -> Forecast {
   var legs = List<Leg>()
   for at, flight in day.flights {
     invariant every earlier, leg in legs { leg.departure < latest_possible(earlier) }
+    invariant every earlier in 0..legs.size { keeps_the_rule(day, legs, earlier) }
 
     var waits = links_into(day, at).map(link => Wait { link, ready: ready_at(day, legs, link) })
     departure = first_free_minute(day, waits, flight.scheduled)
     waits.retain(wait => holds_from(day, wait.link) <= departure)
+    prove every link: Link {
+      is_required(day, at, departure, link) == waits.any(it => it.link == link)
+    }
+
     legs.push(Leg { flight, departure, waits })
+    prove keeps_the_rule(day, legs, at)
   }
 
   Forecast { day, legs }
@@ -102,9 +108,19 @@ pub fn Forecast.of(take day: Day) -> Forecast {
 
 // Waiting for one link can run a flight into a disruption that hadn't started, so it looks again.
 fn first_free_minute(day: Day, waits: [Wait], scheduled: Int) -> Int {
+  proved require every wait in waits {
+    if wait.link is :disruption(index) { index < day.disruptions.size }
+  }
+
+  claim result == scheduled or (result > scheduled and waits.any(it => it.ready == result))
+  claim every wait in waits { not (holds_from(day, wait.link) <= result < wait.ready) }
+  claim is_held_throughout(day, waits, scheduled, result)
+
   var minute = scheduled
   while waits.first_where(it => minute < it.ready and holds_from(day, it.link) <= minute)
       is some(wait) {
+    decreases waits.count(it => minute < it.ready)
+
     minute = wait.ready
   }
 

@@ -1,6 +1,6 @@
 // What must never happen in any forecast, said from the side of the people that it would hurt.
 import ./forecast { Forecast }
-import ./links { Link, is_linked, time_needed }
+import ./links { Link, is_linked, is_required, time_needed }
 
 // Passengers who are being waited for never miss their flight.
 pub proof fn held_connections_are_made(forecast: Forecast, index: Size, from: Size, to: Size) {
@@ -22,6 +22,9 @@ pub proof fn no_held_aircraft_takes_off(forecast: Forecast, at: Size, index: Siz
   claim if disruption.grounding is some(held) and held.tail == leg.flight.aircraft {
     leg.departure < held.start or leg.departure >= disruption.until
   }
+
+  link = Link.disruption(index)
+  prove is_required(forecast.day, at, leg.departure, link) == leg.waits.any(it => it.link == link)
 }
 
 // No aircraft takes off on one flight before it has landed from another.

@@ -119,6 +119,13 @@ spec fn is_looked_at(link: Link, connections: Size, disruptions: Size) -> Bool {
 
 // The first minute at which a link can keep a flight on the ground.
 pub fn holds_from(day: Day, link: Link) -> Int {
+  require if link is :disruption(index) { index < day.disruptions.size } else { true }
+  claim if link is :disruption(index) and day.disruptions[index].grounding is some(held) {
+    result == held.start
+  } else {
+    result == 0
+  }
+
   :disruption(index) = link else return 0
   day.disruptions[index].grounding?.start else 0
 }
