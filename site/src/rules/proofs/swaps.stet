@@ -182,6 +182,8 @@ proof fn no_aircraft_jumps(
 
   // So had the second.
   stands_where_it_landed(before, second, moment)
+
+  // As for the first, sorting the legs doesn't change that.
   order_is_ignored(before.legs, in_order, second, moment, airport)
 
   // And before the swap, each flight left from where its aircraft had last landed.
