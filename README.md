@@ -12,6 +12,13 @@ only been tried in Chromium. It's meant for days of up to about 400 flights.
     stet test           # runs the tests
     stet release        # writes the site to site/dist
 
+## Open questions for the owner
+
+1. **Should the trail show what kept a flight until a repair started?** If fog ends just as a leak
+   starts, the leak is the only cause, as you asked. The fog then "Delays nothing directly", though
+   the day may save hours without it. A release that would beat the repair is suggested, but a swap
+   on a flight that's off the trail isn't.
+
 ## Using it
 
 - **Center a flight** from the trail, the timeline or the search box. Follow what it's waiting for,
@@ -23,8 +30,10 @@ only been tried in Chromium. It's meant for days of up to about 400 flights.
 - **Edit the day** to enter your own flights, aircraft, crews, connections and disruptions. The day
   and your moves are kept in the browser. Download saves the day, without the moves, to a file.
 - **Replace the day** with Blank day, Sample day or Open. Each asks first, and offers to download the
-  current day, unless that's empty or the unedited sample.
-- **If the saved day can't be read,** the page says so, and offers its text as a download.
+  current day, unless that's empty or the unedited sample. Moves aren't edits, but a slide is. A
+  saved sample whose leak holds flight 803 counts as a day of your own.
+- **If the saved day can't be read,** the page says so, and offers its text as a download. You can
+  go on working, and the offer stays until you discard the text.
 
 ## The rules
 
@@ -80,7 +89,9 @@ Where else the brief was silent, the page decides as follows.
 - An original cause is a disruption, or a link that the timetable leaves too little time for.
 - "Minutes saved" is the change in the sum of every flight's departure delay. A connection is missed
   if its passengers are ready after their flight leaves, and they aren't followed any further.
-- Flights are scheduled within one day, and may be late into the next.
+- Flights are scheduled within one day, and may be late into the next. So a disruption that holds an
+  aircraft may start after midnight too.
+- Links between the same two flights share one line on the trail, with their symbols side by side.
 - An edit is refused if it would repeat a name, leave a flight without its aircraft or crew, or
   leave a connection whose flights don't meet in order. They do if the second leaves from where the
   first lands, and is due out later than the first is due out. An aircraft that's entered for a flight
@@ -93,11 +104,14 @@ Where else the brief was silent, the page decides as follows.
 These are proved for every day and every list of moves.
 
 - **Days.** A day is accepted when, and only when, it repeats no name, has all that it names, has no
-  flight that lands where it left, and has connections whose flights meet in order. A forecast can
-  always be made of such a day, whatever moves are tried on it.
+  flight that lands where it left, and has connections whose flights meet in order, and each
+  disruption that holds an aircraft names no flights and ends after it starts. A forecast can always
+  be made of such a day, whatever moves are tried on it.
 - **Departures.** Every forecast keeps rule 1, with no required link left out and none made up. No
-  aircraft or crew takes off before it has landed from its earlier flights, and passengers who are
-  held for never miss their flight.
+  aircraft takes off while a disruption holds it. At every minute that a flight waits, one of its
+  links isn't ready, and a disruption that hasn't started doesn't count as one. No aircraft or crew
+  takes off before it has landed from its earlier flights, and passengers who are held for never miss
+  their flight.
 - **Causes.** A late flight's causes are exactly the links that are ready at the minute it leaves.
   Its origins are exactly the disruptions, and the links that the timetable leaves too little time
   for, that its causes lead back to, down every side of a tie. Every late flight has an origin, and
@@ -127,12 +141,15 @@ opened or read back from the browser.
 
 These are only tested too: which swaps and suggestions are listed and in what order, each move's
 share of the saving, the warning that a move rules out a swap, what a disruption costs, the warnings
-about a day, which flight is centered, editing, saving and Undo.
+about a day, which flight is centered, editing, saving, Undo, asking before a day is replaced, and
+that older files and saved days open as they did.
 
 - A slow model, which shares no code with the rules, plays generated moves on generated days. Those
-  have ties, unsorted flights, aircraft that jump, and delays past midnight. The departures, the
-  swaps, the offers, the scoreboard and what a disruption costs are compared with it. A second model
-  watches the clock.
+  have ties, unsorted flights, aircraft that jump, repairs that overlap, and delays past midnight.
+  The departures, the swaps, the offers, the scoreboard and what a disruption costs are compared with
+  it. A second model watches the clock.
+- On generated days that are full of ties, nothing on the trail covers a symbol, no line passes behind
+  another flight, and no two lines run together.
 - On generated days whose disruptions are each at a known end of the flights that they hold, no
   flight is told that it never visits a city that it leaves from or lands at.
 - Page tests read back the figures, lists and drawings, and compare them with answers worked out by
