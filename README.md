@@ -12,26 +12,20 @@ only been tried in Chromium. It's meant for days of up to about 400 flights.
     stet test           # runs the tests
     stet release        # writes the site to site/dist
 
-## Open questions for the owner
-
-1. **Should the trail show what kept a flight until a repair started?** If fog ends just as a leak
-   starts, the leak is the only cause, as you asked. The fog then "Delays nothing directly", though
-   the day may save hours without it. A release that would beat the repair is suggested, but a swap
-   on a flight that's off the trail isn't.
-
 ## Using it
 
 - **Center a flight** from the trail, the timeline or the search box. Follow what it's waiting for,
   or move on to the flights that wait on it. `[` and `]` walk the trail, and `?` lists the keys.
-- **Try a move.** Swap an aircraft, release a passenger hold, or hold a flight for passengers who
-  would miss it. Each shows the minutes saved and the connections missed before you try it, and can
-  be taken back.
+- **Try a move.** Swap an aircraft or a crew, release a passenger hold, or hold a flight for
+  passengers who would miss it. Before and after you try it, each shows the minutes saved, the
+  connections missed, and the flights that it puts out of hours or brings within them. Each can be
+  taken back.
 - **Slide the end of a disruption,** and watch the day change.
 - **Edit the day** to enter your own flights, aircraft, crews, connections and disruptions. The day
   and your moves are kept in the browser. Download saves the day, without the moves, to a file.
 - **Replace the day** with Blank day, Sample day or Open. Each asks first, and offers to download the
   current day, unless that's empty or the unedited sample. Moves aren't edits, but a slide is. A
-  saved sample whose leak holds flight 803 counts as a day of your own.
+  sample that was saved before crews had hours counts as a day of your own.
 - **If the saved day can't be read,** the page says so, and offers its text as a download. You can
   go on working, and the offer stays until you discard the text.
 
@@ -46,12 +40,28 @@ only been tried in Chromium. It's meant for days of up to about 400 flights.
 4. A disruption is said to be "in a city it never visits" by one rule. Take the flights on the
    centered flight's trail that have the disruption as a cause, tied or not. The words are said only
    if none of them leaves from or lands at either of the centered flight's two airports. Each
-   original cause is judged by itself, and a tight link by its own airport, which is known.
+   original cause is judged by itself, and a tight link or a crew's start by its own airport, which
+   is known.
 5. A disruption holds either the flights that it names, or one aircraft from a start until a later
    end. That aircraft doesn't take off from the start minute up to the end, whatever it's swapped
    onto. A flight that would leave in that span waits for the end, with no turnaround added, and one
    that has left goes on. The disruption is a required link of each of the aircraft's flights that
    leaves at or after its start. No flight waits longer than its links require.
+6. A crew may have a base, a start and an end, up to 23:59+1, and an end has to be after the start.
+   With no base, it begins where its first entered flight leaves. A reserve has a base and no
+   flights. The start is a required link of the crew's first flight, after any swaps, with no time
+   added, and as a cause it's an original one.
+7. A flight is out of hours if it lands after its crew's end. It still flies as forecast, and is
+   marked with the minutes.
+8. Two crews can be swapped if both are on the ground at the flight's airport at the same time, while
+   its own crew waits for it, in the forecast just before the swap. A crew is at its base from its
+   start, or else from 00:00. They trade all that they have left at the last such moment. Aircraft
+   stay with their flights, and each crew needs its own time between flights. The swap is refused if
+   any traded flight would be out of hours just after it, or would leave from where its new crew
+   isn't.
+9. Holds come first, and then swaps of both kinds, in the order tried.
+10. No move is suggested that puts a flight out of hours. For a flight that's out of hours, late or
+    not, the moves on its trail that bring it within hours are suggested too, and come first.
 
 Rule 4 has a limit: the page isn't told where a disruption is, and doesn't guess from its name or
 kind. So it leaves the words out in some places where they'd be true. They're never false of a
@@ -72,21 +82,27 @@ The owner has settled these questions that the brief left open.
   morning.
 - A disruption follows its aircraft's tail when that's changed, and the aircraft can't be removed.
 - Names that differ only in case are different names.
+- The trail shows only causes. If fog ends just as a leak starts, the leak is the only cause, and the
+  fog "Delays nothing directly", though the day may save hours without it.
 - On the trail, every link has a symbol that can be seen, on a line that can be told from the others.
 
 Where else the brief was silent, the page decides as follows.
 
-- A swap trades the rest of both aircraft's days, and crews stay with their flights. An aircraft
-  suits a flight if it has the seats and the range, and it has to suit every flight that it takes.
+- An aircraft swap trades the rest of both aircraft's days, and crews stay with their flights. An
+  aircraft suits a flight if it has the seats and the range, and it has to suit every flight that it
+  takes.
+- A crew's "first entered flight" is the first that's due out in the day as it's entered, before any
+  swap. A crew with no base and no flights is nowhere, and can't be swapped.
 - Moves are checked again whenever the day or a hold changes. One that's no longer possible is struck
   out and has no effect. A move that would rule out a swap that's being tried says so. Moves follow
-  a flight or an aircraft that's renamed.
+  a flight, an aircraft or a crew that's renamed.
 - A move's share of the saving is what it adds to the moves before it. If a swap needs a later hold
   or release, those are all counted first.
 - What the day saves without a disruption is found with the moves checked again. It can be a loss, if
   a swap depends on the disruption.
 - If the centered flight isn't in the day, the most delayed one takes its place, and stays centered.
-- An original cause is a disruption, or a link that the timetable leaves too little time for.
+- An original cause is a disruption, a crew's start, or a link that the timetable leaves too little
+  time for.
 - "Minutes saved" is the change in the sum of every flight's departure delay. A connection is missed
   if its passengers are ready after their flight leaves, and they aren't followed any further.
 - Flights are scheduled within one day, and may be late into the next. So a disruption that holds an
