@@ -8,6 +8,9 @@ with test_tabs
 // The sample as the page wrote it when disruptions could only hold flights. Don't update it.
 const older_day: Str = embed "older_day.json"
 
+// The sample as the page wrote it before crews had hours. Don't update this one either.
+const day_before_hours: Str = embed "day_before_hours.json"
+
 test "a day can be entered from nothing, with airports of one's own" {
   tab = open_sheet("Flights 37")
   tab.click("Blank day")
@@ -158,6 +161,31 @@ test "so do an older saved day and its moves" {
     "2 was 1",
     "Saves 55 min, misses 1 connection (14 passengers)",
     "Saves 120 min, misses 1 connection (4 passengers), rescues 1 connection (14 passengers)",
+  ]
+}
+
+test "a file from before crews had hours opens with the figures that it had" {
+  tab = open_sheet("Flights 37")
+  tab.click("Blank day")
+  tab.add_file("day.json", "application/json", day_before_hours.bytes)
+  tab.type(css("input[type=file]"), "day.json")
+  tab.click("Explore")
+  expect tab.texts(css(".totals dd")) == ["1,290", "19", "1"]
+}
+
+test "so does a saved day from then, with its moves" {
+  tab = open_tab("/")
+  moves = `[{"swap":[405,"N75LK"]},{"hold":[303,702,true]},{"swap":[804,"N79LK"]}]`
+  tab.store(:local, "scenario", `{"day":` + day_before_hours + `,"moves":` + moves + "}")
+  tab.reload()
+  expect tab.texts(css(".bar.late b")).sorted().join(", ")
+    == "101 +120, 102 +105, 103 +80, 104 +45, 201 +90, 202 +75, 203 +60, 204 +30, 302 +95, "
+      + "303 +85, 304 +45, 404 +75, 504 +10, 702 +70, 803 +90"
+  expect tab.texts(css(".totals dd")) == ["1,075 was 1,290", "15 was 19", "2 was 1"]
+  expect tab.texts(css(".moves .tradeoff")) == [
+    "Saves 175 min, misses 1 connection (4 passengers)",
+    "Adds 70 min, rescues 1 connection (6 passengers)",
+    "Saves 110 min, misses 1 connection (7 passengers)",
   ]
 }
 
