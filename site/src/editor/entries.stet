@@ -8,14 +8,14 @@ import ../rules/clock { LateMinute, Minute }
 import ../rules/day { Airport, Name }
 import ../rules/faults { Fault }
 
-pub view AirportField(label: Str, edit code: Text) {
+pub view AirportField(label: Str, edit code: Text, is_required: Bool = true) {
   live matches = KnownAirport.all.filter(it => text_search.contains("{it.code()} {it.city}", @code))
 
   <label>
     {label}
     <combobox.Combobox
       aria-label={label}
-      required
+      required={is_required}
       placeholder="Code or city"
       no_options=""
       text={@code}
@@ -47,6 +47,11 @@ pub fn read_late_time(text: Str) -> LateMinute {
   clock.read_late(text) else fail Fault {
     reason: "Give the time on a 24-hour clock, such as 18:05, or 00:30+1 after midnight.",
   }
+}
+
+// Reads a field that may be left blank.
+pub fn unless_blank<T: Owned>(text: Str, read: fn(Str) -> T fails Fault) -> T? {
+  if text.is_blank() { none } else { read(text) }
 }
 
 pub fn read_name(text: Str) -> Name {

@@ -34,7 +34,14 @@ pub data Aircraft {
   turnaround: Gap,
 }
 
-pub data Crew { key name: Name, changeover: Gap }
+// It's at its `base` from its `start`, and should have landed by its `end`.
+pub data Crew {
+  key name: Name,
+  changeover: Gap,
+  base: Airport? = none,
+  start: LateMinute? = none,
+  end: LateMinute? = none,
+}
 
 // Passengers who change flights. The outbound flight only waits for them if it's held.
 pub data Connection {

@@ -14,7 +14,7 @@ pub fn find(day: Day) -> List<Text> {
 
   for crew in day.crews {
     flights = day.flights.filter(flight => flight.crew == crew.name)
-    start = flights.first()?.from else continue
+    start = crew.base else flights.first()?.from else continue
     doubts.append(jumps("Crew {crew.name}", start, flights))
   }
 

@@ -1,3 +1,4 @@
+import ./day { Crew }
 import ./fixtures { at, hub_day, odd_day }
 import ./model { Model }
 
@@ -11,6 +12,13 @@ test "an aircraft or a crew that would have to jump is pointed out" {
     "B is at LAX, but its flight 3 leaves from DEN.",
     "Crew Bell is at ORD, but its flight 5 leaves from MSP.",
   ]
+}
+
+test "so is a crew whose base isn't where its first flight leaves, though not a reserve" {
+  var day = hub_day()
+  (day.crews[0].base, day.crews[1].base) = ("SFO", "LAX")
+  day.crews.push(Crew { name: "Ito", changeover: 20, base: "BOS" })
+  expect find(day) == ["Crew Bell is at LAX, but its flight 2 leaves from DEN."]
 }
 
 test "so is an aircraft that doesn't suit its own flight" {

@@ -1,6 +1,6 @@
 // What a day must get right before it can be forecast. Every edit and every opened file goes
 // through `check`, so the page never holds a day that has a fault.
-import ./day { Connection, Day, Disruption, Flight }
+import ./day { Connection, Crew, Day, Disruption, Flight }
 
 // `reason` is a sentence for the controller.
 pub data Fault { reason: Text }
@@ -8,16 +8,21 @@ pub data Fault { reason: Text }
 pub type SoundDay = Day where is_sound(it)
 
 // No name is repeated, all that's named is in the day, and a connection's flights meet in order. A
-// disruption that holds an aircraft names no flights, and ends after it starts.
+// disruption that holds an aircraft names no flights, and ends after it starts. So does a crew.
 pub spec fn is_coherent(day: Day) -> Bool {
   day.flights.all_distinct(flight => flight.number)
     and day.aircraft.all_distinct(aircraft => aircraft.tail)
     and day.crews.all_distinct(crew => crew.name)
     and day.connections.all_distinct(connection => (connection.inbound, connection.outbound))
     and day.disruptions.all_distinct(disruption => disruption.name)
+    and (every crew in day.crews { ends_after_it_starts(crew) })
     and (every flight in day.flights { can_be_flown(day, flight) })
     and (every connection in day.connections { can_be_made(day, connection) })
     and (every disruption in day.disruptions { can_hold(day, disruption) })
+}
+
+pub spec fn ends_after_it_starts(crew: Crew) -> Bool {
+  if crew.start is some(start) and crew.end is some(end) { start < end } else { true }
 }
 
 pub spec fn can_be_flown(day: Day, flight: Flight) -> Bool {
@@ -64,6 +69,7 @@ pub fn check(day: Day) {
   check_unique(day.connections.map(it => "a connection from {it.inbound} to {it.outbound}"))
   check_unique(day.disruptions.map(disruption => "“{disruption.name}”"))
 
+  for crew in day.crews { check_crew(crew) }
   for flight in day.flights { check_flight(day, flight) }
   for connection in day.connections { check_connection(day, connection) }
   for disruption in day.disruptions { check_disruption(day, disruption) }
@@ -78,6 +84,14 @@ fn check_unique(names: [Text]) {
 
     if seen.has(name) { fail Fault { reason: "The day already has {name}." } }
     seen.add(name)
+  }
+}
+
+fn check_crew(crew: Crew) {
+  claim succeeds == ends_after_it_starts(crew)
+
+  if crew.start is some(start) and crew.end is some(end) and end <= start {
+    fail Fault { reason: "Crew {crew.name} has to end after it starts." }
   }
 }
 

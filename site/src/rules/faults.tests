@@ -49,3 +49,15 @@ test "or else it holds one aircraft that exists, and ends after it starts" {
   expect reason_after(day => day.disruptions[0].grounding = repair("A", "06:00", "07:00").grounding)
     == "“Fog on 1” can hold flights or an aircraft, but not both."
 }
+
+test "a crew ends after it starts, if it does both" {
+  for (start, end, reason) in [
+    (some(540), some(541), "sound"),
+    (some(540), some(540), "Crew Ames has to end after it starts."),
+    (some(1500), some(540), "Crew Ames has to end after it starts."),
+    (none, some(0), "sound"),
+    (some(2879), none, "sound"),
+  ] {
+    expect reason_after(day => (day.crews[0].start, day.crews[0].end) = (start, end)) == reason
+  }
+}
