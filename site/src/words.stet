@@ -38,6 +38,7 @@ pub fn origin_name(forecast: Forecast, origin: Origin) -> Text {
       flight = forecast.day.flights[at]
       "Tight {activity(link)} before {flight.number} in {airports.city(flight.from)}"
     }
+    :start(at, minute) => "Crew {forecast.day.flights[at].crew} starts at {clock.time(minute)}"
   }
 }
 
@@ -51,6 +52,7 @@ pub fn activity(link: Link) -> Str {
     :crew(_) => "crew change"
     :passengers(_, _) => "connection"
     :disruption(_) => "disruption"
+    :start(_) => "start"
   }
 }
 

@@ -86,7 +86,7 @@ fn unheld(forecast: Forecast, at: Size) -> List<Wait> {
 fn rank(link: Link) -> (Int, Int) {
   match link {
     :aircraft(_) => (0, 0)
-    :crew(_) => (1, 0)
+    :crew(_) | :start(_) => (1, 0)
     :passengers(_, index) => (2, index)
     :disruption(index) => (3, index)
   }
@@ -104,7 +104,7 @@ pub fn Neighbor.subject(self, forecast: Forecast) -> Text {
   flight = forecast.day.flights[@to]
   match @link {
     :aircraft(_) => "Aircraft {flight.aircraft}"
-    :crew(_) => "Crew {flight.crew}"
+    :crew(_) | :start(_) => "Crew {flight.crew}"
     :passengers(_, index) => forecast.day.connections[index].passengers.with_noun("passenger")
     :disruption(index) => forecast.day.disruptions[index].name
   }
@@ -116,6 +116,7 @@ pub fn Neighbor.working(self, forecast: Forecast) -> Text {
     return "Holds {words.grounding(held)}"
   }
 
+  if @link is :start(minute) { return "Starts at {clock.time(minute)}" }
   from = @link.source() else return "An original cause"
   landing = clock.time(forecast.legs[from].arrival())
   sum = "Lands {landing} + {time_needed(forecast.day, @link)} min"

@@ -26,7 +26,8 @@ spec fn is_never_visited(forecast: Forecast, at: Size, origin: Origin) -> Bool {
     if is_struck(forecast, at, origin, position) {
       flight.from != centered.from
         and flight.from != centered.to
-        and (origin is :tight(_, _) or (flight.to != centered.from and flight.to != centered.to))
+        and (origin is not :disruption(_)
+          or (flight.to != centered.from and flight.to != centered.to))
     }
   }
 }
@@ -85,7 +86,7 @@ fn begins_at(forecast: Forecast, at: Size, origin: Origin) -> Bool {
 fn possible_airports(origin: Origin, struck: Flight) -> List<Airport> {
   match origin {
     :disruption(_) => [struck.from, struck.to]
-    :tight(_, _) => [struck.from]
+    :tight(_, _) | :start(_, _) => [struck.from]
   }
 }
 

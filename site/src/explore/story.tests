@@ -42,6 +42,15 @@ test "a tight schedule is named by its place" {
   expect told(day, 1) == ["Tight crew change before 3 in Denver, at its own gate"]
 }
 
+test "a crew's start is only where its flight leaves from" {
+  var day = Day { ..hub_day(), disruptions: [] }
+  day.crews[0].start = at("07:00")
+  expect told(day, 0) == ["Crew Ames starts at 07:00, at its own gate"]
+  expect told(day, 1) == ["Crew Ames starts at 07:00, 1 flight back, in a city it never visits"]
+  day.flights[1].to = "SFO"
+  expect told(day, 1) == ["Crew Ames starts at 07:00, 1 flight back"]
+}
+
 // A day with fog at each of its airports, which holds some of the flights out and some of those in.
 // Each fog is named for its airport, so a test knows where it is, though the page doesn't.
 fn foggy_day(seed: u32) -> Day {
@@ -64,7 +73,7 @@ test "no flight is told that it never visits a city that it leaves from or lands
     for origin in found {
       airport = match origin {
         :disruption(index) => forecast.day.disruptions[index].name
-        :tight(before, _) => forecast.day.flights[before].from
+        :tight(before, _) | :start(before, _) => forecast.day.flights[before].from
       }
 
       if not visits(forecast.day.flights[position], airport) { continue }

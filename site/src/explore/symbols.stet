@@ -14,7 +14,7 @@ pub table Carrier | drawing: icons.Drawing {
 pub fn carrier(link: Link) -> Carrier {
   match link {
     :aircraft(_) => :aircraft
-    :crew(_) => :crew
+    :crew(_) | :start(_) => :crew
     :passengers(_, _) => :passengers
     :disruption(_) => :origin
   }
@@ -35,6 +35,7 @@ pub fn origin_drawing(day: Day, origin: Origin) -> icons.Drawing {
   match origin {
     :disruption(index) => trouble_drawing(day.disruptions[index].kind)
     :tight(_, _) => icons.timer
+    :start(_, _) => icons.alarm_clock
   }
 }
 

@@ -79,6 +79,7 @@ fn node_key(forecast: Forecast, node: trail_layout.Node) -> Text {
     :flight(at) => "{forecast.day.flights[at].number}"
     :origin(:disruption(index)) => "disruption {index}"
     :origin(:tight(at, link)) => "tight {at} {carrier(link).name} {link.source() else 0}"
+    :origin(:start(at, _)) => "start {at}"
   }
 }
 

@@ -1,4 +1,7 @@
+import json
 import test_tabs { css, open_tab }
+import ../rules/fixtures { at, late_crew_day }
+import ../rules/scenario { Scenario }
 
 with test_tabs
 
@@ -67,4 +70,22 @@ test "a link that's ready on the minute of a flight that's on time is neither a 
   tab = open_tab("/")
   tab.type("When Fog in San Francisco ends", "445")
   expect tab.texts(css(".waiting-for .standing")).first() == "Just in time"
+}
+
+test "a crew's start is a link of its first flight alone, and can tie with the fog" {
+  var day = late_crew_day()
+  day.crews[0].start = at("08:00")
+  tab = open_tab("/")
+  tab.store(:local, "scenario", json.encode(Scenario { day }))
+  tab.click("Follow Crew A starts at 08:00")
+  expect tab.texts(css(".waiting-for :is(.what, .ready, small)")) == [
+    "Crew A", "08:00", "Starts at 08:00", "Tied cause",
+    "Fog", "08:00", "An original cause", "Tied cause",
+  ]
+
+  tab.click("Center flight 2")
+  expect tab.texts(css(".waiting-for .working"))
+    == ["Lands 10:00 + 30 min crew change", "Lands 10:00 + 30 min, not held"]
+  expect tab.texts(css(".answer mark")).sorted() == ["Crew A starts at 08:00", "Fog"]
+  expect tab.texts(css(".trail .origin")).sorted() == ["Crew A starts at 08:00", "Fog"]
 }

@@ -1,4 +1,5 @@
 // Why a flight is late, and how far its delay goes.
+import ./clock { LateMinute }
 import ./day { Day }
 import ./forecast { Forecast }
 import ./links { Link, time_needed }
@@ -6,8 +7,11 @@ import ./links { Link, time_needed }
 part proofs/causes
 
 // Where a delay begins. A `tight` link would make the flight `at` late even if the flight before it
-// were on time.
-pub type Origin = disruption(index: Size) | tight(at: Size, link: Link)
+// were on time. A `start` is that of the crew whose first flight is `at`.
+pub type Origin =
+  | disruption(index: Size)
+  | tight(at: Size, link: Link)
+  | start(at: Size, minute: LateMinute)
 
 // The links that a late flight leaves on the very minute of. If several tie, all of them are here.
 pub fn causes(forecast: Forecast, at: Size) -> List<Link> {
@@ -39,10 +43,12 @@ spec fn is_too_tight(day: Day, from: Size, to: Size, link: Link) -> Bool {
 // The delay that begins at one of a flight's causes, if any does. A link is tight just when the
 // delay grows as it crosses it.
 pub fn own_origin(forecast: Forecast, at: Size, cause: Link) -> Origin? {
-  // An original cause is a disruption, or a link that the timetable leaves too little time for.
+  // An original cause is a disruption, a crew's start, or a link that the timetable leaves too
+  // little time for.
   claim if at < forecast.legs.size and causes(forecast, at).has(cause) {
     match cause {
       :disruption(index) => result == Origin.disruption(index)
+      :start(minute) => result == Origin.start(at, minute)
       :aircraft(from) | :crew(from) | :passengers(from, _) => if is_too_tight(
         forecast.day, from, at, cause,
       ) {
@@ -54,6 +60,7 @@ pub fn own_origin(forecast: Forecast, at: Size, cause: Link) -> Origin? {
   }
 
   if cause is :disruption(index) { return :disruption(index) }
+  if cause is :start(minute) { return :start(at, minute) }
   (before, after) = (try forecast.legs.get(try cause.source()), try forecast.legs.get(at))
   if after.delay() > before.delay() { :tight(at, cause) } else { none }
 }

@@ -67,6 +67,28 @@ pub fn small_day(take disruptions: List<Disruption>) -> Day {
   }
 }
 
+// Fog holds flight 1 until 08:00, so crew A is late into Denver for flights 2 and 3. Crew B is
+// there until it leaves on flight 4. Each flight takes two hours.
+pub fn late_crew_day(a_ends: Str? = none, b_ends: Str? = none) -> Day {
+  flights = [
+    flight(1, "SFO-DEN", "06:00", "N1", "A"),
+    flight(2, "DEN-ORD", "09:00", "N2", "A"),
+    flight(3, "ORD-BOS", "12:00", "N2", "A"),
+    flight(4, "DEN-LAX", "11:00", "N3", "B"),
+  ]
+
+  Day {
+    flights: flights.map(it => Flight { ..it, duration: 120 }),
+    aircraft: [aircraft("N1", "SFO"), aircraft("N2", "DEN"), aircraft("N3", "DEN")],
+    crews: [
+      Crew { name: "A", changeover: 30, end: a_ends.map(it => clock.LateMinute(at(it))) },
+      Crew { name: "B", changeover: 30, end: b_ends.map(it => clock.LateMinute(at(it))) },
+    ],
+    connections: [Connection { ..held(1, 2), passengers: 10, transfer: 30, is_held: false }],
+    disruptions: [Disruption { ..fog(1, "08:00"), name: "Fog" }],
+  }
+}
+
 // A busy day among a few airports, in which each aircraft leaves from where it last landed. Times
 // are multiples of ten, so that ties are common, and some turns are tighter than they can be.
 pub fn random_day(seed: u32, airport_count: Int = 3) -> Day {
@@ -126,6 +148,10 @@ pub fn random_day(seed: u32, airport_count: Int = 3) -> Day {
       grounding,
       until,
     })
+  }
+
+  for edit crew in day.crews {
+    if rng.below(3) == 0 { crew.start = 360 + 10 * rng.below(20) }
   }
 
   day

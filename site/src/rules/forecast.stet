@@ -73,11 +73,12 @@ spec fn is_timed_right(day: Day, legs: [Leg], at: Size, wait: Wait) -> Bool {
         == legs[from].departure + legs[from].flight.duration + time_needed(day, wait.link)
     :disruption(index) =>
       index < day.disruptions.size and wait.ready == day.disruptions[index].until
+    :start(minute) => wait.ready == minute
   }
 }
 
-// Disruptions end by tomorrow, and a flight and the time needed after it each take a day at most,
-// so no sum of times can overflow.
+// Disruptions end and crews start by tomorrow, and a flight and the time needed after it each take
+// a day at most, so no sum of times can overflow.
 spec fn latest_possible(at: Size) -> Int { (2 * at + 2) * minutes_in_day }
 
 pub fn Forecast.of(take day: Day) -> Forecast {
@@ -156,6 +157,7 @@ fn ready_at(day: Day, earlier: [Leg], link: Link) -> Int {
       inbound.arrival() + time_needed(day, link)
     }
     :disruption(index) => day.disruptions[index].until
+    :start(minute) => minute
   }
 }
 

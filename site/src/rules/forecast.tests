@@ -44,6 +44,15 @@ test "an aircraft is held from the start minute, and one that has left goes on" 
   expect departures(small_day([repair("N1", "08:01", "13:00")])) == ["08:00", "10:00", "13:00"]
 }
 
+test "a crew's first flight waits for its start, with no time added" {
+  var day = small_day([])
+  day.crews[0].start = at("08:40")
+  day.crews[1].start = at("10:00")
+  expect departures(day) == ["08:40", "10:00", "11:10"]
+  day.crews[1].start = clock.last_minute_tomorrow
+  expect departures(day)[1] == "23:59+1"
+}
+
 // A slow model, which watches the clock and lets each flight go as soon as nothing stops it.
 fn watch_the_clock(day: Day) -> Map<Int, Int> {
   var left = Map<Int, Int>(), now = 0
@@ -62,6 +71,7 @@ fn watch_the_clock(day: Day) -> Map<Int, Int> {
 
 fn can_leave(day: Day, left: Map<Int, Int>, flight: Flight, now: Int) -> Bool {
   if now < flight.scheduled { return false }
+  if day.crews.any(it => it.name == flight.crew and now < (it.start else 0)) { return false }
   if day.disruptions.any(it => it.flights.has(flight.number) and now < it.until) { return false }
   for disruption in day.disruptions {
     held = disruption.grounding else continue

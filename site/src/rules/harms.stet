@@ -53,6 +53,22 @@ pub proof fn no_crew_is_in_two_places(forecast: Forecast, first: Size, second: S
   if first < previous { no_crew_is_in_two_places(forecast, first, previous) }
 }
 
+// No crew takes off before its start, on its first flight or on any other.
+pub proof fn no_crew_flies_before_its_start(forecast: Forecast, at: Size) {
+  require at < forecast.legs.size
+  claim every crew in forecast.day.crews {
+    if crew.name == forecast.legs[at].flight.crew and crew.start is some(start) {
+      forecast.legs[at].departure >= start
+    }
+  }
+
+  (flights, name) = (forecast.day.flights, forecast.day.flights[at].crew)
+  first = flights.find_where(it => it.crew == name) else at
+  start = forecast.day.find_crew(name)?.start else return
+  prove is_required(forecast.day, first, forecast.legs[first].departure, :start(start))
+  if first < at { no_crew_is_in_two_places(forecast, first, at) }
+}
+
 proof fn waits_for(forecast: Forecast, from: Size, to: Size, link: Link) {
   require to < forecast.legs.size and is_linked(forecast.day, to, link) and link.source() == from
   claim from < to

@@ -3,27 +3,29 @@
 // That list is in *working order*: each aircraft and each crew works its flights in the order that
 // they're listed, and a flight that's held comes after the one that it's held for. So every link
 // points back to an earlier position, and one pass down the list can forecast the whole day.
-import ./clock { minutes_in_day }
+import ./clock { LateMinute, minutes_in_day }
 import ./day { Day }
 
 // `from` is the position of the flight that brings the aircraft, the crew or the passengers.
-// `connection` and `index` are positions in the day's other lists.
+// `connection` and `index` are positions in the day's other lists. A crew's first flight waits for
+// its `start`.
 pub type Link =
   | aircraft(from: Size)
   | crew(from: Size)
   | passengers(from: Size, connection: Size)
   | disruption(index: Size)
+  | start(minute: LateMinute)
 
-// The flight that a link comes from. Only a disruption has none.
+// The flight that a link comes from. Only a disruption and a crew's start have none.
 pub fn Link.source(self) -> Size? {
-  claim (result is none) == (self is :disruption(_))
+  claim (result is none) == (self is :disruption(_) | :start(_))
   claim if result is some(from) {
     self == :aircraft(from) or self == :crew(from) or (self is :passengers(it, _) and it == from)
   }
 
   match self {
     :aircraft(from) | :crew(from) | :passengers(from, _) => from
-    :disruption(_) => none
+    :disruption(_) | :start(_) => none
   }
 }
 
@@ -68,6 +70,8 @@ pub spec fn is_linked(day: Day, at: Size, link: Link) -> Bool {
     :disruption(index) => index < day.disruptions.size
       and (day.disruptions[index].flights.has(flights[at].number)
         or day.disruptions[index].grounding?.tail == flights[at].aircraft)
+    :start(minute) => day.find_crew(flights[at].crew)?.start == minute
+      and every earlier in 0..at { flights[earlier].crew != flights[at].crew }
   }
 }
 
@@ -82,7 +86,11 @@ pub fn links_into(day: Day, at: Size) -> List<Link> {
     links.push(:aircraft(from))
   }
 
-  if earlier.find_last_where(it => it.crew == flight.crew) is some(from) { links.push(:crew(from)) }
+  if earlier.find_last_where(it => it.crew == flight.crew) is some(from) {
+    links.push(:crew(from))
+  } else if day.find_crew(flight.crew)?.start is some(minute) {
+    links.push(:start(minute))
+  }
 
   for index, connection in day.connections {
     // Each loop adds just the links of its own kind. Saying so keeps the proof quick.
@@ -111,7 +119,7 @@ pub fn links_into(day: Day, at: Size) -> List<Link> {
 
 spec fn is_looked_at(link: Link, connections: Size, disruptions: Size) -> Bool {
   match link {
-    :aircraft(_) | :crew(_) => true
+    :aircraft(_) | :crew(_) | :start(_) => true
     :passengers(_, index) => index < connections
     :disruption(index) => index < disruptions
   }
@@ -139,7 +147,7 @@ pub fn time_needed(day: Day, link: Link) -> Int {
     :crew(from) =>
       day.crews.any(it => it.name == day.flights[from].crew and it.changeover == result)
     :passengers(_, index) => result == day.connections[index].transfer
-    :disruption(_) => result == 0
+    :disruption(_) | :start(_) => result == 0
   }
 
   match link {
@@ -147,6 +155,6 @@ pub fn time_needed(day: Day, link: Link) -> Int {
       day.find_aircraft(day.flights[from].aircraft)?.turnaround else panic("an unknown aircraft")
     :crew(from) => day.find_crew(day.flights[from].crew)?.changeover else panic("an unknown crew")
     :passengers(_, index) => day.connections[index].transfer
-    :disruption(_) => 0
+    :disruption(_) | :start(_) => 0
   }
 }

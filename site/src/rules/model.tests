@@ -33,6 +33,11 @@ pub fn Model.departures(self) -> Map<Int, Int> {
     for number in disruption.flights { leaves[number] = max(leaves[number], disruption.until) }
   }
 
+  for crew in @day.crews {
+    first = @day.flights.first_where(it => it.crew == crew.name) else continue
+    leaves[first.number] = max(leaves[first.number], crew.start else 0)
+  }
+
   gaps = @gaps()
   loop {
     while gaps.first_where(it => leaves[it.to] < leaves[it.from] + it.minutes) is some(gap) {

@@ -21,8 +21,8 @@ spec fn traced_to(forecast: Forecast, origins: [Set<Origin>], origin: Origin) ->
     + if origins[last].has(origin) { [forecast.legs[last]] } else { [] }
 }
 
-// Every disruption has one, even if it delays nothing, and so does each tight link that causes
-// delay.
+// Every disruption has one, even if it delays nothing, and so does each tight link or crew's
+// start that causes delay.
 pub fn of_each_origin(forecast: Forecast, origins: [Set<Origin>]) -> List<Spread> {
   require origins.size == forecast.legs.size
   claim result.all_distinct(it => it.origin)
