@@ -13,6 +13,7 @@
   /* Warm colors mean delay. Each kind of link has a cool color of its own. */
   --late: light-dark(#c2380b, #ff9566);
   --late-soft: light-dark(#ffece3, #3a241f);
+  --overrun: light-dark(#9f1239, #ff9db4);
   --origin: light-dark(#8f5b00, #ffc247);
   --origin-soft: light-dark(#ffedbd, #43361a);
   --aircraft: light-dark(#2563d6, #74a9ff);

@@ -25,6 +25,8 @@ pub fn lateness(leg: Leg) -> Text {
   if leg.is_late() { "{minutes(leg.delay())} late" } else { "on time" }
 }
 
+pub fn overrun(minutes_over: Int) -> Text { "out of hours by {minutes(minutes_over)}" }
+
 // Joins items as a sentence does: "a, b and c".
 pub fn series(items: [Text]) -> Text {
   last = items.last() else return ""

@@ -145,7 +145,7 @@ test "an older file opens with the figures that it had" {
   tab.click("Disruptions 2")
   expect tab.texts(css("tbody td:nth-child(3)")) == ["101 and 201", "803"]
   tab.click("Explore")
-  expect tab.texts(css(".totals dd")) == ["1,290", "19", "1"]
+  expect tab.texts(css(".totals dd")) == ["1,290", "19", "1", "0"]
 }
 
 test "so do an older saved day and its moves" {
@@ -159,6 +159,7 @@ test "so do an older saved day and its moves" {
     "1,115 was 1,290",
     "16 was 19",
     "2 was 1",
+    "0",
     "Saves 55 min, misses 1 connection (14 passengers)",
     "Saves 120 min, misses 1 connection (4 passengers), rescues 1 connection (14 passengers)",
   ]
@@ -170,7 +171,7 @@ test "a file from before crews had hours opens with the figures that it had" {
   tab.add_file("day.json", "application/json", day_before_hours.bytes)
   tab.type(css("input[type=file]"), "day.json")
   tab.click("Explore")
-  expect tab.texts(css(".totals dd")) == ["1,290", "19", "1"]
+  expect tab.texts(css(".totals dd")) == ["1,290", "19", "1", "0"]
 }
 
 test "so does a saved day from then, with its moves" {
@@ -181,7 +182,7 @@ test "so does a saved day from then, with its moves" {
   expect tab.texts(css(".bar.late b")).sorted().join(", ")
     == "101 +120, 102 +105, 103 +80, 104 +45, 201 +90, 202 +75, 203 +60, 204 +30, 302 +95, "
       + "303 +85, 304 +45, 404 +75, 504 +10, 702 +70, 803 +90"
-  expect tab.texts(css(".totals dd")) == ["1,075 was 1,290", "15 was 19", "2 was 1"]
+  expect tab.texts(css(".totals dd")) == ["1,075 was 1,290", "15 was 19", "2 was 1", "0"]
   expect tab.texts(css(".moves .tradeoff")) == [
     "Saves 175 min, misses 1 connection (4 passengers)",
     "Adds 70 min, rescues 1 connection (6 passengers)",

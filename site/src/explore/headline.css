@@ -28,6 +28,9 @@ h2 { font-size: clamp(1.5rem, 3vw, 2.125rem); letter-spacing: -0.02em; line-heig
 .answer { flex-basis: 100%; font-size: 1.125rem; line-height: 1.55; }
 .answer strong { color: var(--late); }
 
+.overrun { display: flex; flex-basis: 100%; align-items: center; gap: 0.5rem; padding: 0.375rem 0.75rem; border-radius: var(--radius); background: var(--overrun); color: var(--panel); }
+.overrun :global(svg) { flex: none; }
+
 mark {
   padding: 0.05em 0.3em;
   border-radius: 0.25em;

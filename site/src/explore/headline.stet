@@ -1,7 +1,9 @@
 // The centered flight, as a departure board would show it, and why it's late.
+import icons { Icon }
 import ../desk
 import ../rules/clock
 import ../rules/forecast { Forecast, Leg }
+import ../rules/hours { minutes_over }
 import ../words
 import ./story
 
@@ -25,7 +27,21 @@ pub view Headline(forecast: Forecast, at: Size) {
         "It leaves on time. Nothing holds it up."
       }
     </p>
+    <Overrun forecast={forecast} leg={leg}/>
   </header>
+}
+
+view Overrun(forecast: Forecast, leg: Leg) {
+  minutes = minutes_over(forecast, leg) else return
+
+  <p class="overrun" role="status">
+    <Icon name={icons.clock_alert}/>
+    <span>
+      <strong>"Out of hours by {words.minutes(minutes)}."</strong>
+      " It lands at {clock.time(leg.arrival())}, and crew {leg.flight.crew} ends at "
+      "{clock.time(leg.arrival() - minutes)}."
+    </span>
+  </p>
 }
 
 view Board(leg: Leg) {

@@ -1,7 +1,7 @@
 import json
 import test_tabs { BrowserTab, css, open_tab, role }
 import ../editor/steps { open_sheet, save }
-import ../rules/fixtures { fog, hub_day }
+import ../rules/fixtures { fog, hub_day, late_crew_day }
 import ../rules/scenario { Scenario }
 
 with test_tabs
@@ -81,4 +81,19 @@ test "three causes that tie are all named, listed and drawn" {
   expect tab.texts(css(".waiting-for .standing")) == ["Tied cause", "Tied cause", "Tied cause"]
   expect tab.texts(css(".trail .origin")).sorted() == ["Fog on 1", "Fog on 2", "Repair"]
   expect tab.texts(css(".trail .flight:has(.tie) b")) == ["2"]
+}
+
+test "a flight that's out of hours says so with the minutes, whether it's late or not" {
+  day = late_crew_day(a_ends: "13:00", b_ends: "12:59")
+  tab = open_tab("/")
+  tab.store(:local, "scenario", json.encode(Scenario { day }))
+  expect tab.count(css(".overrun")) == 0
+  tab.click("3 by 120 min")
+  expect tab.texts(css(".overrun"))
+    == ["Out of hours by 120 minutes. It lands at 15:00, and crew A ends at 13:00."]
+  tab.click("Flight 4, Denver to Los Angeles, leaves 11:00, on time, out of hours by 1 minute")
+  expect tab.texts(css(".answer, .overrun")) == [
+    "It leaves on time. Nothing holds it up.",
+    "Out of hours by 1 minute. It lands at 13:00, and crew B ends at 12:59.",
+  ]
 }

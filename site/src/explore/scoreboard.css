@@ -5,8 +5,8 @@
 .better { color: var(--success); }
 .worse { color: var(--destructive); }
 
-.missed { display: flex; flex-wrap: wrap; align-items: baseline; gap: 0 0.625rem; color: var(--muted-foreground); }
-.missed button { font-size: inherit; }
+.missed, .overruns { display: flex; flex-wrap: wrap; align-items: baseline; gap: 0 0.625rem; color: var(--muted-foreground); }
+.missed button, .overruns button { font-size: inherit; }
 
 .moves { display: grid; gap: 0.375rem; padding-top: 0.75rem; border-top: 1px solid var(--border); }
 .moves header { display: flex; align-items: baseline; justify-content: space-between; font-size: 0.8125rem; }

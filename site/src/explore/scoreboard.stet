@@ -3,6 +3,7 @@ import icons { Icon }
 import ../desk
 import ../rules/effects { Effect, passengers_on, total_delay }
 import ../rules/forecast { Forecast }
+import ../rules/hours { minutes_over, out_of_hours }
 import ../rules/scenario { Move, Obstacle }
 import ../words
 import ./tradeoff { Tradeoff }
@@ -16,7 +17,13 @@ pub view Scoreboard() {
       <Total label="Minutes of delay" before={total_delay(before)} now={total_delay(now)}/>
       <Total label="Flights late" before={count_late(before)} now={count_late(now)}/>
       <Total label="Missed connections" before={before.missed().size} now={now.missed().size}/>
+      <Total
+        label="Flights out of hours"
+        before={out_of_hours(before).size}
+        now={out_of_hours(now).size}
+      />
     </dl>
+    <OutOfHours forecast={now}/>
     <Missed forecast={now}/>
     if not desk.scenario.moves.is_empty() { <Moves/> }
   </section>
@@ -31,6 +38,20 @@ view Total(label: Str, before: Int, now: Int) {
       <b class.better={now < before} class.worse={now > before}>{now.with_commas()}</b>
       if now != before { " " <small>"was {before.with_commas()}"</small> }
     </dd>
+  </div>
+}
+
+view OutOfHours(forecast: Forecast) {
+  if out_of_hours(forecast).is_empty() { return }
+
+  <div class="overruns note">
+    <p>"Out of hours:"</p>
+    for leg in forecast.legs key leg.flight.number {
+      minutes = minutes_over(forecast, leg) else continue
+      <button class="link" on.click={desk.center(leg.flight.number)}>
+        "{leg.flight.number} by {minutes} min"
+      </button>
+    }
   </div>
 }
 

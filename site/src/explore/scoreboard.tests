@@ -10,12 +10,12 @@ const release = "Release 703 from waiting for 405"
 
 test "a release shows its price before it's tried, and the totals agree afterward" {
   tab = open_tab("/")
-  expect tab.texts(css(".totals dd")) == ["1,290", "19", "1"]
+  expect tab.texts(css(".totals dd")) == ["1,290", "19", "1", "0"]
   expect tab.texts(css(".waiting-on .tradeoff"))
     == ["Saves 55 min, misses 1 connection (14 passengers)"]
 
   tab.click(css(".waiting-on button", text: "Release"))
-  expect tab.texts(css(".totals dd")) == ["1,235 was 1,290", "18 was 19", "2 was 1"]
+  expect tab.texts(css(".totals dd")) == ["1,235 was 1,290", "18 was 19", "2 was 1", "0"]
   expect tab.texts(css(".moves p")) == [release]
   expect tab.texts(css(".moves .tradeoff")) == ["Saves 55 min, misses 1 connection (14 passengers)"]
   expect tab.texts(css("div.missed > *"))
@@ -27,7 +27,7 @@ test "holding a released flight again leaves nothing being tried" {
   tab = open_tab("/")
   tab.click(css(".waiting-on button", text: "Release"))
   tab.click("Hold 703 for passengers from 405")
-  expect tab.count(css(".moves")) == 0 and tab.texts(css(".totals dd")) == ["1,290", "19", "1"]
+  expect tab.count(css(".moves")) == 0 and tab.texts(css(".totals dd")) == ["1,290", "19", "1", "0"]
 }
 
 test "passengers who are left behind can be waited for" {
@@ -102,11 +102,12 @@ test "each move is taken back by its own button" {
   expect tab.count(css(".moves")) == 0
 }
 
-// What the scoreboard says of a day: its minutes of delay, late flights and missed connections.
+// What the scoreboard says of a day: its minutes of delay, late flights, missed connections and
+// flights out of hours.
 fn figures(model: Model) -> List<Text> {
   leaves = model.departures()
   late = model.day.flights.count(it => leaves[it.number] > it.scheduled)
-  [model.total_delay().with_commas(), "{late}", "{model.missed().size}"]
+  [model.total_delay().with_commas(), "{late}", "{model.missed().size}", "{model.overruns().size}"]
 }
 
 test "the totals and the moves that are struck out match the slow model's, on awkward days" {
@@ -118,11 +119,20 @@ test "the totals and the moves that are struck out match the slow model's, on aw
     tab.store(:local, "scenario", json.encode(Scenario { day, moves }))
     model = Model.of(day, moves)
     (before, now) = (figures(Model.of(day, [])), figures(model))
-    expect tab.texts(css(".totals dd")) == List.filled_by(3, it => if now[it] == before[it] {
+    expect tab.texts(css(".totals dd")) == List.filled_by(4, it => if now[it] == before[it] {
       now[it]
     } else {
       "{now[it]} was {before[it]}"
     })
+
+    // Every flight that's out of hours has a link, and is marked on the timeline.
+    overruns = model.overruns()
+    expect tab.texts(css(".overruns button")).sorted()
+      == overruns.map((number, minutes) => "{number} by {minutes} min").sorted()
+    expect tab.count(css(".over")) == overruns.size
+    for number, minutes in overruns {
+      expect tab.texts(css(".bar[data-flight='{number}'] + .over")) == ["{minutes} min over"]
+    }
 
     for index in 0..moves.size {
       expect (tab.count(css(".moves li.lapsed:nth-child({index + 1})")) == 1)

@@ -33,7 +33,7 @@ test "a swap puts the flight on time, and keeps it centered" {
   expect tab.count(css("dialog[open]")) == 0
   expect tab.texts(css(".eyebrow")) == ["Flight 405 · N75LK · Crew Moreau · 122 passengers"]
   expect tab.texts(css(".board dd")) == ["18:00", "18:00", "19:15"]
-  expect tab.texts(css(".totals dd")) == ["1,115 was 1,290", "16 was 19", "2 was 1"]
+  expect tab.texts(css(".totals dd")) == ["1,115 was 1,290", "16 was 19", "2 was 1", "0"]
 }
 
 test "closing the dialog changes nothing" {

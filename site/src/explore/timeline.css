@@ -2,7 +2,7 @@
 header { display: flex; flex-wrap: wrap; align-items: center; gap: 0.25rem 0.75rem; }
 header .link { margin-inline-start: auto; }
 
-.scroller { display: flex; padding-top: 1.375rem; overflow-x: auto; overflow-y: hidden; isolation: isolate; }
+.scroller { display: flex; padding-block: 1.375rem 0.375rem; overflow-x: auto; overflow-y: hidden; isolation: isolate; }
 
 .names { position: sticky; left: 0; z-index: 2; flex: none; max-width: 7rem; background: var(--panel); box-shadow: 0 -1.375rem var(--panel); }
 .names span { display: block; padding-right: 0.625rem; overflow: hidden; font-size: 0.8125rem; font-weight: 600; line-height: 46px; text-overflow: ellipsis; white-space: nowrap; }
@@ -20,7 +20,7 @@ header .link { margin-inline-start: auto; }
 .threads { position: absolute; z-index: 1; width: 100%; height: 1px; overflow: visible; pointer-events: none; }
 .threads path { fill: none; stroke: var(--carrier); stroke-width: 2.5; vector-effect: non-scaling-stroke; }
 
-.bar, .planned { position: absolute; transition: left 0.3s, top 0.3s, width 0.3s; }
+.bar, .planned, .over { position: absolute; transition: left 0.3s, top 0.3s, width 0.3s; }
 .planned { height: 3px; margin-top: 41px; border-radius: 2px; background: var(--input); opacity: 0.7; }
 
 .bar {
@@ -51,3 +51,6 @@ header .link { margin-inline-start: auto; }
 .bar.on-trail { border-color: transparent; background: var(--late); color: var(--panel); }
 .bar.on-trail :is(em, small) { color: inherit; }
 .bar[aria-current="true"] { z-index: 1; background: var(--night); color: white; box-shadow: 0 0 0 3px #ffc247; }
+
+.bar.out-of-hours { border: 2px solid var(--overrun); }
+.over { z-index: 1; margin-top: 37px; padding: 0 0.25rem; border-radius: 4px; background: var(--overrun); color: var(--panel); font-size: 0.6875rem; font-weight: 700; line-height: 13px; white-space: nowrap; pointer-events: none; }

@@ -5,6 +5,7 @@ import ../rules/causes { causes, downstream, upstream }
 import ../rules/clock
 import ../rules/day { Day, Flight }
 import ../rules/forecast { Forecast, Leg }
+import ../rules/hours { minutes_over }
 import ../words
 import ./symbols { carrier }
 
@@ -66,7 +67,9 @@ pub view Timeline(forecast: Forecast, at: Size) {
   <section class="panel timeline" aria-labelledby="timeline">
     <header>
       <h3 id="timeline">"Every flight"</h3>
-      <p class="muted note">"The line under a late flight is where the timetable had it."</p>
+      <p class="muted note">
+        "The line under a late flight is where the timetable had it. A tag marks one that's out of hours."
+      </p>
       <button class="link note" on.click={Window.scroll_to("centered")}>
         "Up to flight {forecast.legs[at].flight.number}"
       </button>
@@ -95,6 +98,7 @@ pub view Timeline(forecast: Forecast, at: Size) {
         for position, leg in forecast.legs key leg.flight.number {
           <Bar
             leg={leg}
+            overrun={minutes_over(forecast, leg)}
             hours={@hours}
             top={@grouping.top(forecast.day, leg.flight)}
             is_centered={position == at}
@@ -115,9 +119,10 @@ view Spares(day: Day) {
   }
 }
 
-view Bar(leg: Leg, hours: Hours, top: Int, is_centered: Bool, is_on_trail: Bool) {
+view Bar(leg: Leg, overrun: Int?, hours: Hours, top: Int, is_centered: Bool, is_on_trail: Bool) {
   flight = leg.flight
   summary = "{words.cities(flight)}, leaves {clock.time(leg.departure)}, {words.lateness(leg)}"
+    + (overrun.map(minutes => ", {words.overrun(minutes)}") else "")
   width = hours.length(flight.duration)
 
   if leg.is_late() {
@@ -131,6 +136,7 @@ view Bar(leg: Leg, hours: Hours, top: Int, is_centered: Bool, is_on_trail: Bool)
   <button
     class="plain bar"
     class.late={leg.is_late()}
+    class.out-of-hours={overrun is not none}
     class.on-trail={is_on_trail}
     aria-current={if is_centered { "true" } else { "false" }}
     aria-label="Flight {flight.number}, {summary}"
@@ -146,6 +152,18 @@ view Bar(leg: Leg, hours: Hours, top: Int, is_centered: Bool, is_on_trail: Bool)
     </b>
     <small>{words.route(flight)}</small>
   </button>
+
+  // This is outside the bar, so that a short flight doesn't cut it off.
+  if overrun is some(minutes) {
+    <span
+      class="over"
+      aria-hidden="true"
+      style.top="{top}px"
+      style.left="{hours.place(leg.departure)}%"
+    >
+      "{minutes} min over"
+    </span>
+  }
 }
 
 // A line from each landing on the trail to the departure that it holds up.

@@ -152,6 +152,7 @@ pub fn random_day(seed: u32, airport_count: Int = 3) -> Day {
 
   for edit crew in day.crews {
     if rng.below(3) == 0 { crew.start = 360 + 10 * rng.below(20) }
+    if rng.below(2) == 0 { crew.end = 600 + 10 * rng.below(50) }
   }
 
   day
@@ -183,7 +184,12 @@ pub fn odd_day(seed: u32) -> Day {
     if rng.below(12) == 0 { plane.base = "SFO" }
   }
 
-  for index, edit crew in day.crews { crew.changeover = 7 * index }
+  for index, edit crew in day.crews {
+    crew.changeover = 7 * index
+    crew.start = crew.start.map(it => clock.LateMinute(it + shift))
+    crew.end = crew.end.map(it => clock.LateMinute(it + shift))
+  }
+
   for edit each in day.flights { each.scheduled = min(each.scheduled + shift, 1439) }
   for edit connection in day.connections { connection.transfer = rng.below(3) * rng.below(30) }
   for edit disruption in day.disruptions {

@@ -84,6 +84,19 @@ pub fn Model.missed(self) -> List<(Int, Int)> {
     .map(it => (Int(it.inbound), Int(it.outbound)))
 }
 
+// The minutes by which each flight that's out of hours is so, by its number.
+pub fn Model.overruns(self) -> Map<Int, Int> {
+  var leaves = @departures(), found = Map<Int, Int>()
+  for crew in @day.crews {
+    for flight in @day.flights.filter(it => it.crew == crew.name) {
+      minutes = leaves[flight.number] + flight.duration - (crew.end else continue)
+      if minutes > 0 { found[flight.number] = minutes }
+    }
+  }
+
+  found
+}
+
 // The least time from one flight's leaving to another's.
 data Gap { from: Int, to: Int, minutes: Int }
 
