@@ -1,7 +1,7 @@
 import json
 import test_tabs { css, open_tab }
 import ../airports
-import ../rules/fixtures { aircraft, hub_day, odd_day, random_moves }
+import ../rules/fixtures { aircraft, hub_day, leaking_day, odd_day, random_moves }
 import ../rules/model { Model }
 import ../rules/scenario { Scenario }
 
@@ -34,6 +34,22 @@ test "a swap puts the flight on time, and keeps it centered" {
   expect tab.texts(css(".eyebrow")) == ["Flight 405 · N75LK · Crew Moreau · 122 passengers"]
   expect tab.texts(css(".board dd")) == ["18:00", "18:00", "19:15"]
   expect tab.texts(css(".totals dd")) == ["1,115 was 1,290", "16 was 19", "2 was 1", "0"]
+}
+
+test "a swap that puts a flight out of hours says so, before and after it's tried" {
+  tab = open_tab("/")
+  tab.store(:local, "scenario", json.encode(Scenario { day: leaking_day() }))
+  tab.click("Follow Oil leak")
+  tab.click("Swap aircraft…")
+  price = "Saves 270 min, misses no more connections, puts 1 flight out of hours"
+  expect tab.texts(css(".possible .tradeoff"))
+    == ["Saves 330 min, misses no more connections", price]
+  tab.click("Swap with N3")
+  expect tab.texts(css(".moves .tradeoff")) == [price]
+  expect tab.texts(css(".totals dd")) == ["60 was 330", "1 was 2", "0", "1 was 0"]
+  tab.click("4 by 30 min")
+  expect tab.texts(css(".board dd")) == ["11:00", "12:00", "14:00"]
+  expect tab.texts(css(".overrun strong")) == ["Out of hours by 30 minutes."]
 }
 
 test "closing the dialog changes nothing" {

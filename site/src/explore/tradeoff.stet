@@ -32,6 +32,15 @@ fn phrases(effect: Effect) -> List<(Tone, Text)> {
   if not effect.lost.is_empty() { found.push((:loss, "misses {counted(effect.lost)}")) }
   if not effect.rescued.is_empty() { found.push((:gain, "rescues {counted(effect.rescued)}")) }
   if found.size == 1 { found.push((:neither, "misses no more connections")) }
+  (put_out, brought) = (effect.put_out_of_hours.size, effect.brought_within_hours.size)
+  if put_out > 0 {
+    found.push((:loss, "puts {put_out.with_noun("flight")} out of hours"))
+  }
+
+  if brought > 0 {
+    found.push((:gain, "brings {brought.with_noun("flight")} within hours"))
+  }
+
   if effect.rules_out_swap { found.push((:loss, "rules out a swap that you're trying")) }
   found
 }

@@ -9,3 +9,16 @@ test "every connection that's lost or rescued is counted, with its passengers" {
     (:gain, "rescues 3 connections (36 passengers)"),
   ]
 }
+
+test "a move can put some flights out of hours and bring others within them, and says both" {
+  effect = Effect {
+    minutes_saved: 0,
+    lost: [],
+    rescued: [],
+    put_out_of_hours: [1, 2],
+    brought_within_hours: [3],
+  }
+
+  expect phrases(effect)[2..]
+    == [(:loss, "puts 2 flights out of hours"), (:gain, "brings 1 flight within hours")]
+}

@@ -1,14 +1,18 @@
 // What a change does to the day.
-import ./day { Connection }
+import ./day { Connection, FlightNumber }
 import ./forecast { Forecast, is_missed }
+import ./hours { has_out_of_hours, out_of_hours }
 import ./scenario { Outcome, Scenario }
 
 // `minutes_saved` is negative for a change that adds delay. `lost` are the connections that are
-// only missed after the change, and `rescued` are those that were only missed before it.
+// only missed after the change, and `rescued` are those that were only missed before it. The
+// flights that it puts out of hours and brings within them are told apart in the same way.
 pub data Effect {
   minutes_saved: Int,
   lost: List<Connection>,
   rescued: List<Connection>,
+  put_out_of_hours: List<FlightNumber> = [],
+  brought_within_hours: List<FlightNumber> = [],
   rules_out_swap: Bool = false,
 }
 
@@ -40,11 +44,21 @@ spec fn missed_only_in(one: Forecast, other: Forecast) -> [Connection] {
   one.day.connections.filter(it => is_missed(one, it)).filter(it => not is_also_missed(other, it))
 }
 
-// Whether `effect` has the minutes saved, and the connections lost and rescued.
+// Whether `numbers` has each flight that's out of hours in `one` alone, once.
+spec fn are_out_only_in(one: Forecast, other: Forecast, numbers: [FlightNumber]) -> Bool {
+  numbers.all_distinct(number => number) and every number: FlightNumber {
+    numbers.has(number) == (has_out_of_hours(one, number) and not has_out_of_hours(other, number))
+  }
+}
+
+// Whether `effect` has the minutes saved, the connections lost and rescued, and the flights that go
+// out of hours or come within them.
 pub spec fn is_effect(before: Forecast, after: Forecast, effect: Effect) -> Bool {
   effect.minutes_saved == minutes_late(before) - minutes_late(after)
     and effect.lost == missed_only_in(after, before)
     and effect.rescued == missed_only_in(before, after)
+    and are_out_only_in(after, before, effect.put_out_of_hours)
+    and are_out_only_in(before, after, effect.brought_within_hours)
 }
 
 pub fn between(before: Forecast, after: Forecast) -> Effect {
@@ -53,10 +67,13 @@ pub fn between(before: Forecast, after: Forecast) -> Effect {
   (missed_before, missed_after) = (before.missed(), after.missed())
   prove every it in missed_after { is_among(it, missed_before) == is_also_missed(before, it) }
   prove every it in missed_before { is_among(it, missed_after) == is_also_missed(after, it) }
+  (out_before, out_after) = (out_of_hours(before), out_of_hours(after))
   Effect {
     minutes_saved: total_delay(before) - total_delay(after),
     lost: without(missed_after, missed_before),
     rescued: without(missed_before, missed_after),
+    put_out_of_hours: out_after.filter(it => not out_before.has(it)),
+    brought_within_hours: out_before.filter(it => not out_after.has(it)),
   }
 }
 

@@ -48,6 +48,23 @@ test "a hold warns that it rules out one swap, even if it brings another back" {
   expect scenario.play().lapsed.keys() == [1]
 }
 
+fn out_only_in(one: Model, other: Model) -> Set<Int> {
+  others = other.overruns()
+  Set.of(one.overruns().keys().filter(number => not others.has(number)))
+}
+
+test "no flight is out of hours through the moves unless one of them says so" (
+  seed: u32,
+  picks: u32,
+) {
+  day = odd_day(seed)
+  moves = random_moves(day, picks, 8)
+  said = of_each_move(Scenario { day, moves }).flat_map(it => it.put_out_of_hours)
+  for number in out_only_in(Model.of(day, moves), Model.of(day, [])) {
+    expect said.any(it => it == number)
+  }
+}
+
 test "a hold or a release has the effect that the slow model gives it" (seed: u32, picks: u32) {
   day = odd_day(seed)
   scenario = Scenario { day, moves: random_moves(day, picks, 6) }
@@ -62,6 +79,8 @@ test "a hold or a release has the effect that the slow model gives it" (seed: u3
     expect effect.minutes_saved == before.total_delay() - after.total_delay()
     expect lost == after.missed().filter(it => not before.missed().has(it))
     expect rescued == before.missed().filter(it => not after.missed().has(it))
+    expect Set.of(effect.put_out_of_hours.map(it => Int(it))) == out_only_in(after, before)
+    expect Set.of(effect.brought_within_hours.map(it => Int(it))) == out_only_in(before, after)
     expect effect.rules_out_swap == after.struck_out.any(it => not before.struck_out.has(it))
   }
 }

@@ -89,6 +89,11 @@ pub fn late_crew_day(a_ends: Str? = none, b_ends: Str? = none) -> Day {
   }
 }
 
+// That day with no fog. A leak holds N2 until noon, and crew B can't wait for it.
+pub fn leaking_day() -> Day {
+  Day { ..late_crew_day(b_ends: "13:30"), disruptions: [repair("N2", "07:00", "12:00")] }
+}
+
 // A busy day among a few airports, in which each aircraft leaves from where it last landed. Times
 // are multiples of ten, so that ties are common, and some turns are tighter than they can be.
 pub fn random_day(seed: u32, airport_count: Int = 3) -> Day {
