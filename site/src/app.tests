@@ -224,7 +224,7 @@ test "a day of 370 flights can be explored" {
   set_time_limit(120s)
   tab = open_tab("/")
   tab.store(:local, "scenario", json.encode(Scenario { day: large_day() }))
-  expect tab.texts(css(".totals dd")) == ["12,900", "190", "10", "0"]
+  expect tab.texts(css(".totals dd")) == ["12,900", "190", "10", "10"]
   tab.click("Try: Swap N75LK0 onto flight 405")
   expect tab.texts(css(".totals dd")).first() == "12,725 was 12,900"
 }

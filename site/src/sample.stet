@@ -8,11 +8,28 @@ pub const evening_flight = 405
 
 pub fn day() -> Day {
   flights = timetable()
-  crew_names = Set.of(flights.map(it => it.crew))
-  var crews = List<Crew>()
-  for name in crew_names { crews.push(Crew { name, changeover: 35 }) }
-
+  crews = roster(flights)
   Day { flights, aircraft: fleet(), crews, connections: connections(), disruptions: disruptions() }
+}
+
+// Each crew has 14 hours from when its first flight is due out, but for Amari and the reserve.
+fn roster(flights: [Flight]) -> List<Crew> {
+  var crews = List<Crew>()
+  for name in Set.of(flights.map(it => it.crew)) {
+    start = flights.filter(it => it.crew == name).map(it => it.scheduled).min() else continue
+    end = if name == "Amari" { at("22:00") } else { start + 14 * 60 }
+    crews.push(Crew { name, changeover: 35, start, end })
+  }
+
+  crews.push(Crew {
+    name: "Ito",
+    changeover: 35,
+    base: "BOS",
+    start: at("20:00"),
+    end: at("04:00+1"),
+  })
+
+  crews
 }
 
 fn fleet() -> List<Aircraft> {
@@ -115,4 +132,4 @@ fn flight(
   Flight { number, from, to, scheduled: at(time), duration, passengers, aircraft, crew }
 }
 
-fn at(time: Str) -> clock.Minute { clock.read(time) else panic("not a time of day") }
+fn at(time: Str) -> clock.LateMinute { clock.read_late(time) else panic("not a time") }

@@ -1,6 +1,7 @@
 import ./rules/doubts
 import ./rules/faults
 import ./rules/forecast { Forecast }
+import ./rules/hours { out_of_hours }
 import ./rules/scenario { Scenario }
 
 test "the sample's delays are the ones worked out by hand" {
@@ -13,10 +14,21 @@ test "the sample's delays are the ones worked out by hand" {
       + "404+75 405+65 406+55 504+10 703+55 803+90 804+75 805+35"
 }
 
+test "its crews have 14 hours from their first flights, but for Amari and the reserve" {
+  expect day().crews
+      .map(it => "{it.name} {clock.time(it.start else 0)} {clock.time(it.end else 0)}")
+    == [
+      "Okafor 06:30 20:30", "Lindqvist 06:45 20:45", "Baptiste 08:15 22:15", "Tanaka 07:00 21:00",
+      "Reyes 15:25 05:25+1", "Novak 15:30 05:30+1", "Haddad 07:30 21:30", "Whitfield 14:55 04:55+1",
+      "Moreau 15:00 05:00+1", "Singh 08:00 22:00", "Castillo 15:30 05:30+1", "Amari 12:30 22:00",
+      "Dunne 07:30 21:30", "Petrov 14:45 04:45+1", "Ito 20:00 04:00+1",
+    ]
+}
+
 test "without its disruptions, the sample runs on time" {
   calm = Forecast.as_scheduled(Day { ..day(), disruptions: [] })
   expect calm.legs.all(leg => not leg.is_late()) and calm.missed().is_empty()
-  expect doubts.find(calm.day) == []
+  expect doubts.find(calm.day) == [] and out_of_hours(calm).is_empty()
 }
 
 test "the leaking aircraft waits for its repair, though it's swapped onto another flight" {

@@ -6,7 +6,7 @@ import ./steps { board, open_editor_on, open_sheet, save }
 with test_tabs
 
 test "a crew that needs longer becomes the cause" {
-  tab = open_sheet("Crews 14")
+  tab = open_sheet("Crews 15")
   tab.click("Edit crew Moreau")
   save(tab, [("Minutes needed between flights", "120")])
   expect board(tab) == ["18:00", "19:15", "20:30"]
@@ -14,7 +14,7 @@ test "a crew that needs longer becomes the cause" {
 }
 
 test "a crew needs a name of its own" {
-  tab = open_sheet("Crews 14")
+  tab = open_sheet("Crews 15")
   tab.click("Add a crew")
   save(tab, [("Name", "  ")])
   expect tab.is_visible("A name can't be blank.")
@@ -27,7 +27,7 @@ fn last_row(tab: BrowserTab) -> List<Text> {
 }
 
 test "a crew's base, start and end can each be given, and left blank again" {
-  tab = open_sheet("Crews 14")
+  tab = open_sheet("Crews 15")
   tab.click("Add a crew")
   save(tab, [("Name", "Ross"), ("Base", "boston"), ("Starts", "2000"), ("Ends", "23:59+1")])
   expect last_row(tab) == ["Ross", "BOS", "20:00", "23:59+1", "35"]
@@ -38,7 +38,7 @@ test "a crew's base, start and end can each be given, and left blank again" {
 }
 
 test "a crew that starts and ends at 09:00 is refused, and so is a time that isn't one" {
-  tab = open_sheet("Crews 14")
+  tab = open_sheet("Crews 15")
   tab.click("Edit crew Moreau")
   save(tab, [("Starts", "09:00"), ("Ends", "09:00")])
   expect tab.is_visible("Crew Moreau has to end after it starts.")

@@ -53,7 +53,7 @@ test "no form saves over a record that another tab has changed or removed" {
   for (sheet, record, field, entry) in [
     ("Flights 37", "flight 105", "Flight number", "115"),
     ("Aircraft 9", "aircraft N79LK", "Seats", "99"),
-    ("Crews 14", "crew Okafor", "Minutes needed between flights", "50"),
+    ("Crews 15", "crew Okafor", "Minutes needed between flights", "50"),
     ("Connections 8", "the connection from 101 to 302", "Passengers", "2"),
     ("Disruptions 2", "“Oil leak in Dallas”", "Until", "14:00"),
   ] {

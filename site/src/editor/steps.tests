@@ -3,7 +3,7 @@ import json
 import test_tabs { BrowserTab, css, open_tab }
 import ../rules/scenario { Scenario }
 
-// `sheet` is a tab's whole text, such as "Crews 14".
+// `sheet` is a tab's whole text, such as "Crews 15".
 pub fn open_sheet(sheet: Str) -> BrowserTab {
   tab = open_tab("/")
   tab.click("Edit the day")

@@ -12,14 +12,15 @@ test "the advice reaches up the trail, and trying it does what it said" {
   ]
 
   // Flights 404, 405, 406, 504 and 703 all go on time.
-  saving = "Saves 260 min, misses 1 connection (23 passengers)"
+  saving = "Saves 260 min, misses 1 connection (23 passengers), brings 1 flight within hours"
   expect tab.texts(css(".offer .tradeoff")).last() == saving
   tab.click("Try: Release 404 from waiting for 303")
   expect tab.texts(css(".moves .tradeoff")) == [saving]
   expect tab.texts(css(".answer")) == ["It leaves on time. Nothing holds it up."]
   expect tab.count(css(".advice")) == 0
   expect tab.is_visible(
-    "Release 404 from waiting for 303. Saves 260 min and misses 1 connection (23 passengers)."
+    "Release 404 from waiting for 303. Saves 260 min, misses 1 connection (23 passengers) "
+      + "and brings 1 flight within hours."
   )
 }
 

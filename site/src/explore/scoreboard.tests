@@ -10,14 +10,15 @@ const release = "Release 703 from waiting for 405"
 
 test "a release shows its price before it's tried, and the totals agree afterward" {
   tab = open_tab("/")
-  expect tab.texts(css(".totals dd")) == ["1,290", "19", "1", "0"]
-  expect tab.texts(css(".waiting-on .tradeoff"))
-    == ["Saves 55 min, misses 1 connection (14 passengers)"]
+  expect tab.texts(css(".totals dd")) == ["1,290", "19", "1", "1"]
+  expect tab.texts(css(".overruns button")) == ["703 by 10 min"]
+  price = "Saves 55 min, misses 1 connection (14 passengers), brings 1 flight within hours"
+  expect tab.texts(css(".waiting-on .tradeoff")) == [price]
 
   tab.click(css(".waiting-on button", text: "Release"))
-  expect tab.texts(css(".totals dd")) == ["1,235 was 1,290", "18 was 19", "2 was 1", "0"]
+  expect tab.texts(css(".totals dd")) == ["1,235 was 1,290", "18 was 19", "2 was 1", "0 was 1"]
   expect tab.texts(css(".moves p")) == [release]
-  expect tab.texts(css(".moves .tradeoff")) == ["Saves 55 min, misses 1 connection (14 passengers)"]
+  expect tab.texts(css(".moves .tradeoff")) == [price]
   expect tab.texts(css("div.missed > *"))
     == ["20 passengers left behind:", "6 from 303 to 702", "14 from 405 to 703"]
   expect tab.texts(css(".waiting-on .standing")).last() == "Missed by 55 min"
@@ -27,7 +28,7 @@ test "holding a released flight again leaves nothing being tried" {
   tab = open_tab("/")
   tab.click(css(".waiting-on button", text: "Release"))
   tab.click("Hold 703 for passengers from 405")
-  expect tab.count(css(".moves")) == 0 and tab.texts(css(".totals dd")) == ["1,290", "19", "1", "0"]
+  expect tab.count(css(".moves")) == 0 and tab.texts(css(".totals dd")) == ["1,290", "19", "1", "1"]
 }
 
 test "passengers who are left behind can be waited for" {

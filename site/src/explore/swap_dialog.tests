@@ -14,7 +14,7 @@ test "only an aircraft that's there and big enough is offered" {
   expect tab.texts(css(".possible p"))
     == ["N75LK · 160 seats", "Flight 405 leaves at 18:00. N74LK takes 504 to Miami."]
   expect tab.texts(css(".possible .tradeoff"))
-    == ["Saves 175 min, misses 1 connection (4 passengers)"]
+    == ["Saves 175 min, misses 1 connection (4 passengers), brings 1 flight within hours"]
   expect tab.texts(css(".refused li")) == [
     "N76LK N76LK has 76 seats, and flight 405 has 122 passengers.",
     "N71LK In Miami at 19:05.",
@@ -33,7 +33,7 @@ test "a swap puts the flight on time, and keeps it centered" {
   expect tab.count(css("dialog[open]")) == 0
   expect tab.texts(css(".eyebrow")) == ["Flight 405 · N75LK · Crew Moreau · 122 passengers"]
   expect tab.texts(css(".board dd")) == ["18:00", "18:00", "19:15"]
-  expect tab.texts(css(".totals dd")) == ["1,115 was 1,290", "16 was 19", "2 was 1", "0"]
+  expect tab.texts(css(".totals dd")) == ["1,115 was 1,290", "16 was 19", "2 was 1", "0 was 1"]
 }
 
 test "a swap that puts a flight out of hours says so, before and after it's tried" {

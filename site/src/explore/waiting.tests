@@ -32,7 +32,8 @@ test "following each cause back leads to the fog" {
     tab.click(css(".waiting-for .holding button", text: flight))
   }
 
-  expect tab.texts(css(".waiting-for .what")) == ["Fog in San Francisco"]
+  expect tab.texts(css(".waiting-for .what")) == ["Crew Okafor", "Fog in San Francisco"]
+  expect tab.texts(css(".waiting-for .standing")) == ["120 min to spare", "Cause"]
   expect tab.texts(css(".board dd")) == ["06:30", "08:30", "11:00"]
 }
 
