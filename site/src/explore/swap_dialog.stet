@@ -6,7 +6,7 @@ import ../rules/day { Aircraft }
 import ../rules/forecast { Forecast }
 import ../rules/offers { SwapOffer, swap_choices }
 import ../rules/scenario { Obstacle }
-import ../rules/swaps { on_ground_from, whereabouts }
+import ../rules/trades { on_ground_from, whereabouts }
 import ../words
 import ./tradeoff { Tradeoff, try_move }
 
@@ -48,12 +48,13 @@ pub view SwapDialog(forecast: Forecast, at: Size, on.close) {
 // Where the flight's aircraft waits, which on a day with a jump may be the wrong airport.
 view OwnAircraft(forecast: Forecast, at: Size) {
   leg = forecast.legs[at]
-  own = forecast.day.find_aircraft(leg.flight.aircraft) else panic("an unknown aircraft")
-  airport = whereabouts(forecast, own, leg.departure) else panic("it lands before it leaves")
-  since = on_ground_from(forecast, at)
+  own = leg.flight.aircraft
+  airport =
+    whereabouts(forecast, :aircraft, own, leg.departure) else panic("it lands before it leaves")
+  since = on_ground_from(forecast, :aircraft, at)
 
   <p class="muted">
-    "{own.tail} is in {airports.city(airport)}"
+    "{own} is in {airports.city(airport)}"
     if airport == leg.flight.from {
       if since > 0 { " from {clock.time(since)}" }
       " until {clock.time(leg.departure)}. It can trade the rest of its day with an aircraft that's "
@@ -87,7 +88,7 @@ view Choice(choice: SwapOffer, number: Int, own: Str, on.pick) {
 
 fn excuse(forecast: Forecast, aircraft: Aircraft, obstacle: Obstacle, moment: Int) -> Text {
   if obstacle is not :refused(:not_together) { return words.obstacle(obstacle) }
-  match whereabouts(forecast, aircraft, moment) {
+  match whereabouts(forecast, :aircraft, aircraft.tail, moment) {
     some(airport) => "In {airports.city(airport)} at {clock.time(moment)}."
     none => "In the air at {clock.time(moment)}."
   }

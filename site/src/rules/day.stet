@@ -74,6 +74,9 @@ pub data Disruption {
   until: LateMinute,
 }
 
+// The two kinds of thing that work flights. A *worker* is the name of one: a tail or a crew's name.
+pub type Role = aircraft | crew
+
 pub data Day {
   flights: List<Flight>,
   aircraft: List<Aircraft>,
@@ -109,6 +112,23 @@ pub fn Day.find_aircraft(self, tail: Str) -> read Aircraft? {
 
 pub fn Day.find_crew(self, name: Str) -> read Crew? {
   @crews.first_where(crew => crew.name == name)
+}
+
+// Where a worker begins the day.
+pub fn Day.base_of(self, role: Role, worker: Str) -> Airport? {
+  match role {
+    :aircraft => @find_aircraft(worker)?.base
+    :crew => @find_crew(worker)?.base
+  }
+}
+
+// When a worker is first at its base.
+pub fn Day.start_of(self, role: Role, worker: Str) -> Int {
+  if role is :crew { @find_crew(worker)?.start else 0 } else { 0 }
+}
+
+pub fn Flight.worker(self, role: Role) -> read Name {
+  if role is :aircraft { @aircraft } else { @crew }
 }
 
 pub fn Flight.scheduled_arrival(self) -> Int { @scheduled + @duration }

@@ -1,60 +1,73 @@
 // What a move must not do to the aircraft's and the crews' days. These are for claims alone, and
 // each reads a day in working order (see links.stet).
-import ./day { Day, Flight }
+import ./day { Day, Flight, Role }
 import ./links { is_listed_before }
 
-// No flight is lost, no crew's day is reordered, and no aircraft is given a flight that it can't
-// fly or, if the day could be flown before, that it can't reach.
+// No flight is lost, no aircraft is given a flight that it can't fly, and nobody is made to jump.
 pub spec fn does_no_harm(before: Day, after: Day) -> Bool {
   after == Day { ..before, flights: after.flights }
     and has_same_flights(before, after)
-    and keeps_crews_in_order(before, after)
     and has_no_new_misfit(before, after)
-    and (not has_no_jumps(before) or has_no_jumps(after))
+    and adds_no_jumps(before, after)
 }
 
-// The two days have the same flights, which differ at most in their aircraft and their order.
+// The two days have the same flights, which differ at most in their workers and their order.
 pub spec fn has_same_flights(before: Day, after: Day) -> Bool {
   after.flights.size == before.flights.size and every flight in before.flights {
-    any same in after.flights { same == Flight { ..flight, aircraft: same.aircraft } }
-  }
-}
-
-// Each crew works its flights in the same order.
-pub spec fn keeps_crews_in_order(before: Day, after: Day) -> Bool {
-  every to, second in before.flights {
-    every from, first in before.flights {
-      if from < to and first.crew == second.crew {
-        is_listed_before(after, first.number, second.number)
-      }
+    any same in after.flights {
+      same == Flight { ..flight, aircraft: same.aircraft, crew: same.crew }
     }
   }
 }
 
-// Each aircraft starts from its base, and then leaves from wherever it last landed.
-pub spec fn has_no_jumps(day: Day) -> Bool {
-  every at in 0..day.flights.size { starts_where_its_aircraft_is(day, at) }
+// Each worker in this role keeps its flights, and works them in the same order.
+pub spec fn keeps_rotas(before: Day, after: Day, role: Role) -> Bool {
+  (every flight in before.flights {
+    any same in after.flights {
+      same.number == flight.number and same.worker(role) == flight.worker(role)
+    }
+  })
+    and every to, second in before.flights {
+      every from, first in before.flights {
+        if from < to and first.worker(role) == second.worker(role) {
+          is_listed_before(after, first.number, second.number)
+        }
+      }
+    }
 }
 
-pub spec fn starts_where_its_aircraft_is(day: Day, at: Size) -> Bool {
+// If no aircraft had to jump between airports before, none has to afterward. The same goes for
+// crews.
+pub spec fn adds_no_jumps(before: Day, after: Day) -> Bool {
+  every role: Role {
+    if has_no_jumps(before, role) { has_no_jumps(after, role) }
+  }
+}
+
+// Each worker in this role starts from its base, and then leaves from wherever it last landed.
+pub spec fn has_no_jumps(day: Day, role: Role) -> Bool {
+  every at in 0..day.flights.size { is_reached(day, role, at) }
+}
+
+// Whether the flight `at` leaves from where its worker is.
+pub spec fn is_reached(day: Day, role: Role, at: Size) -> Bool {
   require at < day.flights.size
 
   flight = day.flights[at]
-  match day.flights[..at].find_last_where(it => it.aircraft == flight.aircraft) {
+  match day.flights[..at].find_last_where(it => it.worker(role) == flight.worker(role)) {
     some(from) => day.flights[from].to == flight.from
-    none => every aircraft in day.aircraft {
-      if aircraft.tail == flight.aircraft { aircraft.base == flight.from }
-    }
+    none => day.base_of(role, flight.worker(role)) == flight.from
   }
 }
 
 // Any flight whose aircraft has changed has one with the seats and the range for it.
 pub spec fn has_no_new_misfit(before: Day, after: Day) -> Bool {
   every flight in after.flights {
-    before.flights.has(flight) or every aircraft in after.aircraft {
-      if aircraft.tail == flight.aircraft {
-        flight.passengers <= aircraft.seats and flight.duration <= aircraft.range
+    (any same in before.flights { same == Flight { ..flight, crew: same.crew } })
+      or every aircraft in after.aircraft {
+        if aircraft.tail == flight.aircraft {
+          flight.passengers <= aircraft.seats and flight.duration <= aircraft.range
+        }
       }
-    }
   }
 }

@@ -5,7 +5,8 @@ import ./day { Connection, Day, FlightNumber, Name }
 import ./faults { SoundDay, is_coherent }
 import ./forecast { Forecast, follows_timetable }
 import ./rotas { does_no_harm }
-import ./swaps { can_swap_for, is_swap_for }
+import ./swaps { can_swap_for }
+import ./trades { is_trade_for }
 
 part proofs/scenario
 
@@ -60,7 +61,7 @@ spec fn can_swap(forecast: Forecast, number: Int, tail: Str) -> Bool {
 spec fn is_swap(before: Forecast, number: Int, tail: Str, after: Forecast) -> Bool {
   before.day.position_of(number) is some(at)
     and (any other in before.day.aircraft {
-      other.tail == tail and is_swap_for(before, at, other, after.day)
+      other.tail == tail and is_trade_for(before, :aircraft, at, other.tail, after.day)
     })
     and after.day.flight(number)?.aircraft == tail
 }
