@@ -89,7 +89,20 @@ pub fn late_crew_day(a_ends: Str? = none, b_ends: Str? = none) -> Day {
   }
 }
 
-// That day with no fog. A leak holds N2 until noon, and crew B can't wait for it.
+// Adds a reserve, R, who's in Denver until 20:00.
+pub fn with_reserve(take day: Day, start: Str) -> Day {
+  day.crews.push(Crew {
+    name: "R",
+    changeover: 30,
+    base: "DEN",
+    start: at(start),
+    end: at("20:00"),
+  })
+
+  day
+}
+
+// The late crew's day with no fog. A leak holds N2 until noon, and crew B can't wait for it.
 pub fn leaking_day() -> Day {
   Day { ..late_crew_day(b_ends: "13:30"), disruptions: [repair("N2", "07:00", "12:00")] }
 }

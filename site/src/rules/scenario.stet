@@ -1,7 +1,7 @@
 // A day, and the moves that the controller is trying on it. The day itself is never changed by a
 // move, so any of them can be taken back, and each is checked again whenever the day changes.
 import json { Json }
-import ./day { Connection, Day, FlightNumber, Name }
+import ./day { Connection, Crew, Day, Flight, FlightNumber, Name }
 import ./faults { SoundDay, is_coherent }
 import ./forecast { Forecast, follows_timetable }
 import ./rotas { does_no_harm }
@@ -45,9 +45,32 @@ spec fn has_holds(day: Day, moves: [Move], held: Day) -> Bool {
     }
 }
 
+// Whether `based` is the crew with its own base, or else with the airport that its first entered
+// flight leaves from, if it has a flight.
+spec fn has_its_base(flights: [Flight], crew: Crew, based: Crew) -> Bool {
+  if crew.base is not none or not flights.any(it => it.crew == crew.name) { return based == crew }
+  any first in flights {
+    first.crew == crew.name and based == Crew { ..crew, base: first.from } and every it in flights {
+      if it.crew == crew.name { (first.scheduled, first.number) <= (it.scheduled, it.number) }
+    }
+  }
+}
+
+// A swap can take away a crew's first flight, so where it begins is settled before any is made.
+fn with_base(flights: [Flight], crew: Crew) -> Crew {
+  claim has_its_base(flights, crew, result)
+
+  if crew.base is not none { return crew }
+  first = flights.filter(it => it.crew == crew.name).min_by(it => (it.scheduled, it.number))
+  Crew { ..crew, base: first?.from }
+}
+
 // Whether `start` is the forecast with all of a scenario's holds, and none of its swaps.
 spec fn is_start(scenario: Scenario, start: Forecast) -> Bool {
-  has_holds(scenario.day, scenario.moves, Day { ..start.day, flights: scenario.day.flights })
+  (flights, crews) = (scenario.day.flights, scenario.day.crews)
+  has_holds(scenario.day, scenario.moves, Day { ..start.day, flights, crews })
+    and start.day.crews.size == crews.size
+    and (every index, crew in crews { has_its_base(flights, crew, start.day.crews[index]) })
     and is_permutation(start.day.flights, scenario.day.flights)
     and follows_timetable(start.day.flights)
 }
@@ -128,6 +151,7 @@ pub fn Scenario.play(self) -> Outcome {
   }
 
   proof holds_keep_a_day_coherent(@day, @moves, day)
+  day.crews = day.crews.map(crew => with_base(@day.flights, crew))
   var forecast = Forecast.as_scheduled(day)
   spec start = forecast
   prove is_start(self, start)
