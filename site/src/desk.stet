@@ -54,7 +54,7 @@ pub fn edit_day(make_change: fn(edit Day) fails Fault) {
   edit_day_and_moves((day, _) => make_change(edit day))
 }
 
-// Moves name flights and aircraft, so a change to one of those may change them too.
+// Moves name flights, aircraft and crews, so a change to one of those may change them too.
 pub fn edit_day_and_moves(make_change: fn(edit Day, edit List<Move>) fails Fault) {
   var day: Day = copy @store.value.day, moves = copy @store.value.moves
   make_change(edit day, edit moves)

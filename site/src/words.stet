@@ -63,6 +63,7 @@ pub fn move(tried: Move) -> Text {
     :hold(inbound, outbound, true) => "Hold {outbound} for passengers from {inbound}"
     :hold(inbound, outbound, false) => "Release {outbound} from waiting for {inbound}"
     :swap(number, tail) => "Swap {tail} onto flight {number}"
+    :swap_crew(number, name) => "Swap crew {name} onto flight {number}"
   }
 }
 
@@ -72,6 +73,14 @@ pub fn obstacle(reason: Obstacle) -> Text {
     :refused(:same_aircraft) => "That aircraft already has the flight."
     :refused(:not_together) => "The two aircraft aren't on the ground there together."
     :refused(:unsuited(aircraft, flight)) => doubts.misfit(aircraft, flight)
+    :crew_refused(:same_crew) => "That crew already has the flight."
+    :crew_refused(:not_together) => "The two crews aren't on the ground there together."
+    :crew_refused(:jump(flight, place)) =>
+      "Crew {flight.crew} would be {place.map(it => "in {airports.city(it)}") else "elsewhere"}, "
+        + "but flight {flight.number} leaves from {airports.city(flight.from)}."
+    :crew_refused(:out_of_hours(leg, over)) =>
+      "Crew {leg.flight.crew} would land flight {leg.flight.number} at {clock.time(leg.arrival())}, "
+        + "{overrun(over)}."
   }
 }
 

@@ -61,7 +61,7 @@ view CrewForm(original: Crew?, on.close) {
       end: unless_blank(@end, it => read_late_time(it)),
     }
 
-    desk.edit_day(day => edits.put_crew(edit day, original, crew))
+    desk.edit_day_and_moves((day, moves) => edits.put_crew(edit day, edit moves, original, crew))
     on.close()
   }
 

@@ -56,7 +56,9 @@ test "each jump and each misfit in an awkward day gets one warning" (seed: u32) 
   for at, flight in day.flights {
     plane = day.aircraft.first_where(it => it.tail == flight.aircraft) else panic("no aircraft")
     plane_at = day.flights[..at].last_where(it => it.aircraft == plane.tail)?.to else plane.base
-    crew_at = day.flights[..at].last_where(it => it.crew == flight.crew)?.to else flight.from
+    crew_at = day.flights[..at].last_where(it => it.crew == flight.crew)?.to
+      else day.find_crew(flight.crew)?.base
+      else flight.from
     misfits = flight.passengers > plane.seats or flight.duration > plane.range
     expect found.count(it => it.contains("flight {flight.number} "))
       == [plane_at != flight.from, crew_at != flight.from, misfits].count(it => it)

@@ -20,6 +20,7 @@ pub fn put_flight(edit day: Day, edit moves: List<Move>, was: Flight?, take flig
     :hold(inbound, outbound, is_held) =>
       Move.hold(renumbered(inbound, was, now), renumbered(outbound, was, now), is_held)
     :swap(number, tail) => Move.swap(renumbered(number, was, now), tail)
+    :swap_crew(number, name) => Move.swap_crew(renumbered(number, was, now), name)
   })
 
   put(edit day.flights, was, flight)
@@ -59,9 +60,15 @@ pub fn put_aircraft(
   put(edit day.aircraft, was, aircraft)
 }
 
-pub fn put_crew(edit day: Day, was: Crew?, take crew: Crew) {
+pub fn put_crew(edit day: Day, edit moves: List<Move>, was: Crew?, take crew: Crew) {
   for edit flight in day.flights {
     if was?.name == flight.crew { flight.crew = crew.name }
+  }
+
+  for edit move in moves {
+    if move is :swap_crew(number, name) and was?.name == name {
+      move = :swap_crew(number, crew.name)
+    }
   }
 
   put(edit day.crews, was, crew)

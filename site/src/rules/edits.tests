@@ -9,6 +9,7 @@ fn delays(take day: Day) -> List<Int> {
 
 test "new names are carried everywhere, so they change no delay" {
   var day = hub_day(), moves: List<Move> = [:hold(1, 4, false), :swap(4, "A"), :swap(2, "B")]
+  moves.append([:swap_crew(4, "Ames"), :swap_crew(2, "Cruz")])
   put_flight(
     edit day,
     edit moves,
@@ -22,9 +23,10 @@ test "new names are carried everywhere, so they change no delay" {
     flight(40, "DEN-DFW", "08:10", "C", "Cruz"),
   )
   put_aircraft(edit day, edit moves, hub_day().aircraft[0], aircraft("Z", "SFO"))
-  put_crew(edit day, hub_day().crews[0], Crew { name: "Zhao", changeover: 20 })
+  put_crew(edit day, edit moves, hub_day().crews[0], Crew { name: "Zhao", changeover: 20 })
   expect day.connections == [held(10, 40)] and day.aircraft.size == 3 and day.crews.size == 3
-  expect moves == [:hold(10, 40, false), :swap(40, "Z"), :swap(2, "B")]
+  expect moves[..3] == [:hold(10, 40, false), :swap(40, "Z"), :swap(2, "B")]
+  expect moves[3..] == [:swap_crew(40, "Zhao"), :swap_crew(2, "Cruz")]
   expect delays(day) == delays(hub_day())
 }
 

@@ -98,7 +98,7 @@ pub fn of_move(before: Outcome, after: Outcome) -> Effect {
 fn swaps_made(outcome: Outcome) -> List<Size> {
   var made = List<Size>(), place: Size = 0
   for index, move in outcome.moves {
-    if move is not :swap(_, _) { continue }
+    if move is :hold(_, _, _) { continue }
     if not outcome.lapsed.has(index) { made.push(place) }
     place += 1
   }
@@ -112,7 +112,7 @@ pub fn of_each_move(scenario: Scenario) -> List<Effect> {
   lapsed = scenario.play().lapsed
   as_tried = List.filled_by(scenario.moves.size, it => Size(it)).filter(it => not lapsed.has(it))
   if shares(scenario, as_tried) is some(found) { return found }
-  holds_first = as_tried.sorted_by(it => scenario.moves[it] is :swap(_, _))
+  holds_first = as_tried.sorted_by(it => scenario.moves[it] is not :hold(_, _, _))
   shares(scenario, holds_first) else panic("this is the order in which they were played")
 }
 

@@ -117,7 +117,7 @@ test "a swap's share is what it saves on a day where it can really be made" (
     (found, struck_out) = (of_each_move(Scenario { day, moves }), Model.of(day, moves).struck_out)
     made = List.filled_by(moves.size, it => it).filter(it => not struck_out.has(it))
     holds = made.map(it => moves[it]).filter(it => it is :hold(_, _, _))
-    for index in made.filter(it => moves[it] is :swap(_, _)) {
+    for index in made.filter(it => moves[it] is not :hold(_, _, _)) {
       earlier = made.filter(it => it < index).map(it => moves[it])
       expect [earlier, holds + earlier].any(
         others => saving(day, others, moves[index]) == found[index].minutes_saved

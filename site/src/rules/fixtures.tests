@@ -3,7 +3,7 @@ import random
 import ./clock
 import ./day { Aircraft, Connection, Crew, Day, Disruption, Flight, Grounding }
 import ./offers { swap_choices }
-import ./scenario { Move, Scenario, toggle }
+import ./scenario { Move, Scenario, Swap, toggle, with_swap }
 
 pub fn at(time: Str) -> clock.Minute { clock.read(time) else panic("not a time") }
 
@@ -191,11 +191,42 @@ pub fn tied_day(seed: u32) -> Day {
   day
 }
 
+// Gives nearly every flight a crew that's at its airport, so that crews can be swapped, and adds
+// two reserves. Some crews have a base, a start or an end.
+fn give_crews_that_are_there(edit day: Day, seed: u32) {
+  var rng = random.new(seed), places = Map<Text, Text>()
+  day.crews = []
+  day.flights.sort_by(it => (it.scheduled, it.number))
+  for edit each in day.flights {
+    near = places.filter((_, place) => place == each.from or rng.below(30) == 0).keys()
+    if near.is_empty() or rng.below(6) == 0 {
+      each.crew = "Crew{day.crews.size}"
+      day.crews.push(Crew { name: each.crew, changeover: 20 })
+      if rng.below(2) == 0 { day.crews[day.crews.size - 1].base = each.from }
+    } else {
+      each.crew = near[rng.below(near.size)]
+    }
+
+    places[each.crew] = each.to
+  }
+
+  day.flights.sort_by(it => it.number)
+  for base in ["DEN", "ORD"] {
+    day.crews.push(Crew { name: "In{base}", changeover: 20, base })
+  }
+
+  for edit crew in day.crews {
+    if rng.below(2) == 0 { crew.start = 360 + 10 * rng.below(24) }
+    if rng.below(2) == 0 { crew.end = 600 + 10 * rng.below(70) }
+  }
+}
+
 // A day that's sound and awkward. Its flights are entered in no order, and some are due out
 // together or close to midnight. No two aircraft or crews need the same time, and some need none.
 // An aircraft may have to jump, or may not suit its own flight.
 pub fn odd_day(seed: u32) -> Day {
   var rng = random.new(seed), day = random_day(seed, airport_count: 2 + Int(seed % 2))
+  if seed % 3 > 0 { give_crews_that_are_there(edit day, seed) }
   shift = if rng.below(4) == 0 { 470 } else { 0 }
   for index, edit plane in day.aircraft {
     (plane.turnaround, plane.range) = (15 * index, 60 - 5 * rng.below(2) * rng.below(2))
@@ -238,9 +269,17 @@ pub fn random_moves(take day: Day, seed: u32, count: Int) -> List<Move> {
     forecast = scenario.play().forecast
     (connections, number) = (forecast.day.connections, 1 + rng.below(forecast.legs.size + 1))
     var choices = List<Move>()
-    match rng.below(8) {
+    match rng.below(11) {
       0 => choices = [:hold(number, 99, false), :swap(number, "A"), :swap(number, "Z")]
-      1..=3 => choices = connections.map(toggle)
+      1 => choices = [:swap_crew(number, "InDEN"), :swap_crew(number, "Ames")]
+      2..=4 => choices = connections.map(toggle)
+      5..=6 => for each in forecast.day.flights {
+        for crew in forecast.day.crews {
+          swap = Swap { role: :crew, flight: each.number, worker: crew.name }
+          _ = with_swap(forecast, swap) catch _ { continue }
+          choices.push(swap.as_move())
+        }
+      }
       else => for at in 0..forecast.legs.size {
         choices.append(swap_choices(forecast, at).possible.map(it => it.offer.move))
       }

@@ -1,10 +1,17 @@
 // A slow model of a scenario, written from README.md. It shares no code with the rules, and has no
-// working order: each aircraft has a list of its own, and a swap cuts and joins two of those.
-import ./day { Aircraft, Connection, Day, Flight }
+// working order: each aircraft and crew has a list of its own, and a swap cuts and joins two of
+// those.
+import ./day { Aircraft, Connection, Crew, Day, Flight }
 import ./scenario { Move }
 
-// `rotas` has each aircraft's flights by its tail, and `struck_out` has positions among the moves.
-pub data Model { day: Day, rotas: Map<Text, List<Flight>>, struck_out: Set<Size> }
+// `rotas` has each aircraft's flights by its tail, and `duties` has each crew's by its name.
+// `struck_out` has positions among the moves.
+pub data Model {
+  day: Day,
+  rotas: Map<Text, List<Flight>>,
+  duties: Map<Text, List<Flight>>,
+  struck_out: Set<Size>,
+}
 
 pub fn Model.of(take day: Day, moves: [Move]) -> Model {
   day.flights.sort_by(it => (it.scheduled, it.number))
@@ -12,7 +19,9 @@ pub fn Model.of(take day: Day, moves: [Move]) -> Model {
     day.aircraft,
     plane => (Text(plane.tail), day.flights.filter(it => it.aircraft == plane.tail)),
   )
-  var model = Model { day, rotas, struck_out: Set() }
+  duties =
+    Map.of(day.crews, crew => (Text(crew.name), day.flights.filter(it => it.crew == crew.name)))
+  var model = Model { day, rotas, duties, struck_out: Set() }
   for index, move in moves {
     if move is :hold(inbound, outbound, is_held) and not model.hold(inbound, outbound, is_held) {
       model.struck_out.add(index)
@@ -21,6 +30,9 @@ pub fn Model.of(take day: Day, moves: [Move]) -> Model {
 
   for index, move in moves {
     if move is :swap(number, tail) and not model.swap(number, tail) { model.struck_out.add(index) }
+    if move is :swap_crew(number, name) and not model.swap_crew(number, name) {
+      model.struck_out.add(index)
+    }
   }
 
   model
@@ -34,7 +46,7 @@ pub fn Model.departures(self) -> Map<Int, Int> {
   }
 
   for crew in @day.crews {
-    first = @day.flights.first_where(it => it.crew == crew.name) else continue
+    first = @duties[crew.name].first() else continue
     leaves[first.number] = max(leaves[first.number], crew.start else 0)
   }
 
@@ -63,13 +75,16 @@ fn Model.caught_on_ground(self, leaves: Map<Int, Int>) -> (Int, Int)? {
   none
 }
 
-pub fn Model.tails(self) -> Map<Int, Text> {
-  var tails = Map<Int, Text>()
-  for tail, rota in @rotas {
-    for flight in rota { tails[flight.number] = tail }
+pub fn Model.tails(self) -> Map<Int, Text> { owners(@rotas) }
+pub fn Model.crews(self) -> Map<Int, Text> { owners(@duties) }
+
+fn owners(lists: Map<Text, List<Flight>>) -> Map<Int, Text> {
+  var found = Map<Int, Text>()
+  for owner, flights in lists {
+    for flight in flights { found[flight.number] = owner }
   }
 
-  tails
+  found
 }
 
 pub fn Model.total_delay(self) -> Int {
@@ -88,7 +103,7 @@ pub fn Model.missed(self) -> List<(Int, Int)> {
 pub fn Model.overruns(self) -> Map<Int, Int> {
   var leaves = @departures(), found = Map<Int, Int>()
   for crew in @day.crews {
-    for flight in @day.flights.filter(it => it.crew == crew.name) {
+    for flight in @duties[crew.name] {
       minutes = leaves[flight.number] + flight.duration - (crew.end else continue)
       if minutes > 0 { found[flight.number] = minutes }
     }
@@ -103,9 +118,7 @@ data Gap { from: Int, to: Int, minutes: Int }
 fn Model.gaps(self) -> List<Gap> {
   var gaps = @day.connections.filter(it => it.is_held).map(it => @transfer_gap(it))
   for plane in @day.aircraft { gaps.append(in_turn(@rotas[plane.tail], plane.turnaround)) }
-  for crew in @day.crews {
-    gaps.append(in_turn(@day.flights.filter(it => it.crew == crew.name), crew.changeover))
-  }
+  for crew in @day.crews { gaps.append(in_turn(@duties[crew.name], crew.changeover)) }
 
   gaps
 }
@@ -167,4 +180,50 @@ fn stands_at(
 
 fn can_fly(plane: Aircraft, flights: [Flight]) -> Bool {
   not flights.any(it => it.passengers > plane.seats or it.duration > plane.range)
+}
+
+// Winds the clock back in the same way, and then tries the day with the two lists joined.
+fn Model.swap_crew(edit self, number: Int, name: Str) -> Bool {
+  own_name = @crews().get(number) else return false
+  own = copy @day.crews.first_where(it => it.name == own_name) else return false
+  other = copy @day.crews.first_where(it => it.name == name and name != own_name) else return false
+  (leaves, ours, theirs) = (@departures(), copy @duties[own.name], copy @duties[other.name])
+  cut = ours.find_where(it => it.number == number) else return false
+  for now in reverse 0..=leaves[number] {
+    if not @is_at(own, ours[..cut], leaves, now, ours[cut].from) { return false }
+    flown = theirs.count(it => leaves[it.number] < now)
+    if not @is_at(other, theirs[..flown], leaves, now, ours[cut].from) { continue }
+    var after = copy self
+    after.duties[own.name] = ours[..cut] + theirs[flown..]
+    after.duties[other.name] = theirs[..flown] + ours[cut..]
+    overruns = after.overruns()
+    for traded in [ours[cut..], theirs[flown..]] {
+      var place = ours[cut].from
+      for flight in traded {
+        if flight.from != place or overruns.has(flight.number) { return false }
+        place = flight.to
+      }
+    }
+
+    @duties = after.duties
+    return true
+  }
+
+  false
+}
+
+fn Model.is_at(
+  self,
+  crew: Crew,
+  flown: [Flight],
+  leaves: Map<Int, Int>,
+  now: Int,
+  airport: Str,
+) -> Bool {
+  if flown.last() is some(last) {
+    return last.to == airport and leaves[last.number] + last.duration <= now
+  }
+
+  base = crew.base else @day.flights.first_where(it => it.crew == crew.name)?.from else return false
+  base == airport and now >= (crew.start else 0)
 }

@@ -3,7 +3,7 @@ import ./causes { causes, upstream }
 import ./day { Aircraft, Flight }
 import ./effects { Effect, passengers_on }
 import ./forecast { Forecast }
-import ./scenario { Move, Obstacle, Outcome, Scenario, toggle, with_swap }
+import ./scenario { Move, Obstacle, Outcome, Scenario, Swap, toggle, with_swap }
 
 // `departure` is when the flight in question would then leave.
 pub data Offer { move: Move, departure: Int, effect: Effect }
@@ -19,7 +19,8 @@ pub fn swap_choices(forecast: Forecast, at: Size) -> SwapChoices {
   var choices = SwapChoices {}
   for aircraft in forecast.day.aircraft {
     if aircraft.tail == flight.aircraft { continue }
-    after = with_swap(forecast, flight.number, aircraft.tail) catch obstacle {
+    swap = Swap { role: :aircraft, flight: flight.number, worker: aircraft.tail }
+    after = with_swap(forecast, swap) catch obstacle {
       choices.refused.push((aircraft, obstacle))
       continue
     }
@@ -47,7 +48,8 @@ pub fn suggestions(scenario: Scenario, now: Outcome, at: Size) -> List<Offer> {
   for position in upstream(forecast, at).keys() {
     swapped = forecast.legs[position].flight.number
     for aircraft in forecast.day.aircraft {
-      after = with_swap(forecast, swapped, aircraft.tail) catch _ { continue }
+      swap = Swap { role: :aircraft, flight: swapped, worker: aircraft.tail }
+      after = with_swap(forecast, swap) catch _ { continue }
       departure = departure_of(after, forecast.legs[at].flight)
       found.push(Offer {
         move: :swap(swapped, aircraft.tail),

@@ -1,11 +1,12 @@
 // A day, and the moves that the controller is trying on it. The day itself is never changed by a
 // move, so any of them can be taken back, and each is checked again whenever the day changes.
 import json { Json }
-import ./day { Connection, Crew, Day, Flight, FlightNumber, Name }
+import ./crew_swaps
+import ./day { Connection, Crew, Day, Flight, FlightNumber, Name, Role }
 import ./faults { SoundDay, is_coherent }
 import ./forecast { Forecast, follows_timetable }
-import ./rotas { does_no_harm }
-import ./swaps { can_swap_for }
+import ./rotas { does_no_harm, keeps_rotas }
+import ./swaps
 import ./trades { is_trade_for }
 
 part proofs/scenario
@@ -14,12 +15,36 @@ part proofs/scenario
 pub type Move =
   | hold(inbound: FlightNumber, outbound: FlightNumber, is_held: Bool)
   | swap(flight: FlightNumber, tail: Name)
+  | swap_crew(flight: FlightNumber, crew: Name)
+
+// A swap of either kind, which gives a flight to another worker.
+pub data Swap { role: Role, flight: FlightNumber, worker: Name }
+
+pub fn Move.as_swap(self) -> Swap? {
+  claim match result {
+    some(swap) => swap.as_move() == self
+    none => self is :hold(_, _, _)
+  }
+
+  match self {
+    :hold(_, _, _) => none
+    :swap(flight, worker) => Swap { role: :aircraft, flight, worker }
+    :swap_crew(flight, worker) => Swap { role: :crew, flight, worker }
+  }
+}
+
+pub fn Swap.as_move(self) -> Move {
+  match @role {
+    :aircraft => :swap(@flight, @worker)
+    :crew => :swap_crew(@flight, @worker)
+  }
+}
 
 pub data Scenario { day: SoundDay, moves: List<Move> = [] }
 pub Scenario is Json
 
 // Why a move can't be made.
-pub type Obstacle = gone | refused(swaps.Refusal)
+pub type Obstacle = gone | refused(swaps.Refusal) | crew_refused(crew_swaps.Refusal)
 
 // `lapsed` has the positions of the `moves` that were left out, as they're no longer possible.
 pub data Outcome { forecast: Forecast, moves: List<Move>, lapsed: Map<Size, Obstacle> }
@@ -75,18 +100,24 @@ spec fn is_start(scenario: Scenario, start: Forecast) -> Bool {
     and follows_timetable(start.day.flights)
 }
 
-spec fn can_swap(forecast: Forecast, number: Int, tail: Str) -> Bool {
-  forecast.day.position_of(number) is some(at) and any other in forecast.day.aircraft {
-    other.tail == tail and can_swap_for(forecast, at, other)
+spec fn can_swap(forecast: Forecast, swap: Swap) -> Bool {
+  at = forecast.day.position_of(swap.flight) else return false
+  match swap.role {
+    :aircraft => any other in forecast.day.aircraft {
+      other.tail == swap.worker and swaps.can_swap_for(forecast, at, other)
+    }
+    :crew => any other in forecast.day.crews {
+      other.name == swap.worker and crew_swaps.can_swap_for(forecast, at, other)
+    }
   }
 }
 
-spec fn is_swap(before: Forecast, number: Int, tail: Str, after: Forecast) -> Bool {
-  before.day.position_of(number) is some(at)
-    and (any other in before.day.aircraft {
-      other.tail == tail and is_trade_for(before, :aircraft, at, other.tail, after.day)
-    })
-    and after.day.flight(number)?.aircraft == tail
+spec fn is_swap(before: Forecast, swap: Swap, after: Forecast) -> Bool {
+  before.day.position_of(swap.flight) is some(at)
+    and is_trade_for(before, swap.role, at, swap.worker, after.day)
+    and after.day.flight(swap.flight) is some(flight)
+    and flight.worker(swap.role) == swap.worker
+    and (swap.role is :aircraft or crew_swaps.can_be_worked(before.day, after))
 }
 
 // Whether `end` comes of making each swap in turn that's possible by then, and skipping the rest.
@@ -98,8 +129,8 @@ spec fn is_replay(start: Forecast, moves: [Move], end: Forecast) -> Bool {
 }
 
 spec fn is_step(before: Forecast, move: Move, after: Forecast) -> Bool {
-  if move is :swap(number, tail) and can_swap(before, number, tail) {
-    is_swap(before, number, tail, after)
+  if move.as_swap() is some(swap) and can_swap(before, swap) {
+    is_swap(before, swap, after)
   } else {
     after == before
   }
@@ -109,12 +140,22 @@ spec fn is_step(before: Forecast, move: Move, after: Forecast) -> Bool {
 spec fn is_judged_right(start: Forecast, moves: [Move], index: Size, has_lapsed: Bool) -> Bool {
   require index < moves.size
 
-  match moves[index] {
-    :hold(inbound, outbound, _) => has_lapsed
-      == not start.day.connections.any(it => it.inbound == inbound and it.outbound == outbound)
-    :swap(number, tail) => any before: Forecast {
-      is_replay(start, moves[..index], before) and has_lapsed == not can_swap(before, number, tail)
-    }
+  swap = moves[index].as_swap() else return has_lapsed == is_lost_hold(start.day, moves[index])
+  any before: Forecast {
+    is_replay(start, moves[..index], before) and has_lapsed == not can_swap(before, swap)
+  }
+}
+
+spec fn is_lost_hold(day: Day, move: Move) -> Bool {
+  move is :hold(inbound, outbound, _)
+    and not day.connections.any(it => it.inbound == inbound and it.outbound == outbound)
+}
+
+// Only a swap of aircraft changes an aircraft's flights or their order, and the same goes for
+// crews.
+spec fn keeps_unswapped_rotas(start: Day, moves: [Move], end: Day) -> Bool {
+  every role: Role {
+    moves.any(it => it.as_swap()?.role == role) or keeps_rotas(start, end, role)
   }
 }
 
@@ -127,10 +168,11 @@ pub spec fn is_outcome(scenario: Scenario, outcome: Outcome) -> Bool {
         is_judged_right(start, scenario.moves, index, outcome.lapsed.has(index))
       })
       and does_no_harm(start.day, outcome.forecast.day)
+      and keeps_unswapped_rotas(start.day, scenario.moves, outcome.forecast.day)
   }
 }
 
-// Holds come first, as they change when aircraft are on the ground, and so which can be swapped.
+// Holds come first, as they change who is on the ground when, and so who can be swapped.
 pub fn Scenario.play(self) -> Outcome {
   claim never panics
   claim is_outcome(self, result)
@@ -158,6 +200,7 @@ pub fn Scenario.play(self) -> Outcome {
   proof doing_nothing_does_no_harm(start.day)
   for index, move in @moves {
     invariant is_replay(start, @moves[..index], forecast) and does_no_harm(start.day, forecast.day)
+    invariant keeps_unswapped_rotas(start.day, @moves[..index], forecast.day)
     invariant every at in 0..index { is_judged_right(start, @moves, at, lapsed.has(at)) }
     invariant every at: Size {
       if at >= index {
@@ -167,8 +210,8 @@ pub fn Scenario.play(self) -> Outcome {
 
     spec before = forecast
     proof replay_goes_on(start, @moves, index, before, before)
-    :swap(number, tail) = move else continue
-    forecast = with_swap(forecast, number, tail) catch obstacle {
+    swap = move.as_swap() else continue
+    forecast = with_swap(forecast, swap) catch obstacle {
       lapsed[index] = obstacle
       continue
     }
@@ -180,16 +223,28 @@ pub fn Scenario.play(self) -> Outcome {
   Outcome { forecast, moves: @moves, lapsed }
 }
 
-pub fn with_swap(forecast: Forecast, number: Int, tail: Str) -> Forecast {
+pub fn with_swap(forecast: Forecast, swap: Swap) -> Forecast {
   claim never panics
-  claim succeeds == can_swap(forecast, number, tail)
+  claim succeeds == can_swap(forecast, swap)
   claim if succeeds {
-    is_swap(forecast, number, tail, result) and does_no_harm(forecast.day, result.day)
+    is_swap(forecast, swap, result) and does_no_harm(forecast.day, result.day)
   }
 
-  at = forecast.day.position_of(number) else fail Obstacle.gone
-  other = forecast.day.find_aircraft(tail) else fail Obstacle.gone
-  swaps.swap_for(forecast, at, other) catch refusal { fail Obstacle.refused(refusal) }
+  claim every role: Role {
+    if succeeds and role != swap.role { keeps_rotas(forecast.day, result.day, role) }
+  }
+
+  at = forecast.day.position_of(swap.flight) else fail Obstacle.gone
+  match swap.role {
+    :aircraft => {
+      other = forecast.day.find_aircraft(swap.worker) else fail Obstacle.gone
+      swaps.swap_for(forecast, at, other) catch refusal { fail Obstacle.refused(refusal) }
+    }
+    :crew => {
+      other = forecast.day.find_crew(swap.worker) else fail Obstacle.gone
+      crew_swaps.swap_for(forecast, at, other) catch refusal { fail Obstacle.crew_refused(refusal) }
+    }
+  }
 }
 
 // Whether `after` has the same holds, and tries the same swaps, as if the move were simply put
@@ -202,7 +257,7 @@ pub spec fn is_added(before: Scenario, move: Move, after: Scenario) -> Bool {
     }
 }
 
-spec fn is_a_swap(move: Move) -> Bool { move is :swap(_, _) }
+spec fn is_a_swap(move: Move) -> Bool { move is not :hold(_, _, _) }
 
 // Adds a move. A hold and a release of the same connection cancel out.
 pub fn Scenario.add(edit self, move: Move) {

@@ -1,5 +1,5 @@
 import ./clock
-import ./fixtures { at, hub_day, odd_day, random_day, random_moves }
+import ./fixtures { at, hub_day, late_crew_day, odd_day, random_day, random_moves, with_reserve }
 import ./model { Model }
 
 fn departure(scenario: Scenario, number: Int) -> Text {
@@ -40,6 +40,20 @@ test "a move lapses when what it names is gone" {
   expect scenario.play().lapsed.values() == [:gone, :gone, :gone]
 }
 
+test "a crew with no base is still where it began, once its flights have been swapped away" {
+  day = with_reserve(late_crew_day(), "09:40")
+  outcome = Scenario { day, moves: [:swap_crew(4, "R"), :swap_crew(2, "B")] }.play()
+  expect outcome.lapsed.size == 0
+  expect outcome.forecast.legs.map(leg => Text(leg.flight.crew)) == ["A", "B", "R", "B"]
+}
+
+test "swaps of both kinds are made in the order that they were tried" {
+  // N1 lands in Denver at 10:00, and with crew B, flight 2 is gone by 09:00.
+  day = late_crew_day()
+  expect Scenario { day, moves: [:swap(2, "N1"), :swap_crew(2, "B")] }.play().lapsed.size == 0
+  expect Scenario { day, moves: [:swap_crew(2, "B"), :swap(2, "N1")] }.play().lapsed.keys() == [1]
+}
+
 test "any mix of holds, releases and swaps can be played" (seed: u32, picks: List<(Bool, u8, u8)>) {
   var scenario = Scenario { day: random_day(seed) }
   day = copy scenario.day
@@ -66,6 +80,7 @@ test "any moves on an awkward day go as the slow model says" (seed: u32, picks: 
   expect Set.of(outcome.lapsed.keys()) == model.struck_out
   expect Map.of(legs, leg => (Int(leg.flight.number), leg.departure)) == model.departures()
   expect Map.of(legs, leg => (Int(leg.flight.number), Text(leg.flight.aircraft))) == model.tails()
+  expect Map.of(legs, leg => (Int(leg.flight.number), Text(leg.flight.crew))) == model.crews()
   expect outcome.forecast.missed().map(it => (Int(it.inbound), Int(it.outbound))) == model.missed()
 }
 
@@ -76,18 +91,22 @@ test "those moves include swaps that are made, and swaps that lapse for each rea
     moves = random_moves(day, u32(seed + 1), 8)
     lapsed = Scenario { day, moves }.play().lapsed
     for index, move in moves {
-      if move is not :swap(_, _) { continue }
+      role = move.as_swap()?.role else continue
       fate = match lapsed.get(index) {
         none => "made"
         some(:gone) => "gone"
         some(:refused(:same_aircraft)) => "same aircraft"
         some(:refused(:not_together)) => "not together"
         some(:refused(:unsuited(_, _))) => "unsuited"
+        some(:crew_refused(:same_crew)) => "same crew"
+        some(:crew_refused(:not_together)) => "not together"
+        some(:crew_refused(:jump(_, _))) => "jump"
+        some(:crew_refused(:out_of_hours(_, _))) => "out of hours"
       }
 
-      seen.get_or_insert(fate, 0) += 1
+      seen.get_or_insert("{role.name} {fate}", 0) += 1
     }
   }
 
-  expect seen.size == 5 and seen["made"] > 200
+  expect seen.size == 5 + 6 and seen["aircraft made"] > 200 and seen["crew made"] > 150
 }

@@ -1,11 +1,6 @@
 // Why playing the moves one at a time gives a scenario's outcome.
 part of scenario
 
-spec fn is_lost_hold(day: Day, move: Move) -> Bool {
-  move is :hold(inbound, outbound, _)
-    and not day.connections.any(it => it.inbound == inbound and it.outbound == outbound)
-}
-
 proof fn holds_keep_a_day_coherent(day: Day, moves: [Move], held: Day) {
   require is_coherent(day) and has_holds(day, moves, held)
   claim is_coherent(held)
