@@ -38,6 +38,10 @@ pub view Help(on.close) {
         "is latest is the cause. If several tie, they're all causes, and mending just one gains nothing."
       </p>
       <p>
+        "A crew's first flight also waits for its start. A flight that lands after its crew's end is "
+        "out of hours. It still flies here, but it's marked, and no suggestion puts a flight there."
+      </p>
+      <p>
         "Swaps and releases are only trials. They sit on top of the day that you entered, and you can "
         "take any of them back. It's all kept in this browser."
       </p>

@@ -2,7 +2,7 @@
 import ./airports
 import ./rules/causes { Origin }
 import ./rules/clock
-import ./rules/day { Flight, Grounding }
+import ./rules/day { Crew, Flight, Grounding }
 import ./rules/doubts
 import ./rules/forecast { Forecast, Leg }
 import ./rules/links { Link }
@@ -47,6 +47,16 @@ pub fn origin_name(forecast: Forecast, origin: Origin) -> Text {
 // What a disruption holds, as in "N78LK from 10:35".
 pub fn grounding(held: Grounding) -> Text { "{held.tail} from {clock.time(held.start)}" }
 
+// A crew's hours, as in "06:30–20:30", if it has any.
+pub fn hours(crew: Crew) -> Text? {
+  match (crew.start, crew.end) {
+    (some(start), some(end)) => "{clock.time(start)}–{clock.time(end)}"
+    (some(start), none) => "from {clock.time(start)}"
+    (none, some(end)) => "until {clock.time(end)}"
+    (none, none) => none
+  }
+}
+
 // What the time between two linked flights is needed for.
 pub fn activity(link: Link) -> Str {
   match link {
@@ -78,9 +88,8 @@ pub fn obstacle(reason: Obstacle) -> Text {
     :crew_refused(:jump(flight, place)) =>
       "Crew {flight.crew} would be {place.map(it => "in {airports.city(it)}") else "elsewhere"}, "
         + "but flight {flight.number} leaves from {airports.city(flight.from)}."
-    :crew_refused(:out_of_hours(leg, over)) =>
-      "Crew {leg.flight.crew} would land flight {leg.flight.number} at {clock.time(leg.arrival())}, "
-        + "{overrun(over)}."
+    :crew_refused(:out_of_hours(leg, over)) => "Crew {leg.flight.crew} would land flight {leg.flight.number} at {clock.time(leg.arrival())}, "
+      + "{overrun(over)}."
   }
 }
 

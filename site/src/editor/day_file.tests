@@ -172,6 +172,15 @@ test "a file from before crews had hours opens with the figures that it had" {
   tab.type(css("input[type=file]"), "day.json")
   tab.click("Explore")
   expect tab.texts(css(".totals dd")) == ["1,290", "19", "1", "0"]
+
+  // There Reyes is in Denver from midnight, but in today's sample only from 15:25.
+  tab.click("Center flight 302")
+  tab.click("Swap crew…")
+  tab.click("Swap with Reyes")
+  expect tab.has_text(css(".moves .tradeoff"), "Saves 485 min")
+  tab.store(:local, "scenario", json.encode(Scenario { day: sample.day() }))
+  tab.click("Swap crew…")
+  expect tab.texts(css(".refused li")).has("Reyes Doesn't start until 15:25.")
 }
 
 test "so does a saved day from then, with its moves" {

@@ -1,7 +1,11 @@
 import json
-import test_tabs { css, open_tab }
+import test_tabs { BrowserTab, css, open_tab }
 import ../airports
-import ../rules/fixtures { aircraft, hub_day, leaking_day, odd_day, random_moves }
+import ../editor/steps { save }
+import ../rules/day { Crew, Day }
+import ../rules/fixtures {
+  aircraft, hub_day, late_crew_day, leaking_day, odd_day, random_moves, with_reserve,
+}
 import ../rules/model { Model }
 import ../rules/scenario { Scenario }
 
@@ -94,4 +98,109 @@ test "each flight's aircraft is said to be where the slow model left it, on awkw
       }
     }
   }
+}
+
+// Opens the choice of crews for flight 2.
+fn crews_for_2(take day: Day) -> BrowserTab {
+  tab = open_tab("/")
+  tab.store(:local, "scenario", json.encode(Scenario { day }))
+  tab.click("Center flight 2")
+  tab.click("Swap crew…")
+  tab
+}
+
+test "only a crew that's there and has the hours is offered, and each other has its reason" {
+  tab = open_tab("/")
+  tab.click("703 by 10 min")
+  tab.click("Swap crew…")
+  expect tab.has_text(css("dialog"), "Crew Amari is in Boston from 17:15 until 20:50.")
+  expect tab.texts(css(".possible :is(p, .tradeoff)")) == [
+    "Ito · 20:00–04:00+1",
+    "Flight 703 leaves at 20:50. Crew Amari is then done for the day.",
+    "Saves no time, misses no more connections, brings 1 flight within hours",
+  ]
+  expect tab.texts(css(".refused li"))[..4] == [
+    "Moreau Crew Amari would land flight 406 at 22:30, out of hours by 30 minutes.",
+    "Singh Crew Singh would land flight 703 at 22:10, out of hours by 10 minutes.",
+    "Okafor In Chicago at 20:50.",
+    "Lindqvist In Atlanta at 20:50.",
+  ]
+  expect tab.count(css(".refused li")) == 13
+}
+
+test "a release that sends a flight off before its reserve starts rules the swap out" {
+  tab = open_tab("/")
+  tab.click("703 by 10 min")
+  tab.click("Swap crew…")
+  tab.click("Swap with Ito")
+  expect tab.count(css(".overrun")) == 0 and tab.texts(css(".totals dd")).last() == "0 was 1"
+  expect tab.texts(css(".waiting-for .tradeoff"))
+    == ["Saves 55 min, misses 1 connection (14 passengers), rules out a swap that you're trying"]
+  tab.click("Release 703 from waiting for 405")
+  expect tab.texts(css(".lapsed :is(p, small)")) == [
+    "Swap crew Ito onto flight 703",
+    "No longer possible. The two crews aren't on the ground there together.",
+  ]
+  expect tab.texts(css(".board dd"))[1] == "19:55"
+}
+
+test "a crew swap outlasts a reload and a new name, and can be taken back" {
+  tab = crews_for_2(late_crew_day())
+  price = "Saves 150 min, misses 1 connection (10 passengers)"
+  expect tab.texts(css(".possible :is(p, .tradeoff)"))
+    == ["B", "Flight 2 leaves at 09:00. Crew A takes 4 to Los Angeles.", price]
+  tab.click("Swap with B")
+  tab.reload()
+  tab.click("Edit the day")
+  tab.click("Crews 2")
+  tab.click("Edit crew B")
+  save(tab, [("Name", "Bell")])
+  tab.click("Explore")
+  expect tab.texts(css(".moves :is(p, .tradeoff)")) == ["Swap crew Bell onto flight 2", price]
+  expect tab.texts(css(".bar.late b")) == ["1 +120"]
+  for index, workers in ["N1 · Crew A", "N2 · Crew Bell", "N2 · Crew Bell", "N3 · Crew A"] {
+    tab.click(css(".bar[data-flight='{index + 1}']"))
+    expect tab.has_text(css(".eyebrow"), workers)
+  }
+
+  tab.click("Take back: Swap crew Bell onto flight 2")
+  expect tab.texts(css(".totals dd")) == ["270", "3", "0", "0"]
+}
+
+test "a reserve's start is the original cause of what it delays" {
+  tab = crews_for_2(with_reserve(late_crew_day(), "09:40"))
+  tab.click("Swap with R")
+  expect tab.has_text(css(".moves .tradeoff"), "Saves 100 min")
+  expect tab.texts(css(".answer")) == [
+    "40 minutes late because of Crew R starts at 09:40, at its own gate. "
+      + "It goes on to delay 1 more flight, with 100 passengers.",
+  ]
+  tab.click("Center flight 3")
+  expect tab.texts(css(".board .leaves dd, .answer mark")) == ["12:10", "Crew R starts at 09:40"]
+}
+
+test "a crew that hasn't started, or that's nowhere, is said to be so" {
+  var day = with_reserve(late_crew_day(b_ends: "13:59"), "10:31")
+  day.crews.push(Crew { name: "C", changeover: 30 })
+  expect crews_for_2(day).texts(css("dialog .alert, .refused li")) == [
+    "No crew can take this flight.",
+    "B Crew B would land flight 3 at 14:00, out of hours by 1 minute.",
+    "R Doesn't start until 10:31.",
+    "C Has no base and no flights.",
+  ]
+}
+
+test "a hold or a slide strikes out a crew swap for as long as it's impossible" {
+  tab = crews_for_2(late_crew_day(b_ends: "14:00"))
+  tab.click("Swap with B")
+  expect tab.has_text(css(".waiting-for .tradeoff"), "rules out a swap that you're trying")
+  tab.click("Hold 2 for passengers from 1")
+  expect tab.texts(css(".lapsed small"))
+    == ["No longer possible. Crew B would land flight 3 at 15:00, out of hours by 60 minutes."]
+  tab.click("Take back: Hold 2 for passengers from 1")
+  tab.type("When Fog ends", "540")
+  expect tab.count(css(".lapsed")) == 0 and tab.has_text(css(".eyebrow"), "Crew B")
+  tab.type("When Fog ends", "545")
+  expect tab.texts(css(".lapsed small"))
+    == ["No longer possible. The two crews aren't on the ground there together."]
 }

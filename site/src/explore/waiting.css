@@ -1,4 +1,5 @@
 header { display: flex; flex-wrap: wrap; align-items: center; justify-content: space-between; gap: 0.5rem; }
+.swap-buttons { display: flex; flex-wrap: wrap; gap: 0.375rem; }
 h3 { min-height: 1.75rem; }
 
 ul { display: grid; gap: 0.5rem; margin: 0; padding: 0; list-style: none; }

@@ -3,7 +3,7 @@ import icons { Icon }
 import ../airports
 import ../desk
 import ../rules/clock
-import ../rules/day { Connection }
+import ../rules/day { Connection, Role }
 import ../rules/effects
 import ../rules/forecast { Forecast, Leg }
 import ../rules/scenario { toggle }
@@ -14,7 +14,7 @@ import ./symbols { LinkSymbol, carrier }
 import ./tradeoff { Tradeoff, try_move }
 
 pub view WaitingFor(forecast: Forecast, at: Size) {
-  var is_swapping = false
+  var swapping: Role? = none
   live rows = neighbors.into(forecast, at)
   leg = forecast.legs[at]
 
@@ -23,12 +23,16 @@ pub view WaitingFor(forecast: Forecast, at: Size) {
       <h3 id="waiting-for">
         <Icon name={icons.arrow_left}/>"What {leg.flight.number} is waiting for"
       </h3>
-      <button class="small" on.click={@is_swapping = true}>
-        <Icon name={icons.arrow_left_right}/>"Swap aircraft…"
-      </button>
+      <div class="swap-buttons">
+        for role in Role.all {
+          <button class="small" on.click={@swapping = role}>
+            <Icon name={icons.arrow_left_right}/>"Swap {role.name}…"
+          </button>
+        }
+      </div>
     </header>
-    if @is_swapping {
-      <SwapDialog forecast={forecast} at={at} on.close={@is_swapping = false}/>
+    if @swapping is some(role) {
+      <SwapDialog forecast={forecast} role={role} at={at} on.close={@swapping = none}/>
     }
     <ul>
       for index, row in @rows key index {

@@ -114,6 +114,13 @@ pub fn Day.find_crew(self, name: Str) -> read Crew? {
   @crews.first_where(crew => crew.name == name)
 }
 
+pub fn Day.workers(self, role: Role) -> List<Name> {
+  match role {
+    :aircraft => @aircraft.map(it => it.tail)
+    :crew => @crews.map(it => it.name)
+  }
+}
+
 // Where a worker begins the day.
 pub fn Day.base_of(self, role: Role, worker: Str) -> Airport? {
   match role {

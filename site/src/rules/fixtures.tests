@@ -1,9 +1,10 @@
 // Small days for the tests of the rules.
 import random
 import ./clock
-import ./day { Aircraft, Connection, Crew, Day, Disruption, Flight, Grounding }
+import ./day { Aircraft, Connection, Crew, Day, Disruption, Flight, Grounding, Role }
+import ./forecast { Forecast }
 import ./offers { swap_choices }
-import ./scenario { Move, Scenario, Swap, toggle, with_swap }
+import ./scenario { Move, Scenario, toggle }
 
 pub fn at(time: Str) -> clock.Minute { clock.read(time) else panic("not a time") }
 
@@ -273,20 +274,18 @@ pub fn random_moves(take day: Day, seed: u32, count: Int) -> List<Move> {
       0 => choices = [:hold(number, 99, false), :swap(number, "A"), :swap(number, "Z")]
       1 => choices = [:swap_crew(number, "InDEN"), :swap_crew(number, "Ames")]
       2..=4 => choices = connections.map(toggle)
-      5..=6 => for each in forecast.day.flights {
-        for crew in forecast.day.crews {
-          swap = Swap { role: :crew, flight: each.number, worker: crew.name }
-          _ = with_swap(forecast, swap) catch _ { continue }
-          choices.push(swap.as_move())
-        }
-      }
-      else => for at in 0..forecast.legs.size {
-        choices.append(swap_choices(forecast, at).possible.map(it => it.offer.move))
-      }
+      5..=6 => choices = possible_swaps(forecast, :crew)
+      else => choices = possible_swaps(forecast, :aircraft)
     }
 
     if not choices.is_empty() { scenario.add(choices[rng.below(choices.size)]) }
   }
 
   scenario.moves
+}
+
+fn possible_swaps(forecast: Forecast, role: Role) -> List<Move> {
+  List
+    .filled_by(forecast.legs.size, at => swap_choices(forecast, role, at))
+    .flat_map(choices => choices.possible.map(it => it.offer.move))
 }

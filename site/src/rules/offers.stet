@@ -1,6 +1,6 @@
 // The moves that are open to the controller, each with what it would do.
 import ./causes { causes, upstream }
-import ./day { Aircraft, Flight }
+import ./day { Flight, Name, Role }
 import ./effects { Effect, passengers_on }
 import ./forecast { Forecast }
 import ./scenario { Move, Obstacle, Outcome, Scenario, Swap, toggle, with_swap }
@@ -8,32 +8,32 @@ import ./scenario { Move, Obstacle, Outcome, Scenario, Swap, toggle, with_swap }
 // `departure` is when the flight in question would then leave.
 pub data Offer { move: Move, departure: Int, effect: Effect }
 
-// `in_return` is the first flight that the old aircraft would take, if the new one had any left.
-pub data SwapOffer { aircraft: Aircraft, offer: Offer, in_return: Flight? }
+// `in_return` is the first flight that the old worker would take, if the new one had any left.
+pub data SwapOffer { worker: Name, offer: Offer, in_return: Flight? }
 
-// Each other aircraft is in one list or the other. The best swap comes first.
-pub data SwapChoices { possible: List<SwapOffer> = [], refused: List<(Aircraft, Obstacle)> = [] }
+// Each other aircraft, or each other crew, is in one list or the other. The best swap comes first.
+pub data SwapChoices { possible: List<SwapOffer> = [], refused: List<(Name, Obstacle)> = [] }
 
-pub fn swap_choices(forecast: Forecast, at: Size) -> SwapChoices {
+pub fn swap_choices(forecast: Forecast, role: Role, at: Size) -> SwapChoices {
   flight = forecast.legs[at].flight
   var choices = SwapChoices {}
-  for aircraft in forecast.day.aircraft {
-    if aircraft.tail == flight.aircraft { continue }
-    swap = Swap { role: :aircraft, flight: flight.number, worker: aircraft.tail }
+  for worker in forecast.day.workers(role) {
+    if worker == flight.worker(role) { continue }
+    swap = Swap { role, flight: flight.number, worker }
     after = with_swap(forecast, swap) catch obstacle {
-      choices.refused.push((aircraft, obstacle))
+      choices.refused.push((worker, obstacle))
       continue
     }
 
     in_return = after.day.flights.first_where(
-      it => it.aircraft == flight.aircraft
-        and forecast.day.flight(it.number)?.aircraft == aircraft.tail
+      it => it.worker(role) == flight.worker(role)
+        and forecast.day.flight(it.number) is some(was)
+        and was.worker(role) == worker
     )
 
     departure = departure_of(after, flight)
-    move = Move.swap(flight.number, aircraft.tail)
-    offer = Offer { move, departure, effect: effects.between(forecast, after) }
-    choices.possible.push(SwapOffer { aircraft, offer, in_return })
+    offer = Offer { move: swap.as_move(), departure, effect: effects.between(forecast, after) }
+    choices.possible.push(SwapOffer { worker, offer, in_return })
   }
 
   choices.possible.sort_by(choice => -choice.offer.effect.minutes_saved)

@@ -23,12 +23,12 @@ test "a release is suggested that gets a flight away before its aircraft is grou
   expect best?.move == Move.hold(1, 4, false) and best?.effect.minutes_saved == 230
 }
 
-test "a swap that's offered does just what its offer said" (seed: u32, picks: List<u8>) {
-  var scenario = Scenario { day: random_day(seed) }
+test "a swap that's offered does just what its offer said" (seed: u32, picks: List<(Role, u8)>) {
+  var scenario = Scenario { day: if seed % 2 == 0 { random_day(seed) } else { odd_day(seed) } }
   if scenario.day.flights.is_empty() { return }
-  for pick in picks[..min(picks.size, 6)] {
+  for (role, pick) in picks[..min(picks.size, 6)] {
     before = scenario.play().forecast
-    choice = swap_choices(before, Int(pick) % before.legs.size).possible.first() else continue
+    choice = swap_choices(before, role, Int(pick) % before.legs.size).possible.first() else continue
     scenario.add(choice.offer.move)
     outcome = scenario.play()
     expect outcome.lapsed.size == 0
@@ -36,24 +36,40 @@ test "a swap that's offered does just what its offer said" (seed: u32, picks: Li
   }
 }
 
-test "each other aircraft is offered or refused as the slow model says" (seed: u32, picks: u32) {
+fn lists_in(model: Model, role: Role) -> Map<Text, List<Flight>> {
+  if role is :crew { model.duties } else { model.rotas }
+}
+
+test "each other aircraft or crew is offered or refused as the slow model says" (
+  seed: u32,
+  picks: u32,
+  role: Role,
+) {
   day = odd_day(seed)
   moves = random_moves(day, picks, 3)
   (forecast, before) = (Scenario { day, moves }.play().forecast, Model.of(day, moves))
+  lists = lists_in(before, role)
   for at, flight in forecast.day.flights {
-    choices = swap_choices(forecast, at)
+    choices = swap_choices(forecast, role, at)
     savings = choices.possible.map(it => it.offer.effect.minutes_saved)
     expect savings == savings.sorted().reversed()
-    expect choices.possible.size + choices.refused.size == day.aircraft.size - 1
-    for other in day.aircraft.filter(it => it.tail != flight.aircraft) {
-      after = Model.of(day, moves + [Move.swap(flight.number, other.tail)])
-      choice = choices.possible.first_where(it => it.aircraft == other)
+    expect choices.possible.size + choices.refused.size == lists.size - 1
+    for other in lists.keys().filter(it => it != flight.worker(role)) {
+      move: Move = if role is :crew {
+        :swap_crew(flight.number, other)
+      } else {
+        :swap(flight.number, other)
+      }
+
+      after = Model.of(day, moves + [move])
+      choice = choices.possible.first_where(it => it.worker == other)
       expect (choice is none) == after.struck_out.has(moves.size)
       offered = choice else continue
       expect offered.offer.departure == after.departures()[flight.number]
       expect offered.offer.effect.minutes_saved == before.total_delay() - after.total_delay()
       expect offered.in_return?.number
-        == after.rotas[flight.aircraft].first_where(it => before.rotas[other.tail].has(it))?.number
+        == lists_in(after, role)[flight.worker(role)]
+          .first_where(it => lists[other].has(it))?.number
     }
   }
 }
