@@ -2,7 +2,9 @@
 import icons { Icon }
 import ../desk
 import ../rules/clock
+import ../rules/day { Flight }
 import ../rules/forecast { Forecast }
+import ../rules/hours { minutes_over }
 import ../rules/offers { Offer }
 import ../words
 import ./tradeoff { Tradeoff, try_move }
@@ -13,29 +15,38 @@ pub view Advice(forecast: Forecast, at: Size) {
   live found = offers.suggestions(desk.scenario, desk.outcome, at)
   leg = forecast.legs[at]
 
-  if not leg.is_late() { return }
+  goal = match (minutes_over(forecast, leg), leg.is_late()) {
+    (some(_), true) => "within hours, or away sooner"
+    (some(_), false) => "within hours"
+    (none, true) => "away sooner"
+    (none, false) => return
+  }
 
   <section class="panel advice" aria-labelledby="advice">
-    <h3 id="advice"><Icon name={icons.lightbulb}/>"To get {leg.flight.number} away sooner"</h3>
+    <h3 id="advice"><Icon name={icons.lightbulb}/>"To get {leg.flight.number} {goal}"</h3>
     if @found.is_empty() {
-      <p class="muted note">"No single swap or release on its trail would help it."</p>
+      <p class="muted note">
+        <span>"No single swap or release on its trail would help it."</span>
+        " Those that put a flight out of hours don't count."
+      </p>
     } else {
       <ul>
         for offer in @found[..min(@found.size, most_shown)] key words.move(offer.move) {
-          <Suggestion offer={offer} number={leg.flight.number}/>
+          <Suggestion offer={offer} flight={leg.flight}/>
         }
       </ul>
     }
   </section>
 }
 
-view Suggestion(offer: Offer, number: Int) {
+view Suggestion(offer: Offer, flight: Flight) {
   title = words.move(offer.move)
+  hours = if offer.brings_within_hours(flight) { ", and land within hours" } else { "" }
 
   <li class="offer">
     <div>
       <p><b>{title}</b></p>
-      <p class="note">"{number} would leave at {clock.time(offer.departure)}."</p>
+      <p class="note">"{flight.number} would leave at {clock.time(offer.departure)}{hours}."</p>
       <Tradeoff effect={offer.effect}/>
     </div>
     <button class="primary" aria-label="Try: {title}" on.click={try_move(offer.move, offer.effect)}>

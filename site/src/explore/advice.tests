@@ -1,4 +1,7 @@
+import json
 import test_tabs { css, open_tab }
+import ../rules/fixtures { late_crew_day, leaking_day, with_reserve }
+import ../rules/scenario { Scenario }
 
 with test_tabs
 
@@ -6,6 +9,8 @@ test "the advice reaches up the trail, and trying it does what it said" {
   tab = open_tab("/")
   expect tab.texts(css(".offer p")) == [
     "Swap N75LK onto flight 405",
+    "405 would leave at 18:00.",
+    "Swap crew Lindqvist onto flight 302",
     "405 would leave at 18:00.",
     "Release 404 from waiting for 303",
     "405 would leave at 18:00.",
@@ -28,4 +33,41 @@ test "nothing helps a flight that's in the fog itself" {
   tab = open_tab("/")
   tab.click("Center flight 101")
   expect tab.is_visible("No single swap or release on its trail would help it.")
+}
+
+test "a crew swap far up the trail is suggested, and puts the flight on time" {
+  tab = open_tab("/")
+  price = "Saves 485 min, misses 1 connection (9 passengers), rescues 1 connection (6 passengers), "
+    + "brings 1 flight within hours"
+  expect tab.texts(css(".offer .tradeoff"))[1] == price
+  tab.click("Try: Swap crew Lindqvist onto flight 302")
+  expect tab.texts(css(".moves .tradeoff")) == [price]
+  for number in [302, 405] {
+    expect tab.texts(css(".bar[data-flight='{number}'] b")) == ["{number}"]
+  }
+
+  tab.type("Find a flight", "Okafor")
+  expect tab.texts(css("[role=option] b")) == ["101", "102", "103"]
+}
+
+test "a swap that would put a flight out of hours isn't suggested" {
+  tab = open_tab("/")
+  tab.store(:local, "scenario", json.encode(Scenario { day: leaking_day() }))
+  tab.click("Follow Oil leak")
+  expect tab.texts(css(".offer :is(b, .tradeoff)"))
+    == ["Swap N1 onto flight 2", "Saves 330 min, misses no more connections"]
+}
+
+test "a flight that's on time, but out of hours, is offered a crew that has the hours" {
+  day = with_reserve(late_crew_day(a_ends: "12:59", b_ends: "12:59"), "09:40")
+  tab = open_tab("/")
+  tab.store(:local, "scenario", json.encode(Scenario { day }))
+  tab.click("4 by 1 min")
+  expect tab.texts(css(".advice :is(h3, p)")) == [
+    "To get 4 within hours",
+    "Swap crew R onto flight 4",
+    "4 would leave at 11:00, and land within hours.",
+  ]
+  tab.click("Try: Swap crew R onto flight 4")
+  expect tab.count(css(".advice, .overrun")) == 0
 }

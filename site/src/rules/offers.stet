@@ -40,22 +40,26 @@ pub fn swap_choices(forecast: Forecast, role: Role, at: Size) -> SwapChoices {
   choices
 }
 
-// The single moves, anywhere along its trail, that would get the flight `at` away sooner. Those
-// that help it most come first, and then those that leave the fewest passengers behind.
+// The single moves, anywhere along its trail, that would bring the flight `at` within hours or get
+// it away sooner, and that put no flight out of hours. Those that bring it within hours come first,
+// then those that help it most, and then those that leave the fewest passengers behind.
 pub fn suggestions(scenario: Scenario, now: Outcome, at: Size) -> List<Offer> {
-  forecast = now.forecast
+  claim every offer in result { offer.effect.put_out_of_hours.is_empty() }
+
+  (forecast, leg) = (now.forecast, now.forecast.legs[at])
   var found = List<Offer>()
   for position in upstream(forecast, at).keys() {
-    swapped = forecast.legs[position].flight.number
-    for aircraft in forecast.day.aircraft {
-      swap = Swap { role: :aircraft, flight: swapped, worker: aircraft.tail }
-      after = with_swap(forecast, swap) catch _ { continue }
-      departure = departure_of(after, forecast.legs[at].flight)
-      found.push(Offer {
-        move: :swap(swapped, aircraft.tail),
-        departure,
-        effect: effects.between(forecast, after),
-      })
+    for role in Role.all {
+      for worker in forecast.day.workers(role) {
+        swap = Swap { role, flight: forecast.legs[position].flight.number, worker }
+        after = with_swap(forecast, swap) catch _ { continue }
+        departure = departure_of(after, leg.flight)
+        found.push(Offer {
+          move: swap.as_move(),
+          departure,
+          effect: effects.between(forecast, after),
+        })
+      }
     }
 
     for link in causes(forecast, position) {
@@ -69,8 +73,20 @@ pub fn suggestions(scenario: Scenario, now: Outcome, at: Size) -> List<Offer> {
   }
 
   found
-    .filter(it => it.departure < forecast.legs[at].departure)
-    .sorted_by(it => (it.departure, passengers_on(it.effect.lost), -it.effect.minutes_saved))
+    .filter(it => it.effect.put_out_of_hours.is_empty())
+    .filter(it => it.brings_within_hours(leg.flight) or it.departure < leg.departure)
+    .sorted_by(
+      it => (
+        not it.brings_within_hours(leg.flight),
+        it.departure,
+        passengers_on(it.effect.lost),
+        -it.effect.minutes_saved,
+      )
+    )
+}
+
+pub fn Offer.brings_within_hours(self, flight: Flight) -> Bool {
+  @effect.brought_within_hours.has(flight.number)
 }
 
 // Every release that might help a flight. A hold needn't be a cause for that, since it can keep a

@@ -1,4 +1,7 @@
-import ./fixtures { fog, hub_day, odd_day, random_day, random_moves, repair }
+import ./clock
+import ./fixtures {
+  fog, hub_day, late_crew_day, odd_day, random_day, random_moves, repair, with_reserve,
+}
 import ./model { Model }
 
 test "a flight is offered the swaps further up its trail" {
@@ -6,6 +9,18 @@ test "a flight is offered the swaps further up its trail" {
   found = suggestions(scenario, scenario.play(), 4)
   expect found.map(it => (it.move, it.effect.minutes_saved))
     == [(:swap(2, "C"), 75), (:swap(2, "B"), 70)]
+}
+
+test "a move that brings a flight within hours comes before one that gets it away sooner" {
+  // With the release alone, crew A would still land flight 3 two hours after its end.
+  var day = with_reserve(late_crew_day(a_ends: "13:00"), "10:30")
+  (day.connections[0].is_held, day.connections[0].transfer) = (true, 60)
+  day.crews.remove(1)
+  day.flights.remove(3)
+  scenario = Scenario { day }
+  found = suggestions(scenario, scenario.play(), 2)
+  expect found.map(it => (it.move, clock.time(it.departure)))
+    == [(:swap_crew(2, "R"), "13:30"), (:hold(1, 2, false), "13:00")]
 }
 
 test "nothing is suggested that a tie would cancel" {
@@ -87,15 +102,29 @@ test "the suggestions are every release, and every swap on the trail, that helps
   for position in upstream(now.forecast, at).keys() {
     number = now.forecast.legs[position].flight.number
     moves.append(day.aircraft.map(it => Move.swap(number, it.tail)))
+    moves.append(day.crews.map(it => Move.swap_crew(number, it.name)))
   }
 
-  helpful = moves
-    .map(move => (move, Model.of(day, [move]).departures()[leg.flight.number]))
-    .filter(it => it.1 < leg.departure)
+  // Each helpful move, with whether it brings the flight within hours, and when that would leave.
+  var helpful = Map<Move, (Bool, Int)>()
+  (centered, out_before) = (leg.flight.number, Model.of(day, []).overruns())
+  for move in moves {
+    after = Model.of(day, [move])
+    (departure, out_after) = (after.departures()[centered], after.overruns())
+    if out_after.keys().any(number => not out_before.has(number)) { continue }
+    is_rescued = out_before.has(centered) and not out_after.has(centered)
+    if is_rescued or departure < leg.departure { helpful[move] = (is_rescued, departure) }
+  }
+
   found = suggestions(scenario, now, at)
-  expect found.size == helpful.size and found.all(it => helpful.has((it.move, it.departure)))
+  expect found.size == helpful.size and found.all(it => helpful.get(it.move)?.1 == it.departure)
   ranks = found.map(
-    it => (it.departure, it.effect.lost.sum(lost => lost.passengers), -it.effect.minutes_saved)
+    it => (
+      not helpful[it.move].0,
+      it.departure,
+      it.effect.lost.sum(lost => lost.passengers),
+      -it.effect.minutes_saved,
+    )
   )
   expect ranks == ranks.sorted()
 }
