@@ -5,7 +5,10 @@ header .link { margin-inline-start: auto; }
 .scroller { display: flex; padding-block: 1.375rem 0.375rem; overflow-x: auto; overflow-y: hidden; isolation: isolate; }
 
 .names { position: sticky; left: 0; z-index: 2; flex: none; max-width: 7rem; background: var(--panel); box-shadow: 0 -1.375rem var(--panel); }
-.names span { display: block; padding-right: 0.625rem; overflow: hidden; font-size: 0.8125rem; font-weight: 600; line-height: 46px; text-overflow: ellipsis; white-space: nowrap; }
+.names div { display: grid; align-content: center; padding-right: 0.625rem; line-height: 1.25; }
+.names :is(span, small) { overflow: hidden; text-overflow: ellipsis; white-space: nowrap; }
+.names span { font-size: 0.8125rem; font-weight: 600; }
+.names small { color: var(--muted-foreground); font-size: 0.6875rem; }
 
 .lanes {
   position: relative;
@@ -15,6 +18,10 @@ header .link { margin-inline-start: auto; }
 
 .hour { position: absolute; inset-block: -1.375rem 0; padding-left: 0.25rem; border-left: 1px solid var(--border); color: var(--muted-foreground); font-size: 0.6875rem; }
 .spare { position: absolute; left: 0.75rem; display: flex; align-items: center; color: var(--muted-foreground); font-size: 0.8125rem; font-style: italic; }
+
+.duty { position: absolute; height: 42px; margin-top: 2px; background: color-mix(in srgb, var(--crew) 12%, transparent); }
+.duty.starts { border-left: 2px solid var(--crew); }
+.duty.ends { border-right: 2px solid var(--crew); }
 
 /* The box is one pixel high and overflows, so x is in percent while y is in pixels. */
 .threads { position: absolute; z-index: 1; width: 100%; height: 1px; overflow: visible; pointer-events: none; }

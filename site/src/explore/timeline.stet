@@ -83,7 +83,14 @@ pub view Timeline(forecast: Forecast, at: Size) {
     </header>
     <div id="lanes" class="scroller">
       <div class="names">
-        for name in @lanes { <span style.height="{lane_height}px">{name}</span> }
+        for lane, name in @lanes key name {
+          <div style.height="{lane_height}px">
+            <span>{name}</span>
+            if @grouping is :crew and words.hours(forecast.day.crews[lane]) is some(text) {
+              <small>{text}</small>
+            }
+          </div>
+        }
       </div>
       <div
         class="lanes"
@@ -93,7 +100,10 @@ pub view Timeline(forecast: Forecast, at: Size) {
         for hour in @hours.first..@hours.last {
           <span class="hour" style.left="{@hours.place(hour * 60)}%">{clock.time(hour * 60)}</span>
         }
-        if @grouping is :aircraft { <Spares day={forecast.day}/> }
+        match @grouping {
+          :aircraft => <Spares day={forecast.day}/>
+          :crew => <Duties day={forecast.day} hours={@hours}/>
+        }
         <Threads forecast={forecast} trail={@trail} hours={@hours} grouping={@grouping}/>
         for position, leg in forecast.legs key leg.flight.number {
           <Bar
@@ -116,6 +126,32 @@ view Spares(day: Day) {
     <span class="spare" style.top="{lane * lane_height}px" style.height="{lane_height}px">
       "Spare in {airports.city(aircraft.base)}"
     </span>
+  }
+}
+
+// Each crew's hours, as far as the timeline goes, and where each reserve is.
+view Duties(day: Day, hours: Hours) {
+  (earliest, latest) = (hours.first * 60, hours.last * 60)
+
+  for lane, crew in day.crews {
+    from = Int(crew.start else earliest).clamp(earliest, latest)
+    until = Int(crew.end else latest).clamp(earliest, latest)
+    if (crew.start is not none or crew.end is not none) and from < until {
+      <i
+        class="duty"
+        class.starts={crew.start == from}
+        class.ends={crew.end == until}
+        data-crew={crew.name}
+        style.top="{lane * lane_height}px"
+        style.left="{hours.place(from)}%"
+        style.width="{hours.length(until - from)}%"
+      ></i>
+    }
+    if crew.base is some(base) and not day.flights.any(flight => flight.crew == crew.name) {
+      <span class="spare" style.top="{lane * lane_height}px" style.height="{lane_height}px">
+        "Reserve in {airports.city(base)}"
+      </span>
+    }
   }
 }
 

@@ -1,4 +1,8 @@
+import json
 import test_tabs { css, open_tab, wait }
+import ../rules/day { Crew }
+import ../rules/fixtures { late_crew_day, with_reserve }
+import ../rules/scenario { Scenario }
 
 with test_tabs
 
@@ -13,7 +17,7 @@ test "a bar starts when its flight really leaves, in the lane of its aircraft or
     (tab.bounding_box(css(".hour", text: "19:00")), tab.bounding_box(css(".hour", text: "20:00")))
   minute = (eight.x - seven.x) / 60.0
   expect (bar.x - (seven.x + 5.0 * minute)).abs() < 1.0 and (bar.width - 75.0 * minute).abs() < 1.0
-  expect bar.y - tab.bounding_box(css(".names span", text: "N74LK")).y == 5.0
+  expect bar.y - tab.bounding_box(css(".names div", text: "N74LK")).y == 5.0
 }
 
 test "the lanes can be crews, and a spare aircraft has a lane of its own" {
@@ -21,8 +25,40 @@ test "the lanes can be crews, and a spare aircraft has a lane of its own" {
   expect tab.texts(css(".spare")) == ["Spare in Denver"]
   tab.click("By crew")
   expect tab.texts(css(".names span"))[..3] == ["Okafor", "Lindqvist", "Baptiste"]
-  expect tab.count(css(".spare")) == 0
+  expect tab.texts(css(".spare")) == ["Reserve in Boston"]
   expect (tab.attribute(css(`.bar[data-flight="302"]`), "style") else "").contains("top: 0px")
+}
+
+test "by crew, each lane has its crew's hours, in words and as a band" {
+  tab = open_tab("/")
+  tab.resize(1440, 900)
+  expect tab.count(css(".duty, .names small")) == 0
+  tab.click("By crew")
+  wait(1s)
+  hours = tab.texts(css(".names small"))
+  expect [hours[0], hours[11], hours[14]] == ["06:30–20:30", "12:30–22:00", "20:00–04:00+1"]
+
+  (eight, ten) =
+    (tab.bounding_box(css(".hour", text: "20:00")), tab.bounding_box(css(".hour", text: "22:00")))
+  (amari, ito) =
+    (tab.bounding_box(css("[data-crew=Amari]")), tab.bounding_box(css("[data-crew=Ito]")))
+  expect (amari.x + amari.width - ten.x).abs() < 1.0 and (ito.x - eight.x).abs() < 1.0
+
+  // Ito goes on past the last hour that's drawn, so that band has no end.
+  expect tab.count(css(".ends[data-crew=Amari]")) == 1
+    and tab.count(css(".ends[data-crew=Ito]")) == 0
+}
+
+test "a crew may have only a start, only an end, or hours that are off the timeline" {
+  var day = with_reserve(late_crew_day(a_ends: "13:00"), "19:00")
+  day.crews[1].start = 600
+  day.crews.push(Crew { name: "C", changeover: 30 })
+  tab = open_tab("/")
+  tab.store(:local, "scenario", json.encode(Scenario { day }))
+  tab.click("By crew")
+  expect tab.texts(css(".names :is(span, small)"))
+    == ["A", "until 13:00", "B", "from 10:00", "R", "19:00–20:00", "C"]
+  expect tab.count(css(".duty")) == 2 and tab.texts(css(".spare")) == ["Reserve in Denver"]
 }
 
 test "the trail is picked out, and choosing a bar centers its flight" {
