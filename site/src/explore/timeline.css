@@ -17,14 +17,15 @@ header .link { margin-inline-start: auto; }
 }
 
 .hour { position: absolute; inset-block: -1.375rem 0; padding-left: 0.25rem; border-left: 1px solid var(--border); color: var(--muted-foreground); font-size: 0.6875rem; }
-.spare { position: absolute; left: 0.75rem; display: flex; align-items: center; color: var(--muted-foreground); font-size: 0.8125rem; font-style: italic; }
+.spare { position: absolute; left: 0.5rem; z-index: 1; margin-top: 12px; padding-inline: 0.25rem; border-radius: 4px; background: var(--panel); line-height: 22px; color: var(--muted-foreground); font-size: 0.8125rem; font-style: italic; }
 
 .duty { position: absolute; height: 42px; margin-top: 2px; background: color-mix(in srgb, var(--crew) 12%, transparent); }
 .duty.starts { border-left: 2px solid var(--crew); }
 .duty.ends { border-right: 2px solid var(--crew); }
 
-/* The box is one pixel high and overflows, so x is in percent while y is in pixels. */
-.threads { position: absolute; z-index: 1; width: 100%; height: 1px; overflow: visible; pointer-events: none; }
+/* The box is one pixel high and overflows, so x is in percent while y is in pixels. It has no
+   z-index, so that it runs behind the bars and their words. */
+.threads { position: absolute; width: 100%; height: 1px; overflow: visible; pointer-events: none; }
 .threads path { fill: none; stroke: var(--carrier); stroke-width: 2.5; vector-effect: non-scaling-stroke; }
 
 .bar, .planned, .over { position: absolute; transition: left 0.3s, top 0.3s, width 0.3s; }

@@ -123,7 +123,7 @@ pub view Timeline(forecast: Forecast, at: Size) {
 view Spares(day: Day) {
   for lane, aircraft in day.aircraft {
     if day.flights.any(flight => flight.aircraft == aircraft.tail) { continue }
-    <span class="spare" style.top="{lane * lane_height}px" style.height="{lane_height}px">
+    <span class="spare" style.top="{lane * lane_height}px">
       "Spare in {airports.city(aircraft.base)}"
     </span>
   }
@@ -148,7 +148,7 @@ view Duties(day: Day, hours: Hours) {
       ></i>
     }
     if crew.base is some(base) and not day.flights.any(flight => flight.crew == crew.name) {
-      <span class="spare" style.top="{lane * lane_height}px" style.height="{lane_height}px">
+      <span class="spare" style.top="{lane * lane_height}px">
         "Reserve in {airports.city(base)}"
       </span>
     }

@@ -66,6 +66,9 @@ test "the trail is picked out, and choosing a bar centers its flight" {
   expect tab.texts(css(".bar.on-trail b"))
     == ["101 +120", "302 +95", "303 +85", "404 +75", "405 +65", "703 +55", "406 +55"]
   expect tab.count(css(".threads path")) == 7
+
+  // Every bar is drawn after the threads, and so over them.
+  expect tab.count(css(".threads ~ .bar")) == 37
   tab.click("Flight 105, Miami to Atlanta, leaves 19:30, on time")
   expect tab.texts(css(".bar.on-trail b")) == ["105"] and tab.count(css(".threads path")) == 0
   expect tab.texts(css(".headline h2")) == ["Miami to Atlanta"]
