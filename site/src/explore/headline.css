@@ -26,6 +26,7 @@ h2 { font-size: clamp(1.5rem, 3vw, 2.125rem); letter-spacing: -0.02em; line-heig
 .late .leaves dd { color: #ffc247; }
 
 .answer { flex-basis: 100%; font-size: 1.125rem; line-height: 1.55; }
+.answer ul { display: grid; gap: 0.125rem; margin-block: 0.25rem; padding-inline-start: 1.25rem; font-size: 1rem; }
 .answer strong { color: var(--late); }
 
 .overrun { display: flex; flex-basis: 100%; align-items: center; gap: 0.5rem; padding: 0.375rem 0.75rem; border-radius: var(--radius); background: var(--overrun); color: var(--panel); }

@@ -20,13 +20,13 @@ pub view Headline(forecast: Forecast, at: Size) {
       <h2>{words.cities(flight)}</h2>
     </div>
     <Board leg={leg}/>
-    <p class="answer" role="status">
+    <div class="answer" role="status">
       if leg.is_late() {
         <Answer forecast={forecast} at={at}/>
       } else {
         "It leaves on time. Nothing holds it up."
       }
-    </p>
+    </div>
     <Overrun forecast={forecast} leg={leg}/>
   </header>
 }
@@ -53,14 +53,22 @@ view Board(leg: Leg) {
 }
 
 view Answer(forecast: Forecast, at: Size) {
-  roots = story.roots(forecast, desk.origins[at], at)
+  roots =
+    story.roots(forecast, desk.origins[at], at).sorted_by(it => it.origin is not :disruption(_))
 
   <strong>{words.lateness(forecast.legs[at])}</strong>
-  " because of "
-  for index, root in roots key index {
-    if index > 0 { ", and " }
-    <mark>{words.origin_name(forecast, root.origin)}</mark>
-    ", {root.place()}"
+  if roots is [root] {
+    " because of " <Reason forecast={forecast} root={root}/> ". {story.spread(forecast, at)}"
+  } else {
+    " because of:"
+    <ul>
+      for index, root in roots key index { <li><Reason forecast={forecast} root={root}/></li> }
+    </ul>
+    <p>{story.spread(forecast, at)}</p>
   }
-  ". {story.spread(forecast, at)}"
+}
+
+view Reason(forecast: Forecast, root: story.Root) {
+  <mark>{words.origin_name(forecast, root.origin)}</mark>
+  ", {root.place()}"
 }

@@ -16,11 +16,12 @@ test "the first screen explains the evening flight" {
   ]
 }
 
-// Centers a flight, and reads the sentence under its cities.
+// Centers a flight, and reads the answer under its cities, with a "|" between the parts of a list.
 fn answer_for(tab: BrowserTab, number: Int) -> Text {
   tab.type("Find a flight", "{number}")
   tab.press("enter")
-  tab.texts(css(".answer")).join("\n")
+  is_list = tab.count(css(".answer ul")) > 0
+  tab.texts(css(if is_list { ".answer :is(strong, li, p)" } else { ".answer" })).join("|")
 }
 
 test "snow that holds a flight bound for Chicago isn't far from Chicago's flights" {
@@ -49,8 +50,8 @@ test "a disruption's name doesn't say which end of a held flight it's at" {
 // The fog holds 101 too, which lands in Denver, but isn't on this trail.
 test "each of two tied causes is judged by its own flights on the trail" {
   expect answer_for(open_tab("/"), 204)
-    == "30 minutes late because of Fog in San Francisco, 3 flights back, in a city it never visits, "
-      + "and Oil leak in Dallas, 1 flight back. The delay stops here."
+    == "30 minutes late|Fog in San Francisco, 3 flights back, in a city it never visits|"
+      + "Oil leak in Dallas, 1 flight back|The delay stops here."
 }
 
 test "a tight link is only where its flight leaves from" {
@@ -62,10 +63,23 @@ test "a tight link is only where its flight leaves from" {
   save(tab, [("Minutes gate to gate", "120")])
 
   expect answer_for(tab, 404)
-    == "25 minutes late because of "
-      + "Tight turnaround before 403 in St. Louis, 1 flight back, in a city it never visits, and "
-      + "Tight crew change before 403 in St. Louis, 1 flight back, in a city it never visits. "
+    == "25 minutes late|"
+      + "Tight turnaround before 403 in St. Louis, 1 flight back, in a city it never visits|"
+      + "Tight crew change before 403 in St. Louis, 1 flight back, in a city it never visits|"
       + "It goes on to delay 3 more flights, with 293 passengers."
+}
+
+test "several original causes are a list, with the disruptions first" {
+  var day = late_crew_day()
+  (day.crews[0].start, day.crews[0].changeover) = (480, 90)
+  tab = open_tab("/")
+  tab.store(:local, "scenario", json.encode(Scenario { day }))
+  _ = answer_for(tab, 2)
+  expect tab.texts(css(".answer li")) == [
+    "Fog, 1 flight back",
+    "Tight crew change before 2 in Denver, at its own gate",
+    "Crew A starts at 08:00, 1 flight back, in a city it never visits",
+  ]
 }
 
 test "three causes that tie are all named, listed and drawn" {
@@ -76,8 +90,8 @@ test "three causes that tie are all named, listed and drawn" {
   tab = open_tab("/")
   tab.store(:local, "scenario", json.encode(Scenario { day }))
   expect answer_for(tab, 2)
-    == "50 minutes late because of Fog on 1, 1 flight back, and Fog on 2, at its own gate, "
-      + "and Repair, at its own gate. It goes on to delay 1 more flight, with 100 passengers."
+    == "50 minutes late|Fog on 1, 1 flight back|Fog on 2, at its own gate|"
+      + "Repair, at its own gate|It goes on to delay 1 more flight, with 100 passengers."
   expect tab.texts(css(".waiting-for .standing")) == ["Tied cause", "Tied cause", "Tied cause"]
   expect tab.texts(css(".trail .origin")).sorted() == ["Fog on 1", "Fog on 2", "Repair"]
   expect tab.texts(css(".trail .flight:has(.tie) b")) == ["2"]
