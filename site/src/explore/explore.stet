@@ -4,7 +4,7 @@ import ./advice { Advice }
 import ./headline { Headline }
 import ./origins { Origins }
 import ./route_map { RouteMap }
-import ./scoreboard { Scoreboard }
+import ./scoreboard { Moves, Scoreboard }
 import ./timeline { Timeline }
 import ./trail { Legend, Trail }
 import ./waiting { WaitingFor, WaitingOn }
@@ -33,11 +33,12 @@ pub view Explore(at: Size) {
       </div>
       <Advice forecast={forecast} at={at}/>
     </div>
-    // The sliders come before anything whose height they change, so they stay under the pointer.
+    // Nothing above the sliders changes its height as they move, so they stay under the pointer.
     <div class="side">
       <RouteMap forecast={forecast} at={at}/>
-      <Origins forecast={forecast}/>
       <Scoreboard/>
+      <Origins forecast={forecast}/>
+      if not desk.scenario.moves.is_empty() { <Moves/> }
     </div>
     <Timeline forecast={forecast} at={at}/>
   </div>

@@ -9,3 +9,6 @@
 .end span { flex: none; }
 .end b { font-family: var(--font-figures); }
 .end input { flex: 1; min-width: 0; }
+details { margin: 0; }
+summary { font-size: 0.875rem; }
+details .cause { margin-top: 0.625rem; }

@@ -11,15 +11,29 @@ import ./symbols { origin_drawing }
 const slider_step = 5
 const slider_span = 6 * 60
 
+// How many of the causes that aren't disruptions are shown before the rest are folded away.
+const most_shown = 5
+
 pub view Origins(forecast: Forecast) {
   live spreads = of_each_origin(forecast, desk.origins)
+  live disruptions = @spreads.filter(it => it.origin is :disruption(_))
+  live others =
+    @spreads.filter(it => it.origin is not :disruption(_)).sorted_by(it => -Int(it.legs.size))
+  live shown = @disruptions + @others[..min(@others.size, most_shown)]
+  live folded = @others[min(@others.size, most_shown)..]
 
   <section class="panel origins" aria-labelledby="origins">
     <h3 id="origins">"Original causes"</h3>
     if @spreads.is_empty() {
       <p class="muted note">"None. Every flight leaves on time."</p>
     }
-    for index, each in @spreads key index { <Cause forecast={forecast} spread={each}/> }
+    for index, each in @shown key index { <Cause forecast={forecast} spread={each}/> }
+    if not @folded.is_empty() {
+      <details>
+        <summary>{@folded.size.with_noun("more cause")}</summary>
+        for index, each in @folded key index { <Cause forecast={forecast} spread={each}/> }
+      </details>
+    }
   </section>
 }
 

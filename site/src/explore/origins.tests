@@ -1,7 +1,7 @@
 import json
-import test_tabs { css, open_tab }
-import ../rules/day { Day }
-import ../rules/fixtures { at, fog, hub_day, repair, small_day }
+import test_tabs { BrowserTab, css, open_tab }
+import ../rules/day { Crew, Day }
+import ../rules/fixtures { aircraft, at, flight, fog, hub_day, repair, small_day }
 import ../rules/scenario { Scenario }
 
 with test_tabs
@@ -128,4 +128,53 @@ test "a fog that keeps a flight until a leak starts is no cause, but has its cos
     "Delays nothing directly. Without it, the day saves 450 min.",
     "Delays 2 flights at 2 airports. Without it, the day saves 480 min.",
   ]
+}
+
+// Crew number n starts late, and so delays as many flights as `counts` gives it.
+fn late_starters(counts: [Int]) -> Day {
+  var day = Day.empty()
+  for index, count in counts {
+    (tail, name) = ("N{index}", "C{index}")
+    day.aircraft.push(aircraft(tail, "DEN"))
+    day.crews.push(Crew { name, changeover: 30, start: at("06:30") })
+    for turn in 0..count {
+      route = if turn % 2 == 0 { "DEN-ORD" } else { "ORD-DEN" }
+      day.flights.push(
+        flight(10 * index + turn + 1, route, clock.time(360 + 90 * turn), tail, name)
+      )
+    }
+  }
+
+  Day { ..day, disruptions: [fog(1, "05:00")] }
+}
+
+test "the disruptions and the five widest other causes show, and the rest are folded away" {
+  tab = open_tab("/")
+  tab.store(:local, "scenario", json.encode(Scenario { day: late_starters([1, 4, 2, 7, 3, 6, 5]) }))
+  first = ["Fog on 1"] + [3, 5, 6, 1, 4].map(it => "Crew C{it} starts at 06:30")
+  expect tab.texts(css(".cause .name")) == first
+  tab.click("2 more causes")
+  expect tab.texts(css(".cause .name")) == first + [2, 0].map(it => "Crew C{it} starts at 06:30")
+
+  tab.store(:local, "scenario", json.encode(Scenario { day: late_starters([1, 1, 1, 1, 1]) }))
+  expect tab.count(css(".cause")) == 6 and tab.count(css(".origins summary")) == 0
+}
+
+// How far the fog's slider is from the top of its column, however the page is scrolled.
+fn slider_depth(tab: BrowserTab) -> F64 {
+  tab.bounding_box(fog_slider).y - tab.bounding_box(css(".map")).y
+}
+
+test "the totals are above the causes, and a slider stays put as it changes them" {
+  tab = open_tab("/")
+  tab.click("Try: Swap crew Lindqvist onto flight 302")
+  for width in [1440, 1160] {
+    tab.resize(width, 1400)
+    depth = slider_depth(tab)
+    expect tab.bounding_box(css(".totals")).y < tab.bounding_box(css(".origins")).y
+    for end in ["390", "750", "510"] {
+      tab.type(fog_slider, end)
+      expect slider_depth(tab) == depth
+    }
+  }
 }

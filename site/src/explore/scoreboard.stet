@@ -23,9 +23,10 @@ pub view Scoreboard() {
         now={out_of_hours(now).size}
       />
     </dl>
-    <OutOfHours forecast={now}/>
-    <Missed forecast={now}/>
-    if not desk.scenario.moves.is_empty() { <Moves/> }
+    <div class="troubles">
+      <OutOfHours forecast={now}/>
+      <Missed forecast={now}/>
+    </div>
   </section>
 }
 
@@ -42,7 +43,10 @@ view Total(label: Str, before: Int, now: Int) {
 }
 
 view OutOfHours(forecast: Forecast) {
-  if out_of_hours(forecast).is_empty() { return }
+  if out_of_hours(forecast).is_empty() {
+    <p class="muted note">"No flight is out of hours."</p>
+    return
+  }
 
   <div class="overruns note">
     <p>"Out of hours:"</p>
@@ -58,7 +62,10 @@ view OutOfHours(forecast: Forecast) {
 view Missed(forecast: Forecast) {
   missed = forecast.missed()
 
-  if missed.is_empty() { return }
+  if missed.is_empty() {
+    <p class="muted note">"No passengers are left behind."</p>
+    return
+  }
 
   <div class="missed note">
     <p>"{passengers_on(missed).with_noun("passenger")} left behind:"</p>
@@ -70,12 +77,12 @@ view Missed(forecast: Forecast) {
   </div>
 }
 
-view Moves() {
+pub view Moves() {
   live each_effect = effects.of_each_move(desk.scenario)
 
-  <div class="moves">
+  <section class="panel moves" aria-labelledby="trying">
     <header>
-      <h4>"You're trying"</h4>
+      <h3 id="trying">"You're trying"</h3>
       <button class="link" on.click={desk.take_back_all()}>"Take all back"</button>
     </header>
     <ol>
@@ -88,7 +95,7 @@ view Moves() {
         />
       }
     </ol>
-  </div>
+  </section>
 }
 
 view Tried(move: Move, effect: Effect, obstacle: Obstacle?, on.remove) {
