@@ -11,3 +11,7 @@ ul { display: grid; grid-template-columns: repeat(auto-fill, minmax(min(22rem, 1
 }
 
 .offer button { flex: none; }
+
+details { margin: 0; }
+summary { font-size: 0.875rem; }
+details ul { margin-top: 0.5rem; }

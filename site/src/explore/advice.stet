@@ -13,6 +13,12 @@ const most_shown = 4
 
 pub view Advice(forecast: Forecast, at: Size) {
   live found = offers.suggestions(desk.scenario, desk.outcome, at)
+  live shown = min(@found.size, most_shown)
+
+  // These can rank low, as a reserve who saves no time does, so they're folded away and not
+  // dropped.
+  live other_rescues =
+    @found[@shown..].filter(it => it.brings_within_hours(forecast.legs[at].flight))
   leg = forecast.legs[at]
 
   goal = match (minutes_over(forecast, leg), leg.is_late()) {
@@ -30,13 +36,21 @@ pub view Advice(forecast: Forecast, at: Size) {
         " Those that put a flight out of hours don't count."
       </p>
     } else {
-      <ul>
-        for offer in @found[..min(@found.size, most_shown)] key words.move(offer.move) {
-          <Suggestion offer={offer} flight={leg.flight}/>
-        }
-      </ul>
+      <Suggestions list={@found[..@shown]} flight={leg.flight}/>
+    }
+    if not @other_rescues.is_empty() {
+      <details>
+        <summary>"{@other_rescues.size.with_noun("more way")} to bring it within hours"</summary>
+        <Suggestions list={@other_rescues} flight={leg.flight}/>
+      </details>
     }
   </section>
+}
+
+view Suggestions(list: [Offer], flight: Flight) {
+  <ul>
+    for offer in list key words.move(offer.move) { <Suggestion offer={offer} flight={flight}/> }
+  </ul>
 }
 
 view Suggestion(offer: Offer, flight: Flight) {

@@ -71,3 +71,19 @@ test "a flight that's on time, but out of hours, is offered a crew that has the 
   tab.click("Try: Swap crew R onto flight 4")
   expect tab.count(css(".advice, .overrun")) == 0
 }
+
+test "every move that brings a flight within hours can be reached, though only four show" {
+  tab = open_tab("/")
+  tab.click("703 by 10 min")
+  expect tab.texts(css(".advice h3, .offer b")) == [
+    "To get 703 within hours, or away sooner",
+    "Swap N75LK onto flight 405",
+    "Swap crew Lindqvist onto flight 302",
+    "Release 703 from waiting for 405",
+    "Release 404 from waiting for 303",
+  ]
+
+  tab.click("1 more way to bring it within hours")
+  tab.click("Try: Swap crew Ito onto flight 703")
+  expect tab.texts(css(".advice h3")) == ["To get 703 away sooner"]
+}
