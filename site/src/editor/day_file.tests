@@ -154,12 +154,12 @@ test "so do an older saved day and its moves" {
   tab.store(:local, "scenario", `{"day":` + older_day + `,"moves":` + moves + "}")
   tab.reload()
   expect tab.texts(css(".reach, .totals dd, .moves .tradeoff")) == [
-    "Delays 13 flights at 9 airports. Without it, the day saves 885 min.",
-    "Delays 4 flights at 3 airports. Without it, the day saves 200 min.",
     "1,115 was 1,290",
     "16 was 19",
     "2 was 1",
     "0",
+    "Delays 13 flights at 9 airports. Without it, the day saves 885 min.",
+    "Delays 4 flights at 3 airports. Without it, the day saves 200 min.",
     "Saves 55 min, misses 1 connection (14 passengers)",
     "Saves 120 min, misses 1 connection (4 passengers), rescues 1 connection (14 passengers)",
   ]
