@@ -1,9 +1,10 @@
 // The moves that are open to the controller, each with what it would do.
-import ./causes { causes, upstream }
+import ./candidates { candidates }
 import ./day { Flight, Name, Role }
 import ./effects { Effect, passengers_on }
 import ./forecast { Forecast }
-import ./scenario { Move, Obstacle, Outcome, Scenario, Swap, toggle, with_swap }
+import ./hours { minutes_over }
+import ./scenario { Move, Obstacle, Outcome, Scenario, Swap, with_swap }
 
 // `departure` is when the flight in question would then leave.
 pub data Offer { move: Move, departure: Int, effect: Effect }
@@ -47,29 +48,23 @@ pub fn suggestions(scenario: Scenario, now: Outcome, at: Size) -> List<Offer> {
   claim every offer in result { offer.effect.put_out_of_hours.is_empty() }
 
   (forecast, leg) = (now.forecast, now.forecast.legs[at])
+  is_out_of_hours = minutes_over(forecast, leg) is not none
   var found = List<Offer>()
-  for position in upstream(forecast, at).keys() {
-    for role in Role.all {
-      for worker in forecast.day.workers(role) {
-        swap = Swap { role, flight: forecast.legs[position].flight.number, worker }
-        after = with_swap(forecast, swap) catch _ { continue }
-        departure = departure_of(after, leg.flight)
-        found.push(Offer {
-          move: swap.as_move(),
-          departure,
-          effect: effects.between(forecast, after),
-        })
+  for move in candidates(scenario, forecast, at) {
+    after = match move.as_swap() {
+      // A swap goes last, so the moves before it needn't be played again.
+      some(swap) => Outcome {
+        forecast: with_swap(forecast, swap) catch _ { continue },
+        moves: (copy now.moves) + [move],
+        lapsed: copy now.lapsed,
       }
+      none => scenario.preview(move)
     }
 
-    for link in causes(forecast, position) {
-      :passengers(_, index) = link else continue
-      found.push(offer_of(toggle(forecast.day.connections[index]), scenario, now, at))
+    departure = departure_of(after.forecast, leg.flight)
+    if departure < leg.departure or is_out_of_hours {
+      found.push(Offer { move, departure, effect: effects.of_move(now, after) })
     }
-  }
-
-  for move in releases_behind(forecast, at) {
-    if not found.any(it => it.move == move) { found.push(offer_of(move, scenario, now, at)) }
   }
 
   found
@@ -87,36 +82,6 @@ pub fn suggestions(scenario: Scenario, now: Outcome, at: Size) -> List<Offer> {
 
 pub fn Offer.brings_within_hours(self, flight: Flight) -> Bool {
   @effect.brought_within_hours.has(flight.number)
-}
-
-// Every release that might help a flight. A hold needn't be a cause for that, since it can keep a
-// flight until its aircraft is grounded, and the disruption is then the only cause.
-fn releases_behind(forecast: Forecast, at: Size) -> List<Move> {
-  var reached = Set.of([at]), found = List<Move>()
-  for position in reverse 0..at + 1 {
-    if not reached.has(position) { continue }
-    (leg, holding) = (forecast.legs[position], causes(forecast, position))
-    is_grounded = holding.any(
-      it => it is :disruption(index) and forecast.day.disruptions[index].grounding is not none
-    )
-
-    for wait in leg.waits {
-      if not (holding.has(wait.link) or (is_grounded and wait.ready > leg.flight.scheduled)) {
-        continue
-      }
-
-      if wait.link.source() is some(from) { reached.add(from) }
-      if wait.link is :passengers(_, index) { found.push(toggle(forecast.day.connections[index])) }
-    }
-  }
-
-  found
-}
-
-fn offer_of(move: Move, scenario: Scenario, before: Outcome, at: Size) -> Offer {
-  after = scenario.preview(move)
-  departure = departure_of(after.forecast, before.forecast.legs[at].flight)
-  Offer { move, departure, effect: effects.of_move(before, after) }
 }
 
 fn departure_of(after: Forecast, flight: Flight) -> Int {

@@ -1,3 +1,4 @@
+import ./causes { upstream }
 import ./clock
 import ./fixtures {
   fog, hub_day, late_crew_day, odd_day, random_day, random_moves, repair, with_reserve,
