@@ -2,8 +2,8 @@
 import ./day { Airport, Crew, Day, Flight }
 import ./forecast { Forecast, Leg }
 import ./hours { is_out_of_hours, minutes_over }
-import ./rotas { does_no_harm, is_reached, keeps_rotas }
-import ./trades { Trade, is_last_meeting, is_trade_for, meeting, whereabouts }
+import ./rotas { adds_jumps_only_by_trade, does_no_harm, is_reached, keeps_rotas }
+import ./trades { Trade, is_meeting, is_trade_for, meeting, whereabouts }
 
 // `flight` and `leg` are as they would be after the swap, and `place` is where the crew would be.
 pub type Refusal =
@@ -26,18 +26,44 @@ pub spec fn can_be_worked(before: Day, after: Forecast) -> Bool {
   }
 }
 
-// Whether the flight's own crew and a different one are together at its airport, and can work what
-// they'd trade at the last such moment.
-pub spec fn can_swap_for(forecast: Forecast, at: Size, other: Crew) -> Bool {
-  require at < forecast.legs.size and forecast.day.crews.has(other)
+// Whether there's any moment at which the flight's own crew and a different one are both on the
+// ground at its airport, while its own waits for it.
+spec fn do_meet(forecast: Forecast, at: Size, other: Crew) -> Bool {
+  require at < forecast.legs.size
 
   flight = forecast.legs[at].flight
   flight.crew != other.name and any moment: Int {
-    trade = Trade { role: :crew, first: flight.crew, second: other.name, moment }
-    is_last_meeting(forecast, :crew, at, other.name, moment)
+    is_meeting(forecast, :crew, at, other.name, moment)
       and whereabouts(forecast, :crew, flight.crew, moment) == flight.from
-      and can_be_worked(forecast.day, Forecast.of(trade.make(forecast)))
   }
+}
+
+// The forecast just after those two trade, if they meet, whether or not they can work it.
+fn traded(forecast: Forecast, at: Size, other: Crew) -> Forecast? {
+  proved require at < forecast.legs.size and forecast.day.crews.has(other)
+  claim never panics
+  claim (result is not none) == do_meet(forecast, at, other)
+  claim if result is some(after) {
+    is_trade_for(forecast, :crew, at, other.name, after.day)
+      and after.day.flights.has(Flight { ..forecast.legs[at].flight, crew: other.name })
+      and does_no_harm(forecast.day, after.day)
+      and keeps_rotas(forecast.day, after.day, :aircraft)
+      and adds_jumps_only_by_trade(forecast.day, after.day, :crew)
+  }
+
+  flight = forecast.legs[at].flight
+  if flight.crew == other.name { return none }
+  moment = try meeting(forecast, :crew, at, other.name)
+  proof trades.waits_in_one_place(forecast, :crew, at, moment)
+  if whereabouts(forecast, :crew, flight.crew, moment) != flight.from { return none }
+  Forecast.of(Trade { role: :crew, first: flight.crew, second: other.name, moment }.make(forecast))
+}
+
+// Crews can be swapped when, and only when, they meet and can work what they'd trade.
+pub spec fn can_swap_for(forecast: Forecast, at: Size, other: Crew) -> Bool {
+  require at < forecast.legs.size and forecast.day.crews.has(other)
+
+  traded(forecast, at, other) is some(after) and can_be_worked(forecast.day, after)
 }
 
 // Gives the flight `at` to another crew.
@@ -51,17 +77,18 @@ pub fn swap_for(forecast: Forecast, at: Size, other: Crew) -> Forecast {
     result.day.flights.has(Flight { ..forecast.legs[at].flight, crew: other.name })
   }
 
-  claim if succeeds { can_be_worked(forecast.day, result) }
+  // Even on a day that has jumps, each one that's left was the same crew's jump before.
+  claim if succeeds {
+    can_be_worked(forecast.day, result)
+      and adds_jumps_only_by_trade(forecast.day, result.day, :crew)
+  }
+
   claim if succeeds {
     does_no_harm(forecast.day, result.day) and keeps_rotas(forecast.day, result.day, :aircraft)
   }
 
-  flight = forecast.legs[at].flight
-  if flight.crew == other.name { fail Refusal.same_crew }
-  moment = meeting(forecast, :crew, at, other.name) else fail Refusal.not_together
-  if whereabouts(forecast, :crew, flight.crew, moment) != flight.from { fail Refusal.not_together }
-  trade = Trade { role: :crew, first: flight.crew, second: other.name, moment }
-  after = Forecast.of(trade.make(forecast))
+  if forecast.legs[at].flight.crew == other.name { fail Refusal.same_crew }
+  after = traded(forecast, at, other) else fail Refusal.not_together
   check_traded(forecast.day, after)
   after
 }

@@ -93,6 +93,9 @@ pub fn Forecast.of(take day: Day) -> Forecast {
     invariant every earlier, leg in legs { leg.departure < latest_possible(earlier) }
     invariant every earlier in 0..legs.size { keeps_the_rule(day, legs, earlier) }
 
+    // Left to itself, the prover takes a long search to find this.
+    invariant every leg in legs { leg.waits.all_distinct(wait => wait.link) }
+
     var waits = links_into(day, at).map(link => Wait { link, ready: ready_at(day, legs, link) })
     departure = first_free_minute(day, waits, flight.scheduled)
     waits.retain(wait => holds_from(day, wait.link) <= departure)
@@ -100,6 +103,8 @@ pub fn Forecast.of(take day: Day) -> Forecast {
       is_required(day, at, departure, link) == waits.any(it => it.link == link)
     }
 
+    // The same goes for this.
+    prove waits.all_distinct(wait => wait.link)
     legs.push(Leg { flight, departure, waits })
     prove keeps_the_rule(day, legs, at)
   }

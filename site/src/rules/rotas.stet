@@ -44,6 +44,19 @@ pub spec fn adds_no_jumps(before: Day, after: Day) -> Bool {
   }
 }
 
+// A flight that keeps its worker, and that the worker could reach before, can still be reached.
+pub spec fn adds_jumps_only_by_trade(before: Day, after: Day, role: Role) -> Bool {
+  every to, now in after.flights {
+    every from, was in before.flights {
+      if was.number == now.number
+          and was.worker(role) == now.worker(role)
+          and is_reached(before, role, from) {
+        is_reached(after, role, to)
+      }
+    }
+  }
+}
+
 // Each worker in this role starts from its base, and then leaves from wherever it last landed.
 pub spec fn has_no_jumps(day: Day, role: Role) -> Bool {
   every at in 0..day.flights.size { is_reached(day, role, at) }

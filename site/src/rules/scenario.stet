@@ -218,6 +218,8 @@ pub fn Scenario.play(self) -> Outcome {
 
     proof replay_goes_on(start, @moves, index, before, forecast)
     proof no_harm_adds_up(start.day, before.day, forecast.day)
+    proof kept_rotas_add_up(start.day, before.day, forecast.day, :aircraft)
+    proof kept_rotas_add_up(start.day, before.day, forecast.day, :crew)
   }
 
   Outcome { forecast, moves: @moves, lapsed }

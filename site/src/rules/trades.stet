@@ -5,7 +5,9 @@ import ./faults { is_coherent }
 import ./forecast { Forecast, Leg }
 import ./harms
 import ./links { is_in_working_order, is_listed_before }
-import ./rotas { adds_no_jumps, has_no_jumps, has_same_flights, is_reached, keeps_rotas }
+import ./rotas {
+  adds_jumps_only_by_trade, adds_no_jumps, has_no_jumps, has_same_flights, is_reached, keeps_rotas,
+}
 
 part proofs/trades
 
@@ -32,6 +34,19 @@ pub fn whereabouts(forecast: Forecast, role: Role, worker: Str, moment: Int) -> 
 
 spec fn has_left(leg: Leg, role: Role, worker: Str, moment: Int) -> Bool {
   leg.departure < moment and leg.flight.worker(role) == worker
+}
+
+// The claims about swaps are worded in a day's bases and starts, so this pins them to what's
+// entered.
+pub proof fn bases_and_starts_are_as_entered(day: Day) {
+  require is_coherent(day)
+  claim every it in day.aircraft {
+    day.base_of(:aircraft, it.tail) == it.base and day.start_of(:aircraft, it.tail) == 0
+  }
+
+  claim every it in day.crews {
+    day.base_of(:crew, it.name) == it.base and day.start_of(:crew, it.name) == (it.start else 0)
+  }
 }
 
 // Whether two different workers are on the ground at one airport.
@@ -78,11 +93,13 @@ spec fn follows_departures(before: Forecast, after: Day) -> Bool {
 // Returns the day after the trade, in working order.
 pub fn Trade.make(self, forecast: Forecast) -> Day {
   proved require is_in_day(forecast.day, @role, @first) and is_in_day(forecast.day, @role, @second)
+  proved require @first != @second
   claim is_trade(forecast, self, result) and has_same_flights(forecast.day, result)
   claim every role: Role {
     if role != @role { keeps_rotas(forecast.day, result, role) }
   }
 
+  claim every role: Role { adds_jumps_only_by_trade(forecast.day, result, role) }
   claim if are_together(forecast, @role, @first, @second, @moment) {
     adds_no_jumps(forecast.day, result)
   }
@@ -96,16 +113,19 @@ pub fn Trade.make(self, forecast: Forecast) -> Day {
   flights = in_order.map(leg => @reassigned(leg))
   after = Day { ..copy forecast.day, flights }
   proof sorting_keeps_the_day_whole(forecast, in_order, after, self)
+  proof others_keep_their_rotas(forecast, in_order, after, self, other_role(@role))
+  proof kept_flights_are_reached(forecast, in_order, after, self, :aircraft)
+  proof kept_flights_are_reached(forecast, in_order, after, self, :crew)
   proof no_trader_jumps(forecast, in_order, after, self)
   after
 }
 
-pub fn Trade.hands_over(self, leg: Leg) -> Bool {
+fn Trade.hands_over(self, leg: Leg) -> Bool {
   worker = leg.flight.worker(@role)
   leg.departure >= @moment and (worker == @first or worker == @second)
 }
 
-pub fn Trade.reassigned(self, leg: Leg) -> Flight {
+fn Trade.reassigned(self, leg: Leg) -> Flight {
   spec was = leg.flight.worker(@role)
   spec now = result.worker(@role)
   claim result == match @role {

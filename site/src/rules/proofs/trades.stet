@@ -3,7 +3,8 @@ part of trades
 
 // What `make` has built: the legs `in_order` of departure, and from those the flights of `after`.
 spec fn is_sorted_trade(before: Forecast, in_order: [Leg], after: Day, trade: Trade) -> Bool {
-  is_in_day(before.day, trade.role, trade.first)
+  trade.first != trade.second
+    and is_in_day(before.day, trade.role, trade.first)
     and is_in_day(before.day, trade.role, trade.second)
     and is_permutation(in_order, before.legs)
     and is_sorted(in_order)
@@ -134,6 +135,132 @@ spec fn has_no_clash(legs: [Leg], role: Role) -> Bool {
       legs[i].flight.worker(role) != legs[j].flight.worker(role)
         or legs[i].departure != legs[j].departure
     }
+  }
+}
+
+spec fn other_role(role: Role) -> Role {
+  if role is :crew { :aircraft } else { :crew }
+}
+
+proof fn others_keep_their_rotas(
+  before: Forecast,
+  in_order: [Leg],
+  after: Day,
+  trade: Trade,
+  role: Role,
+) {
+  require is_sorted_trade(before, in_order, after, trade) and role != trade.role
+  require follows_departures(before, after)
+  claim keeps_rotas(before.day, after, role)
+  claim if has_no_jumps(before.day, role) { has_no_jumps(after, role) }
+
+  permutation_has_same_items(in_order, before.legs)
+  workers_fly_in_turn(before, role)
+  prove every flight in before.day.flights {
+    any same in after.flights {
+      same.number == flight.number and same.worker(role) == flight.worker(role)
+    }
+  }
+
+  prove every to in 0..before.legs.size {
+    every from in 0..to {
+      if before.day.flights[from].worker(role) == before.day.flights[to].worker(role) {
+        before.legs[from].departure < before.legs[to].departure
+      }
+    }
+  }
+
+  if not has_no_jumps(before.day, role) { return }
+  prove every to in 0..after.flights.size { is_reached(after, role, to) } by {
+    from = before.legs.find_where(it => identical(it, in_order[to])) else 0
+    kept_flight_is_reached(before, in_order, after, trade, role, from, to)
+  }
+}
+
+proof fn kept_flights_are_reached(
+  before: Forecast,
+  in_order: [Leg],
+  after: Day,
+  trade: Trade,
+  role: Role,
+) {
+  require is_sorted_trade(before, in_order, after, trade)
+  claim adds_jumps_only_by_trade(before.day, after, role)
+
+  permutation_has_same_items(in_order, before.legs)
+  prove before.legs.all_distinct(leg => leg.flight.number)
+  prove every to, now in after.flights {
+    every from, was in before.day.flights {
+      if was.number == now.number
+          and was.worker(role) == now.worker(role)
+          and is_reached(before.day, role, from) {
+        is_reached(after, role, to)
+      }
+    }
+  } by {
+    prove identical(before.legs[from], in_order[to])
+    kept_flight_is_reached(before, in_order, after, trade, role, from, to)
+  }
+}
+
+// A flight that keeps its worker follows the one that it did before.
+proof fn kept_flight_is_reached(
+  before: Forecast,
+  in_order: [Leg],
+  after: Day,
+  trade: Trade,
+  role: Role,
+  from: Size,
+  to: Size,
+) {
+  require is_sorted_trade(before, in_order, after, trade)
+  require from < before.legs.size
+    and to < in_order.size
+    and identical(before.legs[from], in_order[to])
+  require role != trade.role or not trade.hands_over(in_order[to])
+  require is_reached(before.day, role, from)
+  claim is_reached(after, role, to)
+
+  (leg, own) = (in_order[to], in_order[to].flight.worker(role))
+  sorting_makes_no_clash(before, in_order, role)
+  leaves_where_it_landed(before, role, from)
+  order_is_ignored(before, in_order, after, role, own, leg.departure, leg.flight.from)
+  prove every index in 0..=to {
+    (after.flights[index].worker(role) == own) == (in_order[index].flight.worker(role) == own)
+  }
+
+  follows_the_same_flight(in_order, after, role, to)
+}
+
+proof fn sorting_makes_no_clash(before: Forecast, in_order: [Leg], role: Role) {
+  require is_permutation(in_order, before.legs)
+  claim has_no_clash(in_order, role)
+
+  workers_fly_in_turn(before, role)
+  prove has_no_clash(before.legs, role)
+  prove before.legs.all_distinct(leg => (leg.flight.worker(role), leg.departure))
+  prove in_order.all_distinct(leg => (leg.flight.worker(role), leg.departure))
+}
+
+proof fn follows_the_same_flight(legs: [Leg], after: Day, role: Role, at: Size) {
+  require at < legs.size and after.flights.size == legs.size
+  require is_sorted(legs) and has_no_clash(legs, role)
+  require every index in 0..=at {
+    after.flights[index].to == legs[index].flight.to
+      and (after.flights[index].worker(role) == legs[at].flight.worker(role))
+        == (legs[index].flight.worker(role) == legs[at].flight.worker(role))
+  }
+
+  require after.flights[at].from == legs[at].flight.from
+  require leaves_from_there(after, legs, role, legs[at])
+  claim is_reached(after, role, at)
+
+  (leg, own) = (legs[at], legs[at].flight.worker(role))
+  match after.flights[..at].find_last_where(
+    it => it.worker(role) == after.flights[at].worker(role)
+  ) {
+    some(from) => prove is_last_to_leave(legs, legs[from], role, own, leg.departure)
+    none => prove every each in legs { not has_left(each, role, own, leg.departure) }
   }
 }
 
