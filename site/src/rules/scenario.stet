@@ -180,6 +180,7 @@ pub fn Scenario.play(self) -> Outcome {
 
   var day: Day = @day, lapsed = Map<Size, Obstacle>()
   for index, move in @moves {
+    // The day has the holds and releases so far, and no other change.
     invariant has_holds(@day, @moves[..index], day)
     invariant every at: Size {
       lapsed.has(at) == (at < index and is_lost_hold(@day, @moves[at]))
@@ -192,7 +193,6 @@ pub fn Scenario.play(self) -> Outcome {
     }
   }
 
-  proof holds_keep_a_day_coherent(@day, @moves, day)
   day.crews = day.crews.map(crew => with_base(@day.flights, crew))
   var forecast = Forecast.as_scheduled(day)
   spec start = forecast

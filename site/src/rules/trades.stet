@@ -114,7 +114,11 @@ pub fn Trade.make(self, forecast: Forecast) -> Day {
   after = Day { ..copy forecast.day, flights }
   proof sorting_keeps_the_day_whole(forecast, in_order, after, self)
   proof others_keep_their_rotas(forecast, in_order, after, self, other_role(@role))
+
+  // A flight that keeps its aircraft follows the one that it did before.
   proof kept_flights_are_reached(forecast, in_order, after, self, :aircraft)
+
+  // So does one that keeps its crew.
   proof kept_flights_are_reached(forecast, in_order, after, self, :crew)
   proof no_trader_jumps(forecast, in_order, after, self)
   after

@@ -1,11 +1,6 @@
 // Why playing the moves one at a time gives a scenario's outcome.
 part of scenario
 
-proof fn holds_keep_a_day_coherent(day: Day, moves: [Move], held: Day) {
-  require is_coherent(day) and has_holds(day, moves, held)
-  claim is_coherent(held)
-}
-
 proof fn replay_goes_on(
   start: Forecast,
   moves: [Move],

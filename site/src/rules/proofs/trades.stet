@@ -154,13 +154,7 @@ proof fn others_keep_their_rotas(
   claim keeps_rotas(before.day, after, role)
   claim if has_no_jumps(before.day, role) { has_no_jumps(after, role) }
 
-  permutation_has_same_items(in_order, before.legs)
   workers_fly_in_turn(before, role)
-  prove every flight in before.day.flights {
-    any same in after.flights {
-      same.number == flight.number and same.worker(role) == flight.worker(role)
-    }
-  }
 
   prove every to in 0..before.legs.size {
     every from in 0..to {
@@ -188,7 +182,6 @@ proof fn kept_flights_are_reached(
   claim adds_jumps_only_by_trade(before.day, after, role)
 
   permutation_has_same_items(in_order, before.legs)
-  prove before.legs.all_distinct(leg => leg.flight.number)
   prove every to, now in after.flights {
     every from, was in before.day.flights {
       if was.number == now.number
@@ -198,7 +191,6 @@ proof fn kept_flights_are_reached(
       }
     }
   } by {
-    prove identical(before.legs[from], in_order[to])
     kept_flight_is_reached(before, in_order, after, trade, role, from, to)
   }
 }
@@ -225,9 +217,6 @@ proof fn kept_flight_is_reached(
   sorting_makes_no_clash(before, in_order, role)
   leaves_where_it_landed(before, role, from)
   order_is_ignored(before, in_order, after, role, own, leg.departure, leg.flight.from)
-  prove every index in 0..=to {
-    (after.flights[index].worker(role) == own) == (in_order[index].flight.worker(role) == own)
-  }
 
   follows_the_same_flight(in_order, after, role, to)
 }
@@ -237,9 +226,6 @@ proof fn sorting_makes_no_clash(before: Forecast, in_order: [Leg], role: Role) {
   claim has_no_clash(in_order, role)
 
   workers_fly_in_turn(before, role)
-  prove has_no_clash(before.legs, role)
-  prove before.legs.all_distinct(leg => (leg.flight.worker(role), leg.departure))
-  prove in_order.all_distinct(leg => (leg.flight.worker(role), leg.departure))
 }
 
 proof fn follows_the_same_flight(legs: [Leg], after: Day, role: Role, at: Size) {
@@ -393,9 +379,6 @@ proof fn stays_until_it_leaves(
   }
 
   claim whereabouts(forecast, role, worker, later) == whereabouts(forecast, role, worker, moment)
-
-  prove forecast.legs.filter(leg => has_left(leg, role, worker, moment))
-    == forecast.legs.filter(leg => has_left(leg, role, worker, later))
 }
 
 // Once a worker is somewhere, waiting for the flight `at`, it's still there at this later moment.
