@@ -9,10 +9,14 @@ import ../words
 type Tone = gain | loss | neither
 
 pub view Tradeoff(effect: Effect) {
+  parts = phrases(effect)
+
   <span class="tradeoff">
-    for index, (tone, text) in phrases(effect) key index {
-      if index > 0 { ", " }
-      <span class={tone.name}>{text}</span>
+    for index, (tone, text) in parts key index {
+      if index > 0 { " " }
+      <span class={tone.name}>
+        {text} if index < parts.size - 1 { "," }
+      </span>
     }
   </span>
 }
