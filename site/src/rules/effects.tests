@@ -1,5 +1,5 @@
 import ./day { Day }
-import ./fixtures { at, hub_day, odd_day, random_day, random_moves }
+import ./fixtures { at, hub_day, late_crew_day, odd_day, random_day, random_moves, with_reserve }
 import ./model { Model }
 import ./scenario { Move, toggle }
 
@@ -23,6 +23,24 @@ test "each move is counted on top of those before it" {
   // The swap puts flights 2 and 5 on time, and makes flight 3 ten minutes later.
   scenario = Scenario { day: hub_day(), moves: [:swap(2, "B"), :hold(1, 4, false)] }
   expect of_each_move(scenario).map(effect => effect.minutes_saved) == [50 + 30 - 10, 15]
+}
+
+test "a crew swap can bring a flight within hours, and needn't save any time" {
+  swap = effect_of(Scenario { day: late_crew_day(a_ends: "13:00") }, :swap_crew(2, "B"))
+  expect swap.minutes_saved == 150 and swap.brought_within_hours == [3]
+  expect swap.put_out_of_hours == []
+
+  reserve = Scenario { day: with_reserve(late_crew_day(), "10:30"), moves: [:swap_crew(2, "R")] }
+  expect reserve.play().lapsed.size == 0 and of_each_move(reserve)[0].minutes_saved == 0
+}
+
+test "a release that rules out a crew swap says what that puts out of hours" {
+  // With the hold, crew B is still in Denver when A lands. Without it, B is gone by 09:55.
+  var day = late_crew_day(a_ends: "14:00")
+  day.flights[3].scheduled = at("09:55")
+  day.connections.push(Connection { ..day.connections[0], outbound: 4, is_held: true })
+  release = effect_of(Scenario { day, moves: [:swap_crew(2, "B")] }, :hold(1, 4, false))
+  expect release.rules_out_swap and release.put_out_of_hours == [3]
 }
 
 test "a release makes no flight later" (seed: u32) {

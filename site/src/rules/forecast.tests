@@ -1,6 +1,6 @@
 import ./clock
 import ./faults
-import ./fixtures { at, hub_day, random_day, repair, small_day }
+import ./fixtures { at, hub_day, late_crew_day, random_day, repair, small_day }
 
 fn departures(take day: Day) -> List<Text> {
   Forecast.as_scheduled(day).legs.map(leg => clock.time(leg.departure))
@@ -42,6 +42,11 @@ test "an aircraft is held from the start minute, and one that has left goes on" 
   }
 
   expect departures(small_day([repair("N1", "08:01", "13:00")])) == ["08:00", "10:00", "13:00"]
+}
+
+test "a late crew keeps an aircraft that's ready" {
+  // These are in the order that they're due out, so flight 4 comes before 3.
+  expect departures(late_crew_day()) == ["08:00", "10:30", "11:00", "13:00"]
 }
 
 test "a crew's first flight waits for its start, with no time added" {
