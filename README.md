@@ -12,6 +12,13 @@ only been tried in Chromium. It's meant for days of up to about 400 flights.
     stet test           # runs the tests
     stet release        # writes the site to site/dist
 
+## Open questions for the owner
+
+1. **Should a crew swap be refused on a day that already has a jump?** A crew's jump is only a
+   warning in the day as it's entered. But a swap would hand it to the other crew, and no crew swap
+   may make a crew jump. So that swap is refused, naming the crew and the flight. A jump in flights
+   that aren't traded stops nothing.
+
 ## Using it
 
 - **Center a flight** from the trail, the timeline or the search box. Follow what it's waiting for,
@@ -20,6 +27,8 @@ only been tried in Chromium. It's meant for days of up to about 400 flights.
   passengers who would miss it. Before and after you try it, each shows the minutes saved, the
   connections missed, and the flights that it puts out of hours or brings within them. Each can be
   taken back.
+- **Watch the crews' hours.** A flight that's out of hours is marked in its headline and on the
+  timeline, and the day's totals link to it. "By crew" shows each crew's hours, and the reserves.
 - **Slide the end of a disruption,** and watch the day change.
 - **Edit the day** to enter your own flights, aircraft, crews, connections and disruptions. The day
   and your moves are kept in the browser. Download saves the day, without the moves, to a file.
@@ -92,7 +101,12 @@ Where else the brief was silent, the page decides as follows.
   aircraft suits a flight if it has the seats and the range, and it has to suit every flight that it
   takes.
 - A crew's "first entered flight" is the first that's due out in the day as it's entered, before any
-  swap. A crew with no base and no flights is nowhere, and can't be swapped.
+  swap. A crew with no base and no flights is nowhere, and can't be swapped. One whose flights have all
+  been swapped away is still at its base, and is shown as a reserve.
+- Four suggestions are shown. Any others that bring the flight within hours are folded below them.
+- "Original causes" has the disruptions, and then the five other causes that delay the most flights,
+  with the rest folded away. The totals above it have a fixed height, and their links scroll, so that
+  a slider stays under the pointer. The moves that are being tried are below it.
 - Moves are checked again whenever the day or a hold changes. One that's no longer possible is struck
   out and has no effect. A move that would rule out a swap that's being tried says so. Moves follow
   a flight, an aircraft or a crew that's renamed.
@@ -120,35 +134,45 @@ Where else the brief was silent, the page decides as follows.
 These are proved for every day and every list of moves.
 
 - **Days.** A day is accepted when, and only when, it repeats no name, has all that it names, has no
-  flight that lands where it left, and has connections whose flights meet in order, and each
-  disruption that holds an aircraft names no flights and ends after it starts. A forecast can always
-  be made of such a day, whatever moves are tried on it.
+  flight that lands where it left, and has connections whose flights meet in order, each disruption
+  that holds an aircraft names no flights and ends after it starts, and each crew that has both ends
+  after it starts. A forecast can always be made of such a day, whatever moves are tried on it.
 - **Departures.** Every forecast keeps rule 1, with no required link left out and none made up. No
   aircraft takes off while a disruption holds it. At every minute that a flight waits, one of its
   links isn't ready, and a disruption that hasn't started doesn't count as one. No aircraft or crew
-  takes off before it has landed from its earlier flights, and passengers who are held for never miss
-  their flight.
+  takes off before it has landed from its earlier flights, no crew takes off before its start, and
+  passengers who are held for never miss their flight.
+- **Hours.** The flights that are found to be out of hours are exactly those that land after their
+  crews' ends, and the minutes are the difference. That the page marks each is only tested.
 - **Causes.** A late flight's causes are exactly the links that are ready at the minute it leaves.
-  Its origins are exactly the disruptions, and the links that the timetable leaves too little time
-  for, that its causes lead back to, down every side of a tie. Every late flight has an origin, and
-  no other flight has one. The list of what a flight waits for has every required link, and marks
-  each cause, as tied just when there's another. Its rows for connections that aren't held are only
-  tested.
+  Its origins are exactly the disruptions, the crews' starts, and the links that the timetable leaves
+  too little time for, that its causes lead back to, down every side of a tie. Every late flight has
+  an origin, and no other flight has one. The list of what a flight waits for has every required
+  link, and marks each cause, as tied just when there's another. Its rows for connections that aren't
+  held are only tested.
 - **Trails.** A trail has exactly the flights that a chain of causes joins to the centered one, going
   back or going on. An origin spreads to exactly the flights that have it as one. "In a city it never
   visits" is decided by rule 4, and "flights back" is the shortest way to a flight that the origin
   struck. That there is such a flight on the trail is checked on every call.
-- **Swaps.** A swap is accepted when, and only when, there's a moment at which the flight's aircraft
-  is waiting for it at its airport, a different one is standing there too, and each has the seats and
-  the range for all that it would take over. The chosen flight gets the other aircraft, and the two
-  trade all that they have left at the last such moment. Nothing else about a flight changes, none is
-  lost, and each crew works its flights in the same order. If no aircraft had to jump between
-  airports before, none has to afterward. Which reason is given for a refusal is only tested.
+- **Aircraft swaps.** One is accepted when, and only when, there's a moment at which the flight's
+  aircraft is waiting for it at its airport, a different one is standing there too, and each has the
+  seats and the range for all that it would take over. The chosen flight gets the other aircraft, and
+  the two trade all that they have left at the last such moment. Nothing else about a flight changes,
+  none is lost, and each crew works its flights in the same order.
+- **Crew swaps.** One is accepted when, and only when, rule 8 allows it. The chosen flight gets the
+  other crew, and the two trade all that they have left at the last moment that they're together.
+  Nothing else about a flight changes, none is lost, and each aircraft flies its flights in the same
+  order. Just after the swap, no traded flight is out of hours or leaves from where its crew isn't,
+  which is checked on every call, and no other flight has become a jump for its crew. A crew with no
+  base begins where its first entered flight leaves, whatever is swapped.
+- **Swaps of both kinds.** If no aircraft had to jump between airports before, none has to afterward,
+  and the same goes for crews. Which reason is given for a refusal is only tested.
 - **Moves.** Each connection is held as its last move says. The swaps are then made in turn, and a
   move lapses just when it's impossible as its turn comes.
 - **Figures.** The missed connections are exactly those whose passengers are ready too late. Between
-  any two forecasts, the minutes saved and the connections lost and rescued are as defined above.
-  That the page compares the right two is only tested.
+  any two forecasts, the minutes saved, the connections lost and rescued, and the flights put out of
+  hours or brought within them are as defined above. That the page compares the right two is only
+  tested. Each suggestion is checked, on every call, to put no flight out of hours.
 
 The proofs stop at the values that the rules return. That the page passes them the right day and
 flight is only tested, and so are all its words and drawings, including that it shows every tied
@@ -161,15 +185,17 @@ about a day, which flight is centered, editing, saving, Undo, asking before a da
 that older files and saved days open as they did.
 
 - A slow model, which shares no code with the rules, plays generated moves on generated days. Those
-  have ties, unsorted flights, aircraft that jump, repairs that overlap, and delays past midnight.
-  The departures, the swaps, the offers, the scoreboard and what a disruption costs are compared with
-  it. A second model watches the clock.
+  have ties, unsorted flights, aircraft and crews that jump, reserves, repairs that overlap, and
+  delays past midnight. The departures, the hours, the swaps, the offers, the scoreboard and what a
+  disruption costs are compared with it. A second model watches the clock.
+- To stay quick, suggestions skip the moves that can't mend all of a flight's causes. On generated
+  days, none that's skipped would have helped.
 - On generated days that are full of ties, nothing on the trail covers a symbol, no line passes behind
   another flight, and no two lines run together.
 - On generated days whose disruptions are each at a known end of the flights that they hold, no
   flight is told that it never visits a city that it leaves from or lands at.
 - Page tests read back the figures, lists and drawings, and compare them with answers worked out by
-  hand.
+  hand. That the timeline's threads are hidden by the bars was checked in pictures.
 
 ## The code
 
