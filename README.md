@@ -101,8 +101,8 @@ Where else the brief was silent, the page decides as follows.
   aircraft suits a flight if it has the seats and the range, and it has to suit every flight that it
   takes.
 - A crew's "first entered flight" is the first that's due out in the day as it's entered, before any
-  swap. A crew with no base and no flights is nowhere, and can't be swapped. One whose flights have all
-  been swapped away is still at its base, and is shown as a reserve.
+  swap. A crew with no base and no flights is nowhere, and can't be swapped. One whose flights have
+  all been swapped away is still at its base, and is shown as a reserve.
 - Four suggestions are shown. Any others that bring the flight within hours are folded below them.
 - "Original causes" has the disruptions, and then the five other causes that delay the most flights,
   with the rest folded away. The totals above it have a fixed height, and their links scroll, so that

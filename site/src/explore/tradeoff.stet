@@ -14,8 +14,9 @@ pub view Tradeoff(effect: Effect) {
   <span class="tradeoff">
     for index, (tone, text) in parts key index {
       if index > 0 { " " }
-      <span class={tone.name}>
-        {text} if index < parts.size - 1 { "," }
+      <span>
+        <span class={tone.name}>{text}</span>
+        if index < parts.size - 1 { "," }
       </span>
     }
   </span>
