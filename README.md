@@ -12,13 +12,6 @@ only been tried in Chromium. It's meant for days of up to about 400 flights.
     stet test           # runs the tests
     stet release        # writes the site to site/dist
 
-## Open questions for the owner
-
-1. **Should a crew swap be refused on a day that already has a jump?** A crew's jump is only a
-   warning in the day as it's entered. But a swap would hand it to the other crew, and no crew swap
-   may make a crew jump. So that swap is refused, naming the crew and the flight. A jump in flights
-   that aren't traded stops nothing.
-
 ## Using it
 
 - **Center a flight** from the trail, the timeline or the search box. Follow what it's waiting for,
@@ -27,14 +20,18 @@ only been tried in Chromium. It's meant for days of up to about 400 flights.
   passengers who would miss it. Before and after you try it, each shows the minutes saved, the
   connections missed, and the flights that it puts out of hours or brings within them. Each can be
   taken back.
+- **Keep these moves** once they're decided. They become part of the day, so the editor and Download
+  have them. It's an edit, and one Undo brings back the day and its moves.
 - **Watch the crews' hours.** A flight that's out of hours is marked in its headline and on the
   timeline, and the day's totals link to it. "By crew" shows each crew's hours, and the reserves.
 - **Slide the end of a disruption,** and watch the day change.
 - **Edit the day** to enter your own flights, aircraft, crews, connections and disruptions. The day
-  and your moves are kept in the browser. Download saves the day, without the moves, to a file.
+  and your moves are kept in the browser. Download saves the day to a file, without the moves that
+  are only being tried.
 - **Replace the day** with Blank day, Sample day or Open. Each asks first, and offers to download the
-  current day, unless that's empty or the unedited sample. Moves aren't edits, but a slide is. A
-  sample that was saved before crews had hours counts as a day of your own.
+  current day, unless that's empty or the unedited sample. Trying a move isn't an edit, but keeping
+  one is, and so is a slide. A sample that was saved before crews had hours counts as a day of your
+  own.
 - **If the saved day can't be read,** the page says so, and offers its text as a download. You can
   go on working, and the offer stays until you discard the text.
 
@@ -71,6 +68,9 @@ only been tried in Chromium. It's meant for days of up to about 400 flights.
 9. Holds come first, and then swaps of both kinds, in the order tried.
 10. No move is suggested that puts a flight out of hours. For a flight that's out of hours, late or
     not, the moves on its trail that bring it within hours are suggested too, and come first.
+11. Keeping makes the moves that stand part of the day, drops those that are struck out, and empties
+    the list. Scheduled times stay as they were entered, and every flight leaves when it was to. The
+    kept day is the new starting point, so a kept move is never struck out.
 
 Rule 4 has a limit: the page isn't told where a disruption is, and doesn't guess from its name or
 kind. So it leaves the words out in some places where they'd be true. They're never false of a
@@ -87,6 +87,8 @@ The owner has settled these questions that the brief left open.
   passes through such states while it's being entered.
 - So does a connection that has more passengers than one of its flights, or whose second flight is
   due out before the first is due in. It's still counted.
+- A crew swap that would hand an entered jump to the other crew is refused, naming the crew and the
+  flight. A jump in flights that aren't traded stops nothing.
 - All airports share one clock. A disruption can end as late as 23:59+1, and a plain 00:30 means this
   morning.
 - A disruption follows its aircraft's tail when that's changed, and the aircraft can't be removed.
@@ -100,9 +102,17 @@ Where else the brief was silent, the page decides as follows.
 - An aircraft swap trades the rest of both aircraft's days, and crews stay with their flights. An
   aircraft suits a flight if it has the seats and the range, and it has to suit every flight that it
   takes.
-- A crew's "first entered flight" is the first that's due out in the day as it's entered, before any
-  swap. A crew with no base and no flights is nowhere, and can't be swapped. One whose flights have
-  all been swapped away is still at its base, and is shown as a reserve.
+- A crew's "first entered flight" is the first that it works in the day as it's entered, before any
+  swap that's being tried. A crew with no base and no flights is nowhere, and can't be swapped. One
+  whose flights have all been swapped away is still at its base, and is shown as a reserve. Keeping
+  those swaps writes that base in.
+- Each aircraft and crew works its flights in the order that they're due out. But a swap can give it
+  a late flight after one that's due out later, and keeping the swap keeps that order. Such flights
+  have a *kept turn*, which stays through edits and downloads until it's given up in the flight's
+  form. A flight that has none goes before the first of them that's due out later than it is.
+- No flight may wait for itself, as it would if it were held for a flight that its own aircraft is
+  to fly afterward. That can only come of kept turns. Such a hold isn't offered, and is struck out
+  if it's already being tried. An edit or a file that would do the same is refused.
 - Four suggestions are shown. Any others that bring the flight within hours are folded below them.
 - "Original causes" has the disruptions, and then the five other causes that delay the most flights,
   with the rest folded away. The totals above it have a fixed height, and their links scroll, so that
