@@ -11,6 +11,9 @@ const older_day: Str = embed "older_day.json"
 // The sample as the page wrote it before crews had hours. Don't update this one either.
 const day_before_hours: Str = embed "day_before_hours.json"
 
+// Nor this, which is from before moves could be kept.
+const day_before_keeping: Str = embed "day_before_keeping.json"
+
 test "a day can be entered from nothing, with airports of one's own" {
   tab = open_sheet("Flights 37")
   tab.click("Blank day")
@@ -197,6 +200,24 @@ test "so does a saved day from then, with its moves" {
     "Adds 70 min, rescues 1 connection (6 passengers)",
     "Saves 110 min, misses 1 connection (7 passengers)",
   ]
+}
+
+test "a file and a saved day from before moves could be kept have the figures that they had" {
+  tab = open_sheet("Flights 37")
+  tab.click("Blank day")
+  tab.add_file("day.json", "application/json", day_before_keeping.bytes)
+  tab.type(css("input[type=file]"), "day.json")
+  expect saved(tab) == Scenario { day: sample.day() }
+
+  moves = `[{"swap_crew":[302,"Lindqvist"]},{"swap":[804,"N79LK"]},{"swap_crew":[703,"Ito"]},`
+    + `{"hold":[405,703,false]}]`
+  tab.store(:local, "scenario", `{"day":` + day_before_keeping + `,"moves":` + moves + "}")
+  tab.reload()
+  expect tab.texts(css(".bar.late b")).sorted().join(", ")
+    == "101 +120, 102 +105, 103 +80, 104 +45, 201 +90, 202 +75, 203 +60, 204 +30, 803 +90"
+  expect tab.texts(css(".totals dd")) == ["695 was 1,290", "9 was 19", "2 was 1", "0 was 1"]
+  expect tab.count(css(".moves li")) == 4
+  expect tab.texts(css(".lapsed p")) == ["Swap crew Ito onto flight 703"]
 }
 
 test "a flight can be edited though the file's names have spaces round them" {
