@@ -40,7 +40,7 @@ pub fn origin_name(forecast: Forecast, origin: Origin) -> Text {
       flight = forecast.day.flights[at]
       "Tight {activity(link)} before {flight.number} in {airports.city(flight.from)}"
     }
-    :start(at, minute) => "Crew {forecast.day.flights[at].crew} starts at {clock.time(minute)}"
+    :start(at, minute) => "Crew {forecast.day.flights[at].crew}'s start at {clock.time(minute)}"
   }
 }
 

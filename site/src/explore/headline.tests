@@ -78,7 +78,7 @@ test "several original causes are a list, with the disruptions first" {
   expect tab.texts(css(".answer li")) == [
     "Fog, 1 flight back",
     "Tight crew change before 2 in Denver, at its own gate",
-    "Crew A starts at 08:00, 1 flight back, in a city it never visits",
+    "Crew A's start at 08:00, 1 flight back, in a city it never visits",
   ]
 }
 

@@ -151,10 +151,10 @@ fn late_starters(counts: [Int]) -> Day {
 test "the disruptions and the five widest other causes show, and the rest are folded away" {
   tab = open_tab("/")
   tab.store(:local, "scenario", json.encode(Scenario { day: late_starters([1, 4, 2, 7, 3, 6, 5]) }))
-  first = ["Fog on 1"] + [3, 5, 6, 1, 4].map(it => "Crew C{it} starts at 06:30")
+  first = ["Fog on 1"] + [3, 5, 6, 1, 4].map(it => "Crew C{it}'s start at 06:30")
   expect tab.texts(css(".cause .name")) == first
   tab.click("2 more causes")
-  expect tab.texts(css(".cause .name")) == first + [2, 0].map(it => "Crew C{it} starts at 06:30")
+  expect tab.texts(css(".cause .name")) == first + [2, 0].map(it => "Crew C{it}'s start at 06:30")
 
   tab.store(:local, "scenario", json.encode(Scenario { day: late_starters([1, 1, 1, 1, 1]) }))
   expect tab.count(css(".cause")) == 6 and tab.count(css(".origins summary")) == 0

@@ -45,10 +45,10 @@ test "a tight schedule is named by its place" {
 test "a crew's start is only where its flight leaves from" {
   var day = Day { ..hub_day(), disruptions: [] }
   day.crews[0].start = at("07:00")
-  expect told(day, 0) == ["Crew Ames starts at 07:00, at its own gate"]
-  expect told(day, 1) == ["Crew Ames starts at 07:00, 1 flight back, in a city it never visits"]
+  expect told(day, 0) == ["Crew Ames's start at 07:00, at its own gate"]
+  expect told(day, 1) == ["Crew Ames's start at 07:00, 1 flight back, in a city it never visits"]
   day.flights[1].to = "SFO"
-  expect told(day, 1) == ["Crew Ames starts at 07:00, 1 flight back"]
+  expect told(day, 1) == ["Crew Ames's start at 07:00, 1 flight back"]
 }
 
 // A day with fog at each of its airports, which holds some of the flights out and some of those in.

@@ -172,11 +172,11 @@ test "a reserve's start is the original cause of what it delays" {
   tab.click("Swap with R")
   expect tab.has_text(css(".moves .tradeoff"), "Saves 100 min")
   expect tab.texts(css(".answer")) == [
-    "40 minutes late because of Crew R starts at 09:40, at its own gate. "
+    "40 minutes late because of Crew R's start at 09:40, at its own gate. "
       + "It goes on to delay 1 more flight, with 100 passengers.",
   ]
   tab.click("Center flight 3")
-  expect tab.texts(css(".board .leaves dd, .answer mark")) == ["12:10", "Crew R starts at 09:40"]
+  expect tab.texts(css(".board .leaves dd, .answer mark")) == ["12:10", "Crew R's start at 09:40"]
 }
 
 test "a crew that hasn't started, or that's nowhere, is said to be so" {

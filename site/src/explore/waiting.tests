@@ -78,7 +78,7 @@ test "a crew's start is a link of its first flight alone, and can tie with the f
   day.crews[0].start = at("08:00")
   tab = open_tab("/")
   tab.store(:local, "scenario", json.encode(Scenario { day }))
-  tab.click("Follow Crew A starts at 08:00")
+  tab.click("Follow Crew A's start at 08:00")
   expect tab.texts(css(".waiting-for :is(.what, .ready, small)")) == [
     "Crew A", "08:00", "Starts at 08:00", "Tied cause",
     "Fog", "08:00", "An original cause", "Tied cause",
@@ -87,6 +87,6 @@ test "a crew's start is a link of its first flight alone, and can tie with the f
   tab.click("Center flight 2")
   expect tab.texts(css(".waiting-for .working"))
     == ["Lands 10:00 + 30 min crew change", "Lands 10:00 + 30 min, not held"]
-  expect tab.texts(css(".answer mark")).sorted() == ["Crew A starts at 08:00", "Fog"]
-  expect tab.texts(css(".trail .origin")).sorted() == ["Crew A starts at 08:00", "Fog"]
+  expect tab.texts(css(".answer mark")).sorted() == ["Crew A's start at 08:00", "Fog"]
+  expect tab.texts(css(".trail .origin")).sorted() == ["Crew A's start at 08:00", "Fog"]
 }
