@@ -13,7 +13,8 @@ pub type Airport = Text
   where it.size == 3 and it.bytes.all(letter => letter is 'A'..='Z'),
     "must be three capital letters"
 
-// `aircraft` is a tail number, and `crew` is a crew's name.
+// `aircraft` is a tail number, and `crew` is a crew's name. A worker takes those of its flights
+// that have a `kept_turn` in the order of those, whenever they're due out (see order.stet).
 pub data Flight {
   key number: FlightNumber,
   from: Airport,
@@ -23,6 +24,7 @@ pub data Flight {
   passengers: People,
   aircraft: Name,
   crew: Name,
+  kept_turn: Int? = none,
 }
 
 // `base` is where it starts the day, and `range` is the longest flight that it can make.

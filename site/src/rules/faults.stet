@@ -1,6 +1,7 @@
 // What a day must get right before it can be forecast. Every edit and every opened file goes
 // through `check`, so the page never holds a day that has a fault.
 import ./day { Connection, Crew, Day, Disruption, Flight }
+import ./order { has_order, working_order }
 
 // `reason` is a sentence for the controller.
 pub data Fault { reason: Text }
@@ -54,13 +55,25 @@ pub spec fn can_hold(day: Day, disruption: Disruption) -> Bool {
 }
 
 fn is_sound(day: Day) -> Bool {
-  claim result == is_coherent(day)
+  claim result == (is_coherent(day) and has_order(day.flights, day.connections))
 
   check(day) catch _ { return false }
   true
 }
 
 pub fn check(day: Day) {
+  claim succeeds == (is_coherent(day) and has_order(day.flights, day.connections))
+
+  check_records(day)
+  _ = working_order(day) catch deadlock {
+    fail Fault {
+      reason: "Flight {deadlock.flight} could never leave, since some flights would be waiting for each other. "
+        + "Release a hold, or give up a flight's kept turn.",
+    }
+  }
+}
+
+fn check_records(day: Day) {
   claim succeeds == is_coherent(day)
 
   check_unique(day.flights.map(flight => "flight {flight.number}"))
@@ -111,7 +124,7 @@ fn check_flight(day: Day, flight: Flight) {
   }
 }
 
-// Since passengers only connect to a later flight, no flight can end up waiting for itself.
+// Since passengers only connect to a later flight, none waits for itself in the timetable's order.
 fn check_connection(day: Day, connection: Connection) {
   proved require day.flights.all_distinct(flight => flight.number)
   claim succeeds == can_be_made(day, connection)

@@ -108,6 +108,21 @@ pub fn leaking_day() -> Day {
   Day { ..late_crew_day(b_ends: "13:30"), disruptions: [repair("N2", "07:00", "12:00")] }
 }
 
+// Flight 1 is due out first, but N2 and crew B are kept to take it last, at 12:00.
+pub fn turned_day() -> Day {
+  Day {
+    flights: [
+      Flight { ..flight(1, "DEN-SFO", "08:00", "N2", "B"), kept_turn: 2 },
+      Flight { ..flight(2, "DEN-ORD", "09:00", "N2", "B"), kept_turn: 0 },
+      Flight { ..flight(3, "ORD-DEN", "10:30", "N2", "B"), kept_turn: 1 },
+    ],
+    aircraft: [aircraft("N1", "SFO"), aircraft("N2", "DEN")],
+    crews: [Crew { name: "B", changeover: 30 }],
+    connections: [],
+    disruptions: [],
+  }
+}
+
 // A busy day among a few airports, in which each aircraft leaves from where it last landed. Times
 // are multiples of ten, so that ties are common, and some turns are tighter than they can be.
 pub fn random_day(seed: u32, airport_count: Int = 3) -> Day {
@@ -259,6 +274,17 @@ pub fn odd_day(seed: u32) -> Day {
     it => flights[it.inbound - 1].scheduled < flights[it.outbound - 1].scheduled
   )
   rng.shuffle(edit day.flights)
+  day
+}
+
+// Gives some flights kept turns, as edits or a file might leave them. Some turns are the same, and
+// the day may have a flight that waits for itself.
+pub fn with_random_turns(take day: Day, seed: u32) -> Day {
+  var rng = random.new(seed)
+  for edit each in day.flights {
+    if rng.below(2) == 0 { each.kept_turn = rng.below(5) }
+  }
+
   day
 }
 

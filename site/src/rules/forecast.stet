@@ -4,6 +4,7 @@ import ./day { Connection, Day, Flight }
 import ./faults { is_coherent }
 import ./harms
 import ./links { Link, holds_from, is_in_working_order, is_required, links_into, time_needed }
+import ./order { follows_timetable, has_kept_turns, has_order, is_order, put_in_order }
 
 // A link, and the time at which it's ready.
 pub data Wait { link: Link, ready: Int }
@@ -133,25 +134,17 @@ fn first_free_minute(day: Day, waits: [Wait], scheduled: Int) -> Int {
   minute
 }
 
-// Flights that are due out together go by their numbers, so it never matters which was entered
-// first.
-pub spec fn follows_timetable(flights: [Flight]) -> Bool {
-  every at in 1..flights.size {
-    (flights[at - 1].scheduled, flights[at - 1].number)
-      <= (flights[at].scheduled, flights[at].number)
-  }
-}
-
-// The forecast for a day whose flights are worked in the order of the timetable.
+// The forecast for a day whose flights are worked in the order of the timetable and its kept turns.
 pub fn Forecast.as_scheduled(take day: Day) -> Forecast {
-  proved require is_coherent(day)
+  proved require is_coherent(day) and has_order(day.flights, day.connections)
   claim never panics
   claim terminates
   spec flights = result.day.flights
-  claim is_permutation(flights, (old day).flights) and result.day == Day { ..old day, flights }
-  claim follows_timetable(flights)
+  claim result.day == Day { ..old day, flights }
+  claim is_order((old day).flights, (old day).connections, flights)
+  claim has_kept_turns((old day).flights) or follows_timetable(flights)
 
-  day.flights.sort_by(flight => (flight.scheduled, flight.number))
+  put_in_order(edit day)
   Forecast.of(day)
 }
 

@@ -17,10 +17,12 @@ pub fn Model.of(take day: Day, moves: [Move]) -> Model {
   day.flights.sort_by(it => (it.scheduled, it.number))
   rotas = Map.of(
     day.aircraft,
-    plane => (Text(plane.tail), day.flights.filter(it => it.aircraft == plane.tail)),
+    plane => (Text(plane.tail), lined_up(day.flights.filter(it => it.aircraft == plane.tail))),
   )
-  duties =
-    Map.of(day.crews, crew => (Text(crew.name), day.flights.filter(it => it.crew == crew.name)))
+  duties = Map.of(
+    day.crews,
+    crew => (Text(crew.name), lined_up(day.flights.filter(it => it.crew == crew.name))),
+  )
   var model = Model { day, rotas, duties, struck_out: Set() }
   for index, move in moves {
     if move is :hold(inbound, outbound, is_held) and not model.hold(inbound, outbound, is_held) {
@@ -36,6 +38,31 @@ pub fn Model.of(take day: Day, moves: [Move]) -> Model {
   }
 
   model
+}
+
+// One worker's flights, from the order that they're due out in to the one that it takes them in.
+fn lined_up(flights: [Flight]) -> List<Flight> {
+  var line =
+    flights.filter(it => it.kept_turn is not none).sorted_by(it => (it.kept_turn else 0, it.number))
+  for flight in flights.filter(it => it.kept_turn is none) {
+    due = (flight.scheduled, flight.number)
+    line.insert(line.find_where(it => (it.scheduled, it.number) > due) else line.size, flight)
+  }
+
+  line
+}
+
+// Whether some flight's links lead back to itself.
+pub fn Model.is_deadlocked(self) -> Bool {
+  gaps = @gaps()
+  @day.flights.any(flight => {
+    var reached = Set.of(gaps.filter(it => it.from == flight.number).map(it => it.to))
+    while gaps.first_where(it => reached.has(it.from) and not reached.has(it.to)) is some(gap) {
+      reached.add(gap.to)
+    }
+
+    reached.has(flight.number)
+  })
 }
 
 // When each flight leaves, by its number. Flights are put back until none needs to be.
@@ -224,6 +251,7 @@ fn Model.is_at(
     return last.to == airport and leaves[last.number] + last.duration <= now
   }
 
-  base = crew.base else @day.flights.first_where(it => it.crew == crew.name)?.from else return false
+  entered = lined_up(@day.flights.filter(it => it.crew == crew.name))
+  base = crew.base else entered.first()?.from else return false
   base == airport and now >= (crew.start else 0)
 }

@@ -4,7 +4,8 @@ import json { Json }
 import ./crew_swaps
 import ./day { Connection, Crew, Day, Flight, FlightNumber, Name, Role }
 import ./faults { SoundDay, is_coherent }
-import ./forecast { Forecast, follows_timetable }
+import ./forecast { Forecast }
+import ./order { follows_timetable, has_kept_turns, is_order, put_in_order }
 import ./rotas { does_no_harm, keeps_rotas }
 import ./swaps
 import ./trades { is_trade_for }
@@ -71,13 +72,13 @@ spec fn has_holds(day: Day, moves: [Move], held: Day) -> Bool {
 }
 
 // Whether `based` is the crew with its own base, or else with the airport that its first entered
-// flight leaves from, if it has a flight.
+// flight leaves from, if it has a flight. The flights are in working order.
 spec fn has_its_base(flights: [Flight], crew: Crew, based: Crew) -> Bool {
   if crew.base is not none or not flights.any(it => it.crew == crew.name) { return based == crew }
-  any first in flights {
-    first.crew == crew.name and based == Crew { ..crew, base: first.from } and every it in flights {
-      if it.crew == crew.name { (first.scheduled, first.number) <= (it.scheduled, it.number) }
-    }
+  any at, first in flights {
+    first.crew == crew.name
+      and based == Crew { ..crew, base: first.from }
+      and every it in flights[..at] { it.crew != crew.name }
   }
 }
 
@@ -86,8 +87,7 @@ fn with_base(flights: [Flight], crew: Crew) -> Crew {
   claim has_its_base(flights, crew, result)
 
   if crew.base is not none { return crew }
-  first = flights.filter(it => it.crew == crew.name).min_by(it => (it.scheduled, it.number))
-  Crew { ..crew, base: first?.from }
+  Crew { ..crew, base: flights.first_where(it => it.crew == crew.name)?.from }
 }
 
 // Whether `start` is the forecast with all of a scenario's holds, and none of its swaps.
@@ -95,9 +95,11 @@ spec fn is_start(scenario: Scenario, start: Forecast) -> Bool {
   (flights, crews) = (scenario.day.flights, scenario.day.crews)
   has_holds(scenario.day, scenario.moves, Day { ..start.day, flights, crews })
     and start.day.crews.size == crews.size
-    and (every index, crew in crews { has_its_base(flights, crew, start.day.crews[index]) })
-    and is_permutation(start.day.flights, scenario.day.flights)
-    and follows_timetable(start.day.flights)
+    and (every index, crew in crews {
+      has_its_base(start.day.flights, crew, start.day.crews[index])
+    })
+    and is_order(flights, start.day.connections, start.day.flights)
+    and (has_kept_turns(flights) or follows_timetable(start.day.flights))
 }
 
 spec fn can_swap(forecast: Forecast, swap: Swap) -> Bool {
@@ -193,8 +195,9 @@ pub fn Scenario.play(self) -> Outcome {
     }
   }
 
-  day.crews = day.crews.map(crew => with_base(@day.flights, crew))
-  var forecast = Forecast.as_scheduled(day)
+  put_in_order(edit day)
+  day.crews = day.crews.map(crew => with_base(day.flights, crew))
+  var forecast = Forecast.of(day)
   spec start = forecast
   prove is_start(self, start)
   proof doing_nothing_does_no_harm(start.day)
