@@ -80,6 +80,8 @@ pub fn move(tried: Move) -> Text {
 pub fn obstacle(reason: Obstacle) -> Text {
   match reason {
     :gone => "Something that it needs has left the day."
+    :deadlock(inbound, outbound) =>
+      "Flight {outbound} can't be held for {inbound}, which has to wait for {outbound}."
     :refused(:same_aircraft) => "That aircraft already has the flight."
     :refused(:not_together) => "The two aircraft aren't on the ground there together."
     :refused(:unsuited(aircraft, flight)) => doubts.misfit(aircraft, flight)

@@ -1,6 +1,6 @@
 import json
 import test_tabs { css, open_tab }
-import ../rules/fixtures { at, hub_day, odd_day, random_moves }
+import ../rules/fixtures { at, hub_day, odd_day, random_moves, turned_day }
 import ../rules/model { Model }
 import ../rules/scenario { Scenario }
 
@@ -91,6 +91,20 @@ test "a swap that a later hold brings back is credited with its own saving" {
     "Saves 75 min, misses no more connections",
     "Adds 30 min, rescues 1 connection (12 passengers)",
   ]
+}
+
+test "a hold that would leave a flight waiting for itself isn't offered, and is struck out" {
+  reason = "Flight 3 can't be held for 1, which has to wait for 3."
+  tab = open_tab("/")
+  tab.store(:local, "scenario", json.encode(Scenario { day: turned_day() }))
+  tab.click("12 from 1 to 3")
+  expect tab.texts(css(".waiting-for .action")) == [reason]
+  expect tab.count(css(".action button")) == 0
+
+  tried = Scenario { day: turned_day(), moves: [:hold(1, 3, true)] }
+  tab.store(:local, "scenario", json.encode(tried))
+  expect tab.texts(css(".lapsed small")) == ["No longer possible. {reason}"]
+  expect tab.texts(css(".totals dd")) == ["240", "1", "1", "0"]
 }
 
 test "each move is taken back by its own button" {

@@ -90,9 +90,14 @@ view Row(forecast: Forecast, row: Neighbor, other: Size?, is_inbound: Bool) {
 // Passengers who will make their flight anyway have no need of a hold.
 view Hold(connection: Connection, is_missed: Bool) {
   live move = toggle(connection)
-  live effect = effects.of_move(desk.outcome, desk.scenario.preview(@move))
+  live after = desk.scenario.preview(@move)
+  live effect = effects.of_move(desk.outcome, @after)
 
   if not connection.is_held and not is_missed { return }
+  if @after.obstacle(@move) is some(reason) {
+    <small class="action muted">{words.obstacle(reason)}</small>
+    return
+  }
 
   <div class="action">
     <button class="small" aria-label={words.move(@move)} on.click={try_move(@move, @effect)}>

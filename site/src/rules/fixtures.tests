@@ -108,17 +108,18 @@ pub fn leaking_day() -> Day {
   Day { ..late_crew_day(b_ends: "13:30"), disruptions: [repair("N2", "07:00", "12:00")] }
 }
 
-// Flight 1 is due out first, but N2 and crew B are kept to take it last, at 12:00.
+// Flight 1 is due out first, but N2 and crew B are kept to take it last, at 12:00. Its passengers
+// miss flight 3.
 pub fn turned_day() -> Day {
   Day {
     flights: [
-      Flight { ..flight(1, "DEN-SFO", "08:00", "N2", "B"), kept_turn: 2 },
+      Flight { ..flight(1, "DEN-ORD", "08:00", "N2", "B"), kept_turn: 2 },
       Flight { ..flight(2, "DEN-ORD", "09:00", "N2", "B"), kept_turn: 0 },
       Flight { ..flight(3, "ORD-DEN", "10:30", "N2", "B"), kept_turn: 1 },
     ],
-    aircraft: [aircraft("N1", "SFO"), aircraft("N2", "DEN")],
+    aircraft: [aircraft("N1", "ORD"), aircraft("N2", "DEN")],
     crews: [Crew { name: "B", changeover: 30 }],
-    connections: [],
+    connections: [Connection { ..held(1, 3), is_held: false }],
     disruptions: [],
   }
 }

@@ -171,7 +171,9 @@ fn Model.hold(edit self, inbound: Int, outbound: Int, is_held: Bool) -> Bool {
   at = @day.connections.find_where(it => (it.inbound, it.outbound) == (inbound, outbound))
     else return false
   @day.connections[at].is_held = is_held
-  true
+  if not @is_deadlocked() { return true }
+  @day.connections[at].is_held = false
+  false
 }
 
 // Winds the clock back from the flight's departure until the other aircraft is there too.

@@ -30,8 +30,8 @@ test "a flight with no kept turn goes before the first that's due out later" {
 test "a flight that's held for a kept one waits, and so do those behind it" {
   var day = turned_day()
   day.flights.append([
-    flight(4, "SFO-SEA", "09:30", "N1", "C"),
-    flight(5, "SEA-SFO", "11:00", "N1", "C"),
+    flight(4, "ORD-SEA", "09:30", "N1", "C"),
+    flight(5, "SEA-ORD", "11:00", "N1", "C"),
   ])
   day.crews.push(Crew { name: "C", changeover: 30 })
   day.connections = [held(1, 4)]
@@ -40,7 +40,6 @@ test "a flight that's held for a kept one waits, and so do those behind it" {
 
 test "a day in which a flight would wait for itself is refused" {
   var day = turned_day()
-  day.flights[0].to = "ORD"
   day.connections = [held(1, 3)]
   expect faults.check(day) fails Fault {
     reason: "Flight 1 could never leave, since some flights would be waiting for each other. "

@@ -5,7 +5,9 @@ import ./crew_swaps
 import ./day { Connection, Crew, Day, Flight, FlightNumber, Name, Role }
 import ./faults { SoundDay, is_coherent }
 import ./forecast { Forecast }
-import ./order { follows_timetable, has_kept_turns, is_order, put_in_order }
+import ./order {
+  follows_timetable, has_kept_turns, has_order, is_order, put_in_order, working_order,
+}
 import ./rotas { does_no_harm, keeps_rotas }
 import ./swaps
 import ./trades { is_trade_for }
@@ -44,8 +46,12 @@ pub fn Swap.as_move(self) -> Move {
 pub data Scenario { day: SoundDay, moves: List<Move> = [] }
 pub Scenario is Json
 
-// Why a move can't be made.
-pub type Obstacle = gone | refused(swaps.Refusal) | crew_refused(crew_swaps.Refusal)
+// Why a move can't be made. A hold is a `deadlock` if it would leave a flight waiting for itself.
+pub type Obstacle =
+  | gone
+  | deadlock(inbound: FlightNumber, outbound: FlightNumber)
+  | refused(swaps.Refusal)
+  | crew_refused(crew_swaps.Refusal)
 
 // `lapsed` has the positions of the `moves` that were left out, as they're no longer possible.
 pub data Outcome { forecast: Forecast, moves: List<Move>, lapsed: Map<Size, Obstacle> }
@@ -71,6 +77,21 @@ spec fn has_holds(day: Day, moves: [Move], held: Day) -> Bool {
     }
 }
 
+// The connections once each hold and release has been made in turn, but for any deadlock.
+spec fn connections_after(day: Day, moves: [Move]) -> [Connection] {
+  last = moves.last() else return day.connections
+  before = connections_after(day, moves[..moves.size - 1])
+  if is_deadlock(day.flights, before, last) { before } else { with_hold(before, last) }
+}
+
+spec fn with_hold(connections: [Connection], move: Move) -> [Connection] {
+  connections.map(it => Connection { ..it, is_held: is_held_after(it, [move]) })
+}
+
+spec fn is_deadlock(flights: [Flight], connections: [Connection], move: Move) -> Bool {
+  move is :hold(_, _, true) and not has_order(flights, with_hold(connections, move))
+}
+
 // Whether `based` is the crew with its own base, or else with the airport that its first entered
 // flight leaves from, if it has a flight. The flights are in working order.
 spec fn has_its_base(flights: [Flight], crew: Crew, based: Crew) -> Bool {
@@ -93,7 +114,10 @@ fn with_base(flights: [Flight], crew: Crew) -> Crew {
 // Whether `start` is the forecast with all of a scenario's holds, and none of its swaps.
 spec fn is_start(scenario: Scenario, start: Forecast) -> Bool {
   (flights, crews) = (scenario.day.flights, scenario.day.crews)
-  has_holds(scenario.day, scenario.moves, Day { ..start.day, flights, crews })
+  scenario.day == Day { ..start.day, flights, crews, connections: scenario.day.connections }
+    and start.day.connections == connections_after(scenario.day, scenario.moves)
+    and (has_kept_turns(flights)
+      or has_holds(scenario.day, scenario.moves, Day { ..start.day, flights, crews }))
     and start.day.crews.size == crews.size
     and (every index, crew in crews {
       has_its_base(start.day.flights, crew, start.day.crews[index])
@@ -139,13 +163,27 @@ spec fn is_step(before: Forecast, move: Move, after: Forecast) -> Bool {
 }
 
 // Whether a move is struck out just if it's impossible when its turn comes.
-spec fn is_judged_right(start: Forecast, moves: [Move], index: Size, has_lapsed: Bool) -> Bool {
-  require index < moves.size
+spec fn is_judged_right(
+  scenario: Scenario,
+  start: Forecast,
+  index: Size,
+  has_lapsed: Bool,
+) -> Bool {
+  require index < scenario.moves.size
 
-  swap = moves[index].as_swap() else return has_lapsed == is_lost_hold(start.day, moves[index])
+  moves = scenario.moves
+  swap = moves[index].as_swap() else return has_lapsed == is_impossible_hold(scenario, index)
   any before: Forecast {
     is_replay(start, moves[..index], before) and has_lapsed == not can_swap(before, swap)
   }
+}
+
+spec fn is_impossible_hold(scenario: Scenario, index: Size) -> Bool {
+  require index < scenario.moves.size
+
+  (day, moves) = (scenario.day, scenario.moves)
+  is_lost_hold(day, moves[index])
+    or is_deadlock(day.flights, connections_after(day, moves[..index]), moves[index])
 }
 
 spec fn is_lost_hold(day: Day, move: Move) -> Bool {
@@ -167,7 +205,7 @@ pub spec fn is_outcome(scenario: Scenario, outcome: Outcome) -> Bool {
       and outcome.moves == scenario.moves
       and is_replay(start, scenario.moves, outcome.forecast)
       and (every index in 0..scenario.moves.size {
-        is_judged_right(start, scenario.moves, index, outcome.lapsed.has(index))
+        is_judged_right(scenario, start, index, outcome.lapsed.has(index))
       })
       and does_no_harm(start.day, outcome.forecast.day)
       and keeps_unswapped_rotas(start.day, scenario.moves, outcome.forecast.day)
@@ -183,16 +221,16 @@ pub fn Scenario.play(self) -> Outcome {
   var day: Day = @day, lapsed = Map<Size, Obstacle>()
   for index, move in @moves {
     // The day has the holds and releases so far, and no other change.
-    invariant has_holds(@day, @moves[..index], day)
+    invariant day == Day { ..@day, connections: day.connections }
+    invariant day.connections == connections_after(@day, @moves[..index])
+    invariant has_kept_turns(@day.flights) or has_holds(@day, @moves[..index], day)
+    invariant is_coherent(day) and has_order(day.flights, day.connections)
     invariant every at: Size {
-      lapsed.has(at) == (at < index and is_lost_hold(@day, @moves[at]))
+      lapsed.has(at) == (at < index and is_impossible_hold(self, at))
     }
 
     :hold(inbound, outbound, is_held) = move else continue
-    match day.connections.find_where(connection => connection.joins(inbound, outbound)) {
-      some(found) => day.connections[found].is_held = is_held
-      none => lapsed[index] = :gone
-    }
+    set_hold(edit day, inbound, outbound, is_held) catch obstacle { lapsed[index] = obstacle }
   }
 
   put_in_order(edit day)
@@ -204,10 +242,10 @@ pub fn Scenario.play(self) -> Outcome {
   for index, move in @moves {
     invariant is_replay(start, @moves[..index], forecast) and does_no_harm(start.day, forecast.day)
     invariant keeps_unswapped_rotas(start.day, @moves[..index], forecast.day)
-    invariant every at in 0..index { is_judged_right(start, @moves, at, lapsed.has(at)) }
+    invariant every at in 0..index { is_judged_right(self, start, at, lapsed.has(at)) }
     invariant every at: Size {
       if at >= index {
-        lapsed.has(at) == (at < @moves.size and is_lost_hold(@day, @moves[at]))
+        lapsed.has(at) == (at < @moves.size and is_impossible_hold(self, at))
       }
     }
 
@@ -226,6 +264,31 @@ pub fn Scenario.play(self) -> Outcome {
   }
 
   Outcome { forecast, moves: @moves, lapsed }
+}
+
+fn set_hold(edit day: Day, inbound: FlightNumber, outbound: FlightNumber, is_held: Bool) {
+  proved require is_coherent(day) and has_order(day.flights, day.connections)
+  spec move = Move.hold(inbound, outbound, is_held)
+  claim never panics
+  claim fails
+    == (is_lost_hold(old day, move) or is_deadlock(day.flights, (old day).connections, move))
+  claim day == Day { ..old day, connections: day.connections }
+  claim day.connections
+    == if fails { (old day).connections } else { with_hold((old day).connections, move) }
+  claim is_coherent(day) and has_order(day.flights, day.connections)
+
+  found = day.connections.find_where(it => it.joins(inbound, outbound)) else fail Obstacle.gone
+  day.connections[found].is_held = is_held
+  if not is_held or not has_kept_turns(day.flights) { return }
+  _ = working_order(day) catch _ {
+    day.connections[found].is_held = false
+    fail Obstacle.deadlock(inbound, outbound)
+  }
+}
+
+// Why a move was struck out, if it's among those that were played.
+pub fn Outcome.obstacle(self, move: Move) -> Obstacle? {
+  @lapsed.get(try @moves.find_last_where(it => it == move))
 }
 
 pub fn with_swap(forecast: Forecast, swap: Swap) -> Forecast {

@@ -1,5 +1,8 @@
 import ./clock
-import ./fixtures { at, hub_day, late_crew_day, odd_day, random_day, random_moves, with_reserve }
+import ./fixtures {
+  at, hub_day, late_crew_day, odd_day, random_day, random_moves, turned_day, with_random_turns,
+  with_reserve,
+}
 import ./model { Model }
 
 fn departure(scenario: Scenario, number: Int) -> Text {
@@ -72,8 +75,38 @@ test "any mix of holds, releases and swaps can be played" (seed: u32, picks: Lis
   expect forecast.legs.size == day.flights.size and forecast.missed().all(it => not it.is_held)
 }
 
+test "a hold lapses if it would leave a flight waiting for itself" {
+  scenario = Scenario { day: turned_day(), moves: [:hold(1, 3, true)] }
+  expect scenario.play().lapsed.values() == [:deadlock(1, 3)] and departure(scenario, 3) == "10:30"
+}
+
 test "any moves on an awkward day go as the slow model says" (seed: u32, picks: u32) {
-  day = odd_day(seed)
+  expect_as_modeled(odd_day(seed), picks)
+}
+
+test "so do any on a day with kept turns" (seed: u32, picks: u32) {
+  if sound_day_with_turns(seed, picks) is some(day) { expect_as_modeled(day, picks) }
+}
+
+test "those include holds that are deadlocks" {
+  var deadlocks = 0
+  for seed in 0..300 {
+    day = sound_day_with_turns(u32(seed), u32(seed)) else continue
+    lapsed = Scenario { day, moves: random_moves(day, u32(seed), 8) }.play().lapsed
+    deadlocks += lapsed.count((_, it) => it is :deadlock(_, _))
+  }
+
+  expect deadlocks > 20
+}
+
+fn sound_day_with_turns(seed: u32, picks: u32) -> Day? {
+  var day = with_random_turns(odd_day(seed), picks)
+  if not Model.of(day, []).is_deadlocked() { return day }
+  for edit it in day.connections { it.is_held = false }
+  if Model.of(day, []).is_deadlocked() { none } else { day }
+}
+
+fn expect_as_modeled(day: Day, picks: u32) {
   moves = random_moves(day, picks, 8)
   (outcome, model) = (Scenario { day, moves }.play(), Model.of(day, moves))
   legs = outcome.forecast.legs
@@ -95,6 +128,7 @@ test "those moves include swaps that are made, and swaps that lapse for each rea
       fate = match lapsed.get(index) {
         none => "made"
         some(:gone) => "gone"
+        some(:deadlock(_, _)) => panic("only a hold can be a deadlock")
         some(:refused(:same_aircraft)) => "same aircraft"
         some(:refused(:not_together)) => "not together"
         some(:refused(:unsuited(_, _))) => "unsuited"
