@@ -108,6 +108,22 @@ pub fn leaking_day() -> Day {
   Day { ..late_crew_day(b_ends: "13:30"), disruptions: [repair("N2", "07:00", "12:00")] }
 }
 
+// A repair holds N1 and flight 1 until 15:00. By 11:30, N2 is back in Denver from flights 2 and 3,
+// which are due out later.
+pub fn overtaken_day() -> Day {
+  Day {
+    flights: [
+      flight(1, "DEN-ORD", "08:00", "N1", "A"),
+      flight(2, "DEN-ORD", "09:00", "N2", "B"),
+      flight(3, "ORD-DEN", "10:30", "N2", "B"),
+    ],
+    aircraft: ["N1", "N2"].map(tail => aircraft(tail, "DEN")),
+    crews: ["A", "B"].map(name => Crew { name, changeover: 30 }),
+    connections: [],
+    disruptions: [repair("N1", "07:00", "15:00")],
+  }
+}
+
 // Flight 1 is due out first, but N2 and crew B are kept to take it last, at 12:00. Its passengers
 // miss flight 3.
 pub fn turned_day() -> Day {

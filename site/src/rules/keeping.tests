@@ -1,0 +1,84 @@
+import ./clock
+import ./doubts
+import ./fixtures { late_crew_day, odd_day, overtaken_day, random_moves, with_reserve }
+import ./model { Model }
+import ./order { has_kept_turns }
+import ./scenario { Move, Scenario }
+
+fn kept(day: Day, moves: List<Move>) -> Day {
+  kept_day(day, Scenario { day, moves }.play().forecast)
+}
+
+test "keeping changes only what the moves that stand have changed" {
+  var expected = late_crew_day()
+  for index, name in ["A", "B", "B", "A"] { expected.flights[index].crew = name }
+  expected.connections[0].is_held = true
+  expect kept(late_crew_day(), [:swap_crew(2, "B"), :swap(3, "N1"), :hold(1, 2, true)]) == expected
+}
+
+test "an aircraft that takes a late flight after one that's due out later goes on doing so" {
+  day = kept(overtaken_day(), [:swap(1, "N2")])
+  forecast = Forecast.as_scheduled(day)
+  expect forecast.legs.map(
+    leg => "{leg.flight.number} {leg.flight.aircraft} {clock.time(leg.departure)}"
+  ) == ["2 N2 09:00", "3 N2 10:30", "1 N2 12:00"]
+  expect doubts.find(forecast.day).is_empty()
+}
+
+test "a crew whose flights have all been swapped away is still where it began" {
+  day = kept(with_reserve(late_crew_day(), "09:40"), [:swap_crew(4, "R")])
+  expect day.crews.map(it => Text(it.base else "")) == ["", "DEN", "DEN"]
+  expect Scenario { day, moves: [:swap_crew(2, "B")] }.play().lapsed.size == 0
+}
+
+test "keeping no moves changes nothing" (seed: u32) {
+  expect kept(odd_day(seed), []) == odd_day(seed)
+}
+
+// What was entered about each flight, but for who works it and when.
+fn timetable(day: Day) -> List<Flight> {
+  day.flights.map(it => Flight { ..it, aircraft: "any", crew: "any", kept_turn: none })
+}
+
+test "a kept day goes as the slow model says that its moves did, again and again" (
+  seed: u32,
+  picks: u32,
+) {
+  var day = odd_day(seed)
+  for round in 0..3 {
+    moves = random_moves(day, picks +% u32(round), 8)
+    (tried, model) = (Scenario { day, moves }.play().forecast, Model.of(day, moves))
+    day = kept(day, moves)
+    now = Scenario { day }.play().forecast
+    expect timetable(day) == timetable(odd_day(seed)) and day.connections == model.day.connections
+    expect Map.of(now.legs, leg => (Int(leg.flight.number), leg.departure)) == model.departures()
+    expect Model.of(day, []).departures() == model.departures()
+    expect Model.of(day, []).tails() == model.tails() and Model.of(day, []).crews() == model.crews()
+    expect now.day.crews == tried.day.crews
+    expect doubts.find(Forecast.as_scheduled(day).day) == doubts.find(tried.day)
+  }
+}
+
+test "a later swap does the same whether or not the earlier moves were kept" (
+  seed: u32,
+  picks: u32,
+) {
+  day = odd_day(seed)
+  moves = random_moves(day, picks, 8)
+  later = random_moves(kept(day, moves), picks +% 1, 8).filter(it => it is not :hold(_, _, _))
+  (with_all, with_rest) = (Model.of(day, moves + later), Model.of(kept(day, moves), later))
+  expect with_rest.departures() == with_all.departures()
+  expect with_rest.tails() == with_all.tails() and with_rest.crews() == with_all.crews()
+}
+
+test "many of those days need kept turns, or a base" {
+  var turned = 0, based = 0
+  for seed in 0..200 {
+    day = odd_day(u32(seed))
+    after = kept(day, random_moves(day, u32(seed + 1), 8))
+    if has_kept_turns(after.flights) { turned += 1 }
+    if after.crews != day.crews { based += 1 }
+  }
+
+  expect turned > 20 and based > 10
+}
