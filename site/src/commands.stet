@@ -42,8 +42,8 @@ pub view Help(on.close) {
         "out of hours. It still flies here, but it's marked, and no suggestion puts a flight there."
       </p>
       <p>
-        "Swaps and releases are only trials. They sit on top of the day that you entered, and you can "
-        "take any of them back. It's all kept in this browser."
+        "Swaps and releases are trials. They sit on top of the day that you entered, and you can take "
+        "any of them back, until “Keep these moves” makes them part of it. It's all saved in this browser."
       </p>
       <shortcuts.Sheet commands={commands}/>
       <footer><button class="primary" on.click={on.close()}>"Close"</button></footer>

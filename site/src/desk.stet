@@ -7,6 +7,7 @@ import ./rules/clock { LateMinute }
 import ./rules/day { Day }
 import ./rules/faults { Fault, SoundDay }
 import ./rules/forecast { Forecast }
+import ./rules/keeping { kept_day }
 import ./rules/scenario { Move, Scenario }
 import ./sample
 
@@ -48,6 +49,10 @@ pub fn follow_renumbering(was: Int?, now: Int) {
 pub fn try_move(move: Move) { change(it => it.add(move)) }
 pub fn take_back(index: Size) { change(it => _ = it.moves.remove(index)) }
 pub fn take_back_all() { change(it => it.moves.clear()) }
+
+pub fn keep_moves() {
+  change(it => it = Scenario { day: kept_day(it.day, it.play().forecast) })
+}
 
 // If the change would leave a fault, this fails with it, and the day stays as it was.
 pub fn edit_day(make_change: fn(edit Day) fails Fault) {

@@ -73,7 +73,7 @@ view Question(name: Str, on.accept, on.close) {
       <h2 id="replace-day">"Replace this day?"</h2>
       <p>
         "It will give way to {name}. Undo can bring it back, with its moves, but not after a reload. "
-        "A download keeps the day, without its moves."
+        "A download keeps the day, without the moves that you're trying."
       </p>
       <footer class="row">
         <button on.click={on.close()}>"Cancel"</button>

@@ -1,5 +1,6 @@
 // The whole day's totals, and the moves that are being tried on it.
 import icons { Icon }
+import widgets/toasts
 import ../desk
 import ../rules/effects { Effect, passengers_on, total_delay }
 import ../rules/forecast { Forecast }
@@ -79,6 +80,14 @@ view Missed(forecast: Forecast) {
 
 pub view Moves() {
   live each_effect = effects.of_each_move(desk.scenario)
+  live struck_out = desk.outcome.lapsed.size
+  live standing = desk.scenario.moves.size - @struck_out
+
+  fn keep() {
+    dropped = if @struck_out > 0 { ", and {counted(@struck_out)} dropped" } else { "" }
+    toasts.show("{counted(@standing)} kept{dropped}.")
+    desk.keep_moves()
+  }
 
   <section class="panel moves" aria-labelledby="trying">
     <header>
@@ -95,8 +104,13 @@ pub view Moves() {
         />
       }
     </ol>
+    if @standing > 0 {
+      <button class="primary" on.click={keep()}><Icon name={icons.check}/>"Keep these moves"</button>
+    }
   </section>
 }
+
+fn counted(moves: Int) -> Text { moves.with_noun("move was", "moves were") }
 
 view Tried(move: Move, effect: Effect, obstacle: Obstacle?, on.remove) {
   <li class.lapsed={obstacle is not none}>
