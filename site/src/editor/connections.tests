@@ -1,5 +1,7 @@
 import test_tabs { css }
-import ./steps { board, open_sheet, save }
+import ../rules/fixtures { turned_day }
+import ../rules/scenario { Scenario }
+import ./steps { open_editor_on, board, open_sheet, save }
 
 with test_tabs
 
@@ -58,4 +60,15 @@ test "an unlikely connection gets a warning, and still counts" {
     == ["The connection from 702 to 603 is due out at 15:30, before 702 is due in at 17:15."]
   tab.click("Explore")
   expect tab.texts(css("div.missed button")) == ["6 from 303 to 702", "5 from 702 to 603"]
+}
+
+test "a connection can't be held if that would leave a flight waiting for itself" {
+  tab = open_editor_on(Scenario { day: turned_day() })
+  tab.click("Connections 1")
+  tab.click("Edit the connection from 1 to 3")
+  tab.click("Hold the flight for them")
+  tab.click("Save")
+  expect tab.has_text(css("dialog [role=alert]"), "Flight 1 could never leave")
+  tab.click("Cancel")
+  expect tab.is_disabled("Undo")
 }

@@ -4,6 +4,7 @@ import ../desk
 import ../rules/clock
 import ../rules/day { Flight, FlightNumber, FlyingTime, Name, People }
 import ../rules/edits
+import ../words
 import ./entries { AirportField, filled, read_airport, read_time }
 import ./records { Editing, RecordForm, Records }
 
@@ -36,9 +37,17 @@ pub view Flights() {
   var editing: Editing<Flight>? = none
   day = desk.scenario.day
   is_ready = not day.aircraft.is_empty() and not day.crews.is_empty()
+  in_turn =
+    desk.untouched.day.flights.filter(it => it.kept_turn is not none).map(it => "{it.number}")
 
   if not is_ready {
     <p class="alert">"A flight needs an aircraft and a crew, so add one of each first."</p>
+  }
+  if in_turn.size > 1 {
+    <p class="alert">
+      "Kept swaps overrule the timetable for flights {words.series(in_turn)}. An aircraft or a crew "
+      "that has several of these works them in that order."
+    </p>
   }
   <Records
     rows={day.flights.map(row_of)}
@@ -72,16 +81,21 @@ view FlightForm(original: Flight?, on.close) {
   var time: Text = original.map(it => clock.time(it.scheduled)) else ""
   var duration: FlyingTime? = original?.duration
   var passengers: People? = original?.passengers
+  var keeps_turn = true
   var problem: Text? = none
 
   // A new flight usually carries on from where its aircraft was left, so that fills in the blanks.
   fn carry_on() {
     chosen = desk.untouched.day.find_aircraft(@aircraft) else return
-    last = desk.untouched.day.flights.last_where(it => it.aircraft == chosen.tail)
+    flights = desk.untouched.day.flights.filter(it => it.aircraft == chosen.tail)
+    last = flights.last()
     if @from.is_blank() { @from = last?.to else chosen.base }
     previous = last else return
     if @crew.is_blank() { @crew = previous.crew }
-    ready = previous.scheduled_arrival() + chosen.turnaround
+
+    // After a kept swap, another of its flights may be due out later than its last one is.
+    latest = flights.max_by(it => (it.scheduled, it.number)) else return
+    ready = latest.scheduled_arrival() + chosen.turnaround
     if @time.is_blank() and ready < clock.minutes_in_day { @time = clock.time(ready) }
   }
 
@@ -95,6 +109,7 @@ view FlightForm(original: Flight?, on.close) {
       passengers: filled(@passengers),
       aircraft: filled(Name.of(@aircraft)),
       crew: filled(Name.of(@crew)),
+      kept_turn: if @keeps_turn { original?.kept_turn } else { none },
     }
 
     desk.edit_day_and_moves(
@@ -132,5 +147,10 @@ view FlightForm(original: Flight?, on.close) {
     <label>
       "Minutes gate to gate" <input required inputmode="numeric" value={edit @duration}/>
     </label>
+    if original?.kept_turn is not none {
+      <label class="whole">
+        <input type="checkbox" checked={edit @keeps_turn}/>"Keep its turn, whenever it's due out"
+      </label>
+    }
   </RecordForm>
 }

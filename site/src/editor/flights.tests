@@ -1,5 +1,7 @@
 import test_tabs { css, wait }
-import ./steps { board, open_sheet, save }
+import ../rules/fixtures { turned_day }
+import ../rules/scenario { Scenario }
+import ./steps { board, open_editor_on, open_sheet, save }
 
 with test_tabs
 
@@ -107,4 +109,40 @@ test "a flight that's due in after midnight sorts last, and is found by the time
     wait(1s)
     expect tab.texts(css("tbody td:nth-child(1):not(:only-child)")) == found.map(it => Text(it))
   }
+}
+
+test "a kept turn is told of, and outlasts edits until it's given up" {
+  tab = open_editor_on(Scenario { day: turned_day() })
+  tab.click("Edit flight 1")
+  save(tab, [("Flight number", "7"), ("Due out at", "08:15")])
+  tab.click("Edit flight 3")
+  save(tab, [("Due out at", "11:00")])
+  expect tab.texts(css(".sheet .alert")) == [
+    "Kept swaps overrule the timetable for flights 2, 3 and 7. An aircraft or a crew that has "
+      + "several of these works them in that order.",
+  ]
+  expect tab.count(css(".doubts")) == 0 and board(tab) == ["08:15", "12:30", "13:30"]
+
+  tab.click("Edit the day")
+  tab.click("Edit flight 7")
+  tab.click("Keep its turn, whenever it's due out")
+  save(tab, [])
+  expect board(tab) == ["08:15", "08:15", "09:15"]
+}
+
+test "a new flight carries on after all that its aircraft is kept to fly" {
+  tab = open_editor_on(Scenario { day: turned_day() })
+  tab.click("Add a flight")
+  expect not tab.is_visible("Keep its turn, whenever it's due out")
+  tab.type("Aircraft", "N2")
+  save(tab, [
+    ("Flight number", "4"),
+    ("Passengers", "9"),
+    ("To", "BOS"),
+    ("Minutes gate to gate", "60"),
+  ])
+  expect tab.count(css(".doubts")) == 0
+  tab.click("Explore")
+  tab.click("Center flight 4")
+  expect board(tab) == ["12:00", "13:30", "14:30"]
 }
