@@ -105,7 +105,9 @@ pub view Moves() {
       }
     </ol>
     if @standing > 0 {
-      <button class="primary" on.click={keep()}><Icon name={icons.check}/>"Keep these moves"</button>
+      <button class="primary" on.click={keep()}>
+        <Icon name={icons.check}/>"Keep these moves"
+      </button>
     }
   </section>
 }

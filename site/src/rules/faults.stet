@@ -64,18 +64,6 @@ fn is_sound(day: Day) -> Bool {
 pub fn check(day: Day) {
   claim succeeds == (is_coherent(day) and has_order(day.flights, day.connections))
 
-  check_records(day)
-  _ = working_order(day) catch deadlock {
-    fail Fault {
-      reason: "Flight {deadlock.flight} could never leave, since some flights would be waiting for each other. "
-        + "Release a hold, or give up a flight's kept turn.",
-    }
-  }
-}
-
-fn check_records(day: Day) {
-  claim succeeds == is_coherent(day)
-
   check_unique(day.flights.map(flight => "flight {flight.number}"))
   check_unique(day.aircraft.map(aircraft => "aircraft {aircraft.tail}"))
   check_unique(day.crews.map(crew => "crew {crew.name}"))
@@ -86,6 +74,12 @@ fn check_records(day: Day) {
   for flight in day.flights { check_flight(day, flight) }
   for connection in day.connections { check_connection(day, connection) }
   for disruption in day.disruptions { check_disruption(day, disruption) }
+  _ = working_order(day) catch deadlock {
+    fail Fault {
+      reason: "Flight {deadlock.flight} could never leave, since some flights would be waiting for each other. "
+        + "Release a hold, or give up a flight's kept turn.",
+    }
+  }
 }
 
 fn check_unique(names: [Text]) {

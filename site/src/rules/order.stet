@@ -4,6 +4,8 @@ import ./day { Connection, Day, Flight, FlightNumber, Role }
 import ./faults { is_coherent }
 import ./links { is_in_working_order }
 
+part proofs/order
+
 // Some flights wait for each other, so that this one could never leave.
 pub data Deadlock { flight: FlightNumber }
 
@@ -80,6 +82,7 @@ pub fn working_order(day: Day) -> List<Flight> {
   claim if not has_kept_turns(day.flights) { succeeds and follows_timetable(result) }
 
   var rest = (copy day.flights).sorted_by(it => (it.scheduled, it.number))
+  proof sorting_gives_an_order(day, rest)
 
   // Passengers only connect to a later flight, so the timetable is a working order.
   if not has_kept_turns(day.flights) { return rest }
@@ -87,17 +90,27 @@ pub fn working_order(day: Day) -> List<Flight> {
   var needs = rest.map(flight => needed_by(day, flight))
   var order = List<Flight>(), placed = Set<FlightNumber>()
   while not rest.is_empty() {
+    invariant is_permutation(order + rest, day.flights) and is_order_so_far(day, order)
+    invariant needs.size == rest.size and every at, it in rest { are_needs(day, it, needs[at]) }
+    invariant are_numbers_of(placed, order)
+
+    proof some_flight_can_go(day, order, rest, needs, placed)
     next = needs.find_where(numbers => numbers.all(it => placed.has(it)))
       else fail Deadlock { flight: rest[0].number }
+    proof order_goes_on(day, order, rest[next], needs[next], placed)
     placed.add(rest[next].number)
     order.push(rest.remove(next))
     needs.remove(next)
   }
 
+  proof whole_order_is_one(day, order)
   order
 }
 
 fn needed_by(day: Day, flight: Flight) -> List<FlightNumber> {
+  proved require is_coherent(day)
+  claim are_needs(day, flight, result)
+
   ahead = day.flights.filter(
     it => is_ahead(day.flights, :aircraft, it, flight) or is_ahead(day.flights, :crew, it, flight)
   )

@@ -279,8 +279,17 @@ fn set_hold(edit day: Day, inbound: FlightNumber, outbound: FlightNumber, is_hel
 
   found = day.connections.find_where(it => it.joins(inbound, outbound)) else fail Obstacle.gone
   day.connections[found].is_held = is_held
+  prove identical(day.connections, with_hold((old day).connections, move))
+  proof order.fewer_holds_keep_an_order(day.flights, (old day).connections, day.connections)
+  proof order.timetable_is_an_order(day)
   if not is_held or not has_kept_turns(day.flights) { return }
   _ = working_order(day) catch _ {
+    prove (old day).connections[found].is_held == false by {
+      if (old day).connections[found].is_held {
+        prove identical(day.connections, (old day).connections)
+      }
+    }
+
     day.connections[found].is_held = false
     fail Obstacle.deadlock(inbound, outbound)
   }
