@@ -69,7 +69,7 @@ pub proof fn no_crew_flies_before_its_start(forecast: Forecast, at: Size) {
   if first < at { no_crew_is_in_two_places(forecast, first, at) }
 }
 
-proof fn waits_for(forecast: Forecast, from: Size, to: Size, link: Link) {
+pub proof fn waits_for(forecast: Forecast, from: Size, to: Size, link: Link) {
   require to < forecast.legs.size and is_linked(forecast.day, to, link) and link.source() == from
   claim from < to
   claim forecast.legs[from].arrival() + time_needed(forecast.day, link)

@@ -1,18 +1,113 @@
 // Making the moves that stand part of the day.
-import ./day { Crew, Day, Flight }
-import ./faults { SoundDay }
+import ./day { Crew, Day, Flight, Role }
+import ./faults { is_coherent }
 import ./forecast { Forecast }
-import ./order { is_due_before }
+import ./harms
+import ./links { Link, holds_from, is_in_working_order, is_linked, is_required, time_needed }
+import ./order { has_order, is_ahead, is_due_before, is_order, must_precede }
+import ./scenario { Outcome, Scenario, is_outcome }
+
+part proofs/keeping
+
+// Whether `kept` is a sound day that has all of `before`: each flight with its scheduled time, its
+// aircraft and its crew, each connection with its hold, and each worker's order.
+pub spec fn is_kept(before: Day, kept: Day) -> Bool {
+  is_coherent(kept)
+    and has_order(kept.flights, kept.connections)
+    and has_same_records(before, kept)
+    and has_flights_of(before, kept)
+    and has_flights_of(kept, before)
+    and asks_for_order_of(before, kept)
+}
+
+spec fn is_same(one: Flight, other: Flight) -> Bool {
+  other == Flight { ..one, kept_turn: other.kept_turn }
+}
+
+spec fn has_flights_of(one: Day, other: Day) -> Bool {
+  every flight in one.flights {
+    any same in other.flights { is_same(flight, same) }
+  }
+}
+
+// Only the flights, and the crews' bases, may differ.
+spec fn has_same_records(one: Day, other: Day) -> Bool {
+  other == Day { ..one, flights: other.flights, crews: other.crews }
+    and other.crews.size == one.crews.size
+    and every index, crew in one.crews {
+      other.crews[index] == Crew { ..crew, base: other.crews[index].base }
+    }
+}
+
+spec fn asks_for_order_of(before: Day, kept: Day) -> Bool {
+  every to, second in before.flights {
+    every from, first in before.flights {
+      every later in kept.flights {
+        every earlier in kept.flights {
+          if from < to
+              and share_a_worker(first, second)
+              and is_same(first, earlier)
+              and is_same(second, later) {
+            must_precede(kept.flights, kept.connections, earlier, later)
+          }
+        }
+      }
+    }
+  }
+}
 
 // The day to enter in place of `entered`, so that it goes as `forecast` does with no moves. Its
 // records stay in the order that they were entered in.
-pub fn kept_day(entered: Day, forecast: Forecast) -> SoundDay {
+pub fn kept_day(entered: Day, forecast: Forecast) -> Day {
+  claim is_kept(forecast.day, result)
+
+  // Each crew still begins where it did, by its own base or else by its first flight.
+  claim every index, crew in forecast.day.crews {
+    result.crews[index].base == crew.base
+      or (result.crews[index].base is none
+        and forecast.day.flights.first_where(it => it.crew == crew.name)?.from == crew.base)
+  }
+
   day = forecast.day
   flights = List.filled_by(day.flights.size, at => with_turn(day.flights, at))
-  Day {
+  spec turned = flights
+  kept = Day {
     ..day,
     flights: flights.sorted_by(it => entered.position_of(it.number) else panic("a new flight")),
     crews: day.crews.map(crew => as_entered(entered, day.flights, crew)),
+  }
+
+  proof kept_day_has_that_order(day, turned, kept)
+  kept
+}
+
+// Whether `forecast` is of that day, with no moves.
+spec fn is_forecast_of(day: Day, forecast: Forecast) -> Bool {
+  has_same_records(day, forecast.day)
+    and is_order(day.flights, day.connections, forecast.day.flights)
+}
+
+// Keeping changes no flight's time, aircraft or crew, however the day was entered.
+pub proof fn keeping_changes_no_flight(before: Forecast, kept: Scenario, after: Outcome) {
+  require is_kept(before.day, kept.day) and kept.moves.is_empty() and is_outcome(kept, after)
+  claim every leg in before.legs {
+    any same in after.forecast.legs {
+      is_same(leg.flight, same.flight) and same.departure == leg.departure
+    }
+  }
+
+  now = after.forecast
+  prove is_forecast_of(kept.day, now)
+  forecast_is_worked_alike(before, kept.day, now)
+  prove every at, leg in before.legs {
+    any same in now.legs {
+      is_same(leg.flight, same.flight) and same.departure == leg.departure
+    }
+  } by {
+    twin = now.day.position_of(leg.flight.number) else 0
+    prove is_same(leg.flight, now.legs[twin].flight)
+    leaves_no_later(before, now, at, twin)
+    leaves_no_later(now, before, twin, at)
   }
 }
 
