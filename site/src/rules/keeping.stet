@@ -97,7 +97,6 @@ pub proof fn keeping_changes_no_flight(before: Forecast, kept: Scenario, after: 
   }
 
   now = after.forecast
-  prove is_forecast_of(kept.day, now)
   forecast_is_worked_alike(before, kept.day, now)
   prove every at, leg in before.legs {
     any same in now.legs {
@@ -105,7 +104,6 @@ pub proof fn keeping_changes_no_flight(before: Forecast, kept: Scenario, after: 
     }
   } by {
     twin = now.day.position_of(leg.flight.number) else 0
-    prove is_same(leg.flight, now.legs[twin].flight)
     leaves_no_later(before, now, at, twin)
     leaves_no_later(now, before, twin, at)
   }

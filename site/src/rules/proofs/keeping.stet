@@ -30,8 +30,6 @@ proof fn turns_give_each_worker_its_order(
         == (from < to and first.worker(role) == second.worker(role))
     }
   }
-
-  permutation_has_same_items(entered, turned)
 }
 
 proof fn kept_day_has_that_order(before: Day, turned: List<Flight>, kept: Day) {
@@ -42,10 +40,11 @@ proof fn kept_day_has_that_order(before: Day, turned: List<Flight>, kept: Day) {
   claim asks_for_order_of(before, kept)
 
   permutation_has_same_items(kept.flights, turned)
-  prove turned.all_distinct(it => it.number)
   prove has_flights_of(before, kept)
   prove has_flights_of(kept, before)
   turns_give_each_worker_its_order(before.flights, turned, kept.flights, :aircraft)
+
+  // The same goes for each crew, so the forecast's own order is one that the kept day allows.
   turns_give_each_worker_its_order(before.flights, turned, kept.flights, :crew)
   prove is_order(kept.flights, kept.connections, turned)
 }
@@ -96,7 +95,6 @@ proof fn forecast_is_worked_alike(before: Forecast, kept: Day, after: Forecast) 
     }
   } by {
     prove is_same(first, same_first) and is_same(second, same_second)
-    prove kept.flights.has(same_first) and kept.flights.has(same_second)
     prove must_precede(kept.flights, kept.connections, same_first, same_second)
   }
 }

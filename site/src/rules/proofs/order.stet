@@ -33,10 +33,6 @@ proof fn order_goes_on(
   require is_order_so_far(day, order) and are_numbers_of(placed, order)
   require are_needs(day, next, needs) and needs.all(it => placed.has(it))
   claim is_order_so_far(day, order + [next])
-
-  prove every first in day.flights {
-    if must_precede(day.flights, day.connections, first, next) { placed.has(first.number) }
-  }
 }
 
 proof fn some_flight_can_go(
@@ -55,16 +51,6 @@ proof fn some_flight_can_go(
   }
 
   if needs.any(numbers => numbers.all(it => placed.has(it))) { return }
-  permutation_has_same_items(order + rest, day.flights)
-  prove every it in day.flights { placed.has(it.number) or rest.has(it) }
-  prove every at, second in rest {
-    any first in rest { must_precede(day.flights, day.connections, first, second) }
-  } by {
-    index = needs[at].find_where(it => not placed.has(it)) else 0
-    from = day.flights.find_where(it => it.number == needs[at][index]) else 0
-    prove must_precede(day.flights, day.connections, day.flights[from], second)
-    prove rest.has(day.flights[from])
-  }
 
   deadlock_has_no_order(day.flights, day.connections, rest)
 }
@@ -73,9 +59,6 @@ proof fn whole_order_is_one(day: Day, order: [Flight]) {
   require day.flights.all_distinct(it => it.number)
   require is_permutation(order, day.flights) and is_order_so_far(day, order)
   claim is_order(day.flights, day.connections, order)
-
-  permutation_has_same_items(order, day.flights)
-  prove order.all_distinct(it => it.number)
 }
 
 // If each of some flights needs another of them, none of them can be the first to go.
@@ -87,11 +70,8 @@ proof fn deadlock_has_no_order(flights: [Flight], connections: [Connection], stu
   claim not has_order(flights, connections)
 
   prove every order: List<Flight> { not is_order(flights, connections, order) } by {
-    permutation_has_same_items(order, flights)
     if is_order(flights, connections, order) {
-      prove order.has(stuck[0])
       to = order.find_where(it => stuck.has(it)) else 0
-      prove stuck.has(order[to])
       prove any first in stuck { must_precede(flights, connections, first, order[to]) }
     }
   }
@@ -108,10 +88,6 @@ pub proof fn fewer_holds_keep_an_order(
   }
 
   claim if are_fewer and has_order(flights, before) { has_order(flights, after) }
-
-  prove every order: List<Flight> {
-    if are_fewer and is_order(flights, before, order) { is_order(flights, after, order) }
-  }
 }
 
 // Nor can anything else, on a day with no kept turns.
@@ -129,14 +105,7 @@ proof fn sorting_gives_an_order(day: Day, order: List<Flight>) {
   }
 
   if has_kept_turns(day.flights) { return }
-  permutation_has_same_items(order, day.flights)
   prove every to in 0..order.size {
     every from in 0..=to { not is_due_before(order[to], order[from]) }
-  }
-
-  prove every second in order {
-    every first in order {
-      if must_precede(day.flights, day.connections, first, second) { is_due_before(first, second) }
-    }
   }
 }
