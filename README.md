@@ -106,6 +106,8 @@ Where else the brief was silent, the page decides as follows.
   swap that's being tried. A crew with no base and no flights is nowhere, and can't be swapped. One
   whose flights have all been swapped away is still at its base, and is shown as a reserve. Keeping
   those swaps writes that base in.
+- If the kept moves cancel out, the sample is still the unedited sample, and is replaced without a
+  question.
 - Each aircraft and crew works its flights in the order that they're due out. But a swap can give it
   a late flight after one that's due out later, and keeping the swap keeps that order. Such flights
   have a *kept turn*, which stays through edits and downloads until it's given up in the flight's
@@ -145,8 +147,10 @@ These are proved for every day and every list of moves.
 
 - **Days.** A day is accepted when, and only when, it repeats no name, has all that it names, has no
   flight that lands where it left, and has connections whose flights meet in order, each disruption
-  that holds an aircraft names no flights and ends after it starts, and each crew that has both ends
-  after it starts. A forecast can always be made of such a day, whatever moves are tried on it.
+  that holds an aircraft names no flights and ends after it starts, each crew that has both ends
+  after it starts, and no flight waits for itself. With no kept turns, none can, and the flights are
+  worked in the order that they're due out. A forecast can always be made of such a day, whatever
+  moves are tried on it.
 - **Departures.** Every forecast keeps rule 1, with no required link left out and none made up. No
   aircraft takes off while a disruption holds it. At every minute that a flight waits, one of its
   links isn't ready, and a disruption that hasn't started doesn't count as one. No aircraft or crew
@@ -177,8 +181,14 @@ These are proved for every day and every list of moves.
   base begins where its first entered flight leaves, whatever is swapped.
 - **Swaps of both kinds.** If no aircraft had to jump between airports before, none has to afterward,
   and the same goes for crews. Which reason is given for a refusal is only tested.
-- **Moves.** Each connection is held as its last move says. The swaps are then made in turn, and a
-  move lapses just when it's impossible as its turn comes.
+- **Moves.** Each connection is held as its last move says, leaving out any hold that would make a
+  flight wait for itself. The swaps are then made in turn, and a move lapses just when it's
+  impossible as its turn comes.
+- **Keeping.** Whatever forecast is kept, the day that comes of it is accepted. It has each flight
+  with its scheduled time, its aircraft and its crew, and each connection with its hold. With no
+  moves, every flight leaves at the minute that it did before keeping. Each crew keeps its base, or
+  has none and first flies from there. That the editor's rows stay in their order is only tested, and
+  so is where a flight goes among kept turns after an edit.
 - **Figures.** The missed connections are exactly those whose passengers are ready too late. Between
   any two forecasts, the minutes saved, the connections lost and rescued, and the flights put out of
   hours or brought within them are as defined above. That the page compares the right two is only
@@ -191,13 +201,14 @@ opened or read back from the browser.
 
 These are only tested too: which swaps and suggestions are listed and in what order, each move's
 share of the saving, the warning that a move rules out a swap, what a disruption costs, the warnings
-about a day, which flight is centered, editing, saving, Undo, asking before a day is replaced, and
-that older files and saved days open as they did.
+about a day, which flight is centered, editing, saving, Undo, the button that keeps the moves and its
+message, asking before a day is replaced, and that older files and saved days open as they did.
 
 - A slow model, which shares no code with the rules, plays generated moves on generated days. Those
   have ties, unsorted flights, aircraft and crews that jump, reserves, repairs that overlap, and
   delays past midnight. The departures, the hours, the swaps, the offers, the scoreboard and what a
   disruption costs are compared with it. A second model watches the clock.
+- The same model checks days whose moves are kept, three times over, and days with any kept turns.
 - To stay quick, suggestions skip the moves that can't mend all of a flight's causes. On generated
   days, none that's skipped would have helped.
 - On generated days that are full of ties, nothing on the trail covers a symbol, no line passes behind

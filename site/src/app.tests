@@ -220,11 +220,13 @@ fn large_day() -> Day {
   day
 }
 
-test "a day of 370 flights can be explored" {
+test "a day of 370 flights can be explored, and its moves kept" {
   set_time_limit(120s)
   tab = open_tab("/")
   tab.store(:local, "scenario", json.encode(Scenario { day: large_day() }))
   expect tab.texts(css(".totals dd")) == ["12,900", "190", "10", "10"]
   tab.click("Try: Swap N75LK0 onto flight 405")
   expect tab.texts(css(".totals dd")).first() == "12,725 was 12,900"
+  tab.click("Keep these moves")
+  expect tab.texts(css(".totals dd")).first() == "12,725"
 }
