@@ -145,12 +145,14 @@ Where else the brief was silent, the page decides as follows.
 
 These are proved for every day and every list of moves.
 
-- **Days.** A day is accepted when, and only when, it repeats no name, has all that it names, has no
-  flight that lands where it left, and has connections whose flights meet in order, each disruption
-  that holds an aircraft names no flights and ends after it starts, each crew that has both ends
-  after it starts, and no flight waits for itself. With no kept turns, none can, and the flights are
-  worked in the order that they're due out. A forecast can always be made of such a day, whatever
-  moves are tried on it.
+- **Days.** A day is accepted when, and only when, all of these are true. It can then be forecast,
+  whatever moves are tried on it.
+  - It repeats no name, and has every flight, aircraft and crew that it names.
+  - No flight lands where it left, and each connection's flights meet in order.
+  - A disruption that holds an aircraft names no flights, and ends after it starts.
+  - A crew that has a start and an end ends after it starts.
+  - No flight waits for itself. With no kept turns none can, since flights are then worked in the
+    order that they're due out.
 - **Departures.** Every forecast keeps rule 1, with no required link left out and none made up. No
   aircraft takes off while a disruption holds it. At every minute that a flight waits, one of its
   links isn't ready, and a disruption that hasn't started doesn't count as one. No aircraft or crew
@@ -162,8 +164,8 @@ These are proved for every day and every list of moves.
   Its origins are exactly the disruptions, the crews' starts, and the links that the timetable leaves
   too little time for, that its causes lead back to, down every side of a tie. Every late flight has
   an origin, and no other flight has one. The list of what a flight waits for has every required
-  link, and marks each cause, as tied just when there's another. Its rows for connections that aren't
-  held are only tested.
+  link. It marks each cause, and calls it tied only when there's another. Its rows for connections
+  that aren't held are only tested.
 - **Trails.** A trail has exactly the flights that a chain of causes joins to the centered one, going
   back or going on. An origin spreads to exactly the flights that have it as one. "In a city it never
   visits" is decided by rule 4, and "flights back" is the shortest way to a flight that the origin
@@ -180,19 +182,22 @@ These are proved for every day and every list of moves.
   which is checked on every call, and no other flight has become a jump for its crew. A crew with no
   base begins where its first entered flight leaves, whatever is swapped.
 - **Swaps of both kinds.** If no aircraft had to jump between airports before, none has to afterward,
-  and the same goes for crews. Which reason is given for a refusal is only tested.
-- **Moves.** Each connection is held as its last move says, leaving out any hold that would make a
-  flight wait for itself. The swaps are then made in turn, and a move lapses just when it's
-  impossible as its turn comes.
-- **Keeping.** Whatever forecast is kept, the day that comes of it is accepted. It has each flight
-  with its scheduled time, its aircraft and its crew, and each connection with its hold. With no
-  moves, every flight leaves at the minute that it did before keeping. Each crew keeps its base, or
-  has none and first flies from there. That the editor's rows stay in their order is only tested, and
-  so is where a flight goes among kept turns after an edit.
+  and the same goes for crews. If an aircraft already had to, a swap may hand its jump to another.
+  Which reason is given for a refusal is only tested.
+- **Moves.** Holds and releases are made in the order listed, and then the swaps are. A move is struck
+  out when, and only when, it's impossible as its turn comes. With no kept turns, each connection is
+  held as its last move says. With kept turns, that isn't promised: a hold that would make a flight
+  wait for itself is struck out, even if a release further down the list would make it possible
+  (bug 1 in REVIEWS.md).
+- **Keeping.** A kept day is always accepted. Each flight has the scheduled time, the aircraft, the
+  crew and the departure that it had just before keeping. Each connection has the same hold, and each
+  crew begins at the same airport. Three things are only tested: that the editor's rows stay in their
+  order, which flights get a kept turn, and where a flight goes among kept turns after an edit.
 - **Figures.** The missed connections are exactly those whose passengers are ready too late. Between
   any two forecasts, the minutes saved, the connections lost and rescued, and the flights put out of
-  hours or brought within them are as defined above. That the page compares the right two is only
-  tested. Each suggestion is checked, on every call, to put no flight out of hours.
+  hours or brought within them are as defined above. Each suggestion's figures are checked, on every
+  call, to put no flight out of hours. A flight that's already out of hours isn't counted, however
+  much later it would land. That a move's figures come from the right two forecasts is only tested.
 
 The proofs stop at the values that the rules return. That the page passes them the right day and
 flight is only tested, and so are all its words and drawings, including that it shows every tied
@@ -210,7 +215,8 @@ message, asking before a day is replaced, and that older files and saved days op
   disruption costs are compared with it. A second model watches the clock.
 - The same model checks days whose moves are kept, three times over, and days with any kept turns.
 - To stay quick, suggestions skip the moves that can't mend all of a flight's causes. On generated
-  days, none that's skipped would have helped.
+  days, none that's skipped would have helped. That covers the centered flight and those that delay
+  it. Swaps further on along its trail aren't looked at, though one can help (bug 2 in REVIEWS.md).
 - On generated days that are full of ties, nothing on the trail covers a symbol, no line passes behind
   another flight, and no two lines run together.
 - On generated days whose disruptions are each at a known end of the flights that they hold, no
