@@ -89,3 +89,80 @@ Each was seen. They're gaps that README.md or a claim leaves, and aren't counted
    because of "Fog in Denver, 3 flights back, in a city it never visits".
 
 One message misleads: a file saved as Latin-1, with a crew named Müller, is refused as "empty".
+
+## 2027-01-09, a second review, at ab1d34b
+
+There are two more bugs. One gives wrong times without a warning, in a rare corner, and the other is
+only in how the trail scrolls. The numbers go on from the review above, and so do its defaults for
+flights, aircraft and crews. The code hasn't changed since then.
+
+### What was tried
+
+All of it was on the page from `stet build`, in Chromium, and mostly where that review didn't look.
+
+- The words for 2,129 flights on 300 generated days with no moves, against a new model: each
+  headline with its flights back and rule 4, how each link stands in both lists, and each
+  disruption's reach and cost. All agreed.
+- About 11,000 random steps across both screens, with edits, Open, and Undo and Redo from one day to
+  another. Nothing panicked, and each of 187 last screens was the same after a reload.
+- Edits after keeping. Sliders by mouse and by keyboard, with ends between their steps. The search
+  box, the tables' searches, sorts and filters, and the forms' lists by keyboard.
+- Widths from 360 to 3,440 pixels, dark mode and long names. Storage that's blocked, going Back to a
+  tab after another has saved, and opening one file twice.
+- A day of 400 flights with kept turns and 30 moves.
+
+### Bug 3: after keeping a swap, renumbering a flight changes when flights leave
+
+**Input.** Flight 1 is DEN to ORD at 10:00 (N1, A), and 2 is ORD to DEN, also at 10:00 (N2, B). Crew
+B starts at 14:00. Center 2, try its suggestion, "Swap crew A onto flight 2", and keep it. Flight 1
+leaves at 10:00, and 2 at 11:30. Then, in the editor, change flight 1's number to 9, and nothing else.
+
+**The right answer.** Flight 9 leaves at 10:00, and 2 at 11:30. A flight's number has no part in rule
+1, and by rule 11 every kept flight leaves when it was to. Crew A is in Denver, and was only given 2
+because it lands in Chicago at 11:00. The page gives this answer if the swap is still being tried.
+
+**What it did.** Flight 2 leaves Chicago at 10:00, on time, with crew A. Flight 9 leaves at 11:30, "90
+minutes late because of Tight crew change before 9 in Denver". There's no warning, and the totals
+don't change, so nothing shows that the plan for the next shift has been turned around.
+
+A kept aircraft swap does it too. Flight 1 is SFO to DEN at 10:00 (N2, A), 2 is DEN to ORD at 10:00
+(N1, B), and a leak holds N1 from 07:00 until 14:00. Swap N2 onto 2, keep it, and renumber 1 as 9.
+The two departures trade places again, though here the page warns that N2 jumps.
+
+### Bug 4: the centered flight can be out of sight on its own trail
+
+**Input.** The window is 2,560 pixels wide. N1 and crew A work flights 1 to 10, back and forth between
+DEN and ORD, every 90 minutes from 06:00. Fog holds 1 until 07:00. Center 10.
+
+**The right answer.** The trail scrolls to show flight 10, as it does at 390, 1,440 and 1,920 pixels.
+Following a delay from the centered flight is what the trail is for.
+
+**What it did.** It shows flights 1 to 8, with neither the fog nor flight 10. Centering 9 leaves that
+out of sight too, and 8 is cut off. It's the same at 3,440 pixels. Scrolling by hand reaches them.
+
+It can happen in a narrow window too. On the sample at 360 pixels, center 101, scroll its trail to
+the right end, and find 201 in the search box. The trail stays scrolled, with 201 off its left edge.
+
+### For the owner to decide
+
+Each was seen, and none is counted as a bug.
+
+8. **A small change of timetable can turn a kept swap around, without a word.** On bug 3's first day,
+   make flight 1 due out at 09:55. Keep the same swap, and then move 1 to 10:05. Crew A now begins in
+   Chicago, 2 leaves on time, and 1 is 85 minutes late. While the swap is only being tried, the same
+   edit leaves 1 on time and 2 at 11:35. This follows README.md, since neither flight got a kept
+   turn. Should a kept swap keep its order here too, or its crew's base?
+9. **Removing a flight removes its connections, and doesn't say so.** On the sample, removing 303
+   also removes the connections to 404 and 702. The message is "Removed flight 303", and README.md
+   doesn't mention it. Undo is offered, but entering 303 again wouldn't bring them back.
+10. **A misspelled field in a file is dropped in silence.** In a file of the sample, write Amari's
+    `end` as `ends`. It opens, and no flight is out of hours. Should a field that isn't known be
+    refused?
+11. **Kept turns slow the sliders.** On a hub day of 400 flights and 400 connections, with 30 holds
+    being tried, a step of a slider takes about 0.3 s. With four kept turns, from one kept swap, it
+    takes 1.2 to 2.3 s. Centering stayed under 0.3 s.
+12. **A new flight is filled in from the first aircraft that's passed.** On the sample, add a flight,
+    and go down the list of aircraft to N73LK with the arrow keys. The form has N71LK's airport, crew
+    and time: ATL, Baptiste and 22:05. Saving it does warn that N73LK jumps.
+
+Sorting the disruptions by "Until" puts 00:30+1 before 08:30.
