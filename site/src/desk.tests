@@ -1,8 +1,8 @@
 // Keeping the moves, as the controller sees it.
 import json
 import test_tabs { BrowserTab, css, open_tab }
-import ./editor/steps { open_editor_on }
-import ./rules/fixtures { overtaken_day }
+import ./editor/steps { open_editor_on, save }
+import ./rules/fixtures { at, day_of, flight, overtaken_day, repair }
 
 with test_tabs
 
@@ -175,4 +175,55 @@ test "a swap that goes against the timetable's order is the same once it's kept 
   tab.click(keep)
   download_and_open(tab)
   expect totals(tab) == ["240", "1", "0", "0"] and tab.count(css(".doubts")) == 0
+}
+
+// Tries a suggestion for flight 2, and keeps it.
+fn with_kept_for_2(day: Day, move: Str) -> BrowserTab {
+  tab = open_tab("/")
+  tab.store(:local, storage_key, json.encode(Scenario { day }))
+  center_on(tab, 2)
+  tab.click("Try: {move}")
+  tab.click(keep)
+  tab
+}
+
+// Both flights are due out at 10:00, and crew B doesn't start until 14:00.
+fn with_crew_a_kept() -> BrowserTab {
+  var day =
+    day_of([flight(1, "DEN-ORD", "10:00", "N1", "A"), flight(2, "ORD-DEN", "10:00", "N2", "B")])
+  day.crews[1].start = at("14:00")
+  with_kept_for_2(day, "Swap crew A onto flight 2")
+}
+
+fn expect_1_still_goes_first_as_9(tab: BrowserTab) {
+  tab.click("Edit the day")
+  tab.click("Flights 2")
+  tab.click("Edit flight 1")
+  save(tab, [("Flight number", "9")])
+  tab.click("Explore")
+  for (number, time) in [(9, "10:00"), (2, "11:30")] {
+    center_on(tab, number)
+    expect tab.texts(css(".leaves dd")) == [time]
+  }
+
+  expect tab.count(css(".doubts")) == 0
+}
+
+test "renumbering a flight doesn't turn a kept crew swap around" {
+  expect_1_still_goes_first_as_9(with_crew_a_kept())
+}
+
+test "nor does it once the day has been handed on in a file" {
+  tab = with_crew_a_kept()
+  download_and_open(tab)
+  expect_1_still_goes_first_as_9(tab)
+}
+
+test "nor does it turn a kept aircraft swap around" {
+  day = day_of(
+    [flight(1, "SFO-DEN", "10:00", "N2", "A"), flight(2, "DEN-ORD", "10:00", "N1", "B")],
+    disruptions: [repair("N1", "07:00", "14:00")],
+  )
+
+  expect_1_still_goes_first_as_9(with_kept_for_2(day, "Swap N2 onto flight 2"))
 }

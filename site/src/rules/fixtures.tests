@@ -33,6 +33,20 @@ pub fn repair(tail: Str, start: Str, until: Str, name: Str = "Oil leak") -> Disr
   Disruption { name, kind: :repair, flights: [], grounding, until: at(until) }
 }
 
+// Each aircraft starts where the first of its `flights` leaves, and each crew needs 30 minutes.
+pub fn day_of(take flights: List<Flight>, take disruptions: List<Disruption> = []) -> Day {
+  var day = Day { ..Day.empty(), disruptions }
+  for each in flights {
+    if day.find_aircraft(each.aircraft) is none {
+      day.aircraft.push(aircraft(each.aircraft, each.from))
+    }
+
+    if day.find_crew(each.crew) is none { day.crews.push(Crew { name: each.crew, changeover: 30 }) }
+  }
+
+  Day { ..day, flights }
+}
+
 // Flight 1 is an hour late into Denver, where it lands at 08:00. Its aircraft goes on as flight 2,
 // its crew as flight 3, and some of its passengers on flight 4. A crew needs 20 minutes.
 pub fn hub_day() -> Day {
