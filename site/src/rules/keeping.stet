@@ -56,10 +56,51 @@ spec fn asks_for_order_of(before: Day, kept: Day) -> Bool {
   }
 }
 
+// Whether two flights were entered for this worker and the same minute, and no earlier keeping gave
+// them their order. No swap put them together, so they go by their numbers.
+spec fn is_entered_tie(entered: Day, role: Role, one: Flight, other: Flight) -> Bool {
+  entered.flight(one.number) is some(first)
+    and entered.flight(other.number) is some(second)
+    and one.scheduled == other.scheduled
+    and first.worker(role) == one.worker(role)
+    and second.worker(role) == other.worker(role)
+    and (first.kept_turn is none or second.kept_turn is none)
+}
+
+spec fn differs_only_in_numbers(flights: [Flight], renumbered: [Flight]) -> Bool {
+  renumbered.size == flights.size
+    and every at, it in renumbered { it == Flight { ..flights[at], number: it.number } }
+}
+
+// Whether each worker takes any two of its flights in the same order in both, but for such ties.
+spec fn has_same_turns(entered: Day, flights: [Flight], renumbered: [Flight], role: Role) -> Bool {
+  require renumbered.size == flights.size
+
+  every to, second in flights {
+    every from, first in flights {
+      if from != to and not is_entered_tie(entered, role, first, second) {
+        is_ahead(renumbered, role, renumbered[from], renumbered[to])
+          == is_ahead(flights, role, first, second)
+      }
+    }
+  }
+}
+
+spec fn outlasts_renumbering(entered: Day, flights: [Flight]) -> Bool {
+  every renumbered: List<Flight> {
+    every role: Role {
+      if differs_only_in_numbers(flights, renumbered) {
+        has_same_turns(entered, flights, renumbered, role)
+      }
+    }
+  }
+}
+
 // The day to enter in place of `entered`, so that it goes as `forecast` does with no moves. Its
 // records stay in the order that they were entered in.
 pub fn kept_day(entered: Day, forecast: Forecast) -> Day {
   claim is_kept(forecast.day, result)
+  claim outlasts_renumbering(entered, result.flights)
 
   // Each crew still begins where it did, by its own base or else by its first flight.
   claim every index, crew in forecast.day.crews {

@@ -1,5 +1,7 @@
+import random
 import ./clock
 import ./doubts
+import ./edits
 import ./fixtures { late_crew_day, odd_day, overtaken_day, random_moves, with_reserve }
 import ./model { Model }
 import ./order { has_kept_turns }
@@ -81,4 +83,59 @@ test "many of those days need kept turns, or a base" {
   }
 
   expect turned > 20 and based > 10
+}
+
+// An awkward day whose flights are due out only every three hours, so that many are due together.
+fn crowded_day(seed: u32) -> Day {
+  var day = odd_day(seed)
+  for edit each in day.flights { each.scheduled -= each.scheduled % 180 }
+  due = Map.of(day.flights, it => (it.number, it.scheduled))
+  day.connections.retain(it => due[it.inbound] < due[it.outbound])
+  day
+}
+
+// Each two flights that one worker has, by their positions in the day, in the order that it takes
+// them.
+fn turns(day: Day, role: Role) -> Set<(Size, Size)> {
+  model = Model.of(day, [])
+  var found = Set<(Size, Size)>()
+  for _, flights in if role is :crew { model.duties } else { model.rotas } {
+    line = flights.filter_map(it => day.position_of(it.number))
+    for index, second in line {
+      for first in line[..index] { found.add((first, second)) }
+    }
+  }
+
+  found
+}
+
+fn with_shuffled_numbers(take day: Day, seed: u32) -> Day {
+  var rng = random.new(seed), moves = List<Move>()
+  var numbers = day.flights.map(it => it.number + 100)
+  rng.shuffle(edit numbers)
+  for index, number in numbers {
+    was = copy day.flights[index]
+    edits.put_flight(edit day, edit moves, was, Flight { ..was, number })
+  }
+
+  day
+}
+
+test "after keeping, numbers only order flights that were entered for one worker and one minute" (
+  seed: u32,
+  picks: u32,
+) {
+  entered = crowded_day(seed)
+  var day = copy entered
+  for round in 0..3 {
+    day = kept(day, random_moves(day, picks +% u32(round), 6))
+    for role in Role.all {
+      renumbered = turns(with_shuffled_numbers(day, picks +% u32(round)), role)
+      for (first, second) in turns(day, role) {
+        (one, other) = (entered.flights[first], entered.flights[second])
+        expect renumbered.has((first, second))
+          or (one.scheduled, one.worker(role)) == (other.scheduled, other.worker(role))
+      }
+    }
+  }
 }
