@@ -112,6 +112,10 @@ Where else the brief was silent, the page decides as follows.
   a late flight after one that's due out later, and keeping the swap keeps that order. Such flights
   have a *kept turn*, which stays through edits and downloads until it's given up in the flight's
   form. A flight that has none goes before the first of them that's due out later than it is.
+- Flights that a kept swap leaves with one aircraft or crew, and that are due out at the same minute,
+  have kept turns too, unless both were entered for it. So renumbering a flight never changes the
+  order that the swap gave. An older version of the page gave such flights no turns, and in a day
+  that it kept they count as entered for the same minute.
 - No flight may wait for itself, as it would if it were held for a flight that its own aircraft is
   to fly afterward. That can only come of kept turns. Such a hold isn't offered, and is struck out
   if it's already being tried. An edit or a file that would do the same is refused.
@@ -191,8 +195,11 @@ These are proved for every day and every list of moves.
   (bug 1 in REVIEWS.md).
 - **Keeping.** A kept day is always accepted. Each flight has the scheduled time, the aircraft, the
   crew and the departure that it had just before keeping. Each connection has the same hold, and each
-  crew begins at the same airport. Three things are only tested: that the editor's rows stay in their
-  order, which flights get a kept turn, and where a flight goes among kept turns after an edit.
+  crew begins at the same airport. However a day is renumbered once it's kept, each aircraft and crew
+  takes its flights in the same order, but for two that were entered for it and for the same minute,
+  and didn't both have a kept turn. Three things are only tested: that the editor's rows stay in their
+  order, that no flight gets a kept turn needlessly, and where one goes among kept turns after any
+  other edit.
 - **Figures.** The missed connections are exactly those whose passengers are ready too late. Between
   any two forecasts, the minutes saved, the connections lost and rescued, and the flights put out of
   hours or brought within them are as defined above. Each suggestion's figures are checked, on every

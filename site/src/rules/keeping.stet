@@ -110,7 +110,7 @@ pub fn kept_day(entered: Day, forecast: Forecast) -> Day {
   }
 
   day = forecast.day
-  flights = List.filled_by(day.flights.size, at => with_turn(day.flights, at))
+  flights = List.filled_by(day.flights.size, at => with_turn(entered, day.flights, at))
   spec turned = flights
   kept = Day {
     ..day,
@@ -119,6 +119,7 @@ pub fn kept_day(entered: Day, forecast: Forecast) -> Day {
   }
 
   proof kept_day_has_that_order(day, turned, kept)
+  proof turns_outlast_renumbering(entered, day.flights, turned, kept.flights)
   kept
 }
 
@@ -150,15 +151,51 @@ pub proof fn keeping_changes_no_flight(before: Forecast, kept: Scenario, after: 
   }
 }
 
-// A flight only has a kept turn if one of its workers takes it out of the timetable's order.
-fn with_turn(flights: [Flight], at: Size) -> Flight {
+// A flight only has a kept turn if the timetable can't be relied on to give it its place.
+fn with_turn(entered: Day, flights: [Flight], at: Size) -> Flight {
+  require at < flights.size
+
+  needs_turn = is_out_of_order(flights, at) or hangs_on_numbers(entered, flights, at)
+  Flight { ..flights[at], kept_turn: if needs_turn { at } else { none } }
+}
+
+// Whether one of a flight's workers takes it out of the timetable's order.
+fn is_out_of_order(flights: [Flight], at: Size) -> Bool {
   require at < flights.size
 
   flight = flights[at]
-  is_out_of_order = flights[..at].any(
-    it => share_a_worker(it, flight) and is_due_before(flight, it)
-  ) or flights[at + 1..].any(it => share_a_worker(it, flight) and is_due_before(it, flight))
-  Flight { ..flight, kept_turn: if is_out_of_order { at } else { none } }
+  flights[..at].any(it => share_a_worker(it, flight) and is_due_before(flight, it))
+    or flights[at + 1..].any(it => share_a_worker(it, flight) and is_due_before(it, flight))
+}
+
+// Whether a new number could move a flight from the place that a swap gave it. That takes another
+// of its worker's that's due out at the same minute. Even if the two were entered so, the flight
+// could pass any that are kept to follow the other.
+fn hangs_on_numbers(entered: Day, flights: [Flight], at: Size) -> Bool {
+  require at < flights.size
+  claim result == has_loose_tie(entered, flights, at, flights.size)
+
+  flight = flights[at]
+  for position, other in flights {
+    if position == at or other.scheduled != flight.scheduled { continue }
+    if Role.all.any(
+      role => other.worker(role) == flight.worker(role)
+        and (is_out_of_order(flights, position) or is_swapped_pair(entered, role, flight, other))
+    ) {
+      return true
+    }
+  }
+
+  false
+}
+
+// Whether a swap gave a worker either of two flights, or one that was kept earlier may have.
+fn is_swapped_pair(entered: Day, role: Role, one: Flight, other: Flight) -> Bool {
+  first = entered.flight(one.number) else panic("a new flight")
+  second = entered.flight(other.number) else panic("a new flight")
+  first.worker(role) != one.worker(role)
+    or second.worker(role) != other.worker(role)
+    or (first.kept_turn is not none and second.kept_turn is not none)
 }
 
 fn share_a_worker(one: Flight, other: Flight) -> Bool {

@@ -2,7 +2,9 @@ import random
 import ./clock
 import ./doubts
 import ./edits
-import ./fixtures { late_crew_day, odd_day, overtaken_day, random_moves, with_reserve }
+import ./fixtures {
+  aircraft, day_of, flight, late_crew_day, odd_day, overtaken_day, random_moves, with_reserve,
+}
 import ./model { Model }
 import ./order { has_kept_turns }
 import ./scenario { Move, Scenario }
@@ -35,6 +37,7 @@ test "a crew whose flights have all been swapped away is still where it began" {
 
 test "keeping no moves changes nothing" (seed: u32) {
   expect kept(odd_day(seed), []) == odd_day(seed)
+  expect kept(crowded_day(seed), []) == crowded_day(seed)
 }
 
 // What was entered about each flight, but for who works it and when.
@@ -138,4 +141,14 @@ test "after keeping, numbers only order flights that were entered for one worker
       }
     }
   }
+}
+
+test "flights that were entered for one crew and one minute still go lowest number first" {
+  var day =
+    day_of([flight(1, "DEN-ORD", "10:00", "N1", "A"), flight(2, "ORD-DEN", "10:00", "N2", "A")])
+  day.aircraft.push(aircraft("N3", "ORD"))
+  day = kept(day, [:swap(2, "N3")])
+  expect day.flights[1].aircraft == "N3" and turns(day, :crew) == Set.of([(0, 1)])
+  day.flights[0].number = 9
+  expect turns(day, :crew) == Set.of([(1, 0)])
 }

@@ -134,3 +134,78 @@ proof fn leaves_no_later(one: Forecast, other: Forecast, at: Size, same: Size) {
   prove wait.ready == one.legs[from].arrival() + time_needed(one.day, wait.link)
   prove one.legs[from].arrival() <= other.legs[twin].arrival()
 }
+
+// Whether the flight `at` needs a turn because of a tie with one of the first `count` flights.
+spec fn has_loose_tie(entered: Day, flights: [Flight], at: Size, count: Size) -> Bool {
+  require at < flights.size and count <= flights.size
+
+  any position in 0..count {
+    any role: Role {
+      position != at
+        and flights[position].scheduled == flights[at].scheduled
+        and flights[position].worker(role) == flights[at].worker(role)
+        and (is_out_of_order(flights, position)
+          or not is_entered_tie(entered, role, flights[at], flights[position]))
+    }
+  }
+}
+
+// Numbers decide between equal turns, between flights that are due out together, and where a flight
+// with no turn goes among those that have one. This rules out each, but for entered ties.
+spec fn leaves_nothing_to_numbers(entered: Day, flights: [Flight], role: Role) -> Bool {
+  every to, second in flights {
+    every from, first in flights {
+      if from != to and first.worker(role) == second.worker(role) {
+        (first.kept_turn is none or first.kept_turn != second.kept_turn)
+          and (first.scheduled != second.scheduled
+            or is_entered_tie(entered, role, first, second)
+            or (first.kept_turn is not none and second.kept_turn is not none))
+          and every it in flights {
+            if first.kept_turn is none
+                and second.kept_turn is some(turn)
+                and it.kept_turn is some(earlier)
+                and earlier <= turn
+                and it.worker(role) == first.worker(role)
+                and second.scheduled < first.scheduled {
+              it.scheduled < first.scheduled
+            }
+          }
+      }
+    }
+  }
+}
+
+proof fn numbers_have_no_say(entered: Day, flights: [Flight], renumbered: [Flight], role: Role) {
+  require leaves_nothing_to_numbers(entered, flights, role)
+  claim if differs_only_in_numbers(flights, renumbered) {
+    has_same_turns(entered, flights, renumbered, role)
+  }
+}
+
+proof fn turns_outlast_renumbering(
+  entered: Day,
+  flights: [Flight],
+  turned: [Flight],
+  kept: [Flight],
+) {
+  require is_turned(flights, turned) and every at, it in turned {
+    if has_loose_tie(entered, flights, at, flights.size) { it.kept_turn is not none }
+  }
+
+  require is_permutation(kept, turned) and turned.all_distinct(it => it.number)
+  claim outlasts_renumbering(entered, kept)
+
+  permutation_has_same_items(kept, turned)
+  prove every role: Role { leaves_nothing_to_numbers(entered, turned, role) }
+  prove kept.all_distinct(it => it.number)
+  prove every role: Role { leaves_nothing_to_numbers(entered, kept, role) }
+  prove every renumbered: List<Flight> {
+    every role: Role {
+      if differs_only_in_numbers(kept, renumbered) {
+        has_same_turns(entered, kept, renumbered, role)
+      }
+    }
+  } by {
+    numbers_have_no_say(entered, kept, renumbered, role)
+  }
+}
