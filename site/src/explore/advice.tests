@@ -1,6 +1,7 @@
 import json
 import test_tabs { css, open_tab }
-import ../rules/fixtures { late_crew_day, leaking_day, with_reserve }
+import ../rules/day { Day }
+import ../rules/fixtures { at, day_of, flight, late_crew_day, leaking_day, repair, with_reserve }
 import ../rules/scenario { Scenario }
 
 with test_tabs
@@ -86,4 +87,48 @@ test "every move that brings a flight within hours can be reached, though only f
   tab.click("1 more way to bring it within hours")
   tab.click("Try: Swap crew Ito onto flight 703")
   expect tab.texts(css(".advice h3")) == ["To get 703 away sooner"]
+}
+
+// A leak holds flight 1 until 14:00, and flight 2 is out of hours by five minutes.
+fn overrun_day() -> Day {
+  var day = day_of(
+    [flight(1, "DEN-ORD", "08:00", "N1", "A"), flight(2, "DEN-SFO", "10:00", "N2", "B")],
+    disruptions: [repair("N1", "07:00", "14:00")],
+  )
+
+  day.crews[1].end = at("10:55")
+  day
+}
+
+test "a price says that a move takes a flight further out of hours, before and after it's tried" {
+  further = "takes 1 flight further out of hours (240 min)"
+  price = "Saves 120 min, misses no more connections, {further}"
+  tab = open_tab("/")
+  tab.store(:local, "scenario", json.encode(Scenario { day: overrun_day() }))
+  expect tab.texts(css(".offer :is(b, .tradeoff)")) == ["Swap N2 onto flight 1", price]
+  tab.click("Swap aircraft…")
+  expect tab.texts(css(".possible .tradeoff")) == [price]
+  tab.click("Swap with N2")
+  expect tab.texts(css(".moves .tradeoff")) == [price]
+  expect tab.is_visible(
+    "Swap N2 onto flight 1. Saves 120 min, misses no more connections and {further}."
+  )
+}
+
+test "the extra minutes of all such flights are added up" {
+  var day = overrun_day()
+  day.flights.push(flight(3, "SFO-BOS", "12:00", "N2", "B"))
+  tab = open_tab("/")
+  tab.store(:local, "scenario", json.encode(Scenario { day }))
+  expect tab.texts(css(".offer .tradeoff"))
+    == ["Adds 90 min, misses no more connections, takes 2 flights further out of hours (450 min)"]
+}
+
+test "such a move is still suggested on the sample" {
+  tab = open_tab("/")
+  tab.click(css(".bar[data-flight='102']"))
+  expect tab.texts(css(".offer:has([aria-label='Try: Swap N73LK onto flight 102']) .tradeoff"))
+    == ["Saves 190 min, misses no more connections, takes 1 flight further out of hours (5 min)"]
+  tab.click("Try: Swap N73LK onto flight 102")
+  expect tab.texts(css(".overruns button")) == ["703 by 15 min"]
 }
