@@ -18,8 +18,8 @@ only been tried in Chromium. It's meant for days of up to about 400 flights.
   or move on to the flights that wait on it. `[` and `]` walk the trail, and `?` lists the keys.
 - **Try a move.** Swap an aircraft or a crew, release a passenger hold, or hold a flight for
   passengers who would miss it. Before and after you try it, each shows the minutes saved, the
-  connections missed, and the flights that it puts out of hours or brings within them. Each can be
-  taken back.
+  connections missed, and the flights that it puts out of hours, takes further out of them or brings
+  within them. Each can be taken back.
 - **Keep these moves** once they're decided. They become part of the day, so the editor and Download
   have them. It's an edit, and one Undo brings back the day and its moves.
 - **Watch the crews' hours.** A flight that's out of hours is marked in its headline and on the
@@ -135,6 +135,9 @@ Where else the brief was silent, the page decides as follows.
   time for.
 - "Minutes saved" is the change in the sum of every flight's departure delay. A connection is missed
   if its passengers are ready after their flight leaves, and they aren't followed any further.
+- A move takes a flight further out of hours if it's out of hours before the move, and by more after
+  it. The price counts those flights and adds up their extra minutes, and nothing offsets them. Such
+  a move is still suggested, and ranks no lower for it.
 - Flights are scheduled within one day, and may be late into the next. So a disruption that holds an
   aircraft may start after midnight too.
 - Links between the same two flights share one line on the trail, with their symbols side by side.
@@ -202,9 +205,9 @@ These are proved for every day and every list of moves.
   other edit.
 - **Figures.** The missed connections are exactly those whose passengers are ready too late. Between
   any two forecasts, the minutes saved, the connections lost and rescued, and the flights put out of
-  hours or brought within them are as defined above. Each suggestion's figures are checked, on every
-  call, to put no flight out of hours. A flight that's already out of hours isn't counted, however
-  much later it would land. That a move's figures come from the right two forecasts is only tested.
+  hours, taken further out or brought within them are as defined above, with each one's extra
+  minutes. Each suggestion's figures are checked, on every call, to put no flight out of hours. That
+  a move's figures come from the right two forecasts is only tested.
 
 The proofs stop at the values that the rules return. That the page passes them the right day and
 flight is only tested, and so are all its words and drawings, including that it shows every tied

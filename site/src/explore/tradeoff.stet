@@ -42,6 +42,12 @@ fn phrases(effect: Effect) -> List<(Tone, Text)> {
     found.push((:loss, "puts {put_out.with_noun("flight")} out of hours"))
   }
 
+  further = effect.further_out_of_hours
+  if further.size > 0 {
+    (flights, extra) = (further.size.with_noun("flight"), further.values().sum().with_commas())
+    found.push((:loss, "takes {flights} further out of hours ({extra} min)"))
+  }
+
   if brought > 0 {
     found.push((:gain, "brings {brought.with_noun("flight")} within hours"))
   }

@@ -1,17 +1,19 @@
 // What a change does to the day.
 import ./day { Connection, FlightNumber }
 import ./forecast { Forecast, is_missed }
-import ./hours { has_out_of_hours, out_of_hours }
+import ./hours { has_out_of_hours, minutes_over, out_of_hours }
 import ./scenario { Outcome, Scenario }
 
 // `minutes_saved` is negative for a change that adds delay. `lost` are the connections that are
 // only missed after the change, and `rescued` are those that were only missed before it. The
 // flights that it puts out of hours and brings within them are told apart in the same way.
+// `further_out_of_hours` has those that were out already, and are by more, with the extra minutes.
 pub data Effect {
   minutes_saved: Int,
   lost: List<Connection>,
   rescued: List<Connection>,
   put_out_of_hours: List<FlightNumber> = [],
+  further_out_of_hours: Map<FlightNumber, Int> = Map(),
   brought_within_hours: List<FlightNumber> = [],
   rules_out_swap: Bool = false,
 }
@@ -51,14 +53,24 @@ spec fn are_out_only_in(one: Forecast, other: Forecast, numbers: [FlightNumber])
   }
 }
 
+// The minutes that a change adds to a flight that was out of hours before it, if it adds any.
+spec fn extra_minutes(before: Forecast, after: Forecast, number: Int) -> Int? {
+  was = try minutes_over(before, try before.leg(number))
+  now = try minutes_over(after, try after.leg(number))
+  if now > was { now - was } else { none }
+}
+
 // Whether `effect` has the minutes saved, the connections lost and rescued, and the flights that go
-// out of hours or come within them.
+// out of hours, go further out of them or come within them.
 pub spec fn is_effect(before: Forecast, after: Forecast, effect: Effect) -> Bool {
   effect.minutes_saved == minutes_late(before) - minutes_late(after)
     and effect.lost == missed_only_in(after, before)
     and effect.rescued == missed_only_in(before, after)
     and are_out_only_in(after, before, effect.put_out_of_hours)
     and are_out_only_in(before, after, effect.brought_within_hours)
+    and every number: FlightNumber {
+      effect.further_out_of_hours.get(number) == extra_minutes(before, after, number)
+    }
 }
 
 pub fn between(before: Forecast, after: Forecast) -> Effect {
@@ -73,8 +85,31 @@ pub fn between(before: Forecast, after: Forecast) -> Effect {
     lost: without(missed_after, missed_before),
     rescued: without(missed_before, missed_after),
     put_out_of_hours: out_after.filter(it => not out_before.has(it)),
+    further_out_of_hours: further_out(before, after),
     brought_within_hours: out_before.filter(it => not out_after.has(it)),
   }
+}
+
+fn further_out(before: Forecast, after: Forecast) -> Map<FlightNumber, Int> {
+  claim every number: FlightNumber { result.get(number) == extra_minutes(before, after, number) }
+
+  var found = Map<FlightNumber, Int>()
+  for at, leg in before.legs {
+    invariant every number: FlightNumber {
+      found.get(number)
+        == if before.legs[..at].any(it => it.flight.number == number) {
+          extra_minutes(before, after, number)
+        } else {
+          none
+        }
+    }
+
+    was = minutes_over(before, leg) else continue
+    now = minutes_over(after, after.leg(leg.flight.number) else continue) else continue
+    if now > was { found[leg.flight.number] = now - was }
+  }
+
+  found
 }
 
 fn without(connections: [Connection], others: [Connection]) -> List<Connection> {
