@@ -2,6 +2,7 @@
 import json
 import test_tabs { BrowserTab, css, open_tab }
 import ./editor/steps { open_editor_on, save }
+import ./rules/day { Connection }
 import ./rules/fixtures { at, day_of, flight, overtaken_day, repair }
 
 with test_tabs
@@ -226,4 +227,59 @@ test "nor does it turn a kept aircraft swap around" {
   )
 
   expect_1_still_goes_first_as_9(with_kept_for_2(day, "Swap N2 onto flight 2"))
+}
+
+const release_2 = "Release 2 from waiting for 3"
+const hold_3 = "Hold 3 for passengers from 1"
+
+// N2 is kept to fly 2 and then 1, so 3 can only be held for 1 while 2 isn't held for 3.
+fn with_2_released_and_3_held() -> BrowserTab {
+  var day = day_of(
+    [
+      flight(1, "DEN-ORD", "08:00", "N1", "A"),
+      flight(2, "SFO-DEN", "10:00", "N2", "B"),
+      flight(3, "ORD-SFO", "09:00", "N3", "C"),
+    ],
+    disruptions: [repair("N1", "07:00", "14:00")],
+  )
+
+  day.connections = [
+    Connection { inbound: 1, outbound: 3, passengers: 10, transfer: 30, is_held: false },
+    Connection { inbound: 3, outbound: 2, passengers: 10, transfer: 30, is_held: true },
+  ]
+
+  tab = open_tab("/")
+  tab.store(:local, storage_key, json.encode(Scenario { day, moves: [:swap(1, "N2")] }))
+  tab.click(keep)
+  center_on(tab, 3)
+  tab.click(release_2)
+  tab.click(hold_3)
+  tab
+}
+
+test "a hold that would leave a flight waiting for itself isn't offered, even to undo a release" {
+  tab = with_2_released_and_3_held()
+  expect totals(tab) == ["450 was 270", "2", "1", "0"]
+  expect tab.texts(css(".waiting-on .action"))
+    == ["Flight 2 can't be held for 3, which has to wait for 2."]
+  expect tab.count(css(".waiting-on .action button")) == 0
+}
+
+test "a release that's further down the list brings a hold back, and both are kept" {
+  tab = with_2_released_and_3_held()
+  tab.click("Take back: {release_2}")
+  expect tab.texts(css(".lapsed p")) == [hold_3] and totals(tab).first() == "270"
+
+  tab.click(release_2)
+  expect tab.texts(css(".moves p")) == [hold_3, release_2] and tab.count(css(".lapsed")) == 0
+  expect totals(tab) == ["450 was 270", "2", "1", "0"]
+  expect tab.texts(css(".moves .tradeoff")) == [
+    "Adds 240 min, rescues 1 connection (10 passengers)",
+    "Saves 60 min, misses 1 connection (10 passengers)",
+  ]
+
+  tab.click(keep)
+  expect tab.is_visible("2 moves were kept.")
+  saved = json.decode<Scenario>(tab.stored(:local, storage_key) else "")
+  expect saved.day.connections.map(it => it.is_held) == [true, false]
 }
