@@ -3,6 +3,7 @@ import random
 import ./clock
 import ./day { Aircraft, Connection, Crew, Day, Disruption, Flight, Grounding, Role }
 import ./forecast { Forecast }
+import ./model { Model }
 import ./offers { swap_choices }
 import ./scenario { Move, Scenario, toggle }
 
@@ -317,6 +318,40 @@ pub fn with_random_turns(take day: Day, seed: u32) -> Day {
   }
 
   day
+}
+
+// A day with kept turns, and a connection wherever there can be one. Many of those can be held, but
+// not all together. About half of those that can are.
+pub fn knotted_day(seed: u32) -> Day {
+  var rng = random.new(seed), day = Day { ..random_day(seed, airport_count: 2), connections: [] }
+  for edit each in day.flights {
+    (each.crew, each.kept_turn) = ("Of{each.aircraft}", rng.below(5))
+  }
+
+  day.crews = day.aircraft.map(it => Crew { name: "Of{it.tail}", changeover: 20 })
+  flights = copy day.flights
+  for inbound in flights {
+    for outbound in flights.filter(it => it.from == inbound.to and it.scheduled > inbound.scheduled) {
+      day.connections.push(held(inbound.number, outbound.number))
+      if rng.below(2) == 0 or Model.of(day, []).is_deadlocked() {
+        day.connections[day.connections.size - 1].is_held = false
+      }
+    }
+  }
+
+  day
+}
+
+// Holds and releases in any order. A connection may have several, as it can after a renumbering.
+pub fn random_holds(day: Day, seed: u32, count: Int) -> List<Move> {
+  if day.connections.is_empty() { return [] }
+  var rng = random.new(seed), moves = List<Move>()
+  for _ in 0..count {
+    connection = day.connections[rng.below(day.connections.size)]
+    moves.push(:hold(connection.inbound, connection.outbound, rng.below(2) == 0))
+  }
+
+  moves
 }
 
 // Moves of every kind on a day from `random_day` or `odd_day`. Most of the swaps were possible when

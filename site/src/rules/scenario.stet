@@ -199,6 +199,16 @@ spec fn keeps_unswapped_rotas(start: Day, moves: [Move], end: Day) -> Bool {
   }
 }
 
+// Whether each connection is held as its last move says, unless that would be a deadlock beside the
+// holds that stand. The order of the list has no other part in it.
+spec fn has_all_it_can(day: Day, moves: [Move], standing: [Connection]) -> Bool {
+  standing.size == day.connections.size and every index, it in day.connections {
+    standing[index].is_held
+      == (is_held_after(it, moves)
+        and not is_deadlock(day.flights, standing, :hold(it.inbound, it.outbound, true)))
+  }
+}
+
 pub spec fn is_outcome(scenario: Scenario, outcome: Outcome) -> Bool {
   any start: Forecast {
     is_start(scenario, start)
@@ -217,6 +227,15 @@ pub fn Scenario.play(self) -> Outcome {
   claim never panics
   claim is_outcome(self, result)
   claim every index, _ in result.lapsed { index < @moves.size }
+
+  // No release is passed over, and no hold is struck out that could still be made.
+  spec standing = result.forecast.day.connections
+  claim has_all_it_can(@day, @moves, standing)
+  claim every index, move in @moves {
+    if move is :hold(_, _, _) and result.lapsed.has(index) {
+      is_lost_hold(@day, move) or is_deadlock(@day.flights, standing, move)
+    }
+  }
 
   var day: Day = @day, lapsed = Map<Size, Obstacle>()
   for index, move in @moves {

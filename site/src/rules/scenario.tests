@@ -1,7 +1,7 @@
 import ./clock
 import ./fixtures {
-  at, hub_day, late_crew_day, odd_day, random_day, random_moves, turned_day, with_random_turns,
-  with_reserve,
+  at, hub_day, knotted_day, late_crew_day, odd_day, random_day, random_holds, random_moves,
+  turned_day, with_random_turns, with_reserve,
 }
 import ./model { Model }
 
@@ -143,4 +143,41 @@ test "those moves include swaps that are made, and swaps that lapse for each rea
   }
 
   expect seen.size == 5 + 6 and seen["aircraft made"] > 200 and seen["crew made"] > 150
+}
+
+// Whether the slow model finds a flight waiting for itself once a hold joins those that stand.
+fn would_deadlock(day: Day, now: Outcome, hold: Move) -> Bool {
+  connections = now.forecast.day.connections.map(it => Connection {
+    ..it,
+    is_held: it.is_held or hold == :hold(it.inbound, it.outbound, true),
+  })
+
+  Model.of(Day { ..day, connections }, []).is_deadlocked()
+}
+
+test "a hold is only struck out if it can't be made beside those that stand" (
+  seed: u32,
+  picks: u32,
+) {
+  day = knotted_day(seed)
+  moves = random_holds(day, picks, 10)
+  now = Scenario { day, moves }.play()
+  for index in now.lapsed.keys() { expect would_deadlock(day, now, moves[index]) }
+}
+
+test "a hold or a release is offered unless it's a deadlock, and then does what its preview did" (
+  seed: u32,
+  picks: u32,
+) {
+  day = knotted_day(seed)
+  scenario = Scenario { day, moves: random_holds(day, picks, 10) }
+  now = scenario.play()
+  for move in now.forecast.day.connections.map(toggle) {
+    preview = scenario.preview(move)
+    expect (preview.obstacle(move) is not none) == would_deadlock(day, now, move)
+    if preview.obstacle(move) is not none { continue }
+    var tried = copy scenario
+    tried.add(move)
+    expect tried.play().forecast.legs == preview.forecast.legs
+  }
 }
