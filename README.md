@@ -65,7 +65,8 @@ only been tried in Chromium. It's meant for days of up to about 400 flights.
    stay with their flights, and each crew needs its own time between flights. The swap is refused if
    any traded flight would be out of hours just after it, or would leave from where its new crew
    isn't.
-9. Holds come first, and then swaps of both kinds, in the order tried.
+9. Releases come first, wherever they are in the list. Then come the holds, and then swaps of both
+   kinds, in the order tried.
 10. No move is suggested that puts a flight out of hours. For a flight that's out of hours, late or
     not, the moves on its trail that bring it within hours are suggested too, and come first.
 11. Keeping makes the moves that stand part of the day, drops those that are struck out, and empties
@@ -117,8 +118,9 @@ Where else the brief was silent, the page decides as follows.
   order that the swap gave. An older version of the page gave such flights no turns, and in a day
   that it kept they count as entered for the same minute.
 - No flight may wait for itself, as it would if it were held for a flight that its own aircraft is
-  to fly afterward. That can only come of kept turns. Such a hold isn't offered, and is struck out
-  if it's already being tried. An edit or a file that would do the same is refused.
+  to fly afterward. That can only come of kept turns. Such a hold isn't offered, even to undo a
+  release, and is struck out if it's already being tried. "Take back" always works, and may leave a
+  hold struck out. An edit or a file that would make a flight wait for itself is refused.
 - Four suggestions are shown. Any others that bring the flight within hours are folded below them.
 - "Original causes" has the disruptions, and then the five other causes that delay the most flights,
   with the rest folded away. The totals above it have a fixed height, and their links scroll, so that
@@ -127,7 +129,8 @@ Where else the brief was silent, the page decides as follows.
   out and has no effect. A move that would rule out a swap that's being tried says so. Moves follow
   a flight, an aircraft or a crew that's renamed.
 - A move's share of the saving is what it adds to the moves before it. If a swap needs a later hold
-  or release, those are all counted first.
+  or release, those are all counted first. If a hold needs a later release, the releases are counted
+  before the holds.
 - What the day saves without a disruption is found with the moves checked again. It can be a loss, if
   a swap depends on the disruption.
 - If the centered flight isn't in the day, the most delayed one takes its place, and stays centered.
@@ -191,11 +194,10 @@ These are proved for every day and every list of moves.
 - **Swaps of both kinds.** If no aircraft had to jump between airports before, none has to afterward,
   and the same goes for crews. If an aircraft already had to, a swap may hand its jump to another.
   Which reason is given for a refusal is only tested.
-- **Moves.** Holds and releases are made in the order listed, and then the swaps are. A move is struck
-  out when, and only when, it's impossible as its turn comes. With no kept turns, each connection is
-  held as its last move says. With kept turns, that isn't promised: a hold that would make a flight
-  wait for itself is struck out, even if a release further down the list would make it possible
-  (bug 1 in REVIEWS.md).
+- **Moves.** They're made in the order of rule 9. A move is struck out when, and only when, it's
+  impossible as its turn comes, and a hold that's struck out is still impossible beside all those
+  that stand. Each connection is held as its last move says, unless holding it beside those would
+  make a flight wait for itself. Which holds are offered is only tested.
 - **Keeping.** A kept day is always accepted. Each flight has the scheduled time, the aircraft, the
   crew and the departure that it had just before keeping. Each connection has the same hold, and each
   crew begins at the same airport. However a day is renumbered once it's kept, each aircraft and crew

@@ -2,7 +2,7 @@
 import ./day { Connection, FlightNumber }
 import ./forecast { Forecast, is_missed }
 import ./hours { has_out_of_hours, minutes_over, out_of_hours }
-import ./scenario { Outcome, Scenario }
+import ./scenario { Outcome, Scenario, is_undone }
 
 // `minutes_saved` is negative for a change that adds delay. `lost` are the connections that are
 // only missed after the change, and `rescued` are those that were only missed before it. The
@@ -142,13 +142,18 @@ fn swaps_made(outcome: Outcome) -> List<Size> {
 }
 
 // What each move adds to the ones before it, so that their minutes add up to the whole saving. A
-// move that has lapsed adds nothing. If a swap needs a later hold, the holds are counted first.
+// move that has lapsed adds nothing. If a swap needs a later hold, the holds are counted first, and
+// if a hold needs a later release, the releases are counted before those.
 pub fn of_each_move(scenario: Scenario) -> List<Effect> {
   lapsed = scenario.play().lapsed
   as_tried = List.filled_by(scenario.moves.size, it => Size(it)).filter(it => not lapsed.has(it))
   if shares(scenario, as_tried) is some(found) { return found }
   holds_first = as_tried.sorted_by(it => scenario.moves[it] is not :hold(_, _, _))
-  shares(scenario, holds_first) else panic("this is the order in which they were played")
+  if shares(scenario, holds_first) is some(found) { return found }
+  as_played = holds_first
+    .filter(it => not is_undone(scenario.moves, it))
+    .sorted_by(it => scenario.moves[it] is not :hold(_, _, false))
+  shares(scenario, as_played) else panic("this is the order in which they were played")
 }
 
 // Makes the moves at these positions one at a time. It's none if any is impossible along the way.

@@ -1,5 +1,8 @@
 import ./day { Day }
-import ./fixtures { at, hub_day, late_crew_day, odd_day, random_day, random_moves, with_reserve }
+import ./fixtures {
+  at, hub_day, knotted_day, late_crew_day, odd_day, random_day, random_holds, random_moves,
+  with_reserve,
+}
 import ./model { Model }
 import ./scenario { Move, toggle }
 
@@ -107,8 +110,12 @@ test "the moves' minutes add up to the whole saving, and a lapsed one adds nothi
   seed: u32,
   picks: u32,
 ) {
-  day = odd_day(seed)
-  moves = random_moves(day, picks, 8)
+  (odd, knotted) = (odd_day(seed), knotted_day(seed))
+  expect_to_add_up(odd, random_moves(odd, picks, 8))
+  expect_to_add_up(knotted, random_moves(knotted, picks, 4) + random_holds(knotted, picks, 10))
+}
+
+fn expect_to_add_up(day: Day, moves: List<Move>) {
   (found, model) = (of_each_move(Scenario { day, moves }), Model.of(day, moves))
   expect found.size == moves.size
   expect found.sum(it => it.minutes_saved) == Model.of(day, []).total_delay() - model.total_delay()

@@ -331,7 +331,9 @@ pub fn knotted_day(seed: u32) -> Day {
   day.crews = day.aircraft.map(it => Crew { name: "Of{it.tail}", changeover: 20 })
   flights = copy day.flights
   for inbound in flights {
-    for outbound in flights.filter(it => it.from == inbound.to and it.scheduled > inbound.scheduled) {
+    for outbound in flights.filter(
+      it => it.from == inbound.to and it.scheduled > inbound.scheduled
+    ) {
       day.connections.push(held(inbound.number, outbound.number))
       if rng.below(2) == 0 or Model.of(day, []).is_deadlocked() {
         day.connections[day.connections.size - 1].is_held = false

@@ -25,9 +25,15 @@ pub fn Model.of(take day: Day, moves: [Move]) -> Model {
   )
   var model = Model { day, rotas, duties, struck_out: Set() }
   for index, move in moves {
-    if move is :hold(inbound, outbound, is_held) and not model.hold(inbound, outbound, is_held) {
+    if move is :hold(inbound, outbound, false) and not model.hold(inbound, outbound, false) {
       model.struck_out.add(index)
     }
+  }
+
+  for index, move in moves {
+    :hold(inbound, outbound, true) = move else continue
+    is_released_later = moves[index..].has(:hold(inbound, outbound, false))
+    if not model.hold(inbound, outbound, not is_released_later) { model.struck_out.add(index) }
   }
 
   for index, move in moves {

@@ -77,11 +77,30 @@ spec fn has_holds(day: Day, moves: [Move], held: Day) -> Bool {
     }
 }
 
-// The connections once each hold and release has been made in turn, but for any deadlock.
-spec fn connections_after(day: Day, moves: [Move]) -> [Connection] {
-  last = moves.last() else return day.connections
-  before = connections_after(day, moves[..moves.size - 1])
-  if is_deadlock(day.flights, before, last) { before } else { with_hold(before, last) }
+// Whether the move at `index` is a hold that no later release undoes.
+spec fn is_lasting_hold(moves: [Move], index: Size) -> Bool {
+  require index < moves.size
+
+  moves[index] is :hold(inbound, outbound, true)
+    and every later in index + 1..moves.size { moves[later] != :hold(inbound, outbound, false) }
+}
+
+// The connections once every release has been made, and then each hold among the first `count`
+// moves in turn, but for any deadlock.
+spec fn connections_after(day: Day, moves: [Move], count: Size) -> [Connection] {
+  require count <= moves.size
+  decreases count
+
+  if count == 0 {
+    return day.connections.map(it => Connection {
+      ..it,
+      is_held: it.is_held and not moves.has(:hold(it.inbound, it.outbound, false)),
+    })
+  }
+
+  (before, move) = (connections_after(day, moves, count - 1), moves[count - 1])
+  is_made = is_lasting_hold(moves, count - 1) and not is_deadlock(day.flights, before, move)
+  if is_made { with_hold(before, move) } else { before }
 }
 
 spec fn with_hold(connections: [Connection], move: Move) -> [Connection] {
@@ -115,7 +134,8 @@ fn with_base(flights: [Flight], crew: Crew) -> Crew {
 spec fn is_start(scenario: Scenario, start: Forecast) -> Bool {
   (flights, crews) = (scenario.day.flights, scenario.day.crews)
   scenario.day == Day { ..start.day, flights, crews, connections: scenario.day.connections }
-    and start.day.connections == connections_after(scenario.day, scenario.moves)
+    and start.day.connections
+      == connections_after(scenario.day, scenario.moves, scenario.moves.size)
     and (has_kept_turns(flights)
       or has_holds(scenario.day, scenario.moves, Day { ..start.day, flights, crews }))
     and start.day.crews.size == crews.size
@@ -183,7 +203,8 @@ spec fn is_impossible_hold(scenario: Scenario, index: Size) -> Bool {
 
   (day, moves) = (scenario.day, scenario.moves)
   is_lost_hold(day, moves[index])
-    or is_deadlock(day.flights, connections_after(day, moves[..index]), moves[index])
+    or (is_lasting_hold(moves, index)
+      and is_deadlock(day.flights, connections_after(day, moves, index), moves[index]))
 }
 
 spec fn is_lost_hold(day: Day, move: Move) -> Bool {
@@ -222,7 +243,8 @@ pub spec fn is_outcome(scenario: Scenario, outcome: Outcome) -> Bool {
   }
 }
 
-// Holds come first, as they change who is on the ground when, and so who can be swapped.
+// Releases and holds come first, as they change who is on the ground when, and so who can be
+// swapped.
 pub fn Scenario.play(self) -> Outcome {
   claim never panics
   claim is_outcome(self, result)
@@ -237,21 +259,9 @@ pub fn Scenario.play(self) -> Outcome {
     }
   }
 
-  var day: Day = @day, lapsed = Map<Size, Obstacle>()
-  for index, move in @moves {
-    // The day has the holds and releases so far, and no other change.
-    invariant day == Day { ..@day, connections: day.connections }
-    invariant day.connections == connections_after(@day, @moves[..index])
-    invariant has_kept_turns(@day.flights) or has_holds(@day, @moves[..index], day)
-    invariant is_coherent(day) and has_order(day.flights, day.connections)
-    invariant every at: Size {
-      lapsed.has(at) == (at < index and is_impossible_hold(self, at))
-    }
-
-    :hold(inbound, outbound, is_held) = move else continue
-    set_hold(edit day, inbound, outbound, is_held) catch obstacle { lapsed[index] = obstacle }
-  }
-
+  var lapsed = Map<Size, Obstacle>()
+  var day = @with_holds(edit lapsed)
+  proof holds_are_all_they_can_be(@day, @moves, day)
   put_in_order(edit day)
   day.crews = day.crews.map(crew => with_base(day.flights, crew))
   var forecast = Forecast.of(day)
@@ -285,32 +295,81 @@ pub fn Scenario.play(self) -> Outcome {
   Outcome { forecast, moves: @moves, lapsed }
 }
 
-fn set_hold(edit day: Day, inbound: FlightNumber, outbound: FlightNumber, is_held: Bool) {
-  proved require is_coherent(day) and has_order(day.flights, day.connections)
-  spec move = Move.hold(inbound, outbound, is_held)
+// The day with its releases and holds. The releases go first, wherever they are in the list, since
+// one can make a hold possible.
+fn Scenario.with_holds(self, edit lapsed: Map<Size, Obstacle>) -> Day {
+  proved require lapsed.size == 0
   claim never panics
-  claim fails
-    == (is_lost_hold(old day, move) or is_deadlock(day.flights, (old day).connections, move))
+  claim result == Day { ..@day, connections: result.connections }
+  claim result.connections == connections_after(@day, @moves, @moves.size)
+  claim is_coherent(result) and has_order(result.flights, result.connections)
+  claim every at: Size {
+    lapsed.has(at) == (at < @moves.size and is_impossible_hold(self, at))
+  }
+
+  var day: Day = @day
+  day.connections = day.connections.map(it => {
+    is_released = @moves.any(move => move == :hold(it.inbound, it.outbound, false))
+    Connection { ..it, is_held: it.is_held and not is_released }
+  })
+
+  prove identical(day.connections, connections_after(@day, @moves, 0))
+  proof order.fewer_holds_keep_an_order(day.flights, @day.connections, day.connections)
+  for index, move in @moves {
+    invariant day == Day { ..@day, connections: day.connections }
+    invariant day.connections == connections_after(@day, @moves, index)
+    invariant is_coherent(day) and has_order(day.flights, day.connections)
+    invariant every at: Size {
+      lapsed.has(at) == (at < index and is_impossible_hold(self, at))
+    }
+
+    proof only_holds_change(@day, @moves, index)
+    :hold(inbound, outbound, is_held) = move else continue
+    found = day.connections.find_where(it => it.joins(inbound, outbound)) else {
+      lapsed[index] = :gone
+      continue
+    }
+
+    if not is_held or is_undone(@moves, index) { continue }
+    hold(edit day, found) catch obstacle { lapsed[index] = obstacle }
+  }
+
+  day
+}
+
+// Whether the move at `index` is a hold that a later move releases. `add` leaves no such pair, but
+// renumbering a flight can bring an old move onto a connection that has another.
+pub fn is_undone(moves: [Move], index: Size) -> Bool {
+  require index < moves.size
+
+  moves[index] is :hold(inbound, outbound, true)
+    and moves[index + 1..].has(:hold(inbound, outbound, false))
+}
+
+fn hold(edit day: Day, at: Size) {
+  proved require at < day.connections.size
+  proved require is_coherent(day) and has_order(day.flights, day.connections)
+  spec move = Move.hold((old day).connections[at].inbound, (old day).connections[at].outbound, true)
+  claim never panics
+  claim fails == is_deadlock(day.flights, (old day).connections, move)
   claim day == Day { ..old day, connections: day.connections }
   claim day.connections
     == if fails { (old day).connections } else { with_hold((old day).connections, move) }
   claim is_coherent(day) and has_order(day.flights, day.connections)
 
-  found = day.connections.find_where(it => it.joins(inbound, outbound)) else fail Obstacle.gone
-  day.connections[found].is_held = is_held
+  day.connections[at].is_held = true
   prove identical(day.connections, with_hold((old day).connections, move))
-  proof order.fewer_holds_keep_an_order(day.flights, (old day).connections, day.connections)
   proof order.timetable_is_an_order(day)
-  if not is_held or not has_kept_turns(day.flights) { return }
+  if not has_kept_turns(day.flights) { return }
   _ = working_order(day) catch _ {
-    prove (old day).connections[found].is_held == false by {
-      if (old day).connections[found].is_held {
+    prove (old day).connections[at].is_held == false by {
+      if (old day).connections[at].is_held {
         prove identical(day.connections, (old day).connections)
       }
     }
 
-    day.connections[found].is_held = false
-    fail Obstacle.deadlock(inbound, outbound)
+    day.connections[at].is_held = false
+    fail Obstacle.deadlock(day.connections[at].inbound, day.connections[at].outbound)
   }
 }
 
@@ -386,11 +445,12 @@ pub fn toggle(connection: Connection) -> Move {
   :hold(connection.inbound, connection.outbound, not connection.is_held)
 }
 
-// How the day would go after one more move.
+// How the day would go after one more move. It isn't canceled against an earlier one, as in `add`,
+// so a hold that undoes a release is judged like any other.
 pub fn Scenario.preview(self, move: Move) -> Outcome {
   claim any next: Scenario { is_added(self, move, next) and is_outcome(next, result) }
 
   var next = copy self
-  next.add(move)
+  next.moves.push(move)
   next.play()
 }

@@ -81,11 +81,19 @@ test "a hold lapses if it would leave a flight waiting for itself" {
 }
 
 test "any moves on an awkward day go as the slow model says" (seed: u32, picks: u32) {
-  expect_as_modeled(odd_day(seed), picks)
+  day = odd_day(seed)
+  expect_as_modeled(day, random_moves(day, picks, 8))
 }
 
 test "so do any on a day with kept turns" (seed: u32, picks: u32) {
-  if sound_day_with_turns(seed, picks) is some(day) { expect_as_modeled(day, picks) }
+  if sound_day_with_turns(seed, picks) is some(day) {
+    expect_as_modeled(day, random_moves(day, picks, 8))
+  }
+}
+
+test "so do holds that exclude each other" (seed: u32, picks: u32) {
+  day = knotted_day(seed)
+  expect_as_modeled(day, random_holds(day, picks, 10))
 }
 
 test "those include holds that are deadlocks" {
@@ -106,8 +114,7 @@ fn sound_day_with_turns(seed: u32, picks: u32) -> Day? {
   if Model.of(day, []).is_deadlocked() { none } else { day }
 }
 
-fn expect_as_modeled(day: Day, picks: u32) {
-  moves = random_moves(day, picks, 8)
+fn expect_as_modeled(day: Day, moves: List<Move>) {
   (outcome, model) = (Scenario { day, moves }.play(), Model.of(day, moves))
   legs = outcome.forecast.legs
   expect Set.of(outcome.lapsed.keys()) == model.struck_out
