@@ -1,7 +1,8 @@
 import json
-import test_tabs { css, open_tab, wait }
+import test_tabs { BrowserTab, css, open_tab, wait }
+import ../rules/clock
 import ../rules/day { Aircraft, Connection, Crew, Day, Disruption }
-import ../rules/fixtures { aircraft, flight, fog, held, tied_day }
+import ../rules/fixtures { aircraft, day_of, flight, fog, held, tied_day }
 import ../rules/scenario { Scenario }
 
 with test_tabs
@@ -92,4 +93,53 @@ test "no symbol is covered by another, or by a box, on days that are full of tie
       }
     }
   }
+}
+
+// One aircraft and one crew go from Denver to Chicago and back, and fog delays them all day.
+fn shuttle_day(count: Int) -> Day {
+  flights = List.filled_by(count, it => {
+    route = if it % 2 == 0 { "DEN-ORD" } else { "ORD-DEN" }
+    flight(it + 1, route, clock.time(360 + 90 * it), "N1", "A")
+  })
+
+  day_of(flights, disruptions: [fog(1, "07:00")])
+}
+
+fn find(tab: BrowserTab, number: Int) {
+  tab.type("Find a flight", "{number}")
+  tab.press("enter")
+  wait(1s)
+}
+
+fn is_in_sight(tab: BrowserTab, number: Int) -> Bool {
+  (trail, box) = (tab.bounding_box(css(".trail")), tab.bounding_box("Center flight {number}"))
+  trail.x <= box.x and box.x + box.width <= trail.x + trail.width
+}
+
+fn scroll_trail(tab: BrowserTab, pixels: F64) {
+  tab.scroll_by(css(".trail"), pixels, 0.0)
+  wait(1s)
+}
+
+test "the centered flight is in sight on a long trail, however wide the window is" {
+  set_time_limit(120s)
+  tab = open_tab("/")
+  tab.store(:local, "scenario", json.encode(Scenario { day: shuttle_day(10) }))
+  for width in [390, 1440, 2560, 3440] {
+    tab.resize(width, 900)
+    for number in [10, 9, 1] {
+      find(tab, number)
+      expect is_in_sight(tab, number)
+    }
+  }
+}
+
+test "it comes into sight after the trail has been scrolled by hand" {
+  tab = open_tab("/")
+  tab.resize(360, 740)
+  find(tab, 101)
+  scroll_trail(tab, 5000.0)
+  expect not is_in_sight(tab, 101)
+  find(tab, 201)
+  expect is_in_sight(tab, 201)
 }
