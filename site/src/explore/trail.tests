@@ -1,4 +1,5 @@
 import json
+import random
 import test_tabs { BrowserTab, css, open_tab, wait }
 import ../rules/clock
 import ../rules/day { Aircraft, Connection, Crew, Day, Disruption }
@@ -142,4 +143,28 @@ test "it comes into sight after the trail has been scrolled by hand" {
   expect not is_in_sight(tab, 101)
   find(tab, 201)
   expect is_in_sight(tab, 201)
+}
+
+test "however a flight is centered, even again, it comes into sight and can be scrolled away" {
+  set_time_limit(120s)
+  var rng = random.new(1), number = 1, times_lost = 0
+  tab = open_tab("/")
+  tab.store(:local, "scenario", json.encode(Scenario { day: shuttle_day(12) }))
+  for _ in 0..24 {
+    tab.resize([360, 800, 1200, 1920, 3440][rng.below(5)], 900)
+    scroll_trail(tab, if number > 6 { -5000.0 } else { 5000.0 })
+    if not is_in_sight(tab, number) { times_lost += 1 }
+
+    if rng.below(3) > 0 { number = 1 + rng.below(12) }
+    match rng.below(3) {
+      0 => find(tab, number)
+      1 => tab.click(css(".bar[data-flight='{number}']"))
+      else => tab.click("Center flight {number}")
+    }
+
+    wait(1s)
+    expect is_in_sight(tab, number)
+  }
+
+  expect times_lost > 12
 }
