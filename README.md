@@ -16,6 +16,7 @@ only been tried in Chromium. It's meant for days of up to about 400 flights.
 
 - **Center a flight** from the trail, the timeline or the search box. Follow what it's waiting for,
   or move on to the flights that wait on it. `[` and `]` walk the trail, and `?` lists the keys.
+  The trail scrolls to show the flight each time that it's centered, and can then be scrolled away.
 - **Try a move.** Swap an aircraft or a crew, release a passenger hold, or hold a flight for
   passengers who would miss it. Before and after you try it, each shows the minutes saved, the
   connections missed, and the flights that it puts out of hours, takes further out of them or brings

@@ -24,6 +24,9 @@ var sliding: Text? = none
 
 var chosen_number: Int = sample.evening_flight
 
+// This changes whenever a flight is centered, even if it's the one that already was.
+pub var times_centered = 0
+
 pub live is_unreadable = @store.is_unreadable
 pub live scenario = @store.value
 pub live outcome = @scenario.play()
@@ -40,7 +43,10 @@ pub live centered: Size? = @forecast.day.position_of(@chosen_number)
 pub live can_undo = @history.can_undo()
 pub live can_redo = @history.can_redo()
 
-pub fn center(number: Int) { @chosen_number = number }
+pub fn center(number: Int) {
+  @chosen_number = number
+  @times_centered += 1
+}
 
 pub fn follow_renumbering(was: Int?, now: Int) {
   if was == @chosen_number { center(now) }

@@ -1,5 +1,6 @@
 // Draws a delay's trail. Flights are buttons, and the lines between them are an SVG behind.
 import icons { Icon }
+import page
 import ../desk
 import ../rules/causes { Origin, causes }
 import ../rules/forecast { Forecast }
@@ -15,11 +16,14 @@ pub view Trail(forecast: Forecast, at: Size) {
   live drawing = draw(lay_out(forecast, at))
   live center = @drawing.stops.get(:flight(at))?.x.to_int() else 0
 
+  // The flight's box may still be sliding to its place, so this goes by the drawing. A trail that
+  // scrolls isn't stretched.
   task keep_center_in_view {
-    restart on @center
+    restart on @center, desk.times_centered
 
     await next_draw()
-    Window.scroll("trail", @center - Window.size().0 / 2, 0)
+    width = page.rect("#trail")?.width.to_int() else return
+    Window.scroll("trail", @center - width / 2, 0)
   }
 
   <div id="trail" class="trail" role="group" aria-label="The delay's trail">
