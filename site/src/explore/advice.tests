@@ -1,6 +1,6 @@
 import json
 import test_tabs { css, open_tab }
-import ../rules/day { Day }
+import ../rules/day { Connection, Day }
 import ../rules/fixtures { at, day_of, flight, late_crew_day, leaking_day, repair, with_reserve }
 import ../rules/scenario { Scenario }
 
@@ -131,4 +131,45 @@ test "such a move is still suggested on the sample" {
     == ["Saves 190 min, misses no more connections, takes 1 flight further out of hours (5 min)"]
   tab.click("Try: Swap N73LK onto flight 102")
   expect tab.texts(css(".overruns button")) == ["703 by 15 min"]
+}
+
+test "a swap that's further on along the trail is suggested" {
+  // With flight 1 on N3, crew A is in time to take 2 out before its check begins.
+  var day = day_of(
+    [
+      flight(1, "DEN-ORD", "06:00", "N1", "A"),
+      flight(2, "ORD-DEN", "08:00", "N2", "A"),
+      flight(3, "DEN-SFO", "10:00", "N3", "A"),
+    ],
+    disruptions: [repair("N1", "05:00", "08:00"), repair("N2", "09:00", "12:00", name: "Check")],
+  )
+
+  (day.crews[0].end, day.aircraft[0].seats, day.flights[1].passengers) = (at("12:00"), 100, 150)
+  tab = open_tab("/")
+  tab.store(:local, "scenario", json.encode(Scenario { day }))
+  tab.click(css(".bar[data-flight='2']"))
+  expect tab.texts(css(".offer :is(p, .tradeoff)")) == [
+    "Swap N1 onto flight 3",
+    "2 would leave at 08:00, and land within hours.",
+    "Saves 570 min, misses no more connections, brings 2 flights within hours",
+  ]
+}
+
+test "so is a release further on, if it brings back a swap that would help" {
+  // Crew B hasn't the hours for flight 3 while that's held, so it can't take 1 and 3 from crew A.
+  var day = day_of([
+    flight(1, "DEN-ORD", "08:00", "N1", "A"),
+    flight(2, "DEN-SFO", "09:00", "N2", "B"),
+    flight(3, "ORD-BOS", "09:30", "N1", "A"),
+  ])
+
+  (day.crews[0].start, day.crews[1].end) = (at("09:00"), at("11:00"))
+  day.connections = [
+    Connection { inbound: 1, outbound: 3, passengers: 10, transfer: 90, is_held: true },
+  ]
+  tab = open_tab("/")
+  tab.store(:local, "scenario", json.encode(Scenario { day, moves: [:swap_crew(1, "B")] }))
+  tab.click(css(".bar[data-flight='1']"))
+  expect tab.texts(css(".lapsed p")) == ["Swap crew B onto flight 1"]
+  expect tab.texts(css(".offer p")) == ["Release 3 from waiting for 1", "1 would leave at 08:00."]
 }
