@@ -1,4 +1,4 @@
-import ./causes { upstream }
+import ./causes { downstream, upstream }
 import ./clock
 import ./fixtures {
   fog, hub_day, late_crew_day, odd_day, random_day, random_moves, repair, with_reserve,
@@ -100,7 +100,7 @@ test "the suggestions are every release, and every swap on the trail, that helps
   at = Int(pick) % day.flights.size
   leg = now.forecast.legs[at]
   var moves = day.connections.map(it => Move.hold(it.inbound, it.outbound, false))
-  for position in upstream(now.forecast, at).keys() {
+  for position in upstream(now.forecast, at).keys() + downstream(now.forecast, at) {
     number = now.forecast.legs[position].flight.number
     moves.append(day.aircraft.map(it => Move.swap(number, it.tail)))
     moves.append(day.crews.map(it => Move.swap_crew(number, it.name)))
