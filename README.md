@@ -68,8 +68,9 @@ only been tried in Chromium. It's meant for days of up to about 400 flights.
    isn't.
 9. Releases come first, wherever they are in the list. Then come the holds, and then swaps of both
    kinds, in the order tried.
-10. No move is suggested that puts a flight out of hours. For a flight that's out of hours, late or
-    not, the moves on its trail that bring it within hours are suggested too, and come first.
+10. Every swap or release on a flight's trail, before it or after it, is suggested if it gets the
+    flight away sooner. For a flight that's out of hours, late or not, so are those that bring it
+    within hours, and they come first. No move is suggested that puts a flight out of hours.
 11. Keeping makes the moves that stand part of the day, drops those that are struck out, and empties
     the list. Scheduled times stay as they were entered, and every flight leaves when it was to. The
     kept day is the new starting point, so a kept move is never struck out.
@@ -123,6 +124,7 @@ Where else the brief was silent, the page decides as follows.
   release, and is struck out if it's already being tried. "Take back" always works, and may leave a
   hold struck out. An edit or a file that would make a flight wait for itself is refused.
 - Four suggestions are shown. Any others that bring the flight within hours are folded below them.
+  If a trade can be made from two flights on the trail, each is a suggestion.
 - "Original causes" has the disruptions, and then the five other causes that delay the most flights,
   with the rest folded away. The totals above it have a fixed height, and their links scroll, so that
   a slider stays under the pointer. The moves that are being tried are below it.
@@ -227,9 +229,9 @@ message, asking before a day is replaced, and that older files and saved days op
   delays past midnight. The departures, the hours, the swaps, the offers, the scoreboard and what a
   disruption costs are compared with it. A second model watches the clock.
 - The same model checks days whose moves are kept, three times over, and days with any kept turns.
-- To stay quick, suggestions skip the moves that can't mend all of a flight's causes. On generated
-  days, none that's skipped would have helped. That covers the centered flight and those that delay
-  it. Swaps further on along its trail aren't looked at, though one can help (bug 2 in REVIEWS.md).
+- To stay quick, suggestions skip the moves that can't mend all of a flight's causes, or change what
+  becomes of another move. On generated days, none that's skipped would have helped, anywhere on the
+  trail, whatever is being tried or is struck out.
 - On generated days that are full of ties, nothing on the trail covers a symbol, no line passes behind
   another flight, and no two lines run together.
 - On generated days whose disruptions are each at a known end of the flights that they hold, no

@@ -1,45 +1,77 @@
 // The moves on a flight's trail that are worth forecasting. A large day has thousands that can't
 // help it, and it would take seconds to forecast each.
-import ./causes { causes, upstream }
+import ./causes { causes, downstream, upstream }
 import ./day { Name, Role }
 import ./forecast { Forecast, Leg }
 import ./hours { minutes_over }
 import ./links { Link }
-import ./scenario { Move, Scenario, Swap, toggle }
+import ./reach { is_grounding, links_behind, pivotal_holds }
+import ./scenario { Move, Outcome, Scenario, Swap, toggle }
+import ./trades { on_ground_from }
 
 // A flight on the trail, by its position, with its causes.
 data Stop { position: Size, holding: List<Link> }
 
 // Every move on its trail that might get the flight `at` away sooner, or bring it within hours.
-pub fn candidates(scenario: Scenario, forecast: Forecast, at: Size) -> List<Move> {
+pub fn candidates(scenario: Scenario, now: Outcome, at: Size) -> List<Move> {
+  forecast = now.forecast
   positions = upstream(forecast, at).keys()
   trail = positions.sorted().map(position => Stop { position, holding: causes(forecast, position) })
+  behind = links_behind(forecast, [at])
+  pivotal = pivotal_holds(scenario, now)
 
   var found = Set<Move>()
   for position in positions {
-    flight = forecast.legs[position].flight
     for role in Role.all {
-      for worker in forecast.day.workers(role) {
-        if swap_might_help(forecast, trail, role, [flight.worker(role), worker]) {
-          found.add(Swap { role, flight: flight.number, worker }.as_move())
-        }
+      for move in swaps(forecast, trail, role, position, forecast.day.workers(role)) {
+        found.add(move)
       }
     }
 
-    for move in releases(scenario, forecast, trail, causes(forecast, position)) { found.add(move) }
+    for move in releases(forecast, trail, pivotal, causes(forecast, position)) { found.add(move) }
   }
 
-  for move in releases(scenario, forecast, trail, links_behind(forecast, at)) { found.add(move) }
+  for move in releases(forecast, trail, pivotal, behind) { found.add(move) }
+
+  // A move further on can only help if it reaches back. A swap has to hand over a flight that the
+  // delay depends on, and a release has to change what becomes of another move.
+  earlier = Set.of([at] + behind.filter_map(it => it.source())).keys().map(it => forecast.legs[it])
+  for position in downstream(forecast, at) {
+    for role in Role.all {
+      since = on_ground_from(forecast, role, position)
+      givers = earlier.filter(it => it.departure >= since).map(it => Name(it.flight.worker(role)))
+      for move in swaps(forecast, trail, role, position, givers) { found.add(move) }
+    }
+
+    for link in causes(forecast, position) {
+      if link is :passengers(_, index) and pivotal.has(index) {
+        found.add(toggle(forecast.day.connections[index]))
+      }
+    }
+  }
+
   found.keys()
 }
 
+// The swaps that might help, of some workers onto the flight at `position`.
+fn swaps(
+  forecast: Forecast,
+  trail: [Stop],
+  role: Role,
+  position: Size,
+  workers: [Name],
+) -> List<Move> {
+  flight = forecast.legs[position].flight
+  workers
+    .filter(worker => swap_might_help(forecast, trail, role, [flight.worker(role), worker]))
+    .map(worker => Swap { role, flight: flight.number, worker }.as_move())
+}
+
 // The releases that might help, of the holds among some links.
-fn releases(scenario: Scenario, forecast: Forecast, trail: [Stop], links: [Link]) -> List<Move> {
-  // A release can rule out a swap or bring one back, and then anything may change.
-  has_swaps = scenario.moves.any(it => it is not :hold(_, _, _))
+fn releases(forecast: Forecast, trail: [Stop], pivotal: Set<Size>, links: [Link]) -> List<Move> {
   links.filter_map(link => {
     :passengers(_, index) = link else return none
-    if not has_swaps and not might_leave_sooner(forecast, trail, (_, it) => it == link) {
+    if not pivotal.has(index) and not might_leave_sooner(forecast, trail, (_, it) => it == link) {
       return none
     }
 
@@ -82,29 +114,4 @@ fn might_leave_sooner(
   }
 
   might
-}
-
-fn is_grounding(forecast: Forecast, link: Link) -> Bool {
-  link is :disruption(index) and forecast.day.disruptions[index].grounding is not none
-}
-
-// Every link that a flight's delay may depend on. It needn't be a cause for that, since it can keep
-// a flight until its aircraft is grounded, and the disruption is then the only cause.
-fn links_behind(forecast: Forecast, at: Size) -> List<Link> {
-  var reached = Set.of([at]), found = List<Link>()
-  for position in reverse 0..at + 1 {
-    if not reached.has(position) { continue }
-    (leg, holding) = (forecast.legs[position], causes(forecast, position))
-    is_grounded = holding.any(link => is_grounding(forecast, link))
-    for wait in leg.waits {
-      if not (holding.has(wait.link) or (is_grounded and wait.ready > leg.flight.scheduled)) {
-        continue
-      }
-
-      if wait.link.source() is some(from) { reached.add(from) }
-      found.push(wait.link)
-    }
-  }
-
-  found
 }

@@ -1,4 +1,3 @@
-import ./causes { downstream }
 import ./fixtures { hub_day, knotted_day, odd_day, random_holds, random_moves, tied_day }
 
 test "a swap that could only mend one side of a tie isn't worth forecasting" {
@@ -6,7 +5,7 @@ test "a swap that could only mend one side of a tie isn't worth forecasting" {
   var day = hub_day()
   day.crews[1].changeover = 30
   scenario = Scenario { day }
-  found = candidates(scenario, scenario.play().forecast, 4)
+  found = candidates(scenario, scenario.play(), 4)
   expect found.has(:swap(2, "B")) and not found.any(it => it is :swap_crew(_, _))
 }
 
@@ -27,9 +26,10 @@ fn moves_on_trail(now: Forecast, at: Size) -> List<Move> {
 
 fn expect_none_left_out(scenario: Scenario) {
   var previews = Map<Move, Forecast>()
-  now = scenario.play().forecast
+  outcome = scenario.play()
+  now = outcome.forecast
   for at, leg in now.legs {
-    kept = candidates(scenario, now, at)
+    kept = candidates(scenario, outcome, at)
     for move in moves_on_trail(now, at).filter(it => not kept.has(it)) {
       if not previews.has(move) { previews[move] = scenario.preview(move).forecast }
       moved = previews[move].leg(leg.flight.number) else panic("a lost flight")

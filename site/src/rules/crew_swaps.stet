@@ -39,7 +39,7 @@ spec fn do_meet(forecast: Forecast, at: Size, other: Crew) -> Bool {
 }
 
 // The forecast just after those two trade, if they meet, whether or not they can work it.
-fn traded(forecast: Forecast, at: Size, other: Crew) -> Forecast? {
+pub fn traded(forecast: Forecast, at: Size, other: Crew) -> Forecast? {
   proved require at < forecast.legs.size and forecast.day.crews.has(other)
   claim never panics
   claim (result is not none) == do_meet(forecast, at, other)

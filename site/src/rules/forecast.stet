@@ -114,7 +114,7 @@ pub fn Forecast.of(take day: Day) -> Forecast {
 }
 
 // Waiting for one link can run a flight into a disruption that hadn't started, so it looks again.
-fn first_free_minute(day: Day, waits: [Wait], scheduled: Int) -> Int {
+pub fn first_free_minute(day: Day, waits: [Wait], scheduled: Int) -> Int {
   proved require every wait in waits {
     if wait.link is :disruption(index) { index < day.disruptions.size }
   }

@@ -50,7 +50,7 @@ pub fn suggestions(scenario: Scenario, now: Outcome, at: Size) -> List<Offer> {
   (forecast, leg) = (now.forecast, now.forecast.legs[at])
   is_out_of_hours = minutes_over(forecast, leg) is not none
   var found = List<Offer>()
-  for move in candidates(scenario, forecast, at) {
+  for move in candidates(scenario, now, at) {
     after = match move.as_swap() {
       // A swap goes last, so the moves before it needn't be played again.
       some(swap) => Outcome {
