@@ -5,7 +5,7 @@ find where a delay began and how far it will spread. It opens on a made-up day i
 from New York to Boston is 65 minutes late because of morning fog in San Francisco.
 
 It's a web page with no server, written in Stet. Stet's pages are experimental, and this one has
-only been tried in Chromium. It's meant for days of up to about 400 flights.
+only been tried in Chromium.
 
     stet run --watch    # serves it at http://127.0.0.1:8080 (needs Node 22.15 or later)
     stet prove          # proves the claims
@@ -154,6 +154,16 @@ Where else the brief was silent, the page decides as follows.
 - A form isn't saved if another tab has changed or removed its record since it was opened.
 - Any three letters make an airport. The map knows 32 in North America, and lines up others below it.
 
+## Limits
+
+- Flights that are entered for the same minute are worked lowest number first.
+- Changing when a flight is due out can reorder flights that have no kept turn, even after a kept
+  swap.
+- Removing a flight removes its connections.
+- A field in a file that isn't known is ignored.
+- The page is meant for about 400 flights and 400 connections. More held connections, or many holds
+  on a day with kept turns, can take seconds.
+
 ## What's proved, and what's only tested
 
 These are proved for every day and every list of moves.
@@ -237,7 +247,8 @@ message, asking before a day is replaced, and that older files and saved days op
 - On generated days whose disruptions are each at a known end of the flights that they hold, no
   flight is told that it never visits a city that it leaves from or lands at.
 - Page tests read back the figures, lists and drawings, and compare them with answers worked out by
-  hand. That the timeline's threads are hidden by the bars was checked in pictures.
+  hand. They measure that the centered flight is in sight on its trail, in windows from 360 to 3,440
+  pixels wide. That the timeline's threads are hidden by the bars was checked in pictures.
 
 ## The code
 
