@@ -86,6 +86,8 @@ fn holds_on_meeting(forecast: Forecast, swap: Swap, at: Size) -> List<Size> {
 
 // The holds that may keep a crew swap's flights out of hours.
 fn holds_on_hours(forecast: Forecast, swap: Swap, at: Size) -> List<Size> {
+  require at < forecast.legs.size
+
   if swap.role is :aircraft { return [] }
   other = forecast.day.find_crew(swap.worker) else return []
   after = crew_swaps.traded(forecast, at, other) else return []
