@@ -279,16 +279,16 @@ pub fn Scenario.play(self) -> Outcome {
     }
 
     spec before = forecast
-    proof replay_goes_on(start, @moves, index, before, before)
     swap = move.as_swap() else continue
     forecast = with_swap(forecast, swap) catch obstacle {
       lapsed[index] = obstacle
       continue
     }
 
-    proof replay_goes_on(start, @moves, index, before, forecast)
     proof no_harm_adds_up(start.day, before.day, forecast.day)
     proof kept_rotas_add_up(start.day, before.day, forecast.day, :aircraft)
+
+    // The same goes for the crews' flights.
     proof kept_rotas_add_up(start.day, before.day, forecast.day, :crew)
   }
 
@@ -362,12 +362,6 @@ fn hold(edit day: Day, at: Size) {
   proof order.timetable_is_an_order(day)
   if not has_kept_turns(day.flights) { return }
   _ = working_order(day) catch _ {
-    prove (old day).connections[at].is_held == false by {
-      if (old day).connections[at].is_held {
-        prove identical(day.connections, (old day).connections)
-      }
-    }
-
     day.connections[at].is_held = false
     fail Obstacle.deadlock(day.connections[at].inbound, day.connections[at].outbound)
   }

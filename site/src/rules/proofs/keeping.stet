@@ -42,6 +42,8 @@ proof fn kept_day_has_that_order(before: Day, turned: List<Flight>, kept: Day) {
   permutation_has_same_items(kept.flights, turned)
   prove has_flights_of(before, kept)
   prove has_flights_of(kept, before)
+
+  // The turns give each aircraft the order that it had.
   turns_give_each_worker_its_order(before.flights, turned, kept.flights, :aircraft)
 
   // The same goes for each crew, so the forecast's own order is one that the kept day allows.

@@ -1,17 +1,6 @@
 // Why playing the moves one at a time gives a scenario's outcome.
 part of scenario
 
-proof fn replay_goes_on(
-  start: Forecast,
-  moves: [Move],
-  index: Size,
-  before: Forecast,
-  after: Forecast,
-) {
-  require index < moves.size and is_replay(start, moves[..index], before)
-  claim if is_step(before, moves[index], after) { is_replay(start, moves[..index + 1], after) }
-}
-
 proof fn doing_nothing_does_no_harm(day: Day) {
   require is_coherent(day)
   claim does_no_harm(day, day) and every role: Role { keeps_rotas(day, day, role) }
@@ -161,7 +150,6 @@ proof fn held_if_asked_for(day: Day, moves: [Move], count: Size, at: Size) {
 
   only_holds_change(day, moves, count)
   if count == 0 { return }
-  only_holds_change(day, moves, count - 1)
   held_if_asked_for(day, moves, count - 1, at)
   if is_lasting_hold(moves, count - 1) {
     deadlock_lasts(day.flights, connections_after(day, moves, count - 1), moves[count - 1], move)
