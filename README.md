@@ -9,7 +9,7 @@ only been tried in Chromium.
 
     stet run --watch    # serves it at http://127.0.0.1:8080 (needs Node 22.15 or later)
     stet prove          # proves the claims
-    stet test           # runs the tests
+    stet test           # runs the tests (needs Chromium)
     stet release        # writes the site to site/dist
 
 ## Using it
@@ -207,16 +207,17 @@ These are proved for every day and every list of moves.
 - **Swaps of both kinds.** If no aircraft had to jump between airports before, none has to afterward,
   and the same goes for crews. If an aircraft already had to, a swap may hand its jump to another.
   Which reason is given for a refusal is only tested.
-- **Moves.** They're made in the order of rule 9. A move is struck out when, and only when, it's
-  impossible as its turn comes, and a hold that's struck out is still impossible beside all those
-  that stand. Each connection is held as its last move says, unless holding it beside those would
-  make a flight wait for itself. Which holds are offered is only tested.
+- **Moves.** They're made in the order of rule 9, but for a hold that a later release undoes. A move
+  is struck out when, and only when, it's impossible as its turn comes, and a hold that's struck out
+  is still impossible beside all those that stand. Each connection is held as its last move says,
+  unless holding it beside those would make a flight wait for itself. Which holds are offered is only
+  tested.
 - **Keeping.** A kept day is always accepted. Each flight has the scheduled time, the aircraft, the
   crew and the departure that it had just before keeping. Each connection has the same hold, and each
   crew begins at the same airport. However a day is renumbered once it's kept, each aircraft and crew
   takes its flights in the same order, but for two that were entered for it and for the same minute,
   and didn't both have a kept turn. Three things are only tested: that the editor's rows stay in their
-  order, that no flight gets a kept turn needlessly, and where one goes among kept turns after any
+  order, which other flights get a kept turn, and where one goes among kept turns after any
   other edit.
 - **Figures.** The missed connections are exactly those whose passengers are ready too late. Between
   any two forecasts, the minutes saved, the connections lost and rescued, and the flights put out of
