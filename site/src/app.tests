@@ -4,6 +4,7 @@ import ./rules/day { Aircraft, Connection, Crew, Day, Disruption, Flight, Ground
 import ./rules/fixtures { at, hub_day, odd_day }
 import ./rules/scenario { Scenario }
 import ./sample
+import ./steps { open_on, store, store_text, stored_text, totals }
 
 with test_tabs
 
@@ -33,8 +34,7 @@ test "a flight's number finds that flight first, though another's tail has it to
   var day = sample.day()
   day.flights[4].number = 5
   day.flights[36].number = 71
-  tab = open_tab("/")
-  tab.store(:local, "scenario", json.encode(Scenario { day }))
+  tab = open_on(Scenario { day })
   tab.type("Find a flight", "71")
   expect tab.texts(css("[role=option] b")) == ["71", "5", "101", "102", "103", "104"]
   tab.press("enter")
@@ -50,8 +50,7 @@ test "every flight is found by its number, whatever digits the other names have"
     if edit each.grounding is some(held) { held.tail = "{held.tail}{digits}" }
   }
 
-  tab = open_tab("/")
-  tab.store(:local, "scenario", json.encode(Scenario { day }))
+  tab = open_on(Scenario { day })
   for flight in day.flights {
     tab.type("Find a flight", " {flight.number} ")
     tab.press("enter")
@@ -81,8 +80,7 @@ test "when the centered flight is removed, the latest one stands in" {
 test "on a day of one's own, the flight that's being helped stays centered" {
   var day = hub_day()
   day.flights[1].scheduled = at("07:20")
-  tab = open_tab("/")
-  tab.store(:local, "scenario", json.encode(Scenario { day }))
+  tab = open_on(Scenario { day })
   expect tab.texts(css(".eyebrow b")) == ["Flight 2"]
   tab.click("Try: Swap B onto flight 2")
   expect tab.texts(css(".eyebrow b")) == ["Flight 2"]
@@ -93,7 +91,7 @@ test "no move, slide or Undo changes which flight is centered" {
   for seed in 1..=8 {
     day = odd_day(u32(seed))
     tab = open_tab("/", browser: "for day {seed}")
-    tab.store(:local, "scenario", json.encode(Scenario { day }))
+    store(tab, Scenario { day })
     centered = tab.texts(css(".eyebrow b"))
     always(
       () => tab.texts(css(".eyebrow b")) == centered,
@@ -114,7 +112,7 @@ test "no move, slide or Undo changes which flight is centered" {
 
 test "a saved day that can't be read is offered as a download, and again after a reload" {
   tab = open_blank_tab()
-  tab.store(:local, "scenario", "not a day")
+  store_text(tab, "not a day")
   for _ in 0..2 {
     tab.visit("/")
     expect tab.is_visible("The saved day couldn't be read.")
@@ -136,10 +134,10 @@ test "any text that can't be read stays on offer in every tab, whatever is saved
     whole.replace("SFO", "sfo")[..],
     whole.replace(`"tail":"A"`, `"tail":"Z"`)[..],
   ] {
-    first.store(:local, "scenario", text)
+    store_text(first, text)
     expect_offer(first, text)
     first.reload()
-    expect first.stored(:local, "scenario") == text
+    expect stored_text(first) == text
     first.click("Try: Swap N75LK onto flight 405")
     expect_offer(first, text)
     expect_offer(second, text)
@@ -152,9 +150,9 @@ test "any text that can't be read stays on offer in every tab, whatever is saved
 test "discarding that text asks first, and keeps what's on the desk, saved over it or not" {
   for is_saved_over in [false, true] {
     tab = open_tab("/", browser: "{is_saved_over}")
-    if is_saved_over { tab.store(:local, "scenario", "not a day") }
+    if is_saved_over { store_text(tab, "not a day") }
     tab.click("Try: Swap N75LK onto flight 405")
-    if not is_saved_over { tab.store(:local, "scenario", "not a day") }
+    if not is_saved_over { store_text(tab, "not a day") }
     tab.click("Discard it…")
     tab.click("Cancel")
     expect_offer(tab, "not a day")
@@ -222,11 +220,10 @@ fn large_day() -> Day {
 
 test "a day of 370 flights can be explored, and its moves kept" {
   set_time_limit(120s)
-  tab = open_tab("/")
-  tab.store(:local, "scenario", json.encode(Scenario { day: large_day() }))
-  expect tab.texts(css(".totals dd")) == ["12,900", "190", "10", "10"]
+  tab = open_on(Scenario { day: large_day() })
+  expect totals(tab) == ["12,900", "190", "10", "10"]
   tab.click("Try: Swap N75LK0 onto flight 405")
-  expect tab.texts(css(".totals dd")).first() == "12,725 was 12,900"
+  expect totals(tab).first() == "12,725 was 12,900"
   tab.click("Keep these moves")
-  expect tab.texts(css(".totals dd")).first() == "12,725"
+  expect totals(tab).first() == "12,725"
 }

@@ -1,15 +1,12 @@
 // Keeping the moves, as the controller sees it.
-import json
 import test_tabs { BrowserTab, css, open_tab }
-import ./editor/steps { open_editor_on, save }
 import ./rules/day { Connection }
 import ./rules/fixtures { at, day_of, flight, overtaken_day, repair }
+import ./steps { open_editor_on, open_file, open_on, save, stored, stored_text, totals }
 
 with test_tabs
 
 const keep = "Keep these moves"
-
-fn totals(tab: BrowserTab) -> List<Text> { tab.texts(css(".totals dd")) }
 
 fn center_on(tab: BrowserTab, number: Int) { tab.click(css(".bar[data-flight='{number}']")) }
 
@@ -58,8 +55,7 @@ test "a kept swap is part of the day, and a late flight is still late" {
 test "keeping is one step of Undo, and an edit that outlasts a reload" {
   tab = with_lindqvist_kept()
   tab.click("Undo")
-  expect json.decode<Scenario>(tab.stored(:local, storage_key) else "")
-    == Scenario { day: sample.day(), moves: [:swap_crew(302, "Lindqvist")] }
+  expect stored(tab) == Scenario { day: sample.day(), moves: [:swap_crew(302, "Lindqvist")] }
   expect tab.texts(css(".moves p")) == ["Swap crew Lindqvist onto flight 302"]
   expect totals(tab).first() == "805 was 1,290" and entered_for(tab, "Okafor") == "101 302 303"
 
@@ -89,8 +85,7 @@ fn download_and_open(tab: BrowserTab) {
   tab.click("Download")
   tab.click("Blank day")
   tab.click("Replace it")
-  tab.add_file("day.json", "application/json", tab.downloads()[0].body)
-  tab.type(css("input[type=file]"), "day.json")
+  open_file(tab, tab.downloads()[0].body)
   tab.click("Explore")
 }
 
@@ -113,7 +108,7 @@ test "a move that's struck out is dropped, and Undo brings it back" {
   tab = open_tab("/")
   swap_crew(tab, 703, "Ito")
   tab.click("Release 703 from waiting for 405")
-  before = tab.stored(:local, storage_key)
+  before = stored_text(tab)
   tab.click(keep)
   expect tab.is_visible("1 move was kept, and 1 move was dropped.")
   expect totals(tab) == ["1,235", "18", "2", "0"] and entered_for(tab, "Amari") == "701 702 703"
@@ -122,7 +117,7 @@ test "a move that's struck out is dropped, and Undo brings it back" {
   expect tab.texts(css(".spare")) == ["Reserve in Boston"] and entered_for(tab, "Ito") == ""
 
   tab.click("Undo")
-  expect tab.stored(:local, storage_key) == before
+  expect stored_text(tab) == before
   expect tab.texts(css(".lapsed p")) == ["Swap crew Ito onto flight 703"]
 }
 
@@ -180,8 +175,7 @@ test "a swap that goes against the timetable's order is the same once it's kept 
 
 // Tries a suggestion for flight 2, and keeps it.
 fn with_kept_for_2(day: Day, move: Str) -> BrowserTab {
-  tab = open_tab("/")
-  tab.store(:local, storage_key, json.encode(Scenario { day }))
+  tab = open_on(Scenario { day })
   center_on(tab, 2)
   tab.click("Try: {move}")
   tab.click(keep)
@@ -248,8 +242,7 @@ fn with_2_released_and_3_held() -> BrowserTab {
     Connection { inbound: 3, outbound: 2, passengers: 10, transfer: 30, is_held: true },
   ]
 
-  tab = open_tab("/")
-  tab.store(:local, storage_key, json.encode(Scenario { day, moves: [:swap(1, "N2")] }))
+  tab = open_on(Scenario { day, moves: [:swap(1, "N2")] })
   tab.click(keep)
   center_on(tab, 3)
   tab.click(release_2)
@@ -280,6 +273,5 @@ test "a release that's further down the list brings a hold back, and both are ke
 
   tab.click(keep)
   expect tab.is_visible("2 moves were kept.")
-  saved = json.decode<Scenario>(tab.stored(:local, storage_key) else "")
-  expect saved.day.connections.map(it => it.is_held) == [true, false]
+  expect (try stored(tab)).day.connections.map(it => it.is_held) == [true, false]
 }

@@ -1,7 +1,7 @@
 import test_tabs { BrowserTab, css }
 import ../rules/fixtures { hub_day }
 import ../rules/scenario { Scenario }
-import ./steps { board, open_editor_on, open_sheet, save }
+import ../steps { board, open_editor_on, open_sheet, save }
 
 with test_tabs
 

@@ -1,7 +1,9 @@
 import test_tabs { BrowserTab, css, open_tab }
 import ../rules/fixtures { hub_day, small_day }
 import ../rules/scenario { Scenario }
-import ./steps { board, open_editor_on, open_sheet, save }
+import ../steps {
+  board, open_editor_on, open_file, open_sheet, save, store, store_text, stored, totals,
+}
 
 with test_tabs
 
@@ -85,15 +87,10 @@ fn start_over(tab: BrowserTab, way: Way) -> Day {
       sample.day()
     }
     :file => {
-      tab.add_file("day.json", "application/json", json.encode(hub_day()).bytes)
-      tab.type(css("input[type=file]"), "day.json")
+      open_file(tab, json.encode(hub_day()).bytes)
       hub_day()
     }
   }
-}
-
-fn saved(tab: BrowserTab) -> Scenario? {
-  json.try_decode<Scenario>(try tab.stored(:local, "scenario"))
 }
 
 test "nothing that was entered is saved over, in any way, until it's been offered and given up" {
@@ -105,13 +102,13 @@ test "nothing that was entered is saved over, in any way, until it's been offere
       before = Scenario { day, moves: [:swap(1, "N3")] }
       tab = open_editor_on(before)
       _ = start_over(tab, way)
-      expect saved(tab) == before
+      expect stored(tab) == before
       tab.press("escape")
       wanted = start_over(tab, way)
       tab.click("Download it first")
-      expect json.decode<Day>(tab.downloads().last()?.body else []) == day and saved(tab) == before
+      expect json.decode<Day>(tab.downloads().last()?.body else []) == day and stored(tab) == before
       tab.click("Replace it")
-      expect saved(tab) == Scenario { day: wanted }
+      expect stored(tab) == Scenario { day: wanted }
       tab.close()
     }
   }
@@ -123,7 +120,7 @@ test "an empty day and the unedited sample are replaced without a question" {
     for way in Way.all {
       tab = open_editor_on(Scenario { day })
       wanted = start_over(tab, way)
-      expect saved(tab) == Scenario { day: wanted } and tab.count(css("dialog[open]")) == 0
+      expect stored(tab) == Scenario { day: wanted } and tab.count(css("dialog[open]")) == 0
       tab.close()
     }
   }
@@ -135,26 +132,24 @@ test "a day that's downloaded opens again" {
   tab.click("Download")
   tab.click("Blank day")
   tab.click("Replace it")
-  tab.add_file("day.json", "application/json", tab.downloads()[0].body)
-  tab.type(css("input[type=file]"), "day.json")
+  open_file(tab, tab.downloads()[0].body)
   expect tab.is_visible("Flights 36") and board(tab) == ["18:00", "19:05", "20:20"]
 }
 
 test "an older file opens with the figures that it had" {
   tab = open_sheet("Disruptions 2")
   tab.click("Blank day")
-  tab.add_file("day.json", "application/json", older_day.bytes)
-  tab.type(css("input[type=file]"), "day.json")
+  open_file(tab, older_day.bytes)
   tab.click("Disruptions 2")
   expect tab.texts(css("tbody td:nth-child(3)")) == ["101 and 201", "803"]
   tab.click("Explore")
-  expect tab.texts(css(".totals dd")) == ["1,290", "19", "1", "0"]
+  expect totals(tab) == ["1,290", "19", "1", "0"]
 }
 
 test "so do an older saved day and its moves" {
   tab = open_tab("/")
   moves = `[{"hold":[405,703,false]},{"swap":[405,"N75LK"]}]`
-  tab.store(:local, "scenario", `{"day":` + older_day + `,"moves":` + moves + "}")
+  store_text(tab, `{"day":` + older_day + `,"moves":` + moves + "}")
   tab.reload()
   expect tab.texts(css(".reach, .totals dd, .moves .tradeoff")) == [
     "1,115 was 1,290",
@@ -171,17 +166,16 @@ test "so do an older saved day and its moves" {
 test "a file from before crews had hours opens with the figures that it had" {
   tab = open_sheet("Flights 37")
   tab.click("Blank day")
-  tab.add_file("day.json", "application/json", day_before_hours.bytes)
-  tab.type(css("input[type=file]"), "day.json")
+  open_file(tab, day_before_hours.bytes)
   tab.click("Explore")
-  expect tab.texts(css(".totals dd")) == ["1,290", "19", "1", "0"]
+  expect totals(tab) == ["1,290", "19", "1", "0"]
 
   // There Reyes is in Denver from midnight, but in today's sample only from 15:25.
   tab.click("Center flight 302")
   tab.click("Swap crew…")
   tab.click("Swap with Reyes")
   expect tab.has_text(css(".moves .tradeoff"), "Saves 485 min")
-  tab.store(:local, "scenario", json.encode(Scenario { day: sample.day() }))
+  store(tab, Scenario { day: sample.day() })
   tab.click("Swap crew…")
   expect tab.texts(css(".refused li")).has("Reyes Doesn't start until 15:25.")
 }
@@ -189,12 +183,12 @@ test "a file from before crews had hours opens with the figures that it had" {
 test "so does a saved day from then, with its moves" {
   tab = open_tab("/")
   moves = `[{"swap":[405,"N75LK"]},{"hold":[303,702,true]},{"swap":[804,"N79LK"]}]`
-  tab.store(:local, "scenario", `{"day":` + day_before_hours + `,"moves":` + moves + "}")
+  store_text(tab, `{"day":` + day_before_hours + `,"moves":` + moves + "}")
   tab.reload()
   expect tab.texts(css(".bar.late b")).sorted().join(", ")
     == "101 +120, 102 +105, 103 +80, 104 +45, 201 +90, 202 +75, 203 +60, 204 +30, 302 +95, "
       + "303 +85, 304 +45, 404 +75, 504 +10, 702 +70, 803 +90"
-  expect tab.texts(css(".totals dd")) == ["1,075 was 1,290", "15 was 19", "2 was 1", "0"]
+  expect totals(tab) == ["1,075 was 1,290", "15 was 19", "2 was 1", "0"]
   expect tab.texts(css(".moves .tradeoff")) == [
     "Saves 175 min, misses 1 connection (4 passengers)",
     "Adds 70 min, rescues 1 connection (6 passengers)",
@@ -205,17 +199,16 @@ test "so does a saved day from then, with its moves" {
 test "a file and a saved day from before moves could be kept have the figures that they had" {
   tab = open_sheet("Flights 37")
   tab.click("Blank day")
-  tab.add_file("day.json", "application/json", day_before_keeping.bytes)
-  tab.type(css("input[type=file]"), "day.json")
-  expect saved(tab) == Scenario { day: sample.day() }
+  open_file(tab, day_before_keeping.bytes)
+  expect stored(tab) == Scenario { day: sample.day() }
 
   moves = `[{"swap_crew":[302,"Lindqvist"]},{"swap":[804,"N79LK"]},{"swap_crew":[703,"Ito"]},`
     + `{"hold":[405,703,false]}]`
-  tab.store(:local, "scenario", `{"day":` + day_before_keeping + `,"moves":` + moves + "}")
+  store_text(tab, `{"day":` + day_before_keeping + `,"moves":` + moves + "}")
   tab.reload()
   expect tab.texts(css(".bar.late b")).sorted().join(", ")
     == "101 +120, 102 +105, 103 +80, 104 +45, 201 +90, 202 +75, 203 +60, 204 +30, 803 +90"
-  expect tab.texts(css(".totals dd")) == ["695 was 1,290", "9 was 19", "2 was 1", "0 was 1"]
+  expect totals(tab) == ["695 was 1,290", "9 was 19", "2 was 1", "0 was 1"]
   expect tab.count(css(".moves li")) == 4
   expect tab.texts(css(".lapsed p")) == ["Swap crew Ito onto flight 703"]
 }
@@ -226,8 +219,7 @@ test "a flight can be edited though the file's names have spaces round them" {
   for edit it in day.crews { it.name = "{it.name} " }
   for edit it in day.flights { (it.aircraft, it.crew) = (" {it.aircraft}", "{it.crew} ") }
   tab = open_sheet("Flights 37")
-  tab.add_file("day.json", "application/json", json.encode(day).bytes)
-  tab.type(css("input[type=file]"), "day.json")
+  open_file(tab, json.encode(day).bytes)
   tab.click("Edit flight 405")
   save(tab, [("Due out at", "18:30")])
   expect tab.texts(css("dialog [role=alert]")) == []
@@ -241,15 +233,14 @@ test "a file that isn't a sound day changes nothing" {
     ("hello", "It isn't a day of flights"),
     (crewless[..], "Flight 101 needs crew Okafor."),
   ] {
-    tab.add_file("day.json", "application/json", text.bytes)
-    tab.type(css("input[type=file]"), "day.json")
+    open_file(tab, text.bytes)
     expect tab.has_text(css(".toasts"), reason) and tab.is_disabled("Undo")
   }
 }
 
 test "a saved day that has a fault gives way to the sample" {
   tab = open_sheet("Flights 37")
-  tab.store(:local, "scenario", `{"day":` + json.encode(Day { ..sample.day(), crews: [] }) + "}")
+  store_text(tab, `{"day":` + json.encode(Day { ..sample.day(), crews: [] }) + "}")
   tab.reload()
   expect tab.texts(css(".board dd")) == ["18:00", "19:05", "20:20"]
 }

@@ -1,7 +1,7 @@
 import test_tabs { BrowserTab, css, open_tab, role }
 import ../rules/fixtures { repair, small_day }
 import ../rules/scenario { Scenario }
-import ./steps { board, open_editor_on, open_sheet, save }
+import ../steps { board, open_editor_on, open_file, open_sheet, save, totals }
 
 with test_tabs
 
@@ -62,8 +62,7 @@ test "a storm can end after midnight, and still does after a reload and in a fil
   tab.click("Download")
   other = open_tab("/", browser: "another")
   other.click("Edit the day")
-  other.add_file("day.json", "application/json", tab.downloads()[0].body)
-  other.type(css("input[type=file]"), "day.json")
+  open_file(other, tab.downloads()[0].body)
   expect_overnight_storm(other)
 }
 
@@ -86,7 +85,7 @@ test "a leak that's entered for an aircraft stays with it through a swap" {
   save(tab, [("Until", "13:00")])
   tab.click("Explore")
   tab.click("Follow Oil leak")
-  expect tab.texts(css(".totals dd")).first() == "570"
+  expect totals(tab).first() == "570"
   expect tab.texts(css(".offer b, .offer .gain"))
     == ["Swap N3 onto flight 1", "Saves 570 min", "Swap N2 onto flight 1", "Saves 390 min"]
 

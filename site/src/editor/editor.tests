@@ -1,8 +1,7 @@
-import json
 import test_tabs { BrowserTab, css, open_tab }
 import ../rules/fixtures { odd_day, random_moves }
 import ../rules/scenario { Scenario }
-import ./steps { board, open_sheet, save }
+import ../steps { board, open_sheet, save, store, stored_text }
 
 with test_tabs
 
@@ -27,7 +26,7 @@ test "new names for every flight, aircraft and crew change no figure, whatever t
     day = odd_day(u32(seed))
     tab = open_tab("/", browser: "for day {seed}")
     scenario = Scenario { day, moves: random_moves(day, u32(seed), 8) }
-    tab.store(:local, "scenario", json.encode(scenario))
+    store(tab, scenario)
     before = figures(tab)
 
     // Flights that are due out together go by their numbers, so those stay in the same order.
@@ -72,8 +71,8 @@ test "no form saves over a record that another tab has changed or removed" {
 }
 
 fn expect_refused(tab: BrowserTab) {
-  before = tab.stored(:local, "scenario")
+  before = stored_text(tab)
   save(tab, [])
-  expect tab.stored(:local, "scenario") == before
+  expect stored_text(tab) == before
   expect tab.has_text(css("dialog [role=alert]"), "This has changed in another tab.")
 }

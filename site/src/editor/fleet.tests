@@ -1,5 +1,5 @@
 import test_tabs { css }
-import ./steps { board, open_sheet, save }
+import ../steps { board, open_sheet, save }
 
 with test_tabs
 

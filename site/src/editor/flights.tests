@@ -1,7 +1,7 @@
 import test_tabs { css, wait }
 import ../rules/fixtures { turned_day }
 import ../rules/scenario { Scenario }
-import ./steps { board, open_editor_on, open_sheet, save }
+import ../steps { board, open_editor_on, open_sheet, save }
 
 with test_tabs
 

@@ -1,8 +1,8 @@
-import json
 import test_tabs { css, open_tab }
 import ../rules/day { Connection, Day }
 import ../rules/fixtures { at, day_of, flight, late_crew_day, leaking_day, repair, with_reserve }
 import ../rules/scenario { Scenario }
+import ../steps { open_on }
 
 with test_tabs
 
@@ -52,8 +52,7 @@ test "a crew swap far up the trail is suggested, and puts the flight on time" {
 }
 
 test "a swap that would put a flight out of hours isn't suggested" {
-  tab = open_tab("/")
-  tab.store(:local, "scenario", json.encode(Scenario { day: leaking_day() }))
+  tab = open_on(Scenario { day: leaking_day() })
   tab.click("Follow Oil leak")
   expect tab.texts(css(".offer :is(b, .tradeoff)"))
     == ["Swap N1 onto flight 2", "Saves 330 min, misses no more connections"]
@@ -61,8 +60,7 @@ test "a swap that would put a flight out of hours isn't suggested" {
 
 test "a flight that's on time, but out of hours, is offered a crew that has the hours" {
   day = with_reserve(late_crew_day(a_ends: "12:59", b_ends: "12:59"), "09:40")
-  tab = open_tab("/")
-  tab.store(:local, "scenario", json.encode(Scenario { day }))
+  tab = open_on(Scenario { day })
   tab.click("4 by 1 min")
   expect tab.texts(css(".advice :is(h3, p)")) == [
     "To get 4 within hours",
@@ -103,8 +101,7 @@ fn overrun_day() -> Day {
 test "a price says that a move takes a flight further out of hours, before and after it's tried" {
   further = "takes 1 flight further out of hours (240 min)"
   price = "Saves 120 min, misses no more connections, {further}"
-  tab = open_tab("/")
-  tab.store(:local, "scenario", json.encode(Scenario { day: overrun_day() }))
+  tab = open_on(Scenario { day: overrun_day() })
   expect tab.texts(css(".offer :is(b, .tradeoff)")) == ["Swap N2 onto flight 1", price]
   tab.click("Swap aircraft…")
   expect tab.texts(css(".possible .tradeoff")) == [price]
@@ -118,8 +115,7 @@ test "a price says that a move takes a flight further out of hours, before and a
 test "the extra minutes of all such flights are added up" {
   var day = overrun_day()
   day.flights.push(flight(3, "SFO-BOS", "12:00", "N2", "B"))
-  tab = open_tab("/")
-  tab.store(:local, "scenario", json.encode(Scenario { day }))
+  tab = open_on(Scenario { day })
   expect tab.texts(css(".offer .tradeoff"))
     == ["Adds 90 min, misses no more connections, takes 2 flights further out of hours (450 min)"]
 }
@@ -145,8 +141,7 @@ test "a swap that's further on along the trail is suggested" {
   )
 
   (day.crews[0].end, day.aircraft[0].seats, day.flights[1].passengers) = (at("12:00"), 100, 150)
-  tab = open_tab("/")
-  tab.store(:local, "scenario", json.encode(Scenario { day }))
+  tab = open_on(Scenario { day })
   tab.click(css(".bar[data-flight='2']"))
   expect tab.texts(css(".offer :is(p, .tradeoff)")) == [
     "Swap N1 onto flight 3",
@@ -167,8 +162,7 @@ test "so is a release further on, if it brings back a swap that would help" {
   day.connections = [
     Connection { inbound: 1, outbound: 3, passengers: 10, transfer: 90, is_held: true },
   ]
-  tab = open_tab("/")
-  tab.store(:local, "scenario", json.encode(Scenario { day, moves: [:swap_crew(1, "B")] }))
+  tab = open_on(Scenario { day, moves: [:swap_crew(1, "B")] })
   tab.click(css(".bar[data-flight='1']"))
   expect tab.texts(css(".lapsed p")) == ["Swap crew B onto flight 1"]
   expect tab.texts(css(".offer p")) == ["Release 3 from waiting for 1", "1 would leave at 08:00."]

@@ -1,8 +1,7 @@
-import json
 import test_tabs { BrowserTab, css, open_tab, role }
-import ../editor/steps { open_sheet, save }
 import ../rules/fixtures { fog, hub_day, late_crew_day }
 import ../rules/scenario { Scenario }
+import ../steps { open_on, open_sheet, save }
 
 with test_tabs
 
@@ -72,8 +71,7 @@ test "a tight link is only where its flight leaves from" {
 test "several original causes are a list, with the disruptions first" {
   var day = late_crew_day()
   (day.crews[0].start, day.crews[0].changeover) = (480, 90)
-  tab = open_tab("/")
-  tab.store(:local, "scenario", json.encode(Scenario { day }))
+  tab = open_on(Scenario { day })
   _ = answer_for(tab, 2)
   expect tab.texts(css(".answer li")) == [
     "Fog, 1 flight back",
@@ -87,8 +85,7 @@ test "three causes that tie are all named, listed and drawn" {
   var day = hub_day()
   day.disruptions.append([fog(2, "08:30"), fog(2, "08:30")])
   day.disruptions[2].name = "Repair"
-  tab = open_tab("/")
-  tab.store(:local, "scenario", json.encode(Scenario { day }))
+  tab = open_on(Scenario { day })
   expect answer_for(tab, 2)
     == "50 minutes late|Fog on 1, 1 flight back|Fog on 2, at its own gate|"
       + "Repair, at its own gate|It goes on to delay 1 more flight, with 100 passengers."
@@ -99,8 +96,7 @@ test "three causes that tie are all named, listed and drawn" {
 
 test "a flight that's out of hours says so with the minutes, whether it's late or not" {
   day = late_crew_day(a_ends: "13:00", b_ends: "12:59")
-  tab = open_tab("/")
-  tab.store(:local, "scenario", json.encode(Scenario { day }))
+  tab = open_on(Scenario { day })
   expect tab.count(css(".overrun")) == 0
   tab.click("3 by 120 min")
   expect tab.texts(css(".overrun"))

@@ -1,8 +1,8 @@
-import json
 import test_tabs { BrowserTab, css, open_tab }
 import ../rules/day { Crew, Day }
 import ../rules/fixtures { aircraft, at, flight, fog, hub_day, repair, small_day }
 import ../rules/scenario { Scenario }
+import ../steps { open_on, store }
 
 with test_tabs
 
@@ -67,8 +67,7 @@ test "a slider that began beyond its usual span keeps its scale" {
 test "a slider crosses midnight, and goes as far as the last minute of tomorrow" {
   var day = Day { ..hub_day(), disruptions: [fog(5, "23:00"), fog(4, "23:00")] }
   (day.flights[4].scheduled, day.disruptions[1].until) = (at("20:00"), 2879)
-  tab = open_tab("/")
-  tab.store(:local, "scenario", json.encode(Scenario { day }))
+  tab = open_on(Scenario { day })
   tab.type("When Fog on 5 ends", "1470")
   tab.click("Follow Fog on 5")
   expect tab.texts(css(".board dd")) == ["20:00", "00:30+1", "01:30+1"]
@@ -81,8 +80,7 @@ test "the day without a disruption has no swap that only the disruption allows" 
   var day = Day { ..hub_day(), connections: [] }
   day.flights[3].scheduled = at("07:55")
   day.disruptions.push(fog(4, "08:40"))
-  tab = open_tab("/")
-  tab.store(:local, "scenario", json.encode(Scenario { day, moves: [:swap(2, "C")] }))
+  tab = open_on(Scenario { day, moves: [:swap(2, "C")] })
   expect tab.texts(css(".totals dd b")).first() == "135"
   expect tab.texts(css(".reach")).last()
     == "Delays 1 flight at 1 airport. Without it, the day loses 35 min. "
@@ -113,7 +111,7 @@ test "a leak's slider keeps its end after its start" {
     ("07:00", "13:00", "425"), ("07:04", "13:00", "425"), ("07:01", "07:02", "422"),
   ] {
     day = small_day([repair("N3", start, until)])
-    tab.store(:local, "scenario", json.encode(Scenario { day }))
+    store(tab, Scenario { day })
     expect tab.attribute("When Oil leak ends", "min") == least
     tab.type("When Oil leak ends", least)
     expect tab.value("When Oil leak ends") == least
@@ -122,8 +120,7 @@ test "a leak's slider keeps its end after its start" {
 
 test "a fog that keeps a flight until a leak starts is no cause, but has its cost" {
   day = small_day([fog(1, "09:00"), repair("N1", "09:00", "13:00")])
-  tab = open_tab("/")
-  tab.store(:local, "scenario", json.encode(Scenario { day }))
+  tab = open_on(Scenario { day })
   expect tab.texts(css(".reach")) == [
     "Delays nothing directly. Without it, the day saves 450 min.",
     "Delays 2 flights at 2 airports. Without it, the day saves 480 min.",
@@ -149,14 +146,13 @@ fn late_starters(counts: [Int]) -> Day {
 }
 
 test "the disruptions and the five widest other causes show, and the rest are folded away" {
-  tab = open_tab("/")
-  tab.store(:local, "scenario", json.encode(Scenario { day: late_starters([1, 4, 2, 7, 3, 6, 5]) }))
+  tab = open_on(Scenario { day: late_starters([1, 4, 2, 7, 3, 6, 5]) })
   first = ["Fog on 1"] + [3, 5, 6, 1, 4].map(it => "Crew C{it}'s start at 06:30")
   expect tab.texts(css(".cause .name")) == first
   tab.click("2 more causes")
   expect tab.texts(css(".cause .name")) == first + [2, 0].map(it => "Crew C{it}'s start at 06:30")
 
-  tab.store(:local, "scenario", json.encode(Scenario { day: late_starters([1, 1, 1, 1, 1]) }))
+  store(tab, Scenario { day: late_starters([1, 1, 1, 1, 1]) })
   expect tab.count(css(".cause")) == 6 and tab.count(css(".origins summary")) == 0
 }
 

@@ -1,8 +1,8 @@
-import json
 import test_tabs { css, open_tab }
 import ../rules/fixtures { at, hub_day, odd_day, random_moves, turned_day }
 import ../rules/model { Model }
 import ../rules/scenario { Scenario }
+import ../steps { open_on, store, totals }
 
 with test_tabs
 
@@ -10,13 +10,13 @@ const release = "Release 703 from waiting for 405"
 
 test "a release shows its price before it's tried, and the totals agree afterward" {
   tab = open_tab("/")
-  expect tab.texts(css(".totals dd")) == ["1,290", "19", "1", "1"]
+  expect totals(tab) == ["1,290", "19", "1", "1"]
   expect tab.texts(css(".overruns button")) == ["703 by 10 min"]
   price = "Saves 55 min, misses 1 connection (14 passengers), brings 1 flight within hours"
   expect tab.texts(css(".waiting-on .tradeoff")) == [price]
 
   tab.click(css(".waiting-on button", text: "Release"))
-  expect tab.texts(css(".totals dd")) == ["1,235 was 1,290", "18 was 19", "2 was 1", "0 was 1"]
+  expect totals(tab) == ["1,235 was 1,290", "18 was 19", "2 was 1", "0 was 1"]
   expect tab.texts(css(".moves p")) == [release]
   expect tab.texts(css(".moves .tradeoff")) == [price]
   expect tab.texts(css("div.missed > *"))
@@ -28,7 +28,7 @@ test "holding a released flight again leaves nothing being tried" {
   tab = open_tab("/")
   tab.click(css(".waiting-on button", text: "Release"))
   tab.click("Hold 703 for passengers from 405")
-  expect tab.count(css(".moves")) == 0 and tab.texts(css(".totals dd")) == ["1,290", "19", "1", "1"]
+  expect tab.count(css(".moves")) == 0 and totals(tab) == ["1,290", "19", "1", "1"]
 }
 
 test "passengers who are left behind can be waited for" {
@@ -66,27 +66,25 @@ test "a release warns that it rules out a swap, and the moves still add up" {
   // Aircraft C only meets A because flight 4 is held. Without the hold, it's gone by 07:55.
   var day = hub_day()
   day.flights[3].scheduled = at("07:55")
-  tab = open_tab("/")
-  tab.store(:local, "scenario", json.encode(Scenario { day, moves: [:swap(2, "C")] }))
-  expect tab.texts(css(".totals dd")).first() == "125 was 200"
+  tab = open_on(Scenario { day, moves: [:swap(2, "C")] })
+  expect totals(tab).first() == "125 was 200"
   expect tab.has_text(css(".waiting-on .tradeoff"), "Adds 45 min")
   expect tab.has_text(css(".waiting-on .tradeoff"), "rules out a swap that you're trying")
 
   tab.click("Release 4 from waiting for 1")
   expect tab.texts(css(".lapsed p")) == ["Swap C onto flight 2"]
-  expect tab.texts(css(".totals dd")).first() == "170 was 200"
+  expect totals(tab).first() == "170 was 200"
   expect tab.has_text(css(".moves .tradeoff"), "Saves 30 min")
 }
 
 test "a swap that a later hold brings back is credited with its own saving" {
   var day = hub_day()
   (day.flights[3].scheduled, day.connections[0].is_held) = (at("07:55"), false)
-  tab = open_tab("/")
-  tab.store(:local, "scenario", json.encode(Scenario { day, moves: [:swap(2, "C")] }))
+  tab = open_on(Scenario { day, moves: [:swap(2, "C")] })
   expect tab.texts(css(".lapsed p")) == ["Swap C onto flight 2"]
 
   tab.click("Hold 4 for passengers from 1")
-  expect tab.texts(css(".totals dd")).first() == "125 was 170"
+  expect totals(tab).first() == "125 was 170"
   expect tab.texts(css(".moves .tradeoff")) == [
     "Saves 75 min, misses no more connections",
     "Adds 30 min, rescues 1 connection (12 passengers)",
@@ -95,16 +93,15 @@ test "a swap that a later hold brings back is credited with its own saving" {
 
 test "a hold that would leave a flight waiting for itself isn't offered, and is struck out" {
   reason = "Flight 3 can't be held for 1, which has to wait for 3."
-  tab = open_tab("/")
-  tab.store(:local, "scenario", json.encode(Scenario { day: turned_day() }))
+  tab = open_on(Scenario { day: turned_day() })
   tab.click("12 from 1 to 3")
   expect tab.texts(css(".waiting-for .action")) == [reason]
   expect tab.count(css(".action button")) == 0
 
   tried = Scenario { day: turned_day(), moves: [:hold(1, 3, true)] }
-  tab.store(:local, "scenario", json.encode(tried))
+  store(tab, tried)
   expect tab.texts(css(".lapsed small")) == ["No longer possible. {reason}"]
-  expect tab.texts(css(".totals dd")) == ["240", "1", "1", "0"]
+  expect totals(tab) == ["240", "1", "1", "0"]
 }
 
 test "each move is taken back by its own button" {
@@ -131,10 +128,10 @@ test "the totals and the moves that are struck out match the slow model's, on aw
   for seed in 1..=12 {
     day = odd_day(u32(seed))
     moves = random_moves(day, u32(seed), 8)
-    tab.store(:local, "scenario", json.encode(Scenario { day, moves }))
+    store(tab, Scenario { day, moves })
     model = Model.of(day, moves)
     (before, now) = (figures(Model.of(day, [])), figures(model))
-    expect tab.texts(css(".totals dd")) == List.filled_by(4, it => if now[it] == before[it] {
+    expect totals(tab) == List.filled_by(4, it => if now[it] == before[it] {
       now[it]
     } else {
       "{now[it]} was {before[it]}"

@@ -1,13 +1,12 @@
-import json
 import test_tabs { BrowserTab, css, open_tab }
 import ../airports
-import ../editor/steps { save }
 import ../rules/day { Crew, Day }
 import ../rules/fixtures {
   aircraft, hub_day, late_crew_day, leaking_day, odd_day, random_moves, with_reserve,
 }
 import ../rules/model { Model }
 import ../rules/scenario { Scenario }
+import ../steps { open_on, save, store, totals }
 
 with test_tabs
 
@@ -37,12 +36,11 @@ test "a swap puts the flight on time, and keeps it centered" {
   expect tab.count(css("dialog[open]")) == 0
   expect tab.texts(css(".eyebrow")) == ["Flight 405 · N75LK · Crew Moreau · 122 passengers"]
   expect tab.texts(css(".board dd")) == ["18:00", "18:00", "19:15"]
-  expect tab.texts(css(".totals dd")) == ["1,115 was 1,290", "16 was 19", "2 was 1", "0 was 1"]
+  expect totals(tab) == ["1,115 was 1,290", "16 was 19", "2 was 1", "0 was 1"]
 }
 
 test "a swap that puts a flight out of hours says so, before and after it's tried" {
-  tab = open_tab("/")
-  tab.store(:local, "scenario", json.encode(Scenario { day: leaking_day() }))
+  tab = open_on(Scenario { day: leaking_day() })
   tab.click("Follow Oil leak")
   tab.click("Swap aircraft…")
   price = "Saves 270 min, misses no more connections, puts 1 flight out of hours"
@@ -50,7 +48,7 @@ test "a swap that puts a flight out of hours says so, before and after it's trie
     == ["Saves 330 min, misses no more connections", price]
   tab.click("Swap with N3")
   expect tab.texts(css(".moves .tradeoff")) == [price]
-  expect tab.texts(css(".totals dd")) == ["60 was 330", "1 was 2", "0", "1 was 0"]
+  expect totals(tab) == ["60 was 330", "1 was 2", "0", "1 was 0"]
   tab.click("4 by 30 min")
   expect tab.texts(css(".board dd")) == ["11:00", "12:00", "14:00"]
   expect tab.texts(css(".overrun strong")) == ["Out of hours by 30 minutes."]
@@ -68,8 +66,7 @@ test "an aircraft that would have to jump is said to be where it landed" {
   var day = hub_day()
   day.flights[1].from = "SEA"
   day.aircraft.push(aircraft("S", "SEA"))
-  tab = open_tab("/")
-  tab.store(:local, "scenario", json.encode(Scenario { day }))
+  tab = open_on(Scenario { day })
   tab.click("Center flight 2")
   tab.click("Swap aircraft…")
   expect tab.texts(css("dialog p")) == [
@@ -85,7 +82,7 @@ test "each flight's aircraft is said to be where the slow model left it, on awkw
   for seed in 1..=6 {
     day = odd_day(u32(seed))
     moves = random_moves(day, u32(seed), 3)
-    tab.store(:local, "scenario", json.encode(Scenario { day, moves }))
+    store(tab, Scenario { day, moves })
     rotas = Model.of(day, moves).rotas
     for plane in day.aircraft {
       var place = plane.base
@@ -102,8 +99,7 @@ test "each flight's aircraft is said to be where the slow model left it, on awkw
 
 // Opens the choice of crews for flight 2.
 fn crews_for_2(take day: Day) -> BrowserTab {
-  tab = open_tab("/")
-  tab.store(:local, "scenario", json.encode(Scenario { day }))
+  tab = open_on(Scenario { day })
   tab.click("Center flight 2")
   tab.click("Swap crew…")
   tab
@@ -133,7 +129,7 @@ test "a release that sends a flight off before its reserve starts rules the swap
   tab.click("703 by 10 min")
   tab.click("Swap crew…")
   tab.click("Swap with Ito")
-  expect tab.count(css(".overrun")) == 0 and tab.texts(css(".totals dd")).last() == "0 was 1"
+  expect tab.count(css(".overrun")) == 0 and totals(tab).last() == "0 was 1"
   expect tab.texts(css(".waiting-for .tradeoff"))
     == ["Saves 55 min, misses 1 connection (14 passengers), rules out a swap that you're trying"]
   tab.click("Release 703 from waiting for 405")
@@ -164,7 +160,7 @@ test "a crew swap outlasts a reload and a new name, and can be taken back" {
   }
 
   tab.click("Take back: Swap crew Bell onto flight 2")
-  expect tab.texts(css(".totals dd")) == ["270", "3", "0", "0"]
+  expect totals(tab) == ["270", "3", "0", "0"]
 }
 
 test "a reserve's start is the original cause of what it delays" {

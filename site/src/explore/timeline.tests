@@ -1,8 +1,8 @@
-import json
 import test_tabs { css, open_tab, wait }
 import ../rules/day { Crew }
 import ../rules/fixtures { late_crew_day, with_reserve }
 import ../rules/scenario { Scenario }
+import ../steps { open_on }
 
 with test_tabs
 
@@ -53,8 +53,7 @@ test "a crew may have only a start, only an end, or hours that are off the timel
   var day = with_reserve(late_crew_day(a_ends: "13:00"), "19:00")
   day.crews[1].start = 600
   day.crews.push(Crew { name: "C", changeover: 30 })
-  tab = open_tab("/")
-  tab.store(:local, "scenario", json.encode(Scenario { day }))
+  tab = open_on(Scenario { day })
   tab.click("By crew")
   expect tab.texts(css(".names :is(span, small)"))
     == ["A", "until 13:00", "B", "from 10:00", "R", "19:00–20:00", "C"]

@@ -1,10 +1,10 @@
-import json
 import random
 import test_tabs { BrowserTab, css, open_tab, wait }
 import ../rules/clock
 import ../rules/day { Aircraft, Connection, Crew, Day, Disruption }
 import ../rules/fixtures { aircraft, day_of, flight, fog, held, tied_day }
 import ../rules/scenario { Scenario }
+import ../steps { open_on, store }
 
 with test_tabs
 
@@ -64,8 +64,7 @@ fn three_way_tie() -> Day {
 }
 
 test "two long lines to one flight each show their own symbol" {
-  tab = open_tab("/")
-  tab.store(:local, "scenario", json.encode(Scenario { day: three_way_tie() }))
+  tab = open_on(Scenario { day: three_way_tie() })
   tab.click("Center flight 5")
   wait(1s)
   expect tab.texts(css(".leaves dd")) == ["12:30"]
@@ -83,7 +82,7 @@ test "no symbol is covered by another, or by a box, on days that are full of tie
   for seed in 1..=8 {
     day = tied_day(u32(seed))
     tab.resize(if seed % 2 == 0 { 360 } else { 1600 }, 800)
-    tab.store(:local, "scenario", json.encode(Scenario { day }))
+    store(tab, Scenario { day })
     for flight in day.flights.filter(it => it.number % 3 == 0) {
       tab.type("Find a flight", "{flight.number}")
       tab.press("enter")
@@ -124,8 +123,7 @@ fn scroll_trail(tab: BrowserTab, pixels: F64) {
 
 test "the centered flight is in sight on a long trail, however wide the window is" {
   set_time_limit(120s)
-  tab = open_tab("/")
-  tab.store(:local, "scenario", json.encode(Scenario { day: shuttle_day(10) }))
+  tab = open_on(Scenario { day: shuttle_day(10) })
   for width in [390, 1440, 2560, 3440] {
     tab.resize(width, 900)
     for number in [10, 9, 1] {
@@ -148,8 +146,7 @@ test "it comes into sight after the trail has been scrolled by hand" {
 test "however a flight is centered, even again, it comes into sight and can be scrolled away" {
   set_time_limit(120s)
   var rng = random.new(1), number = 1, times_lost = 0
-  tab = open_tab("/")
-  tab.store(:local, "scenario", json.encode(Scenario { day: shuttle_day(12) }))
+  tab = open_on(Scenario { day: shuttle_day(12) })
   for _ in 0..24 {
     tab.resize([360, 800, 1200, 1920, 3440][rng.below(5)], 900)
     scroll_trail(tab, if number > 6 { -5000.0 } else { 5000.0 })

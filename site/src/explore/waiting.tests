@@ -1,7 +1,7 @@
-import json
 import test_tabs { css, open_tab }
 import ../rules/fixtures { at, late_crew_day }
 import ../rules/scenario { Scenario }
+import ../steps { open_on }
 
 with test_tabs
 
@@ -76,8 +76,7 @@ test "a link that's ready on the minute of a flight that's on time is neither a 
 test "a crew's start is a link of its first flight alone, and can tie with the fog" {
   var day = late_crew_day()
   day.crews[0].start = at("08:00")
-  tab = open_tab("/")
-  tab.store(:local, "scenario", json.encode(Scenario { day }))
+  tab = open_on(Scenario { day })
   tab.click("Follow Crew A's start at 08:00")
   expect tab.texts(css(".waiting-for :is(.what, .ready, small)")) == [
     "Crew A", "08:00", "Starts at 08:00", "Tied cause",
