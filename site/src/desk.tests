@@ -2,13 +2,11 @@
 import test_tabs { BrowserTab, css, open_tab }
 import ./rules/day { Connection }
 import ./rules/fixtures { at, day_of, flight, overtaken_day, repair }
-import ./steps { open_editor_on, open_file, open_on, save, stored, stored_text, totals }
+import ./steps { center_on, open_editor_on, open_file, open_on, save, stored, stored_text, totals }
 
 with test_tabs
 
 const keep = "Keep these moves"
-
-fn center_on(tab: BrowserTab, number: Int) { tab.click(css(".bar[data-flight='{number}']")) }
 
 fn swap_crew(tab: BrowserTab, number: Int, name: Str) {
   center_on(tab, number)

@@ -41,6 +41,21 @@ pub fn open_file(tab: BrowserTab, contents: [u8]) {
   tab.type(css("input[type=file]"), "day.json")
 }
 
+// Where a flight can be chosen. The trail only has some flights, and only the finder is on both
+// screens.
+pub type Picker = timeline | trail | finder
+
+pub fn center_on(tab: BrowserTab, number: Int, from: Picker = :timeline) {
+  match from {
+    :timeline => tab.click(css(".bar[data-flight='{number}']"))
+    :trail => tab.click("Center flight {number}")
+    :finder => {
+      tab.type("Find a flight", "{number}")
+      tab.press("enter")
+    }
+  }
+}
+
 // Fills in the form that's open, by its fields' labels, and saves it.
 pub fn save(tab: BrowserTab, entries: [(Str, Str)]) {
   for (label, text) in entries { tab.type(label, text) }

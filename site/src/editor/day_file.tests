@@ -2,7 +2,7 @@ import test_tabs { BrowserTab, css, open_tab }
 import ../rules/fixtures { hub_day, small_day }
 import ../rules/scenario { Scenario }
 import ../steps {
-  board, open_editor_on, open_file, open_sheet, save, store, store_text, stored, totals,
+  board, center_on, open_editor_on, open_file, open_sheet, save, store, store_text, stored, totals,
 }
 
 with test_tabs
@@ -171,7 +171,7 @@ test "a file from before crews had hours opens with the figures that it had" {
   expect totals(tab) == ["1,290", "19", "1", "0"]
 
   // There Reyes is in Denver from midnight, but in today's sample only from 15:25.
-  tab.click("Center flight 302")
+  center_on(tab, 302, from: :trail)
   tab.click("Swap crew…")
   tab.click("Swap with Reyes")
   expect tab.has_text(css(".moves .tradeoff"), "Saves 485 min")

@@ -1,7 +1,7 @@
 import test_tabs { css, wait }
 import ../rules/fixtures { turned_day }
 import ../rules/scenario { Scenario }
-import ../steps { board, open_editor_on, open_sheet, save }
+import ../steps { board, center_on, open_editor_on, open_sheet, save }
 
 with test_tabs
 
@@ -19,7 +19,7 @@ test "a new flight carries on from its aircraft, and inherits its delay" {
   tab.click("Save")
 
   tab.click("Explore")
-  tab.click("Center flight 704")
+  center_on(tab, 704, from: :trail)
   expect tab.texts(css(".headline h2")) == ["Montreal to Toronto"]
 
   // Flight 703 lands at 22:10, and its crew needs five minutes more than its aircraft.
@@ -143,6 +143,6 @@ test "a new flight carries on after all that its aircraft is kept to fly" {
   ])
   expect tab.count(css(".doubts")) == 0
   tab.click("Explore")
-  tab.click("Center flight 4")
+  center_on(tab, 4, from: :trail)
   expect board(tab) == ["12:00", "13:30", "14:30"]
 }

@@ -2,7 +2,7 @@ import test_tabs { css, open_tab }
 import ../rules/day { Connection, Day }
 import ../rules/fixtures { at, day_of, flight, late_crew_day, leaking_day, repair, with_reserve }
 import ../rules/scenario { Scenario }
-import ../steps { open_on }
+import ../steps { center_on, open_on }
 
 with test_tabs
 
@@ -32,7 +32,7 @@ test "the advice reaches up the trail, and trying it does what it said" {
 
 test "nothing helps a flight that's in the fog itself" {
   tab = open_tab("/")
-  tab.click("Center flight 101")
+  center_on(tab, 101, from: :trail)
   expect tab.is_visible("No single swap or release on its trail would help it.")
 }
 
@@ -122,7 +122,7 @@ test "the extra minutes of all such flights are added up" {
 
 test "such a move is still suggested on the sample" {
   tab = open_tab("/")
-  tab.click(css(".bar[data-flight='102']"))
+  center_on(tab, 102)
   expect tab.texts(css(".offer:has([aria-label='Try: Swap N73LK onto flight 102']) .tradeoff"))
     == ["Saves 190 min, misses no more connections, takes 1 flight further out of hours (5 min)"]
   tab.click("Try: Swap N73LK onto flight 102")
@@ -142,7 +142,7 @@ test "a swap that's further on along the trail is suggested" {
 
   (day.crews[0].end, day.aircraft[0].seats, day.flights[1].passengers) = (at("12:00"), 100, 150)
   tab = open_on(Scenario { day })
-  tab.click(css(".bar[data-flight='2']"))
+  center_on(tab, 2)
   expect tab.texts(css(".offer :is(p, .tradeoff)")) == [
     "Swap N1 onto flight 3",
     "2 would leave at 08:00, and land within hours.",
@@ -163,7 +163,7 @@ test "so is a release further on, if it brings back a swap that would help" {
     Connection { inbound: 1, outbound: 3, passengers: 10, transfer: 90, is_held: true },
   ]
   tab = open_on(Scenario { day, moves: [:swap_crew(1, "B")] })
-  tab.click(css(".bar[data-flight='1']"))
+  center_on(tab, 1)
   expect tab.texts(css(".lapsed p")) == ["Swap crew B onto flight 1"]
   expect tab.texts(css(".offer p")) == ["Release 3 from waiting for 1", "1 would leave at 08:00."]
 }

@@ -1,7 +1,7 @@
 import test_tabs { BrowserTab, css, open_tab, role }
 import ../rules/fixtures { fog, hub_day, late_crew_day }
 import ../rules/scenario { Scenario }
-import ../steps { open_on, open_sheet, save }
+import ../steps { center_on, open_on, open_sheet, save }
 
 with test_tabs
 
@@ -15,10 +15,9 @@ test "the first screen explains the evening flight" {
   ]
 }
 
-// Centers a flight, and reads the answer under its cities, with a "|" between the parts of a list.
+// The answer under a flight's cities, with a "|" between the parts of a list.
 fn answer_for(tab: BrowserTab, number: Int) -> Text {
-  tab.type("Find a flight", "{number}")
-  tab.press("enter")
+  center_on(tab, number, from: :finder)
   is_list = tab.count(css(".answer ul")) > 0
   tab.texts(css(if is_list { ".answer :is(strong, li, p)" } else { ".answer" })).join("|")
 }
@@ -72,7 +71,7 @@ test "several original causes are a list, with the disruptions first" {
   var day = late_crew_day()
   (day.crews[0].start, day.crews[0].changeover) = (480, 90)
   tab = open_on(Scenario { day })
-  _ = answer_for(tab, 2)
+  center_on(tab, 2, from: :finder)
   expect tab.texts(css(".answer li")) == [
     "Fog, 1 flight back",
     "Tight crew change before 2 in Denver, at its own gate",

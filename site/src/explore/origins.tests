@@ -2,7 +2,7 @@ import test_tabs { BrowserTab, css, open_tab }
 import ../rules/day { Crew, Day }
 import ../rules/fixtures { aircraft, at, flight, fog, hub_day, repair, small_day }
 import ../rules/scenario { Scenario }
-import ../steps { open_on, store }
+import ../steps { center_on, open_on, store }
 
 with test_tabs
 
@@ -19,7 +19,7 @@ test "each cause counts flight 204, where they tie, but neither alone can save i
 test "a flight with tied origins names them both" {
   tab = open_tab("/")
   tab.click("Follow Oil leak in Dallas")
-  tab.click("Center flight 204")
+  center_on(tab, 204, from: :trail)
   expect tab.texts(css(".answer mark")) == ["Fog in San Francisco", "Oil leak in Dallas"]
   expect tab.texts(css(".trail .origin")) == ["Fog in San Francisco", "Oil leak in Dallas"]
 }
@@ -39,7 +39,7 @@ test "lifting the fog sooner reaches the evening flight, and one Undo takes back
 test "a swap is struck out while the fog keeps the two aircraft apart" {
   tab = open_tab("/")
   tab.click("Follow Oil leak in Dallas")
-  tab.click("Center flight 804")
+  center_on(tab, 804, from: :trail)
   tab.click("Swap aircraft…")
 
   // N78LK is in Denver from 15:20 to 16:00, and N72LK from 15:15.
@@ -96,12 +96,12 @@ test "a leak is shown with its tail and its start, and is a link of each later f
   expect tab.texts(css(".holds")) == ["Holds N78LK from 10:35"]
   expect tab.attribute(css(".trail .origin"), "data-tip") == "Holds N78LK from 10:35"
   for (number, standing) in [(803, "Cause"), (804, "160 min to spare")] {
-    tab.click("Center flight {number}")
+    center_on(tab, number, from: :trail)
     expect tab.texts(css(".waiting-for [data-carrier=origin] small"))
       == ["Holds N78LK from 10:35", standing]
   }
 
-  tab.click(css(`.bar[data-flight="802"]`))
+  center_on(tab, 802)
   expect tab.count(css(".waiting-for [data-carrier=origin]")) == 0
 }
 

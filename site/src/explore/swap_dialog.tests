@@ -6,7 +6,7 @@ import ../rules/fixtures {
 }
 import ../rules/model { Model }
 import ../rules/scenario { Scenario }
-import ../steps { open_on, save, store, totals }
+import ../steps { center_on, open_on, save, store, totals }
 
 with test_tabs
 
@@ -56,7 +56,7 @@ test "a swap that puts a flight out of hours says so, before and after it's trie
 
 test "closing the dialog changes nothing" {
   tab = open_tab("/")
-  tab.click("Center flight 101")
+  center_on(tab, 101, from: :trail)
   tab.click("Swap aircraft…")
   tab.press("escape")
   expect tab.count(css("dialog[open]")) == 0 and tab.is_disabled("Undo")
@@ -67,7 +67,7 @@ test "an aircraft that would have to jump is said to be where it landed" {
   day.flights[1].from = "SEA"
   day.aircraft.push(aircraft("S", "SEA"))
   tab = open_on(Scenario { day })
-  tab.click("Center flight 2")
+  center_on(tab, 2, from: :trail)
   tab.click("Swap aircraft…")
   expect tab.texts(css("dialog p")) == [
     "A is in Denver, but this flight leaves from Seattle. A swap needs both aircraft there.",
@@ -87,7 +87,7 @@ test "each flight's aircraft is said to be where the slow model left it, on awkw
     for plane in day.aircraft {
       var place = plane.base
       for flight in rotas[plane.tail] {
-        tab.click(css(".bar[data-flight='{flight.number}']"))
+        center_on(tab, flight.number)
         tab.click("Swap aircraft…")
         expect tab.has_text(css("dialog"), "{plane.tail} is in {airports.city(place)}")
         tab.press("escape")
@@ -100,7 +100,7 @@ test "each flight's aircraft is said to be where the slow model left it, on awkw
 // Opens the choice of crews for flight 2.
 fn crews_for_2(take day: Day) -> BrowserTab {
   tab = open_on(Scenario { day })
-  tab.click("Center flight 2")
+  center_on(tab, 2, from: :trail)
   tab.click("Swap crew…")
   tab
 }
@@ -155,7 +155,7 @@ test "a crew swap outlasts a reload and a new name, and can be taken back" {
   expect tab.texts(css(".moves :is(p, .tradeoff)")) == ["Swap crew Bell onto flight 2", price]
   expect tab.texts(css(".bar.late b")) == ["1 +120"]
   for index, workers in ["N1 · Crew A", "N2 · Crew Bell", "N2 · Crew Bell", "N3 · Crew A"] {
-    tab.click(css(".bar[data-flight='{index + 1}']"))
+    center_on(tab, index + 1)
     expect tab.has_text(css(".eyebrow"), workers)
   }
 
@@ -171,7 +171,7 @@ test "a reserve's start is the original cause of what it delays" {
     "40 minutes late because of Crew R's start at 09:40, at its own gate. "
       + "It goes on to delay 1 more flight, with 100 passengers.",
   ]
-  tab.click("Center flight 3")
+  center_on(tab, 3, from: :trail)
   expect tab.texts(css(".board .leaves dd, .answer mark")) == ["12:10", "Crew R's start at 09:40"]
 }
 

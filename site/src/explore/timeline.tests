@@ -2,7 +2,7 @@ import test_tabs { css, open_tab, wait }
 import ../rules/day { Crew }
 import ../rules/fixtures { late_crew_day, with_reserve }
 import ../rules/scenario { Scenario }
-import ../steps { open_on }
+import ../steps { center_on, open_on }
 
 with test_tabs
 
@@ -86,8 +86,8 @@ test "a late flight's line is where it was planned, and a thread runs from landi
   tab = open_tab("/")
   tab.resize(1440, 900)
   tab.click("Follow Oil leak in Dallas")
-  tab.click("Center flight 804")
-  tab.click("Center flight 805")
+  center_on(tab, 804, from: :trail)
+  center_on(tab, 805, from: :trail)
   wait(1s)
   first = tab.bounding_box(css(`.bar[data-flight="803"]`))
   second = tab.bounding_box(css(`.bar[data-flight="804"]`))

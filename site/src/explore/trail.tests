@@ -4,7 +4,7 @@ import ../rules/clock
 import ../rules/day { Aircraft, Connection, Crew, Day, Disruption }
 import ../rules/fixtures { aircraft, day_of, flight, fog, held, tied_day }
 import ../rules/scenario { Scenario }
-import ../steps { open_on, store }
+import ../steps { Picker, center_on, open_on, store }
 
 with test_tabs
 
@@ -30,7 +30,7 @@ test "the trail runs from the fog to the last flights that it delays" {
 
 test "choosing a flight on the trail centers it" {
   tab = open_tab("/")
-  tab.click("Center flight 101")
+  center_on(tab, 101, from: :trail)
   expect tab.texts(css(".trail [aria-current=true] b")) == ["101"]
   expect tab.texts(css(".answer")) == [
     "120 minutes late because of Fog in San Francisco, at its own gate. "
@@ -65,7 +65,7 @@ fn three_way_tie() -> Day {
 
 test "two long lines to one flight each show their own symbol" {
   tab = open_on(Scenario { day: three_way_tie() })
-  tab.click("Center flight 5")
+  center_on(tab, 5, from: :trail)
   wait(1s)
   expect tab.texts(css(".leaves dd")) == ["12:30"]
   [first, second, third] = [
@@ -84,8 +84,7 @@ test "no symbol is covered by another, or by a box, on days that are full of tie
     tab.resize(if seed % 2 == 0 { 360 } else { 1600 }, 800)
     store(tab, Scenario { day })
     for flight in day.flights.filter(it => it.number % 3 == 0) {
-      tab.type("Find a flight", "{flight.number}")
-      tab.press("enter")
+      center_on(tab, flight.number, from: :finder)
       wait(1s)
       boxes = tab.bounding_boxes(css(".trail .stop, .trail .cargo"))
       expect every later in 0..boxes.size {
@@ -105,12 +104,6 @@ fn shuttle_day(count: Int) -> Day {
   day_of(flights, disruptions: [fog(1, "07:00")])
 }
 
-fn find(tab: BrowserTab, number: Int) {
-  tab.type("Find a flight", "{number}")
-  tab.press("enter")
-  wait(1s)
-}
-
 fn is_in_sight(tab: BrowserTab, number: Int) -> Bool {
   (trail, box) = (tab.bounding_box(css(".trail")), tab.bounding_box("Center flight {number}"))
   trail.x <= box.x and box.x + box.width <= trail.x + trail.width
@@ -127,7 +120,8 @@ test "the centered flight is in sight on a long trail, however wide the window i
   for width in [390, 1440, 2560, 3440] {
     tab.resize(width, 900)
     for number in [10, 9, 1] {
-      find(tab, number)
+      center_on(tab, number, from: :finder)
+      wait(1s)
       expect is_in_sight(tab, number)
     }
   }
@@ -136,10 +130,12 @@ test "the centered flight is in sight on a long trail, however wide the window i
 test "it comes into sight after the trail has been scrolled by hand" {
   tab = open_tab("/")
   tab.resize(360, 740)
-  find(tab, 101)
+  center_on(tab, 101, from: :finder)
+  wait(1s)
   scroll_trail(tab, 5000.0)
   expect not is_in_sight(tab, 101)
-  find(tab, 201)
+  center_on(tab, 201, from: :finder)
+  wait(1s)
   expect is_in_sight(tab, 201)
 }
 
@@ -153,12 +149,7 @@ test "however a flight is centered, even again, it comes into sight and can be s
     if not is_in_sight(tab, number) { times_lost += 1 }
 
     if rng.below(3) > 0 { number = 1 + rng.below(12) }
-    match rng.below(3) {
-      0 => find(tab, number)
-      1 => tab.click(css(".bar[data-flight='{number}']"))
-      else => tab.click("Center flight {number}")
-    }
-
+    center_on(tab, number, from: [Picker.finder, :timeline, :trail][rng.below(3)])
     wait(1s)
     expect is_in_sight(tab, number)
   }

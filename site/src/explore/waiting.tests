@@ -1,7 +1,7 @@
 import test_tabs { css, open_tab }
 import ../rules/fixtures { at, late_crew_day }
 import ../rules/scenario { Scenario }
-import ../steps { open_on }
+import ../steps { center_on, open_on }
 
 with test_tabs
 
@@ -83,7 +83,7 @@ test "a crew's start is a link of its first flight alone, and can tie with the f
     "Fog", "08:00", "An original cause", "Tied cause",
   ]
 
-  tab.click("Center flight 2")
+  center_on(tab, 2, from: :trail)
   expect tab.texts(css(".waiting-for .working"))
     == ["Lands 10:00 + 30 min crew change", "Lands 10:00 + 30 min, not held"]
   expect tab.texts(css(".answer mark")).sorted() == ["Crew A's start at 08:00", "Fog"]
