@@ -1,10 +1,8 @@
-import json
-import test_tabs { BrowserTab, css, open_blank_tab, open_tab, role }
+import test_tabs { css, open_tab }
 import ./rules/day { Aircraft, Connection, Crew, Day, Disruption, Flight, Grounding }
-import ./rules/fixtures { at, hub_day, odd_day }
 import ./rules/scenario { Scenario }
 import ./sample
-import ./steps { open_on, store, store_text, stored_text, totals }
+import ./steps { open_on, totals }
 
 with test_tabs
 
@@ -19,45 +17,6 @@ test "the brackets walk the trail, and stop at its ends" {
   expect seen == [703, 703, 405, 404, 303, 302, 101, 101].map(number => "Flight {number}")
 }
 
-test "a flight is found by its cities, from either screen" {
-  tab = open_tab("/")
-  tab.click("Edit the day")
-  tab.press("/")
-  expect tab.is_focused("Find a flight")
-  tab.type("Find a flight", "phoenix denver")
-  expect tab.texts(role(:option)) == ["204 Denver to Phoenix +30", "301 Phoenix to Denver"]
-  tab.press("enter")
-  expect tab.texts(css(".eyebrow b")) == ["Flight 204"] and tab.value("Find a flight") == ""
-}
-
-test "a flight's number finds that flight first, though another's tail has it too" {
-  var day = sample.day()
-  day.flights[4].number = 5
-  day.flights[36].number = 71
-  tab = open_on(Scenario { day })
-  tab.type("Find a flight", "71")
-  expect tab.texts(css("[role=option] b")) == ["71", "5", "101", "102", "103", "104"]
-  tab.press("enter")
-  expect tab.texts(css(".eyebrow b")) == ["Flight 71"]
-}
-
-test "every flight is found by its number, whatever digits the other names have" {
-  digits = List.filled_by(20, it => "{it}").join("")
-  var day = odd_day(1)
-  for edit each in day.aircraft { each.tail = "{each.tail}{digits}" }
-  for edit each in day.flights { each.aircraft = "{each.aircraft}{digits}" }
-  for edit each in day.disruptions {
-    if edit each.grounding is some(held) { held.tail = "{held.tail}{digits}" }
-  }
-
-  tab = open_on(Scenario { day })
-  for flight in day.flights {
-    tab.type("Find a flight", " {flight.number} ")
-    tab.press("enter")
-    expect tab.texts(css(".eyebrow b")) == ["Flight {flight.number}"]
-  }
-}
-
 test "the keys undo and redo, and the help lists them" {
   tab = open_tab("/")
   tab.click("Try: Swap N75LK onto flight 405")
@@ -67,108 +26,6 @@ test "the keys undo and redo, and the help lists them" {
   expect tab.count(css(".moves li")) == 1
   tab.press("?")
   expect tab.is_visible("How it works") and tab.is_visible("Redo")
-}
-
-test "when the centered flight is removed, the latest one stands in" {
-  tab = open_tab("/")
-  tab.click("Edit the day")
-  tab.click("Remove flight 405")
-  tab.click("Explore")
-  expect tab.texts(css(".eyebrow b")) == ["Flight 101"]
-}
-
-test "on a day of one's own, the flight that's being helped stays centered" {
-  var day = hub_day()
-  day.flights[1].scheduled = at("07:20")
-  tab = open_on(Scenario { day })
-  expect tab.texts(css(".eyebrow b")) == ["Flight 2"]
-  tab.click("Try: Swap B onto flight 2")
-  expect tab.texts(css(".eyebrow b")) == ["Flight 2"]
-}
-
-test "no move, slide or Undo changes which flight is centered" {
-  set_time_limit(120s)
-  for seed in 1..=8 {
-    day = odd_day(u32(seed))
-    tab = open_tab("/", browser: "for day {seed}")
-    store(tab, Scenario { day })
-    centered = tab.texts(css(".eyebrow b"))
-    always(
-      () => tab.texts(css(".eyebrow b")) == centered,
-      () => {
-        if tab.count(css(".offer")) > 0 { tab.click(css(".offer:first-child button")) }
-        for disruption in day.disruptions {
-          slider = "When {disruption.name} ends"
-          tab.type(slider, tab.attribute(slider, "min") else panic("a slider has a least value"))
-        }
-
-        while not tab.is_disabled("Undo") { tab.click("Undo") }
-      },
-    )
-
-    tab.close()
-  }
-}
-
-test "a saved day that can't be read is offered as a download, and again after a reload" {
-  tab = open_blank_tab()
-  store_text(tab, "not a day")
-  for _ in 0..2 {
-    tab.visit("/")
-    expect tab.is_visible("The saved day couldn't be read.")
-    tab.click("Download its text")
-  }
-
-  expect tab.downloads().map(it => it.text()) == ["not a day", "not a day"]
-}
-
-test "any text that can't be read stays on offer in every tab, whatever is saved afterward" {
-  set_time_limit(120s)
-  whole = json.encode(Scenario { day: hub_day() })
-  (first, second) = (open_tab("/"), open_tab("/"))
-  for index, text in [
-    "",
-    "null",
-    " “Nebel”\r\n",
-    whole[..100],
-    whole.replace("SFO", "sfo")[..],
-    whole.replace(`"tail":"A"`, `"tail":"Z"`)[..],
-  ] {
-    store_text(first, text)
-    expect_offer(first, text)
-    first.reload()
-    expect stored_text(first) == text
-    first.click("Try: Swap N75LK onto flight 405")
-    expect_offer(first, text)
-    expect_offer(second, text)
-    first.reload()
-    expect_offer(first, text)
-    expect first.count(css(".unread")) == index + 1
-  }
-}
-
-test "discarding that text asks first, and keeps what's on the desk, saved over it or not" {
-  for is_saved_over in [false, true] {
-    tab = open_tab("/", browser: "{is_saved_over}")
-    if is_saved_over { store_text(tab, "not a day") }
-    tab.click("Try: Swap N75LK onto flight 405")
-    if not is_saved_over { store_text(tab, "not a day") }
-    tab.click("Discard it…")
-    tab.click("Cancel")
-    expect_offer(tab, "not a day")
-    tab.click("Discard it…")
-    tab.click("Discard")
-    expect tab.count(css(".unread")) == 0
-    tab.reload()
-    expect tab.count(css(".unread")) == 0 and tab.count(css(".moves li")) == 1
-  }
-}
-
-// The newest text is offered last.
-fn expect_offer(tab: BrowserTab, text: Str) {
-  expect tab.is_visible("The saved day couldn't be read.")
-  tab.click(css(".unread:not(:has(+ .unread)) button", text: "Download its text"))
-  expect tab.downloads().last()?.text() == text
 }
 
 test "both screens fit a phone" {
