@@ -208,13 +208,13 @@ test "renumbering a flight doesn't turn a kept crew swap around" {
   expect_1_still_goes_first_as_9(with_crew_a_kept())
 }
 
-test "nor does it once the day has been handed on in a file" {
+test "renumbering doesn't turn a kept swap around once the day has been handed on in a file" {
   tab = with_crew_a_kept()
   download_and_open(tab)
   expect_1_still_goes_first_as_9(tab)
 }
 
-test "nor does it turn a kept aircraft swap around" {
+test "renumbering a flight doesn't turn a kept aircraft swap around" {
   day = day_of(
     [flight(1, "SFO-DEN", "10:00", "N2", "A"), flight(2, "DEN-ORD", "10:00", "N1", "B")],
     disruptions: [repair("N1", "07:00", "14:00")],

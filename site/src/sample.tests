@@ -14,7 +14,7 @@ test "the sample's delays are the ones worked out by hand" {
       + "404+75 405+65 406+55 504+10 703+55 803+90 804+75 805+35"
 }
 
-test "its crews have 14 hours from their first flights, but for Amari and the reserve" {
+test "the sample's crews have 14 hours from their first flights, but for Amari and the reserve" {
   expect day().crews
       .map(it => "{it.name} {clock.time(it.start else 0)} {clock.time(it.end else 0)}")
     == [

@@ -42,7 +42,7 @@ test "any text that can't be read stays on offer in every tab, whatever is saved
   }
 }
 
-test "discarding that text asks first, and keeps what's on the desk, saved over it or not" {
+test "discarding an unread day asks first, and keeps what's on the desk, saved over it or not" {
   for is_saved_over in [false, true] {
     tab = open_tab("/", browser: "{is_saved_over}")
     if is_saved_over { store_text(tab, "not a day") }

@@ -146,7 +146,7 @@ test "an older file opens with the figures that it had" {
   expect totals(tab) == ["1,290", "19", "1", "0"]
 }
 
-test "so do an older saved day and its moves" {
+test "an older saved day and its moves open with the figures that they had" {
   tab = open_tab("/")
   moves = `[{"hold":[405,703,false]},{"swap":[405,"N75LK"]}]`
   store_text(tab, `{"day":` + older_day + `,"moves":` + moves + "}")
@@ -180,7 +180,7 @@ test "a file from before crews had hours opens with the figures that it had" {
   expect tab.texts(css(".refused li")).has("Reyes Doesn't start until 15:25.")
 }
 
-test "so does a saved day from then, with its moves" {
+test "a saved day from before crews had hours opens with its moves, and the figures that it had" {
   tab = open_tab("/")
   moves = `[{"swap":[405,"N75LK"]},{"hold":[303,702,true]},{"swap":[804,"N79LK"]}]`
   store_text(tab, `{"day":` + day_before_hours + `,"moves":` + moves + "}")

@@ -112,7 +112,7 @@ test "a price says that a move takes a flight further out of hours, before and a
   )
 }
 
-test "the extra minutes of all such flights are added up" {
+test "a price adds up the extra minutes of all the flights that go further out of hours" {
   var day = overrun_day()
   day.flights.push(flight(3, "SFO-BOS", "12:00", "N2", "B"))
   tab = open_on(Scenario { day })
@@ -120,7 +120,7 @@ test "the extra minutes of all such flights are added up" {
     == ["Adds 90 min, misses no more connections, takes 2 flights further out of hours (450 min)"]
 }
 
-test "such a move is still suggested on the sample" {
+test "a move that takes a flight further out of hours is still suggested on the sample" {
   tab = open_tab("/")
   center_on(tab, 102)
   expect tab.texts(css(".offer:has([aria-label='Try: Swap N73LK onto flight 102']) .tradeoff"))
@@ -150,7 +150,7 @@ test "a swap that's further on along the trail is suggested" {
   ]
 }
 
-test "so is a release further on, if it brings back a swap that would help" {
+test "a release further on along the trail is suggested if it brings back a swap that would help" {
   // Crew B hasn't the hours for flight 3 while that's held, so it can't take 1 and 3 from crew A.
   var day = day_of([
     flight(1, "DEN-ORD", "08:00", "N1", "A"),

@@ -54,7 +54,7 @@ test "a swap that puts a flight out of hours says so, before and after it's trie
   expect tab.texts(css(".overrun strong")) == ["Out of hours by 30 minutes."]
 }
 
-test "closing the dialog changes nothing" {
+test "closing the swap dialog changes nothing" {
   tab = open_tab("/")
   center_on(tab, 101, from: :trail)
   tab.click("Swap aircraft…")

@@ -127,7 +127,7 @@ test "the centered flight is in sight on a long trail, however wide the window i
   }
 }
 
-test "it comes into sight after the trail has been scrolled by hand" {
+test "a centered flight comes into sight after the trail has been scrolled by hand" {
   tab = open_tab("/")
   tab.resize(360, 740)
   center_on(tab, 101, from: :finder)

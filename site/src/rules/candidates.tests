@@ -39,7 +39,7 @@ fn expect_none_left_out(scenario: Scenario) {
   }
 }
 
-test "no swap or release on a trail that's left out would have helped, whatever is being tried" (
+test "no move that's skipped on a trail would have helped, whatever is being tried" (
   seed: u32,
   picks: u32,
 ) {
@@ -47,12 +47,18 @@ test "no swap or release on a trail that's left out would have helped, whatever 
   expect_none_left_out(Scenario { day, moves: random_moves(day, picks, picks % 4) })
 }
 
-test "nor would one where holds exclude each other" (seed: u32, picks: u32) {
+test "no move that's skipped would have helped, where holds exclude each other" (
+  seed: u32,
+  picks: u32,
+) {
   day = knotted_day(seed)
   expect_none_left_out(Scenario { day, moves: random_holds(day, picks, 10) })
 }
 
-test "nor where later holds have changed what the swaps do" (seed: u32, picks: u32) {
+test "no move that's skipped would have helped, where later holds have changed what the swaps do" (
+  seed: u32,
+  picks: u32,
+) {
   var day = odd_day(seed)
   for edit it in day.connections { (it.is_held, it.transfer) = (false, it.transfer + 60) }
   swaps = random_moves(day, picks, 6).filter(it => it is not :hold(_, _, _))

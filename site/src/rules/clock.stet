@@ -44,4 +44,4 @@ expect read_late("00:30") == 30 and read_late(" 0030 +1 ") == 1470 and read("00:
 expect ["00:00+2", "24:00+1", "00:30+1+1", "00:30+", "+1"].all(it => read_late(it) is none)
 
 test "a time of day reads back" (minute: Minute) { expect read(time(minute)) == minute }
-test "so does a time tomorrow" (minute: LateMinute) { expect read_late(time(minute)) == minute }
+test "a time tomorrow reads back" (minute: LateMinute) { expect read_late(time(minute)) == minute }

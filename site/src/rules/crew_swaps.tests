@@ -61,7 +61,7 @@ test "a reserve is at its base from its start" {
   expect swapped(with_reserve(late_crew_day(), "10:31"), 2, "R") fails :not_together
 }
 
-test "so is the flight's own crew" {
+test "a flight's own crew can't be swapped before its start" {
   var day = late_crew_day()
   day.crews[1].start = at("10:30")
   expect swapped(day, 4, "A") == ["A 08:00", "B 10:30", "B 13:00", "A 11:00"]

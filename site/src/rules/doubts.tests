@@ -14,14 +14,14 @@ test "an aircraft or a crew that would have to jump is pointed out" {
   ]
 }
 
-test "so is a crew whose base isn't where its first flight leaves, though not a reserve" {
+test "a crew whose base isn't where its first flight leaves is pointed out, but a reserve isn't" {
   var day = hub_day()
   (day.crews[0].base, day.crews[1].base) = ("SFO", "LAX")
   day.crews.push(Crew { name: "Ito", changeover: 20, base: "BOS" })
   expect find(day) == ["Crew Bell is at LAX, but its flight 2 leaves from DEN."]
 }
 
-test "so is an aircraft that doesn't suit its own flight" {
+test "an aircraft that doesn't suit its own flight is pointed out" {
   var day = hub_day()
   day.aircraft[1].seats = 99
   day.aircraft[2].range = 59
@@ -31,7 +31,7 @@ test "so is an aircraft that doesn't suit its own flight" {
   ]
 }
 
-test "so is a connection that's larger than either of its flights" {
+test "a connection that's larger than either of its flights is pointed out" {
   var day = hub_day()
   day.connections[0].passengers = 100
   expect find(day) == []
@@ -41,7 +41,7 @@ test "so is a connection that's larger than either of its flights" {
   expect find(day) == ["The connection from 1 to 4 has 100 passengers, but 4 has only 98."]
 }
 
-test "so is one that's due out before it's due in, though not one that's merely tight" {
+test "a connection that's due out before it's due in is pointed out, but a tight one isn't" {
   var day = hub_day()
   day.flights[3].scheduled = at("07:00")
   expect find(day) == []

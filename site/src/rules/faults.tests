@@ -40,7 +40,7 @@ test "a disruption holds flights that exist" {
     == "“Fog on 9” holds flight 9, which isn't in the day."
 }
 
-test "or else it holds one aircraft that exists, and ends after it starts" {
+test "a disruption that holds an aircraft needs it, ends after it starts, and names no flights" {
   expect reason_after(day => day.disruptions.push(repair("A", "09:00", "09:01"))) == "sound"
   expect reason_after(day => day.disruptions.push(repair("A", "09:00", "09:00")))
     == "“Oil leak” has to end after it starts."

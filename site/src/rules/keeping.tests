@@ -76,7 +76,7 @@ test "a later swap does the same whether or not the earlier moves were kept" (
   expect with_rest.tails() == with_all.tails() and with_rest.crews() == with_all.crews()
 }
 
-test "many of those days need kept turns, or a base" {
+test "many generated days need kept turns, or a base, once their moves are kept" {
   var turned = 0, based = 0
   for seed in 0..200 {
     day = odd_day(u32(seed))

@@ -63,7 +63,7 @@ test "any kept turns are followed, or refused, as the slow model says" (seed: u3
   expect Forecast.as_scheduled(day).legs == legs
 }
 
-test "those days are of both kinds" {
+test "some days with generated turns have a deadlock, and most don't" {
   days = List.filled_by(200, seed => with_random_turns(odd_day(u32(seed)), u32(seed + 1)))
   expect 20 < days.count(day => Model.of(day, []).is_deadlocked()) < 100
 }

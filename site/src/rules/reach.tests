@@ -29,7 +29,7 @@ fn expect_only_pivots_to_matter(scenario: Scenario) {
   }
 }
 
-test "no other release changes what becomes of a swap, whether it stands or is struck out" (
+test "only a pivotal hold's release changes a swap, whether that stands or is struck out" (
   seed: u32,
   picks: u32,
 ) {
@@ -41,7 +41,10 @@ test "no other release changes what becomes of a swap, whether it stands or is s
   expect_only_pivots_to_matter(Scenario { day, moves: random_moves(day, picks, 8) })
 }
 
-test "nor of a hold" (seed: u32, picks: u32) {
+test "only a pivotal hold's release changes whether another hold is struck out" (
+  seed: u32,
+  picks: u32,
+) {
   day = knotted_day(seed)
   expect_only_pivots_to_matter(Scenario { day, moves: random_holds(day, picks, 10) })
 }

@@ -85,18 +85,18 @@ test "any moves on an awkward day go as the slow model says" (seed: u32, picks: 
   expect_as_modeled(day, random_moves(day, picks, 8))
 }
 
-test "so do any on a day with kept turns" (seed: u32, picks: u32) {
+test "any moves on a day with kept turns go as the slow model says" (seed: u32, picks: u32) {
   if sound_day_with_turns(seed, picks) is some(day) {
     expect_as_modeled(day, random_moves(day, picks, 8))
   }
 }
 
-test "so do holds that exclude each other" (seed: u32, picks: u32) {
+test "holds that exclude each other go as the slow model says" (seed: u32, picks: u32) {
   day = knotted_day(seed)
   expect_as_modeled(day, random_holds(day, picks, 10))
 }
 
-test "those include holds that are deadlocks" {
+test "the moves generated for days with kept turns include holds that are deadlocks" {
   var deadlocks = 0
   for seed in 0..300 {
     day = sound_day_with_turns(u32(seed), u32(seed)) else continue
@@ -124,7 +124,7 @@ fn expect_as_modeled(day: Day, moves: List<Move>) {
   expect outcome.forecast.missed().map(it => (Int(it.inbound), Int(it.outbound))) == model.missed()
 }
 
-test "those moves include swaps that are made, and swaps that lapse for each reason" {
+test "generated moves include swaps that are made, and swaps that lapse for each reason" {
   var seen = Map<Text, Int>()
   for seed in 0..200 {
     day = odd_day(u32(seed))
