@@ -4,17 +4,13 @@ import ./rules/day { Connection, Day }
 import ./rules/fixtures { at, day_of, flight, overtaken_day, repair }
 import ./rules/scenario { Scenario }
 import ./sample
-import ./steps { center_on, open_editor_on, open_file, open_on, save, stored, stored_text, totals }
+import ./steps {
+  center_on, open_editor_on, open_file, open_on, save, stored, stored_text, totals, try_swap,
+}
 
 with test_tabs
 
 const keep = "Keep these moves"
-
-fn swap_crew(tab: BrowserTab, number: Int, name: Str) {
-  center_on(tab, number)
-  tab.click("Swap crew…")
-  tab.click("Swap with {name}")
-}
 
 // The flights that the editor gives to an aircraft or a crew.
 fn entered_for(tab: BrowserTab, worker: Str) -> Text {
@@ -35,7 +31,7 @@ fn entered_hold(tab: BrowserTab, flights: Str) -> List<Text> {
 
 fn with_lindqvist_kept() -> BrowserTab {
   tab = open_tab("/")
-  swap_crew(tab, 302, "Lindqvist")
+  try_swap(tab, :crew, 302, "Lindqvist")
   center_on(tab, 405)
   tab.click(keep)
   tab
@@ -96,7 +92,7 @@ test "a download has the moves that were kept, and none that's only being tried"
   tab.click("Hold 702 for passengers from 303")
   tab.click(keep)
   expect tab.is_visible("2 moves were kept.")
-  swap_crew(tab, 302, "Lindqvist")
+  try_swap(tab, :crew, 302, "Lindqvist")
   download_and_open(tab)
   expect totals(tab) == ["1,185", "17", "1", "0"] and tab.count(css(".moves")) == 0
   expect entered_for(tab, "N75LK") == "405 406 501 502 503"
@@ -106,7 +102,7 @@ test "a download has the moves that were kept, and none that's only being tried"
 
 test "a move that's struck out is dropped, and Undo brings it back" {
   tab = open_tab("/")
-  swap_crew(tab, 703, "Ito")
+  try_swap(tab, :crew, 703, "Ito")
   tab.click("Release 703 from waiting for 405")
   before = stored_text(tab)
   tab.click(keep)
@@ -121,11 +117,24 @@ test "a move that's struck out is dropped, and Undo brings it back" {
   expect tab.texts(css(".lapsed p")) == ["Swap crew Ito onto flight 703"]
 }
 
+test "if the kept moves cancel out, the sample is still replaced without a question" {
+  tab = open_tab("/")
+  try_swap(tab, :aircraft, 204, "N78LK")
+  try_swap(tab, :aircraft, 204, "N72LK")
+  expect tab.texts(css(".moves .tradeoff"))
+    == ["Saves 5 min, misses no more connections", "Adds 5 min, misses no more connections"]
+  tab.click(keep)
+  expect tab.is_visible("2 moves were kept.") and totals(tab) == ["1,290", "19", "1", "1"]
+  tab.click("Edit the day")
+  tab.click("Blank day")
+  expect tab.count(css("dialog[open]")) == 0 and tab.is_visible("Flights 0")
+}
+
 const fog_slider = "When Fog in San Francisco ends"
 
 test "a slide can't strike out a swap that's been kept" {
   tab = open_tab("/")
-  swap_crew(tab, 703, "Ito")
+  try_swap(tab, :crew, 703, "Ito")
   tab.click(keep)
   tab.type(fog_slider, "390")
   expect tab.has_text(css(".eyebrow"), "Crew Ito") and tab.texts(css(".leaves dd")) == ["20:00"]
@@ -136,7 +145,7 @@ test "a slide can't strike out a swap that's been kept" {
 test "with no move standing, there's nothing to keep" {
   tab = open_tab("/")
   expect not tab.is_visible(keep)
-  swap_crew(tab, 703, "Ito")
+  try_swap(tab, :crew, 703, "Ito")
   tab.type(fog_slider, "390")
   expect tab.count(css(".lapsed")) == 1 and totals(tab).first() == "230"
   expect not tab.is_visible(keep)
@@ -190,17 +199,18 @@ fn with_crew_a_kept() -> BrowserTab {
   with_kept_for_2(day, "Swap crew A onto flight 2")
 }
 
+fn leaves(tab: BrowserTab, number: Int) -> List<Text> {
+  center_on(tab, number)
+  tab.texts(css(".leaves dd"))
+}
+
 fn expect_1_still_goes_first_as_9(tab: BrowserTab) {
   tab.click("Edit the day")
   tab.click("Flights 2")
   tab.click("Edit flight 1")
   save(tab, [("Flight number", "9")])
   tab.click("Explore")
-  for (number, time) in [(9, "10:00"), (2, "11:30")] {
-    center_on(tab, number)
-    expect tab.texts(css(".leaves dd")) == [time]
-  }
-
+  expect leaves(tab, 9) == ["10:00"] and leaves(tab, 2) == ["11:30"]
   expect tab.count(css(".doubts")) == 0
 }
 
@@ -221,6 +231,21 @@ test "renumbering a flight doesn't turn a kept aircraft swap around" {
   )
 
   expect_1_still_goes_first_as_9(with_kept_for_2(day, "Swap N2 onto flight 2"))
+}
+
+test "a new time can turn a kept swap around, if neither flight has a kept turn" {
+  var day =
+    day_of([flight(1, "DEN-ORD", "09:55", "N1", "A"), flight(2, "ORD-DEN", "10:00", "N2", "B")])
+  day.crews[1].start = at("14:00")
+  tab = with_kept_for_2(day, "Swap crew A onto flight 2")
+  expect leaves(tab, 1) == ["09:55"] and leaves(tab, 2) == ["11:25"]
+  expect (try stored(tab)).day.flights.all(it => it.kept_turn is none)
+
+  tab.click("Edit the day")
+  tab.click("Edit flight 1")
+  save(tab, [("Due out at", "10:05")])
+  tab.click("Explore")
+  expect leaves(tab, 2) == ["10:00"] and leaves(tab, 1) == ["11:30"]
 }
 
 const release_2 = "Release 2 from waiting for 3"

@@ -1,6 +1,7 @@
 // Steps that the page's tests share.
 import json
 import test_tabs { BrowserTab, css, open_tab }
+import ./rules/day { Role }
 import ./rules/scenario { Scenario }
 
 // Saved days are found by this key, so the tests spell it out and don't take it from the desk.
@@ -54,6 +55,12 @@ pub fn center_on(tab: BrowserTab, number: Int, from: Picker = :timeline) {
       tab.press("enter")
     }
   }
+}
+
+pub fn try_swap(tab: BrowserTab, role: Role, number: Int, worker: Str) {
+  center_on(tab, number)
+  tab.click("Swap {role.name}…")
+  tab.click("Swap with {worker}")
 }
 
 // Fills in the form that's open, by its fields' labels, and saves it.

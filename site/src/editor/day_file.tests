@@ -226,6 +226,17 @@ test "a flight can be edited though the file's names have spaces round them" {
   expect board(tab) == ["18:30", "19:05", "20:20"]
 }
 
+test "a field in a file that isn't known is ignored" {
+  tab = open_sheet("Flights 37")
+  tab.click("Download")
+  text = tab.downloads()[0].text()
+  amari = try text.find_bytes(`"name": "Amari"`)
+  (up_to_end, rest) = text[amari..].cut_text(`"end"`)
+  open_file(tab, concat([text[..amari], up_to_end, `"ends"`, try rest]))
+  tab.click("Explore")
+  expect totals(tab) == ["1,290", "19", "1", "0"]
+}
+
 test "a file that isn't a sound day changes nothing" {
   tab = open_sheet("Flights 37")
   crewless = json.encode(Day { ..sample.day(), crews: [] })

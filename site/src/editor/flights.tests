@@ -66,6 +66,14 @@ test "removing a flight in the middle of a day leaves a warning, until it's undo
   expect tab.count(css(".doubts")) == 0
 }
 
+test "removing a flight removes its connections, and one Undo brings them all back" {
+  tab = open_sheet("Flights 37")
+  tab.click("Remove flight 303")
+  expect tab.is_visible("Flights 36") and tab.is_visible("Connections 6")
+  tab.click("Undo")
+  expect tab.is_visible("Flights 37") and tab.is_visible("Connections 8")
+}
+
 test "the table has the timetable's times, and not the forecast's" {
   tab = open_sheet("Flights 37")
   expect tab.texts(css("tbody td"))[..8]

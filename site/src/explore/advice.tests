@@ -150,6 +150,23 @@ test "a swap that's further on along the trail is suggested" {
   ]
 }
 
+test "a trade that can be made from two flights on the trail is suggested from each, in order" {
+  day = day_of(
+    [
+      flight(1, "DEN-ORD", "08:00", "N1", "A"),
+      flight(2, "ORD-DEN", "09:30", "N2", "A"),
+      flight(3, "DEN-SFO", "11:00", "N3", "A"),
+    ],
+    disruptions: [repair("N1", "07:00", "10:00")],
+  )
+
+  tab = open_on(Scenario { day })
+  center_on(tab, 2)
+  (news, price) = ("2 would leave at 09:30.", "Saves 360 min, misses no more connections")
+  expect tab.texts(css(".offer :is(p, .tradeoff)"))
+    == ["Swap N3 onto flight 1", news, price, "Swap N1 onto flight 3", news, price]
+}
+
 test "a release further on along the trail is suggested if it brings back a swap that would help" {
   // Crew B hasn't the hours for flight 3 while that's held, so it can't take 1 and 3 from crew A.
   var day = day_of([

@@ -2,7 +2,7 @@ import test_tabs { css, open_tab }
 import ../rules/fixtures { at, hub_day, odd_day, random_moves, turned_day }
 import ../rules/model { Model }
 import ../rules/scenario { Scenario }
-import ../steps { open_on, store, totals }
+import ../steps { open_on, save, store, totals, try_swap }
 
 with test_tabs
 
@@ -102,6 +102,24 @@ test "a hold that would leave a flight waiting for itself isn't offered, and is 
   store(tab, tried)
   expect tab.texts(css(".lapsed small")) == ["No longer possible. {reason}"]
   expect totals(tab) == ["240", "1", "1", "0"]
+}
+
+test "a swap is struck out once the editor has given its flight to the same aircraft or crew" {
+  tab = open_tab("/")
+  try_swap(tab, :aircraft, 804, "N79LK")
+  try_swap(tab, :crew, 703, "Ito")
+  tab.click("Edit the day")
+  tab.click("Edit flight 804")
+  save(tab, [("Aircraft", "N79LK")])
+  tab.click("Edit flight 703")
+  save(tab, [("Crew", "Ito")])
+  tab.click("Explore")
+  expect tab.texts(css(".lapsed :is(p, small)")) == [
+    "Swap N79LK onto flight 804",
+    "No longer possible. That aircraft already has the flight.",
+    "Swap crew Ito onto flight 703",
+    "No longer possible. That crew already has the flight.",
+  ]
 }
 
 test "each move is taken back by its own button" {

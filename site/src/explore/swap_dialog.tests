@@ -2,7 +2,8 @@ import test_tabs { BrowserTab, css, open_tab }
 import ../airports
 import ../rules/day { Crew, Day }
 import ../rules/fixtures {
-  aircraft, hub_day, late_crew_day, leaking_day, odd_day, random_moves, with_reserve,
+  aircraft, day_of, flight, hub_day, late_crew_day, leaking_day, odd_day, random_moves,
+  with_reserve,
 }
 import ../rules/model { Model }
 import ../rules/scenario { Scenario }
@@ -86,12 +87,12 @@ test "each flight's aircraft is said to be where the slow model left it, on awkw
     rotas = Model.of(day, moves).rotas
     for plane in day.aircraft {
       var place = plane.base
-      for flight in rotas[plane.tail] {
-        center_on(tab, flight.number)
+      for each in rotas[plane.tail] {
+        center_on(tab, each.number)
         tab.click("Swap aircraft…")
         expect tab.has_text(css("dialog"), "{plane.tail} is in {airports.city(place)}")
         tab.press("escape")
-        place = flight.to
+        place = each.to
       }
     }
   }
@@ -183,6 +184,19 @@ test "a crew that hasn't started, or that's nowhere, is said to be so" {
     "B Crew B would land flight 3 at 14:00, out of hours by 1 minute.",
     "R Doesn't start until 10:31.",
     "C Has no base and no flights.",
+  ]
+}
+
+test "a crew that would be handed a jump is said to be in the wrong city for it" {
+  var day =
+    day_of([flight(1, "DEN-ORD", "08:00", "N1", "A"), flight(2, "BOS-JFK", "12:00", "N2", "A")])
+  day.crews.push(Crew { name: "R", changeover: 30, base: "DEN" })
+  tab = open_on(Scenario { day })
+  center_on(tab, 1)
+  tab.click("Swap crew…")
+  expect tab.texts(css("dialog .alert, .refused li")) == [
+    "No crew can take this flight.",
+    "R Crew R would be in Chicago, but flight 2 leaves from Boston.",
   ]
 }
 
