@@ -1,6 +1,8 @@
 // Which flight is centered, as the day and the moves change.
 import test_tabs { css, open_tab }
-import ./rules/fixtures { at, hub_day, odd_day }
+import ./rules/fixtures/builders { at }
+import ./rules/fixtures/generated { odd_day }
+import ./rules/fixtures/small_days { hub_day }
 import ./steps { open_on, store }
 
 with test_tabs

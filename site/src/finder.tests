@@ -1,5 +1,5 @@
 import test_tabs { css, open_tab, role }
-import ./rules/fixtures { odd_day }
+import ./rules/fixtures/generated { odd_day }
 import ./rules/scenario { Scenario }
 import ./sample
 import ./steps { open_on }

@@ -1,7 +1,8 @@
 // Keeping the moves, as the controller sees it.
 import test_tabs { BrowserTab, css, open_tab }
 import ./rules/day { Connection, Day }
-import ./rules/fixtures { at, day_of, flight, overtaken_day, repair }
+import ./rules/fixtures/builders { at, day_of, flight, repair }
+import ./rules/fixtures/small_days { overtaken_day }
 import ./rules/scenario { Scenario }
 import ./sample
 import ./steps {

@@ -1,5 +1,5 @@
 import test_tabs { BrowserTab, css, open_blank_tab, open_tab }
-import ./rules/fixtures { hub_day }
+import ./rules/fixtures/small_days { hub_day }
 import ./rules/scenario { Scenario }
 import ./steps { store_text, stored_text }
 

@@ -1,5 +1,5 @@
 import test_tabs { css }
-import ../rules/fixtures { turned_day }
+import ../rules/fixtures/small_days { turned_day }
 import ../rules/scenario { Scenario }
 import ../steps { board, open_editor_on, open_sheet, save }
 

@@ -1,5 +1,5 @@
 import test_tabs { BrowserTab, css }
-import ../rules/fixtures { hub_day }
+import ../rules/fixtures/small_days { hub_day }
 import ../rules/scenario { Scenario }
 import ../steps { board, open_editor_on, open_sheet, save }
 

@@ -1,5 +1,5 @@
 import test_tabs { BrowserTab, css, open_tab }
-import ../rules/fixtures { hub_day, small_day }
+import ../rules/fixtures/small_days { hub_day, small_day }
 import ../rules/scenario { Scenario }
 import ../steps {
   board, center_on, open_editor_on, open_file, open_sheet, save, store, store_text, stored, totals,

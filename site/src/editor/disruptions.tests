@@ -1,5 +1,6 @@
 import test_tabs { BrowserTab, css, open_tab, role }
-import ../rules/fixtures { repair, small_day }
+import ../rules/fixtures/builders { repair }
+import ../rules/fixtures/small_days { small_day }
 import ../rules/scenario { Scenario }
 import ../steps { board, open_editor_on, open_file, open_sheet, save, totals }
 

@@ -1,5 +1,5 @@
 import test_tabs { BrowserTab, css, open_tab }
-import ../rules/fixtures { odd_day, random_moves }
+import ../rules/fixtures/generated { odd_day, random_moves }
 import ../rules/scenario { Scenario }
 import ../steps { board, open_sheet, save, store, stored_text }
 

@@ -1,5 +1,5 @@
 import test_tabs { css, wait }
-import ../rules/fixtures { turned_day }
+import ../rules/fixtures/small_days { turned_day }
 import ../rules/scenario { Scenario }
 import ../steps { board, center_on, open_editor_on, open_sheet, save }
 

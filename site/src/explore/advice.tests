@@ -1,6 +1,7 @@
 import test_tabs { css, open_tab }
 import ../rules/day { Connection, Day }
-import ../rules/fixtures { at, day_of, flight, late_crew_day, leaking_day, repair, with_reserve }
+import ../rules/fixtures/builders { at, day_of, flight, repair }
+import ../rules/fixtures/small_days { late_crew_day, leaking_day, with_reserve }
 import ../rules/scenario { Scenario }
 import ../steps { center_on, open_on }
 

@@ -1,5 +1,6 @@
 import test_tabs { BrowserTab, css, open_tab, role }
-import ../rules/fixtures { fog, hub_day, late_crew_day }
+import ../rules/fixtures/builders { fog }
+import ../rules/fixtures/small_days { hub_day, late_crew_day }
 import ../rules/scenario { Scenario }
 import ../steps { center_on, open_on, open_sheet, save }
 

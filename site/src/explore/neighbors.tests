@@ -1,4 +1,4 @@
-import ../rules/fixtures { odd_day }
+import ../rules/fixtures/generated { odd_day }
 
 test "the rows that say missed are the connections that the scoreboard counts" (seed: u32) {
   forecast = Forecast.as_scheduled(odd_day(seed))

@@ -1,6 +1,7 @@
 import test_tabs { BrowserTab, css, open_tab }
 import ../rules/day { Crew, Day }
-import ../rules/fixtures { aircraft, at, flight, fog, hub_day, repair, small_day }
+import ../rules/fixtures/builders { aircraft, at, flight, fog, repair }
+import ../rules/fixtures/small_days { hub_day, small_day }
 import ../rules/scenario { Scenario }
 import ../steps { center_on, open_on, store }
 

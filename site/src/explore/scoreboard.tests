@@ -1,5 +1,7 @@
 import test_tabs { css, open_tab }
-import ../rules/fixtures { at, hub_day, odd_day, random_moves, turned_day }
+import ../rules/fixtures/builders { at }
+import ../rules/fixtures/generated { odd_day, random_moves }
+import ../rules/fixtures/small_days { hub_day, turned_day }
 import ../rules/model { Model }
 import ../rules/scenario { Scenario }
 import ../steps { open_on, save, store, totals, try_swap }

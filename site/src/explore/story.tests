@@ -1,7 +1,9 @@
 import random
 import ../rules/causes { origins }
 import ../rules/day { Connection, Day, Disruption, Flight }
-import ../rules/fixtures { at, flight, held, hub_day, random_day }
+import ../rules/fixtures/builders { at, flight, held }
+import ../rules/fixtures/generated { random_day }
+import ../rules/fixtures/small_days { hub_day }
 import ../words
 
 fn told(take day: Day, position: Size) -> List<Text> {

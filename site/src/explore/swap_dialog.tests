@@ -1,10 +1,9 @@
 import test_tabs { BrowserTab, css, open_tab }
 import ../airports
 import ../rules/day { Crew, Day }
-import ../rules/fixtures {
-  aircraft, day_of, flight, hub_day, late_crew_day, leaking_day, odd_day, random_moves,
-  with_reserve,
-}
+import ../rules/fixtures/builders { aircraft, day_of, flight }
+import ../rules/fixtures/generated { odd_day, random_moves }
+import ../rules/fixtures/small_days { hub_day, late_crew_day, leaking_day, with_reserve }
 import ../rules/model { Model }
 import ../rules/scenario { Scenario }
 import ../steps { center_on, open_on, save, store, totals }

@@ -1,6 +1,6 @@
 import test_tabs { css, open_tab, wait }
 import ../rules/day { Crew }
-import ../rules/fixtures { late_crew_day, with_reserve }
+import ../rules/fixtures/small_days { late_crew_day, with_reserve }
 import ../rules/scenario { Scenario }
 import ../steps { center_on, open_on }
 

@@ -1,4 +1,5 @@
-import ../rules/fixtures { held, odd_day, random_moves }
+import ../rules/fixtures/builders { held }
+import ../rules/fixtures/generated { odd_day, random_moves }
 import ../rules/model { Model }
 import ../rules/scenario { Scenario }
 

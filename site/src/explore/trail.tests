@@ -2,7 +2,8 @@ import random
 import test_tabs { BrowserTab, css, open_tab, wait }
 import ../rules/clock
 import ../rules/day { Aircraft, Connection, Crew, Day, Disruption }
-import ../rules/fixtures { aircraft, day_of, flight, fog, held, tied_day }
+import ../rules/fixtures/builders { aircraft, day_of, flight, fog, held }
+import ../rules/fixtures/generated { tied_day }
 import ../rules/scenario { Scenario }
 import ../steps { Picker, center_on, open_on, store }
 

@@ -1,4 +1,4 @@
-import ../rules/fixtures { odd_day, tied_day }
+import ../rules/fixtures/generated { odd_day, tied_day }
 import ../rules/forecast { Forecast }
 import ./trail_layout { lay_out }
 

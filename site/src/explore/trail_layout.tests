@@ -1,5 +1,5 @@
 import ../rules/causes { origins }
-import ../rules/fixtures { odd_day, random_day }
+import ../rules/fixtures/generated { odd_day, random_day }
 
 test "every edge points right, no two nodes share a place, and every origin is drawn" (seed: u32) {
   forecast = Forecast.as_scheduled(random_day(seed))

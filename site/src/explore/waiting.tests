@@ -1,5 +1,6 @@
 import test_tabs { css, open_tab }
-import ../rules/fixtures { at, late_crew_day }
+import ../rules/fixtures/builders { at }
+import ../rules/fixtures/small_days { late_crew_day }
 import ../rules/scenario { Scenario }
 import ../steps { center_on, open_on }
 

@@ -1,4 +1,5 @@
-import ./fixtures { hub_day, knotted_day, odd_day, random_holds, random_moves, tied_day }
+import ./fixtures/generated { knotted_day, odd_day, random_holds, random_moves, tied_day }
+import ./fixtures/small_days { hub_day }
 
 test "a swap that could only mend one side of a tie isn't worth forecasting" {
   // Flight 2 waits for its aircraft alone, and then flight 5 for that and its crew together.

@@ -1,6 +1,8 @@
 import ./clock
 import ./day { Day, Disruption }
-import ./fixtures { at, fog, hub_day, random_day, repair, small_day }
+import ./fixtures/builders { at, fog, repair }
+import ./fixtures/generated { random_day }
+import ./fixtures/small_days { hub_day, small_day }
 
 fn origins_of(take day: Day, position: Size) -> Set<Origin> {
   origins(Forecast.as_scheduled(day))[position]

@@ -1,5 +1,6 @@
 import ./clock
-import ./fixtures { at, flight, fog, late_crew_day, with_reserve }
+import ./fixtures/builders { at, flight, fog }
+import ./fixtures/small_days { late_crew_day, with_reserve }
 import ./scenario { Scenario }
 
 // Each flight's crew and departure, in the order of their numbers. Crew A is in Denver from 10:00

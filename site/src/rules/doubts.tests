@@ -1,5 +1,7 @@
 import ./day { Crew }
-import ./fixtures { at, hub_day, odd_day }
+import ./fixtures/builders { at }
+import ./fixtures/generated { odd_day }
+import ./fixtures/small_days { hub_day }
 import ./model { Model }
 
 test "an aircraft or a crew that would have to jump is pointed out" {

@@ -1,5 +1,7 @@
 import ./faults
-import ./fixtures { aircraft, flight, held, hub_day, random_day }
+import ./fixtures/builders { aircraft, flight, held }
+import ./fixtures/generated { random_day }
+import ./fixtures/small_days { hub_day }
 import ./forecast { Forecast }
 
 fn delays(take day: Day) -> List<Int> {

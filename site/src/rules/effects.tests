@@ -1,8 +1,7 @@
 import ./day { Day }
-import ./fixtures {
-  at, hub_day, knotted_day, late_crew_day, odd_day, random_day, random_holds, random_moves,
-  with_reserve,
-}
+import ./fixtures/builders { at }
+import ./fixtures/generated { knotted_day, odd_day, random_day, random_holds, random_moves }
+import ./fixtures/small_days { hub_day, late_crew_day, with_reserve }
 import ./model { Model }
 import ./scenario { Move, toggle }
 

@@ -1,4 +1,5 @@
-import ./fixtures { at, fog, held, hub_day, repair }
+import ./fixtures/builders { at, fog, held, repair }
+import ./fixtures/small_days { hub_day }
 
 fn reason_after(change: fn(edit Day)) -> Text {
   var day = hub_day()

@@ -1,6 +1,8 @@
 import ./clock
 import ./faults
-import ./fixtures { at, hub_day, late_crew_day, random_day, repair, small_day }
+import ./fixtures/builders { at, repair }
+import ./fixtures/generated { random_day }
+import ./fixtures/small_days { hub_day, late_crew_day, small_day }
 
 fn departures(take day: Day) -> List<Text> {
   Forecast.as_scheduled(day).legs.map(leg => clock.time(leg.departure))

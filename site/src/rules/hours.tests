@@ -1,4 +1,5 @@
-import ./fixtures { late_crew_day, odd_day, random_moves }
+import ./fixtures/generated { odd_day, random_moves }
+import ./fixtures/small_days { late_crew_day }
 import ./model { Model }
 import ./scenario { Scenario }
 

@@ -2,9 +2,9 @@ import random
 import ./clock
 import ./doubts
 import ./edits
-import ./fixtures {
-  aircraft, day_of, flight, late_crew_day, odd_day, overtaken_day, random_moves, with_reserve,
-}
+import ./fixtures/builders { aircraft, day_of, flight }
+import ./fixtures/generated { odd_day, random_moves }
+import ./fixtures/small_days { late_crew_day, overtaken_day, with_reserve }
 import ./model { Model }
 import ./order { has_kept_turns }
 import ./scenario { Move, Scenario }

@@ -1,8 +1,8 @@
 import ./causes { downstream, upstream }
 import ./clock
-import ./fixtures {
-  fog, hub_day, late_crew_day, odd_day, random_day, random_moves, repair, with_reserve,
-}
+import ./fixtures/builders { fog, repair }
+import ./fixtures/generated { odd_day, random_day, random_moves }
+import ./fixtures/small_days { hub_day, late_crew_day, with_reserve }
 import ./model { Model }
 
 test "a flight is offered the swaps further up its trail" {

@@ -1,6 +1,8 @@
 import ./day { Crew }
 import ./faults { Fault }
-import ./fixtures { flight, held, odd_day, turned_day, with_random_turns }
+import ./fixtures/builders { flight, held }
+import ./fixtures/generated { odd_day, with_random_turns }
+import ./fixtures/small_days { turned_day }
 import ./forecast { Forecast }
 import ./model { Model }
 import ./scenario { Scenario }

@@ -1,4 +1,4 @@
-import ./fixtures { knotted_day, odd_day, random_holds, random_moves }
+import ./fixtures/generated { knotted_day, odd_day, random_holds, random_moves }
 import ./scenario { toggle }
 
 test "the quick departures without a hold are those of a new forecast" (seed: u32) {

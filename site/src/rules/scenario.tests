@@ -1,8 +1,9 @@
 import ./clock
-import ./fixtures {
-  at, hub_day, knotted_day, late_crew_day, odd_day, random_day, random_holds, random_moves,
-  turned_day, with_random_turns, with_reserve,
+import ./fixtures/builders { at }
+import ./fixtures/generated {
+  knotted_day, odd_day, random_day, random_holds, random_moves, with_random_turns,
 }
+import ./fixtures/small_days { hub_day, late_crew_day, turned_day, with_reserve }
 import ./model { Model }
 
 fn departure(scenario: Scenario, number: Int) -> Text {

@@ -1,5 +1,7 @@
 import ./causes { origins }
-import ./fixtures { fog, hub_day, odd_day, random_moves }
+import ./fixtures/builders { fog }
+import ./fixtures/generated { odd_day, random_moves }
+import ./fixtures/small_days { hub_day }
 import ./model { Model }
 
 test "a tie counts in both spreads, but removing one side of it saves nothing there" {

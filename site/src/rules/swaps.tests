@@ -1,6 +1,8 @@
 import ./clock
 import ./day { Crew }
-import ./fixtures { aircraft, at, flight, fog, hub_day, random_day }
+import ./fixtures/builders { aircraft, at, flight, fog }
+import ./fixtures/generated { random_day }
+import ./fixtures/small_days { hub_day }
 
 // In this day, aircraft A is in Denver from 08:00 to 08:30, B until 08:20 and C until 08:25.
 fn swapped(take day: Day, number: Int, tail: Str) -> List<Text> {
