@@ -1,6 +1,6 @@
 import test_tabs { BrowserTab, css, open_tab }
-import ../rules/day { Crew, Day }
-import ../rules/fixtures/builders { aircraft, at, flight, fog, repair }
+import ../rules/day { Day, Flight }
+import ../rules/fixtures/builders { at, day_of, fog, repair, shuttle }
 import ../rules/fixtures/small_days { hub_day, small_day }
 import ../rules/scenario { Scenario }
 import ../steps { center_on, open_on, store }
@@ -130,20 +130,14 @@ test "a fog that keeps a flight until a leak starts is no cause, but has its cos
 
 // Crew number n starts late, and so delays as many flights as `counts` gives it.
 fn late_starters(counts: [Int]) -> Day {
-  var day = Day.empty()
+  var flights = List<Flight>()
   for index, count in counts {
-    (tail, name) = ("N{index}", "C{index}")
-    day.aircraft.push(aircraft(tail, "DEN"))
-    day.crews.push(Crew { name, changeover: 30, start: at("06:30") })
-    for turn in 0..count {
-      route = if turn % 2 == 0 { "DEN-ORD" } else { "ORD-DEN" }
-      day.flights.push(
-        flight(10 * index + turn + 1, route, clock.time(360 + 90 * turn), tail, name)
-      )
-    }
+    flights.append(shuttle(10 * index + 1, count, "N{index}", "C{index}"))
   }
 
-  Day { ..day, disruptions: [fog(1, "05:00")] }
+  var day = day_of(flights, disruptions: [fog(1, "05:00")])
+  for edit crew in day.crews { crew.start = at("06:30") }
+  day
 }
 
 test "the disruptions and the five widest other causes show, and the rest are folded away" {

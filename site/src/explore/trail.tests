@@ -1,8 +1,7 @@
 import random
 import test_tabs { BrowserTab, css, open_tab, wait }
-import ../rules/clock
 import ../rules/day { Aircraft, Connection, Crew, Day, Disruption }
-import ../rules/fixtures/builders { aircraft, day_of, flight, fog, held }
+import ../rules/fixtures/builders { aircraft, day_of, flight, fog, held, shuttle }
 import ../rules/fixtures/generated { tied_day }
 import ../rules/scenario { Scenario }
 import ../steps { Picker, center_on, open_on, store }
@@ -95,14 +94,9 @@ test "no symbol is covered by another, or by a box, on days that are full of tie
   }
 }
 
-// One aircraft and one crew go from Denver to Chicago and back, and fog delays them all day.
+// Fog delays one shuttle all day.
 fn shuttle_day(count: Int) -> Day {
-  flights = List.filled_by(count, it => {
-    route = if it % 2 == 0 { "DEN-ORD" } else { "ORD-DEN" }
-    flight(it + 1, route, clock.time(360 + 90 * it), "N1", "A")
-  })
-
-  day_of(flights, disruptions: [fog(1, "07:00")])
+  day_of(shuttle(1, count, "N1", "A"), disruptions: [fog(1, "07:00")])
 }
 
 fn is_in_sight(tab: BrowserTab, number: Int) -> Bool {

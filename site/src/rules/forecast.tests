@@ -1,6 +1,7 @@
 import ./clock
 import ./faults
 import ./fixtures/builders { at, repair }
+import ./fixtures/departures { departures_by_number }
 import ./fixtures/generated { random_day }
 import ./fixtures/small_days { hub_day, late_crew_day, small_day }
 
@@ -99,6 +100,5 @@ test "the forecast agrees with watching the clock" (seed: u32) {
   day = random_day(seed)
   faults.check(day)
   forecast = Forecast.as_scheduled(day)
-  expect Map.of(forecast.legs, leg => (Int(leg.flight.number), leg.departure))
-    == watch_the_clock(day)
+  expect departures_by_number(forecast) == watch_the_clock(day)
 }

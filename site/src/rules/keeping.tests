@@ -3,6 +3,7 @@ import ./clock
 import ./doubts
 import ./edits
 import ./fixtures/builders { aircraft, day_of, flight }
+import ./fixtures/departures { departures_by_number }
 import ./fixtures/generated { odd_day, random_moves }
 import ./fixtures/small_days { late_crew_day, overtaken_day, with_reserve }
 import ./model { Model }
@@ -56,7 +57,7 @@ test "a kept day goes as the slow model says that its moves did, again and again
     day = kept(day, moves)
     now = Scenario { day }.play().forecast
     expect timetable(day) == timetable(odd_day(seed)) and day.connections == model.day.connections
-    expect Map.of(now.legs, leg => (Int(leg.flight.number), leg.departure)) == model.departures()
+    expect departures_by_number(now) == model.departures()
     expect Model.of(day, []).departures() == model.departures()
     expect Model.of(day, []).tails() == model.tails() and Model.of(day, []).crews() == model.crews()
     expect now.day.crews == tried.day.crews

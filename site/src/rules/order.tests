@@ -1,6 +1,7 @@
 import ./day { Crew }
 import ./faults { Fault }
 import ./fixtures/builders { flight, held }
+import ./fixtures/departures { departures_by_number }
 import ./fixtures/generated { odd_day, with_random_turns }
 import ./fixtures/small_days { turned_day }
 import ./forecast { Forecast }
@@ -60,9 +61,9 @@ test "any kept turns are followed, or refused, as the slow model says" (seed: u3
     return
   }
 
-  legs = Scenario { day }.play().forecast.legs
-  expect Map.of(legs, leg => (Int(leg.flight.number), leg.departure)) == model.departures()
-  expect Forecast.as_scheduled(day).legs == legs
+  forecast = Scenario { day }.play().forecast
+  expect departures_by_number(forecast) == model.departures()
+  expect Forecast.as_scheduled(day).legs == forecast.legs
 }
 
 test "some days with generated turns have a deadlock, and most don't" {

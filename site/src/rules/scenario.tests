@@ -1,5 +1,6 @@
 import ./clock
 import ./fixtures/builders { at }
+import ./fixtures/departures { departures_by_number }
 import ./fixtures/generated {
   knotted_day, odd_day, random_day, random_holds, random_moves, with_random_turns,
 }
@@ -119,7 +120,7 @@ fn expect_as_modeled(day: Day, moves: List<Move>) {
   (outcome, model) = (Scenario { day, moves }.play(), Model.of(day, moves))
   legs = outcome.forecast.legs
   expect Set.of(outcome.lapsed.keys()) == model.struck_out
-  expect Map.of(legs, leg => (Int(leg.flight.number), leg.departure)) == model.departures()
+  expect departures_by_number(outcome.forecast) == model.departures()
   expect Map.of(legs, leg => (Int(leg.flight.number), Text(leg.flight.aircraft))) == model.tails()
   expect Map.of(legs, leg => (Int(leg.flight.number), Text(leg.flight.crew))) == model.crews()
   expect outcome.forecast.missed().map(it => (Int(it.inbound), Int(it.outbound))) == model.missed()
@@ -150,7 +151,13 @@ test "generated moves include swaps that are made, and swaps that lapse for each
     }
   }
 
-  expect seen.size == 5 + 6 and seen["aircraft made"] > 200 and seen["crew made"] > 150
+  fates = [
+    "aircraft made", "aircraft gone", "aircraft same aircraft", "aircraft not together",
+    "aircraft unsuited", "crew made", "crew gone", "crew same crew", "crew not together",
+    "crew jump", "crew out of hours",
+  ]
+  expect seen.size == fates.size and fates.all(it => seen.has(it))
+  expect seen["aircraft made"] > 200 and seen["crew made"] > 150
 }
 
 // Whether the slow model finds a flight waiting for itself once a hold joins those that stand.
