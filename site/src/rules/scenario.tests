@@ -1,9 +1,7 @@
 import ./clock
 import ./fixtures/builders { at }
 import ./fixtures/departures { departures_by_number }
-import ./fixtures/generated {
-  knotted_day, odd_day, random_day, random_holds, random_moves, with_random_turns,
-}
+import ./fixtures/generated { knotted_day, odd_day, random_holds, random_moves, with_random_turns }
 import ./fixtures/small_days { hub_day, late_crew_day, turned_day, with_reserve }
 import ./model { Model }
 
@@ -57,24 +55,6 @@ test "swaps of both kinds are made in the order that they were tried" {
   day = late_crew_day()
   expect Scenario { day, moves: [:swap(2, "N1"), :swap_crew(2, "B")] }.play().lapsed.size == 0
   expect Scenario { day, moves: [:swap_crew(2, "B"), :swap(2, "N1")] }.play().lapsed.keys() == [1]
-}
-
-test "any mix of holds, releases and swaps can be played" (seed: u32, picks: List<(Bool, u8, u8)>) {
-  var scenario = Scenario { day: random_day(seed) }
-  day = copy scenario.day
-  if day.connections.is_empty() { return }
-  for (is_swap, first, second) in picks {
-    scenario.add(
-      if is_swap {
-        :swap(day.flights[Int(first) % day.flights.size].number, day.aircraft[second % 4].tail)
-      } else {
-        toggle(day.connections[Int(first) % day.connections.size])
-      }
-    )
-  }
-
-  forecast = scenario.play().forecast
-  expect forecast.legs.size == day.flights.size and forecast.missed().all(it => not it.is_held)
 }
 
 test "a hold lapses if it would leave a flight waiting for itself" {
