@@ -2,13 +2,17 @@
 import ./airports
 import ./rules/causes { Origin }
 import ./rules/clock
-import ./rules/day { Crew, Flight, Grounding }
+import ./rules/day { Crew, Flight, Grounding, Role }
 import ./rules/doubts
 import ./rules/forecast { Forecast, Leg }
 import ./rules/links { Link }
 import ./rules/scenario { Move, Obstacle }
 
 pub fn minutes(count: Int) -> Text { count.with_noun("minute") }
+
+pub fn plural(role: Role) -> Str {
+  if role is :crew { "crews" } else { "aircraft" }
+}
 
 pub fn route(flight: Flight) -> Text { "{flight.from}–{flight.to}" }
 
@@ -82,16 +86,15 @@ pub fn obstacle(reason: Obstacle) -> Text {
     :gone => "Something that it needs has left the day."
     :deadlock(inbound, outbound) =>
       "Flight {outbound} can't be held for {inbound}, which has to wait for {outbound}."
-    :refused(:same_aircraft) => "That aircraft already has the flight."
-    :refused(:not_together) => "The two aircraft aren't on the ground there together."
+    :refused(:same_worker(role)) => "That {role.name} already has the flight."
+    :refused(:not_together(role)) => "The two {plural(role)} aren't on the ground there together."
     :refused(:unsuited(aircraft, flight)) => doubts.misfit(aircraft, flight)
-    :crew_refused(:same_crew) => "That crew already has the flight."
-    :crew_refused(:not_together) => "The two crews aren't on the ground there together."
-    :crew_refused(:jump(flight, place)) =>
+    :refused(:jump(flight, place)) =>
       "Crew {flight.crew} would be {place.map(it => "in {airports.city(it)}") else "elsewhere"}, "
         + "but flight {flight.number} leaves from {airports.city(flight.from)}."
-    :crew_refused(:out_of_hours(leg, over)) => "Crew {leg.flight.crew} would land flight {leg.flight.number} at {clock.time(leg.arrival())}, "
-      + "{overrun(over)}."
+    :refused(:out_of_hours(leg, over)) =>
+      "Crew {leg.flight.crew} would land flight {leg.flight.number} "
+        + "at {clock.time(leg.arrival())}, {overrun(over)}."
   }
 }
 

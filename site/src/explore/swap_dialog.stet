@@ -71,7 +71,7 @@ view OwnWorker(forecast: Forecast, role: Role, at: Size) {
       "for the other's flights."
     } else {
       ", but this flight leaves from {airports.city(leg.flight.from)}. "
-      "A swap needs both {if role is :crew { "crews" } else { "aircraft" }} there."
+      "A swap needs both {words.plural(role)} there."
     }
   </p>
 }
@@ -108,9 +108,7 @@ fn subject(role: Role, worker: Str) -> Text {
   if role is :crew { "Crew {worker}" } else { worker }
 }
 
-fn is_apart(obstacle: Obstacle) -> Bool {
-  obstacle is :refused(:not_together) | :crew_refused(:not_together)
-}
+fn is_apart(obstacle: Obstacle) -> Bool { obstacle is :refused(:not_together(_)) }
 
 // Where a worker is instead, as the flight leaves.
 fn elsewhere(forecast: Forecast, role: Role, worker: Str, moment: Int) -> Text {

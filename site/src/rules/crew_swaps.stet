@@ -1,16 +1,9 @@
 // Swapping two crews. Aircraft stay with their flights.
-import ./day { Airport, Crew, Day, Flight }
-import ./forecast { Forecast, Leg }
+import ./day { Crew, Day, Flight }
+import ./forecast { Forecast }
 import ./hours { is_out_of_hours, minutes_over }
 import ./rotas { adds_jumps_only_by_trade, does_no_harm, is_reached, keeps_rotas }
-import ./trades { Trade, is_meeting, is_trade_for, meeting, whereabouts }
-
-// `flight` and `leg` are as they would be after the swap, and `place` is where the crew would be.
-pub type Refusal =
-  | same_crew
-  | not_together
-  | jump(flight: Flight, place: Airport?)
-  | out_of_hours(leg: Leg, minutes: Int)
+import ./trades { Refusal, Trade, is_meeting, is_trade_for, meeting, whereabouts }
 
 // Whether a flight has a crew that it didn't have before.
 spec fn is_traded(before: Day, flight: Flight) -> Bool {
@@ -87,8 +80,8 @@ pub fn swap_for(forecast: Forecast, at: Size, other: Crew) -> Forecast {
     does_no_harm(forecast.day, result.day) and keeps_rotas(forecast.day, result.day, :aircraft)
   }
 
-  if forecast.legs[at].flight.crew == other.name { fail Refusal.same_crew }
-  after = traded(forecast, at, other) else fail Refusal.not_together
+  if forecast.legs[at].flight.crew == other.name { fail Refusal.same_worker(:crew) }
+  after = traded(forecast, at, other) else fail Refusal.not_together(:crew)
   check_traded(forecast.day, after)
   after
 }

@@ -1,6 +1,7 @@
 import ./clock
 import ./fixtures/builders { at, flight, fog }
 import ./fixtures/small_days { late_crew_day, with_reserve }
+import ./forecast { Leg }
 import ./scenario { Scenario }
 
 // Each flight's crew and departure, in the order of their numbers. Crew A is in Denver from 10:00
@@ -26,15 +27,15 @@ test "each crew works the rest of the other's day, and needs its own time betwee
 test "a crew at another airport is refused, as are the flight's own and one that's nowhere" {
   var day = late_crew_day()
   day.crews.push(Crew { name: "C", changeover: 30 })
-  expect swapped(day, 1, "B") fails :not_together
-  expect swapped(day, 2, "A") fails :same_crew
-  expect swapped(day, 2, "C") fails :not_together
+  expect swapped(day, 1, "B") fails :not_together(:crew)
+  expect swapped(day, 2, "A") fails :same_worker(:crew)
+  expect swapped(day, 2, "C") fails :not_together(:crew)
 }
 
 test "a crew that leaves before the other lands is refused" {
   var day = late_crew_day()
   day.flights[3].scheduled = at("09:59")
-  expect swapped(day, 2, "B") fails :not_together
+  expect swapped(day, 2, "B") fails :not_together(:crew)
   day.flights[3].scheduled = at("10:00")
   expect swapped(day, 2, "B") == ["A 08:00", "B 09:00", "B 12:00", "A 10:30"]
 }
@@ -59,7 +60,7 @@ test "a flight that's out of hours, but isn't traded, doesn't stop a swap" {
 
 test "a reserve is at its base from its start" {
   expect swapped(with_reserve(late_crew_day(), "10:30"), 2, "R")[1] == "R 10:30"
-  expect swapped(with_reserve(late_crew_day(), "10:31"), 2, "R") fails :not_together
+  expect swapped(with_reserve(late_crew_day(), "10:31"), 2, "R") fails :not_together(:crew)
 }
 
 test "a flight's own crew can't be swapped before its start" {
@@ -67,7 +68,7 @@ test "a flight's own crew can't be swapped before its start" {
   day.crews[1].start = at("10:30")
   expect swapped(day, 4, "A") == ["A 08:00", "B 10:30", "B 13:00", "A 11:00"]
   day.crews[1].start = at("10:31")
-  expect swapped(day, 4, "A") fails :not_together
+  expect swapped(day, 4, "A") fails :not_together(:crew)
 }
 
 test "crews that meet twice trade at the last meeting" {

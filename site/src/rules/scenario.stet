@@ -1,6 +1,7 @@
 // A day, and the moves that the controller is trying on it. The day itself is never changed by a
 // move, so any of them can be taken back, and each is checked again whenever the day changes.
 import json { Json }
+import ./aircraft_swaps
 import ./crew_swaps
 import ./day { Connection, Crew, Day, Flight, FlightNumber, Name, Role }
 import ./faults { SoundDay, is_coherent }
@@ -9,8 +10,7 @@ import ./order {
   follows_timetable, has_kept_turns, has_order, is_order, put_in_order, working_order,
 }
 import ./rotas { does_no_harm, keeps_rotas }
-import ./swaps
-import ./trades { is_trade_for }
+import ./trades { Refusal, is_trade_for }
 
 part proofs/scenario
 
@@ -50,8 +50,7 @@ pub Scenario is Json
 pub type Obstacle =
   | gone
   | deadlock(inbound: FlightNumber, outbound: FlightNumber)
-  | refused(swaps.Refusal)
-  | crew_refused(crew_swaps.Refusal)
+  | refused(Refusal)
 
 // `lapsed` has the positions of the `moves` that were left out, as they're no longer possible.
 pub data Outcome { forecast: Forecast, moves: List<Move>, lapsed: Map<Size, Obstacle> }
@@ -150,7 +149,7 @@ spec fn can_swap(forecast: Forecast, swap: Swap) -> Bool {
   at = forecast.day.position_of(swap.flight) else return false
   match swap.role {
     :aircraft => any other in forecast.day.aircraft {
-      other.tail == swap.worker and swaps.can_swap_for(forecast, at, other)
+      other.tail == swap.worker and aircraft_swaps.can_swap_for(forecast, at, other)
     }
     :crew => any other in forecast.day.crews {
       other.name == swap.worker and crew_swaps.can_swap_for(forecast, at, other)
@@ -387,11 +386,11 @@ pub fn with_swap(forecast: Forecast, swap: Swap) -> Forecast {
   match swap.role {
     :aircraft => {
       other = forecast.day.find_aircraft(swap.worker) else fail Obstacle.gone
-      swaps.swap_for(forecast, at, other) catch refusal { fail Obstacle.refused(refusal) }
+      aircraft_swaps.swap_for(forecast, at, other) catch refusal { fail Obstacle.refused(refusal) }
     }
     :crew => {
       other = forecast.day.find_crew(swap.worker) else fail Obstacle.gone
-      crew_swaps.swap_for(forecast, at, other) catch refusal { fail Obstacle.crew_refused(refusal) }
+      crew_swaps.swap_for(forecast, at, other) catch refusal { fail Obstacle.refused(refusal) }
     }
   }
 }

@@ -25,7 +25,7 @@ test "a swap lapses when the day changes so that the aircraft no longer meet" {
   expect departure(Scenario { day, moves }, 2) == "07:40"
 
   day.disruptions[0].until = at("07:30")
-  expect Scenario { day, moves }.play().lapsed.get(0) == Obstacle.refused(:not_together)
+  expect Scenario { day, moves }.play().lapsed.get(0) == Obstacle.refused(:not_together(:aircraft))
   expect departure(Scenario { day, moves }, 2) == "09:00"
 }
 
@@ -118,13 +118,11 @@ test "generated moves include swaps that are made, and swaps that lapse for each
         none => "made"
         some(:gone) => "gone"
         some(:deadlock(_, _)) => panic("only a hold can be a deadlock")
-        some(:refused(:same_aircraft)) => "same aircraft"
-        some(:refused(:not_together)) => "not together"
+        some(:refused(:same_worker(named))) => "same {named.name}"
+        some(:refused(:not_together(_))) => "not together"
         some(:refused(:unsuited(_, _))) => "unsuited"
-        some(:crew_refused(:same_crew)) => "same crew"
-        some(:crew_refused(:not_together)) => "not together"
-        some(:crew_refused(:jump(_, _))) => "jump"
-        some(:crew_refused(:out_of_hours(_, _))) => "out of hours"
+        some(:refused(:jump(_, _))) => "jump"
+        some(:refused(:out_of_hours(_, _))) => "out of hours"
       }
 
       seen.get_or_insert("{role.name} {fate}", 0) += 1

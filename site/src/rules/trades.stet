@@ -1,6 +1,6 @@
 // What swaps of aircraft and of crews have in common: when two workers are together, and how they
 // trade. From that moment, each works the rest of the other's day.
-import ./day { Airport, Day, Flight, Name, Role }
+import ./day { Aircraft, Airport, Day, Flight, Name, Role }
 import ./faults { is_coherent }
 import ./forecast { Forecast, Leg }
 import ./harms
@@ -10,6 +10,16 @@ import ./rotas {
 }
 
 part proofs/trades
+
+// Why two workers can't be swapped. Only an aircraft can be `unsuited`, and only a crew is refused
+// for a `jump` or for its hours. For those two, `flight` and `leg` are as they would be after the
+// swap, and `place` is where the crew would be.
+pub type Refusal =
+  | same_worker(Role)
+  | not_together(Role)
+  | unsuited(aircraft: Aircraft, flight: Flight)
+  | jump(flight: Flight, place: Airport?)
+  | out_of_hours(leg: Leg, minutes: Int)
 
 // Where a worker is at a moment, or none while it's in the air or has yet to start. It counts as on
 // the ground in the minute that it lands, and in the minute that it leaves.

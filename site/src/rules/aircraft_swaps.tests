@@ -25,15 +25,15 @@ test "a spare aircraft takes over, and the late one stays on the ground" {
 }
 
 test "an aircraft at another airport is refused, and so is the flight's own" {
-  expect swapped(hub_day(), 1, "B") fails :not_together
-  expect swapped(hub_day(), 2, "A") fails :same_aircraft
+  expect swapped(hub_day(), 1, "B") fails :not_together(:aircraft)
+  expect swapped(hub_day(), 2, "A") fails :same_worker(:aircraft)
 }
 
 test "an aircraft that leaves before the other lands is refused" {
   var day = hub_day()
   day.connections = []
   day.flights[3].scheduled = at("07:59")
-  expect swapped(day, 2, "C") fails :not_together
+  expect swapped(day, 2, "C") fails :not_together(:aircraft)
   day.flights[3].scheduled = at("08:00")
   expect swapped(day, 2, "C")[1] == "C 07:40"
 }

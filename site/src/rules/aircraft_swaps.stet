@@ -4,9 +4,9 @@ import ./faults { is_coherent }
 import ./forecast { Forecast }
 import ./links { is_in_working_order }
 import ./rotas { does_no_harm, keeps_rotas }
-import ./trades { Trade, are_together, is_meeting, is_trade, is_trade_for, meeting, whereabouts }
-
-pub type Refusal = same_aircraft | not_together | unsuited(aircraft: Aircraft, flight: Flight)
+import ./trades {
+  Refusal, Trade, are_together, is_meeting, is_trade, is_trade_for, meeting, whereabouts,
+}
 
 // Whether `taker` has the seats and the range for every flight that `giver` has still to make.
 spec fn can_take_over(forecast: Forecast, taker: Aircraft, giver: Aircraft, moment: Int) -> Bool {
@@ -36,9 +36,13 @@ pub fn swap(forecast: Forecast, first: Aircraft, second: Aircraft, moment: Int) 
   // A forecast can still be made.
   claim if succeeds { is_coherent(result) and is_in_working_order(result) }
 
-  if first.tail == second.tail { fail Refusal.same_aircraft }
-  airport = whereabouts(forecast, :aircraft, first.tail, moment) else fail Refusal.not_together
-  if whereabouts(forecast, :aircraft, second.tail, moment) != airport { fail Refusal.not_together }
+  if first.tail == second.tail { fail Refusal.same_worker(:aircraft) }
+  airport =
+    whereabouts(forecast, :aircraft, first.tail, moment) else fail Refusal.not_together(:aircraft)
+  if whereabouts(forecast, :aircraft, second.tail, moment) != airport {
+    fail Refusal.not_together(:aircraft)
+  }
+
   check_suits(forecast, second, first, moment)
   check_suits(forecast, first, second, moment)
   Trade { role: :aircraft, first: first.tail, second: second.tail, moment }.make(forecast)
@@ -89,7 +93,7 @@ pub fn swap_for(forecast: Forecast, at: Size, other: Aircraft) -> Forecast {
 
   own = forecast.day.find_aircraft(forecast.legs[at].flight.aircraft)
     else panic("an unknown aircraft")
-  moment = meeting(forecast, :aircraft, at, other.tail) else fail Refusal.not_together
+  moment = meeting(forecast, :aircraft, at, other.tail) else fail Refusal.not_together(:aircraft)
   proof trades.waits_in_one_place(forecast, :aircraft, at, moment)
   Forecast.of(swap(forecast, own, other, moment))
 }
