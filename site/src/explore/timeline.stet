@@ -3,16 +3,11 @@ import ../airports
 import ../desk
 import ../rules/causes { causes, downstream, upstream }
 import ../rules/clock
-import ../rules/day { Day, Flight }
+import ../rules/day { Day, Name, Role }
 import ../rules/forecast { Forecast, Leg }
 import ../rules/hours { minutes_over }
 import ../words
 import ./symbols { carrier }
-
-table Grouping | label: Str {
-  aircraft     | "By aircraft"
-  crew         | "By crew"
-}
 
 // These are in pixels.
 const lane_height = 46
@@ -34,27 +29,15 @@ fn Hours.count(self) -> Int { @last - @first }
 fn Hours.length(self, minutes: Int) -> F64 { F64(minutes) * 100.0 / F64(@count() * 60) }
 fn Hours.place(self, minute: Int) -> F64 { @length(minute - @first * 60) }
 
-fn Grouping.lanes(self, day: Day) -> List<Text> {
-  match self {
-    :aircraft => day.aircraft.map(it => it.tail)
-    :crew => day.crews.map(it => it.name)
-  }
-}
-
-// How far down the lane of a flight begins.
-fn Grouping.top(self, day: Day, flight: Flight) -> Int {
-  lane = match self {
-    :aircraft => day.aircraft.find_where(it => it.tail == flight.aircraft)
-    :crew => day.crews.find_where(it => it.name == flight.crew)
-  }
-
-  lane_height * (lane else panic("every flight has an aircraft and a crew"))
+// How far down a worker's lane begins.
+fn top_of(lanes: [Name], worker: Str) -> Int {
+  lane_height * (lanes.find_where(it => it == worker) else panic("every worker has a lane"))
 }
 
 pub view Timeline(forecast: Forecast, at: Size) {
-  var grouping = Grouping.aircraft
+  var role = Role.aircraft
   live hours = hours_of(forecast)
-  live lanes = @grouping.lanes(forecast.day)
+  live lanes = forecast.day.workers(@role)
   live trail = upstream(forecast, at).keys() + downstream(forecast, at)
 
   // On a narrow screen, it opens at the centered flight.
@@ -74,9 +57,9 @@ pub view Timeline(forecast: Forecast, at: Size) {
         "Up to flight {forecast.legs[at].flight.number}"
       </button>
       <div class="segmented" role="group" aria-label="Lanes">
-        for choice in Grouping.all {
-          <button class="small" aria-pressed={choice == @grouping} on.click={@grouping = choice}>
-            {choice.label}
+        for choice in Role.all {
+          <button class="small" aria-pressed={choice == @role} on.click={@role = choice}>
+            "By {choice.name}"
           </button>
         }
       </div>
@@ -86,7 +69,7 @@ pub view Timeline(forecast: Forecast, at: Size) {
         for lane, name in @lanes key name {
           <div style.height="{lane_height}px">
             <span>{name}</span>
-            if @grouping is :crew and words.hours(forecast.day.crews[lane]) is some(text) {
+            if @role is :crew and words.hours(forecast.day.crews[lane]) is some(text) {
               <small>{text}</small>
             }
           </div>
@@ -100,17 +83,17 @@ pub view Timeline(forecast: Forecast, at: Size) {
         for hour in @hours.first..@hours.last {
           <span class="hour" style.left="{@hours.place(hour * 60)}%">{clock.time(hour * 60)}</span>
         }
-        match @grouping {
+        match @role {
           :aircraft => <Spares day={forecast.day}/>
           :crew => <Duties day={forecast.day} hours={@hours}/>
         }
-        <Threads forecast={forecast} trail={@trail} hours={@hours} grouping={@grouping}/>
+        <Threads forecast={forecast} trail={@trail} hours={@hours} lanes={@lanes} role={@role}/>
         for position, leg in forecast.legs key leg.flight.number {
           <Bar
             leg={leg}
             overrun={minutes_over(forecast, leg)}
             hours={@hours}
-            top={@grouping.top(forecast.day, leg.flight)}
+            top={top_of(@lanes, leg.flight.worker(@role))}
             is_centered={position == at}
             is_on_trail={@trail.any(it => it == position)}
           />
@@ -203,7 +186,7 @@ view Bar(leg: Leg, overrun: Int?, hours: Hours, top: Int, is_centered: Bool, is_
 }
 
 // A line from each landing on the trail to the departure that it holds up.
-view Threads(forecast: Forecast, trail: [Size], hours: Hours, grouping: Grouping) {
+view Threads(forecast: Forecast, trail: [Size], hours: Hours, lanes: [Name], role: Role) {
   <svg class="threads" viewBox="0 0 100 1" preserveAspectRatio="none" aria-hidden="true">
     for to in trail {
       for index, link in causes(forecast, to) key index {
@@ -214,8 +197,8 @@ view Threads(forecast: Forecast, trail: [Size], hours: Hours, grouping: Grouping
 
         // Tied causes run side by side, so that neither hides the other.
         down = lane_height / 2 + index * thread_gap
-        y1 = grouping.top(forecast.day, before.flight) + down
-        y2 = grouping.top(forecast.day, after.flight) + down
+        y1 = top_of(lanes, before.flight.worker(role)) + down
+        y2 = top_of(lanes, after.flight.worker(role)) + down
         <path data-carrier={carrier(link).name} d="M{x1} {y1} C{x2} {y1} {x1} {y2} {x2} {y2}"/>
       }
     }
