@@ -8,7 +8,8 @@ import ./rules/day { Day }
 import ./rules/faults { Fault, SoundDay }
 import ./rules/forecast { Forecast }
 import ./rules/keeping { kept_day }
-import ./rules/scenario { Move, Scenario }
+import ./rules/moves { Move }
+import ./rules/scenario { Scenario }
 import ./sample
 
 pub const storage_key = "scenario"

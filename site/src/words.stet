@@ -6,7 +6,7 @@ import ./rules/day { Crew, Flight, Grounding, Role }
 import ./rules/doubts
 import ./rules/forecast { Forecast, Leg }
 import ./rules/links { Link }
-import ./rules/scenario { Move, Obstacle }
+import ./rules/moves { Move, Obstacle }
 
 pub fn minutes(count: Int) -> Text { count.with_noun("minute") }
 

@@ -5,7 +5,7 @@ import ../desk
 import ../rules/effects { Effect, passengers_on, total_delay }
 import ../rules/forecast { Forecast }
 import ../rules/hours { minutes_over, out_of_hours }
-import ../rules/scenario { Move, Obstacle }
+import ../rules/moves { Move, Obstacle }
 import ../words
 import ./tradeoff { Tradeoff }
 

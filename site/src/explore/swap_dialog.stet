@@ -4,8 +4,8 @@ import ../airports
 import ../rules/clock
 import ../rules/day { Day, Flight, Role }
 import ../rules/forecast { Forecast }
+import ../rules/moves { Obstacle }
 import ../rules/offers { SwapOffer, swap_choices }
-import ../rules/scenario { Obstacle }
 import ../rules/trades { on_ground_from, whereabouts }
 import ../words
 import ./tradeoff { Tradeoff, try_move }

@@ -3,7 +3,7 @@ import widgets/toasts
 import ../desk
 import ../rules/day { Connection }
 import ../rules/effects { Effect, passengers_on }
-import ../rules/scenario { Move }
+import ../rules/moves { Move }
 import ../words
 
 type Tone = gain | loss | neither

@@ -5,8 +5,9 @@ import ./day { Name, Role }
 import ./forecast { Forecast, Leg }
 import ./hours { minutes_over }
 import ./links { Link }
+import ./moves { Move, Swap }
 import ./reach { is_grounding, links_behind, pivotal_holds }
-import ./scenario { Move, Outcome, Scenario, Swap, toggle }
+import ./scenario { Outcome, Scenario, toggle }
 import ./trades { on_ground_from }
 
 // A flight on the trail, by its position, with its causes.

@@ -62,6 +62,6 @@ test "no move that's skipped would have helped, where later holds have changed w
 ) {
   var day = odd_day(seed)
   for edit it in day.connections { (it.is_held, it.transfer) = (false, it.transfer + 60) }
-  swaps = random_moves(day, picks, 6).filter(it => it is not :hold(_, _, _))
+  swaps = random_moves(day, picks, 6).filter(it => it.kind() is :swap)
   expect_none_left_out(Scenario { day, moves: swaps + day.connections.map(toggle) })
 }

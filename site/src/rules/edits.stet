@@ -3,7 +3,7 @@
 // if `was` is out of date. The caller checks the result for faults.
 import ./day { Aircraft, Connection, Crew, Day, Disruption, Flight, FlightNumber }
 import ./faults { Fault }
-import ./scenario { Move }
+import ./moves { Move }
 
 pub fn put_flight(edit day: Day, edit moves: List<Move>, was: Flight?, take flight: Flight) {
   now = flight.number

@@ -2,7 +2,8 @@
 import ./day { Connection, FlightNumber }
 import ./forecast { Forecast, is_missed }
 import ./hours { has_out_of_hours, minutes_over, out_of_hours }
-import ./scenario { Outcome, Scenario, is_undone }
+import ./moves { Move }
+import ./scenario { Outcome, Scenario, is_released_later }
 
 // `minutes_saved` is negative for a change that adds delay. `lost` are the connections that are
 // only missed after the change, and `rescued` are those that were only missed before it. The
@@ -133,7 +134,7 @@ pub fn of_move(before: Outcome, after: Outcome) -> Effect {
 fn swaps_made(outcome: Outcome) -> List<Size> {
   var made = List<Size>(), place: Size = 0
   for index, move in outcome.moves {
-    if move is :hold(_, _, _) { continue }
+    if move.kind() is not :swap { continue }
     if not outcome.lapsed.has(index) { made.push(place) }
     place += 1
   }
@@ -142,18 +143,26 @@ fn swaps_made(outcome: Outcome) -> List<Size> {
 }
 
 // What each move adds to the ones before it, so that their minutes add up to the whole saving. A
-// move that has lapsed adds nothing. If a swap needs a later hold, the holds are counted first, and
-// if a hold needs a later release, the releases are counted before those.
+// move that has lapsed adds nothing. They're counted in the order that they were tried in, unless
+// one of them is only possible because of a later one.
 pub fn of_each_move(scenario: Scenario) -> List<Effect> {
   lapsed = scenario.play().lapsed
   as_tried = List.filled_by(scenario.moves.size, it => Size(it)).filter(it => not lapsed.has(it))
-  if shares(scenario, as_tried) is some(found) { return found }
-  holds_first = as_tried.sorted_by(it => scenario.moves[it] is not :hold(_, _, _))
-  if shares(scenario, holds_first) is some(found) { return found }
-  as_played = holds_first
-    .filter(it => not is_undone(scenario.moves, it))
-    .sorted_by(it => scenario.moves[it] is not :hold(_, _, false))
-  shares(scenario, as_played) else panic("this is the order in which they were played")
+  shares(scenario, as_tried)
+    else shares(scenario, with_swaps_last(scenario.moves, as_tried))
+    else shares(scenario, as_played(scenario.moves, as_tried))
+    else panic("this is the order in which they were played")
+}
+
+// This order is for when a swap needs a later hold or release. Those keep their own order.
+fn with_swaps_last(moves: [Move], positions: [Size]) -> List<Size> {
+  positions.sorted_by(it => moves[it].kind() is :swap)
+}
+
+// This one is for when a hold needs a later release. It's how `Scenario.play` goes: the releases,
+// then the holds that last, and then the swaps.
+fn as_played(moves: [Move], positions: [Size]) -> List<Size> {
+  positions.filter(it => not is_released_later(moves, it)).sorted_by(it => Int(moves[it].kind()))
 }
 
 // Makes the moves at these positions one at a time. It's none if any is impossible along the way.

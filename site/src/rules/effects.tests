@@ -3,9 +3,9 @@ import ./fixtures/builders { at }
 import ./fixtures/generated { knotted_day, odd_day, random_day, random_holds, random_moves }
 import ./fixtures/small_days { hub_day, late_crew_day, with_reserve }
 import ./model { Model }
-import ./scenario { Move, toggle }
+import ./scenario { toggle }
 
-fn effect_of(scenario: Scenario, move: scenario.Move) -> Effect {
+fn effect_of(scenario: Scenario, move: Move) -> Effect {
   of_move(scenario.play(), scenario.preview(move))
 }
 
@@ -137,11 +137,11 @@ test "a swap's share is what it saves on a day where it can really be made" (
   // The holds go last, as when each is released and made again, so a swap may need a later one.
   day = odd_day(seed)
   for count in [4, 8, 12] {
-    moves = random_moves(day, picks, count).sorted_by(it => it is :hold(_, _, _))
+    moves = random_moves(day, picks, count).sorted_by(it => it.kind() is not :swap)
     (found, struck_out) = (of_each_move(Scenario { day, moves }), Model.of(day, moves).struck_out)
     made = List.filled_by(moves.size, it => it).filter(it => not struck_out.has(it))
-    holds = made.map(it => moves[it]).filter(it => it is :hold(_, _, _))
-    for index in made.filter(it => moves[it] is not :hold(_, _, _)) {
+    holds = made.map(it => moves[it]).filter(it => it.kind() is not :swap)
+    for index in made.filter(it => moves[it].kind() is :swap) {
       earlier = made.filter(it => it < index).map(it => moves[it])
       expect [earlier, holds + earlier].any(
         others => saving(day, others, moves[index]) == found[index].minutes_saved

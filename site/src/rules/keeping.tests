@@ -7,8 +7,9 @@ import ./fixtures/departures { departures_by_number }
 import ./fixtures/generated { odd_day, random_moves }
 import ./fixtures/small_days { late_crew_day, overtaken_day, with_reserve }
 import ./model { Model }
+import ./moves { Move }
 import ./order { has_kept_turns }
-import ./scenario { Move, Scenario }
+import ./scenario { Scenario }
 
 fn kept(day: Day, moves: List<Move>) -> Day {
   kept_day(day, Scenario { day, moves }.play().forecast)
@@ -71,7 +72,7 @@ test "a later swap does the same whether or not the earlier moves were kept" (
 ) {
   day = odd_day(seed)
   moves = random_moves(day, picks, 8)
-  later = random_moves(kept(day, moves), picks +% 1, 8).filter(it => it is not :hold(_, _, _))
+  later = random_moves(kept(day, moves), picks +% 1, 8).filter(it => it.kind() is :swap)
   (with_all, with_rest) = (Model.of(day, moves + later), Model.of(kept(day, moves), later))
   expect with_rest.departures() == with_all.departures()
   expect with_rest.tails() == with_all.tails() and with_rest.crews() == with_all.crews()

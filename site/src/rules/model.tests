@@ -2,7 +2,7 @@
 // working order: each aircraft and crew has a list of its own, and a swap cuts and joins two of
 // those.
 import ./day { Aircraft, Connection, Crew, Day, Flight }
-import ./scenario { Move }
+import ./moves { Move }
 
 // `rotas` has each aircraft's flights by its tail, and `duties` has each crew's by its name.
 // `struck_out` has positions among the moves.

@@ -4,7 +4,8 @@ import ./day { Flight, Name, Role }
 import ./effects { Effect, passengers_on }
 import ./forecast { Forecast }
 import ./hours { minutes_over }
-import ./scenario { Move, Obstacle, Outcome, Scenario, Swap, with_swap }
+import ./moves { Move, Obstacle, Swap }
+import ./scenario { Outcome, Scenario, with_swap }
 
 // `departure` is when the flight in question would then leave.
 pub data Offer { move: Move, departure: Int, effect: Effect }

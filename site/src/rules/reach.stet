@@ -6,7 +6,8 @@ import ./day { Day }
 import ./forecast { Forecast, Wait, first_free_minute }
 import ./hours { minutes_over }
 import ./links { Link }
-import ./scenario { Outcome, Scenario, Swap, with_swap }
+import ./moves { Swap }
+import ./scenario { Outcome, Scenario, with_swap }
 
 pub fn is_grounding(forecast: Forecast, link: Link) -> Bool {
   link is :disruption(index) and forecast.day.disruptions[index].grounding is not none

@@ -35,7 +35,7 @@ test "only a pivotal hold's release changes a swap, whether that stands or is st
 ) {
   var day = odd_day(seed)
   for edit it in day.connections { (it.is_held, it.transfer) = (false, it.transfer + 60) }
-  swaps = random_moves(day, picks, 8).filter(it => it.as_swap() is not none)
+  swaps = random_moves(day, picks, 8).filter(it => it.kind() is :swap)
   for edit it in day.connections { it.is_held = true }
   expect_only_pivots_to_matter(Scenario { day, moves: swaps })
   expect_only_pivots_to_matter(Scenario { day, moves: random_moves(day, picks, 8) })

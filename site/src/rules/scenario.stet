@@ -3,54 +3,20 @@
 import json { Json }
 import ./aircraft_swaps
 import ./crew_swaps
-import ./day { Connection, Crew, Day, Flight, FlightNumber, Name, Role }
+import ./day { Connection, Crew, Day, Flight, FlightNumber, Role }
 import ./faults { SoundDay, is_coherent }
 import ./forecast { Forecast }
+import ./moves { Move, Obstacle, Swap }
 import ./order {
   follows_timetable, has_kept_turns, has_order, is_order, put_in_order, working_order,
 }
 import ./rotas { does_no_harm, keeps_rotas }
-import ./trades { Refusal, is_trade_for }
+import ./trades { is_trade_for }
 
 part proofs/scenario
 
-// `hold` makes a flight wait for connecting passengers, or with `is_held: false` releases it.
-pub type Move =
-  | hold(inbound: FlightNumber, outbound: FlightNumber, is_held: Bool)
-  | swap(flight: FlightNumber, tail: Name)
-  | swap_crew(flight: FlightNumber, crew: Name)
-
-// A swap of either kind, which gives a flight to another worker.
-pub data Swap { role: Role, flight: FlightNumber, worker: Name }
-
-pub fn Move.as_swap(self) -> Swap? {
-  claim match result {
-    some(swap) => swap.as_move() == self
-    none => self is :hold(_, _, _)
-  }
-
-  match self {
-    :hold(_, _, _) => none
-    :swap(flight, worker) => Swap { role: :aircraft, flight, worker }
-    :swap_crew(flight, worker) => Swap { role: :crew, flight, worker }
-  }
-}
-
-pub fn Swap.as_move(self) -> Move {
-  match @role {
-    :aircraft => :swap(@flight, @worker)
-    :crew => :swap_crew(@flight, @worker)
-  }
-}
-
 pub data Scenario { day: SoundDay, moves: List<Move> = [] }
 pub Scenario is Json
-
-// Why a move can't be made. A hold is a `deadlock` if it would leave a flight waiting for itself.
-pub type Obstacle =
-  | gone
-  | deadlock(inbound: FlightNumber, outbound: FlightNumber)
-  | refused(Refusal)
 
 // `lapsed` has the positions of the `moves` that were left out, as they're no longer possible.
 pub data Outcome { forecast: Forecast, moves: List<Move>, lapsed: Map<Size, Obstacle> }
@@ -76,7 +42,7 @@ spec fn has_holds(day: Day, moves: [Move], held: Day) -> Bool {
     }
 }
 
-// Whether the move at `index` is a hold that no later release undoes.
+// Whether the move at `index` is a hold that no later move releases.
 spec fn is_lasting_hold(moves: [Move], index: Size) -> Bool {
   require index < moves.size
 
@@ -107,7 +73,7 @@ spec fn with_hold(connections: [Connection], move: Move) -> [Connection] {
 }
 
 spec fn is_deadlock(flights: [Flight], connections: [Connection], move: Move) -> Bool {
-  move is :hold(_, _, true) and not has_order(flights, with_hold(connections, move))
+  move.kind() is :hold and not has_order(flights, with_hold(connections, move))
 }
 
 // Whether `based` is the crew with its own base, or else with the airport that its first entered
@@ -253,7 +219,7 @@ pub fn Scenario.play(self) -> Outcome {
   spec standing = result.forecast.day.connections
   claim has_all_it_can(@day, @moves, standing)
   claim every index, move in @moves {
-    if move is :hold(_, _, _) and result.lapsed.has(index) {
+    if move.kind() is not :swap and result.lapsed.has(index) {
       is_lost_hold(@day, move) or is_deadlock(@day.flights, standing, move)
     }
   }
@@ -329,7 +295,7 @@ fn Scenario.with_holds(self, edit lapsed: Map<Size, Obstacle>) -> Day {
       continue
     }
 
-    if not is_held or is_undone(@moves, index) { continue }
+    if not is_held or is_released_later(@moves, index) { continue }
     hold(edit day, found) catch obstacle { lapsed[index] = obstacle }
   }
 
@@ -338,7 +304,7 @@ fn Scenario.with_holds(self, edit lapsed: Map<Size, Obstacle>) -> Day {
 
 // Whether the move at `index` is a hold that a later move releases. `add` leaves no such pair, but
 // renumbering a flight can bring an old move onto a connection that has another.
-pub fn is_undone(moves: [Move], index: Size) -> Bool {
+pub fn is_released_later(moves: [Move], index: Size) -> Bool {
   require index < moves.size
 
   moves[index] is :hold(inbound, outbound, true)
@@ -399,13 +365,13 @@ pub fn with_swap(forecast: Forecast, swap: Swap) -> Forecast {
 // last.
 pub spec fn is_added(before: Scenario, move: Move, after: Scenario) -> Bool {
   after.day == before.day
-    and after.moves.filter(is_a_swap) == (before.moves + [move]).filter(is_a_swap)
+    and swaps_among(after.moves) == swaps_among(before.moves + [move])
     and every connection in before.day.connections {
       is_held_after(connection, after.moves) == is_held_after(connection, before.moves + [move])
     }
 }
 
-spec fn is_a_swap(move: Move) -> Bool { move is not :hold(_, _, _) }
+spec fn swaps_among(moves: [Move]) -> [Move] { moves.filter(it => it.kind() is :swap) }
 
 // Adds a move. A hold and a release of the same connection cancel out.
 pub fn Scenario.add(edit self, move: Move) {

@@ -54,7 +54,7 @@ proof fn dropping_holds_keeps_swaps(
     it => it != Move.hold(inbound, outbound, is_held)
       and it != Move.hold(inbound, outbound, not is_held)
   )
-  claim kept.filter(is_a_swap) == moves.filter(is_a_swap)
+  claim swaps_among(kept) == swaps_among(moves)
 
   decreases moves.size
 
@@ -99,7 +99,7 @@ proof fn only_holds_change(day: Day, moves: [Move], count: Size) {
 }
 
 proof fn deadlock_lasts(flights: [Flight], before: [Connection], made: Move, refused: Move) {
-  require made is :hold(_, _, true)
+  require made.kind() is :hold
   claim if is_deadlock(flights, before, refused) {
     is_deadlock(flights, with_hold(before, made), refused)
   }
