@@ -6,7 +6,7 @@ import ../rules/clock
 import ../rules/day { Connection, Role }
 import ../rules/effects
 import ../rules/forecast { Forecast, Leg }
-import ../rules/scenario { toggle }
+import ../rules/holds { toggle }
 import ../words
 import ./neighbors { Neighbor }
 import ./swap_dialog { SwapDialog }

@@ -3,11 +3,12 @@
 import ./causes { causes, downstream, upstream }
 import ./day { Name, Role }
 import ./forecast { Forecast, Leg }
+import ./holds { toggle }
 import ./hours { minutes_over }
 import ./links { Link }
 import ./moves { Move, Swap }
 import ./reach { is_grounding, links_behind, pivotal_holds }
-import ./scenario { Outcome, Scenario, toggle }
+import ./scenario { Outcome, Scenario }
 import ./trades { on_ground_from }
 
 // A flight on the trail, by its position, with its causes.

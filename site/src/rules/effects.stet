@@ -1,9 +1,10 @@
 // What a change does to the day.
 import ./day { Connection, FlightNumber }
 import ./forecast { Forecast, is_missed }
+import ./holds { is_released_later }
 import ./hours { has_out_of_hours, minutes_over, out_of_hours }
 import ./moves { Move }
-import ./scenario { Outcome, Scenario, is_released_later }
+import ./scenario { Outcome, Scenario }
 
 // `minutes_saved` is negative for a change that adds delay. `lost` are the connections that are
 // only missed after the change, and `rescued` are those that were only missed before it. The

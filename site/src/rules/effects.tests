@@ -2,8 +2,8 @@ import ./day { Day }
 import ./fixtures/builders { at }
 import ./fixtures/generated { knotted_day, odd_day, random_day, random_holds, random_moves }
 import ./fixtures/small_days { hub_day, late_crew_day, with_reserve }
+import ./holds { toggle }
 import ./model { Model }
-import ./scenario { toggle }
 
 fn effect_of(scenario: Scenario, move: Move) -> Effect {
   of_move(scenario.play(), scenario.preview(move))

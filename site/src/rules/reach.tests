@@ -1,5 +1,5 @@
 import ./fixtures/generated { knotted_day, odd_day, random_holds, random_moves }
-import ./scenario { toggle }
+import ./holds { toggle }
 
 test "the quick departures without a hold are those of a new forecast" (seed: u32) {
   scenario = Scenario { day: odd_day(seed) }

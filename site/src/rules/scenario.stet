@@ -6,10 +6,12 @@ import ./crew_swaps
 import ./day { Connection, Crew, Day, Flight, FlightNumber, Role }
 import ./faults { SoundDay, is_coherent }
 import ./forecast { Forecast }
-import ./moves { Move, Obstacle, Swap }
-import ./order {
-  follows_timetable, has_kept_turns, has_order, is_order, put_in_order, working_order,
+import ./holds {
+  connections_after, has_all_it_can, has_holds, is_deadlock, is_held_after, is_impossible_hold,
+  is_lost_hold, with_holds,
 }
+import ./moves { Move, Obstacle, Swap }
+import ./order { follows_timetable, has_kept_turns, is_order, put_in_order }
 import ./rotas { does_no_harm, keeps_rotas }
 import ./trades { is_trade_for }
 
@@ -20,61 +22,6 @@ pub Scenario is Json
 
 // `lapsed` has the positions of the `moves` that were left out, as they're no longer possible.
 pub data Outcome { forecast: Forecast, moves: List<Move>, lapsed: Map<Size, Obstacle> }
-
-// A connection is held as its last hold or release says, or if it has none, as it was entered.
-spec fn is_held_after(connection: Connection, moves: [Move]) -> Bool {
-  last = moves.last() else return connection.is_held
-  if last is :hold(inbound, outbound, is_held)
-      and inbound == connection.inbound
-      and outbound == connection.outbound {
-    return is_held
-  }
-
-  is_held_after(connection, moves[..moves.size - 1])
-}
-
-// Whether `held` is the day with the holds and releases among `moves`, and no other change.
-spec fn has_holds(day: Day, moves: [Move], held: Day) -> Bool {
-  held == Day { ..day, connections: held.connections }
-    and held.connections.size == day.connections.size
-    and every index, it in day.connections {
-      held.connections[index] == Connection { ..it, is_held: is_held_after(it, moves) }
-    }
-}
-
-// Whether the move at `index` is a hold that no later move releases.
-spec fn is_lasting_hold(moves: [Move], index: Size) -> Bool {
-  require index < moves.size
-
-  moves[index] is :hold(inbound, outbound, true)
-    and every later in index + 1..moves.size { moves[later] != :hold(inbound, outbound, false) }
-}
-
-// The connections once every release has been made, and then each hold among the first `count`
-// moves in turn, but for any deadlock.
-spec fn connections_after(day: Day, moves: [Move], count: Size) -> [Connection] {
-  require count <= moves.size
-  decreases count
-
-  if count == 0 {
-    return day.connections.map(it => Connection {
-      ..it,
-      is_held: it.is_held and not moves.has(:hold(it.inbound, it.outbound, false)),
-    })
-  }
-
-  (before, move) = (connections_after(day, moves, count - 1), moves[count - 1])
-  is_made = is_lasting_hold(moves, count - 1) and not is_deadlock(day.flights, before, move)
-  if is_made { with_hold(before, move) } else { before }
-}
-
-spec fn with_hold(connections: [Connection], move: Move) -> [Connection] {
-  connections.map(it => Connection { ..it, is_held: is_held_after(it, [move]) })
-}
-
-spec fn is_deadlock(flights: [Flight], connections: [Connection], move: Move) -> Bool {
-  move.kind() is :hold and not has_order(flights, with_hold(connections, move))
-}
 
 // Whether `based` is the crew with its own base, or else with the airport that its first entered
 // flight leaves from, if it has a flight. The flights are in working order.
@@ -157,24 +104,11 @@ spec fn is_judged_right(
   require index < scenario.moves.size
 
   moves = scenario.moves
-  swap = moves[index].as_swap() else return has_lapsed == is_impossible_hold(scenario, index)
+  swap =
+    moves[index].as_swap() else return has_lapsed == is_impossible_hold(scenario.day, moves, index)
   any before: Forecast {
     is_replay(start, moves[..index], before) and has_lapsed == not can_swap(before, swap)
   }
-}
-
-spec fn is_impossible_hold(scenario: Scenario, index: Size) -> Bool {
-  require index < scenario.moves.size
-
-  (day, moves) = (scenario.day, scenario.moves)
-  is_lost_hold(day, moves[index])
-    or (is_lasting_hold(moves, index)
-      and is_deadlock(day.flights, connections_after(day, moves, index), moves[index]))
-}
-
-spec fn is_lost_hold(day: Day, move: Move) -> Bool {
-  move is :hold(inbound, outbound, _)
-    and not day.connections.any(it => it.inbound == inbound and it.outbound == outbound)
 }
 
 // Only a swap of aircraft changes an aircraft's flights or their order, and the same goes for
@@ -182,16 +116,6 @@ spec fn is_lost_hold(day: Day, move: Move) -> Bool {
 spec fn keeps_unswapped_rotas(start: Day, moves: [Move], end: Day) -> Bool {
   every role: Role {
     moves.any(it => it.as_swap()?.role == role) or keeps_rotas(start, end, role)
-  }
-}
-
-// Whether each connection is held as its last move says, unless that would be a deadlock beside the
-// holds that stand. The order of the list has no other part in it.
-spec fn has_all_it_can(day: Day, moves: [Move], standing: [Connection]) -> Bool {
-  standing.size == day.connections.size and every index, it in day.connections {
-    standing[index].is_held
-      == (is_held_after(it, moves)
-        and not is_deadlock(day.flights, standing, :hold(it.inbound, it.outbound, true)))
   }
 }
 
@@ -225,8 +149,8 @@ pub fn Scenario.play(self) -> Outcome {
   }
 
   var lapsed = Map<Size, Obstacle>()
-  var day = @with_holds(edit lapsed)
-  proof holds_are_all_they_can_be(@day, @moves, day)
+  var day = with_holds(@day, @moves, edit lapsed)
+  proof holds.holds_are_all_they_can_be(@day, @moves, day)
   put_in_order(edit day)
   day.crews = day.crews.map(crew => with_base(day.flights, crew))
   var forecast = Forecast.of(day)
@@ -239,7 +163,7 @@ pub fn Scenario.play(self) -> Outcome {
     invariant every at in 0..index { is_judged_right(self, start, at, lapsed.has(at)) }
     invariant every at: Size {
       if at >= index {
-        lapsed.has(at) == (at < @moves.size and is_impossible_hold(self, at))
+        lapsed.has(at) == (at < @moves.size and is_impossible_hold(@day, @moves, at))
       }
     }
 
@@ -258,78 +182,6 @@ pub fn Scenario.play(self) -> Outcome {
   }
 
   Outcome { forecast, moves: @moves, lapsed }
-}
-
-// The day with its releases and holds. The releases go first, wherever they are in the list, since
-// one can make a hold possible.
-fn Scenario.with_holds(self, edit lapsed: Map<Size, Obstacle>) -> Day {
-  proved require lapsed.size == 0
-  claim never panics
-  claim result == Day { ..@day, connections: result.connections }
-  claim result.connections == connections_after(@day, @moves, @moves.size)
-  claim is_coherent(result) and has_order(result.flights, result.connections)
-  claim every at: Size {
-    lapsed.has(at) == (at < @moves.size and is_impossible_hold(self, at))
-  }
-
-  var day: Day = @day
-  day.connections = day.connections.map(it => {
-    is_released = @moves.any(move => move == :hold(it.inbound, it.outbound, false))
-    Connection { ..it, is_held: it.is_held and not is_released }
-  })
-
-  prove identical(day.connections, connections_after(@day, @moves, 0))
-  proof order.fewer_holds_keep_an_order(day.flights, @day.connections, day.connections)
-  for index, move in @moves {
-    invariant day == Day { ..@day, connections: day.connections }
-    invariant day.connections == connections_after(@day, @moves, index)
-    invariant is_coherent(day) and has_order(day.flights, day.connections)
-    invariant every at: Size {
-      lapsed.has(at) == (at < index and is_impossible_hold(self, at))
-    }
-
-    proof only_holds_change(@day, @moves, index)
-    :hold(inbound, outbound, is_held) = move else continue
-    found = day.connections.find_where(it => it.joins(inbound, outbound)) else {
-      lapsed[index] = :gone
-      continue
-    }
-
-    if not is_held or is_released_later(@moves, index) { continue }
-    hold(edit day, found) catch obstacle { lapsed[index] = obstacle }
-  }
-
-  day
-}
-
-// Whether the move at `index` is a hold that a later move releases. `add` leaves no such pair, but
-// renumbering a flight can bring an old move onto a connection that has another.
-pub fn is_released_later(moves: [Move], index: Size) -> Bool {
-  require index < moves.size
-
-  moves[index] is :hold(inbound, outbound, true)
-    and moves[index + 1..].has(:hold(inbound, outbound, false))
-}
-
-fn hold(edit day: Day, at: Size) {
-  proved require at < day.connections.size
-  proved require is_coherent(day) and has_order(day.flights, day.connections)
-  spec move = Move.hold((old day).connections[at].inbound, (old day).connections[at].outbound, true)
-  claim never panics
-  claim fails == is_deadlock(day.flights, (old day).connections, move)
-  claim day == Day { ..old day, connections: day.connections }
-  claim day.connections
-    == if fails { (old day).connections } else { with_hold((old day).connections, move) }
-  claim is_coherent(day) and has_order(day.flights, day.connections)
-
-  day.connections[at].is_held = true
-  prove identical(day.connections, with_hold((old day).connections, move))
-  proof order.timetable_is_an_order(day)
-  if not has_kept_turns(day.flights) { return }
-  _ = working_order(day) catch _ {
-    day.connections[at].is_held = false
-    fail Obstacle.deadlock(day.connections[at].inbound, day.connections[at].outbound)
-  }
 }
 
 // Why a move was struck out, if it's among those that were played.
@@ -395,13 +247,6 @@ pub fn Scenario.add(edit self, move: Move) {
   }
 
   @moves.push(move)
-}
-
-// The move that releases a held connection, or holds one that isn't.
-pub fn toggle(connection: Connection) -> Move {
-  claim is_held_after(connection, [result]) != connection.is_held
-
-  :hold(connection.inbound, connection.outbound, not connection.is_held)
 }
 
 // How the day would go after one more move. It isn't canceled against an earlier one, as in `add`,

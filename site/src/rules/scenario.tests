@@ -3,6 +3,7 @@ import ./fixtures/builders { at }
 import ./fixtures/departures { departures_by_number }
 import ./fixtures/generated { knotted_day, odd_day, random_holds, random_moves, with_random_turns }
 import ./fixtures/small_days { hub_day, late_crew_day, turned_day, with_reserve }
+import ./holds { toggle }
 import ./model { Model }
 
 fn departure(scenario: Scenario, number: Int) -> Text {
