@@ -5,7 +5,8 @@ import ./effects { Effect, passengers_on }
 import ./forecast { Forecast }
 import ./hours { minutes_over }
 import ./moves { Move, Obstacle, Swap }
-import ./scenario { Outcome, Scenario, with_swap }
+import ./scenario { Outcome, Scenario }
+import ./swaps { with_swap }
 
 // `departure` is when the flight in question would then leave.
 pub data Offer { move: Move, departure: Int, effect: Effect }

@@ -7,7 +7,8 @@ import ./forecast { Forecast, Wait, first_free_minute }
 import ./hours { minutes_over }
 import ./links { Link }
 import ./moves { Swap }
-import ./scenario { Outcome, Scenario, with_swap }
+import ./scenario { Outcome, Scenario }
+import ./swaps { with_swap }
 
 pub fn is_grounding(forecast: Forecast, link: Link) -> Bool {
   link is :disruption(index) and forecast.day.disruptions[index].grounding is not none

@@ -1,136 +1,26 @@
 // A day, and the moves that the controller is trying on it. The day itself is never changed by a
 // move, so any of them can be taken back, and each is checked again whenever the day changes.
 import json { Json }
-import ./aircraft_swaps
-import ./crew_swaps
-import ./day { Connection, Crew, Day, Flight, FlightNumber, Role }
+import ./bases { has_its_base, with_base }
+import ./day { Connection, Day, FlightNumber, Role }
 import ./faults { SoundDay, is_coherent }
 import ./forecast { Forecast }
 import ./holds {
   connections_after, has_all_it_can, has_holds, is_deadlock, is_held_after, is_impossible_hold,
   is_lost_hold, with_holds,
 }
-import ./moves { Move, Obstacle, Swap }
+import ./moves { Move, Obstacle }
 import ./order { follows_timetable, has_kept_turns, is_order, put_in_order }
 import ./rotas { does_no_harm, keeps_rotas }
-import ./trades { is_trade_for }
+import ./swaps { can_swap, is_swap, with_swap }
 
-part proofs/scenario
+part move_list, proofs/move_list, proofs/scenario
 
 pub data Scenario { day: SoundDay, moves: List<Move> = [] }
 pub Scenario is Json
 
 // `lapsed` has the positions of the `moves` that were left out, as they're no longer possible.
 pub data Outcome { forecast: Forecast, moves: List<Move>, lapsed: Map<Size, Obstacle> }
-
-// Whether `based` is the crew with its own base, or else with the airport that its first entered
-// flight leaves from, if it has a flight. The flights are in working order.
-spec fn has_its_base(flights: [Flight], crew: Crew, based: Crew) -> Bool {
-  if crew.base is not none or not flights.any(it => it.crew == crew.name) { return based == crew }
-  any at, first in flights {
-    first.crew == crew.name
-      and based == Crew { ..crew, base: first.from }
-      and every it in flights[..at] { it.crew != crew.name }
-  }
-}
-
-// A swap can take away a crew's first flight, so where it begins is settled before any is made.
-fn with_base(flights: [Flight], crew: Crew) -> Crew {
-  claim has_its_base(flights, crew, result)
-
-  if crew.base is not none { return crew }
-  Crew { ..crew, base: flights.first_where(it => it.crew == crew.name)?.from }
-}
-
-// Whether `start` is the forecast with all of a scenario's holds, and none of its swaps.
-spec fn is_start(scenario: Scenario, start: Forecast) -> Bool {
-  (flights, crews) = (scenario.day.flights, scenario.day.crews)
-  scenario.day == Day { ..start.day, flights, crews, connections: scenario.day.connections }
-    and start.day.connections
-      == connections_after(scenario.day, scenario.moves, scenario.moves.size)
-    and (has_kept_turns(flights)
-      or has_holds(scenario.day, scenario.moves, Day { ..start.day, flights, crews }))
-    and start.day.crews.size == crews.size
-    and (every index, crew in crews {
-      has_its_base(start.day.flights, crew, start.day.crews[index])
-    })
-    and is_order(flights, start.day.connections, start.day.flights)
-    and (has_kept_turns(flights) or follows_timetable(start.day.flights))
-}
-
-spec fn can_swap(forecast: Forecast, swap: Swap) -> Bool {
-  at = forecast.day.position_of(swap.flight) else return false
-  match swap.role {
-    :aircraft => any other in forecast.day.aircraft {
-      other.tail == swap.worker and aircraft_swaps.can_swap_for(forecast, at, other)
-    }
-    :crew => any other in forecast.day.crews {
-      other.name == swap.worker and crew_swaps.can_swap_for(forecast, at, other)
-    }
-  }
-}
-
-spec fn is_swap(before: Forecast, swap: Swap, after: Forecast) -> Bool {
-  before.day.position_of(swap.flight) is some(at)
-    and is_trade_for(before, swap.role, at, swap.worker, after.day)
-    and after.day.flight(swap.flight) is some(flight)
-    and flight.worker(swap.role) == swap.worker
-    and (swap.role is :aircraft or crew_swaps.can_be_worked(before.day, after))
-}
-
-// Whether `end` comes of making each swap in turn that's possible by then, and skipping the rest.
-spec fn is_replay(start: Forecast, moves: [Move], end: Forecast) -> Bool {
-  last = moves.last() else return end == start
-  any before: Forecast {
-    is_replay(start, moves[..moves.size - 1], before) and is_step(before, last, end)
-  }
-}
-
-spec fn is_step(before: Forecast, move: Move, after: Forecast) -> Bool {
-  if move.as_swap() is some(swap) and can_swap(before, swap) {
-    is_swap(before, swap, after)
-  } else {
-    after == before
-  }
-}
-
-// Whether a move is struck out just if it's impossible when its turn comes.
-spec fn is_judged_right(
-  scenario: Scenario,
-  start: Forecast,
-  index: Size,
-  has_lapsed: Bool,
-) -> Bool {
-  require index < scenario.moves.size
-
-  moves = scenario.moves
-  swap =
-    moves[index].as_swap() else return has_lapsed == is_impossible_hold(scenario.day, moves, index)
-  any before: Forecast {
-    is_replay(start, moves[..index], before) and has_lapsed == not can_swap(before, swap)
-  }
-}
-
-// Only a swap of aircraft changes an aircraft's flights or their order, and the same goes for
-// crews.
-spec fn keeps_unswapped_rotas(start: Day, moves: [Move], end: Day) -> Bool {
-  every role: Role {
-    moves.any(it => it.as_swap()?.role == role) or keeps_rotas(start, end, role)
-  }
-}
-
-pub spec fn is_outcome(scenario: Scenario, outcome: Outcome) -> Bool {
-  any start: Forecast {
-    is_start(scenario, start)
-      and outcome.moves == scenario.moves
-      and is_replay(start, scenario.moves, outcome.forecast)
-      and (every index in 0..scenario.moves.size {
-        is_judged_right(scenario, start, index, outcome.lapsed.has(index))
-      })
-      and does_no_harm(start.day, outcome.forecast.day)
-      and keeps_unswapped_rotas(start.day, scenario.moves, outcome.forecast.day)
-  }
-}
 
 // Releases and holds come first, as they change who is on the ground when, and so who can be
 // swapped.
@@ -189,72 +79,73 @@ pub fn Outcome.obstacle(self, move: Move) -> Obstacle? {
   @lapsed.get(try @moves.find_last_where(it => it == move))
 }
 
-pub fn with_swap(forecast: Forecast, swap: Swap) -> Forecast {
-  claim never panics
-  claim succeeds == can_swap(forecast, swap)
-  claim if succeeds {
-    is_swap(forecast, swap, result) and does_no_harm(forecast.day, result.day)
-  }
-
-  claim every role: Role {
-    if succeeds and role != swap.role { keeps_rotas(forecast.day, result.day, role) }
-  }
-
-  at = forecast.day.position_of(swap.flight) else fail Obstacle.gone
-  match swap.role {
-    :aircraft => {
-      other = forecast.day.find_aircraft(swap.worker) else fail Obstacle.gone
-      aircraft_swaps.swap_for(forecast, at, other) catch refusal { fail Obstacle.refused(refusal) }
-    }
-    :crew => {
-      other = forecast.day.find_crew(swap.worker) else fail Obstacle.gone
-      crew_swaps.swap_for(forecast, at, other) catch refusal { fail Obstacle.refused(refusal) }
-    }
+// Whether `outcome` comes of making a scenario's holds, and then its swaps in turn.
+pub spec fn is_outcome(scenario: Scenario, outcome: Outcome) -> Bool {
+  any start: Forecast {
+    is_start(scenario, start)
+      and outcome.moves == scenario.moves
+      and is_replay(start, scenario.moves, outcome.forecast)
+      and (every index in 0..scenario.moves.size {
+        is_judged_right(scenario, start, index, outcome.lapsed.has(index))
+      })
+      and does_no_harm(start.day, outcome.forecast.day)
+      and keeps_unswapped_rotas(start.day, scenario.moves, outcome.forecast.day)
   }
 }
 
-// Whether `after` has the same holds, and tries the same swaps, as if the move were simply put
-// last.
-pub spec fn is_added(before: Scenario, move: Move, after: Scenario) -> Bool {
-  after.day == before.day
-    and swaps_among(after.moves) == swaps_among(before.moves + [move])
-    and every connection in before.day.connections {
-      is_held_after(connection, after.moves) == is_held_after(connection, before.moves + [move])
-    }
+// Whether `start` is the forecast with all of a scenario's holds, and none of its swaps.
+spec fn is_start(scenario: Scenario, start: Forecast) -> Bool {
+  (flights, crews) = (scenario.day.flights, scenario.day.crews)
+  scenario.day == Day { ..start.day, flights, crews, connections: scenario.day.connections }
+    and start.day.connections
+      == connections_after(scenario.day, scenario.moves, scenario.moves.size)
+    and (has_kept_turns(flights)
+      or has_holds(scenario.day, scenario.moves, Day { ..start.day, flights, crews }))
+    and start.day.crews.size == crews.size
+    and (every index, crew in crews {
+      has_its_base(start.day.flights, crew, start.day.crews[index])
+    })
+    and is_order(flights, start.day.connections, start.day.flights)
+    and (has_kept_turns(flights) or follows_timetable(start.day.flights))
 }
 
-spec fn swaps_among(moves: [Move]) -> [Move] { moves.filter(it => it.kind() is :swap) }
-
-// Adds a move. A hold and a release of the same connection cancel out.
-pub fn Scenario.add(edit self, move: Move) {
-  claim is_added(old self, move, self)
-
-  if move is :hold(inbound, outbound, is_held) {
-    @moves.retain(other => other != move and other != :hold(inbound, outbound, not is_held))
-    proof dropping_holds_keeps_swaps(old @moves, inbound, outbound, is_held)
-    prove every connection in @day.connections {
-      is_held_after(connection, @moves)
-        == if connection.joins(inbound, outbound) {
-          connection.is_held
-        } else {
-          is_held_after(connection, old @moves)
-        }
-    } by {
-      dropping_holds(connection, old @moves, inbound, outbound, is_held)
-    }
-
-    if @day.connections.any(it => it.joins(inbound, outbound) and it.is_held == is_held) { return }
+// Whether `end` comes of making each swap in turn that's possible by then, and skipping the rest.
+spec fn is_replay(start: Forecast, moves: [Move], end: Forecast) -> Bool {
+  last = moves.last() else return end == start
+  any before: Forecast {
+    is_replay(start, moves[..moves.size - 1], before) and is_step(before, last, end)
   }
-
-  @moves.push(move)
 }
 
-// How the day would go after one more move. It isn't canceled against an earlier one, as in `add`,
-// so a hold that undoes a release is judged like any other.
-pub fn Scenario.preview(self, move: Move) -> Outcome {
-  claim any next: Scenario { is_added(self, move, next) and is_outcome(next, result) }
+spec fn is_step(before: Forecast, move: Move, after: Forecast) -> Bool {
+  if move.as_swap() is some(swap) and can_swap(before, swap) {
+    is_swap(before, swap, after)
+  } else {
+    after == before
+  }
+}
 
-  var next = copy self
-  next.moves.push(move)
-  next.play()
+// Whether a move is struck out just if it's impossible when its turn comes.
+spec fn is_judged_right(
+  scenario: Scenario,
+  start: Forecast,
+  index: Size,
+  has_lapsed: Bool,
+) -> Bool {
+  require index < scenario.moves.size
+
+  moves = scenario.moves
+  swap =
+    moves[index].as_swap() else return has_lapsed == is_impossible_hold(scenario.day, moves, index)
+  any before: Forecast {
+    is_replay(start, moves[..index], before) and has_lapsed == not can_swap(before, swap)
+  }
+}
+
+// Only a swap of aircraft changes an aircraft's flights or their order, and the same goes for
+// crews.
+spec fn keeps_unswapped_rotas(start: Day, moves: [Move], end: Day) -> Bool {
+  every role: Role {
+    moves.any(it => it.as_swap()?.role == role) or keeps_rotas(start, end, role)
+  }
 }
