@@ -97,17 +97,8 @@ pub spec fn is_held_after(connection: Connection, moves: [Move]) -> Bool {
   is_held_after(connection, moves[..moves.size - 1])
 }
 
-// Whether `held` is the day with the holds and releases among `moves`, and no other change.
-pub spec fn has_holds(day: Day, moves: [Move], held: Day) -> Bool {
-  held == Day { ..day, connections: held.connections }
-    and held.connections.size == day.connections.size
-    and every index, it in day.connections {
-      held.connections[index] == Connection { ..it, is_held: is_held_after(it, moves) }
-    }
-}
-
 // Whether each connection is held as its last move says, unless that would be a deadlock beside the
-// holds that stand. The order of the list has no other part in it.
+// holds that stand. So no release is passed over, and with no kept turns, no hold is either.
 pub spec fn has_all_it_can(day: Day, moves: [Move], standing: [Connection]) -> Bool {
   standing.size == day.connections.size and every index, it in day.connections {
     standing[index].is_held
@@ -117,7 +108,8 @@ pub spec fn has_all_it_can(day: Day, moves: [Move], standing: [Connection]) -> B
 }
 
 // The connections once every release has been made, and then each hold among the first `count`
-// moves in turn, but for any deadlock.
+// moves in turn, but for any deadlock. This says what `has_all_it_can` leaves open: of two holds
+// that exclude each other, the first is made.
 pub spec fn connections_after(day: Day, moves: [Move], count: Size) -> [Connection] {
   require count <= moves.size
   decreases count

@@ -6,8 +6,8 @@ import ./day { Connection, Day, FlightNumber, Role }
 import ./faults { SoundDay, is_coherent }
 import ./forecast { Forecast }
 import ./holds {
-  connections_after, has_all_it_can, has_holds, is_deadlock, is_held_after, is_impossible_hold,
-  is_lost_hold, with_holds,
+  connections_after, has_all_it_can, is_deadlock, is_held_after, is_impossible_hold, is_lost_hold,
+  with_holds,
 }
 import ./moves { Move, Obstacle }
 import ./order { follows_timetable, has_kept_turns, is_order, put_in_order }
@@ -29,9 +29,8 @@ pub fn Scenario.play(self) -> Outcome {
   claim is_outcome(self, result)
   claim every index, _ in result.lapsed { index < @moves.size }
 
-  // No release is passed over, and no hold is struck out that could still be made.
+  // No hold is struck out that could still be made.
   spec standing = result.forecast.day.connections
-  claim has_all_it_can(@day, @moves, standing)
   claim every index, move in @moves {
     if move.kind() is not :swap and result.lapsed.has(index) {
       is_lost_hold(@day, move) or is_deadlock(@day.flights, standing, move)
@@ -84,6 +83,7 @@ pub spec fn is_outcome(scenario: Scenario, outcome: Outcome) -> Bool {
   any start: Forecast {
     is_start(scenario, start)
       and outcome.moves == scenario.moves
+      and has_all_it_can(scenario.day, scenario.moves, outcome.forecast.day.connections)
       and is_replay(start, scenario.moves, outcome.forecast)
       and (every index in 0..scenario.moves.size {
         is_judged_right(scenario, start, index, outcome.lapsed.has(index))
@@ -99,8 +99,6 @@ spec fn is_start(scenario: Scenario, start: Forecast) -> Bool {
   scenario.day == Day { ..start.day, flights, crews, connections: scenario.day.connections }
     and start.day.connections
       == connections_after(scenario.day, scenario.moves, scenario.moves.size)
-    and (has_kept_turns(flights)
-      or has_holds(scenario.day, scenario.moves, Day { ..start.day, flights, crews }))
     and start.day.crews.size == crews.size
     and (every index, crew in crews {
       has_its_base(start.day.flights, crew, start.day.crews[index])

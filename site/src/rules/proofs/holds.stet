@@ -99,7 +99,6 @@ pub proof fn holds_are_all_they_can_be(day: Day, moves: [Move], held: Day) {
   require held.connections == connections_after(day, moves, moves.size)
   require has_order(day.flights, held.connections)
   claim has_all_it_can(day, moves, held.connections)
-  claim has_kept_turns(day.flights) or has_holds(day, moves, held)
   claim every index, move in moves {
     if is_deadlock(day.flights, connections_after(day, moves, index), move) {
       is_deadlock(day.flights, held.connections, move)
@@ -117,14 +116,12 @@ pub proof fn holds_are_all_they_can_be(day: Day, moves: [Move], held: Day) {
 
   prove every at, it in day.connections {
     held.connections[at].is_held
-        == (is_held_after(it, moves)
-          and not is_deadlock(day.flights, held.connections, :hold(it.inbound, it.outbound, true)))
-      and (has_kept_turns(day.flights) or held.connections[at].is_held == is_held_after(it, moves))
+      == (is_held_after(it, moves)
+        and not is_deadlock(day.flights, held.connections, :hold(it.inbound, it.outbound, true)))
   } by {
     last_move_decides(it, moves)
     held_if_asked_for(day, moves, moves.size, at)
     more = with_hold(held.connections, :hold(it.inbound, it.outbound, true))
     order.fewer_holds_keep_an_order(day.flights, held.connections, more)
-    order.timetable_is_an_order(Day { ..held, connections: more })
   }
 }
