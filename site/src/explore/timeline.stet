@@ -1,7 +1,7 @@
 // The whole day on one clock, with a lane for each aircraft or each crew.
 import ../airports
 import ../desk
-import ../rules/causes { causes, downstream, upstream }
+import ../rules/causes { causes }
 import ../rules/clock
 import ../rules/day { Day, Name, Role }
 import ../rules/forecast { Forecast, Leg }
@@ -38,7 +38,7 @@ pub view Timeline(forecast: Forecast, at: Size) {
   var role = Role.aircraft
   live hours = hours_of(forecast)
   live lanes = forecast.day.workers(@role)
-  live trail = upstream(forecast, at).keys() + downstream(forecast, at)
+  live trail = causes.trail(forecast, at)
 
   // On a narrow screen, it opens at the centered flight.
   task open_at_center {

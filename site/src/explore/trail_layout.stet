@@ -1,6 +1,6 @@
 // Lays out a delay's whole trail as a graph, from its original causes on the left, through the
 // centered flight, to the last flights that it reaches on the right.
-import ../rules/causes { Origin, causes, downstream, own_origin, upstream }
+import ../rules/causes { Origin, causes, own_origin }
 import ../rules/forecast { Forecast }
 import ../rules/links { Link }
 
@@ -90,7 +90,7 @@ fn find_rows(columns: Map<Int, List<Slot>>, chains: [List<Slot>]) -> Map<Slot, F
 
 // The edges are in the working order of the flights that they lead to.
 fn find_edges(forecast: Forecast, at: Size) -> List<Edge> {
-  flights = (upstream(forecast, at).keys() + downstream(forecast, at)).sorted()
+  flights = causes.trail(forecast, at).sorted()
   var carried = Map<(Node, Node), List<Link>>()
   for to in flights {
     for link in causes(forecast, to) {

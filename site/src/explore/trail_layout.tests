@@ -1,4 +1,4 @@
-import ../rules/causes { origins }
+import ../rules/causes { downstream, origins, upstream }
 import ../rules/fixtures/generated { odd_day, random_day }
 
 test "every edge points right, no two nodes share a place, and every origin is drawn" (seed: u32) {

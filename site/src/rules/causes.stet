@@ -168,14 +168,14 @@ pub fn upstream(forecast: Forecast, at: Size) -> Map<Size, Int> {
   var steps = Map<Size, Int>()
   steps[at] = 0
   for position in reverse 0..at + 1 {
-    invariant is_on_trail(forecast, at, steps)
+    invariant are_upstream(forecast, at, steps)
     invariant every to in position..=at { is_followed_back(forecast, steps, to) }
 
     back = 1 + (steps.get(position) else continue)
     spec before = steps
     links = causes(forecast, position)
     for index, link in links {
-      invariant is_on_trail(forecast, at, steps)
+      invariant are_upstream(forecast, at, steps)
       invariant every from, count in before { steps.has(from) and steps[from] <= count }
       invariant every to in position..=at { steps.get(to) == before.get(to) }
       invariant every done in links[..index] {
@@ -193,7 +193,7 @@ pub fn upstream(forecast: Forecast, at: Size) -> Map<Size, Int> {
   prove every from: Size {
     if leads_to(forecast, from, at) { steps.has(from) }
   } by {
-    trail_is_whole(forecast, steps, at, from, at)
+    upstream_is_whole(forecast, steps, at, from, at)
   }
 
   prove every from, links in steps {
@@ -227,4 +227,14 @@ pub fn downstream(forecast: Forecast, at: Size) -> List<Size> {
   }
 
   found
+}
+
+// A flight's whole trail: the flight itself and those upstream of it, and then those downstream.
+pub fn trail(forecast: Forecast, at: Size) -> List<Size> {
+  require at < forecast.legs.size
+  claim every position: Size {
+    result.has(position) == (leads_to(forecast, position, at) or leads_to(forecast, at, position))
+  }
+
+  upstream(forecast, at).keys() + downstream(forecast, at)
 }

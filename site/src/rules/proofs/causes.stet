@@ -1,8 +1,8 @@
-// Why `upstream` finds every flight on a trail, and the shortest way to each.
+// Why `upstream` finds every flight that leads to one, and the shortest way to each.
 part of causes
 
 // Each flight that's been found is that many links back from `at`.
-spec fn is_on_trail(forecast: Forecast, at: Size, steps: Map<Size, Int>) -> Bool {
+spec fn are_upstream(forecast: Forecast, at: Size, steps: Map<Size, Int>) -> Bool {
   steps.get(at) == 0 and every from, links in steps {
     from <= at
       and 0 <= links <= at - from
@@ -31,7 +31,13 @@ proof fn chain_grows_backward(forecast: Forecast, from: Size, next: Size, to: Si
   }
 }
 
-proof fn trail_is_whole(forecast: Forecast, steps: Map<Size, Int>, at: Size, from: Size, to: Size) {
+proof fn upstream_is_whole(
+  forecast: Forecast,
+  steps: Map<Size, Int>,
+  at: Size,
+  from: Size,
+  to: Size,
+) {
   require to <= at and every each in 0..=at { is_followed_back(forecast, steps, each) }
   claim if steps.has(to) and leads_to(forecast, from, to) { steps.has(from) }
   decreases to
@@ -39,7 +45,7 @@ proof fn trail_is_whole(forecast: Forecast, steps: Map<Size, Int>, at: Size, fro
   prove every before in 0..to {
     if steps.has(before) and leads_to(forecast, from, before) { steps.has(from) }
   } by {
-    trail_is_whole(forecast, steps, at, from, before)
+    upstream_is_whole(forecast, steps, at, from, before)
   }
 }
 
