@@ -64,6 +64,7 @@ view Cause(forecast: Forecast, spread: Spread) {
   </div>
 }
 
+// How many flights an original cause reaches, and what the day would save without it.
 fn reach(spread: Spread) -> Text {
   extent = if spread.legs.is_empty() {
     "Delays nothing."

@@ -30,7 +30,7 @@ data Hop { line: Size, left: F64, right: F64, is_first: Bool, is_last: Bool, sym
 
 pub fn draw(layout: Layout) -> Drawing {
   var lines = layout.edges.map(edge => Line { edge, points: [], cargo: Point { x: 0.0, y: 0.0 } })
-  var stops = Map<Node, Point>(), x = margin, reach = max(layout.rows, 2.0) * row_height / 2.0
+  var stops = Map<Node, Point>(), x = margin, half_height = max(layout.rows, 2.0) * row_height / 2.0
   for column, hops in hops_by_column(layout) {
     nodes = layout.places.filter((_, place) => place.column == column)
     width = if nodes.any((node, _) => node is :origin(_)) { origin_width } else { flight_width }
@@ -47,7 +47,7 @@ pub fn draw(layout: Layout) -> Drawing {
       climb = max((tracks[index] - left).abs(), (tracks[index] - right).abs())
       ramp = max(ramp, climb / steepest_slope)
       level = max(level, F64(hop.symbols) * symbol_size)
-      reach = max(reach, tracks[index].abs())
+      half_height = max(half_height, tracks[index].abs())
     }
 
     gap = ramp + level + ramp
@@ -72,7 +72,7 @@ pub fn draw(layout: Layout) -> Drawing {
     line.points.push(stops[line.edge.to])
   }
 
-  Drawing { width: x + margin, height: 2.0 * (reach + margin), stops, lines }
+  Drawing { width: x + margin, height: 2.0 * (half_height + margin), stops, lines }
 }
 
 // The hops that leave each column, from top to bottom.

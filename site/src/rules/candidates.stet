@@ -2,12 +2,13 @@
 // help it, and it would take seconds to forecast each.
 import ./causes { causes, downstream, upstream }
 import ./day { Name, Role }
+import ./dependencies { is_grounding, links_behind }
 import ./forecast { Forecast, Leg }
 import ./holds { toggle }
 import ./hours { minutes_over }
 import ./links { Link }
 import ./moves { Move, Swap }
-import ./reach { is_grounding, links_behind, pivotal_holds }
+import ./pivotal { pivotal_holds }
 import ./scenario { Outcome, Scenario }
 import ./trades { on_ground_from }
 

@@ -2,7 +2,7 @@
 import ./day { Crew, Day, Flight }
 import ./forecast { Forecast }
 import ./hours { is_out_of_hours, minutes_over }
-import ./rotas { adds_jumps_only_by_trade, does_no_harm, is_reached, keeps_rotas }
+import ./rotas { adds_jumps_only_by_trade, does_no_harm, keeps_rotas, needs_no_jump }
 import ./trades { Refusal, Trade, is_meeting, is_trade_for, meeting, whereabouts }
 
 // Whether a flight has a crew that it didn't have before.
@@ -14,7 +14,7 @@ spec fn is_traded(before: Day, flight: Flight) -> Bool {
 pub spec fn can_be_worked(before: Day, after: Forecast) -> Bool {
   every at, leg in after.legs {
     if is_traded(before, leg.flight) {
-      is_reached(after.day, :crew, at) and not is_out_of_hours(after, leg)
+      needs_no_jump(after.day, :crew, at) and not is_out_of_hours(after, leg)
     }
   }
 }

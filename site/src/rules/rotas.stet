@@ -44,14 +44,14 @@ pub spec fn adds_no_jumps(before: Day, after: Day) -> Bool {
   }
 }
 
-// A flight that keeps its worker, and that the worker could reach before, can still be reached.
+// A flight that keeps its worker, and that needed no jump before, still needs none.
 pub spec fn adds_jumps_only_by_trade(before: Day, after: Day, role: Role) -> Bool {
   every to, now in after.flights {
     every from, was in before.flights {
       if was.number == now.number
           and was.worker(role) == now.worker(role)
-          and is_reached(before, role, from) {
-        is_reached(after, role, to)
+          and needs_no_jump(before, role, from) {
+        needs_no_jump(after, role, to)
       }
     }
   }
@@ -59,11 +59,11 @@ pub spec fn adds_jumps_only_by_trade(before: Day, after: Day, role: Role) -> Boo
 
 // Each worker in this role starts from its base, and then leaves from wherever it last landed.
 pub spec fn has_no_jumps(day: Day, role: Role) -> Bool {
-  every at in 0..day.flights.size { is_reached(day, role, at) }
+  every at in 0..day.flights.size { needs_no_jump(day, role, at) }
 }
 
 // Whether the flight `at` leaves from where its worker is.
-pub spec fn is_reached(day: Day, role: Role, at: Size) -> Bool {
+pub spec fn needs_no_jump(day: Day, role: Role, at: Size) -> Bool {
   require at < day.flights.size
 
   flight = day.flights[at]

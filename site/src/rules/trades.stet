@@ -6,7 +6,8 @@ import ./forecast { Forecast, Leg }
 import ./harms
 import ./links { is_in_working_order, is_listed_before }
 import ./rotas {
-  adds_jumps_only_by_trade, adds_no_jumps, has_no_jumps, has_same_flights, is_reached, keeps_rotas,
+  adds_jumps_only_by_trade, adds_no_jumps, has_no_jumps, has_same_flights, keeps_rotas,
+  needs_no_jump,
 }
 
 part proofs/trades
@@ -126,10 +127,10 @@ pub fn Trade.make(self, forecast: Forecast) -> Day {
   proof others_keep_their_rotas(forecast, in_order, after, self, other_role(@role))
 
   // A flight that keeps its aircraft follows the one that it did before.
-  proof kept_flights_are_reached(forecast, in_order, after, self, :aircraft)
+  proof kept_flights_need_no_jump(forecast, in_order, after, self, :aircraft)
 
   // So does one that keeps its crew.
-  proof kept_flights_are_reached(forecast, in_order, after, self, :crew)
+  proof kept_flights_need_no_jump(forecast, in_order, after, self, :crew)
   proof no_trader_jumps(forecast, in_order, after, self)
   after
 }

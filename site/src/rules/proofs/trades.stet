@@ -75,7 +75,7 @@ proof fn workers_fly_in_turn(forecast: Forecast, role: Role) {
 
 // Whether `airport` is where the worker was last bound before the moment, or else its base. This
 // doesn't depend on the order of `legs`.
-spec fn has_reached(
+spec fn was_last_bound_for(
   day: Day,
   legs: [Leg],
   role: Role,
@@ -100,7 +100,7 @@ spec fn is_last_to_leave(legs: [Leg], last: Leg, role: Role, worker: Str, moment
 
 proof fn stands_where_it_landed(forecast: Forecast, role: Role, worker: Str, moment: Int) {
   claim if whereabouts(forecast, role, worker, moment) is some(airport) {
-    has_reached(forecast.day, forecast.legs, role, worker, moment, airport)
+    was_last_bound_for(forecast.day, forecast.legs, role, worker, moment, airport)
   }
 
   workers_fly_in_turn(forecast, role)
@@ -114,11 +114,11 @@ proof fn stands_where_it_landed(forecast: Forecast, role: Role, worker: Str, mom
 
 // Whether a leg leaves from where its worker was last bound.
 spec fn leaves_from_there(day: Day, legs: [Leg], role: Role, leg: Leg) -> Bool {
-  has_reached(day, legs, role, leg.flight.worker(role), leg.departure, leg.flight.from)
+  was_last_bound_for(day, legs, role, leg.flight.worker(role), leg.departure, leg.flight.from)
 }
 
 proof fn leaves_where_it_landed(forecast: Forecast, role: Role, at: Size) {
-  require at < forecast.legs.size and is_reached(forecast.day, role, at)
+  require at < forecast.legs.size and needs_no_jump(forecast.day, role, at)
   claim leaves_from_there(forecast.day, forecast.legs, role, forecast.legs[at])
 
   workers_fly_in_turn(forecast, role)
@@ -165,13 +165,13 @@ proof fn others_keep_their_rotas(
   }
 
   if not has_no_jumps(before.day, role) { return }
-  prove every to in 0..after.flights.size { is_reached(after, role, to) } by {
+  prove every to in 0..after.flights.size { needs_no_jump(after, role, to) } by {
     from = before.legs.find_where(it => identical(it, in_order[to])) else 0
-    kept_flight_is_reached(before, in_order, after, trade, role, from, to)
+    kept_flight_needs_no_jump(before, in_order, after, trade, role, from, to)
   }
 }
 
-proof fn kept_flights_are_reached(
+proof fn kept_flights_need_no_jump(
   before: Forecast,
   in_order: [Leg],
   after: Day,
@@ -186,17 +186,17 @@ proof fn kept_flights_are_reached(
     every from, was in before.day.flights {
       if was.number == now.number
           and was.worker(role) == now.worker(role)
-          and is_reached(before.day, role, from) {
-        is_reached(after, role, to)
+          and needs_no_jump(before.day, role, from) {
+        needs_no_jump(after, role, to)
       }
     }
   } by {
-    kept_flight_is_reached(before, in_order, after, trade, role, from, to)
+    kept_flight_needs_no_jump(before, in_order, after, trade, role, from, to)
   }
 }
 
 // A flight that keeps its worker follows the one that it did before.
-proof fn kept_flight_is_reached(
+proof fn kept_flight_needs_no_jump(
   before: Forecast,
   in_order: [Leg],
   after: Day,
@@ -210,8 +210,8 @@ proof fn kept_flight_is_reached(
     and to < in_order.size
     and identical(before.legs[from], in_order[to])
   require role != trade.role or not trade.hands_over(in_order[to])
-  require is_reached(before.day, role, from)
-  claim is_reached(after, role, to)
+  require needs_no_jump(before.day, role, from)
+  claim needs_no_jump(after, role, to)
 
   (leg, own) = (in_order[to], in_order[to].flight.worker(role))
   sorting_makes_no_clash(before, in_order, role)
@@ -239,7 +239,7 @@ proof fn follows_the_same_flight(legs: [Leg], after: Day, role: Role, at: Size) 
 
   require after.flights[at].from == legs[at].flight.from
   require leaves_from_there(after, legs, role, legs[at])
-  claim is_reached(after, role, at)
+  claim needs_no_jump(after, role, at)
 
   (leg, own) = (legs[at], legs[at].flight.worker(role))
   match after.flights[..at].find_last_where(
@@ -280,8 +280,8 @@ proof fn no_trader_jumps(before: Forecast, in_order: [Leg], after: Day, trade: T
     leaves_where_it_landed(before, role, at)
   }
 
-  prove every at in 0..after.flights.size { is_reached(after, role, at) } by {
-    one_flight_is_reached(in_order, after, trade, airport, at)
+  prove every at in 0..after.flights.size { needs_no_jump(after, role, at) } by {
+    one_flight_needs_no_jump(in_order, after, trade, airport, at)
   }
 }
 
@@ -296,20 +296,26 @@ proof fn order_is_ignored(
 ) {
   require is_permutation(in_order, before.legs)
     and after == Day { ..before.day, flights: after.flights }
-  require has_reached(before.day, before.legs, role, worker, moment, airport)
-  claim has_reached(after, in_order, role, worker, moment, airport)
+  require was_last_bound_for(before.day, before.legs, role, worker, moment, airport)
+  claim was_last_bound_for(after, in_order, role, worker, moment, airport)
 }
 
 // A flight follows the one that it did before, unless it's the first to be handed over. Then it
 // leaves from the airport where the two workers met.
-proof fn one_flight_is_reached(legs: [Leg], after: Day, trade: Trade, airport: Airport, at: Size) {
+proof fn one_flight_needs_no_jump(
+  legs: [Leg],
+  after: Day,
+  trade: Trade,
+  airport: Airport,
+  at: Size,
+) {
   require at < legs.size and after.flights.size == legs.size and trade.first != trade.second
   require is_sorted(legs) and has_no_clash(legs, trade.role)
   require every index, leg in legs { after.flights[index] == trade.reassigned(leg) }
-  require has_reached(after, legs, trade.role, trade.first, trade.moment, airport)
-  require has_reached(after, legs, trade.role, trade.second, trade.moment, airport)
+  require was_last_bound_for(after, legs, trade.role, trade.first, trade.moment, airport)
+  require was_last_bound_for(after, legs, trade.role, trade.second, trade.moment, airport)
   require leaves_from_there(after, legs, trade.role, legs[at])
-  claim is_reached(after, trade.role, at)
+  claim needs_no_jump(after, trade.role, at)
 
   Trade { role, first, second, moment } = trade
   (leg, own) = (legs[at], legs[at].flight.worker(role))

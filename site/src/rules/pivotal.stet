@@ -1,39 +1,17 @@
-// How far a change can reach, found without playing it: which links a delay depends on, and which
-// releases could change what becomes of the other moves.
-import ./causes { causes }
+// A hold is *pivotal* if releasing it might change what becomes of another move that's being tried.
+// They're found here without playing each release, and it does no harm to find too many.
+//
+// A release only takes one wait away, so there are just three ways for it to matter to another
+// move. It can end a deadlock, change when a swap's two workers meet, or bring the flights of a
+// crew swap within hours. Seats and range don't depend on the times, and nor do jumps.
 import ./crew_swaps
 import ./day { Day }
+import ./dependencies { holds_among, links_behind }
 import ./forecast { Forecast, Wait, first_free_minute }
 import ./hours { minutes_over }
-import ./links { Link }
 import ./moves { Swap }
 import ./scenario { Outcome, Scenario }
 import ./swaps { with_swap }
-
-pub fn is_grounding(forecast: Forecast, link: Link) -> Bool {
-  link is :disruption(index) and forecast.day.disruptions[index].grounding is not none
-}
-
-// Every link that some flights' delays may depend on. It needn't be a cause for that, since it can
-// keep a flight until its aircraft is grounded, and the disruption is then the only cause.
-pub fn links_behind(forecast: Forecast, positions: [Size]) -> List<Link> {
-  var reached = Set.of(positions), found = List<Link>()
-  for position in reverse 0..forecast.legs.size {
-    if not reached.has(position) { continue }
-    (leg, holding) = (forecast.legs[position], causes(forecast, position))
-    is_grounded = holding.any(link => is_grounding(forecast, link))
-    for wait in leg.waits {
-      if not (holding.has(wait.link) or (is_grounded and wait.ready > leg.flight.scheduled)) {
-        continue
-      }
-
-      if wait.link.source() is some(from) { reached.add(from) }
-      found.push(wait.link)
-    }
-  }
-
-  found
-}
 
 // The connections, by position, whose release might bring back a move that's being tried, rule one
 // out, or change what a swap trades. Anything may change then, even earlier in the day.
@@ -62,19 +40,23 @@ pub fn pivotal_holds(scenario: Scenario, now: Outcome) -> Set<Size> {
   Set.of(found)
 }
 
-// The holds that could be part of why the flight `last` has to wait for the flight `first`.
+// The holds that could be part of why the flight `last` has to wait for the flight `first`. Any
+// such chain of links lies between the two in the working order.
 fn holds_between(forecast: Forecast, first: Int, last: Int) -> List<Size> {
   from = forecast.day.position_of(first) else panic("an unknown flight")
   to = forecast.day.position_of(last) else panic("an unknown flight")
   links = forecast.legs[from..to + 1].flat_map(leg => leg.waits.map(it => it.link))
-  connections_of(links.filter(it => it.source() is some(source) and source >= from))
+  holds_among(links.filter(it => it.source() is some(source) and source >= from))
 }
 
 // The holds without which a swap's two workers would meet on another visit, or not at all, or would
 // meet where they now don't.
 fn holds_on_meeting(forecast: Forecast, swap: Swap, at: Size) -> List<Size> {
-  now = visits(forecast, swap, at, forecast.legs.map(it => it.departure))
+  now = overlap(forecast, swap, at, forecast.legs.map(it => it.departure))
   leg = forecast.legs[at]
+
+  // A release makes nothing later, and nothing leaves early. So a flight of the other worker's
+  // can't matter if it's due out after this one now leaves.
   deciding = positions(forecast).filter(it => {
     flight = forecast.day.flights[it]
     worker = flight.worker(swap.role)
@@ -82,11 +64,11 @@ fn holds_on_meeting(forecast: Forecast, swap: Swap, at: Size) -> List<Size> {
       or (worker == leg.flight.worker(swap.role) and it <= at)
   })
 
-  connections_of(links_behind(forecast, deciding))
-    .filter(it => visits(forecast, swap, at, departures_without(forecast, it)) != now)
+  holds_among(links_behind(forecast, deciding))
+    .filter(it => overlap(forecast, swap, at, departures_without(forecast, it)) != now)
 }
 
-// The holds that may keep a crew swap's flights out of hours.
+// The holds that may keep a crew swap's flights out of hours. A release can't put any out of them.
 fn holds_on_hours(forecast: Forecast, swap: Swap, at: Size) -> List<Size> {
   require at < forecast.legs.size
 
@@ -98,13 +80,21 @@ fn holds_on_hours(forecast: Forecast, swap: Swap, at: Size) -> List<Size> {
     it => pair.has(after.legs[it].flight.crew) and minutes_over(after, after.legs[it]) is not none
   )
 
-  connections_of(links_behind(after, over))
+  holds_among(links_behind(after, over))
 }
 
-// All that the times have to say about a swap: whether the other worker starts while the flight
-// `at` is still there, how many flights it has left on before that one's worker comes, and how many
-// it has landed from by the time that one leaves.
-fn visits(forecast: Forecast, swap: Swap, at: Size, departures: [Int]) -> (Bool, Size, Size) {
+// All that the times have to say about a swap. While these stay the same, so does whether the two
+// workers meet, and which flights they trade.
+data Overlap {
+  // Whether the other worker has started by the time that the flight leaves.
+  has_started: Bool,
+  // How many flights it has left on before the flight's own worker is there.
+  flights_begun: Size,
+  // How many it has landed from by the time that the flight leaves.
+  flights_landed: Size,
+}
+
+fn overlap(forecast: Forecast, swap: Swap, at: Size, departures: [Int]) -> Overlap {
   (day, own) = (forecast.day, forecast.legs[at].flight.worker(swap.role))
   since = match day.flights[..at].find_last_where(it => it.worker(swap.role) == own) {
     some(previous) => departures[previous] + day.flights[previous].duration
@@ -112,11 +102,11 @@ fn visits(forecast: Forecast, swap: Swap, at: Size, departures: [Int]) -> (Bool,
   }
 
   theirs = positions(forecast).filter(it => day.flights[it].worker(swap.role) == swap.worker)
-  (
-    day.start_of(swap.role, swap.worker) <= departures[at],
-    theirs.count(it => departures[it] < since),
-    theirs.count(it => departures[it] + day.flights[it].duration <= departures[at]),
-  )
+  Overlap {
+    has_started: day.start_of(swap.role, swap.worker) <= departures[at],
+    flights_begun: theirs.count(it => departures[it] < since),
+    flights_landed: theirs.count(it => departures[it] + day.flights[it].duration <= departures[at]),
+  }
 }
 
 // When each flight would leave without one hold. No flight gets later, so none has a new link, and
@@ -138,8 +128,4 @@ fn departures_without(forecast: Forecast, connection: Size) -> List<Int> {
 
 fn positions(forecast: Forecast) -> List<Size> {
   List.filled_by(forecast.legs.size, it => Size(it))
-}
-
-fn connections_of(links: [Link]) -> List<Size> {
-  links.filter_map(link => if link is :passengers(_, index) { index } else { none })
 }
