@@ -1,4 +1,11 @@
 // Making the moves that stand part of the day.
+//
+// A day has no list of swaps, so the order of work that they gave is kept by the flights' turns
+// (see order.stet). Here a *tie* is two flights that one worker has, and that are due out at the
+// same minute. Their numbers decide which goes first, unless they have turns. That will do if they
+// were entered so, but not for a *swapped tie*, which a swap made.
+//
+// A function whose name ends in `_spec` is what the function of that name is proved against.
 import ./day { Crew, Day, Flight, Role }
 import ./faults { is_coherent }
 import ./forecast { Forecast }
@@ -56,29 +63,21 @@ spec fn asks_for_order_of(before: Day, kept: Day) -> Bool {
   }
 }
 
-// Whether two flights were entered for this worker and the same minute, and no earlier keeping gave
-// them their order. No swap put them together, so they go by their numbers.
-spec fn is_entered_tie(entered: Day, role: Role, one: Flight, other: Flight) -> Bool {
-  entered.flight(one.number) is some(first)
-    and entered.flight(other.number) is some(second)
-    and one.scheduled == other.scheduled
-    and first.worker(role) == one.worker(role)
-    and second.worker(role) == other.worker(role)
-    and (first.kept_turn is none or second.kept_turn is none)
-}
-
 spec fn differs_only_in_numbers(flights: [Flight], renumbered: [Flight]) -> Bool {
   renumbered.size == flights.size
     and every at, it in renumbered { it == Flight { ..flights[at], number: it.number } }
 }
 
-// Whether each worker takes any two of its flights in the same order in both, but for such ties.
+// Whether each worker takes any two of its flights in the same order in both, but for ties that
+// no swap made.
 spec fn has_same_turns(entered: Day, flights: [Flight], renumbered: [Flight], role: Role) -> Bool {
   require renumbered.size == flights.size
 
   every to, second in flights {
     every from, first in flights {
-      if from != to and not is_entered_tie(entered, role, first, second) {
+      if from != to
+          and (not is_tie(role, first, second)
+            or is_swapped_tie_spec(entered, role, first, second)) {
         is_ahead(renumbered, role, renumbered[from], renumbered[to])
           == is_ahead(flights, role, first, second)
       }
@@ -123,12 +122,6 @@ pub fn kept_day(entered: Day, forecast: Forecast) -> Day {
   kept
 }
 
-// Whether `forecast` is of that day, with no moves.
-spec fn is_forecast_of(day: Day, forecast: Forecast) -> Bool {
-  has_same_records(day, forecast.day)
-    and is_order(day.flights, day.connections, forecast.day.flights)
-}
-
 // Keeping changes no flight's time, aircraft or crew, however the day was entered.
 pub proof fn keeping_changes_no_flight(before: Forecast, kept: Scenario, after: Outcome) {
   require is_kept(before.day, kept.day) and kept.moves.is_empty() and is_outcome(kept, after)
@@ -155,7 +148,7 @@ pub proof fn keeping_changes_no_flight(before: Forecast, kept: Scenario, after: 
 fn with_turn(entered: Day, flights: [Flight], at: Size) -> Flight {
   require at < flights.size
 
-  needs_turn = is_out_of_order(flights, at) or hangs_on_numbers(entered, flights, at)
+  needs_turn = is_out_of_order(flights, at) or needs_turn_for_tie(entered, flights, at)
   Flight { ..flights[at], kept_turn: if needs_turn { at } else { none } }
 }
 
@@ -168,19 +161,24 @@ fn is_out_of_order(flights: [Flight], at: Size) -> Bool {
     or flights[at + 1..].any(it => share_a_worker(it, flight) and is_due_before(it, flight))
 }
 
-// Whether a new number could move a flight from the place that a swap gave it. That takes another
-// of its worker's that's due out at the same minute. Even if the two were entered so, the flight
-// could pass any that are kept to follow the other.
-fn hangs_on_numbers(entered: Day, flights: [Flight], at: Size) -> Bool {
+// Whether a flight is in a tie that a new number could turn around, against what a swap did.
+//
+// Say that 1 and 2 are both due out at 10:00, and a swap gives crew A flight 2 to work after 1.
+// That's a swapped tie. Without turns, renumbering 1 as 9 would put 2 first.
+//
+// A tie that was entered counts too, if the other flight is out of order. Say that a crew was
+// entered for 2 and 5, both at 10:00, and swaps put 3, due out at 09:00, between them. Then 2 and
+// 3 have turns. If 5 had none, renumbering it as 1 would put it ahead of 3 as well as 2.
+fn needs_turn_for_tie(entered: Day, flights: [Flight], at: Size) -> Bool {
   require at < flights.size
-  claim result == has_loose_tie(entered, flights, at, flights.size)
+  claim result == needs_turn_for_tie_spec(entered, flights, at)
 
   flight = flights[at]
   for position, other in flights {
     if position == at or other.scheduled != flight.scheduled { continue }
     if Role.all.any(
       role => other.worker(role) == flight.worker(role)
-        and (is_out_of_order(flights, position) or is_swapped_pair(entered, role, flight, other))
+        and (is_out_of_order(flights, position) or is_swapped_tie(entered, role, flight, other))
     ) {
       return true
     }
@@ -189,13 +187,45 @@ fn hangs_on_numbers(entered: Day, flights: [Flight], at: Size) -> Bool {
   false
 }
 
-// Whether a swap gave a worker either of two flights, or one that was kept earlier may have.
-fn is_swapped_pair(entered: Day, role: Role, one: Flight, other: Flight) -> Bool {
+spec fn needs_turn_for_tie_spec(entered: Day, flights: [Flight], at: Size) -> Bool {
+  require at < flights.size
+
+  any position, other in flights {
+    any role: Role {
+      position != at
+        and is_tie(role, flights[at], other)
+        and (is_out_of_order(flights, position)
+          or is_swapped_tie_spec(entered, role, flights[at], other))
+    }
+  }
+}
+
+// Whether a swap gave the worker either flight of a tie. If both already have turns, a swap that
+// was kept earlier may have.
+fn is_swapped_tie(entered: Day, role: Role, one: Flight, other: Flight) -> Bool {
+  proved require is_tie(role, one, other)
+  claim result == is_swapped_tie_spec(entered, role, one, other)
+
   first = entered.flight(one.number) else panic("a new flight")
   second = entered.flight(other.number) else panic("a new flight")
   first.worker(role) != one.worker(role)
     or second.worker(role) != other.worker(role)
     or (first.kept_turn is not none and second.kept_turn is not none)
+}
+
+// Any tie is a swapped one, unless both flights were entered for that worker, and no earlier
+// keeping gave them their order.
+spec fn is_swapped_tie_spec(entered: Day, role: Role, one: Flight, other: Flight) -> Bool {
+  is_tie(role, one, other)
+    and not (entered.flight(one.number) is some(first)
+      and entered.flight(other.number) is some(second)
+      and first.worker(role) == one.worker(role)
+      and second.worker(role) == other.worker(role)
+      and (first.kept_turn is none or second.kept_turn is none))
+}
+
+spec fn is_tie(role: Role, one: Flight, other: Flight) -> Bool {
+  one.worker(role) == other.worker(role) and one.scheduled == other.scheduled
 }
 
 fn share_a_worker(one: Flight, other: Flight) -> Bool {

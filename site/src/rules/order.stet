@@ -1,5 +1,9 @@
-// The order in which a day's flights are worked. It's the timetable's, but for kept turns: a swap
-// can give a worker a late flight after one that's due out later, and keeping the swap keeps that.
+// The order in which a day's flights are worked. It's the timetable's, but for kept turns, which
+// keeping.stet gives for two reasons:
+// - A swap can give a worker a late flight after one that's due out later, and that order has to
+//   outlast the swap.
+// - A swap can give a worker two flights that are due out at the same minute. Their numbers would
+//   decide between them, so renumbering one could turn the swap around.
 import ./day { Connection, Day, Flight, FlightNumber, Role }
 import ./faults { is_coherent }
 import ./links { is_in_working_order }
@@ -105,6 +109,13 @@ pub fn working_order(day: Day) -> List<Flight> {
 
   proof whole_order_is_one(day, order)
   order
+}
+
+// Whether `numbers` are those of the flights that this one needs.
+spec fn are_needs(day: Day, flight: Flight, numbers: [FlightNumber]) -> Bool {
+  (every first in day.flights {
+    numbers.has(first.number) == must_precede(day.flights, day.connections, first, flight)
+  }) and every number in numbers { day.flights.any(it => it.number == number) }
 }
 
 fn needed_by(day: Day, flight: Flight) -> List<FlightNumber> {

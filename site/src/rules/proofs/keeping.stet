@@ -75,6 +75,12 @@ spec fn is_worked_alike(one: Day, other: Day) -> Bool {
     and has_order_of(one, other)
 }
 
+// Whether `forecast` is of that day, with no moves.
+spec fn is_forecast_of(day: Day, forecast: Forecast) -> Bool {
+  has_same_records(day, forecast.day)
+    and is_order(day.flights, day.connections, forecast.day.flights)
+}
+
 proof fn forecast_is_worked_alike(before: Forecast, kept: Day, after: Forecast) {
   require is_kept(before.day, kept) and is_forecast_of(kept, after)
   claim is_worked_alike(before.day, after.day) and is_worked_alike(after.day, before.day)
@@ -137,30 +143,15 @@ proof fn leaves_no_later(one: Forecast, other: Forecast, at: Size, same: Size) {
   prove one.legs[from].arrival() <= other.legs[twin].arrival()
 }
 
-// Whether the flight `at` needs a turn because of a tie with one of the first `count` flights.
-spec fn has_loose_tie(entered: Day, flights: [Flight], at: Size, count: Size) -> Bool {
-  require at < flights.size and count <= flights.size
-
-  any position in 0..count {
-    any role: Role {
-      position != at
-        and flights[position].scheduled == flights[at].scheduled
-        and flights[position].worker(role) == flights[at].worker(role)
-        and (is_out_of_order(flights, position)
-          or not is_entered_tie(entered, role, flights[at], flights[position]))
-    }
-  }
-}
-
 // Numbers decide between equal turns, between flights that are due out together, and where a flight
-// with no turn goes among those that have one. This rules out each, but for entered ties.
+// with no turn goes among those that have one. This rules out each, but for ties that no swap
+// made.
 spec fn leaves_nothing_to_numbers(entered: Day, flights: [Flight], role: Role) -> Bool {
   every to, second in flights {
     every from, first in flights {
       if from != to and first.worker(role) == second.worker(role) {
         (first.kept_turn is none or first.kept_turn != second.kept_turn)
-          and (first.scheduled != second.scheduled
-            or is_entered_tie(entered, role, first, second)
+          and (not is_swapped_tie_spec(entered, role, first, second)
             or (first.kept_turn is not none and second.kept_turn is not none))
           and every it in flights {
             if first.kept_turn is none
@@ -191,7 +182,7 @@ proof fn turns_outlast_renumbering(
   kept: [Flight],
 ) {
   require is_turned(flights, turned) and every at, it in turned {
-    if has_loose_tie(entered, flights, at, flights.size) { it.kept_turn is not none }
+    if needs_turn_for_tie_spec(entered, flights, at) { it.kept_turn is not none }
   }
 
   require is_permutation(kept, turned) and turned.all_distinct(it => it.number)

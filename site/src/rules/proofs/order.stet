@@ -1,13 +1,6 @@
 // Why the search for a working order finds one just when there is one.
 part of order
 
-// Whether `numbers` are those of the flights that this one needs.
-spec fn are_needs(day: Day, flight: Flight, numbers: [FlightNumber]) -> Bool {
-  (every first in day.flights {
-    numbers.has(first.number) == must_precede(day.flights, day.connections, first, flight)
-  }) and every number in numbers { day.flights.any(it => it.number == number) }
-}
-
 // Whether each flight in `order` comes after all that it needs.
 spec fn is_order_so_far(day: Day, order: [Flight]) -> Bool {
   every to, second in order {
