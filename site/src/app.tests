@@ -2,9 +2,43 @@ import test_tabs { css, open_tab }
 import ./rules/day { Aircraft, Connection, Crew, Day, Disruption, Flight, Grounding }
 import ./rules/scenario { Scenario }
 import ./sample
-import ./steps { open_on, totals }
+import ./steps { center_on, open_on, totals }
 
 with test_tabs
+
+test "the example in README.md runs as it's shown" {
+  tab = open_tab("/")
+  expect tab.has_text(
+    css(".answer"),
+    "65 minutes late because of Fog in San Francisco, 4 flights back, in a city it never visits.",
+  )
+
+  expect tab.is_visible("What 405 is waiting for")
+  for flight in [
+    "404 from Chicago",
+    "303 from Minneapolis",
+    "302 from Denver",
+    "101 from San Francisco",
+  ] {
+    tab.click(css(".waiting-for .holding button", text: flight))
+  }
+
+  expect tab.texts(css(".waiting-for .holding .what")) == ["Fog in San Francisco"]
+  center_on(tab, 405, from: :trail)
+  move = "Swap N75LK onto flight 405"
+  price = "Saves 175 min, misses 1 connection (4 passengers), brings 1 flight within hours"
+  expect tab.texts(css(".advice h3, .offer:first-child :is(b, .tradeoff)"))
+    == ["To get 405 away sooner", move, price]
+
+  tab.click("Try: {move}")
+  expect tab.texts(css(".leaves dd")) == ["18:00"] and totals(tab).first() == "1,115 was 1,290"
+  expect tab.texts(css(".moves :is(h3, p, .tradeoff)")) == ["You're trying", move, price]
+
+  tab.click("Keep these moves")
+  expect totals(tab).first() == "1,115" and tab.count(css(".moves")) == 0
+  tab.click("Undo")
+  expect tab.texts(css(".moves p")) == [move]
+}
 
 test "the brackets walk the trail, and stop at its ends" {
   tab = open_tab("/")

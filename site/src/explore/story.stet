@@ -17,7 +17,7 @@ spec fn is_struck(forecast: Forecast, at: Size, origin: Origin, position: Size) 
     and any link in causes(forecast, position) { own_origin(forecast, position, link) == origin }
 }
 
-// Rule 4 in README.md.
+// The rule under "In a city it never visits" in README.md.
 spec fn is_never_visited(forecast: Forecast, at: Size, origin: Origin) -> Bool {
   require at < forecast.legs.size
 
